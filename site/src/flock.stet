@@ -1,0 +1,189 @@
+// The forty magpies, and the rules that they keep. No other file can change a bird in the flock, so
+// these are the only functions that have to keep them.
+import ./magpie { Foothold, Magpie }
+import ./ticks
+import ./vector { Vector, toward }
+
+pub const size = 40
+
+pub type BirdId = Int where 0 <= it < size
+
+const daze_seconds = 0.55
+const fooling_cost = 0.13
+const drifting_cost = 0.0003
+const takeoff_speed = 330.0
+
+// `carrier` is the bird that the weaver is standing on.
+pub type Flock { pub readonly birds: List<Magpie>, pub readonly carrier: BirdId? = none }
+  claim @birds.size == 40
+  // No two birds are sent to the same foothold.
+  claim every a in 0..size {
+    every b in 0..size {
+      a == b or @birds[a].is_free() or @birds[a].number() != @birds[b].number()
+    }
+  }
+  // She only ever stands on a bird that has reached its foothold.
+  claim if @carrier is some(id) { @birds[id].is_in_place() }
+
+// Whoever carried her before is still in the same spot, holding the same foothold.
+pub spec fn carrier_stayed(before: Flock, after: Flock) -> Bool {
+  if before.carrier is some(id) {
+    identical(after.birds[id].position, before.birds[id].position)
+      and identical(after.birds[id].foothold, before.birds[id].foothold)
+  } else {
+    true
+  }
+}
+
+// No bird has been given a foothold that it didn't have before.
+spec fn nothing_assigned(before: Flock, after: Flock) -> Bool {
+  every id in 0..size {
+    after.birds[id].is_free() or after.birds[id].number() == before.birds[id].number()
+  }
+}
+
+// Each bird has a spot of its own in a loose ring, which turns slowly.
+fn spot_in_ring(id: Int, seconds: F64) -> Vector {
+  spin = if id % 2 == 0 { 0.8 } else { -0.6 }
+  toward(F64(id) * 2.4 + seconds * spin) * (110.0 + F64(id * 37 % 130))
+}
+
+pub fn Flock.new(around: Vector) -> Flock {
+  claim result.carrier is none and result.birds.all(bird => bird.is_free())
+
+  Flock { birds: List.filled_by(size, id => Magpie { position: around + spot_in_ring(id, 0.0) }) }
+}
+
+pub fn Flock.has_foothold(self, number: Int) -> Bool { @birds.any(bird => bird.number() == number) }
+
+// Gives a new foothold to the free bird that can arrive soonest, and returns that bird.
+pub fn Flock.assign(edit self, foothold: Foothold) -> BirdId? {
+  spec before = old @birds
+  claim (result is none)
+    == (old @has_foothold(foothold.number) or every bird in before { not bird.is_free() })
+  claim if result is some(chosen) {
+    before[chosen].is_free()
+      and identical(@birds[chosen].foothold, some(foothold))
+      and @birds[chosen].ticks_to_arrive == before[chosen].ticks_to_reach(foothold.place)
+  }
+
+  claim if result is some(chosen) {
+    every other in before {
+      not other.is_free() or @birds[chosen].ticks_to_arrive <= other.ticks_to_reach(foothold.place)
+    }
+  }
+
+  claim every id in 0..size { result == id or identical(@birds[id], before[id]) }
+  claim @carrier == old @carrier and carrier_stayed(old self, self)
+
+  if @has_foothold(foothold.number) { return none }
+  id = try soonest_free(@birds, foothold.place)
+  @birds[id].ticks_to_arrive = @birds[id].ticks_to_reach(foothold.place)
+  @birds[id].foothold = foothold
+  id
+}
+
+// Of birds that would arrive together, the first is chosen.
+fn soonest_free(birds: [Magpie], place: Vector) -> Int? {
+  var soonest: Int? = none
+  for id, bird in birds {
+    invariant if soonest is some(best) {
+      every other in birds[..id] {
+        not other.is_free() or birds[best].ticks_to_reach(place) <= other.ticks_to_reach(place)
+      }
+    }
+
+    if not bird.is_free() { continue }
+    if soonest is some(best) and birds[best].ticks_to_reach(place) <= bird.ticks_to_reach(place) {
+      continue
+    }
+
+    soonest = id
+  }
+
+  soonest
+}
+
+// Frees a bird from its foothold, unless she's standing on it. It peels away to one side.
+pub fn Flock.release(edit self, id: BirdId) {
+  claim @birds[id].is_free() == (@carrier != id)
+  claim @carrier == old @carrier and carrier_stayed(old self, self)
+  claim nothing_assigned(old self, self)
+
+  if @carrier == id { return }
+  if @birds[id].is_in_place() {
+    @birds[id].velocity = Vector { y: if id % 3 == 0 { -takeoff_speed } else { takeoff_speed } }
+  }
+
+  @birds[id].foothold = none
+  @birds[id].ticks_to_arrive = 0
+}
+
+// Frees a bird that guessed wrong, and leaves it dazed for a moment.
+pub fn Flock.fool(edit self, id: BirdId) {
+  claim @carrier == old @carrier and carrier_stayed(old self, self)
+  claim nothing_assigned(old self, self)
+
+  if @carrier == id { return }
+  @birds[id].foothold = none
+  @birds[id].ticks_to_arrive = 0
+  @birds[id].ticks_dazed = ticks.covering(daze_seconds)
+  @birds[id].tire(fooling_cost)
+}
+
+// Lets a foothold drift a little, unless she's standing on it.
+pub fn Flock.drift(edit self, id: BirdId, by: Vector) {
+  claim @carrier == old @carrier and carrier_stayed(old self, self)
+  claim nothing_assigned(old self, self)
+
+  if @carrier == id { return }
+  foothold = @birds[id].foothold else return
+  @birds[id].foothold = Foothold { number: foothold.number, place: foothold.place + by }
+  @birds[id].tire(drifting_cost * by.length())
+}
+
+// Moves every bird by one tick. The free ones circle `meeting_point`.
+pub fn Flock.fly(edit self, meeting_point: Vector, seconds: F64) {
+  claim @carrier == old @carrier and carrier_stayed(old self, self)
+  claim nothing_assigned(old self, self)
+
+  for id in 0..size {
+    if @carrier == id {
+      @birds[id].carry()
+    } else {
+      @birds[id].fly(meeting_point + spot_in_ring(id, seconds))
+    }
+  }
+}
+
+// Puts her on the nearest bird that's in place and within reach, or on none if there isn't one.
+pub fn Flock.step_near(edit self, place: Vector, reach: F64) {
+  claim identical(@birds, old @birds)
+
+  var nearest: BirdId? = none, least = reach
+  for id, bird in @birds {
+    distance = bird.position.distance_to(place)
+    if bird.is_in_place() and distance <= least {
+      nearest = id
+      least = distance
+    }
+  }
+
+  @carrier = nearest
+}
+
+pub fn Flock.step_off(edit self) {
+  claim @carrier is none and identical(@birds, old @birds)
+
+  @carrier = none
+}
+
+// Takes some of a bird's strength, or gives some back if `cost` is negative.
+pub fn Flock.tire(edit self, id: BirdId, cost: F64) {
+  claim @carrier == old @carrier and carrier_stayed(old self, self)
+  claim nothing_assigned(old self, self)
+
+  @birds[id].tire(cost)
+}
+
+pub fn Flock.stamina(self) -> F64 { @birds.sum(bird => bird.stamina) / F64(size) }
