@@ -9,8 +9,8 @@ pub const size = 40
 pub type BirdId = Int where 0 <= it < size
 
 const daze_seconds = 0.55
-const fooling_cost = 0.13
-const drifting_cost = 0.0003
+const fooling_cost = 0.09
+const drifting_cost = 0.0002
 const takeoff_speed = 330.0
 
 // `carrier` is the bird that the weaver is standing on.

@@ -1,0 +1,240 @@
+// One try at crossing the sky, from her bank to his.
+import ./bridge
+import ./flock { BirdId, Flock, carrier_stayed }
+import ./forecast { Forecast, distance_ahead, stride }
+import ./magpie { Foothold }
+import ./night { Night }
+import ./ticks
+import ./vector { Vector, toward }
+import ./weaver { Weaver }
+
+pub const threads_at_start = 3
+pub const falling_ticks = 75
+
+const reach = 27.0
+const star_reach = 62.0
+const meeting_distance = 75.0
+
+// She can tread air for this long, and may still leap. It's enough to skip one missing bird.
+const most_ticks_on_air = 13
+
+const landing_cost = 0.45
+const star_refreshment = 0.15
+
+// She sets off once this many steps are ready for her.
+const steps_to_start = 9
+
+pub type Ending = met | out_of_thread | dawn
+pub type Phase = waiting | running | falling(ticks: Int) | over(Ending)
+
+// What the player asks of her in one tick.
+pub data Intent { turn: F64 = 0.0, leaps: Bool = false }
+
+pub type Arrival = stride | leap | thread
+
+// A foothold that she has stood on.
+pub data Step { place: Vector, heading: F64, arrival: Arrival }
+
+pub type Event =
+  | stepped(Vector)
+  | leapt
+  | landed(Vector)
+  | fooled(BirdId)
+  | gathered(Vector)
+  | fell
+  | ended(Ending)
+
+pub type Crossing {
+  pub readonly night: Night,
+  pub readonly flock: Flock,
+  pub readonly weaver: Weaver,
+  pub readonly forecast: Forecast = Forecast {},
+  pub readonly phase: Phase = :waiting,
+  pub readonly steps: List<Step> = [],
+  pub readonly stars_left: List<Vector>,
+  pub readonly threads: Int = threads_at_start,
+  pub readonly birds_fooled: Int = 0,
+  pub readonly ticks_on_air: Int = 0,
+  // The night's clock starts with her first step.
+  pub readonly ticks_run: Int = 0,
+  age: Int = 0,
+  next_arrival: Arrival = :stride,
+  last_number: Int? = none,
+}
+
+pub fn Crossing.new(night: Night) -> Crossing {
+  Crossing {
+    night,
+    flock: Flock(night.start + toward(night.heading) * 250.0),
+    weaver: Weaver { position: night.start, heading: night.heading },
+    stars_left: night.stars,
+  }
+}
+
+pub fn Crossing.is_over(self) -> Bool { @phase is :over(_) }
+pub fn Crossing.seconds_run(self) -> F64 { F64(@ticks_run) / F64(ticks.per_second) }
+pub fn Crossing.stars_gathered(self) -> Int { @night.stars.size - @stars_left.size }
+
+pub fn Crossing.ticks_until_dawn(self) -> Int {
+  @night.seconds_until_dawn * ticks.per_second - @ticks_run
+}
+
+// How far the bird under her has sunk.
+pub fn Crossing.sag(self) -> F64 {
+  id = @flock.carrier else return 0.0
+  @flock.birds[id].sag_underfoot()
+}
+
+// She has to find a bird between one leap and the next.
+pub fn Crossing.can_leap(self) -> Bool { @phase == :running and @next_arrival != :leap }
+
+// The forecast's steps, less those in a storm or under a leap.
+pub fn Crossing.expected_steps(self) -> List<Foothold> {
+  @forecast.steps(@weaver).filter(step => {
+    not @night.is_stormy_at(step.place) and not is_leapt_over(@weaver, step.number)
+  })
+}
+
+fn is_leapt_over(weaver: Weaver, number: Int) -> Bool {
+  leap = weaver.leap else return false
+  leap.from + stride < F64(number) * stride < leap.to - stride
+}
+
+// The birds move first, and then she does. Returns what happened.
+pub fn Crossing.tick(edit self, intent: Intent) -> List<Event> {
+  // No bird leaves while she is standing on it.
+  claim carrier_stayed(old @flock, @flock)
+
+  var events = List<Event>()
+  @age += 1
+  @move_birds(edit events)
+  if @is_over() { return events }
+
+  match copy @phase {
+    :waiting => @wait_for_bridge(edit events)
+    :running => @run(intent, edit events)
+    :falling(elapsed) => @fall(elapsed + 1, edit events)
+    :over(_) => {}
+  }
+
+  if not @steps.is_empty() { @ticks_run += 1 }
+  if not @is_over() and @ticks_until_dawn() <= 0 { @end(:dawn, edit events) }
+  events
+}
+
+fn Crossing.move_birds(edit self, edit events: List<Event>) {
+  if @phase is :waiting | :running {
+    for id in bridge.tend(edit @flock, @weaver, @expected_steps()) {
+      events.push(:fooled(id))
+      @birds_fooled += 1
+    }
+  } else {
+    for id in 0..flock.size { @flock.release(id) }
+  }
+
+  lead = if @phase is :waiting | :running { 400.0 } else { 0.0 }
+  @flock.fly(@weaver.position + toward(@weaver.heading) * lead, F64(@age) * ticks.length)
+}
+
+fn Crossing.wait_for_bridge(edit self, edit events: List<Event>) {
+  is_ready = @expected_steps().all(step => {
+    distance_ahead(@weaver, step.number) >= F64(steps_to_start) * stride
+      or @flock.birds.any(bird => bird.number() == step.number and bird.is_in_place())
+  })
+
+  if is_ready {
+    @phase = :running
+    @find_footing(edit events)
+  }
+}
+
+fn Crossing.run(edit self, intent: Intent, edit events: List<Event>) {
+  if intent.leaps and @can_leap() {
+    @weaver.spring(@sag())
+    @flock.step_off()
+    @ticks_on_air = 0
+    @next_arrival = :leap
+    events.push(:leapt)
+  }
+
+  @weaver.run(intent.turn, @sag())
+  @forecast.watch(@weaver)
+  if @weaver.leap is none { @find_footing(edit events) }
+  @gather_stars(edit events)
+
+  if @weaver.position.distance_to(@night.herdsman) <= meeting_distance {
+    @end(:met, edit events)
+  } else if @ticks_on_air > most_ticks_on_air {
+    @phase = :falling(0)
+    events.push(:fell)
+  }
+}
+
+fn Crossing.find_footing(edit self, edit events: List<Event>) {
+  @flock.step_near(@weaver.position, reach)
+  id = copy @flock.carrier else {
+    @ticks_on_air += 1
+    return
+  }
+
+  @ticks_on_air = 0
+  number = @flock.birds[id].number()
+  if number == @last_number { return }
+
+  place = copy @flock.birds[id].position
+  @steps.push(Step { place, heading: @weaver.heading, arrival: @next_arrival })
+  if @next_arrival == :leap {
+    @flock.tire(id, landing_cost)
+    events.push(:landed(place))
+  } else {
+    events.push(:stepped(place))
+  }
+
+  @last_number = number
+  @next_arrival = :stride
+}
+
+fn Crossing.gather_stars(edit self, edit events: List<Event>) {
+  at = @stars_left.find_where(star => star.distance_to(@weaver.position) <= star_reach) else return
+  events.push(:gathered(@stars_left.remove(at)))
+  for id in 0..flock.size { @flock.tire(id, -star_refreshment) }
+}
+
+// At the bottom of her fall, a thread draws her back to an earlier step, if she has one left.
+fn Crossing.fall(edit self, elapsed: Int, edit events: List<Event>) {
+  if elapsed < falling_ticks {
+    @phase = :falling(elapsed)
+  } else if @threads == 0 {
+    @end(:out_of_thread, edit events)
+  } else {
+    step = @safe_step()
+    @threads -= 1
+    @weaver = Weaver { position: step.place, heading: step.heading }
+    @forecast = Forecast {}
+    @ticks_on_air = 0
+    @last_number = none
+    @next_arrival = :thread
+    @phase = :waiting
+  }
+}
+
+// The latest step that has clear sky ahead of it, so that she isn't put back to fall at once.
+pub fn Crossing.safe_step(self) -> Step {
+  @steps.last_where(step => has_clear_run(@night, step))
+    else Step { place: @night.start, heading: @night.heading, arrival: :thread }
+}
+
+fn has_clear_run(night: Night, step: Step) -> Bool {
+  for count in 0..=steps_to_start {
+    if night.is_stormy_at(step.place + toward(step.heading) * (F64(count) * stride)) {
+      return false
+    }
+  }
+
+  true
+}
+
+fn Crossing.end(edit self, ending: Ending, edit events: List<Event>) {
+  @phase = :over(ending)
+  events.push(:ended(ending))
+}

@@ -1,0 +1,121 @@
+import ./night { Storm }
+
+fn open_sky() -> Night {
+  Night { title: "Open sky", herdsman: Vector { x: 90_000.0 }, seconds_until_dawn: 600 }
+}
+
+// A wall of storm across her way, from x - radius to x + radius.
+fn walled(x: F64, radius: F64) -> Night {
+  wall = Storm { from: Vector { x, y: -900.0 }, to: Vector { x, y: 900.0 }, radius }
+  Night { ..open_sky(), storms: [wall], herdsman: Vector { x: 1500.0 } }
+}
+
+fn play(edit crossing: Crossing, seconds: F64, intent: Intent = Intent {}) -> List<Event> {
+  var events = List<Event>()
+  for _ in 0..ticks.covering(seconds) { events.append(crossing.tick(intent)) }
+  events
+}
+
+fn falls(events: [Event]) -> Int { events.count(event => event == :fell) }
+
+test "the clock waits for the bridge, and a straight run then steps on a bird at every stride" {
+  var crossing = Crossing(Night { ..open_sky(), herdsman: Vector { x: 1030.0 } })
+  _ = play(edit crossing, 0.2)
+  expect crossing.phase == :waiting and crossing.ticks_run == 0
+  _ = play(edit crossing, 9.0)
+  expect crossing.phase == :over(:met) and crossing.birds_fooled == 0
+
+  // She meets him 75 units short, on the bird at 960.
+  expect crossing.steps.size == 31
+  for i, step in crossing.steps {
+    expect step.place.distance_to(Vector { x: F64(i) * 32.0 }) < 0.01
+  }
+
+  expect 5.0 < crossing.seconds_run() < 6.0
+}
+
+test "the same forty birds carry her for hundreds of steps" {
+  var crossing = Crossing(open_sky()), carriers = Set<Int>()
+  for _ in 0..3600 {
+    expect falls(crossing.tick(Intent {})) == 0
+    if crossing.flock.carrier is some(id) { carriers.add(id) }
+  }
+
+  expect crossing.steps.size > 300 and carriers.size == 40
+}
+
+test "a steady curve fools no one, where swerving tires the flock and drops her" {
+  var steady = Crossing(open_sky()), swerving = Crossing(open_sky()), events = List<Event>()
+  expect falls(play(edit steady, 12.0, intent: Intent { turn: 0.35 })) == 0
+  expect steady.birds_fooled == 0 and steady.flock.stamina() > 0.7
+
+  for turn in [1.0, -1.0, 1.0] {
+    events.append(play(edit swerving, 2.0, intent: Intent { turn }))
+  }
+
+  expect falls(events) > 0 and swerving.birds_fooled > 40 and swerving.flock.stamina() < 0.7
+}
+
+test "a storm has to be leapt" {
+  var runner = Crossing(walled(700.0, 55.0)), leaper = Crossing(walled(700.0, 55.0))
+  expect falls(play(edit runner, 6.0)) == 1
+
+  for _ in 0..720 {
+    _ = leaper.tick(Intent { leaps: 590.0 < leaper.weaver.position.x < 600.0 })
+  }
+
+  expect leaper.phase == :over(:met) and leaper.threads == 3
+  expect leaper.steps.count(step => step.arrival == :leap) == 1
+  expect leaper.steps.all(step => (step.place.x - 700.0).abs() >= 55.0)
+}
+
+test "she can't leap from thin air to cross a wide storm" {
+  var crossing = Crossing(walled(700.0, 300.0))
+  expect falls(play(edit crossing, 5.0, intent: Intent { leaps: true })) == 1
+}
+
+test "a thread puts her back well short of the storm, three times and no more" {
+  var crossing = Crossing(walled(700.0, 55.0))
+  while crossing.threads == 3 { _ = crossing.tick(Intent {}) }
+  expect crossing.phase == :waiting and crossing.weaver.position.x.is_near(352.0, 0.01)
+
+  expect falls(play(edit crossing, 30.0)) == 3
+  expect crossing.phase == :over(:out_of_thread) and crossing.threads == 0
+}
+
+test "dawn ends the night, once" {
+  var crossing = Crossing(Night { ..open_sky(), seconds_until_dawn: 3 })
+  events = play(edit crossing, 8.0)
+  expect events.filter(event => event is :ended(_)) == [:ended(:dawn)]
+  expect crossing.seconds_run() == 3.0
+}
+
+test "she gathers the stars that she passes, and they refresh the flock" {
+  (near, far) = (Vector { x: 1500.0, y: 55.0 }, Vector { x: 900.0, y: 70.0 })
+  var crossing = Crossing(Night { ..open_sky(), stars: [far, near] }), before = 1.0
+  while crossing.stars_gathered() == 0 and not crossing.is_over() {
+    before = crossing.flock.stamina()
+    _ = crossing.tick(Intent {})
+  }
+
+  expect crossing.stars_left == [far] and crossing.flock.stamina() > before + 0.05
+}
+
+data Move { turn: i8, leaps: Bool, ticks: u8 }
+
+test "however she runs, the bridge is made of birds that really fly there" (moves: [Move; 6]) {
+  var crossing = Crossing(walled(700.0, 55.0))
+  for move in moves {
+    for tick in 0..Int(move.ticks) / 2 {
+      before = copy crossing.flock
+      _ = crossing.tick(Intent { turn: F64(move.turn) / 64.0, leaps: move.leaps and tick == 0 })
+      for id, bird in crossing.flock.birds {
+        expect bird.position.distance_to(before.birds[id].position) < 30.0
+      }
+
+      if crossing.flock.carrier is some(id) {
+        expect crossing.flock.birds[id].position.distance_to(crossing.weaver.position) <= 27.0
+      }
+    }
+  }
+}

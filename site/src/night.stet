@@ -1,0 +1,20 @@
+// What's in the sky on one night.
+import ./vector { Vector }
+
+// No magpie will hold still within `radius` of the line from `from` to `to`.
+pub data Storm { from: Vector, to: Vector, radius: F64 }
+
+pub data Night {
+  title: Text,
+  hint: Text = "",
+  start: Vector = Vector {},
+  heading: F64 = 0.0,
+  herdsman: Vector,
+  stars: List<Vector> = [],
+  storms: List<Storm> = [],
+  seconds_until_dawn: Int,
+}
+
+pub fn Night.is_stormy_at(self, place: Vector) -> Bool {
+  @storms.any(storm => place.distance_to_line(storm.from, storm.to) < storm.radius)
+}
