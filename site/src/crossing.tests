@@ -6,7 +6,7 @@ fn open_sky() -> Night {
 
 // A wall of storm across her way, from x - radius to x + radius.
 fn walled(x: F64, radius: F64) -> Night {
-  wall = Storm { from: Vector { x, y: -900.0 }, to: Vector { x, y: 900.0 }, radius }
+  wall = Storm { shape: :rift, from: Vector { x, y: -900.0 }, to: Vector { x, y: 900.0 }, radius }
   Night { ..open_sky(), storms: [wall], herdsman: Vector { x: 1500.0 } }
 }
 

@@ -1,8 +1,10 @@
 // What's in the sky on one night.
 import ./vector { Vector }
 
+pub type Shape = cloud | rift
+
 // No magpie will hold still within `radius` of the line from `from` to `to`.
-pub data Storm { from: Vector, to: Vector, radius: F64 }
+pub data Storm { shape: Shape, from: Vector, to: Vector, radius: F64 }
 
 pub data Night {
   title: Text,
