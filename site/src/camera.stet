@@ -1,0 +1,40 @@
+// Which part of the sky is on the screen. Screen sizes and places are in CSS pixels.
+import ./vector { Vector, toward }
+import ./weaver { Weaver }
+
+// `center` is the place in the sky that's in the middle of the screen.
+pub data Camera { center: Vector, zoom: F64, screen: Vector }
+
+pub fn Camera.to_screen(self, place: Vector) -> Vector { (place - @center) * @zoom + @screen / 2.0 }
+pub fn Camera.to_sky(self, point: Vector) -> Vector { (point - @screen / 2.0) / @zoom + @center }
+
+// Whether anything within `margin` of a place could be on the screen.
+pub fn Camera.shows(self, place: Vector, margin: F64) -> Bool {
+  (place.x - @center.x).abs() < @screen.x / 2.0 / @zoom + margin
+    and (place.y - @center.y).abs() < @screen.y / 2.0 / @zoom + margin
+}
+
+// Every screen shows about the same area of sky, and more of it is ahead of her than behind.
+pub fn following(weaver: Weaver, screen: Vector) -> Camera {
+  zoom = (screen.x * screen.y).sqrt() / 920.0
+  way = toward(weaver.heading)
+  lead = Vector { x: way.x * screen.x * 0.2, y: way.y * screen.y * 0.17 } / zoom
+  Camera { center: weaver.position + lead, zoom, screen }
+}
+
+// Moves part of the way to another view, lagging behind it by about `lag` seconds.
+pub fn Camera.chase(edit self, target: Camera, seconds: F64, lag: F64) {
+  share = 1.0 - (-seconds / lag).exp()
+  @center = @center.blend(target.center, share)
+
+  // Blending the size of the view, and not the zoom, keeps a spot still as the camera pulls back.
+  @zoom = 1.0 / (1.0 / @zoom + (1.0 / target.zoom - 1.0 / @zoom) * share)
+  @screen = target.screen
+}
+
+test "a place in the sky and its point on the screen lead back to each other" {
+  camera = Camera { center: Vector { x: 100.0 }, zoom: 2.0, screen: Vector { x: 800.0, y: 600.0 } }
+  expect camera.to_screen(Vector { x: 110.0, y: -50.0 }) == Vector { x: 420.0, y: 200.0 }
+  expect camera.to_sky(Vector { x: 420.0, y: 200.0 }) == Vector { x: 110.0, y: -50.0 }
+  expect camera.shows(Vector { x: 305.0 }, 10.0) and not camera.shows(Vector { x: 315.0 }, 10.0)
+}

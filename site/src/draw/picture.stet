@@ -1,0 +1,17 @@
+// One frame, from the back to the front.
+import browser
+import ../scene { Scene }
+import ./ink { Pen }
+import ./magpies
+import ./sky
+
+pub fn draw(pen: Pen, river: HTMLCanvasElement, scene: Scene) {
+  crossing = scene.crossing
+  pen.line_cap = :round
+  pen.line_join = :round
+  sky.draw(pen, river, scene.camera, scene.dawn(), scene.time)
+
+  ink.look_through(pen, scene.camera)
+  magpies.draw(pen, crossing.flock, crossing.weaver.heading, scene.time, scene.lead)
+  pen.restore()
+}
