@@ -236,5 +236,6 @@ fn has_clear_run(night: Night, step: Step) -> Bool {
 
 fn Crossing.end(edit self, ending: Ending, edit events: List<Event>) {
   @phase = :over(ending)
+  @flock.step_off()
   events.push(:ended(ending))
 }

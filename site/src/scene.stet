@@ -1,6 +1,7 @@
 // A crossing as it's watched: the rules' ticks fitted to the screen's frames, and the camera.
 import ./camera { Camera }
 import ./crossing { Crossing, Event, Intent }
+import ./figure { Figure }
 import ./night { Night }
 import ./ticks
 import ./vector { Vector }
@@ -10,6 +11,7 @@ const twilight_seconds = 22.0
 
 pub type Scene {
   pub readonly crossing: Crossing,
+  pub readonly figure: Figure,
   pub readonly camera: Camera,
   pub readonly time: F64 = 0.0,
   // The seconds that have passed since the last tick. The picture runs ahead by this much.
@@ -18,7 +20,7 @@ pub type Scene {
 
 pub fn Scene.new(night: Night, screen: Vector) -> Scene {
   crossing = Crossing(night)
-  Scene { camera: camera.following(crossing.weaver, screen), crossing }
+  Scene { camera: camera.following(crossing.weaver, screen), figure: Figure(crossing), crossing }
 }
 
 // Lets time pass, and returns how many ticks have fallen due.
@@ -29,7 +31,11 @@ pub fn Scene.pass(edit self, seconds: F64) -> Int {
   due.to_int_clamped(0, 1000)
 }
 
-pub fn Scene.tick(edit self, intent: Intent) -> List<Event> { @crossing.tick(intent) }
+pub fn Scene.tick(edit self, intent: Intent) -> List<Event> {
+  events = @crossing.tick(intent)
+  @figure.follow(@crossing, @time)
+  events
+}
 
 pub fn Scene.aim_camera(edit self, seconds: F64, screen: Vector) {
   var weaver = copy @crossing.weaver
@@ -37,6 +43,7 @@ pub fn Scene.aim_camera(edit self, seconds: F64, screen: Vector) {
     weaver.position = weaver.position + weaver.velocity() * @lead
   }
 
+  if @crossing.phase is :falling(_) { weaver.position = @figure.feet }
   @camera.chase(camera.following(weaver, screen), seconds, 0.35)
 }
 

@@ -1,0 +1,23 @@
+import ./crossing { Intent }
+import ./night { Night, Storm }
+
+test "she never jumps across the screen, through a leap, a fall and the thread back" {
+  wall = Storm { shape: :cloud, from: Vector { x: 900.0 }, to: Vector { x: 900.0 }, radius: 200.0 }
+  night = Night {
+    title: "",
+    herdsman: Vector { x: 2000.0 },
+    storms: [wall],
+    seconds_until_dawn: 60,
+  }
+
+  var game = Crossing(night), figure = Figure(game), highest = 0.0, lowest = 0.0
+  for tick in 0..600 {
+    _ = game.tick(Intent { leaps: tick == 120 })
+    figure.follow(game, 0.0)
+    expect figure.velocity.length() * ticks.length < 30.0
+    highest = min(highest, figure.feet.y)
+    lowest = max(lowest, figure.feet.y)
+  }
+
+  expect game.threads == 2 and highest < -85.0 and lowest > 200.0
+}
