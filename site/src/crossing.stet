@@ -79,6 +79,12 @@ pub fn Crossing.ticks_until_dawn(self) -> Int {
   @night.seconds_until_dawn * ticks.per_second - @ticks_run
 }
 
+// The star after the furthest one that she has gathered, or else the first that she missed.
+pub fn Crossing.next_star(self) -> Vector? {
+  furthest = @night.stars.find_last_where(star => not @stars_left.has(star)) else -1
+  if @night.stars.get(furthest + 1) is some(star) { star } else { @stars_left.first() }
+}
+
 // How far the bird under her has sunk.
 pub fn Crossing.sag(self) -> F64 {
   id = @flock.carrier else return 0.0

@@ -101,6 +101,16 @@ test "she gathers the stars that she passes, and they refresh the flock" {
   expect crossing.stars_left == [far] and crossing.flock.stamina() > before + 0.05
 }
 
+test "the next star is the one after a star that she missed, and last of all the missed one" {
+  (missed, second, third) = (Vector { y: 500.0 }, Vector { x: 300.0 }, Vector { x: 900.0 })
+  var crossing = Crossing(Night { ..open_sky(), stars: [missed, second, third] })
+  expect crossing.next_star() == missed
+  _ = play(edit crossing, 4.0)
+  expect crossing.next_star() == third
+  _ = play(edit crossing, 4.0)
+  expect crossing.next_star() == missed
+}
+
 data Move { turn: i8, leaps: Bool, ticks: u8 }
 
 test "however she runs, the bridge is made of birds that really fly there" (moves: [Move; 6]) {

@@ -4,7 +4,7 @@ import ./pilot { Pilot }
 import ./scene { Scene }
 import ./vector { Vector }
 
-pub var scene = Scene(nights.numbered(2), window_size())
+pub var scene = Scene(nights.numbered(6), window_size())
 var pilot = Pilot()
 
 pub fn window_size() -> Vector {

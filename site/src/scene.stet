@@ -3,6 +3,7 @@ import ./camera { Camera }
 import ./crossing { Crossing, Event, Intent }
 import ./figure { Figure }
 import ./night { Night }
+import ./sparks { Spark }
 import ./ticks
 import ./vector { Vector }
 
@@ -13,6 +14,7 @@ pub type Scene {
   pub readonly crossing: Crossing,
   pub readonly figure: Figure,
   pub readonly camera: Camera,
+  pub readonly sparks: List<Spark> = [],
   pub readonly time: F64 = 0.0,
   // The seconds that have passed since the last tick. The picture runs ahead by this much.
   pub readonly lead: F64 = 0.0,
@@ -34,6 +36,8 @@ pub fn Scene.pass(edit self, seconds: F64) -> Int {
 pub fn Scene.tick(edit self, intent: Intent) -> List<Event> {
   events = @crossing.tick(intent)
   @figure.follow(@crossing, @time)
+  sparks.burn(edit @sparks)
+  for event in events { @sparks.append(sparks.kindled_by(event)) }
   events
 }
 

@@ -34,6 +34,13 @@ pub fn paint_river() -> HTMLCanvasElement {
     ink.glow(pen, in_river(edit dice, 22.0), 25.0 + dice.float() * 60.0, zenith, 0.1)
   }
 
+  // So many faint layers add up the browser's dithering into a grid, which a blur takes out.
+  pen.save()
+  pen.filter = "blur(4px)"
+  pen.global_composite_operation = :copy_value
+  pen.draw_image(river, 0, 0)
+  pen.restore()
+
   for i in 0..6500 {
     place = in_river(edit dice, if i % 3 == 0 { 700.0 } else { 115.0 })
     color = if i % 7 == 0 { gold } else { silver }

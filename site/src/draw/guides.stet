@@ -1,0 +1,81 @@
+// What helps her find the way: the stars to gather, the birds' guess, and her own trail.
+import browser
+import ../camera { Camera }
+import ../crossing { Crossing }
+import ../vector { Vector }
+import ./ink { Pen, coral, gold, silver }
+
+pub fn draw_stars(pen: Pen, stars: [Vector], camera: Camera, time: F64) {
+  for star in stars {
+    if not camera.shows(star, 130.0) { continue }
+    pulse = (time * 2.5 + star.x).sin()
+    ink.glow(pen, star, 120.0, gold, 0.5)
+    ink.ring(pen, star, 44.0 + pulse * 3.0, gold.css(alpha: 0.4), 1.2)
+    ink.sparkle(pen, star, 30.0 + pulse * 4.0, "#fff6dc")
+  }
+}
+
+// The thread runs through the steps that the birds expect, and reddens as they lose her.
+pub fn draw_forecast(pen: Pen, game: Crossing) {
+  if game.phase is not :waiting | :running { return }
+  color = gold.blend(coral, game.forecast.doubt(game.weaver))
+  steps = game.forecast.steps(game.weaver)
+  ink.line(pen, steps.map(step => step.place), color.css(alpha: 0.4), 1.4)
+  for bird in game.flock.birds {
+    foothold = bird.foothold else continue
+    if not bird.is_in_place() {
+      ink.ring(pen, foothold.place, 5.0, color.css(alpha: 0.8), 1.4)
+    }
+  }
+}
+
+// Each foothold leaves an ember, which will be a star if she gets across.
+pub fn draw_embers(pen: Pen, game: Crossing, camera: Camera) {
+  color = silver.css(alpha: 0.55)
+  for step in game.steps {
+    if camera.shows(step.place, 5.0) { ink.disc(pen, step.place, 1.7, color) }
+  }
+}
+
+// Arrows at the edge of the screen point to the herdsman and the next star, when they're off it.
+pub fn draw_bearings(pen: Pen, game: Crossing, camera: Camera) {
+  if bearing(camera, game.night.herdsman) is some(point) {
+    draw_arrow(pen, point, camera, "#86d0c0")
+    pen.save()
+    pen.translate(point.x, point.y)
+    ink.disc(pen, Vector { y: 3.0 }, 5.0, "#ffe6cf")
+    ink.shape(pen, "M-11 1L0 -9L11 1Z", "#e2b866")
+    pen.restore()
+  }
+
+  star = game.next_star() else return
+  point = bearing(camera, star) else return
+  draw_arrow(pen, point, camera, gold.css())
+  ink.sparkle(pen, point, 11.0, gold.css())
+}
+
+// Where the line to a place meets a frame just inside the screen, which clears the gauges.
+fn bearing(camera: Camera, place: Vector) -> Vector? {
+  if camera.shows(place, 0.0) { return none }
+  middle = camera.screen / 2.0
+  way = camera.to_screen(place) - middle
+  middle
+    + way / max(way.x.abs() / max(1.0, middle.x - 38.0), way.y.abs() / max(1.0, middle.y - 92.0))
+}
+
+fn draw_arrow(pen: Pen, point: Vector, camera: Camera, color: Str) {
+  ink.disc(pen, point, 17.0, "rgb(9 13 44 / 0.7)")
+  ink.ring(pen, point, 17.0, color, 1.2)
+  pen.save()
+  pen.translate(point.x, point.y)
+  pen.rotate((point - camera.screen / 2.0).angle())
+  ink.shape(pen, "M20 -7L30 0L20 7Z", color)
+  pen.restore()
+}
+
+test "a bearing points at a place that's off the screen, and not at one that's on it" {
+  camera = Camera { center: Vector {}, zoom: 1.0, screen: Vector { x: 876.0, y: 584.0 } }
+  expect bearing(camera, Vector { x: 300.0 }) is none
+  expect bearing(camera, Vector { x: 1600.0, y: 400.0 }) == Vector { x: 838.0, y: 392.0 }
+  expect bearing(camera, Vector { y: -400.0 }) == Vector { x: 438.0, y: 92.0 }
+}
