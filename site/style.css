@@ -2,6 +2,78 @@
 
 @palette { color: #e9b85f }
 
+:root {
+  --gold: #ffd68a;
+  --paper: #f4f1ff;
+  --dim: #b9c1ea;
+  --coral: #ff7076;
+  --edge: rgb(255 214 138 / 0.32);
+  --glass: rgb(9 13 44 / 0.78);
+  --font-sans: "Iowan Old Style", "Palatino Linotype", Palatino, Georgia, "Liberation Serif", serif;
+  --font-heading: var(--font-sans);
+}
+
 body { margin: 0; overflow: hidden; background: #090d2c }
-main { position: fixed; inset: 0 }
+main { position: fixed; inset: 0; color: var(--paper); font-size: 1.125rem; outline: none }
 canvas { position: absolute; inset: 0; width: 100%; height: 100%; touch-action: none }
+h1, h2, p { margin: 0 }
+h1, h2 { color: var(--gold); font-weight: 400; letter-spacing: 0; line-height: 1.08 }
+
+button {
+  min-height: 2.75rem;
+  padding-inline: 1.25rem;
+  border: 1px solid var(--edge);
+  border-radius: 2rem;
+  background: var(--glass);
+  color: var(--paper);
+  font-size: 1.05rem;
+}
+button:hover { border-color: var(--gold) }
+button:focus-visible { outline: 2px solid var(--paper); outline-offset: 2px }
+button.primary { background: var(--gold); color: #1b1438; font-weight: 700 }
+
+.how { color: var(--dim); font-size: 1rem }
+.for-touch { display: none }
+@media (pointer: coarse) {
+  .for-touch { display: block }
+  .for-mouse { display: none }
+}
+
+/* The title */
+
+.title {
+  position: absolute;
+  inset: 0;
+  display: flex;
+  flex-direction: column;
+  align-items: start;
+  gap: 1.1rem;
+  padding: clamp(1.25rem, 7vh, 4.5rem) clamp(1.25rem, 5vw, 4.5rem) 1.25rem;
+  overflow: auto;
+  background: linear-gradient(100deg, rgb(9 13 44 / 0.8), transparent 55%);
+}
+.title h1 { font-size: clamp(2.4rem, min(6vw, 11vh), 4.6rem) }
+.title h1 small { display: block; color: var(--paper); font-size: 0.45em; font-style: italic }
+.title p { max-width: 25rem }
+
+/* The pause, and the card at the end */
+
+.panel {
+  box-sizing: border-box;
+  width: min(27rem, 100vw - 1.5rem);
+  padding: 1.5rem;
+  border: 1px solid var(--edge);
+  border-radius: 1rem;
+  background: var(--glass);
+  color: var(--paper);
+  font-size: 1.1rem;
+  text-align: center;
+}
+.panel > * + * { margin: 0.8rem 0 0 }
+.panel h2 { font-size: 2rem }
+.panel footer { display: flex; flex-wrap: wrap; justify-content: center; gap: 0.5rem; margin-top: 1.2rem }
+dialog.panel { background: #10153c }
+
+.outcome { position: absolute; top: 50%; left: 50%; translate: -50% -50%; animation: appear 0.9s }
+
+@keyframes appear { from { opacity: 0 } }

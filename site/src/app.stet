@@ -1,5 +1,30 @@
+// A game in which the weaver crosses the sky on a bridge of forty magpies.
+import ./controls
+import ./game
+import ./menus
 import ./stage { Stage }
 
 view Page() {
-  <main class="dark"><Stage/></main>
+  <main class="dark" on.keydown={press(event)} on.keyup={game.let_go(event.code)}>
+    <Stage/>
+    match game.screen {
+      :title => <menus.Title/>
+      :paused => <menus.Pause/>
+      :playing => if game.scene.ending_to_show() is some(ending) {
+        <menus.Outcome ending={ending}/>
+      }
+    }
+  </main>
+}
+
+fn press(event: KeyEvent) {
+  if not game.is_steering or event.ctrl or event.meta or event.alt { return }
+  match event.code {
+    "Space" => if not event.repeat { game.leap() }
+    "Escape" | "KeyP" => if not event.repeat { game.pause() }
+    code if controls.direction_of(code) is not none => game.hold(code)
+    else => return
+  }
+
+  event.prevent_default()
 }

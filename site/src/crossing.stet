@@ -24,6 +24,12 @@ const star_refreshment = 0.15
 // She sets off once this many steps are ready for her.
 const steps_to_start = 9
 
+// Before her first step she waits at least this long, which gives the player time to look round.
+const opening_ticks = 120
+
+// Why there was no bird under her.
+pub type Mishap = sudden_turn | storm
+
 pub type Ending = met | out_of_thread | dawn
 pub type Phase = waiting | running | falling(ticks: Int) | over(Ending)
 
@@ -53,6 +59,7 @@ pub type Crossing {
   pub readonly steps: List<Step> = [],
   pub readonly stars_left: List<Vector>,
   pub readonly threads: Int = threads_at_start,
+  pub readonly last_mishap: Mishap? = none,
   pub readonly birds_fooled: Int = 0,
   pub readonly ticks_on_air: Int = 0,
   // The night's clock starts with her first step.
@@ -148,7 +155,7 @@ fn Crossing.wait_for_bridge(edit self, edit events: List<Event>) {
       or @flock.birds.any(bird => bird.number() == step.number and bird.is_in_place())
   })
 
-  if is_ready {
+  if is_ready and @age >= opening_ticks {
     @phase = :running
     @find_footing(edit events)
   }
@@ -172,8 +179,15 @@ fn Crossing.run(edit self, intent: Intent, edit events: List<Event>) {
     @end(:met, edit events)
   } else if @ticks_on_air > most_ticks_on_air {
     @phase = :falling(0)
+    @last_mishap = if is_near_storm(@night, @weaver) { :storm } else { :sudden_turn }
     events.push(:fell)
   }
+}
+
+fn is_near_storm(night: Night, weaver: Weaver) -> Bool {
+  [0.0, stride, 2.0 * stride].any(back => {
+    night.is_stormy_at(weaver.position - toward(weaver.heading) * back)
+  })
 }
 
 fn Crossing.find_footing(edit self, edit events: List<Event>) {

@@ -49,16 +49,17 @@ test "a steady curve fools no one, where swerving tires the flock and drops her"
   expect falls(play(edit steady, 12.0, intent: Intent { turn: 0.35 })) == 0
   expect steady.birds_fooled == 0 and steady.flock.stamina() > 0.7
 
-  for turn in [1.0, -1.0, 1.0] {
+  for turn in [0.0, 1.0, -1.0, 1.0] {
     events.append(play(edit swerving, 2.0, intent: Intent { turn }))
   }
 
+  expect swerving.last_mishap == :sudden_turn
   expect falls(events) > 0 and swerving.birds_fooled > 40 and swerving.flock.stamina() < 0.7
 }
 
 test "a storm has to be leapt" {
   var runner = Crossing(walled(700.0, 55.0)), leaper = Crossing(walled(700.0, 55.0))
-  expect falls(play(edit runner, 6.0)) == 1
+  expect falls(play(edit runner, 7.0)) == 1 and runner.last_mishap == :storm
 
   for _ in 0..720 {
     _ = leaper.tick(Intent { leaps: 590.0 < leaper.weaver.position.x < 600.0 })
@@ -71,7 +72,7 @@ test "a storm has to be leapt" {
 
 test "she can't leap from thin air to cross a wide storm" {
   var crossing = Crossing(walled(700.0, 300.0))
-  expect falls(play(edit crossing, 5.0, intent: Intent { leaps: true })) == 1
+  expect falls(play(edit crossing, 6.0, intent: Intent { leaps: true })) == 1
 }
 
 test "a thread puts her back well short of the storm, three times and no more" {
@@ -105,7 +106,7 @@ test "the next star is the one after a star that she missed, and last of all the
   (missed, second, third) = (Vector { y: 500.0 }, Vector { x: 300.0 }, Vector { x: 900.0 })
   var crossing = Crossing(Night { ..open_sky(), stars: [missed, second, third] })
   expect crossing.next_star() == missed
-  _ = play(edit crossing, 4.0)
+  _ = play(edit crossing, 5.0)
   expect crossing.next_star() == third
   _ = play(edit crossing, 4.0)
   expect crossing.next_star() == missed

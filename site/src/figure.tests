@@ -11,8 +11,8 @@ test "she never jumps across the screen, through a leap, a fall and the thread b
   }
 
   var game = Crossing(night), figure = Figure(game), highest = 0.0, lowest = 0.0
-  for tick in 0..600 {
-    _ = game.tick(Intent { leaps: tick == 120 })
+  for tick in 0..660 {
+    _ = game.tick(Intent { leaps: tick == 180 })
     figure.follow(game, 0.0)
     expect figure.velocity.length() * ticks.length < 30.0
     highest = min(highest, figure.feet.y)

@@ -1,18 +1,79 @@
 // The state of the page, and what moves it on.
+import ./controls { Controls }
 import ./nights
 import ./pilot { Pilot }
 import ./scene { Scene }
 import ./vector { Vector }
 
-pub var scene = Scene(nights.numbered(6), window_size())
+// The pilot runs this night behind the title.
+const title_night = 2
+
+pub type Screen = title | playing | paused
+
+pub var screen = Screen.title
+pub var night_number: nights.Number = 1
+pub var scene = Scene(nights.numbered(title_night), window_size())
+
+var controls = Controls()
 var pilot = Pilot()
+
+pub live is_steering = @screen == :playing and not @scene.crossing.is_over()
 
 pub fn window_size() -> Vector {
   (width, height) = Window.size()
   Vector { x: F64(max(width, 1)), y: F64(max(height, 1)) }
 }
 
+pub fn start(number: nights.Number) {
+  @night_number = number
+  @scene = Scene(nights.numbered(number), window_size())
+  @controls = Controls()
+  @screen = :playing
+}
+
+pub fn show_title() {
+  @scene = Scene(nights.numbered(title_night), window_size())
+  @pilot = Pilot()
+  @screen = :title
+}
+
+// A key that's let go during a pause may never be reported, so a pause lets go of them all.
+pub fn pause() {
+  if not @is_steering { return }
+  @controls = Controls()
+  @screen = :paused
+}
+
+pub fn resume() {
+  if @screen == :paused { @screen = :playing }
+}
+
+task pause_when_away {
+  loop {
+    await Window.wait_for(["blur"])
+    pause()
+  }
+}
+
+pub fn hold(code: Str) { @controls.hold(code) }
+pub fn let_go(code: Str) { @controls.let_go(code) }
+pub fn point_at(point: Vector?) { @controls.point_at(point) }
+pub fn leap() { @controls.leap() }
+
+// One frame.
 pub fn advance(seconds: F64) {
-  for _ in 0..@scene.pass(seconds) { _ = @scene.tick(@pilot.decide(@scene.crossing)) }
+  if @screen != :paused {
+    for _ in 0..@scene.pass(seconds) { tick() }
+  }
+
   @scene.aim_camera(seconds, window_size())
+}
+
+fn tick() {
+  if @screen == :title {
+    _ = @scene.tick(@pilot.decide(@scene.crossing))
+    if @scene.crossing.is_over() { show_title() }
+  } else {
+    _ = @scene.tick(@controls.intent(@scene.crossing.weaver, @scene.camera))
+  }
 }

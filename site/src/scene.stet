@@ -1,6 +1,6 @@
 // A crossing as it's watched: the rules' ticks fitted to the screen's frames, and the camera.
 import ./camera { Camera }
-import ./crossing { Crossing, Event, Intent }
+import ./crossing { Crossing, Ending, Event, Intent }
 import ./figure { Figure }
 import ./night { Night }
 import ./sparks { Spark }
@@ -10,12 +10,16 @@ import ./vector { Vector }
 // The sky starts to pale this long before dawn.
 const twilight_seconds = 22.0
 
+// The last moment plays out before its card appears, so a late press of Space can't dismiss it.
+const lingering_seconds = 1.8
+
 pub type Scene {
   pub readonly crossing: Crossing,
   pub readonly figure: Figure,
   pub readonly camera: Camera,
   pub readonly sparks: List<Spark> = [],
   pub readonly time: F64 = 0.0,
+  pub readonly seconds_since_end: F64 = 0.0,
   // The seconds that have passed since the last tick. The picture runs ahead by this much.
   pub readonly lead: F64 = 0.0,
 }
@@ -35,6 +39,7 @@ pub fn Scene.pass(edit self, seconds: F64) -> Int {
 
 pub fn Scene.tick(edit self, intent: Intent) -> List<Event> {
   events = @crossing.tick(intent)
+  if @crossing.is_over() { @seconds_since_end += ticks.length }
   @figure.follow(@crossing, @time)
   sparks.burn(edit @sparks)
   for event in events { @sparks.append(sparks.kindled_by(event)) }
@@ -49,6 +54,11 @@ pub fn Scene.aim_camera(edit self, seconds: F64, screen: Vector) {
 
   if @crossing.phase is :falling(_) { weaver.position = @figure.feet }
   @camera.chase(camera.following(weaver, screen), seconds, 0.35)
+}
+
+pub fn Scene.ending_to_show(self) -> Ending? {
+  :over(ending) = @crossing.phase else return none
+  if @seconds_since_end >= lingering_seconds { ending } else { none }
 }
 
 // From 0 in the deep of night to 1 at sunrise.

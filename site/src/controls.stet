@@ -1,0 +1,69 @@
+// Turns keys and a pointer into what the weaver does.
+import ./camera { Camera }
+import ./crossing { Intent }
+import ./ticks
+import ./vector { Vector, turn_between }
+import ./weaver { Weaver }
+
+// A leap that's asked for just before she lands is kept for this long.
+const leap_memory_ticks = 9
+
+// Within this many pixels of her, a pointer doesn't point anywhere.
+const dead_zone = 36.0
+
+// She takes up the player's steering over her first strides, wherever the pointer was left.
+const warm_up_distance = 220.0
+
+// Keys are named by their place on the keyboard, so W, A, S and D work in any layout.
+pub table direction_of(code: Str) -> Vector? {
+  "ArrowUp" or "KeyW"    => Vector { y: -1.0 }
+  "ArrowDown" or "KeyS"  => Vector { y: 1.0 }
+  "ArrowLeft" or "KeyA"  => Vector { x: -1.0 }
+  "ArrowRight" or "KeyD" => Vector { x: 1.0 }
+  else                   => none
+}
+
+pub type Controls {
+  keys: Set<Text> = Set(),
+  pointer: Vector? = none,
+  turn: F64 = 0.0,
+  leap_ticks: Int = 0,
+}
+
+pub fn Controls.new() -> Controls { Controls {} }
+
+pub fn Controls.hold(edit self, code: Str) {
+  @keys.add(code)
+  @pointer = none
+}
+
+pub fn Controls.let_go(edit self, code: Str) { @keys.swap_remove(code) }
+pub fn Controls.point_at(edit self, point: Vector?) { @pointer = point }
+pub fn Controls.leap(edit self) { @leap_ticks = leap_memory_ticks }
+
+// One tick. A key is all or nothing, so its turn builds up slowly, and a tap makes a gentle curve.
+pub fn Controls.intent(edit self, weaver: Weaver, camera: Camera) -> Intent {
+  @turn = if @keys.is_empty() {
+    ticks.eased(@turn, @turn_to_pointer(weaver, camera), 0.14)
+  } else {
+    ticks.eased(@turn, @turn_to_keys(weaver), 0.3)
+  }
+
+  leaps = @leap_ticks > 0
+  @leap_ticks = max(0, @leap_ticks - 1)
+  Intent { turn: @turn * min(1.0, weaver.distance / warm_up_distance), leaps }
+}
+
+fn Controls.turn_to_pointer(self, weaver: Weaver, camera: Camera) -> F64 {
+  point = @pointer else return 0.0
+  way = point - camera.to_screen(weaver.position)
+  if way.length() < dead_zone { return 0.0 }
+  (turn_between(weaver.heading, way.angle()) * 0.7).clamp(-1.0, 1.0)
+}
+
+fn Controls.turn_to_keys(self, weaver: Weaver) -> F64 {
+  var way = Vector {}
+  for code in @keys { way = way + (direction_of(code) else Vector {}) }
+  if way.length() == 0.0 { return 0.0 }
+  (turn_between(weaver.heading, way.angle()) * 0.6).clamp(-0.85, 0.85)
+}

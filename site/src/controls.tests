@@ -1,0 +1,45 @@
+import math { pi }
+
+const still_camera = Camera { center: Vector {}, zoom: 1.0, screen: Vector { x: 800.0, y: 600.0 } }
+
+fn turn_after(edit controls: Controls, count: Int, heading: F64 = 0.0) -> F64 {
+  weaver = Weaver { position: Vector {}, heading, distance: 1000.0 }
+  for _ in 1..count { _ = controls.intent(weaver, still_camera) }
+  controls.intent(weaver, still_camera).turn
+}
+
+test "Up turns her toward the top of the screen, whichever way she's running" {
+  var controls = Controls()
+  controls.hold("ArrowUp")
+  expect turn_after(edit controls, 120) < -0.8
+  expect turn_after(edit controls, 120, heading: pi) > 0.8
+  expect turn_after(edit controls, 120, heading: -pi / 2.0).abs() < 0.01
+}
+
+test "a tap is gentle, and opposite keys cancel out" {
+  var controls = Controls()
+  controls.hold("KeyS")
+  expect 0.1 < turn_after(edit controls, 6) < 0.3
+  controls.hold("ArrowUp")
+  expect turn_after(edit controls, 120).abs() < 0.01
+}
+
+test "she turns toward the pointer, unless it's on top of her or a key has taken over" {
+  var controls = Controls()
+  controls.point_at(Vector { x: 600.0, y: 500.0 })
+  expect turn_after(edit controls, 120).is_near(0.55, 0.01)
+  controls.hold("KeyD")
+  controls.let_go("KeyD")
+  expect turn_after(edit controls, 120).abs() < 0.01
+  controls.point_at(Vector { x: 400.0, y: 320.0 })
+  expect turn_after(edit controls, 120).abs() < 0.01
+}
+
+test "a leap is remembered briefly" {
+  var controls = Controls()
+  weaver = Weaver { position: Vector {}, heading: 0.0 }
+  controls.leap()
+  for tick in 0..20 {
+    expect controls.intent(weaver, still_camera).leaps == (tick < 9)
+  }
+}
