@@ -33,9 +33,9 @@ button:focus-visible { outline: 2px solid var(--paper); outline-offset: 2px }
 button.primary { background: var(--gold); color: #1b1438; font-weight: 700 }
 
 .how { color: var(--dim); font-size: 1rem }
-.for-touch { display: none }
+.for-touch, button.for-touch { display: none }
 @media (pointer: coarse) {
-  .for-touch { display: block }
+  .for-touch, button.for-touch { display: block }
   .for-mouse { display: none }
 }
 
@@ -55,6 +55,63 @@ button.primary { background: var(--gold); color: #1b1438; font-weight: 700 }
 .title h1 { font-size: clamp(2.4rem, min(6vw, 11vh), 4.6rem) }
 .title h1 small { display: block; color: var(--paper); font-size: 0.45em; font-style: italic }
 .title p { max-width: 25rem }
+
+/* The gauges let the pointer through to the sky. */
+
+.gauges, .advice, .roll { position: absolute; pointer-events: none; user-select: none; text-shadow: 0 1px 6px #090d2c }
+
+.gauges {
+  inset: 0 0 auto;
+  display: flex;
+  align-items: center;
+  gap: 0.5rem;
+  padding: 0.75rem 1rem 1.5rem 1.25rem;
+  background: linear-gradient(rgb(9 13 44 / 0.7), transparent);
+}
+.gauges h2 { flex: 1; font-size: 1.4rem }
+.gauges small, .gauges dt {
+  display: block;
+  color: var(--dim);
+  font-size: 0.72rem;
+  line-height: 1.5;
+  letter-spacing: 0.12em;
+  text-transform: uppercase;
+}
+.gauges dl { display: flex; gap: 1.4rem; margin: 0 0.8rem 0 0; white-space: nowrap }
+.gauges dd { margin: 0; font-size: 1.25rem; line-height: 1.1; font-variant-numeric: lining-nums tabular-nums }
+.gauges .low dd { color: var(--coral) }
+button.round { flex: none; width: 2.75rem; padding: 0; pointer-events: auto }
+
+.advice {
+  inset: 4.6rem 1rem auto;
+  width: fit-content;
+  max-width: 36rem;
+  margin: auto;
+  padding: 0.4rem 1.1rem;
+  border-radius: 1.2rem;
+  background: rgb(9 13 44 / 0.66);
+  font-size: 1.2rem;
+  font-style: italic;
+  text-align: center;
+  text-wrap: balance;
+}
+.advice:empty { padding: 0 }
+
+.roll { bottom: 0.7rem; left: 50%; width: min(18rem, 32vw); translate: -50%; color: var(--dim); font-size: 0.85rem; text-align: center; white-space: nowrap }
+.marks { display: flex; align-items: end; gap: 1%; height: 1.5rem }
+.marks i { flex: 1; border-radius: 2px; background: #4f86d6 }
+.marks .holding { background: var(--gold) }
+.marks .fooled { background: var(--coral) }
+
+button.leap { position: absolute; right: 1rem; bottom: 1rem; width: 5.5rem; height: 5.5rem; border-radius: 50%; border-color: var(--gold); touch-action: none; user-select: none }
+
+@media (max-width: 600px) {
+  .gauges { padding-inline: 0.9rem 0.6rem }
+  .gauges h2 { position: absolute; width: 1px; overflow: hidden; clip-path: inset(50%) }
+  .gauges dl { flex: 1 }
+  .advice { font-size: 1.1rem }
+  .roll { font-size: 0.75rem; left: 53% }
+}
 
 /* The pause, and the card at the end */
 

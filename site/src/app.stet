@@ -1,12 +1,14 @@
 // A game in which the weaver crosses the sky on a bridge of forty magpies.
 import ./controls
 import ./game
+import ./gauges { Gauges }
 import ./menus
 import ./stage { Stage }
 
 view Page() {
   <main class="dark" on.keydown={press(event)} on.keyup={game.let_go(event.code)}>
     <Stage/>
+    if game.is_under_way { <Gauges crossing={game.scene.crossing}/> }
     match game.screen {
       :title => <menus.Title/>
       :paused => <menus.Pause/>

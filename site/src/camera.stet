@@ -22,6 +22,29 @@ pub fn following(weaver: Weaver, screen: Vector) -> Camera {
   Camera { center: weaver.position + lead, zoom, screen }
 }
 
+// A part of the screen.
+pub data Frame { corner: Vector, size: Vector }
+
+pub fn Frame.inset(self, margin: F64) -> Frame {
+  size = Vector { x: max(1.0, @size.x - 2.0 * margin), y: max(1.0, @size.y - 2.0 * margin) }
+  Frame { corner: @corner + (@size - size) / 2.0, size }
+}
+
+// The closest view that has all of these places in the frame.
+pub fn framing(places: [Vector], frame: Frame, screen: Vector) -> Camera {
+  var low = places.first() else Vector {}
+  var high = low
+  for place in places {
+    low = Vector { x: min(low.x, place.x), y: min(low.y, place.y) }
+    high = Vector { x: max(high.x, place.x), y: max(high.y, place.y) }
+  }
+
+  span = high - low
+  zoom = min(frame.size.x / max(span.x, 1.0), frame.size.y / max(span.y, 1.0))
+  off_center = frame.corner + frame.size / 2.0 - screen / 2.0
+  Camera { center: low.blend(high, 0.5) - off_center / zoom, zoom, screen }
+}
+
 // Moves part of the way to another view, lagging behind it by about `lag` seconds.
 pub fn Camera.chase(edit self, target: Camera, seconds: F64, lag: F64) {
   share = 1.0 - (-seconds / lag).exp()
@@ -37,4 +60,12 @@ test "a place in the sky and its point on the screen lead back to each other" {
   expect camera.to_screen(Vector { x: 110.0, y: -50.0 }) == Vector { x: 420.0, y: 200.0 }
   expect camera.to_sky(Vector { x: 420.0, y: 200.0 }) == Vector { x: 110.0, y: -50.0 }
   expect camera.shows(Vector { x: 305.0 }, 10.0) and not camera.shows(Vector { x: 315.0 }, 10.0)
+}
+
+test "a framing fills the frame one way, and is centered in it the other" {
+  frame = Frame { corner: Vector { x: 10.0, y: 20.0 }, size: Vector { x: 200.0, y: 200.0 } }
+  (left, right) = (Vector { x: -400.0, y: 100.0 }, Vector { x: 400.0, y: -300.0 })
+  camera = framing([left, Vector {}, right], frame, Vector { x: 800.0, y: 600.0 })
+  expect camera.to_screen(left) == Vector { x: 10.0, y: 170.0 }
+  expect camera.to_screen(right) == Vector { x: 210.0, y: 70.0 }
 }

@@ -17,7 +17,8 @@ pub var scene = Scene(nights.numbered(title_night), window_size())
 var controls = Controls()
 var pilot = Pilot()
 
-pub live is_steering = @screen == :playing and not @scene.crossing.is_over()
+pub live is_under_way = @screen != :title and not @scene.crossing.is_over()
+pub live is_steering = @screen == :playing and @is_under_way
 
 pub fn window_size() -> Vector {
   (width, height) = Window.size()

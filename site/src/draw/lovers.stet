@@ -5,7 +5,7 @@ import math { pi }
 import ../crossing { Crossing }
 import ../figure { Figure }
 import ../forecast { stride }
-import ../vector { Vector, toward }
+import ../vector { Vector }
 import ./ink { Pen, coral, gold, silver }
 
 const skin = "#ffe6cf"
@@ -43,7 +43,9 @@ pub fn draw_weaver(pen: Pen, figure: Figure, game: Crossing, time: F64, lead: F6
   }
 
   pen.translate(figure.feet.x, figure.feet.y - if is_striding { swing.abs() * 3.0 } else { 0.0 })
-  pen.scale(figure.facing, 1)
+
+  // She narrows as she turns round, but never so far that she disappears.
+  pen.scale((0.6 + 0.4 * figure.facing.abs()).copysign(figure.facing), 1)
   pen.rotate(figure.lean)
   draw_body(pen, swing, min(1.0, figure.velocity.length() / 190.0), time)
   draw_head(pen)
@@ -142,7 +144,11 @@ fn draw_ox(pen: Pen, time: F64) {
 
 // Her bank is behind her first step.
 pub fn draw_home_bank(pen: Pen, start: Vector, heading: F64) {
-  draw_bank(pen, start - Vector { x: (100.0).copysign(toward(heading).x) })
+  pen.save()
+  pen.translate(start.x, start.y)
+  pen.scale((1.0).copysign(-heading.cos()), 1)
+  draw_bank(pen, Vector { x: 85.0 })
+  pen.restore()
 }
 
 // A lucky cloud, with a flat top at `top` and curls along its underside.

@@ -5,10 +5,11 @@ import ./guides
 import ./ink { Pen, gold }
 import ./lovers
 import ./magpies
+import ./map
 import ./sky
 import ./storms
 
-pub fn draw(pen: Pen, river: HTMLCanvasElement, scene: Scene) {
+pub fn draw(pen: Pen, river: HTMLCanvasElement, scene: Scene, shows_way: Bool) {
   crossing = scene.crossing
   pen.line_cap = :round
   pen.line_join = :round
@@ -28,5 +29,8 @@ pub fn draw(pen: Pen, river: HTMLCanvasElement, scene: Scene) {
   }
 
   pen.restore()
-  if not crossing.is_over() { guides.draw_bearings(pen, crossing, scene.camera) }
+  if shows_way {
+    guides.draw_bearings(pen, crossing, scene.camera)
+    map.draw(pen, crossing, scene.camera.screen)
+  }
 }

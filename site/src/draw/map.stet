@@ -1,0 +1,47 @@
+// A small map of the whole night, in the bottom left corner.
+import browser
+import ../camera { Camera, Frame }
+import ../crossing { Crossing }
+import ../vector { Vector }
+import ./ink { Pen, coral, gold, silver }
+
+pub fn draw(pen: Pen, game: Crossing, screen: Vector) {
+  width = min(screen.x * 0.3, screen.y * 0.27).clamp(60.0, 190.0)
+  size = Vector { x: width, y: width * 0.66 }
+  frame = Frame { corner: Vector { x: 14.0, y: screen.y - size.y - 14.0 }, size }
+  night = game.night
+
+  // The map widens to keep her on it, however far she strays.
+  landmarks = night.stars + [night.start, night.herdsman, game.weaver.position]
+  overview = camera.framing(landmarks, frame.inset(13.0), screen)
+
+  pen.save()
+  pen.begin_path()
+  pen.round_rect(frame.corner.x, frame.corner.y, size.x, size.y, 10.0)
+  pen.fill_style = "rgb(9 13 44 / 0.72)"
+  pen.fill()
+  pen.stroke_style = gold.css(alpha: 0.32)
+  pen.line_width = 1
+  pen.stroke()
+  pen.clip()
+  draw_landmarks(pen, game, overview)
+  pen.restore()
+}
+
+fn draw_landmarks(pen: Pen, game: Crossing, overview: Camera) {
+  for storm in game.night.storms {
+    (from, to) = (overview.to_screen(storm.from), overview.to_screen(storm.to))
+    match storm.shape {
+      :cloud => ink.disc(pen, from, storm.radius * overview.zoom, "#493a80")
+      :rift => ink.line(pen, [from, to], coral.css(alpha: 0.55), 2.0)
+    }
+  }
+
+  for step in game.steps {
+    ink.disc(pen, overview.to_screen(step.place), 0.7, silver.css())
+  }
+
+  for star in game.stars_left { ink.sparkle(pen, overview.to_screen(star), 5.0, gold.css()) }
+  ink.disc(pen, overview.to_screen(game.night.herdsman), 3.5, "#86d0c0")
+  ink.disc(pen, overview.to_screen(game.weaver.position), 3.2, "#ffd0d4")
+}
