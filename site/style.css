@@ -8,7 +8,7 @@
   --dim: #b9c1ea;
   --coral: #ff7076;
   --edge: rgb(255 214 138 / 0.32);
-  --glass: rgb(9 13 44 / 0.78);
+  --glass: rgb(9 13 44 / 0.86);
   --font-sans: "Iowan Old Style", "Palatino Linotype", Palatino, Georgia, "Liberation Serif", serif;
   --font-heading: var(--font-sans);
 }
@@ -131,6 +131,29 @@ button.leap { position: absolute; right: 1rem; bottom: 1rem; width: 5.5rem; heig
 .panel footer { display: flex; flex-wrap: wrap; justify-content: center; gap: 0.5rem; margin-top: 1.2rem }
 dialog.panel { background: #10153c }
 
-.outcome { position: absolute; top: 50%; left: 50%; translate: -50% -50%; animation: appear 0.9s }
+.parting { position: absolute; top: 50%; left: 50%; translate: -50% -50%; animation: appear 0.9s }
+
+/* scene.stet fits the constellation into the space that this card leaves. */
+.meeting {
+  position: absolute;
+  top: 50%;
+  right: 20px;
+  width: 340px;
+  max-height: calc(100% - 1rem);
+  padding: 1.2rem;
+  overflow: auto;
+  translate: 0 -50%;
+  animation: appear 1.4s;
+}
+.meeting h2 { margin-top: 0.3rem; font-size: 1.85rem }
+.meeting dl { display: grid; grid-template-columns: 1fr 1fr; gap: 0.5rem }
+.meeting dt { color: var(--dim); font-size: 0.85rem }
+.meeting dd { margin: 0; font-size: 1.35rem; line-height: 1.15 }
+.meeting footer { display: grid; grid-template-columns: 1fr 1fr; margin-top: 1rem }
+.meeting button { padding-inline: 0.5rem }
+
+@media (orientation: portrait) {
+  .meeting { inset: auto 0 10px; margin-inline: auto; max-width: calc(100% - 20px); translate: none }
+}
 
 @keyframes appear { from { opacity: 0 } }

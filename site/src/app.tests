@@ -1,4 +1,8 @@
 import test_tabs { BrowserTab, becomes_true, css, open_blank_tab, role, wait }
+import ./controls { Controls }
+import ./nights
+import ./scene { Scene }
+import ./vector { Vector }
 
 with test_tabs
 
@@ -13,9 +17,14 @@ fn open_game() -> BrowserTab {
 
 fn shown(tab: BrowserTab, selector: Str) -> Text { tab.texts(css(selector)).join("|") }
 
+fn mouse_for(heading: F64) -> Vector {
+  Vector { x: (400.0 + heading.cos() * 290.0).round(), y: (300.0 + heading.sin() * 290.0).round() }
+}
+
 // Holds the mouse in the direction of a heading, as seen from the middle of the window.
 fn aim(tab: BrowserTab, heading: F64, time: Duration) {
-  tab.point_at(css("canvas"), 400.0 + heading.cos() * 290.0, 300.0 + heading.sin() * 290.0)
+  point = mouse_for(heading)
+  tab.point_at(css("canvas"), point.x, point.y)
   wait(time)
 }
 
@@ -77,4 +86,61 @@ test "whipping the mouse about fools the birds, and costs her a thread of silk" 
   expect tab.count(css(".marks .fooled")) > 5
   expect becomes_true(3s, () => shown(tab, "#silk") == "2 of 3")
   expect shown(tab, ".advice") == "Too sudden! The birds guessed wrong."
+}
+
+// The mouse is held at each of these headings for eleven frames, after 28 frames of leaving it
+// alone.
+const arch_headings = [-0.28, -0.22, 0.3, 0.42, 0.62]
+
+// Follows the first night's arch with the mouse, and waits for the card.
+fn cross_the_arch(tab: BrowserTab) {
+  wait(5600ms)
+  for heading in arch_headings { aim(tab, heading, 2200ms) }
+  expect becomes_true(9s, () => tab.is_visible("Run again"))
+}
+
+// The same run with no page, which says where her footholds were.
+fn rehearse_the_arch() -> Scene {
+  screen = Vector { x: 800.0, y: 600.0 }
+  var scene = Scene(nights.numbered(1), screen), controls = Controls()
+  for frame in 0..140 {
+    if frame >= 28 {
+      controls.point_at(mouse_for(arch_headings[min(4, (frame - 28) / 11)]))
+    }
+
+    for _ in 0..scene.pass(0.2) {
+      _ = scene.tick(controls.intent(scene.crossing.weaver, scene.camera))
+    }
+
+    scene.aim_camera(0.2, screen, false)
+  }
+
+  scene
+}
+
+fn is_lit(tab: BrowserTab, point: Vector) -> Bool {
+  tab.color_at(css("canvas"), point.x, point.y).r > 150
+}
+
+test "when she reaches the herdsman, every foothold lights up, and the card counts them" {
+  set_time_limit(120s)
+  tab = open_game()
+  tab.click("Step onto the sky")
+  cross_the_arch(tab)
+  wait(4s)
+
+  rehearsal = rehearse_the_arch()
+  steps = rehearsal.crossing.steps
+  expect shown(tab, ".meeting h2") == "The Faithful Bow"
+  expect tab.texts(css(".meeting dd")) == ["{steps.size}", "3 of 3", "0", "16.7 s"]
+
+  // The last few are behind the lovers and the birds that circle them.
+  for step in steps[..steps.size - 12] {
+    point = rehearsal.camera.to_screen(step.place)
+    expect is_lit(tab, point) and not is_lit(tab, point + Vector { y: 45.0 })
+    expect point.x < tab.bounding_box(css(".meeting")).x
+  }
+
+  tab.click("Next night")
+  expect shown(tab, ".gauges h2") == "Night 2 The Winding River"
 }

@@ -82,6 +82,8 @@ pub fn Crossing.is_over(self) -> Bool { @phase is :over(_) }
 pub fn Crossing.seconds_run(self) -> F64 { F64(@ticks_run) / F64(ticks.per_second) }
 pub fn Crossing.stars_gathered(self) -> Int { @night.stars.size - @stars_left.size }
 
+pub fn Crossing.leaps(self) -> Int { @steps.count(step => step.arrival == :leap) }
+
 pub fn Crossing.ticks_until_dawn(self) -> Int {
   @night.seconds_until_dawn * ticks.per_second - @ticks_run
 }

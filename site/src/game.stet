@@ -67,13 +67,13 @@ pub fn advance(seconds: F64) {
     for _ in 0..@scene.pass(seconds) { tick() }
   }
 
-  @scene.aim_camera(seconds, window_size())
+  @scene.aim_camera(seconds, window_size(), @screen == :title)
 }
 
 fn tick() {
   if @screen == :title {
     _ = @scene.tick(@pilot.decide(@scene.crossing))
-    if @scene.crossing.is_over() { show_title() }
+    if @scene.ending_to_show() is not none { show_title() }
   } else {
     _ = @scene.tick(@controls.intent(@scene.crossing.weaver, @scene.camera))
   }

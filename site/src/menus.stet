@@ -1,7 +1,9 @@
 // The title, the pause, and the card that ends a night.
 import widgets/dialog
-import ./crossing { Ending }
+import ./constellation { Constellation }
+import ./crossing { Crossing, Ending }
 import ./game
+import ./nights
 
 pub view Title() {
   <section class="title">
@@ -39,18 +41,48 @@ pub view Pause() {
 }
 
 pub view Outcome(ending: Ending) {
-  <section class="panel outcome">
-    match ending {
-      :met => <h2>"Together at last"</h2>
-      :dawn => {
-        <h2>"Dawn came first"</h2>
-        <p>"The magpies have gone home. The green arrow always points to the herdsman."</p>
-      }
-      :out_of_thread => {
-        <h2>"Her silk ran out"</h2>
-        <p>"Ease into each turn, and leap where the bridge has a gap."</p>
-      }
+  match ending {
+    :met => if game.scene.constellation is some(figure) {
+      <Meeting figure={figure} crossing={game.scene.crossing}/>
     }
+    :dawn => <Parting title="Dawn came first">
+      "The magpies have gone home. The green arrow points to the herdsman."
+    </Parting>
+    :out_of_thread => <Parting title="Her silk ran out">
+      "Ease into each turn, and leap where the bridge has a gap."
+    </Parting>
+  }
+}
+
+view Meeting(figure: Constellation, crossing: Crossing) {
+  next = nights.Number.of(game.night_number + 1)
+
+  <section class="panel meeting">
+    <p class="how">"They meet, under a new constellation"</p>
+    <h2>{figure.name}</h2>
+    <dl>
+      <div><dt>"Footholds lit"</dt><dd>"{figure.stars.size}"</dd></div>
+      <div>
+        <dt>"Stars gathered"</dt>
+        <dd>"{crossing.stars_gathered()} of {crossing.night.stars.size}"</dd>
+      </div>
+      <div><dt>"Wrong guesses"</dt><dd>"{crossing.birds_fooled}"</dd></div>
+      <div><dt>"Time"</dt><dd>"{crossing.seconds_run().to_fixed(1)} s"</dd></div>
+    </dl>
+    <footer>
+      if next is some(number) {
+        <button class="primary" autofocus on.click={game.start(number)}>"Next night"</button>
+      }
+      <button on.click={game.start(game.night_number)}>"Run again"</button>
+      <button autofocus={next is none} on.click={game.show_title()}>"All nights"</button>
+    </footer>
+  </section>
+}
+
+view Parting(title: Str, children: view()) {
+  <section class="panel parting">
+    <h2>{title}</h2>
+    <p>children()</p>
     <footer>
       <button class="primary" autofocus on.click={game.start(game.night_number)}>
         "Try again"

@@ -1,5 +1,6 @@
 // A crossing as it's watched: the rules' ticks fitted to the screen's frames, and the camera.
-import ./camera { Camera }
+import ./camera { Camera, Frame }
+import ./constellation { Constellation }
 import ./crossing { Crossing, Ending, Event, Intent }
 import ./figure { Figure }
 import ./night { Night }
@@ -13,11 +14,16 @@ const twilight_seconds = 22.0
 // The last moment plays out before its card appears, so a late press of Space can't dismiss it.
 const lingering_seconds = 1.8
 
+// After the lovers meet, the camera rests on them, and then pulls back as the stars light.
+const embrace_seconds = 1.5
+const lighting_seconds = 3.2
+
 pub type Scene {
   pub readonly crossing: Crossing,
   pub readonly figure: Figure,
   pub readonly camera: Camera,
   pub readonly sparks: List<Spark> = [],
+  pub readonly constellation: Constellation? = none,
   pub readonly time: F64 = 0.0,
   pub readonly seconds_since_end: F64 = 0.0,
   // The seconds that have passed since the last tick. The picture runs ahead by this much.
@@ -41,30 +47,81 @@ pub fn Scene.tick(edit self, intent: Intent) -> List<Event> {
   events = @crossing.tick(intent)
   if @crossing.is_over() { @seconds_since_end += ticks.length }
   @figure.follow(@crossing, @time)
+  if events.has(:ended(:met)) { @constellation = constellation.left_by(@crossing) }
   sparks.burn(edit @sparks)
   for event in events { @sparks.append(sparks.kindled_by(event)) }
   events
 }
 
-pub fn Scene.aim_camera(edit self, seconds: F64, screen: Vector) {
+// Behind the title, the action keeps clear of the words.
+pub fn Scene.aim_camera(edit self, seconds: F64, screen: Vector, is_behind_title: Bool) {
+  if @constellation is not none and not is_behind_title {
+    @camera.chase(@view_of_finale(screen), seconds, 0.55)
+    return
+  }
+
+  var target = @view_of_weaver(screen)
+  if is_behind_title {
+    target.center = target.center - room_for_title(screen) / target.zoom
+  }
+
+  @camera.chase(target, seconds, 0.35)
+}
+
+fn Scene.view_of_weaver(self, screen: Vector) -> Camera {
   var weaver = copy @crossing.weaver
   if @crossing.phase == :running {
     weaver.position = weaver.position + weaver.velocity() * @lead
   }
 
   if @crossing.phase is :falling(_) { weaver.position = @figure.feet }
-  @camera.chase(camera.following(weaver, screen), seconds, 0.35)
+  camera.following(weaver, screen)
+}
+
+fn room_for_title(screen: Vector) -> Vector {
+  if screen.x > screen.y { Vector { x: screen.x * 0.24 } } else { Vector { y: screen.y * 0.12 } }
+}
+
+fn Scene.view_of_finale(self, screen: Vector) -> Camera {
+  if @seconds_since_end >= embrace_seconds { return @overview(beside_card(screen), screen) }
+  zoom = camera.following(@crossing.weaver, screen).zoom * 1.6
+  Camera { center: @crossing.night.herdsman - Vector { y: 40.0 }, zoom, screen }
+}
+
+// The view that has every foothold and the lovers' bank in a frame.
+pub fn Scene.overview(self, frame: Frame, screen: Vector) -> Camera {
+  herdsman = @crossing.night.herdsman
+  bank = [herdsman + Vector { x: 150.0, y: 60.0 }, herdsman - Vector { x: 60.0, y: 90.0 }]
+  camera.framing(@crossing.steps.map(step => step.place) + bank, frame, screen)
+}
+
+// The part of the screen that the closing card leaves free. style.css puts the card on the right
+// of a wide screen, and at the bottom of a tall one.
+fn beside_card(screen: Vector) -> Frame {
+  card = if screen.x > screen.y { Vector { x: 360.0 } } else { Vector { y: 330.0 } }
+  Frame { corner: Vector {}, size: screen - card }.inset(min(screen.x, screen.y) * 0.09)
+}
+
+// How much of the constellation has lit, from 0 to 1.
+pub fn Scene.share_lit(self) -> F64 {
+  ((@seconds_since_end - embrace_seconds - 0.4) / lighting_seconds).clamp(0.0, 1.0)
+}
+
+// How far the storms and the dawn have cleared since the lovers met, from 0 to 1.
+pub fn Scene.calm(self) -> F64 {
+  if @constellation is none { 0.0 } else { min(1.0, @seconds_since_end / embrace_seconds) }
 }
 
 pub fn Scene.ending_to_show(self) -> Ending? {
   :over(ending) = @crossing.phase else return none
-  if @seconds_since_end >= lingering_seconds { ending } else { none }
+  delay = lingering_seconds + if ending == :met { embrace_seconds } else { 0.0 }
+  if @seconds_since_end >= delay { ending } else { none }
 }
 
 // From 0 in the deep of night to 1 at sunrise.
 pub fn Scene.dawn(self) -> F64 {
   seconds_left = F64(@crossing.ticks_until_dawn()) * ticks.length
-  (1.0 - seconds_left / twilight_seconds).clamp(0.0, 1.0)
+  (1.0 - seconds_left / twilight_seconds).clamp(0.0, 1.0) * (1.0 - @calm())
 }
 
 test "a second is sixty ticks at any frame rate" {

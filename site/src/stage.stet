@@ -56,7 +56,8 @@ fn animate(canvas: HTMLCanvasElement) {
     game.advance(min(now - last_frame, longest_frame_ms) / 1000.0)
     last_frame = now
     fit_to_window(canvas, pen)
-    picture.draw(pen, river, game.scene, game.is_under_way)
+    picture.draw(pen, river, game.scene, game.scene.camera)
+    if game.is_under_way { picture.draw_directions(pen, game.scene) }
   }
 }
 

@@ -1,6 +1,8 @@
 // One frame, from the back to the front.
 import browser
+import ../camera { Camera }
 import ../scene { Scene }
+import ./finale
 import ./guides
 import ./ink { Pen, gold }
 import ./lovers
@@ -9,18 +11,50 @@ import ./map
 import ./sky
 import ./storms
 
-pub fn draw(pen: Pen, river: HTMLCanvasElement, scene: Scene, shows_way: Bool) {
-  crossing = scene.crossing
+const fade_in_seconds = 0.5
+
+pub fn draw(pen: Pen, river: HTMLCanvasElement, scene: Scene, camera: Camera) {
   pen.line_cap = :round
   pen.line_join = :round
-  sky.draw(pen, river, scene.camera, scene.dawn(), scene.time)
+  sky.draw(pen, river, camera, scene.dawn(), scene.time)
+  draw_weather(pen, scene, camera)
+  if scene.constellation is some(figure) {
+    finale.draw(pen, figure, camera, scene.share_lit(), scene.time)
+  }
 
-  ink.look_through(pen, scene.camera)
-  storms.draw(pen, crossing.night.storms, scene.camera, scene.time)
-  guides.draw_embers(pen, crossing, scene.camera)
-  guides.draw_stars(pen, crossing.stars_left, scene.camera, scene.time)
-  guides.draw_forecast(pen, crossing)
-  lovers.draw_home_bank(pen, crossing.night.start, crossing.night.heading)
+  draw_cast(pen, scene, camera)
+
+  // Each night fades in, so that a new one doesn't start with a jolt.
+  if scene.time < fade_in_seconds {
+    pen.fill_style = "rgb(9 13 44 / {(1.0 - scene.time / fade_in_seconds).to_fixed(2)})"
+    pen.fill_rect(0, 0, camera.screen.x, camera.screen.y)
+  }
+}
+
+pub fn draw_directions(pen: Pen, scene: Scene) {
+  guides.draw_bearings(pen, scene.crossing, scene.camera)
+  map.draw(pen, scene.crossing, scene.camera.screen)
+}
+
+// All of this clears away when the lovers meet.
+fn draw_weather(pen: Pen, scene: Scene, camera: Camera) {
+  crossing = scene.crossing
+  ink.look_through(pen, camera)
+  guides.draw_embers(pen, crossing, camera)
+  if scene.calm() < 1.0 {
+    pen.global_alpha = 1.0 - scene.calm()
+    storms.draw(pen, crossing.night.storms, camera, scene.time)
+    guides.draw_stars(pen, crossing.stars_left, camera, scene.time)
+    guides.draw_forecast(pen, crossing)
+    lovers.draw_home_bank(pen, crossing.night.start, crossing.night.heading)
+  }
+
+  pen.restore()
+}
+
+fn draw_cast(pen: Pen, scene: Scene, camera: Camera) {
+  crossing = scene.crossing
+  ink.look_through(pen, camera)
   lovers.draw_herdsman(pen, crossing.night.herdsman, scene.time)
   magpies.draw(pen, crossing.flock, crossing.weaver.heading, scene.time, scene.lead)
   lovers.draw_weaver(pen, scene.figure, crossing, scene.time, scene.lead)
@@ -29,8 +63,4 @@ pub fn draw(pen: Pen, river: HTMLCanvasElement, scene: Scene, shows_way: Bool) {
   }
 
   pen.restore()
-  if shows_way {
-    guides.draw_bearings(pen, crossing, scene.camera)
-    map.draw(pen, crossing, scene.camera.screen)
-  }
 }

@@ -77,7 +77,7 @@ pub fn draw(pen: Pen, river: HTMLCanvasElement, camera: Camera, dawn: F64, time:
   draw_drifting_stars(pen, camera, time)
   pen.global_alpha = 1.0
 
-  draw_moon(pen, Vector { x: screen.x * 0.87, y: screen.y * 0.3 } - far_shift(camera) * 30.0)
+  draw_moon(pen, Vector { x: screen.x * 0.87, y: screen.y * 0.2 } - far_shift(camera) * 30.0)
   for ridge in 0..3 { draw_ridge(pen, camera, ridge, dawn) }
 }
 

@@ -1,0 +1,36 @@
+import ./crossing { Arrival }
+import ./nights
+import ./pilot { Pilot }
+
+fn step(x: Int, y: Int, arrival: Arrival = :stride) -> Step {
+  Step { place: Vector { x: F64(x), y: F64(y) }, heading: 0.0, arrival }
+}
+
+test "lines run from corner to corner, and break at a fall" {
+  corner = [step(0, 0), step(100, 10), step(200, 0), step(200, 100), step(200, 200)]
+  expect join_up(corner) == [Line { from: 0, to: 2 }, Line { from: 2, to: 4 }]
+
+  fall = [step(0, 0), step(100, 0), step(200, 0), step(100, 0, arrival: :thread), step(300, 0)]
+  expect join_up(fall) == [Line { from: 0, to: 2 }, Line { from: 3, to: 4 }]
+  expect join_up([]).is_empty() and join_up([step(0, 0)]).is_empty()
+}
+
+fn likeness_of(points: [(Int, Int)]) -> Text {
+  steps = points.map(((x, y)) => step(x * 100, y * 100))
+  likeness(steps.map(it => it.place), join_up(steps))
+}
+
+test "a figure is named for its shape" {
+  expect likeness_of([]) == "Needle" and likeness_of([(0, 0), (4, 0), (9, 0)]) == "Needle"
+  expect likeness_of([(0, 0), (4, -3), (8, 0)]) == "Bow"
+  expect likeness_of([(0, 0), (3, -3), (6, 3), (9, 0)]) == "Swallow"
+  expect likeness_of([(0, 0), (2, 3), (4, 0), (6, 3), (8, 0), (10, 3)]) == "Dragon"
+  expect likeness_of([(0, 0), (9, 0), (9, 9), (2, 9), (2, 3)]) == "Conch"
+  expect likeness_of([(0, 0), (6, 0), (6, -3), (3, -3), (3, 3), (12, 3)]) == "Love Knot"
+}
+
+test "the seventh night's stars lead her round a heart" {
+  var game = Crossing(nights.numbered(7)), pilot = Pilot()
+  while not game.is_over() { _ = game.tick(pilot.decide(game)) }
+  expect left_by(game).name == "The Jeweled Heart"
+}
