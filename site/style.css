@@ -54,7 +54,37 @@ button.primary { background: var(--gold); color: #1b1438; font-weight: 700 }
 }
 .title h1 { font-size: clamp(2.4rem, min(6vw, 11vh), 4.6rem) }
 .title h1 small { display: block; color: var(--paper); font-size: 0.45em; font-style: italic }
-.title p { max-width: 25rem }
+.title > * { flex: none }
+.title p { max-width: 27rem }
+.title nav { display: flex; gap: 0.6rem; max-width: 100%; margin-top: auto; padding: 4px; overflow-x: auto }
+
+button.night {
+  display: flex;
+  flex: 0 0 9.7rem;
+  flex-direction: column;
+  justify-content: start;
+  gap: 0;
+  height: auto;
+  padding: 0.6rem 0.3rem;
+  border-radius: 0.8rem;
+  font-size: 0.98rem;
+  line-height: 1.3;
+}
+.night svg { width: 5.6rem; height: 3.6rem; margin-bottom: 0.2rem }
+.night line { stroke: var(--gold); stroke-width: 0.9 }
+.night circle { fill: white }
+.night text { fill: #6672b8; font-size: 36px; font-style: italic; text-anchor: middle }
+.night small { color: var(--dim); font-size: 0.8rem; font-weight: 400 }
+.night small.name { color: var(--gold); font-style: italic }
+
+@media (orientation: portrait) {
+  .title { background: linear-gradient(rgb(9 13 44 / 0.9) 25%, transparent 60%) }
+}
+@media (max-height: 480px) {
+  .title { gap: 0.5rem; font-size: 0.95rem }
+  .title p { max-width: 31rem }
+  .night svg { width: 3.4rem; height: 2.1rem }
+}
 
 /* The gauges let the pointer through to the sky. */
 

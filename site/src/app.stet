@@ -4,13 +4,14 @@ import ./game
 import ./gauges { Gauges }
 import ./menus
 import ./stage { Stage }
+import ./title { Title }
 
 view Page() {
   <main class="dark" on.keydown={press(event)} on.keyup={game.let_go(event.code)}>
     <Stage/>
     if game.is_under_way { <Gauges crossing={game.scene.crossing}/> }
     match game.screen {
-      :title => <menus.Title/>
+      :title => <Title/>
       :paused => <menus.Pause/>
       :playing => if game.scene.ending_to_show() is some(ending) {
         <menus.Outcome ending={ending}/>

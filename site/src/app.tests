@@ -144,3 +144,41 @@ test "when she reaches the herdsman, every foothold lights up, and the card coun
   tab.click("Next night")
   expect shown(tab, ".gauges h2") == "Night 2 The Winding River"
 }
+
+test "a crossing goes into the atlas, and is still there after a reload" {
+  set_time_limit(120s)
+  tab = open_game()
+  expect shown(tab, "#night-1 small") == "Not yet crossed"
+  tab.click(css("#night-1"))
+  cross_the_arch(tab)
+  expect tab.is_visible("A new constellation for your atlas")
+
+  tab.reload()
+  expect shown(tab, "#night-1 small") == "The Faithful Bow|3 of 3 stars, 16.7 s"
+  expect tab.attribute(css("#night-1 line:first-child"), "x1") == "5"
+  expect shown(tab, "#night-2 small") == "Not yet crossed"
+  tab.click("Go on to night 2")
+  expect shown(tab, "#stars") == "0 of 5"
+}
+
+test "a worse crossing leaves the atlas as it was" {
+  set_time_limit(120s)
+  tab = open_game()
+  tab.store(
+    :local,
+    "atlas",
+    `{"entries":[[1,{"name":"The Old Bow","stars":3,"ticks":930,"sketch":[]}]]}`,
+  )
+  tab.click(css("#night-1"))
+  cross_the_arch(tab)
+  expect tab.is_visible("They meet, under a new constellation")
+  tab.click("All nights")
+  expect shown(tab, "#night-1 small") == "The Old Bow|3 of 3 stars, 15.5 s"
+}
+
+test "an atlas that can't be read counts as empty" {
+  tab = open_game()
+  tab.store(:local, "atlas", "not an atlas")
+  tab.reload()
+  expect tab.count(css("small", text: "Not yet crossed")) == 7
+}

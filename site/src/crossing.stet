@@ -79,7 +79,7 @@ pub fn Crossing.new(night: Night) -> Crossing {
 }
 
 pub fn Crossing.is_over(self) -> Bool { @phase is :over(_) }
-pub fn Crossing.seconds_run(self) -> F64 { F64(@ticks_run) / F64(ticks.per_second) }
+pub fn Crossing.seconds_run(self) -> F64 { ticks.in_seconds(@ticks_run) }
 pub fn Crossing.stars_gathered(self) -> Int { @night.stars.size - @stars_left.size }
 
 pub fn Crossing.leaps(self) -> Int { @steps.count(step => step.arrival == :leap) }
@@ -148,7 +148,7 @@ fn Crossing.move_birds(edit self, edit events: List<Event>) {
   }
 
   lead = if @phase is :waiting | :running { 400.0 } else { 0.0 }
-  @flock.fly(@weaver.position + toward(@weaver.heading) * lead, F64(@age) * ticks.length)
+  @flock.fly(@weaver.position + toward(@weaver.heading) * lead, ticks.in_seconds(@age))
 }
 
 fn Crossing.wait_for_bridge(edit self, edit events: List<Event>) {

@@ -1,4 +1,6 @@
 // The state of the page, and what moves it on.
+import storage
+import ./atlas { Atlas, Entry }
 import ./controls { Controls }
 import ./nights
 import ./pilot { Pilot }
@@ -13,6 +15,8 @@ pub type Screen = title | playing | paused
 pub var screen = Screen.title
 pub var night_number: nights.Number = 1
 pub var scene = Scene(nights.numbered(title_night), window_size())
+pub var is_new_best = false
+pub live saved = storage.slot("atlas", Atlas {})
 
 var controls = Controls()
 var pilot = Pilot()
@@ -75,6 +79,20 @@ fn tick() {
     _ = @scene.tick(@pilot.decide(@scene.crossing))
     if @scene.ending_to_show() is not none { show_title() }
   } else {
-    _ = @scene.tick(@controls.intent(@scene.crossing.weaver, @scene.camera))
+    events = @scene.tick(@controls.intent(@scene.crossing.weaver, @scene.camera))
+    if events.has(:ended(:met)) { record_crossing() }
   }
+}
+
+fn record_crossing() {
+  figure = @scene.constellation else return
+  night = @night_number
+  entry = Entry {
+    name: figure.name,
+    stars: @scene.crossing.stars_gathered(),
+    ticks: @scene.crossing.ticks_run,
+    sketch: atlas.sketch_of(figure),
+  }
+
+  @is_new_best = @saved.change(it => it.offer(night, entry))
 }

@@ -1,23 +1,11 @@
-// The title, the pause, and the card that ends a night.
+// The pause, and the card that ends a night.
 import widgets/dialog
 import ./constellation { Constellation }
 import ./crossing { Crossing, Ending }
 import ./game
 import ./nights
 
-pub view Title() {
-  <section class="title">
-    <h1><small>"A Bridge of "</small>"Forty Magpies"</h1>
-    <p>
-      "One night a year, magpies bridge the river of stars, so that the weaver can meet the "
-      "herdsman. This year only forty came."
-    </p>
-    <button class="primary" autofocus on.click={game.start(1)}>"Step onto the sky"</button>
-    <HowToPlay/>
-  </section>
-}
-
-view HowToPlay() {
+pub view HowToPlay() {
   <p class="how for-mouse">
     "Steer with the mouse or the arrow keys. Click or press Space to leap."
   </p>
@@ -58,7 +46,13 @@ view Meeting(figure: Constellation, crossing: Crossing) {
   next = nights.Number.of(game.night_number + 1)
 
   <section class="panel meeting">
-    <p class="how">"They meet, under a new constellation"</p>
+    <p class="how">
+      if game.is_new_best {
+        "A new constellation for your atlas"
+      } else {
+        "They meet, under a new constellation"
+      }
+    </p>
     <h2>{figure.name}</h2>
     <dl>
       <div><dt>"Footholds lit"</dt><dd>"{figure.stars.size}"</dd></div>

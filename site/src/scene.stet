@@ -120,7 +120,7 @@ pub fn Scene.ending_to_show(self) -> Ending? {
 
 // From 0 in the deep of night to 1 at sunrise.
 pub fn Scene.dawn(self) -> F64 {
-  seconds_left = F64(@crossing.ticks_until_dawn()) * ticks.length
+  seconds_left = ticks.in_seconds(@crossing.ticks_until_dawn())
   (1.0 - seconds_left / twilight_seconds).clamp(0.0, 1.0) * (1.0 - @calm())
 }
 

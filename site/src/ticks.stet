@@ -8,6 +8,8 @@ pub fn covering(seconds: F64) -> Int {
   (seconds * F64(per_second)).ceil().to_int_clamped(0, 1_000_000)
 }
 
+pub fn in_seconds(count: Int) -> F64 { F64(count) / F64(per_second) }
+
 // One tick of a value that lags behind its target by about `lag` seconds.
 pub fn eased(value: F64, target: F64, lag: F64) -> F64 {
   value + (target - value) * min(1.0, length / lag)

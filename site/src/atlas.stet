@@ -1,0 +1,60 @@
+// The best constellation of each night, which the browser keeps between visits.
+import json { Json }
+import ./camera { Frame }
+import ./constellation { Constellation }
+import ./nights
+import ./vector { Vector }
+
+pub const sketch_width = 100
+pub const sketch_height = 64
+
+// One line of a small sketch of the figure.
+pub data Stroke { x1: Int, y1: Int, x2: Int, y2: Int }
+
+pub data Entry { name: Text, stars: Int, ticks: Int, sketch: List<Stroke> }
+
+pub data Atlas { entries: Map<Int, Entry> = Map() }
+Atlas is Json
+
+// More stars win, and then the quicker crossing.
+fn Entry.beats(self, other: Entry) -> Bool {
+  @stars > other.stars or (@stars == other.stars and @ticks < other.ticks)
+}
+
+// Returns whether the entry is the night's new best.
+pub fn Atlas.offer(edit self, night: Int, entry: Entry) -> Bool {
+  claim if result { @entries.get(night) == entry } else { identical(self, old self) }
+  claim result or old @entries.has(night)
+
+  // No night is ever forgotten, loses a star, or gets slower without gaining one.
+  claim every number, before in old @entries {
+    @entries.get(number) is some(after)
+      and after.stars >= before.stars
+      and (after.stars > before.stars or after.ticks <= before.ticks)
+  }
+
+  if @entries.get(night) is some(best) and not entry.beats(best) { return false }
+  @entries[night] = entry
+  true
+}
+
+// The first night that hasn't been crossed, or night 1 if they all have.
+pub fn Atlas.next_night(self) -> nights.Number {
+  for number in 1..=nights.count {
+    if not @entries.has(number) { return number }
+  }
+
+  1
+}
+
+pub fn sketch_of(figure: Constellation) -> List<Stroke> {
+  size = Vector { x: F64(sketch_width), y: F64(sketch_height) }
+  fitted = camera.framing(figure.stars, Frame { corner: Vector {}, size }.inset(5.0), size)
+  figure.lines.map(line => {
+    (from, to) =
+      (fitted.to_screen(figure.stars[line.from]), fitted.to_screen(figure.stars[line.to]))
+    Stroke { x1: whole(from.x), y1: whole(from.y), x2: whole(to.x), y2: whole(to.y) }
+  })
+}
+
+fn whole(number: F64) -> Int { number.round().to_int_clamped(0, sketch_width) }

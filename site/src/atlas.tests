@@ -1,0 +1,33 @@
+import ./constellation { Line }
+
+fn entry(name: Str, stars: Int, ticks: Int) -> Entry { Entry { name, stars, ticks, sketch: [] } }
+
+test "more stars beat a quicker time, and a tie keeps the first" {
+  var atlas = Atlas {}
+  expect atlas.offer(1, entry("first", 1, 900))
+  expect atlas.offer(1, entry("starrier", 2, 2000))
+  expect not atlas.offer(1, entry("hasty", 1, 100))
+  expect atlas.offer(1, entry("quicker", 2, 1999))
+  expect not atlas.offer(1, entry("tied", 2, 1999))
+  expect atlas.entries.get(1)?.name == "quicker"
+}
+
+test "the next night is the first gap in the atlas" {
+  var atlas = Atlas {}
+  for night in [1, 2, 4] { _ = atlas.offer(night, entry("", 0, 0)) }
+  expect atlas.next_night() == 3
+  for night in [3, 5, 6, 7] { _ = atlas.offer(night, entry("", 0, 0)) }
+  expect atlas.next_night() == 1
+}
+
+test "a sketch keeps the figure's shape" {
+  stars: List<Vector> = [Vector {}, Vector { x: 450.0, y: -200.0 }, Vector { x: 900.0 }]
+  figure = Constellation {
+    name: "",
+    stars,
+    lines: [Line { from: 0, to: 1 }, Line { from: 1, to: 2 }],
+  }
+
+  expect sketch_of(figure)
+    == [Stroke { x1: 5, y1: 42, x2: 50, y2: 22 }, Stroke { x1: 50, y1: 22, x2: 95, y2: 42 }]
+}

@@ -1,0 +1,58 @@
+// The first screen, with a tile for each night.
+import ./atlas { Entry, Stroke }
+import ./game
+import ./menus { HowToPlay }
+import ./nights
+import ./ticks
+
+pub view Title() {
+  next = game.saved.value.next_night()
+
+  <section class="title">
+    <h1><small>"A Bridge of "</small>"Forty Magpies"</h1>
+    <p>
+      "Each year, magpies bridge the river of stars so that the weaver can meet the herdsman. "
+      "This year only forty came. Run, and they'll race ahead to where they think you'll step."
+    </p>
+    <button class="primary" autofocus on.click={game.start(next)}>
+      if next == 1 { "Step onto the sky" } else { "Go on to night {next}" }
+    </button>
+    <HowToPlay/>
+    <nav aria-label="The seven nights">
+      for number in 1..=nights.count {
+        <NightTile number={number} best={game.saved.value.entries.get(number)}/>
+      }
+    </nav>
+  </section>
+}
+
+view NightTile(number: nights.Number, best: Entry?) {
+  night = nights.numbered(number)
+
+  <button class="night" id="night-{number}" on.click={game.start(number)}>
+    <svg viewBox="0 0 {atlas.sketch_width} {atlas.sketch_height}" aria-hidden="true">
+      if best is some(entry) {
+        <Sketch strokes={entry.sketch}/>
+      } else {
+        <text x="50" y="44">"{number}"</text>
+      }
+    </svg>
+    <span>{night.title}</span>
+    if best is some(entry) {
+      <small class="name">{entry.name}</small>
+      <small>
+        "{entry.stars} of {night.stars.size} stars, {ticks.in_seconds(entry.ticks).to_fixed(1)} s"
+      </small>
+    } else {
+      <small>"Not yet crossed"</small>
+    }
+  </button>
+}
+
+view Sketch(strokes: [Stroke]) {
+  for i, stroke in strokes key i {
+    <line x1={stroke.x1} y1={stroke.y1} x2={stroke.x2} y2={stroke.y2}/>
+    <circle cx={stroke.x1} cy={stroke.y1} r="1.5"/>
+    <circle cx={stroke.x2} cy={stroke.y2} r="1.5"/>
+  }
+}
