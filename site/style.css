@@ -93,9 +93,9 @@ button.night {
 .gauges {
   inset: 0 0 auto;
   display: flex;
-  align-items: center;
+  align-items: start;
   gap: 0.5rem;
-  padding: 0.75rem 1rem 1.5rem 1.25rem;
+  padding: 0.75rem 4rem 1.5rem 1.25rem;
   background: linear-gradient(rgb(9 13 44 / 0.7), transparent);
 }
 .gauges h2 { flex: 1; font-size: 1.4rem }
@@ -111,6 +111,7 @@ button.night {
 .gauges dd { margin: 0; font-size: 1.25rem; line-height: 1.1; font-variant-numeric: lining-nums tabular-nums }
 .gauges .low dd { color: var(--coral) }
 button.round { flex: none; width: 2.75rem; padding: 0; pointer-events: auto }
+button.sound { position: absolute; top: 0.75rem; right: 0.75rem }
 
 .advice {
   inset: 4.6rem 1rem auto;
@@ -136,9 +137,9 @@ button.round { flex: none; width: 2.75rem; padding: 0; pointer-events: auto }
 button.leap { position: absolute; right: 1rem; bottom: 1rem; width: 5.5rem; height: 5.5rem; border-radius: 50%; border-color: var(--gold); touch-action: none; user-select: none }
 
 @media (max-width: 600px) {
-  .gauges { padding-inline: 0.9rem 0.6rem }
+  .gauges { padding-inline: 0.9rem 4rem }
   .gauges h2 { position: absolute; width: 1px; overflow: hidden; clip-path: inset(50%) }
-  .gauges dl { flex: 1 }
+  .gauges dl { flex: 1; gap: 1rem; margin: 0 }
   .advice { font-size: 1.1rem }
   .roll { font-size: 0.75rem; left: 53% }
 }

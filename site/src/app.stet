@@ -3,6 +3,7 @@ import ./controls
 import ./game
 import ./gauges { Gauges }
 import ./menus
+import ./sound { SoundButton }
 import ./stage { Stage }
 import ./title { Title }
 
@@ -17,6 +18,7 @@ view Page() {
         <menus.Outcome ending={ending}/>
       }
     }
+    <SoundButton/>
   </main>
 }
 

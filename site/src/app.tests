@@ -182,3 +182,10 @@ test "an atlas that can't be read counts as empty" {
   tab.reload()
   expect tab.count(css("small", text: "Not yet crossed")) == 7
 }
+
+test "turning the sound off is remembered" {
+  tab = open_game()
+  tab.click("Turn sound off")
+  tab.reload()
+  expect tab.is_visible("Turn sound on") and not tab.is_visible("Turn sound off")
+}

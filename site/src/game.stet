@@ -2,9 +2,11 @@
 import storage
 import ./atlas { Atlas, Entry }
 import ./controls { Controls }
+import ./melody
 import ./nights
 import ./pilot { Pilot }
 import ./scene { Scene }
+import ./sound
 import ./vector { Vector }
 
 // The pilot runs this night behind the title.
@@ -30,6 +32,7 @@ pub fn window_size() -> Vector {
 }
 
 pub fn start(number: nights.Number) {
+  sound.wake()
   @night_number = number
   @scene = Scene(nights.numbered(number), window_size())
   @controls = Controls()
@@ -80,6 +83,7 @@ fn tick() {
     if @scene.ending_to_show() is not none { show_title() }
   } else {
     events = @scene.tick(@controls.intent(@scene.crossing.weaver, @scene.camera))
+    for event in events { sound.play(melody.notes_for(event, @scene.crossing)) }
     if events.has(:ended(:met)) { record_crossing() }
   }
 }
