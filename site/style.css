@@ -181,6 +181,7 @@ dialog.panel { background: #10153c }
 .meeting dt { color: var(--dim); font-size: 0.85rem }
 .meeting dd { margin: 0; font-size: 1.35rem; line-height: 1.15 }
 .meeting footer { display: grid; grid-template-columns: 1fr 1fr; margin-top: 1rem }
+.meeting button:last-child:nth-child(odd) { grid-column: span 2 }
 .meeting button { padding-inline: 0.5rem }
 
 @media (orientation: portrait) {

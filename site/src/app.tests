@@ -141,6 +141,11 @@ test "when she reaches the herdsman, every foothold lights up, and the card coun
     expect point.x < tab.bounding_box(css(".meeting")).x
   }
 
+  tab.click("Save picture")
+  expect becomes_true(5s, () => tab.downloads().size == 1)
+  download = tab.downloads()[0]
+  expect download.name == "The Faithful Bow.png" and download.body[1..4] == "PNG".bytes
+
   tab.click("Next night")
   expect shown(tab, ".gauges h2") == "Night 2 The Winding River"
 }

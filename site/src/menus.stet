@@ -3,6 +3,7 @@ import widgets/dialog
 import ./constellation { Constellation }
 import ./crossing { Crossing, Ending }
 import ./game
+import ./keepsake
 import ./nights
 
 pub view HowToPlay() {
@@ -67,6 +68,7 @@ view Meeting(figure: Constellation, crossing: Crossing) {
       if next is some(number) {
         <button class="primary" autofocus on.click={game.start(number)}>"Next night"</button>
       }
+      <button on.click={await keepsake.save(game.scene)}>"Save picture"</button>
       <button on.click={game.start(game.night_number)}>"Run again"</button>
       <button autofocus={next is none} on.click={game.show_title()}>"All nights"</button>
     </footer>

@@ -104,7 +104,12 @@ fn beside_card(screen: Vector) -> Frame {
 
 // How much of the constellation has lit, from 0 to 1.
 pub fn Scene.share_lit(self) -> F64 {
-  ((@seconds_since_end - embrace_seconds - 0.4) / lighting_seconds).clamp(0.0, 1.0)
+  ((@seconds_since_end - embrace_seconds) / lighting_seconds).clamp(0.0, 1.0)
+}
+
+// The scene as it will be once the last star has lit.
+pub fn Scene.fully_lit(self) -> Scene {
+  Scene { ..self, seconds_since_end: @seconds_since_end + embrace_seconds + lighting_seconds }
 }
 
 // How far the storms and the dawn have cleared since the lovers met, from 0 to 1.
