@@ -132,7 +132,7 @@ test "when she reaches the herdsman, every foothold lights up, and the card coun
   rehearsal = rehearse_the_arch()
   steps = rehearsal.crossing.steps
   expect shown(tab, ".meeting h2") == "The Faithful Bow"
-  expect tab.texts(css(".meeting dd")) == ["{steps.size}", "3 of 3", "0", "16.7 s"]
+  expect tab.texts(css(".meeting dd")) == ["{steps.size}", "3 of 3", "0", "16.9 s"]
 
   // The last few are behind the lovers and the birds that circle them.
   for step in steps[..steps.size - 12] {
@@ -159,7 +159,7 @@ test "a crossing goes into the atlas, and is still there after a reload" {
   expect tab.is_visible("A new constellation for your atlas")
 
   tab.reload()
-  expect shown(tab, "#night-1 small") == "The Faithful Bow|3 of 3 stars, 16.7 s"
+  expect shown(tab, "#night-1 small") == "The Faithful Bow|3 of 3 stars, 16.9 s"
   expect tab.attribute(css("#night-1 line:first-child"), "x1") == "5"
   expect shown(tab, "#night-2 small") == "Not yet crossed"
   tab.click("Go on to night 2")

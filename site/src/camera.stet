@@ -18,7 +18,7 @@ pub fn Camera.shows(self, place: Vector, margin: F64) -> Bool {
 pub fn following(weaver: Weaver, screen: Vector) -> Camera {
   zoom = (screen.x * screen.y).sqrt() / 920.0
   way = toward(weaver.heading)
-  lead = Vector { x: way.x * screen.x * 0.2, y: way.y * screen.y * 0.17 } / zoom
+  lead = Vector { x: way.x * screen.x * 0.2, y: way.y * screen.y * 0.23 } / zoom
   Camera { center: weaver.position + lead, zoom, screen }
 }
 

@@ -65,5 +65,5 @@ fn Controls.turn_to_keys(self, weaver: Weaver) -> F64 {
   var way = Vector {}
   for code in @keys { way = way + (direction_of(code) else Vector {}) }
   if way.length() == 0.0 { return 0.0 }
-  (turn_between(weaver.heading, way.angle()) * 0.6).clamp(-0.85, 0.85)
+  (turn_between(weaver.heading, way.angle()) * 0.75).clamp(-0.85, 0.85)
 }

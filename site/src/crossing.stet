@@ -9,20 +9,23 @@ import ./vector { Vector, toward }
 import ./weaver { Weaver }
 
 pub const threads_at_start = 3
-pub const falling_ticks = 75
+pub const falling_ticks = 90
 
 const reach = 27.0
-const star_reach = 62.0
+const star_reach = 84.0
 const meeting_distance = 75.0
 
 // She can tread air for this long, and may still leap. It's enough to skip one missing bird.
 const most_ticks_on_air = 13
 
 const landing_cost = 0.45
-const star_refreshment = 0.15
+const star_refreshment = 0.07
 
 // She sets off once this many steps are ready for her.
 const steps_to_start = 9
+
+// After a fall, she has at least this far to run before any storm.
+const runway_strides = 12
 
 // Before her first step she waits at least this long, which gives the player time to look round.
 const opening_ticks = 120
@@ -247,7 +250,7 @@ pub fn Crossing.safe_step(self) -> Step {
 }
 
 fn has_clear_run(night: Night, step: Step) -> Bool {
-  for count in 0..=steps_to_start {
+  for count in 0..=runway_strides {
     if night.is_stormy_at(step.place + toward(step.heading) * (F64(count) * stride)) {
       return false
     }

@@ -78,7 +78,7 @@ test "she can't leap from thin air to cross a wide storm" {
 test "a thread puts her back well short of the storm, three times and no more" {
   var crossing = Crossing(walled(700.0, 55.0))
   while crossing.threads == 3 { _ = crossing.tick(Intent {}) }
-  expect crossing.phase == :waiting and crossing.weaver.position.x.is_near(352.0, 0.01)
+  expect crossing.phase == :waiting and crossing.weaver.position.x.is_near(256.0, 0.01)
 
   expect falls(play(edit crossing, 30.0)) == 3
   expect crossing.phase == :over(:out_of_thread) and crossing.threads == 0
@@ -92,7 +92,7 @@ test "dawn ends the night, once" {
 }
 
 test "she gathers the stars that she passes, and they refresh the flock" {
-  (near, far) = (Vector { x: 1500.0, y: 55.0 }, Vector { x: 900.0, y: 70.0 })
+  (near, far) = (Vector { x: 1500.0, y: 80.0 }, Vector { x: 900.0, y: 88.0 })
   var crossing = Crossing(Night { ..open_sky(), stars: [far, near] }), before = 1.0
   while crossing.stars_gathered() == 0 and not crossing.is_over() {
     before = crossing.flock.stamina()

@@ -10,7 +10,7 @@ const leap_height = 92.0
 const fall_depth = 230.0
 
 // The share of a fall that passes before the thread takes her weight.
-const share_dropping = 0.55
+const share_dropping = 0.46
 
 const ribbon_links = 24
 const link_length = 5.5

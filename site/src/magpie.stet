@@ -14,7 +14,7 @@ const hovering_cost = 0.012
 const carrying_cost = 0.3
 
 // A free bird wins back this share of what it has lost in each second.
-const recovery = 0.2
+const recovery = 0.15
 
 // Footholds are numbered by the stride at which she's expected on them.
 pub data Foothold { number: Int, place: Vector }

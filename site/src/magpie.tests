@@ -39,6 +39,6 @@ test "a tired bird sags further than a fresh one" {
 
 test "a free bird gets its strength back" {
   var bird = Magpie { position: Vector {}, stamina: 0.0 }
-  for _ in 0..600 { bird.fly(east) }
+  for _ in 0..800 { bird.fly(east) }
   expect 0.8 < bird.stamina < 1.0
 }
