@@ -161,6 +161,7 @@ button.leap { position: absolute; right: 1rem; bottom: 1rem; width: 5.5rem; heig
 .panel h2 { font-size: 2rem }
 .panel footer { display: flex; flex-wrap: wrap; justify-content: center; gap: 0.5rem; margin-top: 1.2rem }
 dialog.panel { background: #10153c }
+dialog.panel p:not(.how) { color: inherit }
 
 .parting { position: absolute; top: 50%; left: 50%; translate: -50% -50%; animation: appear 0.9s }
 

@@ -70,7 +70,8 @@ test "the gauges start full, with a mark for each of the forty" {
   expect shown(tab, ".gauges h2") == "Night 1 The Arch"
   expect tab.texts(css(".gauges dd")) == ["0 of 3", "3 of 3", "50 s"]
   expect shown(tab, "#strength") == "Flock's strength 100%" and tab.count(css(".marks i")) == 40
-  expect shown(tab, ".advice") == "Curve gently, and the magpies will be there before you."
+  expect shown(tab, ".advice")
+    == "Run through the stars to the herdsman. Curve gently, so the magpies can keep up."
 
   // Nineteen steps are ready for her before she sets off.
   wait(1800ms)

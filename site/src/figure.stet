@@ -37,6 +37,10 @@ pub fn Figure.new(game: Crossing) -> Figure {
   }
 }
 
+pub fn Figure.waist(self) -> Vector {
+  @feet + Vector { x: @lean.sin() * @facing, y: -@lean.cos() } * 45.0
+}
+
 // One tick.
 pub fn Figure.follow(edit self, game: Crossing, time: F64) {
   @dip = @dip.blend(dip_to_carrier(game), 0.3)
@@ -109,7 +113,7 @@ fn wanted_lean(game: Crossing) -> F64 {
 fn Figure.flutter(edit self, strand: Int, time: F64) {
   phase = F64(strand) * 2.1
   breeze = Vector { x: -1.1 * @facing, y: -0.3 + F64(strand) * 0.45 }
-  var anchor = @feet + Vector { x: @lean * 44.0 * @facing, y: -52.0 + F64(strand) * 9.0 }
+  var anchor = @waist() + Vector { y: -8.0 + F64(strand) * 9.0 }
   for i, edit link in @ribbons[strand] {
     wave = (time * 5.0 - F64(i) * 0.42 + phase).sin() * 1.25
     slack = if i == 0 { 0.0 } else { link_length }

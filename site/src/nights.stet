@@ -31,7 +31,7 @@ pub fn numbered(number: Number) -> Night {
 fn the_arch() -> Night {
   Night {
     title: "The Arch",
-    hint: "Curve gently, and the magpies will be there before you.",
+    hint: "Run through the stars to the herdsman. Curve gently, so the magpies can keep up.",
     heading: -0.6,
     stars: [at(600, -400), at(1400, -640), at(2200, -400)],
     herdsman: at(2800, 0),

@@ -5,13 +5,18 @@ import ../crossing { Crossing }
 import ../vector { Vector }
 import ./ink { Pen, coral, gold, silver }
 
-pub fn draw_stars(pen: Pen, stars: [Vector], camera: Camera, time: F64) {
-  for star in stars {
+// The next star to gather is the brightest, and has a ring round it.
+pub fn draw_stars(pen: Pen, game: Crossing, camera: Camera, time: F64) {
+  next = game.next_star()
+  for star in game.stars_left {
     if not camera.shows(star, 130.0) { continue }
     pulse = (time * 2.5 + star.x).sin()
-    ink.glow(pen, star, 120.0, gold, 0.5)
-    ink.ring(pen, star, 44.0 + pulse * 3.0, gold.css(alpha: 0.4), 1.2)
-    ink.sparkle(pen, star, 30.0 + pulse * 4.0, "#fff6dc")
+    size = if next == star { 1.0 } else { 0.6 }
+    ink.glow(pen, star, 120.0 * size, gold, 0.5)
+    ink.sparkle(pen, star, (30.0 + pulse * 4.0) * size, "#fff6dc")
+    if next == star {
+      ink.ring(pen, star, 52.0 + pulse * 3.0, gold.css(alpha: 0.45), 1.2)
+    }
   }
 }
 

@@ -18,7 +18,7 @@ pub fn draw_weaver(pen: Pen, figure: Figure, game: Crossing, time: F64, lead: F6
   pen.save()
   pen.global_alpha = figure.opacity
   pen.translate(figure.velocity.x * lead, figure.velocity.y * lead)
-  waist = figure.feet + Vector { y: -44.0 }
+  waist = figure.waist()
   if figure.is_on_thread {
     ink.line(pen, [waist, waist + Vector { y: -2500.0 }], coral.css(), 1.5)
   }

@@ -37,6 +37,8 @@ fn draw_landmarks(pen: Pen, game: Crossing, overview: Camera) {
     }
   }
 
+  route = [game.night.start] + game.night.stars + [game.night.herdsman]
+  ink.line(pen, route.map(place => overview.to_screen(place)), gold.css(alpha: 0.25), 1.0)
   for step in game.steps {
     ink.disc(pen, overview.to_screen(step.place), 0.7, silver.css())
   }

@@ -32,8 +32,8 @@ pub fn draw(pen: Pen, river: HTMLCanvasElement, scene: Scene, camera: Camera) {
 }
 
 pub fn draw_directions(pen: Pen, scene: Scene) {
-  guides.draw_bearings(pen, scene.crossing, scene.camera)
   map.draw(pen, scene.crossing, scene.camera.screen)
+  guides.draw_bearings(pen, scene.crossing, scene.camera)
 }
 
 // All of this clears away when the lovers meet.
@@ -44,7 +44,7 @@ fn draw_weather(pen: Pen, scene: Scene, camera: Camera) {
   if scene.calm() < 1.0 {
     pen.global_alpha = 1.0 - scene.calm()
     storms.draw(pen, crossing.night.storms, camera, scene.time)
-    guides.draw_stars(pen, crossing.stars_left, camera, scene.time)
+    guides.draw_stars(pen, crossing, camera, scene.time)
     guides.draw_forecast(pen, crossing)
     lovers.draw_home_bank(pen, crossing.night.start, crossing.night.heading)
   }

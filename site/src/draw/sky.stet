@@ -77,7 +77,7 @@ pub fn draw(pen: Pen, river: HTMLCanvasElement, camera: Camera, dawn: F64, time:
   draw_drifting_stars(pen, camera, time)
   pen.global_alpha = 1.0
 
-  draw_moon(pen, Vector { x: screen.x * 0.87, y: screen.y * 0.2 } - far_shift(camera) * 30.0)
+  draw_moon(pen, camera)
   for ridge in 0..3 { draw_ridge(pen, camera, ridge, dawn) }
 }
 
@@ -102,10 +102,14 @@ fn draw_drifting_stars(pen: Pen, camera: Camera, time: F64) {
   }
 }
 
-fn draw_moon(pen: Pen, center: Vector) {
-  ink.glow(pen, center, 150.0, silver, 0.2)
+fn draw_moon(pen: Pen, camera: Camera) {
+  screen = camera.screen
+  center = Vector { x: screen.x * 0.87, y: screen.y * 0.2 } - far_shift(camera) * 20.0
+  size = min(screen.x, screen.y) / 720.0
   pen.save()
   pen.translate(center.x, center.y)
+  pen.scale(size, size)
+  ink.glow(pen, Vector {}, 150.0, silver, 0.2)
   pen.rotate(0.5)
   ink.disc(pen, Vector {}, 26.0, silver.css(alpha: 0.06))
   ink.shape(pen, "M0 -26A26 26 0 0 1 0 26A13 26 0 0 0 0 -26", "#f6efd9")
