@@ -1,5 +1,5 @@
 import test_tabs { BrowserTab, becomes_true, css, open_blank_tab, role, wait }
-import ./controls { Controls }
+import ./controls { Controls, Pointer }
 import ./nights
 import ./scene { Scene }
 import ./vector { Vector }
@@ -7,8 +7,9 @@ import ./vector { Vector }
 with test_tabs
 
 // The rules tick sixty times a second at any frame rate, so few frames make for a quick test.
-fn open_game() -> BrowserTab {
+fn open_game(has_touch: Bool = false) -> BrowserTab {
   tab = open_blank_tab()
+  if has_touch { tab.add_touch_screen() }
   tab.resize(800, 600)
   tab.set_frame_rate(5)
   tab.visit("/")
@@ -106,7 +107,7 @@ fn rehearse_the_arch() -> Scene {
   var scene = Scene(nights.numbered(1), screen), controls = Controls()
   for frame in 0..140 {
     if frame >= 28 {
-      controls.point_at(mouse_for(arch_headings[min(4, (frame - 28) / 11)]))
+      controls.follow(Pointer { point: mouse_for(arch_headings[min(4, (frame - 28) / 11)]) })
     }
 
     for _ in 0..scene.pass(0.2) {
@@ -194,4 +195,107 @@ test "turning the sound off is remembered" {
   tab.click("Turn sound off")
   tab.reload()
   expect tab.is_visible("Turn sound on") and not tab.is_visible("Turn sound off")
+}
+
+// On the third night a rift lies across her way, five seconds after she sets off.
+fn run_up_to_the_rift(tab: BrowserTab) {
+  tab.click(css("#night-3"))
+  wait(6600ms)
+}
+
+fn is_past_the_rift(tab: BrowserTab) -> Bool {
+  wait(3s)
+  shown(tab, "#silk") == "3 of 3" and shown(tab, ".advice") == ""
+}
+
+test "Space leaps the rift, even when a button has the focus" {
+  set_time_limit(120s)
+  tab = open_game()
+  run_up_to_the_rift(tab)
+  tab.focus("Pause")
+  tab.press("space")
+  expect is_past_the_rift(tab) and not tab.is_visible(role(:dialog, "Paused"))
+}
+
+test "a click leaps the rift" {
+  set_time_limit(120s)
+  tab = open_game()
+  run_up_to_the_rift(tab)
+  aim(tab, 0.0, 0s)
+  tab.pointer_down()
+  tab.pointer_up()
+  expect is_past_the_rift(tab)
+}
+
+test "the Leap button leaps the rift" {
+  set_time_limit(120s)
+  tab = open_game(has_touch: true)
+  run_up_to_the_rift(tab)
+  tab.tap("Leap")
+  expect is_past_the_rift(tab)
+}
+
+test "with no leap she falls at the rift until her silk runs out, and can try again" {
+  set_time_limit(120s)
+  tab = open_game()
+  run_up_to_the_rift(tab)
+  expect not is_past_the_rift(tab)
+  expect shown(tab, ".advice") == "No bird will hold still there. Leap the gap, or go round."
+  expect becomes_true(30s, () => tab.is_visible("Her silk ran out"))
+  tab.press("enter")
+  expect tab.texts(css(".gauges dd")) == ["0 of 5", "3 of 3", "55 s"]
+}
+
+test "an arrow key steers her wide of the star that's straight ahead" {
+  set_time_limit(120s)
+  tab = open_game()
+  tab.click("Step onto the sky")
+  tab.key_down("right")
+  wait(7s)
+  expect tab.texts(css(".gauges dd")) == ["0 of 3", "3 of 3", "45 s"]
+}
+
+test "a finger that was down when the game paused doesn't stop the next from steering" {
+  set_time_limit(120s)
+  tab = open_game(has_touch: true)
+  tab.tap("Step onto the sky")
+  tab.finger_down(css("canvas"), 640.0, 136.0)
+  tab.press("escape")
+  tab.press("escape")
+  tab.finger_down(css("canvas"), 700.0, 400.0, finger: 2)
+  wait(7s)
+  expect tab.texts(css(".gauges dd")) == ["0 of 3", "3 of 3", "45 s"]
+}
+
+test "if she never turns toward him, the sky pales, dawn ends the night, and nothing is recorded" {
+  set_time_limit(120s)
+  tab = open_game()
+  tab.set_frame_rate(4)
+  tab.click("Step onto the sky")
+  wait(1s)
+  midnight = tab.color_at(css("canvas"), 20.0, 420.0)
+  wait(50s)
+  expect shown(tab, ".low dd") == "1 s"
+  expect tab.color_at(css("canvas"), 20.0, 420.0).r > midnight.r + 80
+  wait(4s)
+  expect tab.is_visible("Dawn came first")
+  tab.click("All nights")
+  expect shown(tab, "#night-1 small") == "Not yet crossed"
+}
+
+test "on a phone, the gauges and the buttons keep clear of each other" {
+  tab = open_game(has_touch: true)
+  tab.resize(340, 640)
+  tab.tap("Step onto the sky")
+  parts = [".gauges dl", ".gauges button", ".sound", ".advice", ".roll", ".leap"]
+  boxes = parts.map(part => tab.bounding_box(css(part)))
+  for i, box in boxes {
+    expect box.x >= 0.0 and box.x + box.width <= 340.0
+    expect not boxes[..i].any(other => other.overlaps(box))
+  }
+}
+
+test "random use never breaks the page" {
+  set_time_limit(120s)
+  open_game().run_random_steps(40)
 }

@@ -23,9 +23,13 @@ pub table direction_of(code: Str) -> Vector? {
   else                   => none
 }
 
+// A mouse has no `finger`.
+pub data Pointer { point: Vector, finger: Int? = none }
+
 pub type Controls {
   keys: Set<Text> = Set(),
   pointer: Vector? = none,
+  steering_finger: Int? = none,
   turn: F64 = 0.0,
   leap_ticks: Int = 0,
 }
@@ -38,8 +42,29 @@ pub fn Controls.hold(edit self, code: Str) {
 }
 
 pub fn Controls.let_go(edit self, code: Str) { @keys.swap_remove(code) }
-pub fn Controls.point_at(edit self, point: Vector?) { @pointer = point }
 pub fn Controls.leap(edit self) { @leap_ticks = leap_memory_ticks }
+
+// A mouse steers wherever it is, and a click leaps. The first finger steers for as long as it's
+// down, and a second one leaps.
+pub fn Controls.press(edit self, pointer: Pointer) {
+  if pointer.finger is not none and @steering_finger is none {
+    @steering_finger = pointer.finger
+  } else {
+    @leap()
+  }
+
+  @follow(pointer)
+}
+
+pub fn Controls.follow(edit self, pointer: Pointer) {
+  if pointer.finger is none or pointer.finger == @steering_finger { @pointer = pointer.point }
+}
+
+pub fn Controls.lift(edit self, pointer: Pointer) {
+  if pointer.finger is none or pointer.finger != @steering_finger { return }
+  @steering_finger = none
+  @pointer = none
+}
 
 // One tick. A key is all or nothing, so its turn builds up slowly, and a tap makes a gentle curve.
 pub fn Controls.intent(edit self, weaver: Weaver, camera: Camera) -> Intent {

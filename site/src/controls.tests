@@ -26,12 +26,12 @@ test "a tap is gentle, and opposite keys cancel out" {
 
 test "she turns toward the pointer, unless it's on top of her or a key has taken over" {
   var controls = Controls()
-  controls.point_at(Vector { x: 600.0, y: 500.0 })
+  controls.follow(Pointer { point: Vector { x: 600.0, y: 500.0 } })
   expect turn_after(edit controls, 120).is_near(0.55, 0.01)
   controls.hold("KeyD")
   controls.let_go("KeyD")
   expect turn_after(edit controls, 120).abs() < 0.01
-  controls.point_at(Vector { x: 400.0, y: 320.0 })
+  controls.follow(Pointer { point: Vector { x: 400.0, y: 320.0 } })
   expect turn_after(edit controls, 120).abs() < 0.01
 }
 
@@ -42,4 +42,18 @@ test "a leap is remembered briefly" {
   for tick in 0..20 {
     expect controls.intent(weaver, still_camera).leaps == (tick < 9)
   }
+}
+
+test "only the first finger steers, and she runs straight once it's lifted" {
+  var controls = Controls()
+  first = Pointer { point: Vector { x: 600.0, y: 500.0 }, finger: 7 }
+  second = Pointer { point: Vector { x: 600.0, y: 100.0 }, finger: 8 }
+  controls.press(first)
+  expect controls.leap_ticks == 0
+  controls.press(second)
+  expect controls.leap_ticks > 0
+  controls.lift(second)
+  expect turn_after(edit controls, 120).is_near(0.55, 0.01)
+  controls.lift(first)
+  expect turn_after(edit controls, 120).abs() < 0.01
 }

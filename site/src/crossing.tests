@@ -114,8 +114,11 @@ test "the next star is the one after a star that she missed, and last of all the
 
 data Move { turn: i8, leaps: Bool, ticks: u8 }
 
-test "however she runs, the bridge is made of birds that really fly there" (moves: [Move; 6]) {
+test "however she runs, birds really fly to her, and each that she stands on is recorded" (
+  moves: [Move; 6],
+) {
   var crossing = Crossing(walled(700.0, 55.0))
+  _ = play(edit crossing, 2.0)
   for move in moves {
     for tick in 0..Int(move.ticks) / 2 {
       before = copy crossing.flock
@@ -124,7 +127,14 @@ test "however she runs, the bridge is made of birds that really fly there" (move
         expect bird.position.distance_to(before.birds[id].position) < 30.0
       }
 
+      if crossing.phase == :running
+          and crossing.weaver.leap is none
+          and crossing.ticks_on_air == 0 {
+        expect crossing.flock.carrier is not none
+      }
+
       if crossing.flock.carrier is some(id) {
+        expect crossing.steps.last()?.place == crossing.flock.birds[id].position
         expect crossing.flock.birds[id].position.distance_to(crossing.weaver.position) <= 27.0
       }
     }

@@ -1,7 +1,7 @@
 // The state of the page, and what moves it on.
 import storage
 import ./atlas { Atlas, Entry }
-import ./controls { Controls }
+import ./controls { Controls, Pointer }
 import ./melody
 import ./nights
 import ./pilot { Pilot }
@@ -45,7 +45,7 @@ pub fn show_title() {
   @screen = :title
 }
 
-// A key that's let go during a pause may never be reported, so a pause lets go of them all.
+// A key or a finger that's lifted during a pause may never be reported, so a pause lets go of them.
 pub fn pause() {
   if not @is_steering { return }
   @controls = Controls()
@@ -65,7 +65,9 @@ task pause_when_away {
 
 pub fn hold(code: Str) { @controls.hold(code) }
 pub fn let_go(code: Str) { @controls.let_go(code) }
-pub fn point_at(point: Vector?) { @controls.point_at(point) }
+pub fn press(pointer: Pointer) { @controls.press(pointer) }
+pub fn follow(pointer: Pointer) { @controls.follow(pointer) }
+pub fn lift(pointer: Pointer) { @controls.lift(pointer) }
 pub fn leap() { @controls.leap() }
 
 // One frame.

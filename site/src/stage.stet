@@ -1,5 +1,6 @@
 // The canvas, which fills the window, and the loop that draws on it.
 import browser
+import ./controls { Pointer }
 import ./draw/ink { Pen }
 import ./draw/picture
 import ./draw/sky
@@ -9,42 +10,23 @@ import ./vector { Vector }
 // A slow device may drop frames without slowing the game, up to this gap.
 const longest_frame_ms = 250.0
 
-// A mouse steers wherever it is, and a click leaps. The first finger steers for as long as it's
-// down, and a second one leaps.
 pub view Stage() {
-  var steering_finger: Int? = none
-
-  fn press(event: PointerEvent) {
-    if event.touch and @steering_finger is none {
-      @steering_finger = event.id
-    } else if event.button == 0 {
-      game.leap()
-    }
-
-    follow(event)
-  }
-
-  fn follow(event: PointerEvent) {
-    if not event.touch or @steering_finger == event.id {
-      game.point_at(Vector { x: event.x, y: event.y })
-    }
-  }
-
-  fn lift(event: PointerEvent) {
-    if @steering_finger != event.id { return }
-    @steering_finger = none
-    game.point_at(none)
-  }
-
   <canvas
     role="img"
     aria-label="The night sky, where the weaver runs on a bridge of magpies"
     on.mount={await animate(element)}
-    on.pointerdown={press(event)}
-    on.pointermove={follow(event)}
-    on.pointerup={lift(event)}
-    on.pointercancel={lift(event)}
+    on.pointerdown={if event.button == 0 { game.press(pointer_of(event)) }}
+    on.pointermove={game.follow(pointer_of(event))}
+    on.pointerup={game.lift(pointer_of(event))}
+    on.pointercancel={game.lift(pointer_of(event))}
   ></canvas>
+}
+
+fn pointer_of(event: PointerEvent) -> Pointer {
+  Pointer {
+    point: Vector { x: event.x, y: event.y },
+    finger: if event.touch { event.id } else { none },
+  }
 }
 
 fn animate(canvas: HTMLCanvasElement) {
