@@ -32,16 +32,22 @@ pub fn look_through(pen: Pen, camera: Camera) {
   pen.scale(camera.zoom, camera.zoom)
 }
 
-// Fills an outline that's written as an SVG path.
-pub fn shape(pen: Pen, outline: Str, color: Str) {
-  pen.fill_style = color
-  pen.fill(Path2D(outline))
-}
+// These two take an outline that's written as an SVG path.
+pub fn shape(pen: Pen, outline: Str, color: Str) { fill_path(pen, Path2D(outline), color) }
 
 pub fn stroke(pen: Pen, outline: Str, color: Str, width: F64) {
+  stroke_path(pen, Path2D(outline), color, width)
+}
+
+pub fn fill_path(pen: Pen, path: Path2D, color: Str) {
+  pen.fill_style = color
+  pen.fill(path)
+}
+
+pub fn stroke_path(pen: Pen, path: Path2D, color: Str, width: F64) {
   pen.stroke_style = color
   pen.line_width = width
-  pen.stroke(Path2D(outline))
+  pen.stroke(path)
 }
 
 pub fn line(pen: Pen, points: [Vector], color: Str, width: F64) {
