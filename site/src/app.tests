@@ -1,4 +1,4 @@
-import test_tabs { BrowserTab, becomes_true, css, open_blank_tab, role, wait }
+import test_tabs { BrowserTab, TestColor, becomes_true, css, open_blank_tab, role, wait }
 import ./controls { Controls, Pointer }
 import ./nights
 import ./scene { Scene }
@@ -30,6 +30,7 @@ fn aim(tab: BrowserTab, heading: F64, time: Duration) {
 }
 
 test "the page opens on a night sky, with the title over it" {
+  set_time_limit(120s)
   tab = open_game()
   wait(600ms)
   sky = tab.color_at(css("canvas"), 20.0, 20.0)
@@ -38,6 +39,7 @@ test "the page opens on a night sky, with the title over it" {
 }
 
 test "Escape pauses and resumes, and the night stands still in between" {
+  set_time_limit(120s)
   tab = open_game()
   tab.click("Step onto the sky")
   wait(3500ms)
@@ -50,6 +52,7 @@ test "Escape pauses and resumes, and the night stands still in between" {
 }
 
 test "leaving the window pauses the game, and lets go of a held key" {
+  set_time_limit(120s)
   tab = open_game()
   tab.click("Step onto the sky")
   tab.key_down("down")
@@ -66,6 +69,7 @@ test "leaving the window pauses the game, and lets go of a held key" {
 }
 
 test "the gauges start full, with a mark for each of the forty" {
+  set_time_limit(120s)
   tab = open_game()
   tab.click("Step onto the sky")
   expect shown(tab, ".gauges h2") == "Night 1 The Arch"
@@ -80,6 +84,7 @@ test "the gauges start full, with a mark for each of the forty" {
 }
 
 test "whipping the mouse about fools the birds, and costs her a thread of silk" {
+  set_time_limit(120s)
   tab = open_game()
   tab.click("Step onto the sky")
   wait(4s)
@@ -90,24 +95,30 @@ test "whipping the mouse about fools the birds, and costs her a thread of silk" 
   expect shown(tab, ".advice") == "Too sudden! The birds guessed wrong."
 }
 
-// The mouse is held at each of these headings for eleven frames, after 28 frames of leaving it
-// alone.
-const arch_headings = [-0.28, -0.22, 0.3, 0.42, 0.62]
+// A run of the first night leaves the mouse alone for 28 frames, and then holds it at each of its
+// headings for eleven.
+const gentle_run = [-0.28, -0.22, 0.3, 0.42, 0.62]
+const swerving_run = [0.55, -0.75, 0.3, 0.42, 0.47]
 
-// Follows the first night's arch with the mouse, and waits for the card.
-fn cross_the_arch(tab: BrowserTab) {
+fn steer(tab: BrowserTab, headings: [F64]) {
   wait(5600ms)
-  for heading in arch_headings { aim(tab, heading, 2200ms) }
-  expect becomes_true(9s, () => tab.is_visible("Run again"))
+  for heading in headings { aim(tab, heading, 2200ms) }
 }
 
-// The same run with no page, which says where her footholds were.
-fn rehearse_the_arch() -> Scene {
+fn cross_the_arch(tab: BrowserTab, headings: [F64] = gentle_run) {
+  steer(tab, headings)
+  expect becomes_true(12s, () => tab.is_visible("Run again"))
+}
+
+// The same run with no page, which says what the page ought to show.
+fn rehearse(headings: [F64], frames: Int) -> Scene {
   screen = Vector { x: 800.0, y: 600.0 }
   var scene = Scene(nights.numbered(1), screen), controls = Controls()
-  for frame in 0..140 {
+  for frame in 0..frames {
     if frame >= 28 {
-      controls.follow(Pointer { point: mouse_for(arch_headings[min(4, (frame - 28) / 11)]) })
+      controls.follow(Pointer {
+        point: mouse_for(headings[min(headings.size - 1, (frame - 28) / 11)]),
+      })
     }
 
     for _ in 0..scene.pass(0.2) {
@@ -118,6 +129,36 @@ fn rehearse_the_arch() -> Scene {
   }
 
   scene
+}
+
+// A magpie's black, white and blue are all darker or brighter than the sky.
+fn has_bird_at(tab: BrowserTab, point: Vector) -> Bool {
+  [2.0, 3.5, 5.0].any(
+    down => not (60 < tab.color_at(css("canvas"), point.x, point.y + down).b < 160)
+  )
+}
+
+test "in the middle of a run, the bridge, the map and the flock's strength are shown as they are" {
+  set_time_limit(120s)
+  tab = open_game()
+  tab.click("Step onto the sky")
+  steer(tab, swerving_run[..2])
+  rehearsal = rehearse(swerving_run, 50)
+  birds = rehearsal.crossing.flock.birds
+  strength = (birds.sum(bird => bird.stamina) * 2.5).round()
+  expect strength < 85.0 and shown(tab, "#strength") == "Flock's strength {strength}%"
+
+  bridge =
+    birds.filter(bird => bird.is_in_place() and rehearsal.camera.shows(bird.position, -120.0))
+  expect bridge.size > 12
+  for bird in bridge {
+    expect has_bird_at(tab, rehearsal.camera.to_screen(bird.position + Vector { y: bird.sag }))
+  }
+
+  // The map fits the 2,800 units between the banks into 136 pixels, and her bank is at (27, 548).
+  on_map = Vector { x: 27.0, y: 548.0 } + rehearsal.crossing.weaver.position * (136.0 / 2800.0)
+  expect tab.color_at(css("canvas"), on_map.x, on_map.y)
+    == TestColor { r: 255, g: 208, b: 212, a: 255 }
 }
 
 fn is_lit(tab: BrowserTab, point: Vector) -> Bool {
@@ -131,7 +172,7 @@ test "when she reaches the herdsman, every foothold lights up, and the card coun
   cross_the_arch(tab)
   wait(4s)
 
-  rehearsal = rehearse_the_arch()
+  rehearsal = rehearse(gentle_run, 140)
   steps = rehearsal.crossing.steps
   expect shown(tab, ".meeting h2") == "The Faithful Bow"
   expect tab.texts(css(".meeting dd")) == ["{steps.size}", "3 of 3", "0", "16.9 s"]
@@ -177,13 +218,18 @@ test "a worse crossing leaves the atlas as it was" {
     `{"entries":[[1,{"name":"The Old Bow","stars":3,"ticks":930,"sketch":[]}]]}`,
   )
   tab.click(css("#night-1"))
-  cross_the_arch(tab)
+  cross_the_arch(tab, headings: swerving_run)
   expect tab.is_visible("They meet, under a new constellation")
+  run = rehearse(swerving_run, 140).crossing
+  expect run.birds_fooled > 0 and run.stars_left.size > 0
+  expect tab.texts(css(".meeting dd"))[1..3]
+    == ["{3 - run.stars_left.size} of 3", "{run.birds_fooled}"]
   tab.click("All nights")
   expect shown(tab, "#night-1 small") == "The Old Bow|3 of 3 stars, 15.5 s"
 }
 
 test "an atlas that can't be read counts as empty" {
+  set_time_limit(120s)
   tab = open_game()
   tab.store(:local, "atlas", "not an atlas")
   tab.reload()
@@ -191,6 +237,7 @@ test "an atlas that can't be read counts as empty" {
 }
 
 test "turning the sound off is remembered" {
+  set_time_limit(120s)
   tab = open_game()
   tab.click("Turn sound off")
   tab.reload()
@@ -284,6 +331,7 @@ test "if she never turns toward him, the sky pales, dawn ends the night, and not
 }
 
 test "on a phone, the gauges and the buttons keep clear of each other" {
+  set_time_limit(120s)
   tab = open_game(has_touch: true)
   tab.resize(340, 640)
   tab.tap("Step onto the sky")

@@ -42,13 +42,17 @@ pub fn draw(pen: Pen, flock: Flock, heading: F64, time: F64, lead: F64) {
   for is_bridge in [false, true] {
     for id, bird in flock.birds {
       if bird.is_in_place() != is_bridge { continue }
-      place = bird.position + bird.velocity * lead + Vector { y: bird.sag }
+      place = drawn_place(bird, lead)
       if is_bridge { ink.glow(pen, place + Vector { y: 6.0 }, 42.0, silver, 0.2) }
       if not is_bridge { draw_wake(pen, place, bird.velocity) }
       draw_bird(pen, outlines, bird, place, facing(flock, bird, heading), time + F64(id) * 0.37)
       if bird.ticks_dazed > 0 { draw_puzzlement(pen, place) }
     }
   }
+}
+
+fn drawn_place(bird: Magpie, lead: F64) -> Vector {
+  bird.position + bird.velocity * lead + Vector { y: bird.sag }
 }
 
 // A bird in flight faces the way it's going, and turns along the bridge as it settles.
@@ -120,4 +124,9 @@ fn draw_puzzlement(pen: Pen, place: Vector) {
   pen.text_align = :center
   pen.fill_style = coral.css()
   pen.fill_text("?", place.x + 8.0, place.y - 16.0)
+}
+
+test "a sagging bird is drawn below its foothold" {
+  bird = Magpie { position: Vector { x: 5.0, y: 9.0 }, sag: 20.0 }
+  expect drawn_place(bird, 0.01) == Vector { x: 5.0, y: 29.0 }
 }
