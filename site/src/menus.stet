@@ -35,7 +35,7 @@ pub view Outcome(ending: Ending) {
       <Meeting figure={figure} crossing={game.scene.crossing}/>
     }
     :dawn => <Parting title="Dawn came first">
-      "The magpies have gone home. The green arrow points to the herdsman."
+      "The bridge only holds by night. Next time, follow the green arrow to the herdsman."
     </Parting>
     :out_of_thread => <Parting title="Her silk ran out">
       "Ease into each turn, and leap where the bridge has a gap."

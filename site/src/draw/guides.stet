@@ -61,7 +61,7 @@ pub fn draw_bearings(pen: Pen, game: Crossing, camera: Camera) {
 
 // Where the line to a place meets a frame just inside the screen, which clears the gauges.
 fn bearing(camera: Camera, place: Vector) -> Vector? {
-  if camera.shows(place, 0.0) { return none }
+  if camera.shows(place, 50.0) { return none }
   middle = camera.screen / 2.0
   way = camera.to_screen(place) - middle
   middle
