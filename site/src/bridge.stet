@@ -3,6 +3,7 @@
 import ./flock { BirdId, Flock, carrier_stayed }
 import ./forecast { distance_ahead, stride }
 import ./magpie { Foothold }
+import ./night { Night }
 import ./ticks
 import ./weaver { Weaver }
 
@@ -16,12 +17,12 @@ fn shuffling_speed(ahead: F64) -> F64 { 45.0 + ahead * 0.75 }
 fn patience(ahead: F64) -> F64 { 24.0 + ahead * 0.3 }
 
 // Returns the birds that turned out to have been fooled.
-pub fn tend(edit birds: Flock, weaver: Weaver, expected: [Foothold]) -> List<BirdId> {
+pub fn tend(edit birds: Flock, weaver: Weaver, expected: [Foothold], night: Night) -> List<BirdId> {
   claim birds.carrier == old birds.carrier and carrier_stayed(old birds, birds)
 
   var fooled = List<BirdId>()
   for id in 0..flock.size {
-    if review(edit birds, id, weaver, expected) == :fooled { fooled.push(id) }
+    if review(edit birds, id, weaver, expected, night) == :fooled { fooled.push(id) }
   }
 
   // The nearest steps come first, so they get the quickest birds.
@@ -32,7 +33,13 @@ pub fn tend(edit birds: Flock, weaver: Weaver, expected: [Foothold]) -> List<Bir
 
 type Verdict = right | fooled
 
-fn review(edit birds: Flock, id: BirdId, weaver: Weaver, expected: [Foothold]) -> Verdict {
+fn review(
+  edit birds: Flock,
+  id: BirdId,
+  weaver: Weaver,
+  expected: [Foothold],
+  night: Night,
+) -> Verdict {
   if birds.carrier == id { return :right }
   held = copy birds.birds[id].foothold else return :right
   ahead = distance_ahead(weaver, held.number)
@@ -52,6 +59,8 @@ fn review(edit birds: Flock, id: BirdId, weaver: Weaver, expected: [Foothold]) -
     return :fooled
   }
 
-  birds.drift(id, error.limited_to(shuffling_speed(ahead) * ticks.length))
+  // The expected step is in clear sky, but the way there may not be. Then the bird waits.
+  shuffle = error.limited_to(shuffling_speed(ahead) * ticks.length)
+  if not night.is_stormy_at(held.place + shuffle) { birds.drift(id, shuffle) }
   :right
 }

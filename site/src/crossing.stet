@@ -142,7 +142,7 @@ pub fn Crossing.tick(edit self, intent: Intent) -> List<Event> {
 
 fn Crossing.move_birds(edit self, edit events: List<Event>) {
   if @phase is :waiting | :running {
-    for id in bridge.tend(edit @flock, @weaver, @expected_steps()) {
+    for id in bridge.tend(edit @flock, @weaver, @expected_steps(), @night) {
       events.push(:fooled(id))
       @birds_fooled += 1
     }

@@ -70,6 +70,19 @@ test "a storm has to be leapt" {
   expect leaper.steps.all(step => (step.place.x - 700.0).abs() >= 55.0)
 }
 
+// The steps that they expect swing past the cloud's edge, and a foothold's short cut is through it.
+test "a foothold that lags behind her turn isn't drawn through a cloud" {
+  center = Vector { x: 700.0, y: 110.0 }
+  cloud = Storm { shape: :cloud, from: center, to: center, radius: 150.0 }
+  var crossing = Crossing(Night { ..open_sky(), storms: [cloud] })
+  for tick in 0..360 {
+    _ = crossing.tick(Intent { turn: if tick >= 300 { 0.5 } else { 0.0 } })
+    for bird in crossing.flock.birds {
+      if bird.is_in_place() { expect bird.position.distance_to(center) >= 150.0 }
+    }
+  }
+}
+
 test "she can't leap from thin air to cross a wide storm" {
   var crossing = Crossing(walled(700.0, 300.0))
   expect falls(play(edit crossing, 6.0, intent: Intent { leaps: true })) == 1
