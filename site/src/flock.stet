@@ -42,6 +42,16 @@ spec fn nothing_assigned(before: Flock, after: Flock) -> Bool {
   }
 }
 
+spec fn has_flown(before: Magpie, after: Magpie) -> Bool {
+  identical(after.foothold, before.foothold)
+    and (after.is_free() or after.ticks_to_arrive == max(0, before.ticks_to_arrive - 1))
+}
+
+// A bird that counts as having arrived really is at its foothold.
+pub spec fn is_at_foothold(bird: Magpie) -> Bool {
+  if bird.is_in_place() { identical(bird.foothold?.place, some(bird.position)) }
+}
+
 // Each bird has a spot of its own in a loose ring, which turns slowly.
 fn spot_in_ring(id: Int, seconds: F64) -> Vector {
   spin = if id % 2 == 0 { 0.8 } else { -0.6 }
@@ -73,6 +83,13 @@ pub fn Flock.assign(edit self, foothold: Foothold) -> BirdId? {
     }
   }
 
+  // Of birds that would arrive on the same tick, the first goes.
+  claim if result is some(chosen) {
+    every other in before[..chosen] {
+      not other.is_free() or @birds[chosen].ticks_to_arrive < other.ticks_to_reach(foothold.place)
+    }
+  }
+
   claim every id in 0..size { result == id or identical(@birds[id], before[id]) }
   claim @carrier == old @carrier and carrier_stayed(old self, self)
 
@@ -90,6 +107,12 @@ fn soonest_free(birds: [Magpie], place: Vector) -> Int? {
     invariant if soonest is some(best) {
       every other in birds[..id] {
         not other.is_free() or birds[best].ticks_to_reach(place) <= other.ticks_to_reach(place)
+      }
+    }
+
+    invariant if soonest is some(best) {
+      every other in birds[..best] {
+        not other.is_free() or birds[best].ticks_to_reach(place) < other.ticks_to_reach(place)
       }
     }
 
@@ -147,6 +170,10 @@ pub fn Flock.fly(edit self, meeting_point: Vector, seconds: F64) {
   claim @carrier == old @carrier and carrier_stayed(old self, self)
   claim nothing_assigned(old self, self)
 
+  // Each bird keeps its foothold and comes a tick nearer to it, so it arrives on its estimate.
+  claim every id, bird in @birds { has_flown(old @birds[id], bird) }
+  claim every id, bird in @birds { @carrier == id or is_at_foothold(bird) }
+
   for id in 0..size {
     if @carrier == id {
       @birds[id].carry()
@@ -156,12 +183,34 @@ pub fn Flock.fly(edit self, meeting_point: Vector, seconds: F64) {
   }
 }
 
+pub spec fn can_bear(bird: Magpie, place: Vector, reach: F64) -> Bool {
+  bird.is_in_place() and bird.position.distance_to(place) <= reach
+}
+
 // Puts her on the nearest bird that's in place and within reach, or on none if there isn't one.
 pub fn Flock.step_near(edit self, place: Vector, reach: F64) {
   claim identical(@birds, old @birds)
+  claim (@carrier is not none) == any bird in @birds { can_bear(bird, place, reach) }
+  claim if @carrier is some(id) {
+    can_bear(@birds[id], place, reach) and every other in @birds {
+      not can_bear(other, place, reach)
+        or @birds[id].position.distance_to(place) <= other.position.distance_to(place)
+    }
+  }
 
   var nearest: BirdId? = none, least = reach
   for id, bird in @birds {
+    invariant match nearest {
+      some(best) => can_bear(@birds[best], place, reach)
+        and identical(least, @birds[best].position.distance_to(place))
+      none => identical(least, reach)
+    }
+
+    invariant every other in @birds[..id] {
+      not can_bear(other, place, reach)
+        or (nearest is not none and least <= other.position.distance_to(place))
+    }
+
     distance = bird.position.distance_to(place)
     if bird.is_in_place() and distance <= least {
       nearest = id

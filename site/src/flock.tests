@@ -16,6 +16,13 @@ test "a new foothold goes to the nearest fresh bird, and the next to the nearest
   expect flock.assign(foothold(2, 730.0)) == 6
 }
 
+test "of two birds that would arrive together, the first goes" {
+  var flock = in_a_row()
+  expect flock.assign(foothold(0, 750.0)) == 7
+  expect flock.assign(foothold(1, 750.0)) == 8
+  expect flock.birds[7].ticks_to_arrive == flock.birds[8].ticks_to_arrive
+}
+
 test "a dazed bird loses a foothold to one that's further off" {
   var flock = in_a_row()
   flock.fool(7)
@@ -44,6 +51,16 @@ test "she can't stand on a bird that's still on its way, or out of reach" {
   expect flock.carrier is none
   flock.step_near(Vector { x: 729.0 }, 20.0)
   expect flock.carrier == 7
+}
+
+test "with two birds in reach, she stands on the nearer" {
+  var flock = in_a_row()
+  expect flock.assign(foothold(0, 740.0)) == 7 and flock.assign(foothold(1, 770.0)) == 8
+  fly_for(edit flock, 1.0)
+  flock.step_near(Vector { x: 754.0 }, 20.0)
+  expect flock.carrier == 7
+  flock.step_near(Vector { x: 756.0 }, 20.0)
+  expect flock.carrier == 8
 }
 
 test "nothing moves the bird that she's on, and it can go once she has stepped off" {
