@@ -2,7 +2,7 @@
 // ahead shuffle toward where she's now expected, and any step that has no bird is given one.
 import ./flock { BirdId, Flock, carrier_stayed }
 import ./forecast { distance_ahead, stride }
-import ./magpie { Foothold }
+import ./magpie { Foothold, Magpie }
 import ./night { Night }
 import ./ticks
 import ./weaver { Weaver }
@@ -18,17 +18,80 @@ fn patience(ahead: F64) -> F64 { 24.0 + ahead * 0.3 }
 
 // Returns the birds that turned out to have been fooled.
 pub fn tend(edit birds: Flock, weaver: Weaver, expected: [Foothold], night: Night) -> List<BirdId> {
+  proved require is_nearest_first(expected)
   claim birds.carrier == old birds.carrier and carrier_stayed(old birds, birds)
+  claim has_bird_for_each(birds, expected)
 
   var fooled = List<BirdId>()
   for id in 0..flock.size {
     if review(edit birds, id, weaver, expected, night) == :fooled { fooled.push(id) }
   }
 
-  // The nearest steps come first, so they get the quickest birds.
-  for foothold in expected { _ = birds.assign(foothold) }
-
+  give_out(edit birds, expected)
   fooled
+}
+
+// The nearest steps come first, so they get the quickest birds.
+fn give_out(edit birds: Flock, expected: [Foothold]) {
+  proved require is_nearest_first(expected)
+  spec before = old birds.birds
+  claim birds.carrier == old birds.carrier
+  claim has_bird_for_each(birds, expected)
+  claim every id, bird in birds.birds {
+    identical(bird, before[id]) or (before[id].is_free() and is_sent(bird, expected))
+  }
+
+  claim every a, sent in birds.birds {
+    every b, other in birds.birds {
+      if before[a].is_free() and before[b].is_free() { is_served_first(sent, other) }
+    }
+  }
+
+  for done, foothold in expected {
+    invariant birds.carrier == old birds.carrier
+    invariant has_bird_for_each(birds, expected[..done])
+    invariant every id, bird in birds.birds {
+      identical(bird, before[id]) or (before[id].is_free() and is_sent(bird, expected[..done]))
+    }
+
+    invariant every a, sent in birds.birds {
+      every b, other in birds.birds {
+        if before[a].is_free() and before[b].is_free() { is_served_first(sent, other) }
+      }
+    }
+
+    _ = birds.assign(foothold)
+  }
+}
+
+pub spec fn is_nearest_first(steps: [Foothold]) -> Bool {
+  every later in 0..steps.size {
+    every earlier in 0..later { steps[earlier].number < steps[later].number }
+  }
+}
+
+// A step goes without a bird only if all forty are busy.
+pub spec fn has_bird_for_each(birds: Flock, expected: [Foothold]) -> Bool {
+  (every step in expected { birds.has_foothold(step.number) })
+    or every bird in birds.birds { not bird.is_free() }
+}
+
+// The bird has just set off for one of the expected steps.
+spec fn is_sent(bird: Magpie, expected: [Foothold]) -> Bool {
+  any step in expected {
+    identical(bird.foothold, some(step)) and bird.ticks_to_arrive == bird.ticks_to_reach(step.place)
+  }
+}
+
+// If `other` was left free or sent further ahead, it wouldn't have got to `sent`'s foothold sooner.
+spec fn is_served_first(sent: Magpie, other: Magpie) -> Bool {
+  if sent.foothold is some(near) {
+    if other.foothold is some(far) and far.number <= near.number {
+      true
+    } else {
+      sent.ticks_to_arrive <= other.ticks_to_reach(near.place)
+    }
+  }
 }
 
 type Verdict = right | fooled

@@ -108,6 +108,9 @@ pub fn Crossing.can_leap(self) -> Bool { @phase == :running and @next_arrival !=
 
 // The forecast's steps, less those in a storm or under a leap.
 pub fn Crossing.expected_steps(self) -> List<Foothold> {
+  claim bridge.is_nearest_first(result)
+  claim every step in result { not @night.is_stormy_at(step.place) }
+
   @forecast.steps(@weaver).filter(step => {
     not @night.is_stormy_at(step.place) and not is_leapt_over(@weaver, step.number)
   })

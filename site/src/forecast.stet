@@ -27,6 +27,9 @@ pub fn Forecast.doubt(self, weaver: Weaver) -> F64 {
 
 // Her next steps, nearest first.
 pub fn Forecast.steps(self, weaver: Weaver) -> List<Foothold> {
+  claim result.size == 19
+  claim every i, step in result { step.number == result[0].number + i }
+
   first = (weaver.distance / stride).ceil().to_int_clamped(0, 1_000_000)
   var steps = List<Foothold>(), place = weaver.position, heading = weaver.heading, ahead = 0.0
   for number in first..first + strides_ahead {
