@@ -5,6 +5,7 @@ import ./forecast { distance_ahead, stride }
 import ./magpie { Foothold, Magpie }
 import ./night { Night }
 import ./ticks
+import ./vector { Vector }
 import ./weaver { Weaver }
 
 // A bird holds on for this far behind her, before it races ahead again.
@@ -19,11 +20,31 @@ fn patience(ahead: F64) -> F64 { 24.0 + ahead * 0.3 }
 // Returns the birds that turned out to have been fooled.
 pub fn tend(edit birds: Flock, weaver: Weaver, expected: [Foothold], night: Night) -> List<BirdId> {
   proved require is_nearest_first(expected)
+  spec before = old birds.birds
   claim birds.carrier == old birds.carrier and carrier_stayed(old birds, birds)
   claim has_bird_for_each(birds, expected)
 
+  // A bird's foothold is either the one that it had, or a new one for which it was the right bird.
+  claim every id, bird in birds.birds {
+    bird.is_free() or has_kept(before[id], bird, weaver, night) or is_sent(bird, expected)
+  }
+
+  claim every a, sent in birds.birds {
+    every b, other in birds.birds {
+      has_kept(before[a], sent, weaver, night)
+        or has_kept(before[b], other, weaver, night)
+        or is_served_first(sent, other)
+    }
+  }
+
   var fooled = List<BirdId>()
   for id in 0..flock.size {
+    invariant birds.carrier == old birds.carrier and carrier_stayed(old birds, birds)
+    invariant every later in id..flock.size { identical(birds.birds[later], before[later]) }
+    invariant every done in 0..id {
+      birds.birds[done].is_free() or has_kept(before[done], birds.birds[done], weaver, night)
+    }
+
     if review(edit birds, id, weaver, expected, night) == :fooled { fooled.push(id) }
   }
 
@@ -94,6 +115,26 @@ spec fn is_served_first(sent: Magpie, other: Magpie) -> Bool {
   }
 }
 
+// The bird still has its foothold, which has at most drifted a little, and not into a storm.
+pub spec fn has_kept(before: Magpie, after: Magpie, weaver: Weaver, night: Night) -> Bool {
+  was = before.foothold else return false
+  now = after.foothold else return false
+  now.number == was.number
+    and after.ticks_to_arrive == before.ticks_to_arrive
+    and (identical(now.place, was.place)
+      or (is_slow_drift(was.place, now.place, distance_ahead(weaver, was.number))
+        and not night.is_stormy_at(now.place)))
+}
+
+// In one tick, a foothold that's ahead of her moves by 0.75 units and an eightieth of how far ahead
+// it is, or less. The limits of a million only keep rounding small, since no night is that wide.
+pub spec fn is_slow_drift(from: Vector, to: Vector, ahead: F64) -> Bool {
+  ahead >= 0.0
+    and if ahead <= 1e6 and from.x.abs() <= 1e6 and from.y.abs() <= 1e6 {
+      from.distance_to(to) <= 0.751 + ahead / 80.0
+    }
+}
+
 type Verdict = right | fooled
 
 fn review(
@@ -103,6 +144,11 @@ fn review(
   expected: [Foothold],
   night: Night,
 ) -> Verdict {
+  spec before = old birds.birds
+  claim birds.carrier == old birds.carrier and carrier_stayed(old birds, birds)
+  claim birds.birds[id].is_free() or has_kept(before[id], birds.birds[id], weaver, night)
+  claim every other in 0..flock.size { other == id or identical(birds.birds[other], before[other]) }
+
   if birds.carrier == id { return :right }
   held = copy birds.birds[id].foothold else return :right
   ahead = distance_ahead(weaver, held.number)
@@ -117,13 +163,22 @@ fn review(
   }
 
   error = wanted.place - held.place
-  if error.length() > patience(ahead) {
+
+  // It's written this way round so that an error that isn't a number counts as too far.
+  if not (error.length() <= patience(ahead)) {
     birds.fool(id)
     return :fooled
   }
 
-  // The expected step is in clear sky, but the way there may not be. Then the bird waits.
   shuffle = error.limited_to(shuffling_speed(ahead) * ticks.length)
+  proof shuffle_is_slow(held.place, error, ahead)
+
+  // The expected step is in clear sky, but the way there may not be. Then the bird waits.
   if not night.is_stormy_at(held.place + shuffle) { birds.drift(id, shuffle) }
   :right
+}
+
+proof fn shuffle_is_slow(from: Vector, error: Vector, ahead: F64) {
+  require ahead >= 0.0, error.length() <= patience(ahead)
+  claim is_slow_drift(from, from + error.limited_to(shuffling_speed(ahead) * ticks.length), ahead)
 }

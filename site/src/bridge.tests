@@ -24,3 +24,31 @@ test "the nearest step gets the quickest bird, even when a farther step wants it
   expect birds.birds[holder(birds, 0)].position == quickest[0]
   expect birds.birds.count(bird => not bird.is_free()) == 3
 }
+
+// One bird is in place at step 10, which is 320 units ahead of her.
+fn holding_step_ten() -> Flock {
+  var birds = Flock(Vector {})
+  _ = tend(edit birds, at_start, [step(10)], clear_night)
+  for _ in 0..120 { birds.fly(Vector {}, 0.0) }
+  birds
+}
+
+test "a foothold drifts toward her expected step with the same bird, 4.75 units in a tick" {
+  var birds = holding_step_ten()
+  id = holder(birds, 10)
+  expect tend(edit birds, at_start, [step(10, y: 119.0)], clear_night).is_empty()
+  place = birds.birds[id].foothold?.place else panic("the bird let go")
+  expect birds.birds[id].is_in_place() and place.distance_to(step(10, y: 4.75).place) < 1e-9
+}
+
+test "a foothold that's too far out is made anew, and its bird is dazed and tired" {
+  var birds = holding_step_ten()
+  id = holder(birds, 10)
+  rested = copy birds.birds[id].stamina
+  expect tend(edit birds, at_start, [step(10, y: 121.0)], clear_night) == [id]
+  expect birds.birds[id].is_free() and birds.birds[id].ticks_dazed > 0
+  expect birds.birds[id].stamina < rested - 0.05
+
+  sent = birds.birds[holder(birds, 10)]
+  expect sent.foothold == step(10, y: 121.0) and not sent.is_in_place()
+}
