@@ -1,7 +1,7 @@
 // Keeps the bridge under the forecast. Each tick, birds that she has passed are set free, those
 // ahead shuffle toward where she's now expected, and any step that has no bird is given one.
 import ./flock { BirdId, Flock, carrier_stayed }
-import ./forecast { distance_ahead, stride }
+import ./forecast { distance_ahead, next_number, stride }
 import ./magpie { Foothold, Magpie }
 import ./night { Night }
 import ./ticks
@@ -20,9 +20,15 @@ fn patience(ahead: F64) -> F64 { 24.0 + ahead * 0.3 }
 // Returns the birds that turned out to have been fooled.
 pub fn tend(edit birds: Flock, weaver: Weaver, expected: [Foothold], night: Night) -> List<BirdId> {
   proved require is_nearest_first(expected)
+  proved require is_just_ahead(expected, weaver)
   spec before = old birds.birds
   claim birds.carrier == old birds.carrier and carrier_stayed(old birds, birds)
-  claim has_bird_for_each(birds, expected)
+
+  // The birds that she has passed come free, so there's always one for each expected step.
+  claim every id, bird in birds.birds { birds.carrier == id or is_needed(bird, weaver, expected) }
+  claim if 0.0 <= weaver.distance <= 1e6 {
+    every step in expected { birds.has_foothold(step.number) }
+  }
 
   // A bird's foothold is either the one that it had, or a new one for which it was the right bird.
   claim every id, bird in birds.birds {
@@ -45,10 +51,15 @@ pub fn tend(edit birds: Flock, weaver: Weaver, expected: [Foothold], night: Nigh
       birds.birds[done].is_free() or has_kept(before[done], birds.birds[done], weaver, night)
     }
 
+    invariant every done in 0..id {
+      birds.carrier == done or is_needed(birds.birds[done], weaver, expected)
+    }
+
     if review(edit birds, id, weaver, expected, night) == :fooled { fooled.push(id) }
   }
 
   give_out(edit birds, expected)
+  proof if 0.0 <= weaver.distance <= 1e6 { forty_are_enough(birds, weaver, expected) }
   fooled
 }
 
@@ -85,14 +96,72 @@ fn give_out(edit birds: Flock, expected: [Foothold]) {
   }
 }
 
+type Verdict = right | fooled
+
+fn review(
+  edit birds: Flock,
+  id: BirdId,
+  weaver: Weaver,
+  expected: [Foothold],
+  night: Night,
+) -> Verdict {
+  spec before = old birds.birds
+  claim birds.carrier == old birds.carrier and carrier_stayed(old birds, birds)
+  claim birds.birds[id].is_free() or has_kept(before[id], birds.birds[id], weaver, night)
+  claim birds.carrier == id or is_needed(birds.birds[id], weaver, expected)
+  claim every other in 0..flock.size { other == id or identical(birds.birds[other], before[other]) }
+
+  if birds.carrier == id { return :right }
+  held = copy birds.birds[id].foothold else return :right
+  ahead = distance_ahead(weaver, held.number)
+  if ahead < 0.0 {
+    if ahead < -trailing_span or not birds.birds[id].is_in_place() { birds.release(id) }
+    return :right
+  }
+
+  wanted = expected.first_where(step => step.number == held.number) else {
+    birds.release(id)
+    return :right
+  }
+
+  error = wanted.place - held.place
+
+  // It's written this way round so that an error that isn't a number counts as too far.
+  if not (error.length() <= patience(ahead)) {
+    birds.fool(id)
+    return :fooled
+  }
+
+  shuffle = error.limited_to(shuffling_speed(ahead) * ticks.length)
+  proof shuffle_is_slow(held.place, error, ahead)
+
+  // The expected step is in clear sky, but the way there may not be. Then the bird waits.
+  if not night.is_stormy_at(held.place + shuffle) { birds.drift(id, shuffle) }
+  :right
+}
+
+// The rest of this file is never built. It has the terms that the claims use, and their lemmas.
+
 pub spec fn is_nearest_first(steps: [Foothold]) -> Bool {
   every later in 0..steps.size {
     every earlier in 0..later { steps[earlier].number < steps[later].number }
   }
 }
 
+pub spec fn is_just_ahead(steps: [Foothold], weaver: Weaver) -> Bool {
+  every step in steps { 0 <= step.number - next_number(weaver) < 19 }
+}
+
+// If the bird has a foothold, it's an expected step, or else no more than seven strides behind her.
+spec fn is_needed(bird: Magpie, weaver: Weaver, expected: [Foothold]) -> Bool {
+  if bird.foothold is some(held) {
+    -224.0 <= distance_ahead(weaver, held.number) < 0.0
+      or any step in expected { step.number == held.number }
+  }
+}
+
 // A step goes without a bird only if all forty are busy.
-pub spec fn has_bird_for_each(birds: Flock, expected: [Foothold]) -> Bool {
+spec fn has_bird_for_each(birds: Flock, expected: [Foothold]) -> Bool {
   (every step in expected { birds.has_foothold(step.number) })
     or every bird in birds.birds { not bird.is_free() }
 }
@@ -135,50 +204,35 @@ pub spec fn is_slow_drift(from: Vector, to: Vector, ahead: F64) -> Bool {
     }
 }
 
-type Verdict = right | fooled
-
-fn review(
-  edit birds: Flock,
-  id: BirdId,
-  weaver: Weaver,
-  expected: [Foothold],
-  night: Night,
-) -> Verdict {
-  spec before = old birds.birds
-  claim birds.carrier == old birds.carrier and carrier_stayed(old birds, birds)
-  claim birds.birds[id].is_free() or has_kept(before[id], birds.birds[id], weaver, night)
-  claim every other in 0..flock.size { other == id or identical(birds.birds[other], before[other]) }
-
-  if birds.carrier == id { return :right }
-  held = copy birds.birds[id].foothold else return :right
-  ahead = distance_ahead(weaver, held.number)
-  if ahead < 0.0 {
-    if ahead < -trailing_span or not birds.birds[id].is_in_place() { birds.release(id) }
-    return :right
-  }
-
-  wanted = expected.first_where(step => step.number == held.number) else {
-    birds.release(id)
-    return :right
-  }
-
-  error = wanted.place - held.place
-
-  // It's written this way round so that an error that isn't a number counts as too far.
-  if not (error.length() <= patience(ahead)) {
-    birds.fool(id)
-    return :fooled
-  }
-
-  shuffle = error.limited_to(shuffling_speed(ahead) * ticks.length)
-  proof shuffle_is_slow(held.place, error, ahead)
-
-  // The expected step is in clear sky, but the way there may not be. Then the bird waits.
-  if not night.is_stormy_at(held.place + shuffle) { birds.drift(id, shuffle) }
-  :right
-}
-
 proof fn shuffle_is_slow(from: Vector, error: Vector, ahead: F64) {
   require ahead >= 0.0, error.length() <= patience(ahead)
   claim is_slow_drift(from, from + error.limited_to(shuffling_speed(ahead) * ticks.length), ahead)
+}
+
+// Nineteen birds ahead of her, nine behind and one underfoot leave some to spare.
+proof fn forty_are_enough(birds: Flock, weaver: Weaver, expected: [Foothold]) {
+  require 0.0 <= weaver.distance <= 1e6, is_just_ahead(expected, weaver)
+  require every id, bird in birds.birds { birds.carrier == id or is_needed(bird, weaver, expected) }
+  claim any bird in birds.birds { bird.is_free() }
+
+  if every bird in birds.birds { not bird.is_free() } {
+    prove every id in 0..40 { -9 <= slot(birds, weaver, id) < 20 } by {
+      if birds.birds[id].foothold is some(held) { is_just_behind(weaver, held.number) }
+    }
+
+    pigeonhole_in_range(range_list(0, 40), id => slot(birds, weaver, id), -9, 20)
+  }
+}
+
+// A different small number for each bird that has a foothold.
+spec fn slot(birds: Flock, weaver: Weaver, id: Int) -> Int {
+  if not (0 <= id < 40) or birds.carrier == id { return 19 }
+  (birds.birds[id].number() else 0) - next_number(weaver)
+}
+
+proof fn is_just_behind(weaver: Weaver, number: Int) {
+  require 0.0 <= weaver.distance <= 1e6
+  claim if -224.0 <= distance_ahead(weaver, number) < 0.0 {
+    -9 <= number - next_number(weaver) <= 0
+  }
 }

@@ -52,3 +52,11 @@ test "a foothold that's too far out is made anew, and its bird is dazed and tire
   sent = birds.birds[holder(birds, 10)]
   expect sent.foothold == step(10, y: 121.0) and not sent.is_in_place()
 }
+
+test "a bird holds on for seven strides behind her, and then comes free" {
+  var birds = holding_step_ten()
+  _ = tend(edit birds, Weaver { ..at_start, distance: 544.0 }, [], clear_night)
+  expect birds.has_foothold(10)
+  expect tend(edit birds, Weaver { ..at_start, distance: 545.0 }, [], clear_night).is_empty()
+  expect birds.birds.all(bird => bird.is_free() and bird.ticks_dazed == 0)
+}

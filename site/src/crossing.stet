@@ -108,7 +108,7 @@ pub fn Crossing.can_leap(self) -> Bool { @phase == :running and @next_arrival !=
 
 // The forecast's steps, less those in a storm or under a leap.
 pub fn Crossing.expected_steps(self) -> List<Foothold> {
-  claim bridge.is_nearest_first(result)
+  claim bridge.is_nearest_first(result) and bridge.is_just_ahead(result, @weaver)
   claim every step in result { not @night.is_stormy_at(step.place) }
 
   @forecast.steps(@weaver).filter(step => {

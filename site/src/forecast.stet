@@ -28,9 +28,9 @@ pub fn Forecast.doubt(self, weaver: Weaver) -> F64 {
 // Her next steps, nearest first.
 pub fn Forecast.steps(self, weaver: Weaver) -> List<Foothold> {
   claim result.size == 19
-  claim every i, step in result { step.number == result[0].number + i }
+  claim every i, step in result { step.number == next_number(weaver) + i }
 
-  first = (weaver.distance / stride).ceil().to_int_clamped(0, 1_000_000)
+  first = next_number(weaver)
   var steps = List<Foothold>(), place = weaver.position, heading = weaver.heading, ahead = 0.0
   for number in first..first + strides_ahead {
     stretch = distance_ahead(weaver, number) - ahead
@@ -42,6 +42,11 @@ pub fn Forecast.steps(self, weaver: Weaver) -> List<Foothold> {
   }
 
   steps
+}
+
+// The first foothold that she hasn't passed.
+pub fn next_number(weaver: Weaver) -> Int {
+  (weaver.distance / stride).ceil().to_int_clamped(0, 1_000_000)
 }
 
 // How far she has to run to a foothold, which is negative once she has passed it.
