@@ -1,6 +1,6 @@
 // One try at crossing the sky, from her bank to his.
 import ./bridge
-import ./flock { BirdId, Flock, carrier_stayed }
+import ./flock { BirdId, Flock, carrier_stayed, has_flown, is_at_foothold }
 import ./forecast { Forecast, distance_ahead, stride }
 import ./magpie { Foothold }
 import ./night { Night }
@@ -71,6 +71,10 @@ pub type Crossing {
   next_arrival: Arrival = :stride,
   last_number: Int? = none,
 }
+  // No bird holds still in a storm, or is on its way to a foothold in one.
+  claim every bird in @flock.birds {
+    is_at_foothold(bird) and if bird.foothold is some(held) { not @night.is_stormy_at(held.place) }
+  }
 
 pub fn Crossing.new(night: Night) -> Crossing {
   Crossing {
@@ -110,6 +114,11 @@ pub fn Crossing.can_leap(self) -> Bool { @phase == :running and @next_arrival !=
 pub fn Crossing.expected_steps(self) -> List<Foothold> {
   claim bridge.is_nearest_first(result) and bridge.is_just_ahead(result, @weaver)
   claim every step in result { not @night.is_stormy_at(step.place) }
+  claim every step in @forecast.steps(@weaver) {
+    @night.is_stormy_at(step.place)
+      or is_leapt_over(@weaver, step.number)
+      or any kept in result { identical(kept, step) }
+  }
 
   @forecast.steps(@weaver).filter(step => {
     not @night.is_stormy_at(step.place) and not is_leapt_over(@weaver, step.number)
@@ -126,6 +135,17 @@ pub fn Crossing.tick(edit self, intent: Intent) -> List<Event> {
   // No bird leaves while she is standing on it.
   claim carrier_stayed(old @flock, @flock)
 
+  // Footholds come from tending the bridge and from nowhere else, so its rules hold of every tick.
+  claim if old @phase is :waiting | :running {
+    every id, bird in @flock.birds { has_flown(old @tended_flock().birds[id], bird) }
+  } else {
+    every id, bird in @flock.birds { bird.is_free() or old @flock.carrier == id }
+  }
+
+  claim if old @phase is :waiting | :running and 0.0 <= old @weaver.distance <= 1e6 {
+    every step in old @expected_steps() { @flock.has_foothold(step.number) }
+  }
+
   var events = List<Event>()
   @age += 1
   @move_birds(edit events)
@@ -141,6 +161,13 @@ pub fn Crossing.tick(edit self, intent: Intent) -> List<Event> {
   if not @steps.is_empty() { @ticks_run += 1 }
   if not @is_over() and @ticks_until_dawn() <= 0 { @end(:dawn, edit events) }
   events
+}
+
+// Only claims use this.
+fn Crossing.tended_flock(self) -> Flock {
+  var birds = copy @flock
+  _ = bridge.tend(edit birds, @weaver, @expected_steps(), @night)
+  birds
 }
 
 fn Crossing.move_birds(edit self, edit events: List<Event>) {

@@ -42,7 +42,7 @@ spec fn nothing_assigned(before: Flock, after: Flock) -> Bool {
   }
 }
 
-spec fn has_flown(before: Magpie, after: Magpie) -> Bool {
+pub spec fn has_flown(before: Magpie, after: Magpie) -> Bool {
   identical(after.foothold, before.foothold)
     and (after.is_free() or after.ticks_to_arrive == max(0, before.ticks_to_arrive - 1))
 }
