@@ -1,8 +1,8 @@
 // One try at crossing the sky, from her bank to his.
 import ./bridge
-import ./flock { BirdId, Flock, carrier_stayed, has_flown, is_at_foothold }
+import ./flock { BirdId, Flock, can_bear, carrier_stayed, has_flown, is_at_foothold, none_moved }
 import ./forecast { Forecast, distance_ahead, stride }
-import ./magpie { Foothold }
+import ./magpie { Foothold, Magpie }
 import ./night { Night }
 import ./ticks
 import ./vector { Vector, toward }
@@ -69,12 +69,25 @@ pub type Crossing {
   pub readonly ticks_run: Int = 0,
   age: Int = 0,
   next_arrival: Arrival = :stride,
-  last_number: Int? = none,
 }
   // No bird holds still in a storm, or is on its way to a foothold in one.
   claim every bird in @flock.birds {
     is_at_foothold(bird) and if bird.foothold is some(held) { not @night.is_stormy_at(held.place) }
   }
+  // The foothold under her has been recorded, and nothing that was recorded is ever lost.
+  claim if @flock.carrier is some(id) { ends_on(@steps, @flock.birds[id]) }
+  claim every method { begins_with(@steps, old @steps) }
+  claim 0 <= @threads <= 3
+  // In a leap, she's on no bird.
+  claim @weaver.leap is none or (@flock.carrier is none and @phase != :waiting)
+
+spec fn ends_on(steps: [Step], bird: Magpie) -> Bool {
+  steps.size > 0 and identical(steps[steps.size - 1].place, bird.position)
+}
+
+spec fn begins_with(steps: [Step], earlier: [Step]) -> Bool {
+  steps.size >= earlier.size and every i, step in earlier { identical(steps[i], step) }
+}
 
 pub fn Crossing.new(night: Night) -> Crossing {
   Crossing {
@@ -146,10 +159,22 @@ pub fn Crossing.tick(edit self, intent: Intent) -> List<Event> {
     every step in old @expected_steps() { @flock.has_foothold(step.number) }
   }
 
+  // Unless she's leaping, she stands on a bird whenever one is in place within her reach.
+  claim if @phase == :running { (@flock.carrier is not none) == has_footing(self) }
+
+  // Her footing is recorded, even on the tick that ends the night, and nothing else is.
+  claim if old @phase == :running and has_footing(self) { is_recorded(self) }
+  claim @steps.size == old @steps.size or (@steps.size == old @steps.size + 1 and is_recorded(self))
+
+  // An ending is final, and the lovers' meeting is reported once.
+  claim if old @is_over() { @phase == old @phase and @steps.size == old @steps.size }
+  claim has_met(result) == (@phase == :over(:met) and not old @is_over())
+
   var events = List<Event>()
   @age += 1
   @move_birds(edit events)
   if @is_over() { return events }
+  spec flown = @flock
 
   match copy @phase {
     :waiting => @wait_for_bridge(edit events)
@@ -158,9 +183,25 @@ pub fn Crossing.tick(edit self, intent: Intent) -> List<Event> {
     :over(_) => {}
   }
 
+  prove none_moved(flown, @flock)
   if not @steps.is_empty() { @ticks_run += 1 }
   if not @is_over() and @ticks_until_dawn() <= 0 { @end(:dawn, edit events) }
   events
+}
+
+spec fn has_footing(game: Crossing) -> Bool {
+  game.weaver.leap is none
+    and any bird in game.flock.birds { can_bear(bird, game.weaver.position, 27.0) }
+}
+
+spec fn is_recorded(game: Crossing) -> Bool {
+  any bird in game.flock.birds {
+    can_bear(bird, game.weaver.position, 27.0) and ends_on(game.steps, bird)
+  }
+}
+
+pub spec fn has_met(events: [Event]) -> Bool {
+  any event in events { event is :ended(:met) }
 }
 
 // Only claims use this.
@@ -171,6 +212,18 @@ fn Crossing.tended_flock(self) -> Flock {
 }
 
 fn Crossing.move_birds(edit self, edit events: List<Event>) {
+  claim @flock.carrier == old @flock.carrier and carrier_stayed(old @flock, @flock)
+  claim has_met(events) == has_met(old events)
+  claim if @phase is :waiting | :running {
+    every id, bird in @flock.birds { has_flown(old @tended_flock().birds[id], bird) }
+  } else {
+    every id, bird in @flock.birds { bird.is_free() or @flock.carrier == id }
+  }
+
+  claim if @phase is :waiting | :running and 0.0 <= @weaver.distance <= 1e6 {
+    every step in old @expected_steps() { @flock.has_foothold(step.number) }
+  }
+
   if @phase is :waiting | :running {
     for id in bridge.tend(edit @flock, @weaver, @expected_steps(), @night) {
       events.push(:fooled(id))
@@ -185,6 +238,8 @@ fn Crossing.move_birds(edit self, edit events: List<Event>) {
 }
 
 fn Crossing.wait_for_bridge(edit self, edit events: List<Event>) {
+  proved require @phase == :waiting
+
   is_ready = @expected_steps().all(step => {
     distance_ahead(@weaver, step.number) >= F64(steps_to_start) * stride
       or @flock.birds.any(bird => bird.number() == step.number and bird.is_in_place())
@@ -197,6 +252,13 @@ fn Crossing.wait_for_bridge(edit self, edit events: List<Event>) {
 }
 
 fn Crossing.run(edit self, intent: Intent, edit events: List<Event>) {
+  proved require @phase == :running
+  claim none_moved(old @flock, @flock)
+  claim if @phase == :running { (@flock.carrier is not none) == has_footing(self) }
+  claim if has_footing(self) { is_recorded(self) }
+  claim has_met(events) == (has_met(old events) or @phase == :over(:met))
+  claim @steps.size == old @steps.size or (@steps.size == old @steps.size + 1 and is_recorded(self))
+
   if intent.leaps and @can_leap() {
     @weaver.spring(@sag())
     @flock.step_off()
@@ -226,6 +288,13 @@ fn is_near_storm(night: Night, weaver: Weaver) -> Bool {
 }
 
 fn Crossing.find_footing(edit self, edit events: List<Event>) {
+  proved require @weaver.leap is none
+  claim none_moved(old @flock, @flock)
+  claim (@flock.carrier is not none) == has_footing(self)
+  claim if @flock.carrier is not none { is_recorded(self) }
+  claim @steps.size == old @steps.size or (@steps.size == old @steps.size + 1 and is_recorded(self))
+
+  last_carrier = copy @flock.carrier
   @flock.step_near(@weaver.position, reach)
   id = copy @flock.carrier else {
     @ticks_on_air += 1
@@ -233,8 +302,7 @@ fn Crossing.find_footing(edit self, edit events: List<Event>) {
   }
 
   @ticks_on_air = 0
-  number = @flock.birds[id].number()
-  if number == @last_number { return }
+  if last_carrier == id { return }
 
   place = copy @flock.birds[id].position
   @steps.push(Step { place, heading: @weaver.heading, arrival: @next_arrival })
@@ -245,11 +313,14 @@ fn Crossing.find_footing(edit self, edit events: List<Event>) {
     events.push(:stepped(place))
   }
 
-  @last_number = number
   @next_arrival = :stride
 }
 
 fn Crossing.gather_stars(edit self, edit events: List<Event>) {
+  claim none_moved(old @flock, @flock) and @flock.carrier == old @flock.carrier
+  claim has_footing(self) == has_footing(old self) and is_recorded(self) == is_recorded(old self)
+  claim has_met(events) == has_met(old events)
+
   at = @stars_left.find_where(star => star.distance_to(@weaver.position) <= star_reach) else return
   events.push(:gathered(@stars_left.remove(at)))
   for id in 0..flock.size { @flock.tire(id, -star_refreshment) }
@@ -267,7 +338,6 @@ fn Crossing.fall(edit self, elapsed: Int, edit events: List<Event>) {
     @weaver = Weaver { position: step.place, heading: step.heading }
     @forecast = Forecast {}
     @ticks_on_air = 0
-    @last_number = none
     @next_arrival = :thread
     @phase = :waiting
   }

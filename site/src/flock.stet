@@ -42,6 +42,14 @@ spec fn nothing_assigned(before: Flock, after: Flock) -> Bool {
   }
 }
 
+pub spec fn none_moved(before: Flock, after: Flock) -> Bool {
+  every id, bird in after.birds {
+    identical(bird.position, before.birds[id].position)
+      and identical(bird.foothold, before.birds[id].foothold)
+      and bird.ticks_to_arrive == before.birds[id].ticks_to_arrive
+  }
+}
+
 pub spec fn has_flown(before: Magpie, after: Magpie) -> Bool {
   identical(after.foothold, before.foothold)
     and (after.is_free() or after.ticks_to_arrive == max(0, before.ticks_to_arrive - 1))
@@ -230,7 +238,7 @@ pub fn Flock.step_off(edit self) {
 // Takes some of a bird's strength, or gives some back if `cost` is negative.
 pub fn Flock.tire(edit self, id: BirdId, cost: F64) {
   claim @carrier == old @carrier and carrier_stayed(old self, self)
-  claim nothing_assigned(old self, self)
+  claim nothing_assigned(old self, self) and none_moved(old self, self)
 
   @birds[id].tire(cost)
 }

@@ -29,6 +29,12 @@ pub type Scene {
   // The seconds that have passed since the last tick. The picture runs ahead by this much.
   pub readonly lead: F64 = 0.0,
 }
+  // There's a constellation exactly when the lovers have met, with a star for each of her steps.
+  claim (@constellation is not none) == (@crossing.phase == :over(:met))
+  claim if @constellation is some(figure) {
+    figure.stars.size == @crossing.steps.size
+      and every i, step in @crossing.steps { identical(figure.stars[i], step.place) }
+  }
 
 pub fn Scene.new(night: Night, screen: Vector) -> Scene {
   crossing = Crossing(night)
