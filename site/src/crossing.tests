@@ -88,6 +88,57 @@ test "she can't leap from thin air to cross a wide storm" {
   expect falls(play(edit crossing, 6.0, intent: Intent { leaps: true })) == 1
 }
 
+// Plays four seconds, with every bird kept either quite fresh or quite spent.
+fn under_way(is_spent: Bool) -> Crossing {
+  var crossing = Crossing(open_sky())
+  for _ in 0..240 {
+    _ = crossing.tick(Intent {})
+    for id in 0..40 {
+      crossing.flock.tire(id, if is_spent { 1.0 } else { -1.0 })
+    }
+  }
+
+  crossing
+}
+
+// Returns how far she went.
+fn leap_until_landed(edit crossing: Crossing) -> F64 {
+  from = copy crossing.weaver.position
+  expect crossing.tick(Intent { leaps: true }).has(:leapt)
+  while crossing.weaver.leap is not none { _ = crossing.tick(Intent {}) }
+  crossing.weaver.position.distance_to(from)
+}
+
+test "spent birds slow her from 183 units a second to 108, and cut her leap from 245 to 189" {
+  var fresh = under_way(false), spent = under_way(true)
+  expect fresh.weaver.speed.is_near(183.5, 0.5) and spent.weaver.speed.is_near(108.4, 0.5)
+
+  // She comes down at the end of a tick, in which she covers 3.75 units.
+  expect 245.0 < leap_until_landed(edit fresh) < 249.0
+  expect 188.7 < leap_until_landed(edit spent) < 192.7
+}
+
+test "a landing costs her bird nearly half of its strength, and a plain step next to none" {
+  var crossing = under_way(false), costs = List<(Arrival, F64)>()
+  for tick in 0..90 {
+    before = copy crossing
+    _ = crossing.tick(Intent { leaps: tick == 0 })
+    if crossing.steps.size == before.steps.size { continue }
+    id = crossing.flock.carrier else panic("she stepped on no bird")
+    cost = before.flock.birds[id].stamina - crossing.flock.birds[id].stamina
+    costs.push((crossing.steps[before.steps.size].arrival, cost.round_to(2)))
+  }
+
+  expect costs == [(:leap, 0.45), (:stride, 0.0), (:stride, 0.0)]
+}
+
+test "she can tread air over one missing bird, and not over three" {
+  var over_one = Crossing(walled(704.0, 10.0)), over_three = Crossing(walled(704.0, 40.0))
+  expect falls(play(edit over_one, 7.0)) == 0 and over_one.weaver.position.x > 800.0
+  expect not over_one.steps.any(step => step.place.x.is_near(704.0, 10.0))
+  expect falls(play(edit over_three, 7.0)) == 1
+}
+
 test "a thread puts her back well short of the storm, three times and no more" {
   var crossing = Crossing(walled(700.0, 55.0))
   while crossing.threads == 3 { _ = crossing.tick(Intent {}) }

@@ -63,6 +63,15 @@ test "with two birds in reach, she stands on the nearer" {
   expect flock.carrier == 8
 }
 
+test "only the bird that she's on feels her weight" {
+  var flock = in_a_row()
+  expect flock.assign(foothold(0, 710.0)) == 7 and flock.assign(foothold(1, 810.0)) == 8
+  fly_for(edit flock, 1.0)
+  flock.step_near(Vector { x: 710.0 }, 20.0)
+  fly_for(edit flock, 2.0)
+  expect flock.birds[7].sag > 12.0 and flock.birds[8].sag < 1.0
+}
+
 test "nothing moves the bird that she's on, and it can go once she has stepped off" {
   var flock = in_a_row()
   _ = flock.assign(foothold(0, 710.0))

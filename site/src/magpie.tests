@@ -37,6 +37,19 @@ test "a tired bird sags further than a fresh one" {
   expect fresh.sag < 4.0 and tired.sag > 25.0
 }
 
+test "a second of carrying her tires a bird most, then racing to a foothold, then holding it" {
+  var carrying = Magpie { position: Vector {}, foothold: Foothold { number: 0, place: Vector {} } }
+  var holding = carrying
+  var racing = Magpie { ..carrying, position: east, ticks_to_arrive: 72 }
+  for _ in 0..60 {
+    carrying.carry()
+    holding.fly(Vector {})
+    racing.fly(Vector {})
+  }
+
+  expect [carrying, racing, holding].map(bird => bird.stamina.round_to(3)) == [0.7, 0.955, 0.988]
+}
+
 test "a free bird gets its strength back" {
   var bird = Magpie { position: Vector {}, stamina: 0.0 }
   for _ in 0..800 { bird.fly(east) }
