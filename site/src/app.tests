@@ -161,6 +161,40 @@ test "in the middle of a run, the bridge, the map and the flock's strength are s
     == TestColor { r: 255, g: 208, b: 212, a: 255 }
 }
 
+// The sky changes color slowly, but a magpie's black is right beside its white and blue.
+fn has_plumage_at(tab: BrowserTab, point: Vector) -> Bool {
+  var darkest = 255, brightest = 0
+  for down in [3.0, 0.0, 6.0, -3.0] {
+    for across in [0.0, -3.0, 3.0] {
+      blue = tab.color_at(css("canvas"), point.x + across, point.y + down).b
+      darkest = min(darkest, blue)
+      brightest = max(brightest, blue)
+      if brightest - darkest > 70 { return true }
+    }
+  }
+
+  false
+}
+
+test "all forty birds can be seen, whether they hold a foothold, race to one or wait for one" {
+  set_time_limit(120s)
+  tab = open_game()
+  tab.click("Step onto the sky")
+  steer(tab, swerving_run[..2])
+  rehearsal = rehearse(swerving_run, 50)
+  birds = rehearsal.crossing.flock.birds
+  expect birds.count(bird => bird.is_free()) > 5
+  expect birds.count(bird => not bird.is_free() and not bird.is_in_place()) > 3
+
+  points = birds.map(bird => rehearsal.camera.to_screen(bird.position + Vector { y: bird.sag }))
+  expect points.count(point => has_plumage_at(tab, point)) == 40
+
+  // No bird is in the lower right of the window, and none is seen there.
+  for x in [600.0, 650.0, 700.0] {
+    for y in [300.0, 400.0, 500.0] { expect not has_plumage_at(tab, Vector { x, y }) }
+  }
+}
+
 fn is_lit(tab: BrowserTab, point: Vector) -> Bool {
   tab.color_at(css("canvas"), point.x, point.y).r > 150
 }

@@ -8,6 +8,11 @@ import ./ink { Pen, gold, noise, silver }
 
 // `share_lit` runs from 0 to 1, as the light travels from her first step to her last.
 pub fn draw(pen: Pen, figure: Constellation, camera: Camera, share_lit: F64, time: F64) {
+  // Once the light has gone all the way, every star is drawn.
+  claim if share_lit == 1.0 and figure.stars.size <= 1_000_000 {
+    every star in figure.stars { is_drawn(camera.to_screen(star)) }
+  }
+
   points = figure.stars.map(star => camera.to_screen(star))
   front = share_lit * F64(points.size + 12)
   size = (camera.screen.length() / 1400.0).clamp(0.65, 1.3)
@@ -32,6 +37,10 @@ pub fn draw(pen: Pen, figure: Constellation, camera: Camera, share_lit: F64, tim
       draw_faint_star(pen, point, shine * (0.7 + noise(i, 6).powi(3) * 0.9))
     }
   }
+}
+
+spec fn is_drawn(point: Vector) -> Bool {
+  draw_bright_star(point: point) called or draw_faint_star(point: point) called
 }
 
 // A veil across each corner gives the figure a body.

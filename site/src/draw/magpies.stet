@@ -36,19 +36,40 @@ fn Outlines.new() -> Outlines {
 
 // `lead` is how many seconds the picture is ahead of the last tick.
 pub fn draw(pen: Pen, flock: Flock, heading: F64, time: F64, lead: F64) {
+  // All forty are drawn, whatever they're doing.
+  claim every bird in flock.birds { is_drawn(bird, lead) }
+
   outlines = Outlines()
 
   // The bridge is drawn last, so that birds racing past never hide it.
-  for is_bridge in [false, true] {
-    for id, bird in flock.birds {
-      if bird.is_in_place() != is_bridge { continue }
-      place = drawn_place(bird, lead)
-      if is_bridge { ink.glow(pen, place + Vector { y: 6.0 }, 42.0, silver, 0.2) }
-      if not is_bridge { draw_wake(pen, place, bird.velocity) }
-      draw_bird(pen, outlines, bird, place, facing(flock, bird, heading), time + F64(id) * 0.37)
-      if bird.ticks_dazed > 0 { draw_puzzlement(pen, place) }
-    }
+  draw_group(pen, outlines, flock, heading, time, lead, false)
+  draw_group(pen, outlines, flock, heading, time, lead, true)
+}
+
+// Draws either the birds that make up the bridge, or all the others.
+fn draw_group(
+  pen: Pen,
+  outlines: Outlines,
+  flock: Flock,
+  heading: F64,
+  time: F64,
+  lead: F64,
+  is_bridge: Bool,
+) {
+  claim every bird in flock.birds { bird.is_in_place() != is_bridge or is_drawn(bird, lead) }
+
+  for id, bird in flock.birds {
+    if bird.is_in_place() != is_bridge { continue }
+    place = drawn_place(bird, lead)
+    if is_bridge { ink.glow(pen, place + Vector { y: 6.0 }, 42.0, silver, 0.2) }
+    if not is_bridge { draw_wake(pen, place, bird.velocity) }
+    draw_bird(pen, outlines, bird, place, facing(flock, bird, heading), time + F64(id) * 0.37)
+    if bird.ticks_dazed > 0 { draw_puzzlement(pen, place) }
   }
+}
+
+spec fn is_drawn(bird: Magpie, lead: F64) -> Bool {
+  draw_bird(place: drawn_place(bird, lead)) called
 }
 
 fn drawn_place(bird: Magpie, lead: F64) -> Vector {
