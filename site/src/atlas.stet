@@ -25,6 +25,9 @@ fn Entry.beats(self, other: Entry) -> Bool {
 pub fn Atlas.offer(edit self, night: Int, entry: Entry) -> Bool {
   claim if result { @entries.get(night) == entry } else { identical(self, old self) }
   claim result or old @entries.has(night)
+  claim if old @entries.get(night) is some(best) {
+    result == ((entry.stars, -entry.ticks) > (best.stars, -best.ticks))
+  }
 
   // No night is ever forgotten, loses a star, or gets slower without gaining one.
   claim every number, before in old @entries {

@@ -1,0 +1,35 @@
+import ./nights
+import ./pilot { Pilot }
+
+fn at_the_meeting(number: nights.Number, screen: Vector) -> Scene {
+  var scene = Scene(nights.numbered(number), screen), pilot = Pilot()
+  while not scene.crossing.is_over() { _ = scene.tick(pilot.decide(scene.crossing)) }
+  scene
+}
+
+test "six seconds after any night's meeting, every star is lit and on the screen, clear of the card" {
+  // Each is a screen, and the far corner of the part that the card leaves free.
+  wide = (Vector { x: 1280.0, y: 720.0 }, Vector { x: 920.0, y: 720.0 })
+  tall = (Vector { x: 390.0, y: 800.0 }, Vector { x: 390.0, y: 470.0 })
+  for number in 1..=nights.count {
+    for (screen, corner) in [wide, tall] {
+      var scene = at_the_meeting(number, screen)
+      for _ in 0..360 {
+        _ = scene.tick(Intent {})
+        scene.aim_camera(ticks.length, screen, false)
+      }
+
+      figure = scene.constellation else panic("she didn't get across")
+      expect scene.share_lit() == 1.0 and figure.stars.size > 80
+      for star in figure.stars {
+        point = scene.camera.to_screen(star)
+        expect 0.0 < point.x < corner.x and 0.0 < point.y < corner.y
+      }
+    }
+  }
+}
+
+test "a picture that's saved before the stars have lit has them all lit" {
+  scene = at_the_meeting(1, Vector { x: 800.0, y: 600.0 })
+  expect scene.share_lit() == 0.0 and scene.fully_lit().share_lit() == 1.0
+}
