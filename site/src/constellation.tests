@@ -28,6 +28,25 @@ test "a figure is named for its shape" {
   expect likeness_of([(0, 0), (2, 3), (4, 0), (6, 3), (8, 0), (10, 3)]) == "Dragon"
   expect likeness_of([(0, 0), (9, 0), (9, 9), (2, 9), (2, 3)]) == "Conch"
   expect likeness_of([(0, 0), (6, 0), (6, -3), (3, -3), (3, 3), (12, 3)]) == "Love Knot"
+  expect likeness_of([(0, 0), (9, 0), (9, 3), (6, 3), (6, -3), (3, -3), (3, 3)]) == "Tangle"
+}
+
+// How a run to the east is named, if she leaps so many times and then weaves from side to side.
+fn manner_of(leaps: Int = 0, weaving: F64 = 0.0, stars: List<Vector> = []) -> Text {
+  var game =
+    Crossing(Night { title: "", herdsman: Vector { x: 9e4 }, stars, seconds_until_dawn: 20 })
+  while not game.is_over() {
+    turn = weaving * (F64(game.ticks_run) / 10.0).sin()
+    _ = game.tick(Intent { turn, leaps: game.leaps() < leaps })
+  }
+
+  manner(game)
+}
+
+test "a figure is named for how she ran" {
+  expect manner_of(leaps: 5) == "Faithful" and manner_of(leaps: 6) == "Leaping"
+  expect manner_of(weaving: 0.6) == "Wayward" and manner_of(weaving: 0.42) == "Jeweled"
+  expect manner_of(weaving: 0.42, stars: [Vector { x: -900.0 }]) == "Silver"
 }
 
 test "the seventh night's stars lead her round a heart" {

@@ -139,6 +139,34 @@ test "she can tread air over one missing bird, and not over three" {
   expect falls(play(edit over_three, 7.0)) == 1
 }
 
+test "she may still leap while she treads air" {
+  var crossing = Crossing(walled(704.0, 40.0))
+  while crossing.ticks_on_air < 10 { _ = crossing.tick(Intent {}) }
+  _ = leap_until_landed(edit crossing)
+  expect falls(play(edit crossing, 1.0)) == 0 and crossing.leaps() == 1
+}
+
+test "the birds under a leap are let go, and those at its end are kept" {
+  var crossing = under_way(false)
+  _ = play(edit crossing, 0.1, intent: Intent { leaps: true })
+  leap = crossing.weaver.leap else panic("she didn't leap")
+  along = crossing.flock.birds.filter_map(bird => bird.foothold).map(it => it.place.x - leap.from)
+  expect along.count(x => 32.0 < x < 213.0) == 0 and along.count(x => 213.0 < x < 277.0) == 2
+}
+
+test "after a fall she faces the way that she ran, the birds forget her turn, and the clock ran on" {
+  var crossing = Crossing(open_sky())
+  _ = play(edit crossing, 8.0, intent: Intent { turn: 0.35 })
+  while crossing.phase == :running { _ = crossing.tick(Intent { turn: -1.0 }) }
+  (fell_at, heading) = (crossing.ticks_run, crossing.weaver.heading)
+  while crossing.phase != :waiting { _ = crossing.tick(Intent {}) }
+  expect crossing.ticks_run == fell_at + 90 and crossing.forecast.bend == 0.0
+
+  // She turned a little further between her last step and her fall.
+  expect heading > 1.5 and crossing.weaver.heading.is_near(heading, 1.0)
+  expect falls(play(edit crossing, 4.0)) == 0 and crossing.phase == :running
+}
+
 test "a thread puts her back well short of the storm, three times and no more" {
   var crossing = Crossing(walled(700.0, 55.0))
   while crossing.threads == 3 { _ = crossing.tick(Intent {}) }

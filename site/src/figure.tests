@@ -21,3 +21,18 @@ test "she never jumps across the screen, through a leap, a fall and the thread b
 
   expect game.threads == 2 and highest < -85.0 and lowest > 200.0
 }
+
+test "her feet sink with the birds as they tire" {
+  night = Night { title: "", herdsman: Vector { x: 90_000.0 }, seconds_until_dawn: 60 }
+  var game = Crossing(night), figure = Figure(game), deepest = 0.0
+
+  // Landing tires a bird, and it sags by about ten units where a fresh one sags by three.
+  for tick in 0..330 {
+    _ = game.tick(Intent { leaps: tick == 240 })
+    figure.follow(game, 0.0)
+    if tick == 239 { expect 0.5 < figure.feet.y < 4.0 }
+    deepest = max(deepest, figure.feet.y)
+  }
+
+  expect deepest > 5.0
+}
