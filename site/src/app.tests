@@ -6,6 +6,8 @@ import ./vector { Vector }
 
 with test_tabs
 
+const screen_size = Vector { x: 800.0, y: 600.0 }
+
 // The rules tick sixty times a second at any frame rate, so few frames make for a quick test.
 fn open_game(has_touch: Bool = false) -> BrowserTab {
   tab = open_blank_tab()
@@ -111,9 +113,8 @@ fn cross_the_arch(tab: BrowserTab, headings: [F64] = gentle_run) {
 }
 
 // The same run with no page, which says what the page ought to show.
-fn rehearse(headings: [F64], frames: Int) -> Scene {
-  screen = Vector { x: 800.0, y: 600.0 }
-  var scene = Scene(nights.numbered(1), screen), controls = Controls()
+fn rehearse(headings: [F64], frames: Int, night: nights.Number = 1) -> Scene {
+  var scene = Scene(nights.numbered(night), screen_size), controls = Controls()
   for frame in 0..frames {
     if frame >= 28 {
       controls.follow(Pointer {
@@ -121,14 +122,18 @@ fn rehearse(headings: [F64], frames: Int) -> Scene {
       })
     }
 
-    for _ in 0..scene.pass(0.2) {
-      _ = scene.tick(controls.intent(scene.crossing.weaver, scene.camera))
-    }
-
-    scene.aim_camera(0.2, screen, false)
+    play_frame(edit scene, edit controls)
   }
 
   scene
+}
+
+fn play_frame(edit scene: Scene, edit controls: Controls) {
+  for _ in 0..scene.pass(0.2) {
+    _ = scene.tick(controls.intent(scene.crossing.weaver, scene.camera))
+  }
+
+  scene.aim_camera(0.2, screen_size, false)
 }
 
 // A magpie's black, white and blue are all darker or brighter than the sky.
@@ -195,6 +200,41 @@ test "all forty birds can be seen, whether they hold a foothold, race to one or 
   }
 }
 
+fn color_of(tab: BrowserTab, scene: Scene, place: Vector) -> TestColor {
+  point = scene.camera.to_screen(place)
+  tab.color_at(css("canvas"), point.x, point.y)
+}
+
+test "she, the next star and a thundercloud are drawn where they are" {
+  set_time_limit(120s)
+  tab = open_game()
+  tab.click(css("#night-2"))
+  wait(3600ms)
+  scene = rehearse([], 18, night: 2)
+  expect color_of(tab, scene, scene.figure.feet - Vector { y: 22.0 }).r > 200
+  expect color_of(tab, scene, Vector { x: 650.0, y: -430.0 }).r > 200
+
+  // The cloud is purple out to its edge, 170 units from (700, 20), and the sky beyond it is blue.
+  (inside, outside) = (Vector { x: 550.0, y: 20.0 }, Vector { x: 400.0, y: 20.0 })
+  expect color_of(tab, scene, inside).r > color_of(tab, scene, inside).g
+  expect color_of(tab, scene, outside).r < color_of(tab, scene, outside).g
+}
+
+test "a rift and the thread of the birds' guess are drawn where they are" {
+  set_time_limit(120s)
+  tab = open_game()
+  tab.click(css("#night-3"))
+  wait(3600ms)
+  scene = rehearse([], 18, night: 3)
+  expect color_of(tab, scene, Vector { x: 892.0, y: -90.0 }).g < 15
+  expect color_of(tab, scene, Vector { x: 790.0, y: -90.0 }).g > 30
+
+  // No bird has come to the far end of the thread yet.
+  steps = scene.crossing.forecast.steps(scene.crossing.weaver)
+  thread = steps[17].place.blend(steps[18].place, 0.5)
+  expect color_of(tab, scene, thread).r > color_of(tab, scene, thread + Vector { y: 12.0 }).r + 25
+}
+
 fn is_lit(tab: BrowserTab, point: Vector) -> Bool {
   tab.color_at(css("canvas"), point.x, point.y).r > 150
 }
@@ -241,6 +281,30 @@ test "a crossing goes into the atlas, and is still there after a reload" {
   expect shown(tab, "#night-2 small") == "Not yet crossed"
   tab.click("Go on to night 2")
   expect shown(tab, "#stars") == "0 of 5"
+}
+
+test "a later night is saved under its own number" {
+  set_time_limit(120s)
+  tab = open_game()
+  tab.click(css("#night-2"))
+
+  // The mouse is kept toward the next star, by playing the same run beside the page.
+  var scene = Scene(nights.numbered(2), screen_size), controls = Controls()
+  while not scene.crossing.is_over() {
+    goal = scene.crossing.next_star() else scene.crossing.night.herdsman
+    point = mouse_for((goal - scene.crossing.weaver.position).angle())
+    tab.point_at(css("canvas"), point.x, point.y)
+    controls.follow(Pointer { point })
+    wait(1s)
+    for _ in 0..5 { play_frame(edit scene, edit controls) }
+  }
+
+  expect scene.crossing.phase == :over(:met)
+  wait(4s)
+  tab.click("All nights")
+  expect shown(tab, "#night-1 small") == "Not yet crossed"
+  expect shown(tab, "#night-2 small")
+    .ends_with("|5 of 5 stars, {scene.crossing.seconds_run().to_fixed(1)} s")
 }
 
 test "a worse crossing leaves the atlas as it was" {
