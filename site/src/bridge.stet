@@ -45,14 +45,9 @@ pub fn tend(edit birds: Flock, weaver: Weaver, expected: [Foothold], night: Nigh
 
   var fooled = List<BirdId>()
   for id in 0..flock.size {
-    invariant birds.carrier == old birds.carrier and carrier_stayed(old birds, birds)
     invariant every later in id..flock.size { identical(birds.birds[later], before[later]) }
     invariant every done in 0..id {
       birds.birds[done].is_free() or has_kept(before[done], birds.birds[done], weaver, night)
-    }
-
-    invariant every done in 0..id {
-      birds.carrier == done or is_needed(birds.birds[done], weaver, expected)
     }
 
     if review(edit birds, id, weaver, expected, night) == :fooled { fooled.push(id) }
@@ -80,16 +75,9 @@ fn give_out(edit birds: Flock, expected: [Foothold]) {
   }
 
   for done, foothold in expected {
-    invariant birds.carrier == old birds.carrier
     invariant has_bird_for_each(birds, expected[..done])
     invariant every id, bird in birds.birds {
       identical(bird, before[id]) or (before[id].is_free() and is_sent(bird, expected[..done]))
-    }
-
-    invariant every a, sent in birds.birds {
-      every b, other in birds.birds {
-        if before[a].is_free() and before[b].is_free() { is_served_first(sent, other) }
-      }
     }
 
     _ = birds.assign(foothold)

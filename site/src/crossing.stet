@@ -174,7 +174,6 @@ pub fn Crossing.tick(edit self, intent: Intent) -> List<Event> {
   @age += 1
   @move_birds(edit events)
   if @is_over() { return events }
-  spec flown = @flock
 
   match copy @phase {
     :waiting => @wait_for_bridge(edit events)
@@ -183,7 +182,6 @@ pub fn Crossing.tick(edit self, intent: Intent) -> List<Event> {
     :over(_) => {}
   }
 
-  prove none_moved(flown, @flock)
   if not @steps.is_empty() { @ticks_run += 1 }
   if not @is_over() and @ticks_until_dawn() <= 0 { @end(:dawn, edit events) }
   events

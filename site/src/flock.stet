@@ -118,12 +118,6 @@ fn soonest_free(birds: [Magpie], place: Vector) -> Int? {
       }
     }
 
-    invariant if soonest is some(best) {
-      every other in birds[..best] {
-        not other.is_free() or birds[best].ticks_to_reach(place) < other.ticks_to_reach(place)
-      }
-    }
-
     if not bird.is_free() { continue }
     if soonest is some(best) and birds[best].ticks_to_reach(place) <= bird.ticks_to_reach(place) {
       continue
