@@ -24,6 +24,11 @@ pub type Flock { pub readonly birds: List<Magpie>, pub readonly carrier: BirdId?
   }
   // She only ever stands on a bird that has reached its foothold.
   claim if @carrier is some(id) { @birds[id].is_in_place() }
+  // No method moves the bird that she's on, only `assign` gives out a foothold, and only her own
+  // steps change which bird she's on.
+  claim every method { carrier_stayed(old self, self) }
+  claim every method except [assign] { nothing_assigned(old self, self) }
+  claim every method except [step_near, step_off] { @carrier == old @carrier }
 
 // Whoever carried her before is still in the same spot, holding the same foothold.
 pub spec fn carrier_stayed(before: Flock, after: Flock) -> Bool {
@@ -42,6 +47,7 @@ spec fn nothing_assigned(before: Flock, after: Flock) -> Bool {
   }
 }
 
+// Every bird is in the same spot, with the same foothold and the same time to go.
 pub spec fn none_moved(before: Flock, after: Flock) -> Bool {
   every id, bird in after.birds {
     identical(bird.position, before.birds[id].position)
@@ -50,6 +56,7 @@ pub spec fn none_moved(before: Flock, after: Flock) -> Bool {
   }
 }
 
+// The bird has the same foothold, and is a tick nearer to it.
 pub spec fn has_flown(before: Magpie, after: Magpie) -> Bool {
   identical(after.foothold, before.foothold)
     and (after.is_free() or after.ticks_to_arrive == max(0, before.ticks_to_arrive - 1))
@@ -99,7 +106,6 @@ pub fn Flock.assign(edit self, foothold: Foothold) -> BirdId? {
   }
 
   claim every id in 0..size { result == id or identical(@birds[id], before[id]) }
-  claim @carrier == old @carrier and carrier_stayed(old self, self)
 
   if @has_foothold(foothold.number) { return none }
   id = try soonest_free(@birds, foothold.place)
@@ -132,8 +138,6 @@ fn soonest_free(birds: [Magpie], place: Vector) -> Int? {
 // Frees a bird from its foothold, unless she's standing on it. It peels away to one side.
 pub fn Flock.release(edit self, id: BirdId) {
   claim @birds[id].is_free() == (@carrier != id)
-  claim @carrier == old @carrier and carrier_stayed(old self, self)
-  claim nothing_assigned(old self, self)
 
   if @carrier == id { return }
   if @birds[id].is_in_place() {
@@ -146,9 +150,6 @@ pub fn Flock.release(edit self, id: BirdId) {
 
 // Frees a bird that guessed wrong, and leaves it dazed for a moment.
 pub fn Flock.fool(edit self, id: BirdId) {
-  claim @carrier == old @carrier and carrier_stayed(old self, self)
-  claim nothing_assigned(old self, self)
-
   if @carrier == id { return }
   @birds[id].foothold = none
   @birds[id].ticks_to_arrive = 0
@@ -158,9 +159,6 @@ pub fn Flock.fool(edit self, id: BirdId) {
 
 // Lets a foothold drift a little, unless she's standing on it.
 pub fn Flock.drift(edit self, id: BirdId, by: Vector) {
-  claim @carrier == old @carrier and carrier_stayed(old self, self)
-  claim nothing_assigned(old self, self)
-
   if @carrier == id { return }
   foothold = @birds[id].foothold else return
   @birds[id].foothold = Foothold { number: foothold.number, place: foothold.place + by }
@@ -169,10 +167,7 @@ pub fn Flock.drift(edit self, id: BirdId, by: Vector) {
 
 // Moves every bird by one tick. The free ones circle `meeting_point`.
 pub fn Flock.fly(edit self, meeting_point: Vector, seconds: F64) {
-  claim @carrier == old @carrier and carrier_stayed(old self, self)
-  claim nothing_assigned(old self, self)
-
-  // Each bird keeps its foothold and comes a tick nearer to it, so it arrives on its estimate.
+  // Each bird arrives on its estimate.
   claim every id, bird in @birds { has_flown(old @birds[id], bird) }
   claim every id, bird in @birds { @carrier == id or is_at_foothold(bird) }
 
@@ -231,8 +226,7 @@ pub fn Flock.step_off(edit self) {
 
 // Takes some of a bird's strength, or gives some back if `cost` is negative.
 pub fn Flock.tire(edit self, id: BirdId, cost: F64) {
-  claim @carrier == old @carrier and carrier_stayed(old self, self)
-  claim nothing_assigned(old self, self) and none_moved(old self, self)
+  claim none_moved(old self, self)
 
   @birds[id].tire(cost)
 }
