@@ -33,38 +33,66 @@ She runs by herself, and turns toward where you point.
 
 ## The rules that it keeps
 
-**Proved,** by `stet prove`, for every call that doesn't panic:
+**Proved,** by `stet prove`, for every call that doesn't panic, and however she's steered:
 
 - There are always exactly forty magpies. Each has room for only one foothold, and no two have the
   same one.
-- A new foothold goes to a free bird, and no other free bird would arrive sooner. It goes without
-  one only if all forty are busy. "Sooner" is by each bird's own estimate, which counts its
-  distance, tiredness, momentum and daze. That a bird arrives exactly on its estimate is only tested.
+- While she waits or runs, each tick finds a bird for every step that the birds expect. Those are
+  her next nineteen, less any in a storm or under a leap. The birds that she has passed come free,
+  so the flock never runs short. Where they expect those steps, and which are under a leap, are only
+  tested.
+- A new foothold goes to a free bird, and no other free bird would arrive sooner. The nearest steps
+  are served first, and a tie goes to the first bird in the flock. The bird is at its foothold on
+  the very tick that it estimated, unless it gives it up. The estimate itself, which counts
+  distance, tiredness, momentum and daze, is only tested, and so is that birds fly and don't jump.
+- A bird that keeps its foothold moves it only a little in a tick, as given below, and not at all
+  once she has passed it. Any other foothold is a new one. That it drifts toward her path, and when
+  it's given up, are only tested.
+- No foothold is ever in a storm, so no bird holds one there. Birds do fly through storms. Working
+  out whether a place is in a storm is only tested.
+- While she runs, and isn't leaping, she stands on a bird exactly when one that has arrived is
+  within 27 units of her.
 - No bird leaves while she's standing on it. The bird that carries her at the start of a tick has
-  the same position and foothold at its end, and she only stands on a bird that has arrived. Its sag
-  is drawn as an offset from that position. Working out which bird is under her is only tested.
-- The constellation has one star at each recorded step, and no others. That every bird she stands on
-  is recorded, and that the stars are drawn, are only tested.
-- Adding a crossing to the atlas never loses a night, or replaces its best with a worse one.
+  the same position and foothold at its end. Its sag is drawn as an offset from that position.
+- Every foothold that she stands on is recorded, nothing else is, and no fall loses one. There's a
+  constellation exactly when the lovers have met, with one star at each recorded step and no others.
+  That one step isn't recorded twice is only tested.
+- Drawing the flock draws all forty birds, and drawing a fully lit constellation draws every star.
+  These proofs stop at the call that paints one. That the page makes the drawing, that it shows, and
+  that the stars all light and fit on the screen, are only tested.
+- The atlas takes a crossing exactly when it's the night's first, or beats its best. It never loses
+  a night, or replaces its best with a worse one. Which crossing it's offered is only tested.
 
-**Only tested:** the birds' guess, tiring and sagging; leaps, falls and dawn; that each night can be
-crossed with all of its stars; the constellation's lines and name; and the controls, gauges, cards
-and saving. Page tests read the bridge, her place on the map and the constellation back from the
-canvas's pixels.
+Three of these assume sizes far beyond any night's, because of rounding. Finding a bird for each
+step assumes a run of at most a million units, slow drift a foothold within a million units of the
+sky's center and of her, and drawing the stars at most a million of them.
 
-**Neither:** how the music sounds, and the rest of the artwork, which was checked by eye.
+**Only tested,** besides those parts: the birds' guess; what tires a bird, and how its sag slows her
+and shortens her leap; leaps, falls and dawn; that each night can be crossed with all of its stars;
+the constellation's lines and name; and the controls, gauges, cards and saving. Page tests read all
+forty birds, the weaver, a star, a cloud, a rift, the birds' guess, her place on the map and the
+constellation back from the canvas's pixels.
+
+**Checked as it runs:** that the page connects to no other site. None of the game's rules is.
+
+**Neither:** how the music sounds, what's in the saved picture, and the rest of the artwork, which
+was checked by eye.
 
 ## Where the brief was silent
 
-- A foothold may drift slowly toward where she's now expected, with the same bird. If it's too far
-  out, the bird gives it up, which counts as a wrong guess, and a new foothold is made.
+- A foothold may drift toward where she's now expected, with the same bird. At her feet it moves by
+  at most 0.75 units in a tick, where she runs about 3. Further ahead it may move by another
+  eightieth of its distance, which comes to about 8 units at the far end of the bridge.
+- A foothold whose drift would take it into a storm waits at the edge.
+- If a foothold is too far out, the bird gives it up, which counts as a wrong guess, and a new
+  foothold is made.
 - "Every foothold lights up" means every one that she stood on, including those before a fall. The
-  birds' wrong guesses don't become stars.
+  birds' wrong guesses don't become stars. If she steps off a bird and back onto it, that's two.
 - If several free birds would arrive on the same tick, the first in the flock goes.
 
 ## The code
 
-It's all in site/src.
+It's all in site/src. proofs/ has what the prover saved from its longer searches.
 
 | | |
 |-|-|
