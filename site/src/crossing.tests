@@ -204,6 +204,21 @@ test "the next star is the one after a star that she missed, and last of all the
   expect crossing.next_star() == missed
 }
 
+// She comes down by the far one of two footholds, a tick before the near one's bird gets there.
+test "a foothold that she steps off and back onto is recorded once" {
+  var crossing = Crossing(open_sky()), numbers = List<Int>()
+  for tick in 0..305 {
+    turn = if tick < 180 { 0.0 } else if tick < 200 { 0.3 } else { -1.0 }
+    _ = crossing.tick(Intent { turn, leaps: tick == 230 })
+    id = crossing.flock.carrier else continue
+    number = crossing.flock.birds[id].number() else panic("her bird has no foothold")
+    if numbers.last() != number { numbers.push(number) }
+  }
+
+  footholds = Set.of(numbers).size
+  expect numbers.size == footholds + 1 and crossing.steps.size == footholds
+}
+
 data Move { turn: i8, leaps: Bool, ticks: u8 }
 
 test "however she runs, birds really fly to her, and each that she stands on is recorded" (
