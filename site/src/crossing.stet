@@ -166,6 +166,10 @@ pub fn Crossing.tick(edit self, intent: Intent) -> List<Event> {
   claim if old @phase == :running and has_footing(self) { is_recorded(self) }
   claim @steps.size == old @steps.size or (@steps.size == old @steps.size + 1 and is_recorded(self))
 
+  // No foothold is recorded twice: a step is only added for a bird that hadn't yet carried her.
+  claim @steps.size == old @steps.size or is_first_footing(self)
+  claim if old @flock.carrier is some(id) { @flock.birds[id].has_carried }
+
   // An ending is final, and the lovers' meeting is reported once.
   claim if old @is_over() { @phase == old @phase and @steps.size == old @steps.size }
   claim has_met(result) == (@phase == :over(:met) and not old @is_over())
@@ -198,6 +202,14 @@ spec fn is_recorded(game: Crossing) -> Bool {
   }
 }
 
+spec fn is_first_footing(game: Crossing) -> Bool {
+  any bird in game.flock.birds {
+    can_bear(bird, game.weaver.position, 27.0)
+      and ends_on(game.steps, bird)
+      and not bird.has_carried
+  }
+}
+
 pub spec fn has_met(events: [Event]) -> Bool {
   any event in events { event is :ended(:met) }
 }
@@ -211,6 +223,7 @@ fn Crossing.tended_flock(self) -> Flock {
 
 fn Crossing.move_birds(edit self, edit events: List<Event>) {
   claim @flock.carrier == old @flock.carrier and carrier_stayed(old @flock, @flock)
+  claim if @flock.carrier is some(id) { @flock.birds[id].has_carried }
   claim has_met(events) == has_met(old events)
   claim if @phase is :waiting | :running {
     every id, bird in @flock.birds { has_flown(old @tended_flock().birds[id], bird) }

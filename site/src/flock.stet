@@ -24,6 +24,9 @@ pub type Flock { pub readonly birds: List<Magpie>, pub readonly carrier: BirdId?
   }
   // She only ever stands on a bird that has reached its foothold.
   claim if @carrier is some(id) { @birds[id].is_in_place() }
+  // A bird remembers having carried her for just as long as it keeps that foothold.
+  claim every bird in @birds { not bird.has_carried or bird.is_in_place() }
+  claim every method { none_forgot(old self, self) }
   // No method moves the bird that she's on, only `assign` gives out a foothold, and only her own
   // steps change which bird she's on.
   claim every method { carrier_stayed(old self, self) }
@@ -47,12 +50,19 @@ spec fn nothing_assigned(before: Flock, after: Flock) -> Bool {
   }
 }
 
+spec fn none_forgot(before: Flock, after: Flock) -> Bool {
+  every id, bird in after.birds {
+    bird.is_free() or bird.has_carried or not before.birds[id].has_carried
+  }
+}
+
 // Every bird is in the same spot, with the same foothold and the same time to go.
 pub spec fn none_moved(before: Flock, after: Flock) -> Bool {
   every id, bird in after.birds {
     identical(bird.position, before.birds[id].position)
       and identical(bird.foothold, before.birds[id].foothold)
       and bird.ticks_to_arrive == before.birds[id].ticks_to_arrive
+      and bird.has_carried == before.birds[id].has_carried
   }
 }
 
@@ -144,15 +154,13 @@ pub fn Flock.release(edit self, id: BirdId) {
     @birds[id].velocity = Vector { y: if id % 3 == 0 { -takeoff_speed } else { takeoff_speed } }
   }
 
-  @birds[id].foothold = none
-  @birds[id].ticks_to_arrive = 0
+  @birds[id].let_go()
 }
 
 // Frees a bird that guessed wrong, and leaves it dazed for a moment.
 pub fn Flock.fool(edit self, id: BirdId) {
   if @carrier == id { return }
-  @birds[id].foothold = none
-  @birds[id].ticks_to_arrive = 0
+  @birds[id].let_go()
   @birds[id].ticks_dazed = ticks.covering(daze_seconds)
   @birds[id].tire(fooling_cost)
 }
@@ -170,6 +178,9 @@ pub fn Flock.fly(edit self, meeting_point: Vector, seconds: F64) {
   // Each bird arrives on its estimate.
   claim every id, bird in @birds { has_flown(old @birds[id], bird) }
   claim every id, bird in @birds { @carrier == id or is_at_foothold(bird) }
+  claim every id, bird in @birds {
+    bird.has_carried == (old @birds[id].has_carried or @carrier == id)
+  }
 
   for id in 0..size {
     if @carrier == id {

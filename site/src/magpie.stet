@@ -25,6 +25,8 @@ pub data Magpie {
   velocity: Vector = Vector {},
   foothold: Foothold? = none,
   ticks_to_arrive: Int = 0,
+  // Whether she has stood on it at this foothold.
+  has_carried: Bool = false,
   ticks_dazed: Int = 0,
   stamina: F64 = 1.0,
   sag: F64 = 0.0,
@@ -46,6 +48,12 @@ pub fn Magpie.ticks_to_reach(self, place: Vector) -> Int {
 
 pub fn Magpie.tire(edit self, cost: F64) { @stamina = (@stamina - cost).clamp(0.0, 1.0) }
 
+pub fn Magpie.let_go(edit self) {
+  @foothold = none
+  @ticks_to_arrive = 0
+  @has_carried = false
+}
+
 // How far the bird sinks under her weight.
 pub fn Magpie.sag_underfoot(self) -> F64 {
   tiredness = 1.0 - @stamina
@@ -54,6 +62,7 @@ pub fn Magpie.sag_underfoot(self) -> F64 {
 
 // One tick with the weaver on its back.
 pub fn Magpie.carry(edit self) {
+  @has_carried = true
   @velocity = Vector {}
   @tire(carrying_cost * ticks.length)
   @sag = ticks.eased(@sag, @sag_underfoot(), 0.05)
