@@ -46,17 +46,17 @@ She runs by herself, and turns toward where you point.
   the very tick that it estimated, unless it gives it up. The estimate itself, which counts
   distance, tiredness, momentum and daze, is only tested, and so is that birds fly and don't jump.
 - A bird that keeps its foothold moves it only a little in a tick, as given below, and not at all
-  once she has passed it. Any other foothold is a new one. That it drifts toward her path, and when
-  it's given up, are only tested.
+  once she has passed it or stood on it. Any other foothold is a new one. That it drifts toward her
+  path, and when it's given up, are only tested.
 - No foothold is ever in a storm, so no bird holds one there. Birds do fly through storms. Working
   out whether a place is in a storm is only tested.
 - While she runs, and isn't leaping, she stands on a bird exactly when one that has arrived is
   within 27 units of her.
 - No bird leaves while she's standing on it. The bird that carries her at the start of a tick has
   the same position and foothold at its end. Its sag is drawn as an offset from that position.
-- Every foothold that she stands on is recorded, nothing else is, and no fall loses one. There's a
-  constellation exactly when the lovers have met, with one star at each recorded step and no others.
-  That one step isn't recorded twice is only tested.
+- Every foothold that she stands on is recorded once, nothing else is, and no fall loses one.
+  There's a constellation exactly when the lovers have met, with one star at each recorded step and
+  no others.
 - Drawing the flock draws all forty birds, and drawing a fully lit constellation draws every star.
   These proofs stop at the call that paints one. That the page makes the drawing, that it shows, and
   that the stars all light and fit on the screen, are only tested.
@@ -87,7 +87,8 @@ was checked by eye.
 - If a foothold is too far out, the bird gives it up, which counts as a wrong guess, and a new
   foothold is made.
 - "Every foothold lights up" means every one that she stood on, including those before a fall. The
-  birds' wrong guesses don't become stars. If she steps off a bird and back onto it, that's two.
+  birds' wrong guesses don't become stars. After a fall the birds make new footholds, so a place
+  that she runs through twice can have two stars.
 - If several free birds would arrive on the same tick, the first in the flock goes.
 
 ## The code

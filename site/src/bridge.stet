@@ -172,14 +172,17 @@ spec fn is_served_first(sent: Magpie, other: Magpie) -> Bool {
   }
 }
 
-// The bird still has its foothold, which has at most drifted a little, and not into a storm.
+// The bird still has its foothold. If she has yet to stand there, that may have drifted a little,
+// but not into a storm.
 pub spec fn has_kept(before: Magpie, after: Magpie, weaver: Weaver, night: Night) -> Bool {
   was = before.foothold else return false
   now = after.foothold else return false
   now.number == was.number
     and after.ticks_to_arrive == before.ticks_to_arrive
+    and after.has_carried == before.has_carried
     and (identical(now.place, was.place)
-      or (is_slow_drift(was.place, now.place, distance_ahead(weaver, was.number))
+      or (not before.has_carried
+        and is_slow_drift(was.place, now.place, distance_ahead(weaver, was.number))
         and not night.is_stormy_at(now.place)))
 }
 

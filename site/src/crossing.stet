@@ -74,12 +74,18 @@ pub type Crossing {
   claim every bird in @flock.birds {
     is_at_foothold(bird) and if bird.foothold is some(held) { not @night.is_stormy_at(held.place) }
   }
-  // The foothold under her has been recorded, and nothing that was recorded is ever lost.
-  claim if @flock.carrier is some(id) { ends_on(@steps, @flock.birds[id]) }
+  // The footholds that she's on or has been on are recorded, and no record is ever lost.
+  claim every id, bird in @flock.birds {
+    if @flock.carrier == id or bird.has_carried { has_step_at(@steps, bird) }
+  }
   claim every method { begins_with(@steps, old @steps) }
   claim 0 <= @threads <= 3
   // In a leap, she's on no bird.
   claim @weaver.leap is none or (@flock.carrier is none and @phase != :waiting)
+
+spec fn has_step_at(steps: [Step], bird: Magpie) -> Bool {
+  any step in steps { identical(step.place, bird.position) }
+}
 
 spec fn ends_on(steps: [Step], bird: Magpie) -> Bool {
   steps.size > 0 and identical(steps[steps.size - 1].place, bird.position)
@@ -162,12 +168,11 @@ pub fn Crossing.tick(edit self, intent: Intent) -> List<Event> {
   // Unless she's leaping, she stands on a bird whenever one is in place within her reach.
   claim if @phase == :running { (@flock.carrier is not none) == has_footing(self) }
 
-  // Her footing is recorded, even on the tick that ends the night, and nothing else is.
+  // Her footing is recorded, even on the tick that ends the night.
   claim if old @phase == :running and has_footing(self) { is_recorded(self) }
-  claim @steps.size == old @steps.size or (@steps.size == old @steps.size + 1 and is_recorded(self))
 
-  // No foothold is recorded twice: a step is only added for a bird that hadn't yet carried her.
-  claim @steps.size == old @steps.size or is_first_footing(self)
+  // Nothing else is, and no foothold twice: a new step is on a bird that hadn't yet carried her.
+  claim @steps.size == old @steps.size or has_one_new_step(old self, self)
   claim if old @flock.carrier is some(id) { @flock.birds[id].has_carried }
 
   // An ending is final, and the lovers' meeting is reported once.
@@ -198,12 +203,12 @@ spec fn has_footing(game: Crossing) -> Bool {
 
 spec fn is_recorded(game: Crossing) -> Bool {
   any bird in game.flock.birds {
-    can_bear(bird, game.weaver.position, 27.0) and ends_on(game.steps, bird)
+    can_bear(bird, game.weaver.position, 27.0) and has_step_at(game.steps, bird)
   }
 }
 
-spec fn is_first_footing(game: Crossing) -> Bool {
-  any bird in game.flock.birds {
+spec fn has_one_new_step(before: Crossing, game: Crossing) -> Bool {
+  game.steps.size == before.steps.size + 1 and any bird in game.flock.birds {
     can_bear(bird, game.weaver.position, 27.0)
       and ends_on(game.steps, bird)
       and not bird.has_carried
@@ -268,7 +273,7 @@ fn Crossing.run(edit self, intent: Intent, edit events: List<Event>) {
   claim if @phase == :running { (@flock.carrier is not none) == has_footing(self) }
   claim if has_footing(self) { is_recorded(self) }
   claim has_met(events) == (has_met(old events) or @phase == :over(:met))
-  claim @steps.size == old @steps.size or (@steps.size == old @steps.size + 1 and is_recorded(self))
+  claim @steps.size == old @steps.size or has_one_new_step(old self, self)
 
   if intent.leaps and @can_leap() {
     @weaver.spring(@sag())
@@ -303,7 +308,7 @@ fn Crossing.find_footing(edit self, edit events: List<Event>) {
   claim none_moved(old @flock, @flock)
   claim (@flock.carrier is not none) == has_footing(self)
   claim if @flock.carrier is not none { is_recorded(self) }
-  claim @steps.size == old @steps.size or (@steps.size == old @steps.size + 1 and is_recorded(self))
+  claim @steps.size == old @steps.size or has_one_new_step(old self, self)
 
   last_carrier = copy @flock.carrier
   @flock.step_near(@weaver.position, reach)
@@ -316,7 +321,10 @@ fn Crossing.find_footing(edit self, edit events: List<Event>) {
   if last_carrier == id { return }
 
   place = copy @flock.birds[id].position
-  @steps.push(Step { place, heading: @weaver.heading, arrival: @next_arrival })
+  if not @flock.birds[id].has_carried {
+    @steps.push(Step { place, heading: @weaver.heading, arrival: @next_arrival })
+  }
+
   if @next_arrival == :leap {
     @flock.tire(id, landing_cost)
     events.push(:landed(place))

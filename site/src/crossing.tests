@@ -241,7 +241,9 @@ test "however she runs, birds really fly to her, and each that she stands on is 
       }
 
       if crossing.flock.carrier is some(id) {
-        expect crossing.steps.last()?.place == crossing.flock.birds[id].position
+        place = crossing.flock.birds[id].position
+        is_back = before.birds[id].has_carried and crossing.steps.any(step => step.place == place)
+        expect is_back or crossing.steps.last()?.place == place
         expect crossing.flock.birds[id].position.distance_to(crossing.weaver.position) <= 27.0
       }
     }

@@ -165,9 +165,9 @@ pub fn Flock.fool(edit self, id: BirdId) {
   @birds[id].tire(fooling_cost)
 }
 
-// Lets a foothold drift a little, unless she's standing on it.
+// Lets a foothold drift a little, unless she has stood on it, since that fixes its star.
 pub fn Flock.drift(edit self, id: BirdId, by: Vector) {
-  if @carrier == id { return }
+  if @carrier == id or @birds[id].has_carried { return }
   foothold = @birds[id].foothold else return
   @birds[id].foothold = Foothold { number: foothold.number, place: foothold.place + by }
   @birds[id].tire(drifting_cost * by.length())
