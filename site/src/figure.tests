@@ -1,4 +1,4 @@
-import ./crossing { Intent }
+import ./crossing { Ending, Intent }
 import ./night { Night, Storm }
 
 test "she never jumps across the screen, through a leap, a fall and the thread back" {
@@ -35,4 +35,25 @@ test "her feet sink with the birds as they tire" {
   }
 
   expect deepest > 5.0
+}
+
+test "when the night ends, she's clear of her last bird before it goes" {
+  (x, seconds_until_dawn, ending) = each((1030.0, 60, Ending.met), (90_000.0, 3, Ending.dawn))
+  night = Night { title: "", herdsman: Vector { x }, seconds_until_dawn }
+  var game = Crossing(night), figure = Figure(game)
+  while not game.is_over() {
+    _ = game.tick(Intent {})
+    figure.follow(game, 0.0)
+  }
+
+  (stood_at, perch) = (copy figure.feet, copy game.steps[game.steps.size - 1].place)
+  expect game.phase == :over(ending) and perch.distance_to(stood_at) < 20.0
+  for _ in 0..120 {
+    _ = game.tick(Intent {})
+    figure.follow(game, 0.0)
+    is_held = game.flock.birds.any(bird => bird.position == perch)
+    expect is_held or figure.feet.distance_to(stood_at) > 25.0
+  }
+
+  expect game.flock.birds.all(bird => bird.is_free())
 }
