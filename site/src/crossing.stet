@@ -68,6 +68,7 @@ pub type Crossing {
   // The night's clock starts with her first step.
   pub readonly ticks_run: Int = 0,
   age: Int = 0,
+  ticks_since_end: Int = 0,
   next_arrival: Arrival = :stride,
 }
   // No bird holds still in a storm, or is on its way to a foothold in one.
@@ -80,6 +81,7 @@ pub type Crossing {
   }
   claim every method { begins_with(@steps, old @steps) }
   claim 0 <= @threads <= 3
+  claim @phase is :over(_) or @ticks_since_end == 0
   // In a leap, she's on no bird.
   claim @weaver.leap is none or (@flock.carrier is none and @phase != :waiting)
 
@@ -154,6 +156,10 @@ pub fn Crossing.tick(edit self, intent: Intent) -> List<Event> {
   // No bird leaves while she is standing on it.
   claim carrier_stayed(old @flock, @flock)
 
+  // Nor does any for 45 ticks after the night ends, wherever she stood then.
+  claim @ticks_since_end == if old @is_over() { old @ticks_since_end + 1 } else { 0 }
+  claim if 1 <= @ticks_since_end <= 45 { bridge_stayed(old @flock, @flock) }
+
   // Footholds come from tending the bridge and from nowhere else, so its rules hold of every tick.
   claim if old @phase is :waiting | :running {
     every id, bird in @flock.birds { has_flown(old @tended_flock().birds[id], bird) }
@@ -181,6 +187,7 @@ pub fn Crossing.tick(edit self, intent: Intent) -> List<Event> {
 
   var events = List<Event>()
   @age += 1
+  if @is_over() { @ticks_since_end += 1 }
   @move_birds(edit events)
   if @is_over() { return events }
 
@@ -194,6 +201,14 @@ pub fn Crossing.tick(edit self, intent: Intent) -> List<Event> {
   if not @steps.is_empty() { @ticks_run += 1 }
   if not @is_over() and @ticks_until_dawn() <= 0 { @end(:dawn, edit events) }
   events
+}
+
+spec fn bridge_stayed(before: Flock, after: Flock) -> Bool {
+  every id, bird in before.birds {
+    if bird.is_in_place() {
+      after.birds[id].is_in_place() and identical(after.birds[id].position, bird.position)
+    }
+  }
 }
 
 spec fn has_footing(game: Crossing) -> Bool {
@@ -347,6 +362,8 @@ fn Crossing.gather_stars(edit self, edit events: List<Event>) {
 
 // At the bottom of her fall, a thread draws her back to an earlier step, if she has one left.
 fn Crossing.fall(edit self, elapsed: Int, edit events: List<Event>) {
+  proved require @phase is :falling(_)
+
   if elapsed < falling_ticks {
     @phase = :falling(elapsed)
   } else if @threads == 0 {
