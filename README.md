@@ -54,6 +54,8 @@ She runs by herself, and turns toward where you point.
   within 27 units of her.
 - No bird leaves while she's standing on it. The bird that carries her at the start of a tick has
   the same position and foothold at its end. Its sag is drawn as an offset from that position.
+  When the night ends, the whole bridge holds for three quarters of a second. That she has stepped
+  clear by then is only tested.
 - Every foothold that she stands on is recorded once, nothing else is, and no fall loses one.
   There's a constellation exactly when the lovers have met, with one star at each recorded step and
   no others.

@@ -30,6 +30,9 @@ const runway_strides = 12
 // Before her first step she waits at least this long, which gives the player time to look round.
 const opening_ticks = 120
 
+// When the night ends, she needs this long to step onto his bank, or to rise with the dawn.
+const parting_ticks = 45
+
 // Why there was no bird under her.
 pub type Mishap = sudden_turn | storm
 
@@ -81,7 +84,7 @@ pub type Crossing {
   }
   claim every method { begins_with(@steps, old @steps) }
   claim 0 <= @threads <= 3
-  claim @phase is :over(_) or @ticks_since_end == 0
+  claim if @phase is :over(_) { @ticks_since_end >= 0 } else { @ticks_since_end == 0 }
   // In a leap, she's on no bird.
   claim @weaver.leap is none or (@flock.carrier is none and @phase != :waiting)
 
@@ -163,6 +166,8 @@ pub fn Crossing.tick(edit self, intent: Intent) -> List<Event> {
   // Footholds come from tending the bridge and from nowhere else, so its rules hold of every tick.
   claim if old @phase is :waiting | :running {
     every id, bird in @flock.birds { has_flown(old @tended_flock().birds[id], bird) }
+  } else if 1 <= @ticks_since_end <= 45 {
+    every id, bird in @flock.birds { has_flown(old @flock.birds[id], bird) }
   } else {
     every id, bird in @flock.birds { bird.is_free() or old @flock.carrier == id }
   }
@@ -247,6 +252,9 @@ fn Crossing.move_birds(edit self, edit events: List<Event>) {
   claim has_met(events) == has_met(old events)
   claim if @phase is :waiting | :running {
     every id, bird in @flock.birds { has_flown(old @tended_flock().birds[id], bird) }
+  } else if @is_over() and @ticks_since_end <= 45 {
+    bridge_stayed(old @flock, @flock)
+      and every id, bird in @flock.birds { has_flown(old @flock.birds[id], bird) }
   } else {
     every id, bird in @flock.birds { bird.is_free() or @flock.carrier == id }
   }
@@ -260,7 +268,7 @@ fn Crossing.move_birds(edit self, edit events: List<Event>) {
       events.push(:fooled(id))
       @birds_fooled += 1
     }
-  } else {
+  } else if not @is_over() or @ticks_since_end > parting_ticks {
     for id in 0..flock.size { @flock.release(id) }
   }
 
