@@ -267,6 +267,21 @@ test "when she reaches the herdsman, every foothold lights up, and the card coun
   expect shown(tab, ".gauges h2") == "Night 2 The Winding River"
 }
 
+test "Space that's still down from her last leap doesn't dismiss the constellation" {
+  set_time_limit(120s)
+  tab = open_game()
+  tab.click("Step onto the sky")
+  steer(tab, gentle_run)
+  tab.key_down("space")
+  expect becomes_true(12s, () => tab.is_visible("Save picture"))
+  tab.key_repeat("space")
+  tab.key_up("space")
+  expect tab.is_visible("Save picture")
+
+  tab.press("space")
+  expect shown(tab, ".gauges h2") == "Night 2 The Winding River"
+}
+
 test "a crossing goes into the atlas, and is still there after a reload" {
   set_time_limit(120s)
   tab = open_game()
