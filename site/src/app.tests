@@ -70,6 +70,37 @@ test "leaving the window pauses the game, and lets go of a held key" {
   expect shown(tab, "#stars") == "0 of 3" and shown(tab, "#dawn") == "50 s"
 }
 
+test "a key that's held as the pause comes up does nothing there until it's pressed again" {
+  set_time_limit(120s)
+  key = each("escape", "enter", "space")
+  tab = open_game()
+  tab.click("Step onto the sky")
+  tab.focus("Pause")
+  tab.key_down(key)
+  if key == "space" { tab.click("Pause") }
+  tab.key_repeat(key)
+  tab.key_up(key)
+  expect tab.is_visible(role(:dialog, "Paused"))
+  tab.press(key)
+  expect not tab.is_visible(role(:dialog, "Paused"))
+}
+
+test "a key that's held as the title comes up does nothing there until it's pressed again" {
+  set_time_limit(120s)
+  key = each("enter", "space")
+  tab = open_game()
+  tab.click("Step onto the sky")
+  if key == "space" { tab.key_down(key) }
+  tab.click("Pause")
+  tab.focus("All nights")
+  if key == "enter" { tab.key_down(key) } else { tab.click("All nights") }
+  tab.key_repeat(key)
+  tab.key_up(key)
+  expect tab.is_visible("Step onto the sky")
+  tab.press(key)
+  expect not tab.is_visible("Step onto the sky")
+}
+
 test "the gauges start full, with a mark for each of the forty" {
   set_time_limit(120s)
   tab = open_game()
