@@ -23,6 +23,7 @@ view Page() {
 }
 
 fn press(event: KeyEvent) {
+  menus.ignore_if_held(event)
   if not game.is_steering or event.ctrl or event.meta or event.alt { return }
   match event.code {
     "Space" => if not event.repeat { game.leap() }

@@ -13,8 +13,18 @@ pub view HowToPlay() {
   <p class="how for-touch">"Hold a finger where she should run. Tap Leap to leap."</p>
 }
 
+// A key that's still down from the last screen mustn't press a button on this one, or close it.
+pub fn ignore_if_held(event: KeyEvent) {
+  if event.repeat and event.key is " " | "Enter" | "Escape" { event.prevent_default() }
+}
+
 pub view Pause() {
-  <dialog.Dialog class="panel" aria-label="Paused" on.close={game.resume()}>
+  <dialog.Dialog
+    class="panel"
+    aria-label="Paused"
+    on.close={game.resume()}
+    on.keydown={ignore_if_held(event)}
+  >
     <h2>"The sky holds its breath"</h2>
     <p>
       "The birds behind her race to where they think she'll step. Steady curves help them, sudden "
