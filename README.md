@@ -58,8 +58,8 @@ She runs by herself, and turns toward where you point.
   When the night ends, the whole bridge holds for three quarters of a second. That she has stepped
   clear by then is only tested.
 - Every foothold that she stands on is recorded once, nothing else is, and no fall loses one.
-  There's a constellation exactly when the lovers have met, with one star at each recorded step and
-  no others.
+- The lovers meet exactly when she runs or leaps to within 75 units of him. There's a constellation
+  exactly when they have met, with one star at each recorded step and no others.
 - Drawing the flock draws all forty birds, and drawing a fully lit constellation draws every star.
   These proofs stop at the call that paints one. That the page makes the drawing, that it shows, and
   that the stars all light and fit on the screen, are only tested.

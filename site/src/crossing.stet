@@ -186,6 +186,11 @@ pub fn Crossing.tick(edit self, intent: Intent) -> List<Event> {
   claim @steps.size == old @steps.size or has_one_new_step(old self, self)
   claim if old @flock.carrier is some(id) { @flock.birds[id].has_carried }
 
+  // The lovers meet exactly when she runs or leaps to within 75 units of him.
+  claim if not old @is_over() {
+    (@phase == :over(:met)) == (old @phase == :running and has_reached_him(self))
+  }
+
   // An ending is final, and the lovers' meeting is reported once.
   claim if old @is_over() { @phase == old @phase and @steps.size == old @steps.size }
   claim has_met(result) == (@phase == :over(:met) and not old @is_over())
@@ -233,6 +238,10 @@ spec fn has_one_new_step(before: Crossing, game: Crossing) -> Bool {
       and ends_on(game.steps, bird)
       and not bird.has_carried
   }
+}
+
+spec fn has_reached_him(game: Crossing) -> Bool {
+  game.weaver.position.distance_to(game.night.herdsman) <= 75.0
 }
 
 pub spec fn has_met(events: [Event]) -> Bool {
@@ -295,6 +304,7 @@ fn Crossing.run(edit self, intent: Intent, edit events: List<Event>) {
   claim none_moved(old @flock, @flock)
   claim if @phase == :running { (@flock.carrier is not none) == has_footing(self) }
   claim if has_footing(self) { is_recorded(self) }
+  claim (@phase == :over(:met)) == has_reached_him(self)
   claim has_met(events) == (has_met(old events) or @phase == :over(:met))
   claim @steps.size == old @steps.size or has_one_new_step(old self, self)
 
