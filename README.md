@@ -73,8 +73,8 @@ sky's center and of her, and drawing the stars at most a million of them.
 **Only tested,** besides those parts: the birds' guess; what tires a bird, and how its sag slows her
 and shortens her leap; leaps, falls and dawn; that each night can be crossed with all of its stars;
 the constellation's lines and name; and the controls, gauges, cards and saving. Page tests read all
-forty birds, the weaver, a star, a cloud, a rift, the birds' guess, her place on the map and the
-constellation back from the canvas's pixels.
+forty birds, the mark over a dazed one, the weaver, a star, a cloud, a rift, the birds' guess, her
+place on the map and the constellation back from the canvas's pixels.
 
 **Checked as it runs:** that the page connects to no other site. None of the game's rules is.
 

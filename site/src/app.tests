@@ -1,5 +1,6 @@
 import test_tabs { BrowserTab, TestColor, becomes_true, css, open_blank_tab, role, wait }
 import ./controls { Controls, Pointer }
+import ./magpie { Magpie }
 import ./nights
 import ./scene { Scene }
 import ./vector { Vector }
@@ -234,6 +235,32 @@ test "all forty birds can be seen, whether they hold a foothold, race to one or 
 fn color_of(tab: BrowserTab, scene: Scene, place: Vector) -> TestColor {
   point = scene.camera.to_screen(place)
   tab.color_at(css("canvas"), point.x, point.y)
+}
+
+// Away from her ribbons, nothing else is as red as the mark. Its strokes are thin.
+fn has_question_mark_over(tab: BrowserTab, scene: Scene, bird: Magpie) -> Bool {
+  [(8.0, -17.5), (8.0, -22.0), (10.5, -26.0)].any(((x, y)) => {
+    color = color_of(tab, scene, bird.position + Vector { x, y: y + bird.sag })
+    color.r > color.g + 60
+  })
+}
+
+test "a bird that guessed wrong has a question mark over it, and the others have none" {
+  set_time_limit(120s)
+  tab = open_game()
+  tab.click("Step onto the sky")
+  wait(5600ms)
+  aim(tab, 2.0, 800ms)
+  scene = rehearse([2.0], 32)
+  birds = scene.crossing.flock.birds.filter(bird => {
+    scene.camera.shows(bird.position, -40.0)
+      and bird.position.distance_to(scene.figure.feet) > 150.0
+  })
+
+  expect 0 < birds.count(bird => bird.ticks_dazed > 0) < birds.size
+  for bird in birds {
+    expect has_question_mark_over(tab, scene, bird) == (bird.ticks_dazed > 0)
+  }
 }
 
 test "she, the next star and a thundercloud are drawn where they are" {
