@@ -11,6 +11,24 @@ dawn, and your footholds light up as a constellation, which is named for its sha
 
 It's written in Stet, whose pages are experimental. It has only been tried in Chromium.
 
+## Open questions for the owner
+
+The brief doesn't settle these, so they're left as they were built.
+
+1. **Is a foothold that has drifted far still the same foothold?** It's limited in each tick, but
+   not in all. In erratic runs one has moved 800 units, or 25 strides, with the same bird, and
+   faster than a tired bird can fly. The alternative is to make a new one, for the soonest bird,
+   after a stride or two of drift. That's nearer the brief's rule, and would make curves harder.
+2. **Should leaping all the way be the best way across?** Sag doesn't slow a leap, so on a straight
+   run she makes 225 units a second by leaping and about 175 by running, and the flock stays
+   fresher. The atlas keeps the quicker crossing, which has fewer stars in its constellation. A leap
+   that she makes while treading air is also full length, however tired the birds are. The
+   alternative is for both to depend on the sag of her last bird.
+3. **May anything stand in front of the constellation?** The lovers, the ox, their cloud and the
+   circling birds do, and can hide the last few stars. So can the closing card on a small screen, if
+   it grows past the 330 pixels that are left for it. The alternatives are to paint the stars over
+   the lovers, and to measure the card.
+
 ## Playing
 
 She runs by herself, and turns toward where you point.
@@ -52,7 +70,7 @@ She runs by herself, and turns toward where you point.
 - No foothold is ever in a storm, so no bird holds one there. Birds do fly through storms. Working
   out whether a place is in a storm is only tested.
 - While she runs, and isn't leaping, she stands on a bird exactly when one that has arrived is
-  within 27 units of her.
+  within 27 units of her. Working out a distance, here and below, is only tested.
 - No bird leaves while she's standing on it. The bird that carries her at the start of a tick has
   the same position and foothold at its end. Its sag is drawn as an offset from that position.
   When the night ends, the whole bridge holds for three quarters of a second. That she has stepped
@@ -63,8 +81,9 @@ She runs by herself, and turns toward where you point.
 - Drawing the flock draws all forty birds, and drawing a fully lit constellation draws every star.
   These proofs stop at the call that paints one. That the page makes the drawing, that it shows, and
   that the stars all light and fit on the screen, are only tested.
-- The atlas takes a crossing exactly when it's the night's first, or beats its best. It never loses
-  a night, or replaces its best with a worse one. Which crossing it's offered is only tested.
+- The atlas takes a crossing exactly when it's the night's first, or beats its best. Doing so never
+  loses a night, or replaces its best with a worse one. Which crossing it's offered is only tested,
+  and so is keeping it in the browser, where an atlas that can't be read counts as empty.
 
 Three of these assume sizes far beyond any night's, because of rounding. Finding a bird for each
 step assumes a run of at most a million units, slow drift a foothold within a million units of the
