@@ -11,23 +11,19 @@ dawn, and your footholds light up as a constellation, which is named for its sha
 
 It's written in Stet, whose pages are experimental. It has only been tried in Chromium.
 
-## Open questions for the owner
+## What the owner has settled
 
-The brief doesn't settle these, so they're left as they were built.
-
-1. **Is a foothold that has drifted far still the same foothold?** It's limited in each tick, but
-   not in all. In erratic runs one has moved 800 units, or 25 strides, with the same bird, and
-   faster than a tired bird can fly. The alternative is to make a new one, for the soonest bird,
-   after a stride or two of drift. That's nearer the brief's rule, and would make curves harder.
-2. **Should leaping all the way be the best way across?** Sag doesn't slow a leap, so on a straight
-   run she makes 225 units a second by leaping and about 175 by running, and the flock stays
-   fresher. The atlas keeps the quicker crossing, which has fewer stars in its constellation. A leap
-   that she makes while treading air is also full length, however tired the birds are. The
-   alternative is for both to depend on the sag of her last bird.
-3. **May anything stand in front of the constellation?** The lovers, the ox, their cloud and the
-   circling birds do, and can hide the last few stars. So can the closing card on a small screen, if
-   it grows past the 330 pixels that are left for it. The alternatives are to paint the stars over
-   the lovers, and to measure the card.
+1. **A foothold that drifts is still the same foothold,** however far it goes. That's how steady
+   curves help the birds.
+2. **Sag counts in every leap.** A leap takes its length and its pace from the last bird that she
+   stood on, with the sag that it had when she left it, even if she has trodden air since. Its
+   length is 250 units, less 1.8 for each unit of sag. The pace that she eases to is her running
+   pace on that bird: 190 units a second, less 2.4 for each unit of sag. Crossings that were already
+   in an atlas stay as they are.
+3. **The stars go in front of the birds.** Once the constellation starts to light, the birds pass
+   behind its stars and behind the lovers, on the screen and in the saved picture. The lovers, the
+   ox and their cloud stay in front of the stars. Once the view has settled, the closing card covers
+   no star, whatever the constellation's name, in any window from 320x568 or 568x320 up.
 
 ## Playing
 
