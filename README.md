@@ -38,7 +38,8 @@ She runs by herself, and turns toward where you point.
 - The gold thread ahead of her is the birds' guess. Steady curves help them. A sudden turn reddens
   the thread and leaves them puzzled, and may leave her with nothing to stand on.
 - Flying, carrying her and guessing wrong all tire a bird. Tired birds fly slower and sag, which
-  slows her and shortens her leap. Stars are optional, and each gives the flock some strength.
+  slows her, in a leap too, and shortens her leap. Stars are optional, and each gives the flock
+  some strength.
 - No bird will hold still in a thundercloud or a rift, so go round or leap. She can't steer in the
   air, and has to land on a bird before she leaps again.
 - If she falls, a thread of silk draws her back. She has three, and a fourth fall ends the night.
@@ -71,6 +72,9 @@ She runs by herself, and turns toward where you point.
   the same position and foothold at its end. Its sag is drawn as an offset from that position.
   When the night ends, the whole bridge holds for three quarters of a second. That she has stepped
   clear by then is only tested.
+- Every leap is given the length and the pace that go with the sag of her last bird, and treading
+  air doesn't change that sag. Working out a bird's sag, and that she then eases to that pace and
+  comes down at that length, are only tested.
 - Every foothold that she stands on is recorded once, nothing else is, and no fall loses one.
 - The lovers meet exactly when she runs or leaps to within 75 units of him. There's a constellation
   exactly when they have met, with one star at each recorded step and no others.
@@ -86,7 +90,7 @@ step assumes a run of at most a million units, slow drift a foothold within a mi
 sky's center and of her, and drawing the stars at most a million of them.
 
 **Only tested,** besides those parts: the birds' guess; what tires a bird, and how its sag slows her
-and shortens her leap; leaps, falls and dawn; that each night can be crossed with all of its stars;
+run; falls and dawn; that each night can be crossed with all of its stars;
 the constellation's lines and name; and the controls, gauges, cards and saving. Page tests read all
 forty birds, the mark over a dazed one, the weaver, a star, a cloud, a rift, the birds' guess, her
 place on the map and the constellation back from the canvas's pixels.

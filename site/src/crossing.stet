@@ -6,7 +6,7 @@ import ./magpie { Foothold, Magpie }
 import ./night { Night }
 import ./ticks
 import ./vector { Vector, toward }
-import ./weaver { Weaver }
+import ./weaver { Leap, Weaver }
 
 pub const threads_at_start = 3
 pub const falling_ticks = 90
@@ -73,6 +73,8 @@ pub type Crossing {
   age: Int = 0,
   ticks_since_end: Int = 0,
   next_arrival: Arrival = :stride,
+  // The sag of the last bird that she stood on, as it was when she left it.
+  last_sag: F64 = 0.0,
 }
   // No bird holds still in a storm, or is on its way to a foothold in one.
   claim every bird in @flock.birds {
@@ -87,6 +89,13 @@ pub type Crossing {
   claim if @phase is :over(_) { @ticks_since_end >= 0 } else { @ticks_since_end == 0 }
   // In a leap, she's on no bird.
   claim @weaver.leap is none or (@flock.carrier is none and @phase != :waiting)
+  // Every leap has the length and the pace that her last bird allows.
+  claim if @weaver.leap is some(leap) { is_set_by(leap, @last_sag) }
+  claim every method except [tick, run] { identical(@last_sag, old @last_sag) }
+
+spec fn is_set_by(leap: Leap, sag: F64) -> Bool {
+  identical(leap.to, leap.from + 250.0 - sag * 1.8) and identical(leap.pace, 190.0 - sag * 2.4)
+}
 
 spec fn has_step_at(steps: [Step], bird: Magpie) -> Bool {
   any step in steps { identical(step.place, bird.position) }
@@ -185,6 +194,9 @@ pub fn Crossing.tick(edit self, intent: Intent) -> List<Event> {
   // Nothing else is, and no foothold twice: a new step is on a bird that hadn't yet carried her.
   claim @steps.size == old @steps.size or has_one_new_step(old self, self)
   claim if old @flock.carrier is some(id) { @flock.birds[id].has_carried }
+
+  // Off the birds, whether she treads air or leaps, she keeps the sag of the last one.
+  claim if old @flock.carrier is none { identical(@last_sag, old @last_sag) }
 
   // The lovers meet exactly when she runs or leaps to within 75 units of him.
   claim if not old @is_over() {
@@ -307,9 +319,11 @@ fn Crossing.run(edit self, intent: Intent, edit events: List<Event>) {
   claim (@phase == :over(:met)) == has_reached_him(self)
   claim has_met(events) == (has_met(old events) or @phase == :over(:met))
   claim @steps.size == old @steps.size or has_one_new_step(old self, self)
+  claim identical(@last_sag, if old @flock.carrier is none { old @last_sag } else { old @sag() })
 
+  if @flock.carrier is not none { @last_sag = @sag() }
   if intent.leaps and @can_leap() {
-    @weaver.spring(@sag())
+    @weaver.spring(@last_sag)
     @flock.step_off()
     @ticks_on_air = 0
     @next_arrival = :leap

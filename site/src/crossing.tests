@@ -113,14 +113,14 @@ test "spent birds slow her from 183 units a second to 108, and cut her leap from
   var fresh = under_way(false), spent = under_way(true)
   expect fresh.weaver.speed.is_near(183.5, 0.5) and spent.weaver.speed.is_near(108.4, 0.5)
 
-  // She comes down at the end of a tick, in which she covers 3.75 units.
-  expect 245.0 < leap_until_landed(edit fresh) < 249.0
-  expect 188.7 < leap_until_landed(edit spent) < 192.7
+  // She comes down at the end of a tick, in which she covers 3.1 units or 1.8.
+  expect 245.0 < leap_until_landed(edit fresh) < 248.2
+  expect 188.7 < leap_until_landed(edit spent) < 190.7
 }
 
 test "a landing costs her bird nearly half of its strength, and a plain step next to none" {
   var crossing = under_way(false), costs = List<(Arrival, F64)>()
-  for tick in 0..90 {
+  for tick in 0..104 {
     before = copy crossing
     _ = crossing.tick(Intent { leaps: tick == 0 })
     if crossing.steps.size == before.steps.size { continue }
@@ -144,6 +144,43 @@ test "she may still leap while she treads air" {
   while crossing.ticks_on_air < 10 { _ = crossing.tick(Intent {}) }
   _ = leap_until_landed(edit crossing)
   expect falls(play(edit crossing, 1.0)) == 0 and crossing.leaps() == 1
+}
+
+// Plays one tick, in which every bird's sag underfoot is `sag`.
+fn tick_with_sag(edit crossing: Crossing, sag: F64, intent: Intent = Intent {}) {
+  // Her bird tires by 0.005 before she moves.
+  stamina = 1.005 - ((sag / 34.0 - 0.08) / 0.92).sqrt()
+  for id in 0..40 {
+    crossing.flock.tire(id, crossing.flock.birds[id].stamina - stamina)
+  }
+
+  _ = crossing.tick(intent)
+}
+
+test "from a sag of 20 she leaps 214 units at 142 a second, even after treading air" {
+  ticks_on_air = each(0, 1, 5, 13)
+  var crossing = Crossing(walled(704.0, 40.0))
+  while crossing.weaver.position.x < 600.0 or crossing.ticks_on_air < ticks_on_air {
+    // A bird that she has left may recover, which is no help to her.
+    tick_with_sag(edit crossing, if crossing.ticks_on_air == 0 { 20.0 } else { 3.0 })
+  }
+
+  tick_with_sag(edit crossing, if ticks_on_air == 0 { 20.0 } else { 3.0 }, intent: Intent {
+    leaps: true,
+  })
+
+  leap = crossing.weaver.leap else panic("she didn't leap")
+  expect (leap.to - leap.from).is_near(214.0, 1e-6)
+  while crossing.weaver.leap is not none { _ = crossing.tick(Intent {}) }
+  expect crossing.weaver.speed.is_near(142.0, 0.001)
+}
+
+test "running 2,800 units takes 15.25 seconds, and leaping at every chance takes 16.8" {
+  (leaps, seconds) = each((false, 15.25), (true, 16.8))
+  var crossing = Crossing(Night { ..open_sky(), herdsman: Vector { x: 2800.0 } })
+  while not crossing.is_over() { _ = crossing.tick(Intent { leaps }) }
+  expect crossing.phase == :over(:met) and crossing.threads == 3
+  expect crossing.seconds_run().is_near(seconds, if leaps { 0.05 } else { 0.0 })
 }
 
 test "the birds under a leap are let go, and those at its end are kept" {
@@ -207,9 +244,9 @@ test "the next star is the one after a star that she missed, and last of all the
 // She comes down by the far one of two footholds, a tick before the near one's bird gets there.
 test "a foothold that she steps off and back onto is recorded once" {
   var crossing = Crossing(open_sky()), numbers = List<Int>()
-  for tick in 0..305 {
-    turn = if tick < 180 { 0.0 } else if tick < 200 { 0.3 } else { -1.0 }
-    _ = crossing.tick(Intent { turn, leaps: tick == 230 })
+  for tick in 0..371 {
+    turn = if tick < 170 { 0.0 } else if tick < 240 { 0.6 } else { -1.0 }
+    _ = crossing.tick(Intent { turn, leaps: tick == 261 })
     id = crossing.flock.carrier else continue
     number = crossing.flock.birds[id].number() else panic("her bird has no foothold")
     if numbers.last() != number { numbers.push(number) }
@@ -246,6 +283,25 @@ test "however she runs, birds really fly to her, and each that she stands on is 
         expect is_back or crossing.steps.last()?.place == place
         expect crossing.flock.birds[id].position.distance_to(crossing.weaver.position) <= 27.0
       }
+    }
+  }
+}
+
+test "however she runs, no leap is longer or quicker than her last bird allows" (moves: [Move; 6]) {
+  var crossing = Crossing(walled(704.0, 40.0)), sag = 0.0
+  _ = play(edit crossing, 4.0)
+  for move in moves {
+    for tick in 0..Int(move.ticks) / 2 {
+      before = copy crossing
+      _ = crossing.tick(Intent {
+        turn: F64(move.turn) / 256.0,
+        leaps: move.leaps and tick % 7 == 0,
+      })
+
+      if before.flock.carrier is some(id) { sag = before.flock.birds[id].sag_underfoot() }
+      leap = crossing.weaver.leap else continue
+      expect leap.to - leap.from <= 250.0 - 1.8 * sag + 1e-9
+      expect crossing.weaver.speed <= max(before.weaver.speed, 190.0 - 2.4 * sag)
     }
   }
 }

@@ -7,15 +7,14 @@ pub const top_speed = 190.0
 // A bend is how far she turns, in radians, for each unit that she runs.
 pub const tightest_bend = 1.0 / 95.0
 
-const leaping_speed = 225.0
 const longest_leap = 250.0
 
 // A sagging bird is a poor thing to push off from. Each unit of sag costs her this much.
 const speed_lost_to_sag = 2.4
 const leap_lost_to_sag = 1.8
 
-// Where a leap begins and ends, as distances along her run.
-pub data Leap { from: F64, to: F64 }
+// Where a leap begins and ends, as distances along her run, and the speed that she eases to in it.
+pub data Leap { from: F64, to: F64, pace: F64 }
 
 pub data Weaver {
   position: Vector,
@@ -28,14 +27,16 @@ pub data Weaver {
 
 pub fn Weaver.velocity(self) -> Vector { toward(@heading) * @speed }
 
+fn pace_on(sag: F64) -> F64 { top_speed - sag * speed_lost_to_sag }
+
 // One tick. `turn` runs from -1, hard counterclockwise, to 1. In the air she holds the curve that
 // she left with.
 pub fn Weaver.run(edit self, turn: F64, sag: F64) {
-  if @leap is none {
-    @bend = ticks.eased(@bend, turn.clamp(-1.0, 1.0) * tightest_bend, 0.1)
-    @speed = ticks.eased(@speed, top_speed - sag * speed_lost_to_sag, 0.25)
+  if @leap is some(leap) {
+    @speed = ticks.eased(@speed, leap.pace, 0.08)
   } else {
-    @speed = ticks.eased(@speed, leaping_speed, 0.08)
+    @bend = ticks.eased(@bend, turn.clamp(-1.0, 1.0) * tightest_bend, 0.1)
+    @speed = ticks.eased(@speed, pace_on(sag), 0.25)
   }
 
   stretch = @speed * ticks.length
@@ -46,7 +47,8 @@ pub fn Weaver.run(edit self, turn: F64, sag: F64) {
 }
 
 pub fn Weaver.spring(edit self, sag: F64) {
-  @leap = Leap { from: @distance, to: @distance + longest_leap - sag * leap_lost_to_sag }
+  to = @distance + longest_leap - sag * leap_lost_to_sag
+  @leap = Leap { from: @distance, to, pace: pace_on(sag) }
 }
 
 // How far through her leap she is, from 0 to 1.

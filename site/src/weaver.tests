@@ -33,3 +33,13 @@ test "she can't steer in the air, and a leap from a sagging bird is shorter" {
   expect leap_from(0.0).distance_to(Vector { x: 250.0 }) < 4.0
   expect leap_from(30.0).distance_to(Vector { x: 196.0 }) < 4.0
 }
+
+test "a leap's length and pace both come from the sag" {
+  (sag, length, pace) = each((0.0, 250.0, 190.0), (20.0, 214.0, 142.0), (34.0, 188.8, 108.4))
+  var weaver = at_speed()
+  weaver.spring(sag)
+  leap = weaver.leap else panic("she didn't leap")
+  expect (leap.to - leap.from).is_near(length, 1e-9)
+  while weaver.leap is not none { weaver.run(0.0, 0.0) }
+  expect weaver.speed.is_near(pace, 0.001) and length <= weaver.position.x < length + pace / 59.0
+}
