@@ -71,6 +71,22 @@ test "leaving the window pauses the game, and lets go of a held key" {
   expect shown(tab, "#stars") == "0 of 3" and shown(tab, "#dawn") == "50 s"
 }
 
+test "a mouse that's held to one side still steers her after a pause" {
+  set_time_limit(120s)
+  pauses = each(false, true)
+  tab = open_game()
+  tab.click("Step onto the sky")
+  wait(1s)
+  tab.point_at(css("canvas"), 677.0, 386.0)
+  if pauses {
+    tab.press("escape")
+    tab.press("escape")
+  }
+
+  wait(6s)
+  expect shown(tab, "#stars") == "0 of 3"
+}
+
 test "a key that's held as the pause comes up does nothing there until it's pressed again" {
   set_time_limit(120s)
   key = each("escape", "enter", "space")
