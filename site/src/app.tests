@@ -208,10 +208,76 @@ test "in the middle of a run, the bridge, the map and the flock's strength are s
     expect has_bird_at(tab, rehearsal.camera.to_screen(bird.position + Vector { y: bird.sag }))
   }
 
-  // The map fits the 2,800 units between the banks into 136 pixels, and her bank is at (27, 548).
-  on_map = Vector { x: 27.0, y: 548.0 } + rehearsal.crossing.weaver.position * (136.0 / 2800.0)
-  expect tab.color_at(css("canvas"), on_map.x, on_map.y)
-    == TestColor { r: 255, g: 208, b: 212, a: 255 }
+  expect is_on_map_at(tab, rehearsal.crossing.weaver.position)
+}
+
+// The map fits the 2,800 units between the banks into 136 pixels, and her bank is at (27, 548).
+fn is_on_map_at(tab: BrowserTab, place: Vector) -> Bool {
+  point = Vector { x: 27.0, y: 548.0 } + place * (136.0 / 2800.0)
+  tab.color_at(css("canvas"), point.x, point.y) == TestColor { r: 255, g: 208, b: 212, a: 255 }
+}
+
+type Steerer = mouse | nobody | key | finger
+type Interruption = escape_twice | mouse_moves | pause_button | window_left
+
+// Moves the mouse to a point of the window, which may be on any element.
+fn move_mouse(tab: BrowserTab, over: Str, point: Vector) {
+  box = tab.bounding_box(over)
+  tab.point_at(over, point.x - box.x, point.y - box.y)
+}
+
+fn middle_of(tab: BrowserTab, target: Str) -> Vector {
+  box = tab.bounding_box(target)
+  Vector { x: box.x + box.width / 2.0, y: box.y + box.height / 2.0 }
+}
+
+// Pauses and resumes. Returns where that left the mouse, if it moved.
+fn interrupt(tab: BrowserTab, way: Interruption) -> Vector? {
+  var mouse: Vector? = none
+  match way {
+    :escape_twice => {
+      tab.press("escape")
+      tab.press("escape")
+    }
+    :mouse_moves => {
+      tab.press("escape")
+      mouse = mouse_for(-1.2)
+      move_mouse(tab, role(:dialog, "Paused"), mouse_for(-1.2))
+      tab.press("escape")
+    }
+    :pause_button => {
+      mouse = middle_of(tab, "Pause")
+      tab.click("Pause")
+      tab.press("escape")
+    }
+    :window_left => {
+      tab.hide()
+      tab.show()
+      mouse = middle_of(tab, "Run on")
+      tab.click("Run on")
+    }
+  }
+
+  mouse
+}
+
+test "after any pause, the mouse steers from where it is if it was steering, and nothing else does" {
+  set_time_limit(240s)
+  (steerer, way) = (each(Steerer.all), each(Interruption.all))
+  tab = open_game()
+  tab.click("Step onto the sky")
+  first = mouse_for(0.3)
+  if steerer == :key { tab.key_down("down") }
+  tab.point_at(css("canvas"), first.x, first.y)
+  if steerer == :nobody { tab.press("down") }
+  if steerer == :finger { tab.finger_down(css("canvas"), first.x, first.y) }
+  mouse = interrupt(tab, way) else first
+  wait(5s)
+
+  var scene = Scene(nights.numbered(1), screen_size), controls = Controls()
+  if steerer == :mouse { controls.follow(Pointer { point: mouse }) }
+  for _ in 0..25 { play_frame(edit scene, edit controls) }
+  expect is_on_map_at(tab, scene.crossing.weaver.position)
 }
 
 // The sky changes color slowly, but a magpie's black is right beside its white and blue.
