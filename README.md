@@ -43,6 +43,8 @@ She runs by herself, and turns toward where you point.
 - No bird will hold still in a thundercloud or a rift, so go round or leap. She can't steer in the
   air, and has to land on a bird before she leaps again.
 - If she falls, a thread of silk draws her back. She has three, and a fourth fall ends the night.
+- A pause lets go of keys and fingers. A mouse that was steering goes on, toward wherever it is when
+  the pause ends. One that wasn't starts only when it moves after that.
 - A key that's still held when a card or the title comes up does nothing there.
 - There are seven nights, in any order. The browser keeps each one's best constellation, by most
   stars and then by time. You can also save a picture of one when you've made it.

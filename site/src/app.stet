@@ -4,11 +4,16 @@ import ./game
 import ./gauges { Gauges }
 import ./menus
 import ./sound { SoundButton }
-import ./stage { Stage }
+import ./stage { Stage, pointer_of }
 import ./title { Title }
 
 view Page() {
-  <main class="dark" on.keydown={press(event)} on.keyup={game.let_go(event.code)}>
+  <main
+    class="dark"
+    on.keydown={press(event)}
+    on.keyup={game.let_go(event.code)}
+    on.pointermove={game.notice(pointer_of(event))}
+  >
     <Stage/>
     if game.is_under_way { <Gauges crossing={game.scene.crossing}/> }
     match game.screen {

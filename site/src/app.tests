@@ -211,9 +211,11 @@ test "in the middle of a run, the bridge, the map and the flock's strength are s
   expect is_on_map_at(tab, rehearsal.crossing.weaver.position)
 }
 
-// The map fits the 2,800 units between the banks into 136 pixels, and her bank is at (27, 548).
+// The map fits the 2,800 units between the banks into 136 pixels, and her bank is at (27, 548). If
+// she goes south of the banks, it shifts by half as far to stay centered.
 fn is_on_map_at(tab: BrowserTab, place: Vector) -> Bool {
-  point = Vector { x: 27.0, y: 548.0 } + place * (136.0 / 2800.0)
+  shift = Vector { y: max(0.0, place.y) / 2.0 }
+  point = Vector { x: 27.0, y: 548.0 } + (place - shift) * (136.0 / 2800.0)
   tab.color_at(css("canvas"), point.x, point.y) == TestColor { r: 255, g: 208, b: 212, a: 255 }
 }
 

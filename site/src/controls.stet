@@ -28,7 +28,9 @@ pub data Pointer { point: Vector, finger: Int? = none }
 
 pub type Controls {
   keys: Set<Text> = Set(),
-  pointer: Vector? = none,
+  pointer: Pointer? = none,
+  // Where the mouse was last seen, even if that was over a button or the pause.
+  mouse: Vector = Vector {},
   steering_finger: Int? = none,
   turn: F64 = 0.0,
   leap_ticks: Int = 0,
@@ -57,13 +59,39 @@ pub fn Controls.press(edit self, pointer: Pointer) {
 }
 
 pub fn Controls.follow(edit self, pointer: Pointer) {
-  if pointer.finger is none or pointer.finger == @steering_finger { @pointer = pointer.point }
+  @notice(pointer)
+  if pointer.finger is none or pointer.finger == @steering_finger { @pointer = pointer }
+}
+
+pub fn Controls.notice(edit self, pointer: Pointer) {
+  if pointer.finger is none { @mouse = pointer.point }
 }
 
 pub fn Controls.lift(edit self, pointer: Pointer) {
   if pointer.finger is none or pointer.finger != @steering_finger { return }
   @steering_finger = none
   @pointer = none
+}
+
+// A key or a finger that's lifted during a pause may never be reported, so a pause lets go of them.
+// A mouse that's steering keeps her curve, since a break in it could fool the birds.
+pub fn Controls.pause(edit self) {
+  claim @keys.is_empty() and @steering_finger is none and @leap_ticks == 0
+  claim if old @is_mouse_steering() { @is_mouse_steering() } else { @pointer is none }
+
+  self = if @is_mouse_steering() {
+    Controls { pointer: @pointer, mouse: @mouse, turn: @turn }
+  } else {
+    Controls {}
+  }
+}
+
+pub fn Controls.resume(edit self) {
+  if @is_mouse_steering() { @pointer = Pointer { point: @mouse } }
+}
+
+fn Controls.is_mouse_steering(self) -> Bool {
+  @keys.is_empty() and @pointer is some(pointer) and pointer.finger is none
 }
 
 // One tick. A key is all or nothing, so its turn builds up slowly, and a tap makes a gentle curve.
@@ -80,7 +108,7 @@ pub fn Controls.intent(edit self, weaver: Weaver, camera: Camera) -> Intent {
 }
 
 fn Controls.turn_to_pointer(self, weaver: Weaver, camera: Camera) -> F64 {
-  point = @pointer else return 0.0
+  point = @pointer?.point else return 0.0
   way = point - camera.to_screen(weaver.position)
   if way.length() < dead_zone { return 0.0 }
   (turn_between(weaver.heading, way.angle()) * 0.7).clamp(-1.0, 1.0)

@@ -57,3 +57,13 @@ test "only the first finger steers, and she runs straight once it's lifted" {
   controls.lift(first)
   expect turn_after(edit controls, 120).abs() < 0.01
 }
+
+test "a pause leaves no break in the curve that the mouse is steering" {
+  var controls = Controls()
+  controls.follow(Pointer { point: Vector { x: 600.0, y: 500.0 } })
+  _ = turn_after(edit controls, 120)
+  controls.pause()
+  controls.notice(Pointer { point: Vector { x: 600.0, y: 100.0 }, finger: 7 })
+  controls.resume()
+  expect turn_after(edit controls, 1).is_near(0.55, 0.01)
+}

@@ -45,15 +45,16 @@ pub fn show_title() {
   @screen = :title
 }
 
-// A key or a finger that's lifted during a pause may never be reported, so a pause lets go of them.
 pub fn pause() {
   if not @is_steering { return }
-  @controls = Controls()
+  @controls.pause()
   @screen = :paused
 }
 
 pub fn resume() {
-  if @screen == :paused { @screen = :playing }
+  if @screen != :paused { return }
+  @controls.resume()
+  @screen = :playing
 }
 
 task pause_when_away {
@@ -66,9 +67,14 @@ task pause_when_away {
 pub fn hold(code: Str) { @controls.hold(code) }
 pub fn let_go(code: Str) { @controls.let_go(code) }
 pub fn press(pointer: Pointer) { @controls.press(pointer) }
-pub fn follow(pointer: Pointer) { @controls.follow(pointer) }
+pub fn notice(pointer: Pointer) { @controls.notice(pointer) }
 pub fn lift(pointer: Pointer) { @controls.lift(pointer) }
 pub fn leap() { @controls.leap() }
+
+// The canvas goes on hearing a drag that began before a pause.
+pub fn follow(pointer: Pointer) {
+  if @screen != :paused { @controls.follow(pointer) }
+}
 
 // One frame.
 pub fn advance(seconds: F64) {

@@ -22,7 +22,7 @@ pub view Stage() {
   ></canvas>
 }
 
-fn pointer_of(event: PointerEvent) -> Pointer {
+pub fn pointer_of(event: PointerEvent) -> Pointer {
   Pointer {
     point: Vector { x: event.x, y: event.y },
     finger: if event.touch { event.id } else { none },
