@@ -54,6 +54,24 @@ test "Escape pauses and resumes, and the night stands still in between" {
   expect not tab.is_visible(role(:dialog, "Paused")) and shown(tab, "#dawn") == "48 s"
 }
 
+test "P pauses and resumes, and holding it down is one press" {
+  set_time_limit(120s)
+  tab = open_game()
+  tab.click("Step onto the sky")
+  wait(3500ms)
+  tab.press("p")
+  wait(3s)
+  expect tab.is_visible(role(:dialog, "Paused")) and shown(tab, "#dawn") == "49 s"
+  tab.press("p")
+  wait(1s)
+  expect not tab.is_visible(role(:dialog, "Paused")) and shown(tab, "#dawn") == "48 s"
+  tab.key_down("p")
+  for _ in 0..3 {
+    tab.key_repeat("p")
+    expect tab.is_visible(role(:dialog, "Paused"))
+  }
+}
+
 test "leaving the window pauses the game, and lets go of a held key" {
   set_time_limit(120s)
   tab = open_game()
