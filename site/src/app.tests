@@ -72,6 +72,30 @@ test "P pauses and resumes, and holding it down is one press" {
   }
 }
 
+test "each press of a pause key pauses or resumes, in any order, however long it's held" {
+  set_time_limit(120s)
+  keys = [each("escape", "p"), each("escape", "p")]
+  tab = open_game()
+  tab.click("Step onto the sky")
+  for press in 0..4 {
+    key = keys[press % 2]
+    tab.key_down(key)
+    for _ in 0..2 {
+      expect tab.is_visible(role(:dialog, "Paused")) == (press % 2 == 0)
+      tab.key_repeat(key)
+    }
+
+    tab.key_up(key)
+
+    // This one is the browser's, for printing.
+    tab.press("ctrl+p")
+    expect tab.is_visible(role(:dialog, "Paused")) == (press % 2 == 0)
+
+    // A click on the pause's words takes the focus off its buttons.
+    if press == 2 { tab.click(css("dialog h2")) }
+  }
+}
+
 test "leaving the window pauses the game, and lets go of a held key" {
   set_time_limit(120s)
   tab = open_game()
