@@ -29,7 +29,7 @@ It's written in Stet, whose pages are experimental. It has only been tried in Ch
 
 She runs by herself, and turns toward where you point.
 
-| | Steer | Leap | Pause |
+| | Steer | Leap | Pause or resume |
 |-|-|-|-|
 | Mouse | Move it | Click | The button |
 | Keyboard | Arrows, or W, A, S and D | Space | Escape or P |

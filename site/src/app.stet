@@ -29,7 +29,7 @@ view Page() {
 
 fn press(event: KeyEvent) {
   menus.ignore_if_held(event)
-  if not game.is_steering or event.ctrl or event.meta or event.alt { return }
+  if not game.is_steering or menus.is_shortcut(event) { return }
   match event.code {
     "Space" => if not event.repeat { game.leap() }
     "Escape" | "KeyP" => if not event.repeat { game.pause() }

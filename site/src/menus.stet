@@ -18,12 +18,24 @@ pub fn ignore_if_held(event: KeyEvent) {
   if event.repeat and event.key is " " | "Enter" | "Escape" { event.prevent_default() }
 }
 
+// A key that's pressed with one of these is meant for the browser.
+pub fn is_shortcut(event: KeyEvent) -> Bool { event.ctrl or event.meta or event.alt }
+
+// No keydown leaves the dialog, which closes for Escape by itself.
+fn press_in_pause(event: KeyEvent) {
+  ignore_if_held(event)
+  if event.code == "KeyP" and not event.repeat and not is_shortcut(event) {
+    event.prevent_default()
+    game.resume()
+  }
+}
+
 pub view Pause() {
   <dialog.Dialog
     class="panel"
     aria-label="Paused"
     on.close={game.resume()}
-    on.keydown={ignore_if_held(event)}
+    on.keydown={press_in_pause(event)}
   >
     <h2>"The sky holds its breath"</h2>
     <p>
