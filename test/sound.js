@@ -10,6 +10,14 @@ window.soundTests = (() => {
   window.requestAnimationFrame = (callback) => waiting.push(callback);
 
   const now = () => audio.currentTime;
+
+  // When the page queued each note, whenever it was to sound.
+  const queuedAt = [], start = OscillatorNode.prototype.start;
+  OscillatorNode.prototype.start = function (when) {
+    queuedAt.push(now());
+    start.call(this, when);
+  };
+
   const settle = () => new Promise((resolve) => setTimeout(resolve));
 
   async function wait(seconds) {
@@ -48,6 +56,14 @@ window.soundTests = (() => {
   async function click(label) {
     button(label).click();
     await settle();
+  }
+
+  // A frame has a window of its own, so the page hears of its writes as it would another tab's.
+  async function setSoundInOtherTab(isOn) {
+    const other = document.head.appendChild(document.createElement("iframe"));
+    other.contentWindow.localStorage.setItem("is_muted", JSON.stringify(!isOn));
+    while (!button(isOn ? "Turn sound off" : "Turn sound on")) await settle();
+    other.remove();
   }
 
   // This is app.tests's gentle run. It returns as the lovers meet, which is when the gauges go.
@@ -96,6 +112,53 @@ window.soundTests = (() => {
       expectSound(again, again + 4);
     },
   };
+
+  // On the third night she runs, leaps, falls at a rift and loses her silk, with notes for each.
+  async function switchAtRandom(seed) {
+    const below = (limit) => (seed = (seed * 48271) % 2147483647) % limit;
+    const setSound = (isOn) => below(2)
+      ? click(isOn ? "Turn sound on" : "Turn sound off")
+      : setSoundInOtherTab(isOn);
+
+    async function play(frameCount) {
+      for (let i = 0; i < frameCount; i++) {
+        if (button("Try again")) await click("Try again");
+        const press = new PointerEvent("pointerdown", { bubbles: true });
+        if (below(15) === 0) button("Leap")?.dispatchEvent(press);
+        await wait(frameSeconds);
+      }
+    }
+
+    document.querySelector("#night-3").click();
+    const spans = [];
+    while (now() < 70) {
+      await play(1 + below(12));
+      const off = now();
+      await setSound(false);
+      await play(below(6));
+      spans.push({ off, on: now() });
+      await setSound(true);
+    }
+
+    await play(20);
+    const { expectSilence, expectSound } = await listen();
+    let restarts = 0;
+    for (const [i, { off, on }] of spans.entries()) {
+      const nextNote = queuedAt.find((time) => time > on) ?? now();
+      expectSilence(off + 0.1, nextNote);
+      if (nextNote < (spans[i + 1]?.off ?? now())) {
+        expectSound(nextNote, nextNote + 0.1);
+        restarts += 1;
+      }
+    }
+
+    if (restarts < 10) throw new Error(`the sound only came back ${restarts} times`);
+  }
+
+  for (const seed of [1, 2, 3]) {
+    const name = "wherever the sound is turned off, it's silent until it's on and has a new note";
+    tests[`${name} (seed ${seed})`] = () => switchAtRandom(seed);
+  }
 
   // Returns what went wrong, or null.
   async function run(name) {
