@@ -5,7 +5,7 @@ birds. The magpies behind you race ahead to where they think you'll step. Reach 
 dawn, and your footholds light up as a constellation, which is named for its shape.
 
     stet run --watch    # serves it at http://127.0.0.1:8080 (needs Node 22.15 or later)
-    stet test           # the page's tests need Chromium
+    stet test --scripts # the page's tests need Chromium, and the sound's need Python 3 too
     stet prove
     stet release        # writes the site to site/dist
 
@@ -46,6 +46,8 @@ She runs by herself, and turns toward where you point.
 - A pause lets go of keys and fingers. A mouse that was steering goes on, toward wherever it is when
   the pause ends. One that wasn't starts only when it moves after that.
 - A key that's still held when a card or the title comes up does nothing there.
+- Turning the sound off, here or in another tab, silences everything within a tenth of a second.
+  Notes that were cut off don't come back.
 - There are seven nights, in any order. The browser keeps each one's best constellation, by most
   stars and then by time. You can also save a picture of one when you've made it.
 
@@ -86,6 +88,8 @@ She runs by herself, and turns toward where you point.
 - The atlas takes a crossing exactly when it's the night's first, or beats its best. Doing so never
   loses a night, or replaces its best with a worse one. Which crossing it's offered is only tested,
   and so is keeping it in the browser, where an atlas that can't be read counts as empty.
+- Asked to play with the sound off, the page plucks no note. That nothing else sounds, and that
+  notes which have begun or are queued are cut off, are only tested.
 
 Three of these assume sizes far beyond any night's, because of rounding. Finding a bird for each
 step assumes a run of at most a million units, slow drift a foothold within a million units of the
@@ -95,7 +99,8 @@ sky's center and of her, and drawing the stars at most a million of them.
 run; falls and dawn; that each night can be crossed with all of its stars;
 the constellation's lines and name; and the controls, gauges, cards and saving. Page tests read all
 forty birds, the mark over a dazed one, the weaver, a star, a cloud, a rift, the birds' guess, her
-place on the map and the constellation back from the canvas's pixels.
+place on the map and the constellation back from the canvas's pixels. test/sound.py records what the
+built page plays, and checks when it's silent.
 
 **Checked as it runs:** that the page connects to no other site. None of the game's rules is.
 

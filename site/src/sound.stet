@@ -6,19 +6,49 @@ import ./melody { Note }
 
 const ringing_seconds = 1.6
 
-live is_muted = storage.slot("is_muted", false)
+// A note that stopped dead would click.
+const fading_seconds = 0.03
+
+live is_muted = storage.slot("is_muted", false, on.outside_change: hush_if_muted())
 
 // A browser allows sound only after a click or a key press, so this is made when a night starts.
 var audio: AudioContext? = none
+
+// Every note goes out through this. Turning the sound off closes it for good, with all of the notes
+// that are ringing or queued, and later notes get a new one.
+var outlet: GainNode? = none
 
 pub fn wake() {
   if @audio is none and window.supports("AudioContext") { @audio = AudioContext() }
 }
 
 pub fn play(notes: [Note]) {
+  claim if old @is_muted.value { pluck never called }
+
   context = @audio else return
   if @is_muted.value { return }
   for note in notes { pluck(context, note) }
+}
+
+fn open_outlet(context: AudioContext) -> GainNode {
+  if @outlet is some(outlet) { return outlet }
+  opened = GainNode(context)
+  opened.connect(context.destination)
+  @outlet = opened
+  opened
+}
+
+fn hush_if_muted() {
+  if not @is_muted.value { return }
+  closing = @outlet.take() else return
+  now = closing.context.current_time
+  closing.gain.set_value_at_time(1.0, now)
+  closing.gain.linear_ramp_to_value_at_time(0.0, now + fading_seconds)
+}
+
+fn switch_sound() {
+  @is_muted.set(not @is_muted.value)
+  hush_if_muted()
 }
 
 // A string sounds bright when it's plucked, and mellows as it dies away.
@@ -34,7 +64,7 @@ fn pluck(context: AudioContext, note: Note) {
   volume.gain.exponential_ramp_to_value_at_time(0.0005, start + ringing_seconds)
   string.connect(tone)
   tone.connect(volume)
-  volume.connect(context.destination)
+  volume.connect(open_outlet(context))
   string.start(start)
   string.stop(start + ringing_seconds)
 }
@@ -43,7 +73,7 @@ pub view SoundButton() {
   <button
     class="round sound"
     aria-label={if @is_muted.value { "Turn sound on" } else { "Turn sound off" }}
-    on.click={@is_muted.set(not @is_muted.value)}
+    on.click={switch_sound()}
   >
     <Icon name={if @is_muted.value { icons.volume_x } else { icons.volume_2 }}/>
   </button>
