@@ -85,6 +85,8 @@ She runs by herself, and turns toward where you point.
 - Drawing the flock draws all forty birds, and drawing a fully lit constellation draws every star.
   These proofs stop at the call that paints one. That the page makes the drawing, that it shows, and
   that the stars all light and fit on the screen, are only tested.
+- Once the constellation starts to light, the flock is painted before its stars and before the
+  lovers. That they then show in front is only tested.
 - The atlas takes a crossing exactly when it's the night's first, or beats its best. Doing so never
   loses a night, or replaces its best with a worse one. Which crossing it's offered is only tested,
   and so is keeping it in the browser, where an atlas that can't be read counts as empty.

@@ -435,8 +435,8 @@ test "when she reaches the herdsman, every foothold lights up, and the card coun
   expect shown(tab, ".meeting h2") == "The Faithful Bow"
   expect tab.texts(css(".meeting dd")) == ["{steps.size}", "3 of 3", "0", "16.9 s"]
 
-  // The last few are behind the lovers and the birds that circle them.
-  for step in steps[..steps.size - 12] {
+  // The last few are behind the lovers.
+  for step in steps[..steps.size - 3] {
     point = rehearsal.camera.to_screen(step.place)
     expect is_lit(tab, point) and not is_lit(tab, point + Vector { y: 45.0 })
     expect point.x < tab.bounding_box(css(".meeting")).x
@@ -449,6 +449,43 @@ test "when she reaches the herdsman, every foothold lights up, and the card coun
 
   tab.click("Next night")
   expect shown(tab, ".gauges h2") == "Night 2 The Winding River"
+}
+
+fn has_bird_over(scene: Scene, place: Vector) -> Bool {
+  scene.crossing.flock.birds.any(
+    bird => (bird.position + Vector { y: 4.0 }).distance_to(place) < 6.0
+  )
+}
+
+test "once the stars light, birds pass behind them and behind the herdsman" {
+  set_time_limit(120s)
+  tab = open_game()
+  tab.resize(800, 600, pixel_ratio: 2.0)
+  tab.click("Step onto the sky")
+  steer(tab, gentle_run)
+  wait(8s)
+
+  var scene = rehearse(gentle_run, 123), controls = Controls(), behind_stars = 0, behind_him = 0
+  figure = copy scene.constellation else panic("she didn't get across")
+
+  // The birds' ring passes over the crimson blanket on his ox.
+  blanket = scene.crossing.night.herdsman + Vector { x: 82.0, y: -41.0 }
+  while behind_stars < 5 or behind_him < 2 {
+    expect scene.seconds_since_end < 30.0
+    wait(200ms)
+    play_frame(edit scene, edit controls)
+    for star in figure.stars.filter(star => has_bird_over(scene, star)) {
+      expect color_of(tab, scene, star).r > 200
+      behind_stars += 1
+    }
+
+    if has_bird_over(scene, blanket) {
+      // The edge of her glow tints it a little.
+      color = color_of(tab, scene, blanket)
+      expect 216 <= color.r <= 218 and 56 <= color.g <= 58
+      behind_him += 1
+    }
+  }
 }
 
 test "Space that's still down from her last leap doesn't dismiss the constellation" {

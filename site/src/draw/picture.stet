@@ -14,15 +14,31 @@ import ./storms
 const fade_in_seconds = 0.5
 
 pub fn draw(pen: Pen, river: HTMLCanvasElement, scene: Scene, camera: Camera) {
+  // The flock is always drawn, and once the constellation starts to light, it's behind the stars and
+  // the lovers.
+  claim magpies.draw called
+  claim before magpies.draw(_, _, _, _, _) {
+    if scene.constellation is not none and scene.share_lit() > 0.0 {
+      finale.draw never called
+        and lovers.draw_herdsman never called
+        and lovers.draw_weaver never called
+    }
+  }
+
   pen.line_cap = :round
   pen.line_join = :round
   sky.draw(pen, river, camera, scene.dawn(), scene.time)
   draw_weather(pen, scene, camera)
-  if scene.constellation is some(figure) {
+  if scene.constellation is some(figure) and scene.share_lit() > 0.0 {
+    draw_flock(pen, scene, camera)
     finale.draw(pen, figure, camera, scene.share_lit(), scene.time)
+    draw_herdsman(pen, scene, camera)
+  } else {
+    draw_herdsman(pen, scene, camera)
+    draw_flock(pen, scene, camera)
   }
 
-  draw_cast(pen, scene, camera)
+  draw_weaver(pen, scene, camera)
 
   // Each night fades in, so that a new one doesn't start with a jolt.
   if scene.time < fade_in_seconds {
@@ -52,12 +68,21 @@ fn draw_weather(pen: Pen, scene: Scene, camera: Camera) {
   pen.restore()
 }
 
-fn draw_cast(pen: Pen, scene: Scene, camera: Camera) {
-  crossing = scene.crossing
+fn draw_flock(pen: Pen, scene: Scene, camera: Camera) {
   ink.look_through(pen, camera)
-  lovers.draw_herdsman(pen, crossing.night.herdsman, scene.time)
-  magpies.draw(pen, crossing.flock, crossing.weaver.heading, scene.time, scene.lead)
-  lovers.draw_weaver(pen, scene.figure, crossing, scene.time, scene.lead)
+  magpies.draw(pen, scene.crossing.flock, scene.crossing.weaver.heading, scene.time, scene.lead)
+  pen.restore()
+}
+
+fn draw_herdsman(pen: Pen, scene: Scene, camera: Camera) {
+  ink.look_through(pen, camera)
+  lovers.draw_herdsman(pen, scene.crossing.night.herdsman, scene.time)
+  pen.restore()
+}
+
+fn draw_weaver(pen: Pen, scene: Scene, camera: Camera) {
+  ink.look_through(pen, camera)
+  lovers.draw_weaver(pen, scene.figure, scene.crossing, scene.time, scene.lead)
   for spark in scene.sparks {
     ink.sparkle(pen, spark.position, spark.size * spark.life, gold.css(alpha: spark.life + 0.3))
   }
