@@ -165,7 +165,7 @@ dialog.panel p:not(.how) { color: inherit }
 
 .parting { position: absolute; top: 50%; left: 50%; translate: -50% -50%; animation: appear 0.9s }
 
-/* scene.stet fits the constellation into the space that this card leaves. */
+/* game.stet measures this card, and scene.stet fits the constellation left of it or above it. */
 .meeting {
   position: absolute;
   top: 50%;

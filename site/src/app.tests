@@ -1,5 +1,6 @@
 import test_tabs { BrowserTab, TestColor, becomes_true, css, open_blank_tab, role, wait }
 import ./controls { Controls, Pointer }
+import ./crossing { Intent }
 import ./magpie { Magpie }
 import ./nights
 import ./scene { Scene }
@@ -223,7 +224,7 @@ fn play_frame(edit scene: Scene, edit controls: Controls) {
     _ = scene.tick(controls.intent(scene.crossing.weaver, scene.camera))
   }
 
-  scene.aim_camera(0.2, screen_size, false)
+  scene.aim_camera(0.2, copy scene.camera.screen, false)
 }
 
 // A magpie's black, white and blue are all darker or brighter than the sky.
@@ -484,6 +485,58 @@ test "once the stars light, birds pass behind them and behind the herdsman" {
       color = color_of(tab, scene, blanket)
       expect 216 <= color.r <= 218 and 56 <= color.g <= 58
       behind_him += 1
+    }
+  }
+}
+
+// Keeps the mouse toward each place in turn, and then toward him. Returns the run, and where the
+// mouse was in each of its seconds.
+fn plan_run(night: nights.Number, places: [Vector], window: Vector) -> (Scene, List<Vector>) {
+  var scene = Scene(nights.numbered(night), window), controls = Controls()
+  var points = List<Vector>(), next = 0
+  while not scene.crossing.is_over() {
+    here = copy scene.crossing.weaver.position
+    if places.get(next) is some(place) and place.distance_to(here) < 250.0 { next += 1 }
+    goal = places.get(next) else scene.crossing.night.herdsman
+    target = scene.camera.to_screen(here) + (goal - here).with_length(100.0)
+    point = Vector { x: target.x.round(), y: target.y.round() }
+    points.push(point)
+    controls.follow(Pointer { point })
+    for _ in 0..5 { play_frame(edit scene, edit controls) }
+  }
+
+  (scene, points)
+}
+
+test "the card covers no star of a tall constellation with a long name, in any window" {
+  set_time_limit(240s)
+  way = [(600.0, -600.0), (700.0, -1100.0), (500.0, -600.0)].map(((x, y)) => Vector { x, y })
+  var (scene, points) = plan_run(7, way, Vector { x: 320.0, y: 568.0 })
+  for _ in 0..300 { _ = scene.tick(Intent {}) }
+  figure = copy scene.constellation else panic("she didn't get across")
+
+  tab = open_game()
+  tab.resize(320, 568)
+  tab.click(css("#night-7"))
+  for point in points {
+    tab.point_at(css("canvas"), point.x, point.y)
+    wait(1s)
+  }
+
+  wait(4s)
+  name = css(".meeting h2")
+  expect tab.texts(name) == ["The Mended Love Knot"] and tab.bounding_box(name).height > 60.0
+  for (width, height) in [(320, 568), (568, 568), (569, 568), (568, 320)] {
+    tab.resize(width, height)
+    wait(4s)
+    card = tab.bounding_box(css(".meeting"))
+    window = Vector { x: F64(width), y: F64(height) }
+    scene.aim_camera(60.0, window, false, card: Vector { x: card.x, y: card.y })
+    for i, star in figure.stars {
+      // A bright star's points reach 14 pixels from its middle.
+      point = scene.camera.to_screen(star)
+      expect point.x + 14.0 < card.x or point.y + 14.0 < card.y
+      if figure.is_bright(i) and i < figure.stars.size - 1 { expect is_lit(tab, point) }
     }
   }
 }

@@ -1,4 +1,5 @@
 // The state of the page, and what moves it on.
+import page
 import storage
 import ./atlas { Atlas, Entry }
 import ./controls { Controls, Pointer }
@@ -82,7 +83,14 @@ pub fn advance(seconds: F64) {
     for _ in 0..@scene.pass(seconds) { tick() }
   }
 
-  @scene.aim_camera(seconds, window_size(), @screen == :title)
+  @scene.aim_camera(seconds, window_size(), @screen == :title, card: card_corner())
+}
+
+// The closing card's height depends on the constellation's name, the window and the browser's fonts.
+fn card_corner() -> Vector? {
+  if @scene.ending_to_show() is none { return none }
+  card = try page.rect(".meeting")
+  Vector { x: card.x, y: card.y }
 }
 
 fn tick() {

@@ -59,10 +59,11 @@ pub fn Scene.tick(edit self, intent: Intent) -> List<Event> {
   events
 }
 
-// Behind the title, the action keeps clear of the words.
-pub fn Scene.aim_camera(edit self, seconds: F64, screen: Vector, is_behind_title: Bool) {
+// Behind the title, the action keeps clear of the words. `card` is the top left corner of the
+// closing card, once that has come up.
+pub fn Scene.aim_camera(edit self, seconds: F64, screen: Vector, is_behind_title: Bool, card: Vector? = none) {
   if @constellation is not none and not is_behind_title {
-    @camera.chase(@view_of_finale(screen), seconds, 0.55)
+    @camera.chase(@view_of_finale(screen, card else likely_card(screen)), seconds, 0.55)
     return
   }
 
@@ -88,8 +89,8 @@ fn room_for_title(screen: Vector) -> Vector {
   if screen.x > screen.y { Vector { x: screen.x * 0.24 } } else { Vector { y: screen.y * 0.12 } }
 }
 
-fn Scene.view_of_finale(self, screen: Vector) -> Camera {
-  if @seconds_since_end >= embrace_seconds { return @overview(beside_card(screen), screen) }
+fn Scene.view_of_finale(self, screen: Vector, card: Vector) -> Camera {
+  if @seconds_since_end >= embrace_seconds { return @overview(beside(card, screen), screen) }
   zoom = camera.following(@crossing.weaver, screen).zoom * 1.6
   Camera { center: @crossing.night.herdsman - Vector { y: 40.0 }, zoom, screen }
 }
@@ -101,11 +102,16 @@ pub fn Scene.overview(self, frame: Frame, screen: Vector) -> Camera {
   camera.framing(@crossing.steps.map(step => step.place) + bank, frame, screen)
 }
 
-// The part of the screen that the closing card leaves free. style.css puts the card on the right
-// of a wide screen, and at the bottom of a tall one.
-fn beside_card(screen: Vector) -> Frame {
-  card = if screen.x > screen.y { Vector { x: 360.0 } } else { Vector { y: 330.0 } }
-  Frame { corner: Vector {}, size: screen - card }.inset(min(screen.x, screen.y) * 0.09)
+// The camera starts to pull back before there's a card to measure. style.css puts the card on the
+// right of a wide screen, and at the bottom of a tall one.
+fn likely_card(screen: Vector) -> Vector {
+  if screen.x > screen.y { Vector { x: screen.x - 360.0 } } else { Vector { y: screen.y - 330.0 } }
+}
+
+// The part of the screen that's left of the card or above it, whichever has more room.
+fn beside(card: Vector, screen: Vector) -> Frame {
+  size = if card.x > card.y { Vector { ..screen, x: card.x } } else { Vector { ..screen, y: card.y } }
+  Frame { corner: Vector {}, size }.inset(min(screen.x, screen.y) * 0.09)
 }
 
 // How much of the constellation has lit, from 0 to 1.

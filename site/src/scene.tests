@@ -33,3 +33,30 @@ test "a picture that's saved before the stars have lit has them all lit" {
   scene = at_the_meeting(1, Vector { x: 800.0, y: 600.0 })
   expect scene.share_lit() == 0.0 and scene.fully_lit().share_lit() == 1.0
 }
+
+test "however tall the card is, the view settles with every star on the screen and clear of it" (
+  extra_width: u8,
+  extra_height: u8,
+  extra_card: u8,
+  is_wide: Bool,
+  night: nights.Number,
+) {
+  least = if is_wide { Vector { x: 568.0, y: 320.0 } } else { Vector { x: 320.0, y: 568.0 } }
+  screen = least + Vector { x: F64(extra_width), y: F64(extra_height) } * 7.0
+
+  // The card is placed as style.css places it.
+  card_height = min(280.0 + F64(extra_card) * 0.8, screen.y - 16.0)
+  card = if screen.x > screen.y {
+    Vector { x: screen.x - 360.0, y: (screen.y - card_height) / 2.0 }
+  } else {
+    Vector { x: max(10.0, screen.x / 2.0 - 170.0), y: screen.y - card_height - 10.0 }
+  }
+
+  var scene = at_the_meeting(night, screen).fully_lit()
+  scene.aim_camera(60.0, screen, false, card: card)
+  for step in scene.crossing.steps {
+    point = scene.camera.to_screen(step.place)
+    expect 0.0 < point.x < screen.x and 0.0 < point.y < screen.y
+    expect point.x + 14.0 < card.x or point.y + 14.0 < card.y
+  }
+}
