@@ -101,13 +101,12 @@ sky's center and of her, and drawing the stars at most a million of them.
 run; falls and dawn; that each night can be crossed with all of its stars;
 the constellation's lines and name; and the controls, gauges, cards and saving. Page tests read all
 forty birds, the mark over a dazed one, the weaver, a star, a cloud, a rift, the birds' guess, her
-place on the map and the constellation back from the canvas's pixels. test/sound.py records what the
-built page plays, and checks when it's silent.
+place on the map and the constellation back from the canvas's pixels, and every star from
+the saved picture's. test/sound.py records what the built page plays, and checks when it's silent.
 
 **Checked as it runs:** that the page connects to no other site. None of the game's rules is.
 
-**Neither:** how the music sounds, what's in the saved picture, and the rest of the artwork, which
-was checked by eye.
+**Neither:** how the music sounds, and the rest of the artwork, which was checked by eye.
 
 ## Where the brief was silent
 

@@ -1,8 +1,10 @@
 import test_tabs { BrowserTab, TestColor, becomes_true, css, open_blank_tab, role, wait }
+import ./camera { Frame }
 import ./controls { Controls, Pointer }
 import ./crossing { Intent }
 import ./magpie { Magpie }
 import ./nights
+import ./png_reader { read_png }
 import ./scene { Scene }
 import ./vector { Vector }
 
@@ -450,6 +452,36 @@ test "when she reaches the herdsman, every foothold lights up, and the card coun
 
   tab.click("Next night")
   expect shown(tab, ".gauges h2") == "Night 2 The Winding River"
+}
+
+test "a picture that's saved while the stars are lighting has them all lit, above its caption" {
+  set_time_limit(120s)
+  tab = open_game()
+  tab.click("Step onto the sky")
+  cross_the_arch(tab)
+  tab.click("Save picture")
+  expect becomes_true(1s, () => tab.downloads().size == 1)
+  picture = read_png(tab.downloads()[0].body)
+  expect picture.width == 1800 and picture.height == 1200
+
+  // The name is the only thing that's pure gold in the lower part of the picture.
+  var caption_top = 1000
+  while not List
+      .filled_by(1800, x => picture.color_at(x, caption_top))
+      .has(TestColor { r: 255, g: 214, b: 138, a: 255 }) {
+    caption_top += 1
+  }
+
+  scene = rehearse(gentle_run, 140)
+  frame = Frame { corner: Vector { x: 112.5, y: 112.5 }, size: Vector { x: 1575.0, y: 840.0 } }
+  camera = scene.overview(frame, Vector { x: 1800.0, y: 1200.0 })
+  expect scene.crossing.steps.size == 96
+  for step in scene.crossing.steps {
+    point = camera.to_screen(step.place)
+    (x, y) = (point.x.to_int_clamped(0, 1800), point.y.to_int_clamped(0, 1200))
+    expect 100 < x < 1700 and 100 < y < caption_top - 50
+    expect picture.color_at(x, y).r > 240 and picture.color_at(x, y + 120).r < 150
+  }
 }
 
 fn has_bird_over(scene: Scene, place: Vector) -> Bool {
