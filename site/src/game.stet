@@ -86,7 +86,8 @@ pub fn advance(seconds: F64) {
   @scene.aim_camera(seconds, window_size(), @screen == :title, card: card_corner())
 }
 
-// The closing card's height depends on the constellation's name, the window and the browser's fonts.
+// The closing card's height depends on the constellation's name, the window and the browser's
+// fonts.
 fn card_corner() -> Vector? {
   if @scene.ending_to_show() is none { return none }
   card = try page.rect(".meeting")

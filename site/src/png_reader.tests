@@ -1,7 +1,12 @@
 // Reads the PNG files that a canvas makes, for tests. This toolchain has no decoder of its own.
 import test_tabs { TestColor }
 
-pub type Picture { pub readonly width: Int, pub readonly height: Int, channels: Int, bytes: List<u8> }
+pub type Picture {
+  pub readonly width: Int,
+  pub readonly height: Int,
+  channels: Int,
+  bytes: List<u8>,
+}
 
 pub fn Picture.color_at(self, x: Int, y: Int) -> TestColor {
   require 0 <= x < @width and 0 <= y < @height
@@ -15,7 +20,8 @@ pub fn read_png(file: [u8]) -> Picture {
 
   // It has eight bits to a channel, in RGB or RGBA, and isn't interlaced.
   expect file[24] == 8 and file[25] is 2 | 6 and file[28] == 0
-  (width, height, channels) = (number_at(file, 16), number_at(file, 20), if file[25] == 6 { 4 } else { 3 })
+  (width, height, channels) =
+    (number_at(file, 16), number_at(file, 20), if file[25] == 6 { 4 } else { 3 })
 
   var packed = List<u8>(), at = 8
   while at < file.size {
@@ -45,7 +51,8 @@ fn unfilter(rows: [u8], row_size: Int, channels: Int) -> List<u8> {
         1 => left
         2 => above
         3 => (left + above) / 2
-        else => [left, above, corner].min_by(it => (left + above - corner - it).abs()) else panic("there are three")
+        else => [left, above, corner].min_by(it => (left + above - corner - it).abs())
+          else panic("there are three")
       }
 
       bytes.push(u8.wrap(guess + difference))

@@ -61,7 +61,13 @@ pub fn Scene.tick(edit self, intent: Intent) -> List<Event> {
 
 // Behind the title, the action keeps clear of the words. `card` is the top left corner of the
 // closing card, once that has come up.
-pub fn Scene.aim_camera(edit self, seconds: F64, screen: Vector, is_behind_title: Bool, card: Vector? = none) {
+pub fn Scene.aim_camera(
+  edit self,
+  seconds: F64,
+  screen: Vector,
+  is_behind_title: Bool,
+  card: Vector? = none,
+) {
   if @constellation is not none and not is_behind_title {
     @camera.chase(@view_of_finale(screen, card else likely_card(screen)), seconds, 0.55)
     return
@@ -110,7 +116,12 @@ fn likely_card(screen: Vector) -> Vector {
 
 // The part of the screen that's left of the card or above it, whichever has more room.
 fn beside(card: Vector, screen: Vector) -> Frame {
-  size = if card.x > card.y { Vector { ..screen, x: card.x } } else { Vector { ..screen, y: card.y } }
+  size = if card.x > card.y {
+    Vector { ..screen, x: card.x }
+  } else {
+    Vector { ..screen, y: card.y }
+  }
+
   Frame { corner: Vector {}, size }.inset(min(screen.x, screen.y) * 0.09)
 }
 

@@ -14,8 +14,8 @@ import ./storms
 const fade_in_seconds = 0.5
 
 pub fn draw(pen: Pen, river: HTMLCanvasElement, scene: Scene, camera: Camera) {
-  // The flock is always drawn, and once the constellation starts to light, it's behind the stars and
-  // the lovers.
+  // The flock is always drawn, and once the constellation starts to light, it's behind the stars
+  // and the lovers.
   claim magpies.draw called
   claim before magpies.draw(_, _, _, _, _) {
     if scene.constellation is not none and scene.share_lit() > 0.0 {
