@@ -327,6 +327,20 @@ test "after any pause, the mouse steers from where it is if it was steering, and
   expect is_on_map_at(tab, scene.crossing.weaver.position)
 }
 
+test "a drag that goes on into a pause doesn't set the mouse steering" {
+  set_time_limit(120s)
+  tab = open_game()
+  tab.click("Step onto the sky")
+  tab.point_at(css("canvas"), 677.0, 380.0)
+  tab.pointer_down()
+  tab.press("down")
+  tab.press("escape")
+  move_mouse(tab, role(:dialog, "Paused"), Vector { x: 677.0, y: 386.0 })
+  tab.press("escape")
+  wait(7s)
+  expect shown(tab, "#stars") == "1 of 3"
+}
+
 // The sky changes color slowly, but a magpie's black is right beside its white and blue.
 fn has_plumage_at(tab: BrowserTab, point: Vector) -> Bool {
   var darkest = 255, brightest = 0
