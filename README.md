@@ -90,6 +90,8 @@ She runs by herself, and turns toward where you point.
 - The atlas takes a crossing exactly when it's the night's first, or beats its best. Doing so never
   loses a night, or replaces its best with a worse one. Which crossing it's offered is only tested,
   and so is keeping it in the browser, where an atlas that can't be read counts as empty.
+- Pausing the controls lets go of every key and finger, and keeps the mouse exactly when it was
+  steering. Telling whether it was, and following it to the pause's end, are only tested.
 - Asked to play with the sound off, the page plucks no note. That nothing else sounds, and that
   notes which have begun or are queued are cut off, are only tested.
 
@@ -98,11 +100,12 @@ step assumes a run of at most a million units, slow drift a foothold within a mi
 sky's center and of her, and drawing the stars at most a million of them.
 
 **Only tested,** besides those parts: the birds' guess; what tires a bird, and how its sag slows her
-run; falls and dawn; that each night can be crossed with all of its stars;
-the constellation's lines and name; and the controls, gauges, cards and saving. Page tests read all
-forty birds, the mark over a dazed one, the weaver, a star, a cloud, a rift, the birds' guess, her
-place on the map and the constellation back from the canvas's pixels, and every star from
-the saved picture's. test/sound.py records what the built page plays, and checks when it's silent.
+run; falls and dawn; that each night can be crossed with all of its stars; the constellation's lines
+and name; that the closing card covers no star; and the rest of the controls, gauges, cards and
+saving. Page tests read all forty birds, the mark over a dazed one, the weaver, a star, a cloud, a
+rift, the birds' guess, her place on the map and the constellation back from the canvas's pixels,
+and every star from the saved picture's. test/sound.py records what the built page plays, and checks
+when it's silent.
 
 **Checked as it runs:** that the page connects to no other site. None of the game's rules is.
 
@@ -119,11 +122,15 @@ the saved picture's. test/sound.py records what the built page plays, and checks
 - "Every foothold lights up" means every one that she stood on, including those before a fall. The
   birds' wrong guesses don't become stars. After a fall the birds make new footholds, so a place
   that she runs through twice can have two stars.
+- A leap starts at whatever speed she has, and eases to its pace in about a tenth of a second. While
+  she treads air there's no sag under her, so she speeds up a little until she leaps or finds a
+  bird.
 - If several free birds would arrive on the same tick, the first in the flock goes.
 
 ## The code
 
-It's all in site/src. proofs/ has what the prover saved from its longer searches.
+It's all in site/src, apart from the sound's tests in test/. proofs/ has what the prover saved from
+its longer searches.
 
 | | |
 |-|-|

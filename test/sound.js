@@ -1,5 +1,5 @@
-// sound.py runs this in the page, before the page's own script. The page's sound goes to a recording
-// whose clock moves in step with the frames, so a slow machine hears just what a quick one does.
+// sound.py runs this in the page, before the page's own script. Its sound goes to a recording whose
+// clock moves in step with the frames, so a slow machine hears just what a quick one does.
 window.soundTests = (() => {
   const sampleRate = 24000;
   const frameSeconds = 0.2;
