@@ -24,6 +24,9 @@ It's written in Stet, whose pages are experimental. It has only been tried in Ch
    behind its stars and behind the lovers, on the screen and in the saved picture. The lovers, the
    ox and their cloud stay in front of the stars. Once the view has settled, the closing card covers
    no star, whatever the constellation's name, in any window from 320x568 or 568x320 up.
+4. **Nothing hides what she needs to see,** in any of those windows. No hint hides an arrow, the
+   title's words keep clear of the weaver, and the sound button overlaps neither the closing card
+   nor a star of the constellation.
 
 ## Playing
 
@@ -50,6 +53,35 @@ She runs by herself, and turns toward where you point.
   Notes that were cut off don't come back.
 - There are seven nights, in any order. The browser keeps each one's best constellation, by most
   stars and then by time. You can also save a picture of one when you've made it.
+
+## Lantern crossings
+
+A switch on the title picks Plain or Lanterns. It starts at Plain, and is remembered. "Next night",
+"Run again", "Try again" and "Start over" keep the kind. A lantern crossing has the same sky and
+rules as a plain one, except for these.
+
+| Night | 1 | 2 | 3 | 4 | 5 | 6 | 7 |
+|-|-|-|-|-|-|-|-|
+| Birds to a lantern | 10 | 6 | 6 | 4 | 4 | 4 | 3 |
+| Seconds until dawn | 25 | 35 | 35 | 45 | 40 | 45 | 60 |
+
+- **Bearers.** A star that she gathers becomes a lantern, and takes its bearers at once: free birds,
+  soonest to reach it first; then birds that she has passed, furthest behind first; then birds
+  ahead, furthest first. Ties go to the first in the flock. The bird that she's on is never taken,
+  and being taken isn't a wrong guess. Bearers fly along with her, and neither tire nor rest.
+- **A short bridge.** While she has a lantern, a bird that she has passed lets go three strides
+  behind her, in place of seven. When birds run out, the nearest steps get them. A step that waits
+  is marked with a cross, and one whose bird is coming with a ring.
+- **Letting go.** While she runs or leaps, X or the "Let go" button gives up her newest lantern, and
+  so does each fall as it begins. Its bearers are free at once, and its star is back in its place.
+  If she's within its reach, she has to leave that before she can gather it again. A star gives
+  strength only the first time. Holding X counts as one press.
+- **The end.** Her stars are the lanterns that she has when the lovers meet. The bearers then circle
+  the lovers with them, behind the constellation. The card and the saved picture say that it was a
+  lantern crossing. The atlas keeps a separate best for each kind, and the title's tiles and main
+  button follow the switch. Atlases from before there were lanterns hold plain crossings.
+- The gauges show how many birds are left for the bridge, and bearers' marks have their own color.
+  The pause explains every color.
 
 ## The rules that it keeps
 
