@@ -626,7 +626,7 @@ test "a later night is saved under its own number" {
   // The mouse is kept toward the next star, by playing the same run beside the page.
   var scene = Scene(nights.numbered(2), screen_size), controls = Controls()
   while not scene.crossing.is_over() {
-    goal = scene.crossing.next_star() else scene.crossing.night.herdsman
+    goal = scene.crossing.stars.next() else scene.crossing.night.herdsman
     point = mouse_for((goal - scene.crossing.weaver.position).angle())
     tab.point_at(css("canvas"), point.x, point.y)
     controls.follow(Pointer { point })
@@ -654,9 +654,9 @@ test "a worse crossing leaves the atlas as it was" {
   cross_the_arch(tab, headings: swerving_run)
   expect tab.is_visible("They meet, under a new constellation")
   run = rehearse(swerving_run, 140).crossing
-  expect run.birds_fooled > 0 and run.stars_left.size > 0
+  expect run.birds_fooled > 0 and run.stars.in_sky().size > 0
   expect tab.texts(css(".meeting dd"))[1..3]
-    == ["{3 - run.stars_left.size} of 3", "{run.birds_fooled}"]
+    == ["{3 - run.stars.in_sky().size} of 3", "{run.birds_fooled}"]
   tab.click("All nights")
   expect shown(tab, "#night-1 small") == "The Old Bow|3 of 3 stars, 15.5 s"
 }

@@ -50,7 +50,7 @@ fn manner(game: Crossing) -> Str {
   if game.leaps() > 5 { return "Leaping" }
   if game.birds_fooled == 0 { return "Faithful" }
   if game.birds_fooled > 200 { return "Wayward" }
-  if game.stars_left.is_empty() { "Jeweled" } else { "Silver" }
+  if game.stars.in_sky().is_empty() { "Jeweled" } else { "Silver" }
 }
 
 // The second word says what the figure looks like.

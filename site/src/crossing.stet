@@ -4,6 +4,7 @@ import ./flock { BirdId, Flock, can_bear, carrier_stayed, has_flown, is_at_footh
 import ./forecast { Forecast, distance_ahead, stride }
 import ./magpie { Foothold, Magpie }
 import ./night { Night }
+import ./stars { Stars }
 import ./ticks
 import ./vector { Vector, toward }
 import ./weaver { Leap, Weaver }
@@ -12,7 +13,6 @@ pub const threads_at_start = 3
 pub const falling_ticks = 90
 
 const reach = 27.0
-const star_reach = 84.0
 const meeting_distance = 75.0
 
 // She can tread air for this long, and may still leap. It's enough to skip one missing bird.
@@ -63,7 +63,7 @@ pub type Crossing {
   pub readonly forecast: Forecast = Forecast {},
   pub readonly phase: Phase = :waiting,
   pub readonly steps: List<Step> = [],
-  pub readonly stars_left: List<Vector>,
+  pub readonly stars: Stars,
   pub readonly threads: Int = threads_at_start,
   pub readonly last_mishap: Mishap? = none,
   pub readonly birds_fooled: Int = 0,
@@ -114,24 +114,18 @@ pub fn Crossing.new(night: Night) -> Crossing {
     night,
     flock: Flock(night.start + toward(night.heading) * 250.0),
     weaver: Weaver { position: night.start, heading: night.heading },
-    stars_left: night.stars,
+    stars: Stars(night.stars),
   }
 }
 
 pub fn Crossing.is_over(self) -> Bool { @phase is :over(_) }
 pub fn Crossing.seconds_run(self) -> F64 { ticks.in_seconds(@ticks_run) }
-pub fn Crossing.stars_gathered(self) -> Int { @night.stars.size - @stars_left.size }
+pub fn Crossing.stars_gathered(self) -> Int { @stars.held.size }
 
 pub fn Crossing.leaps(self) -> Int { @steps.count(step => step.arrival == :leap) }
 
 pub fn Crossing.ticks_until_dawn(self) -> Int {
   @night.seconds_until_dawn * ticks.per_second - @ticks_run
-}
-
-// The star after the furthest one that she has gathered, or else the first that she missed.
-pub fn Crossing.next_star(self) -> Vector? {
-  furthest = @night.stars.find_last_where(star => not @stars_left.has(star)) else -1
-  if @night.stars.get(furthest + 1) is some(star) { star } else { @stars_left.first() }
 }
 
 // How far the bird under her has sunk.
@@ -387,8 +381,8 @@ fn Crossing.gather_stars(edit self, edit events: List<Event>) {
   claim has_footing(self) == has_footing(old self) and is_recorded(self) == is_recorded(old self)
   claim has_met(events) == has_met(old events)
 
-  at = @stars_left.find_where(star => star.distance_to(@weaver.position) <= star_reach) else return
-  events.push(:gathered(@stars_left.remove(at)))
+  found = @stars.gather(@weaver.position) else return
+  events.push(:gathered(found.place))
   for id in 0..flock.size { @flock.tire(id, -star_refreshment) }
 }
 

@@ -228,17 +228,17 @@ test "she gathers the stars that she passes, and they refresh the flock" {
     _ = crossing.tick(Intent {})
   }
 
-  expect crossing.stars_left == [far] and crossing.flock.stamina() > before + 0.05
+  expect crossing.stars.in_sky() == [far] and crossing.flock.stamina() > before + 0.05
 }
 
 test "the next star is the one after a star that she missed, and last of all the missed one" {
   (missed, second, third) = (Vector { y: 500.0 }, Vector { x: 300.0 }, Vector { x: 900.0 })
   var crossing = Crossing(Night { ..open_sky(), stars: [missed, second, third] })
-  expect crossing.next_star() == missed
+  expect crossing.stars.next() == missed
   _ = play(edit crossing, 5.0)
-  expect crossing.next_star() == third
+  expect crossing.stars.next() == third
   _ = play(edit crossing, 4.0)
-  expect crossing.next_star() == missed
+  expect crossing.stars.next() == missed
 }
 
 // She comes down by the far one of two footholds, a tick before the near one's bird gets there.

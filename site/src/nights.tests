@@ -11,7 +11,7 @@ test "every night can be crossed with all of its stars, no fall, and time for a 
   for number in 1..=count {
     crossing = piloted(number)
     expect crossing.phase == :over(:met)
-      and crossing.stars_left.is_empty()
+      and crossing.stars.in_sky().is_empty()
       and crossing.threads == 3
     expect crossing.ticks_until_dawn() > 15 * 60
   }
@@ -24,4 +24,21 @@ test "no bank or star is in a storm" {
       expect not night.is_stormy_at(place)
     }
   }
+}
+
+// These figures were taken before there were lanterns.
+test "plain crossings play as they always have, to the tick" {
+  (number, figures) = each(
+    (1, (1016, 96, 0, 0.867241)),
+    (2, (1550, 146, 22, 0.766445)),
+    (3, (1503, 122, 0, 0.856251)),
+    (4, (1944, 175, 15, 0.781339)),
+    (5, (1724, 149, 22, 0.798689)),
+    (6, (2008, 177, 25, 0.725119)),
+    (7, (2582, 227, 60, 0.751679)),
+  )
+
+  run = piloted(number)
+  expect (run.ticks_run, run.steps.size, run.birds_fooled, run.flock.stamina().round_to(6))
+    == figures
 }

@@ -23,4 +23,4 @@ pub fn Pilot.decide(edit self, game: Crossing) -> Intent {
   }
 }
 
-fn next_goal(game: Crossing) -> Vector { game.stars_left.first() else game.night.herdsman }
+fn next_goal(game: Crossing) -> Vector { game.stars.in_sky().first() else game.night.herdsman }

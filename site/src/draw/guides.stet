@@ -7,8 +7,8 @@ import ./ink { Pen, coral, gold, silver }
 
 // The next star to gather is the brightest, and has a ring round it.
 pub fn draw_stars(pen: Pen, game: Crossing, camera: Camera, time: F64) {
-  next = game.next_star()
-  for star in game.stars_left {
+  next = game.stars.next()
+  for star in game.stars.in_sky() {
     if not camera.shows(star, 130.0) { continue }
     pulse = (time * 2.5 + star.x).sin()
     size = if next == star { 1.0 } else { 0.6 }
@@ -53,7 +53,7 @@ pub fn draw_bearings(pen: Pen, game: Crossing, camera: Camera) {
     pen.restore()
   }
 
-  star = game.next_star() else return
+  star = game.stars.next() else return
   point = bearing(camera, star) else return
   draw_arrow(pen, point, camera, gold.css())
   ink.sparkle(pen, point, 11.0, gold.css())

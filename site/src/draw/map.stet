@@ -43,7 +43,7 @@ fn draw_landmarks(pen: Pen, game: Crossing, overview: Camera) {
     ink.disc(pen, overview.to_screen(step.place), 0.7, silver.css())
   }
 
-  for star in game.stars_left { ink.sparkle(pen, overview.to_screen(star), 5.0, gold.css()) }
+  for star in game.stars.in_sky() { ink.sparkle(pen, overview.to_screen(star), 5.0, gold.css()) }
   ink.disc(pen, overview.to_screen(game.night.herdsman), 3.5, "#86d0c0")
   ink.disc(pen, overview.to_screen(game.weaver.position), 3.2, "#ffd0d4")
 }
