@@ -1,5 +1,6 @@
 // The forty magpies, and the rules that they keep. No other file can change a bird in the flock, so
 // these are the only functions that have to keep them.
+import ./lantern { Lantern }
 import ./magpie { Foothold, Magpie }
 import ./ticks
 import ./vector { Vector, toward }
@@ -14,14 +15,26 @@ const drifting_cost = 0.0002
 const takeoff_speed = 330.0
 
 // `carrier` is the bird that the weaver is standing on.
-pub type Flock { pub readonly birds: List<Magpie>, pub readonly carrier: BirdId? = none }
+pub type Flock {
+  pub readonly birds: List<Magpie>,
+  pub readonly carrier: BirdId? = none,
+  pub readonly lanterns: List<Lantern> = [],
+  pub readonly birds_to_a_lantern: Int = 0,
+}
   claim @birds.size == 40
   // No two birds are sent to the same foothold.
   claim every a in 0..size {
     every b in 0..size {
-      a == b or @birds[a].is_free() or @birds[a].number() != @birds[b].number()
+      a == b or @birds[a].foothold is none or @birds[a].number() != @birds[b].number()
     }
   }
+  // Each bird has at most one job, and every lantern has exactly its number of bearers.
+  claim every bird in @birds {
+    if bird.lantern is some(number) { bird.foothold is none and 0 <= number < @lanterns.size }
+  }
+  claim every number in 0..@lanterns.size { bearers_of(@birds, number) == @birds_to_a_lantern }
+  claim every method { @birds_to_a_lantern == old @birds_to_a_lantern }
+  claim every method except [light_lantern, drop_lantern] { bearers_stayed(old self, self) }
   // She only ever stands on a bird that has reached its foothold.
   claim if @carrier is some(id) { @birds[id].is_in_place() }
   // A bird remembers having carried her for just as long as it keeps that foothold.
@@ -32,6 +45,16 @@ pub type Flock { pub readonly birds: List<Magpie>, pub readonly carrier: BirdId?
   claim every method { carrier_stayed(old self, self) }
   claim every method except [assign] { nothing_assigned(old self, self) }
   claim every method except [step_near, step_off] { @carrier == old @carrier }
+
+spec fn bearers_of(birds: [Magpie], lantern: Int) -> Int {
+  birds.count(bird => bird.lantern == lantern)
+}
+
+// There are as many lanterns as before, and the same birds bear them.
+pub spec fn bearers_stayed(before: Flock, after: Flock) -> Bool {
+  after.lanterns.size == before.lanterns.size
+    and every id in 0..size { after.birds[id].lantern == before.birds[id].lantern }
+}
 
 // Whoever carried her before is still in the same spot, holding the same foothold.
 pub spec fn carrier_stayed(before: Flock, after: Flock) -> Bool {
@@ -46,13 +69,13 @@ pub spec fn carrier_stayed(before: Flock, after: Flock) -> Bool {
 // No bird has been given a foothold that it didn't have before.
 spec fn nothing_assigned(before: Flock, after: Flock) -> Bool {
   every id in 0..size {
-    after.birds[id].is_free() or after.birds[id].number() == before.birds[id].number()
+    after.birds[id].foothold is none or after.birds[id].number() == before.birds[id].number()
   }
 }
 
 spec fn none_forgot(before: Flock, after: Flock) -> Bool {
   every id, bird in after.birds {
-    bird.is_free() or bird.has_carried or not before.birds[id].has_carried
+    bird.foothold is none or bird.has_carried or not before.birds[id].has_carried
   }
 }
 
@@ -69,7 +92,7 @@ pub spec fn none_moved(before: Flock, after: Flock) -> Bool {
 // The bird has the same foothold, and is a tick nearer to it.
 pub spec fn has_flown(before: Magpie, after: Magpie) -> Bool {
   identical(after.foothold, before.foothold)
-    and (after.is_free() or after.ticks_to_arrive == max(0, before.ticks_to_arrive - 1))
+    and (after.foothold is none or after.ticks_to_arrive == max(0, before.ticks_to_arrive - 1))
 }
 
 // A bird that counts as having arrived really is at its foothold.
@@ -83,13 +106,16 @@ fn spot_in_ring(id: Int, seconds: F64) -> Vector {
   toward(F64(id) * 2.4 + seconds * spin) * (110.0 + F64(id * 37 % 130))
 }
 
-pub fn Flock.new(around: Vector) -> Flock {
+pub fn Flock.new(around: Vector, birds_to_a_lantern: Int = 0) -> Flock {
   claim result.carrier is none and result.birds.all(bird => bird.is_free())
 
-  Flock { birds: List.filled_by(size, id => Magpie { position: around + spot_in_ring(id, 0.0) }) }
+  birds = List.filled_by(size, id => Magpie { position: around + spot_in_ring(id, 0.0) })
+  Flock { birds, birds_to_a_lantern }
 }
 
 pub fn Flock.has_foothold(self, number: Int) -> Bool { @birds.any(bird => bird.number() == number) }
+
+pub fn Flock.birds_for_bridge(self) -> Int { @birds.count(bird => not bird.is_bearer()) }
 
 // Gives a new foothold to the free bird that can arrive soonest, and returns that bird.
 pub fn Flock.assign(edit self, foothold: Foothold) -> BirdId? {
@@ -145,9 +171,108 @@ fn soonest_free(birds: [Magpie], place: Vector) -> Int? {
   soonest
 }
 
+// Makes a lantern of the star at `place`, and takes its bearers. `next_step` is the number of the
+// first foothold that she hasn't passed.
+pub fn Flock.light_lantern(edit self, place: Vector, next_step: Int) {
+  spec before = old @birds
+  claim @lanterns.size == old @lanterns.size + 1
+
+  // A bird either carries on as it was, or joins the new lantern from where it is, undazed.
+  claim every id, bird in @birds {
+    identical(bird, before[id]) or has_joined(before[id], bird, old @lanterns.size)
+  }
+
+  // No bird is taken while one that should go first is left, other than the one that she's on.
+  claim every a, taken in @birds {
+    every b, left in @birds {
+      if taken.lantern == old @lanterns.size and not left.is_bearer() and @carrier != b {
+        goes_first(before[a], before[b], a < b, place, next_step)
+      }
+    }
+  }
+
+  number = @lanterns.size
+  for _ in 0..@birds_to_a_lantern {
+    id = next_bearer(@birds, @carrier, place, next_step)
+      else panic("a night has more stars than the flock can bear")
+    @birds[id].let_go()
+    @birds[id].lantern = number
+  }
+
+  @lanterns.push(Lantern { position: place })
+}
+
+pub spec fn has_joined(before: Magpie, after: Magpie, lantern: Int) -> Bool {
+  before.lantern is none
+    and after.lantern == lantern
+    and identical(after.position, before.position)
+    and identical(after.stamina, before.stamina)
+    and after.ticks_dazed == before.ticks_dazed
+}
+
+// Free birds go first, soonest first. Then those that she has passed, furthest behind first, and
+// then those ahead, furthest first.
+spec fn goes_first(a: Magpie, b: Magpie, wins_tie: Bool, star: Vector, next_step: Int) -> Bool {
+  match (a.foothold, b.foothold) {
+    (none, none) => a.ticks_to_reach(star) < b.ticks_to_reach(star)
+      or (a.ticks_to_reach(star) == b.ticks_to_reach(star) and wins_tie)
+    (none, some(_)) => true
+    (some(_), none) => false
+    (some(first), some(second)) => if first.number < next_step {
+      first.number < second.number
+    } else {
+      next_step <= second.number < first.number
+    }
+  }
+}
+
+fn next_bearer(birds: [Magpie], carrier: BirdId?, star: Vector, next_step: Int) -> Int? {
+  var next: Int? = none
+  for id, bird in birds {
+    if bird.is_bearer() or carrier == id { continue }
+    if next is some(best)
+        and turn_to_bear(birds[best], star, next_step) <= turn_to_bear(bird, star, next_step) {
+      continue
+    }
+
+    next = id
+  }
+
+  next
+}
+
+// The bird for which this is least is taken first.
+fn turn_to_bear(bird: Magpie, star: Vector, next_step: Int) -> (Int, Int) {
+  match bird.number() {
+    none => (0, bird.ticks_to_reach(star))
+    some(number) if number < next_step => (1, number)
+    some(number) => (2, -number)
+  }
+}
+
+// Frees the bearers of the newest lantern, if there is one.
+pub fn Flock.drop_lantern(edit self) {
+  claim @lanterns.size == max(0, old @lanterns.size - 1) and none_moved(old self, self)
+  claim every id, bird in old @birds {
+    if bird.lantern == @lanterns.size { @birds[id].is_free() } else { identical(@birds[id], bird) }
+  }
+
+  _ = @lanterns.pop()
+  for id in 0..size {
+    if @birds[id].lantern == @lanterns.size { @birds[id].lantern = none }
+  }
+}
+
+// Moves a lantern by one tick. Its bearers follow when the flock flies.
+pub fn Flock.lead_lantern(edit self, number: Int, spot: Vector) {
+  claim identical(@birds, old @birds)
+
+  @lanterns[number].follow(spot)
+}
+
 // Frees a bird from its foothold, unless she's standing on it. It peels away to one side.
 pub fn Flock.release(edit self, id: BirdId) {
-  claim @birds[id].is_free() == (@carrier != id)
+  claim (@birds[id].foothold is none) == (@carrier != id)
 
   if @carrier == id { return }
   if @birds[id].is_in_place() {
@@ -182,9 +307,18 @@ pub fn Flock.fly(edit self, meeting_point: Vector, seconds: F64) {
     bird.has_carried == (old @birds[id].has_carried or @carrier == id)
   }
 
+  // Bearers neither tire nor rest.
+  claim every id, bird in @birds {
+    if bird.is_bearer() { identical(bird.stamina, old @birds[id].stamina) }
+  }
+
   for id in 0..size {
     if @carrier == id {
       @birds[id].carry()
+    } else if copy @birds[id].lantern is some(number) {
+      seat = @birds[..id].count(other => other.lantern == number)
+      lantern = @lanterns[number]
+      @birds[id].bear(lantern.spot_of_bearer(seat, @birds_to_a_lantern), lantern.velocity)
     } else {
       @birds[id].fly(meeting_point + spot_in_ring(id, seconds))
     }

@@ -89,3 +89,79 @@ test "nothing moves the bird that she's on, and it can go once she has stepped o
   flock.release(7)
   expect flock.birds[7].is_free()
 }
+
+fn bearers(flock: Flock, lantern: Int) -> List<Int> {
+  List.filled_by(size, id => id).filter(id => flock.birds[id].lantern == lantern)
+}
+
+// Birds 5 and 30 are free. The others hold steps 10 to 47 in a jumble, and she's on step 13.
+fn with_two_free(birds_to_a_lantern: Int) -> Flock {
+  var birds = List.filled(size, Magpie { position: Vector {} }), carrier: BirdId? = none
+  for i, id in List.filled_by(size, id => id).filter(id => id != 5 and id != 30) {
+    number = 10 + (i * 7 + 20) % 38
+    held = foothold(number, F64(number) * 32.0)
+    birds[id] = Magpie { position: held.place, foothold: held }
+    if number == 13 { carrier = id }
+  }
+
+  Flock { birds, carrier, birds_to_a_lantern }
+}
+
+test "a lantern takes the free birds, then the furthest behind, and then the furthest ahead" {
+  (count, steps) = each((4, [10, 11][..]), (6, [10, 11, 12, 47][..]), (7, [10, 11, 12, 46, 47][..]))
+
+  // She may be a little short of her own bird's foothold, or a little past it.
+  next_step = each(13, 14)
+  before = with_two_free(count)
+  var flock = copy before
+  flock.light_lantern(Vector { x: 450.0 }, next_step)
+  taken = bearers(flock, 0)
+  expect taken.size == count and taken.has(5) and taken.has(30)
+  expect taken.filter_map(id => before.birds[id].number()).sorted() == steps
+  expect flock.carrier == before.carrier and flock.has_foothold(13)
+  expect flock.birds.all(bird => bird.ticks_dazed == 0 and bird.stamina == 1.0)
+}
+
+test "a lantern that needs every other bird still leaves the one that she's on" {
+  var flock = with_two_free(39)
+  flock.light_lantern(Vector { x: 450.0 }, 14)
+  expect flock.birds_for_bridge() == 1 and flock.has_foothold(13)
+}
+
+test "free birds are taken soonest first, a tie goes to the first, and no bearer is taken again" {
+  var flock = Flock { ..in_a_row(), birds_to_a_lantern: 3 }
+  flock.light_lantern(Vector { x: 750.0 }, 0)
+  flock.fool(9)
+  flock.light_lantern(Vector { x: 740.0 }, 0)
+  expect bearers(flock, 0) == [6, 7, 8] and bearers(flock, 1) == [4, 5, 10]
+}
+
+test "a bearer gets no foothold until its lantern is dropped, and the newest is dropped first" {
+  var flock = Flock { ..in_a_row(), birds_to_a_lantern: 1 }
+  for x in [700.0, 800.0] { flock.light_lantern(Vector { x }, 0) }
+  flock.release(7)
+  expect flock.assign(foothold(0, 740.0)) == 6
+  flock.drop_lantern()
+  expect flock.assign(foothold(1, 740.0)) == 8 and bearers(flock, 0) == [7]
+  for _ in 0..2 { flock.drop_lantern() }
+  expect flock.assign(foothold(2, 740.0)) == 7 and flock.birds_for_bridge() == 40
+}
+
+test "bearers gather above their lantern wherever it's led, and neither tire nor rest" {
+  var flock = Flock { ..in_a_row(), birds_to_a_lantern: 6 }
+  for id in 0..size { flock.tire(id, 0.5) }
+  flock.light_lantern(Vector { x: 700.0 }, 0)
+  spot = Vector { x: 200.0, y: 500.0 }
+  for _ in 0..300 {
+    flock.lead_lantern(0, spot)
+    flock.fly(Vector {}, 0.0)
+  }
+
+  expect flock.lanterns[0].position.distance_to(spot) < 1.0
+  for bird in flock.birds {
+    expect (bird.stamina == 0.5) == bird.is_bearer()
+    if bird.is_bearer() {
+      expect bird.position.distance_to(spot) < 60.0 and bird.position.y < spot.y
+    }
+  }
+}

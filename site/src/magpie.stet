@@ -24,6 +24,8 @@ pub data Magpie {
   position: Vector,
   velocity: Vector = Vector {},
   foothold: Foothold? = none,
+  // The lantern that it bears in place of a foothold. Lanterns are numbered from her oldest.
+  lantern: Int? = none,
   ticks_to_arrive: Int = 0,
   // Whether she has stood on it at this foothold.
   has_carried: Bool = false,
@@ -32,7 +34,8 @@ pub data Magpie {
   sag: F64 = 0.0,
 }
 
-pub fn Magpie.is_free(self) -> Bool { @foothold is none }
+pub fn Magpie.is_free(self) -> Bool { @foothold is none and @lantern is none }
+pub fn Magpie.is_bearer(self) -> Bool { @lantern is not none }
 pub fn Magpie.is_in_place(self) -> Bool { @foothold is not none and @ticks_to_arrive == 0 }
 pub fn Magpie.number(self) -> Int? { @foothold?.number }
 
@@ -77,6 +80,15 @@ pub fn Magpie.fly(edit self, meeting_point: Vector) {
     some(place) if @ticks_to_arrive > 1 => @dash_toward(place)
     some(place) => @hover_at(place)
   }
+}
+
+// One tick under a lantern that's moving at `pace`. A bearer neither tires nor rests.
+pub fn Magpie.bear(edit self, spot: Vector, pace: Vector) {
+  @sag = ticks.eased(@sag, 0.0, 0.3)
+  @ticks_dazed = max(0, @ticks_dazed - 1)
+  wanted = (pace + (spot - @position) * 5.0).limited_to(@dash_speed())
+  @velocity = @velocity.blend(wanted, 12.0 * ticks.length)
+  @position = @position + @velocity * ticks.length
 }
 
 fn Magpie.glide_toward(edit self, place: Vector) {
