@@ -1,6 +1,7 @@
 // Keeps the bridge under the forecast. Each tick, birds that she has passed are set free, those
-// ahead shuffle toward where she's now expected, and any step that has no bird is given one.
-import ./flock { BirdId, Flock, carrier_stayed }
+// ahead shuffle toward where she's now expected, and any step that has no bird is given one
+// while there are any to give.
+import ./flock { BirdId, Flock, bearers_stayed, carrier_stayed }
 import ./forecast { distance_ahead, next_number, stride }
 import ./magpie { Foothold, Magpie }
 import ./night { Night }
@@ -9,7 +10,9 @@ import ./vector { Vector }
 import ./weaver { Weaver }
 
 // A bird holds on for this far behind her, before it races ahead again.
-const trailing_span = 7.0 * stride
+fn trailing_span(birds: Flock) -> F64 {
+  stride * if birds.lanterns.is_empty() { 7.0 } else { 3.0 }
+}
 
 // A bird that's about to be stepped on is braced, and can hardly shuffle. A far one has time.
 fn shuffling_speed(ahead: F64) -> F64 { 45.0 + ahead * 0.75 }
@@ -103,7 +106,7 @@ fn review(
   held = copy birds.birds[id].foothold else return :right
   ahead = distance_ahead(weaver, held.number)
   if ahead < 0.0 {
-    if ahead < -trailing_span or not birds.birds[id].is_in_place() { birds.release(id) }
+    if ahead < -trailing_span(birds) or not birds.birds[id].is_in_place() { birds.release(id) }
     return :right
   }
 

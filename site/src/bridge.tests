@@ -60,3 +60,19 @@ test "a bird holds on for seven strides behind her, and then comes free" {
   expect tend(edit birds, Weaver { ..at_start, distance: 545.0 }, [], clear_night).is_empty()
   expect birds.birds.all(bird => bird.is_free() and bird.ticks_dazed == 0)
 }
+
+test "while she has a lantern, a bird holds on for only three strides behind her" {
+  var birds = holding_step_ten()
+  birds.light_lantern(Vector {}, 0)
+  _ = tend(edit birds, Weaver { ..at_start, distance: 416.0 }, [], clear_night)
+  expect birds.has_foothold(10)
+  expect tend(edit birds, Weaver { ..at_start, distance: 417.0 }, [], clear_night).is_empty()
+  expect not birds.has_foothold(10)
+}
+
+test "when birds run out, the nearest steps get them" {
+  var birds = Flock(Vector {}, birds_to_a_lantern: 37)
+  birds.light_lantern(Vector {}, 0)
+  _ = tend(edit birds, at_start, List.filled_by(19, number => step(number)), clear_night)
+  expect birds.birds.filter_map(bird => bird.number()).sorted() == [0, 1, 2]
+}

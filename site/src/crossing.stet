@@ -1,7 +1,8 @@
 // One try at crossing the sky, from her bank to his.
 import ./bridge
 import ./flock { BirdId, Flock, can_bear, carrier_stayed, has_flown, is_at_foothold, none_moved }
-import ./forecast { Forecast, distance_ahead, stride }
+import ./forecast { Forecast, distance_ahead, next_number, stride }
+import ./lantern
 import ./magpie { Foothold, Magpie }
 import ./night { Night }
 import ./stars { Stars }
@@ -112,7 +113,10 @@ spec fn begins_with(steps: [Step], earlier: [Step]) -> Bool {
 pub fn Crossing.new(night: Night) -> Crossing {
   Crossing {
     night,
-    flock: Flock(night.start + toward(night.heading) * 250.0),
+    flock: Flock(
+      night.start + toward(night.heading) * 250.0,
+      birds_to_a_lantern: night.birds_to_a_lantern else 0,
+    ),
     weaver: Weaver { position: night.start, heading: night.heading },
     stars: Stars(night.stars),
   }
@@ -150,6 +154,12 @@ pub fn Crossing.expected_steps(self) -> List<Foothold> {
   @forecast.steps(@weaver).filter(step => {
     not @night.is_stormy_at(step.place) and not is_leapt_over(@weaver, step.number)
   })
+}
+
+// The expected steps that there are no birds left for.
+pub fn Crossing.waiting_steps(self) -> List<Foothold> {
+  if @flock.birds.any(bird => bird.is_free()) { return [] }
+  @expected_steps().filter(step => not @flock.has_foothold(step.number))
 }
 
 fn is_leapt_over(weaver: Weaver, number: Int) -> Bool {
@@ -287,8 +297,17 @@ fn Crossing.move_birds(edit self, edit events: List<Event>) {
     for id in 0..flock.size { @flock.release(id) }
   }
 
+  for number in 0..@flock.lanterns.size { @flock.lead_lantern(number, @lantern_spot(number)) }
   lead = if @phase is :waiting | :running { 400.0 } else { 0.0 }
   @flock.fly(@weaver.position + toward(@weaver.heading) * lead, ticks.in_seconds(@age))
+}
+
+fn Crossing.lantern_spot(self, number: Int) -> Vector {
+  if @phase == :over(:met) {
+    lantern.spot_round(@night.herdsman, number, @flock.lanterns.size, ticks.in_seconds(@age))
+  } else {
+    lantern.spot_beside(@weaver, number, @flock.birds_to_a_lantern)
+  }
 }
 
 fn Crossing.wait_for_bridge(edit self, edit events: List<Event>) {
@@ -324,6 +343,7 @@ fn Crossing.run(edit self, intent: Intent, edit events: List<Event>) {
     events.push(:leapt)
   }
 
+  @stars.notice(@weaver.position)
   @weaver.run(intent.turn, @sag())
   @forecast.watch(@weaver)
   if @weaver.leap is none { @find_footing(edit events) }
@@ -332,6 +352,7 @@ fn Crossing.run(edit self, intent: Intent, edit events: List<Event>) {
   if @weaver.position.distance_to(@night.herdsman) <= meeting_distance {
     @end(:met, edit events)
   } else if @ticks_on_air > most_ticks_on_air {
+    @let_go_of_lantern()
     @phase = :falling(0)
     @last_mishap = if is_near_storm(@night, @weaver) { :storm } else { :sudden_turn }
     events.push(:fell)
@@ -383,7 +404,19 @@ fn Crossing.gather_stars(edit self, edit events: List<Event>) {
 
   found = @stars.gather(@weaver.position) else return
   events.push(:gathered(found.place))
-  for id in 0..flock.size { @flock.tire(id, -star_refreshment) }
+  if @night.kind() == :lanterns { @flock.light_lantern(found.place, next_number(@weaver)) }
+  if found.is_first_time {
+    for id in 0..flock.size { @flock.tire(id, -star_refreshment) }
+  }
+}
+
+pub fn Crossing.can_let_go(self) -> Bool { @phase == :running and not @flock.lanterns.is_empty() }
+
+// Gives up her newest lantern, if she has one and is running or leaping.
+pub fn Crossing.let_go_of_lantern(edit self) {
+  if not @can_let_go() { return }
+  @stars.give_back(@weaver.position)
+  @flock.drop_lantern()
 }
 
 // At the bottom of her fall, a thread draws her back to an earlier step, if she has one left.

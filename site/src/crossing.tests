@@ -1,4 +1,5 @@
 import ./night { Storm }
+import ./nights
 
 fn open_sky() -> Night {
   Night { title: "Open sky", herdsman: Vector { x: 90_000.0 }, seconds_until_dawn: 600 }
@@ -302,6 +303,189 @@ test "however she runs, no leap is longer or quicker than her last bird allows" 
       leap = crossing.weaver.leap else continue
       expect leap.to - leap.from <= 250.0 - 1.8 * sag + 1e-9
       expect crossing.weaver.speed <= max(before.weaver.speed, 190.0 - 2.4 * sag)
+    }
+  }
+}
+
+fn three_in_a_row(birds_to_a_lantern: Int? = 10) -> Crossing {
+  stars = [400.0, 800.0, 1200.0].map(x => Vector { x })
+  Crossing(Night { ..open_sky(), herdsman: Vector { x: 4800.0 }, stars, birds_to_a_lantern })
+}
+
+fn run_to(edit crossing: Crossing, x: F64) {
+  while crossing.weaver.position.x < x { expect falls(crossing.tick(Intent {})) == 0 }
+}
+
+fn steps_with_birds(crossing: Crossing) -> List<Int> {
+  crossing.flock.birds
+    .filter_map(bird => bird.number())
+    .map(number => number - next_number(crossing.weaver))
+    .filter(ahead => ahead >= 0)
+    .sorted()
+}
+
+test "three lanterns of ten leave her six or seven steps, and she takes 31 seconds in place of 26.3" {
+  var crossing = three_in_a_row(), deepest = 0.0
+  run_to(edit crossing, 1600.0)
+  while not crossing.is_over() {
+    expect steps_with_birds(crossing) is [0, 1, 2, 3, 4, 5] | [0, 1, 2, 3, 4, 5, 6]
+    expect crossing.waiting_steps().size == 19 - steps_with_birds(crossing).size
+    deepest = max(deepest, crossing.sag())
+    expect falls(crossing.tick(Intent {})) == 0
+  }
+
+  expect crossing.phase == :over(:met) and crossing.stars_gathered() == 3
+  expect crossing.seconds_run().round_to(1) == 31.0 and deepest.is_near(34.0, 1e-9)
+  expect crossing.birds_fooled == 0
+
+  var plain = three_in_a_row(birds_to_a_lantern: none)
+  while not plain.is_over() {
+    _ = plain.tick(Intent {})
+    plain.let_go_of_lantern()
+    if not plain.is_over() { expect plain.waiting_steps().is_empty() }
+  }
+
+  expect plain.stars_gathered() == 3 and plain.seconds_run().round_to(1) == 26.3
+}
+
+test "letting go puts the stars back, newest first, and the bridge grows back" {
+  var crossing = three_in_a_row()
+  run_to(edit crossing, 2400.0)
+  for sky in [[1200.0][..], [800.0, 1200.0][..], [400.0, 800.0, 1200.0][..]] {
+    crossing.let_go_of_lantern()
+    expect crossing.stars.in_sky().map(star => star.x) == sky
+    expect crossing.flock.birds.count(bird => bird.is_free()) == 10 * sky.size
+  }
+
+  before = copy crossing
+  crossing.let_go_of_lantern()
+  expect crossing == before
+
+  run_to(edit crossing, 3000.0)
+  expect steps_with_birds(crossing).size >= 18 and crossing.waiting_steps().is_empty()
+  expect falls(play(edit crossing, 15.0)) == 0 and crossing.phase == :over(:met)
+  expect crossing.stars_gathered() == 0 and crossing.seconds_run().round_to(1) == 26.5
+}
+
+// Plays until she gathers a star, and returns the most strength that any bird gained in that tick.
+fn gain_from_next_star(edit crossing: Crossing, turn: F64) -> F64 {
+  loop {
+    before = copy crossing.flock.birds
+    events = crossing.tick(Intent { turn })
+    expect falls(events) == 0 and not crossing.is_over()
+    if not events.any(event => event is :gathered(_)) { continue }
+    gains = List.filled_by(40, id => crossing.flock.birds[id].stamina - before[id].stamina)
+    return gains.max() else panic("there are no birds")
+  }
+}
+
+test "she runs on through a star that she let go, and it gives no strength when she loops back" {
+  star = Vector { x: 1200.0 }
+  var crossing = Crossing(Night { ..open_sky(), stars: [star], birds_to_a_lantern: 10 })
+  expect gain_from_next_star(edit crossing, 0.0) > 0.06
+  _ = play(edit crossing, 0.1)
+  crossing.let_go_of_lantern()
+  run_to(edit crossing, 1200.0)
+  expect crossing.stars.in_sky() == [star] and crossing.flock.birds_for_bridge() == 40
+
+  // A free bird rests by no more than 0.0025 in a tick.
+  expect gain_from_next_star(edit crossing, 0.35) <= 0.0025 and crossing.weaver.distance > 2500.0
+  expect crossing.stars.in_sky().is_empty() and crossing.flock.birds_for_bridge() == 30
+}
+
+test "she can let go in a leap, and not once the night is over" {
+  var crossing = three_in_a_row()
+  run_to(edit crossing, 1300.0)
+  _ = play(edit crossing, 0.2, intent: Intent { leaps: true })
+  crossing.let_go_of_lantern()
+  expect crossing.weaver.leap is not none and crossing.stars_gathered() == 2
+  _ = play(edit crossing, 30.0)
+  crossing.let_go_of_lantern()
+  expect crossing.phase == :over(:met) and crossing.stars_gathered() == 2
+}
+
+test "a fall costs her newest lantern as it begins, and she can't let go again until she runs" {
+  (first, second) = (Vector { x: 200.0 }, Vector { x: 500.0 })
+  var crossing =
+    Crossing(Night { ..walled(700.0, 55.0), stars: [first, second], birds_to_a_lantern: 6 })
+  run_to(edit crossing, 600.0)
+  while crossing.phase == :running {
+    expect crossing.flock.birds_for_bridge() == 28
+    _ = crossing.tick(Intent {})
+  }
+
+  while crossing.phase != :running {
+    crossing.let_go_of_lantern()
+    expect crossing.stars.in_sky() == [second] and crossing.flock.birds_for_bridge() == 34
+    _ = crossing.tick(Intent {})
+  }
+}
+
+test "on the third night, the thread puts her back by the star that she dropped, each time" {
+  var crossing = Crossing(nights.numbered(3, kind: :lanterns)), story = List<(Text, Int, Int)>()
+  while not crossing.is_over() {
+    for event in crossing.tick(Intent {}) {
+      if event is not :fell | :gathered(_) { continue }
+      word = if event == :fell {
+        "fell"
+      } else if crossing.weaver.distance < 1.0 {
+        "set off"
+      } else {
+        "ran"
+      }
+
+      story.push((word, crossing.stars_gathered(), crossing.flock.birds_for_bridge()))
+    }
+  }
+
+  expect story.map(it => it.0).join(", ")
+    == "ran, fell, set off, fell, set off, fell, set off, fell"
+  expect story.all(
+    ((word, stars, birds)) => (stars, birds) == if word == "fell" { (0, 40) } else { (1, 34) }
+  )
+  expect crossing.phase == :over(:out_of_thread)
+}
+
+test "lanterns and their bearers keep up with her, and then circle the lovers" {
+  var crossing = three_in_a_row()
+  run_to(edit crossing, 1800.0)
+  while not crossing.is_over() {
+    _ = crossing.tick(Intent {})
+    for bird in crossing.flock.birds {
+      carried = crossing.flock.lanterns[bird.lantern else continue].position
+      expect carried.distance_to(crossing.weaver.position) < 220.0
+      expect carried.distance_to(bird.position) < 80.0
+    }
+  }
+
+  _ = play(edit crossing, 4.0)
+  before = copy crossing.flock.lanterns
+  _ = play(edit crossing, 2.0)
+  for number, carried in crossing.flock.lanterns {
+    expect carried.position.distance_to(crossing.night.herdsman).is_near(190.0, 5.0)
+    expect carried.position.distance_to(before[number].position) > 150.0
+  }
+}
+
+test "however she runs and lets go, every star and bird is accounted for, and no bird jumps" (
+  moves: [(Move, Bool); 8],
+) {
+  stars = [150.0, 150.0, 300.0, 450.0, 600.0].map(x => Vector { x })
+  var crossing = Crossing(Night { ..walled(700.0, 55.0), stars, birds_to_a_lantern: 7 })
+  _ = play(edit crossing, 3.5)
+  for (move, lets_go) in moves {
+    if lets_go { crossing.let_go_of_lantern() }
+    for tick in 0..Int(move.ticks) / 2 {
+      before = copy crossing.flock
+      _ = crossing.tick(Intent { turn: F64(move.turn) / 256.0, leaps: move.leaps and tick == 0 })
+      (birds, lanterns) = (crossing.flock.birds, crossing.flock.lanterns.size)
+      expect lanterns + crossing.stars.in_sky().size == 5
+      expect birds.count(bird => bird.is_bearer() and bird.foothold is none) == 7 * lanterns
+      for id, bird in birds {
+        expect bird.position.distance_to(before.birds[id].position) < 30.0
+      }
+
+      if crossing.flock.carrier is some(id) { expect birds[id].is_in_place() }
     }
   }
 }

@@ -1,6 +1,9 @@
 // What's in the sky on one night.
 import ./vector { Vector }
 
+// The two ways to cross a night.
+pub type Kind = plain | lanterns
+
 pub type Shape = cloud | rift
 
 // No magpie will hold still within `radius` of the line from `from` to `to`.
@@ -15,6 +18,12 @@ pub data Night {
   stars: List<Vector> = [],
   storms: List<Storm> = [],
   seconds_until_dawn: Int,
+  // In a lantern crossing, each star that she holds takes this many birds from the bridge.
+  birds_to_a_lantern: Int? = none,
+}
+
+pub fn Night.kind(self) -> Kind {
+  if @birds_to_a_lantern is none { :plain } else { :lanterns }
 }
 
 pub fn Night.is_stormy_at(self, place: Vector) -> Bool {

@@ -1,6 +1,6 @@
 // The lovers meet on the seventh night of the seventh month, so there are seven skies to cross.
 // Each night's stars are listed in the order of one good way across.
-import ./night { Night, Storm }
+import ./night { Kind, Night, Storm }
 import ./vector { Vector }
 
 pub const count = 7
@@ -16,7 +16,16 @@ fn cloud(center: Vector, radius: Int) -> Storm {
 // A rift is too wide to run over, and narrow enough to leap from a tired bird.
 fn rift(from: Vector, to: Vector) -> Storm { Storm { shape: :rift, from, to, radius: 52.0 } }
 
-pub fn numbered(number: Number) -> Night {
+// For each night, the birds to a lantern and the seconds until dawn.
+const lantern_terms = [(10, 25), (6, 35), (6, 35), (4, 45), (4, 40), (4, 45), (3, 60)]
+
+pub fn numbered(number: Number, kind: Kind = :plain) -> Night {
+  if kind == :plain { return plain(number) }
+  (birds_to_a_lantern, seconds_until_dawn) = lantern_terms[number - 1]
+  Night { ..plain(number), birds_to_a_lantern, seconds_until_dawn }
+}
+
+fn plain(number: Number) -> Night {
   match number {
     1 => the_arch()
     2 => the_winding_river()

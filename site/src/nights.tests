@@ -1,8 +1,8 @@
 import ./crossing { Crossing }
 import ./pilot { Pilot }
 
-fn piloted(number: Number) -> Crossing {
-  var crossing = Crossing(numbered(number)), pilot = Pilot()
+fn piloted(number: Number, kind: Kind = :plain) -> Crossing {
+  var crossing = Crossing(numbered(number, kind: kind)), pilot = Pilot()
   while not crossing.is_over() { _ = crossing.tick(pilot.decide(crossing)) }
   crossing
 }
@@ -41,4 +41,24 @@ test "plain crossings play as they always have, to the tick" {
   run = piloted(number)
   expect (run.ticks_run, run.steps.size, run.birds_fooled, run.flock.stamina().round_to(6))
     == figures
+}
+
+test "every night can be crossed with all of its lanterns, no fall, and a few seconds to spare" {
+  crossing = piloted(each(1..=count), kind: :lanterns)
+  expect crossing.phase == :over(:met) and crossing.threads == 3
+  expect crossing.flock.lanterns.size == crossing.night.stars.size
+  expect crossing.ticks_until_dawn() > 5 * 60
+}
+
+test "a lantern crossing has the same sky, with its own dawn and number of bearers" {
+  number = each(1..=count)
+  (bearers, seconds) =
+    ([10, 6, 6, 4, 4, 4, 3][number - 1], [25, 35, 35, 45, 40, 45, 60][number - 1])
+  expect numbered(number).kind() == :plain
+  expect numbered(number, kind: :lanterns)
+    == Night { ..numbered(number), birds_to_a_lantern: bearers, seconds_until_dawn: seconds }
+
+  // Her last lantern leaves a bird under her, and a fall frees the nine that she waits for.
+  left = 40 - numbered(number).stars.size * bearers
+  expect left >= 1 and left + bearers >= 9
 }

@@ -63,13 +63,14 @@ pub fn Stars.gather(edit self, from: Vector) -> Find? {
   none
 }
 
-// Puts her newest star back in the sky. She can't gather it until `notice` finds her away from it.
-pub fn Stars.give_back(edit self) {
+// Puts her newest star back in the sky. If she's within its reach, she can't gather it until
+// `notice` finds her away from it.
+pub fn Stars.give_back(edit self, weaver: Vector) {
   claim @held == (old @held)[..max(0, old @held.size - 1)]
 
   star = @held.pop() else return
   @given_back.add(star)
-  @to_leave.push(star)
+  if is_in_reach(@places[star], weaver) { @to_leave.push(star) }
 }
 
 pub fn Stars.notice(edit self, weaver: Vector) {
