@@ -58,6 +58,11 @@ button.primary { background: var(--gold); color: #1b1438; font-weight: 700 }
 .title p { max-width: 27rem }
 .title nav { display: flex; gap: 0.6rem; max-width: 100%; margin-top: auto; padding: 4px; overflow-x: auto }
 
+.choices { display: flex; flex-wrap: wrap; align-items: center; gap: 0.4rem 0.8rem }
+.kinds { display: flex; border: 1px solid var(--edge); border-radius: 2rem; background: var(--glass) }
+.kinds button { padding-inline: 1rem; border-color: transparent; background: none; box-shadow: none; color: var(--dim) }
+.kinds button[aria-pressed="true"] { border-color: var(--gold); background: rgb(255 214 138 / 0.18); color: var(--gold) }
+
 button.night {
   display: flex;
   flex: 0 0 9.7rem;

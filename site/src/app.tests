@@ -776,6 +776,64 @@ test "on a phone, the gauges and the buttons keep clear of each other" {
   }
 }
 
+fn open_with_lanterns(has_touch: Bool = false) -> BrowserTab {
+  tab = open_game(has_touch: has_touch)
+  tab.click("Lanterns")
+  tab
+}
+
+fn switch_is_at(tab: BrowserTab) -> Text { shown(tab, ".kinds [aria-pressed=true]") }
+
+const old_atlas = `{"entries":[[1,{"name":"The Old Bow","stars":3,"ticks":1014,"sketch":[]}]]}`
+
+test "each kind has its own best, an old atlas is plain, and the switch is remembered" {
+  set_time_limit(120s)
+  tab = open_game()
+  tab.store(:local, "atlas", old_atlas)
+  tab.reload()
+  expect switch_is_at(tab) == "Plain" and tab.is_visible("Go on to night 2")
+  tab.click("Lanterns")
+  expect shown(tab, "#night-1 small") == "Not yet crossed"
+  tab.click("Step onto the sky")
+  cross_the_arch(tab)
+  expect tab.is_visible("A lantern crossing for your atlas")
+  figures = tab.texts(css(".meeting dd"))
+  expect figures[1] == "3 of 3"
+
+  tab.reload()
+  expect switch_is_at(tab) == "Lanterns" and tab.is_visible("Go on to night 2")
+  expect shown(tab, "#night-1 small").ends_with("|3 of 3 stars, {figures[3]}")
+  tab.click("Plain")
+  expect shown(tab, "#night-1 small") == "The Old Bow|3 of 3 stars, 16.9 s"
+  expect tab.stored(:local, "atlas") == old_atlas
+}
+
+test "Start over, Run again and Next night keep the kind, even if another tab moves the switch" {
+  set_time_limit(120s)
+  tab = open_with_lanterns()
+  tab.click("Step onto the sky")
+  tab.store(:local, "wants_lanterns", "false")
+  tab.click("Pause")
+  tab.click("Start over")
+  expect shown(tab, "#dawn") == "25 s"
+  cross_the_arch(tab)
+  (button, dawn) = each(("Run again", "25 s"), ("Next night", "35 s"))
+  tab.click(button)
+  expect shown(tab, "#dawn") == dawn
+  tab.click("Pause")
+  tab.click("All nights")
+  expect switch_is_at(tab) == "Plain" and shown(tab, "#night-1 small") == "Not yet crossed"
+}
+
+test "lanterns can be picked in a browser that can't save" {
+  set_time_limit(120s)
+  tab = open_game()
+  tab.set_storage_full(true)
+  tab.click("Lanterns")
+  tab.click("Step onto the sky")
+  expect shown(tab, "#dawn") == "25 s"
+}
+
 test "random use never breaks the page" {
   set_time_limit(120s)
   open_game().run_random_steps(40)

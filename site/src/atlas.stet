@@ -1,4 +1,4 @@
-// The best constellation of each night, which the browser keeps between visits.
+// The best constellation of each night. The browser keeps an atlas for each kind of crossing.
 import json { Json }
 import ./camera { Frame }
 import ./constellation { Constellation }

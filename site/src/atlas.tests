@@ -31,3 +31,10 @@ test "a sketch keeps the figure's shape" {
   expect sketch_of(figure)
     == [Stroke { x1: 5, y1: 42, x2: 50, y2: 22 }, Stroke { x1: 50, y1: 22, x2: 95, y2: 42 }]
 }
+
+test "three lanterns in 24 s replace two in 18 s, and two in 17 s don't replace those" {
+  var atlas = Atlas {}
+  expect atlas.offer(1, entry("two", 2, 18 * 60)) and atlas.offer(1, entry("three", 3, 24 * 60))
+  expect not atlas.offer(1, entry("one let go", 2, 17 * 60))
+  expect atlas.entries.get(1) == entry("three", 3, 24 * 60)
+}

@@ -4,6 +4,7 @@ import storage
 import ./atlas { Atlas, Entry }
 import ./controls { Controls, Pointer }
 import ./melody
+import ./night { Kind }
 import ./nights
 import ./pilot { Pilot }
 import ./scene { Scene }
@@ -19,7 +20,16 @@ pub var screen = Screen.title
 pub var night_number: nights.Number = 1
 pub var scene = Scene(nights.numbered(title_night), window_size())
 pub var is_new_best = false
-pub live saved = storage.slot("atlas", Atlas {})
+
+// Each kind has a slot of its own, so a tab that was opened before there were lanterns can't save
+// over their crossings.
+live plain_atlas = storage.slot("atlas", Atlas {})
+live lantern_atlas = storage.slot("lantern_atlas", Atlas {})
+live wants_lanterns = storage.slot("wants_lanterns", false)
+
+// What the title's switch is at. Another tab can change it, so a crossing keeps a kind of its own.
+pub live chosen_kind: Kind = if @wants_lanterns.value { :lanterns } else { :plain }
+pub live chosen_atlas = if @chosen_kind == :plain { @plain_atlas.value } else { @lantern_atlas.value }
 
 var controls = Controls()
 var pilot = Pilot()
@@ -32,10 +42,13 @@ pub fn window_size() -> Vector {
   Vector { x: F64(max(width, 1)), y: F64(max(height, 1)) }
 }
 
+pub fn choose(kind: Kind) { @wants_lanterns.set(kind == :lanterns) }
+
 pub fn start(number: nights.Number) {
+  kind = if @screen == :title { @chosen_kind } else { @scene.crossing.night.kind() }
   sound.wake()
   @night_number = number
-  @scene = Scene(nights.numbered(number), window_size())
+  @scene = Scene(nights.numbered(number, kind: kind), window_size())
   @controls = Controls()
   @screen = :playing
 }
@@ -115,5 +128,8 @@ fn record_crossing() {
     sketch: atlas.sketch_of(figure),
   }
 
-  @is_new_best = @saved.change(it => it.offer(night, entry))
+  @is_new_best = match @scene.crossing.night.kind() {
+    :plain => @plain_atlas.change(it => it.offer(night, entry))
+    :lanterns => @lantern_atlas.change(it => it.offer(night, entry))
+  }
 }

@@ -4,6 +4,7 @@ import ./camera { Frame }
 import ./draw/ink { Pen, gold, silver }
 import ./draw/picture
 import ./draw/sky
+import ./night { Kind }
 import ./scene { Scene }
 import ./vector { Vector }
 
@@ -23,16 +24,15 @@ pub fn save(scene: Scene) {
   frame = Frame { corner: Vector {}, size: size - Vector { y: caption_height } }.inset(75.0)
   picture.draw(pen, sky.paint_river(), scene.fully_lit(), scene.overview(frame, size))
   write(pen, figure.name, 44, size.y - 70.0, gold.css())
-  write(
-    pen,
-    "{figure.stars.size} footholds on a bridge of forty magpies",
-    20,
-    size.y - 34.0,
-    silver.css(),
-  )
+  write(pen, caption(scene.crossing.night.kind(), figure.stars.size), 20, size.y - 34.0, silver.css())
 
   image = await canvas.blob("image/png") else return
   Files.download(File([image], "{figure.name}.png", type: "image/png"))
+}
+
+fn caption(kind: Kind, footholds: Int) -> Text {
+  words = "{footholds} footholds on a bridge of forty magpies"
+  if kind == :lanterns { "A lantern crossing: {words}" } else { words }
 }
 
 fn write(pen: Pen, words: Str, height: Int, y: F64, color: Str) {
@@ -41,3 +41,6 @@ fn write(pen: Pen, words: Str, height: Int, y: F64, color: Str) {
   pen.fill_style = color
   pen.fill_text(words, size.x / 2.0, y)
 }
+
+expect caption(:plain, 96) == "96 footholds on a bridge of forty magpies"
+expect caption(:lanterns, 96) == "A lantern crossing: 96 footholds on a bridge of forty magpies"

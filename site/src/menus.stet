@@ -4,6 +4,7 @@ import ./constellation { Constellation }
 import ./crossing { Crossing, Ending }
 import ./game
 import ./keepsake
+import ./night { Kind }
 import ./nights
 
 pub view HowToPlay() {
@@ -65,22 +66,25 @@ pub view Outcome(ending: Ending) {
   }
 }
 
+table tidings(kind: Kind, is_new_best: Bool) -> Str {
+  :plain    | true  => "A new constellation for your atlas"
+  :plain    | false => "They meet, under a new constellation"
+  :lanterns | true  => "A lantern crossing for your atlas"
+  :lanterns | false => "They meet, after a lantern crossing"
+}
+
 view Meeting(figure: Constellation, crossing: Crossing) {
   next = nights.Number.of(game.night_number + 1)
 
   <section class="panel meeting">
     <p class="how">
-      if game.is_new_best {
-        "A new constellation for your atlas"
-      } else {
-        "They meet, under a new constellation"
-      }
+      {tidings(crossing.night.kind(), game.is_new_best)}
     </p>
     <h2>{figure.name}</h2>
     <dl>
       <div><dt>"Footholds lit"</dt><dd>"{figure.stars.size}"</dd></div>
       <div>
-        <dt>"Stars gathered"</dt>
+        <dt>if crossing.night.kind() == :plain { "Stars gathered" } else { "Stars kept" }</dt>
         <dd>"{crossing.stars_gathered()} of {crossing.night.stars.size}"</dd>
       </div>
       <div><dt>"Wrong guesses"</dt><dd>"{crossing.birds_fooled}"</dd></div>

@@ -2,11 +2,12 @@
 import ./atlas { Entry, Stroke }
 import ./game
 import ./menus { HowToPlay }
+import ./night { Kind }
 import ./nights
 import ./ticks
 
 pub view Title() {
-  next = game.saved.value.next_night()
+  next = game.chosen_atlas.next_night()
 
   <section class="title">
     <h1><small>"A Bridge of "</small>"Forty Magpies"</h1>
@@ -14,16 +15,26 @@ pub view Title() {
       "Each year, magpies bridge the river of stars so that the weaver can meet the herdsman. "
       "This year only forty came. Run, and they'll race ahead to where they think you'll step."
     </p>
-    <button class="primary" autofocus on.click={game.start(next)}>
-      if next == 1 { "Step onto the sky" } else { "Go on to night {next}" }
-    </button>
+    <div class="choices">
+      <button class="primary" autofocus on.click={game.start(next)}>
+        if next == 1 { "Step onto the sky" } else { "Go on to night {next}" }
+      </button>
+      <div class="kinds" role="group" aria-label="Kind of crossing">
+        <KindButton kind={:plain} label="Plain"/>
+        <KindButton kind={:lanterns} label="Lanterns"/>
+      </div>
+    </div>
     <HowToPlay/>
     <nav aria-label="The seven nights">
       for number in 1..=nights.count {
-        <NightTile number={number} best={game.saved.value.entries.get(number)}/>
+        <NightTile number={number} best={game.chosen_atlas.entries.get(number)}/>
       }
     </nav>
   </section>
+}
+
+view KindButton(kind: Kind, label: Str) {
+  <button aria-pressed={game.chosen_kind == kind} on.click={game.choose(kind)}>{label}</button>
 }
 
 view NightTile(number: nights.Number, best: Entry?) {
