@@ -7,6 +7,7 @@
   --paper: #f4f1ff;
   --dim: #b9c1ea;
   --coral: #ff7076;
+  --jade: #5fe0a8;
   --edge: rgb(255 214 138 / 0.32);
   --glass: rgb(9 13 44 / 0.86);
   --font-sans: "Iowan Old Style", "Palatino Linotype", Palatino, Georgia, "Liberation Serif", serif;
@@ -93,10 +94,11 @@ button.night {
 
 /* The gauges let the pointer through to the sky. */
 
-.gauges, .advice, .roll { position: absolute; pointer-events: none; user-select: none; text-shadow: 0 1px 6px #090d2c }
+.overhead, .roll { position: absolute; pointer-events: none; user-select: none; text-shadow: 0 1px 6px #090d2c }
+
+.overhead { inset: 0 0 auto }
 
 .gauges {
-  inset: 0 0 auto;
   display: flex;
   align-items: start;
   gap: 0.5rem;
@@ -119,10 +121,9 @@ button.round { flex: none; width: 2.75rem; padding: 0; pointer-events: auto }
 button.sound { position: absolute; top: 0.75rem; right: 0.75rem }
 
 .advice {
-  inset: 4.6rem 1rem auto;
   width: fit-content;
-  max-width: 36rem;
-  margin: auto;
+  max-width: min(36rem, 100% - 2rem);
+  margin: -0.5rem auto 0;
   padding: 0.4rem 1.1rem;
   border-radius: 1.2rem;
   background: rgb(9 13 44 / 0.66);
@@ -135,18 +136,29 @@ button.sound { position: absolute; top: 0.75rem; right: 0.75rem }
 
 .roll { bottom: 0.7rem; left: 50%; width: min(18rem, 32vw); translate: -50%; color: var(--dim); font-size: 0.85rem; text-align: center; white-space: nowrap }
 .marks { display: flex; align-items: end; gap: 1%; height: 1.5rem }
-.marks i { flex: 1; border-radius: 2px; background: #4f86d6 }
-.marks .holding { background: var(--gold) }
-.marks .fooled { background: var(--coral) }
+.marks i { flex: 1; border-radius: 2px }
+i.racing { background: #4f86d6 }
+i.holding { background: var(--gold) }
+i.fooled { background: var(--coral) }
+i.bearing { background: var(--jade) }
 
-button.leap { position: absolute; right: 1rem; bottom: 1rem; width: 5.5rem; height: 5.5rem; border-radius: 50%; border-color: var(--gold); touch-action: none; user-select: none }
+.thumb { position: absolute; right: 1rem; bottom: 1rem; display: grid; gap: 0.6rem; width: 5.5rem; pointer-events: none }
+.thumb button { padding: 0; pointer-events: auto; touch-action: none; user-select: none }
+button.leap { height: auto; aspect-ratio: 1; border-radius: 50%; border-color: var(--gold) }
+button.let-go { border-color: var(--jade) }
+button.let-go.idle { opacity: 0.55 }
 
 @media (max-width: 600px) {
   .gauges { padding-inline: 0.9rem 4rem }
   .gauges h2 { position: absolute; width: 1px; overflow: hidden; clip-path: inset(50%) }
-  .gauges dl { flex: 1; gap: 1rem; margin: 0 }
+  .gauges dl { flex: 1; flex-wrap: wrap; gap: 0.2rem 1rem; margin: 0 }
   .advice { font-size: 1.1rem }
   .roll { font-size: 0.75rem; left: 53% }
+}
+@media (max-width: 360px) {
+  .gauges dl { column-gap: 0.6rem }
+  .gauges dd { font-size: 1.1rem }
+  .thumb { right: 0.75rem; width: 4.75rem }
 }
 
 /* The pause, and the card at the end */
@@ -167,6 +179,20 @@ button.leap { position: absolute; right: 1rem; bottom: 1rem; width: 5.5rem; heig
 .panel footer { display: flex; flex-wrap: wrap; justify-content: center; gap: 0.5rem; margin-top: 1.2rem }
 dialog.panel { background: #10153c }
 dialog.panel p:not(.how) { color: inherit }
+.legend { display: grid; grid-template-columns: auto; justify-content: center; gap: 0 1.2rem; padding: 0; list-style: none; font-size: 0.95rem; text-align: start }
+.legend li { margin: 0 }
+.legend i { display: inline-block; width: 0.4rem; height: 0.85rem; margin-right: 0.5rem; border-radius: 2px; vertical-align: -0.1rem }
+
+@media (max-height: 640px) {
+  dialog.panel { max-width: none; max-height: calc(100% - 1rem); padding: 0.8rem 1rem; font-size: 0.95rem; line-height: 1.3 }
+  dialog.panel > * + *, dialog.panel footer { margin-top: 0.45rem }
+  dialog.panel h2 { font-size: 1.5rem }
+  dialog.panel .how, .legend { font-size: 0.88rem }
+}
+@media (max-height: 640px) and (orientation: landscape) {
+  dialog.panel { width: min(34rem, 100vw - 1.5rem) }
+  .legend { grid-template-columns: auto auto }
+}
 
 .parting { position: absolute; top: 50%; left: 50%; translate: -50% -50%; animation: appear 0.9s }
 

@@ -32,6 +32,7 @@ fn press(event: KeyEvent) {
   if not game.is_steering or menus.is_shortcut(event) { return }
   match event.code {
     "Space" => if not event.repeat { game.leap() }
+    "KeyX" => if not event.repeat { game.let_go_of_lantern() }
     "Escape" | "KeyP" => if not event.repeat { game.pause() }
     code if controls.direction_of(code) is not none => game.hold(code)
     else => return

@@ -1,4 +1,6 @@
-import test_tabs { BrowserTab, TestColor, becomes_true, css, open_blank_tab, role, wait }
+import test_tabs {
+  BoundingBox, BrowserTab, TestColor, becomes_true, css, open_blank_tab, role, wait,
+}
 import ./camera { Frame }
 import ./controls { Controls, Pointer }
 import ./crossing { Intent }
@@ -832,6 +834,160 @@ test "lanterns can be picked in a browser that can't save" {
   tab.click("Lanterns")
   tab.click("Step onto the sky")
   expect shown(tab, "#dawn") == "25 s"
+}
+
+fn stars_and_birds(tab: BrowserTab) -> Text { shown(tab, "#stars, #bridge") }
+
+test "a star takes ten birds on the first night, dawn comes at 25 s, and she can try again" {
+  set_time_limit(120s)
+  tab = open_with_lanterns()
+  expect tab.has_text(css(".title"), "Press X or Let go to give up the newest.")
+  tab.click("Step onto the sky")
+  expect tab.texts(css(".gauges dd")) == ["0 of 3", "3 of 3", "25 s", "40 birds"]
+
+  // She waits for two seconds before she runs.
+  wait(5600ms)
+  expect stars_and_birds(tab) == "0 of 3|40 birds" and tab.count(css(".marks .bearing")) == 0
+  wait(400ms)
+  expect stars_and_birds(tab) == "1 of 3|30 birds" and tab.count(css(".marks .bearing")) == 10
+  wait(20800ms)
+  expect shown(tab, "#dawn") == "1 s"
+  wait(2400ms)
+  expect tab.is_visible("Dawn came first")
+  expect tab.stored_keys(:local) == ["wants_lanterns"]
+  tab.click("Try again")
+  expect tab.texts(css(".gauges dd")) == ["0 of 3", "3 of 3", "25 s", "40 birds"]
+}
+
+test "X or Let go gives up one lantern for each press, however long it's held, but not in a pause" {
+  set_time_limit(120s)
+  key = each("x", "click", "tap", "enter")
+  tab = open_with_lanterns(has_touch: key == "tap")
+  tab.click("Step onto the sky")
+  steer(tab, gentle_run[..3])
+  tab.press("escape")
+  tab.press("x")
+  tab.press("escape")
+  wait(200ms)
+  expect stars_and_birds(tab) == "2 of 3|20 birds"
+  if key == "click" {
+    tab.click("Let go")
+  } else if key == "tap" {
+    tab.tap("Let go")
+  } else {
+    if key == "enter" { tab.focus("Let go") }
+    tab.key_down(key)
+    for _ in 0..3 { tab.key_repeat(key) }
+  }
+
+  wait(200ms)
+  expect stars_and_birds(tab) == "1 of 3|30 birds"
+}
+
+test "a plain crossing has no Let go button, and X does nothing in it" {
+  set_time_limit(120s)
+  tab = open_game()
+  tab.click("Step onto the sky")
+  wait(7s)
+  tab.press("x")
+  wait(200ms)
+  expect stars_and_birds(tab) == "1 of 3" and not tab.is_visible("Let go")
+}
+
+test "a crossing in which she lets one of three go counts two, and doesn't replace a slower three" {
+  set_time_limit(120s)
+  tab = open_with_lanterns()
+  tab.store(:local, "lantern_atlas", old_atlas.replace("1014", "1440"))
+  tab.click(css("#night-1"))
+  steer(tab, gentle_run)
+  expect stars_and_birds(tab) == "3 of 3|10 birds"
+  tab.press("x")
+  expect becomes_true(12s, () => tab.is_visible("They meet, after a lantern crossing"))
+  expect tab.texts(css(".meeting dd"))[1] == "2 of 3"
+  tab.reload()
+  expect shown(tab, "#night-1 small") == "The Old Bow|3 of 3 stars, 24.0 s"
+}
+
+test "a second finger on Let go gives up one lantern, with no leap, while the first goes on steering" {
+  set_time_limit(120s)
+  tab = open_with_lanterns(has_touch: true)
+  tab.resize(320, 568)
+  tab.tap("Step onto the sky")
+
+  var scene = Scene(nights.numbered(1, kind: :lanterns), Vector { x: 320.0, y: 568.0 })
+  var controls = Controls()
+  wait(5600ms)
+  for _ in 0..28 { play_frame(edit scene, edit controls) }
+  tab.finger_down(css("canvas"), 315.0, 270.0)
+  controls.press(Pointer { point: Vector { x: 315.0, y: 270.0 }, finger: 1 })
+  wait(5s)
+  for _ in 0..25 { play_frame(edit scene, edit controls) }
+  expect stars_and_birds(tab) == "2 of 3|20 birds"
+
+  tab.finger_down("Let go", 30.0, 20.0, finger: 2)
+  tab.finger_up(finger: 2)
+  scene.let_go_of_lantern()
+  tab.finger_move(css("canvas"), 315.0, 420.0)
+  controls.follow(Pointer { point: Vector { x: 315.0, y: 420.0 }, finger: 1 })
+
+  // A leap would have her in the air, and on a straighter way.
+  for _ in 0..4 {
+    wait(600ms)
+    for _ in 0..3 { play_frame(edit scene, edit controls) }
+    expect stars_and_birds(tab) == "1 of 3|30 birds"
+    expect color_of(tab, scene, scene.figure.feet - Vector { y: 22.0 }).r > 200
+  }
+}
+
+fn is_inside(box: BoundingBox, width: Int, height: Int) -> Bool {
+  box.x >= 0.0
+    and box.y >= 0.0
+    and box.x + box.width <= F64(width)
+    and box.y + box.height <= F64(height)
+}
+
+test "on the smallest phones, the two buttons, the map, the marks and the gauges keep clear" {
+  set_time_limit(120s)
+  tab = open_with_lanterns(has_touch: true)
+  tab.tap(css("#night-3"))
+  for (width, height) in [(320, 568), (568, 320), (361, 568), (601, 320), (601, 900)] {
+    tab.resize(width, height)
+    parts = ".gauges dl > div, .gauges button, .sound, .advice, .roll, .leap, .let-go"
+    side = min(F64(width) * 0.3, F64(height) * 0.27)
+    map = BoundingBox {
+      x: 14.0,
+      y: F64(height) - 14.0 - side * 0.66,
+      width: side,
+      height: side * 0.66,
+    }
+
+    boxes = tab.bounding_boxes(css(parts)) + [map]
+    expect boxes.size == 11
+    for i, box in boxes {
+      expect is_inside(box, width, height) and not boxes[..i].any(other => other.overlaps(box))
+    }
+  }
+}
+
+test "the pause explains every color of mark, and fits the smallest windows" {
+  set_time_limit(120s)
+  tab = open_with_lanterns()
+  tab.click("Step onto the sky")
+  tab.click("Pause")
+  meanings =
+    ["holding", "racing", "fooled", "bearing"].map(mark => shown(tab, ".legend li:has(.{mark})"))
+  expect meanings == [
+    "Gold: holding a step",
+    "Blue: free, or racing to a step",
+    "Red: guessed wrong",
+    "Green: bearing a lantern",
+  ]
+
+  for (width, height) in [(320, 568), (568, 320)] {
+    tab.resize(width, height)
+    expect tab.bounding_boxes(css("dialog h2, dialog button"))
+      .all(box => is_inside(box, width, height))
+  }
 }
 
 test "random use never breaks the page" {

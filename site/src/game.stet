@@ -85,6 +85,10 @@ pub fn notice(pointer: Pointer) { @controls.notice(pointer) }
 pub fn lift(pointer: Pointer) { @controls.lift(pointer) }
 pub fn leap() { @controls.leap() }
 
+pub fn let_go_of_lantern() {
+  if @is_steering { @scene.let_go_of_lantern() }
+}
+
 // The canvas goes on hearing a drag that began before a pause.
 pub fn follow(pointer: Pointer) {
   if @screen != :paused { @controls.follow(pointer) }

@@ -9,32 +9,65 @@ const hint_seconds = 4.0
 const tired_stamina = 0.4
 const warning_seconds = 10
 
+// style.css has the color of each.
+table Mark | meaning: Str {
+  holding  | "Gold: holding a step"
+  racing   | "Blue: free, or racing to a step"
+  fooled   | "Red: guessed wrong"
+  bearing  | "Green: bearing a lantern"
+}
+
 pub view Gauges(crossing: Crossing) {
   seconds_left = crossing.ticks_until_dawn().ceil_div(ticks.per_second)
+  has_lanterns = crossing.night.kind() == :lanterns
 
-  <header class="gauges">
-    <h2><small>"Night {game.night_number} "</small>{crossing.night.title}</h2>
-    <dl>
-      <div>
-        <dt>"Stars"</dt>
-        <dd id="stars">"{crossing.stars_gathered()} of {crossing.night.stars.size}"</dd>
-      </div>
-      <div class.low={crossing.threads == 0}>
-        <dt>"Silk"</dt>
-        <dd id="silk">"{crossing.threads} of {threads_at_start}"</dd>
-      </div>
-      <div class.low={seconds_left <= warning_seconds}>
-        <dt>"Dawn in"</dt>
-        <dd id="dawn">"{seconds_left} s"</dd>
-      </div>
-    </dl>
-    <button class="round" aria-label="Pause" on.click={game.pause()}>
-      <Icon name={icons.pause}/>
-    </button>
-  </header>
-  <p class="advice" role="status">{advice(crossing)}</p>
+  <div class="overhead">
+    <header class="gauges">
+      <h2><small>"Night {game.night_number} "</small>{crossing.night.title}</h2>
+      <dl>
+        <div>
+          <dt>"Stars"</dt>
+          <dd id="stars">"{crossing.stars_gathered()} of {crossing.night.stars.size}"</dd>
+        </div>
+        <div class.low={crossing.threads == 0}>
+          <dt>"Silk"</dt>
+          <dd id="silk">"{crossing.threads} of {threads_at_start}"</dd>
+        </div>
+        <div class.low={seconds_left <= warning_seconds}>
+          <dt>"Dawn in"</dt>
+          <dd id="dawn">"{seconds_left} s"</dd>
+        </div>
+        if has_lanterns {
+          <div>
+            <dt>"For the bridge"</dt>
+            <dd id="bridge">"{crossing.flock.birds_for_bridge()} birds"</dd>
+          </div>
+        }
+      </dl>
+      <button class="round" aria-label="Pause" on.click={game.pause()}>
+        <Icon name={icons.pause}/>
+      </button>
+    </header>
+    <p class="advice" role="status">{advice(crossing)}</p>
+  </div>
   <Roll birds={crossing.flock.birds} stamina={crossing.flock.stamina()}/>
-  <button class="leap for-touch" on.pointerdown={game.leap()}>"Leap"</button>
+  <div class="thumb">
+    if has_lanterns { <LetGoButton is_idle={not crossing.can_let_go()}/> }
+    <button class="leap for-touch" on.pointerdown={game.leap()}>"Leap"</button>
+  </div>
+}
+
+// A second finger makes no click, so a press counts as it lands. A click that has no count came
+// from the keyboard or a screen reader, with no press before it.
+view LetGoButton(is_idle: Bool) {
+  <button
+    class="let-go"
+    class.idle={is_idle}
+    on.pointerdown={if event.button == 0 { game.let_go_of_lantern() }}
+    on.click={if event.click_count == 0 { game.let_go_of_lantern() }}
+  >
+    "Let go"
+  </button>
 }
 
 // A mark for each bird, whose height is its strength and whose color is its job.
@@ -42,15 +75,24 @@ view Roll(birds: [Magpie], stamina: F64) {
   <div class="roll">
     <div class="marks" aria-hidden="true">
       for id, bird in birds key id {
-        <i class={job(bird)} style.height="{(15.0 + bird.stamina * 85.0).round()}%"></i>
+        <i class={mark_of(bird).name} style.height="{(15.0 + bird.stamina * 85.0).round()}%"></i>
       }
     </div>
     <p id="strength">"Flock's strength {(stamina * 100.0).round()}%"</p>
   </div>
 }
 
-fn job(bird: Magpie) -> Literal {
-  if bird.ticks_dazed > 0 { "fooled" } else if bird.is_in_place() { "holding" } else { "racing" }
+fn mark_of(bird: Magpie) -> Mark {
+  if bird.is_bearer() { return :bearing }
+  if bird.ticks_dazed > 0 { :fooled } else if bird.is_in_place() { :holding } else { :racing }
+}
+
+pub view Legend() {
+  <ul class="legend" aria-label="What the marks mean">
+    for mark in Mark.all {
+      <li><i class={mark.name}></i>{mark.meaning}</li>
+    }
+  </ul>
 }
 
 fn advice(crossing: Crossing) -> Text {

@@ -3,6 +3,7 @@ import widgets/dialog
 import ./constellation { Constellation }
 import ./crossing { Crossing, Ending }
 import ./game
+import ./gauges { Legend }
 import ./keepsake
 import ./night { Kind }
 import ./nights
@@ -12,6 +13,13 @@ pub view HowToPlay() {
     "Steer with the mouse or the arrow keys. Click or press Space to leap."
   </p>
   <p class="how for-touch">"Hold a finger where she should run. Tap Leap to leap."</p>
+}
+
+pub view AboutLanterns() {
+  <p class="how">
+    "With lanterns, each star takes birds from the bridge to carry it. "
+    "Press X or Let go to give up the newest."
+  </p>
 }
 
 // A key that's still down from the last screen mustn't press a button on this one, or close it.
@@ -43,7 +51,9 @@ pub view Pause() {
       "The birds behind her race to where they think she'll step. Steady curves help them, sudden "
       "turns fool them, and tired birds sag and slow her down."
     </p>
+    <Legend/>
     <HowToPlay/>
+    if game.scene.crossing.night.kind() == :lanterns { <AboutLanterns/> }
     <footer>
       <button class="primary" autofocus on.click={game.resume()}>"Run on"</button>
       <button on.click={game.start(game.night_number)}>"Start over"</button>

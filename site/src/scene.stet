@@ -59,6 +59,8 @@ pub fn Scene.tick(edit self, intent: Intent) -> List<Event> {
   events
 }
 
+pub fn Scene.let_go_of_lantern(edit self) { @crossing.let_go_of_lantern() }
+
 // Behind the title, the action keeps clear of the words. `card` is the top left corner of the
 // closing card, once that has come up.
 pub fn Scene.aim_camera(

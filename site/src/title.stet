@@ -1,7 +1,7 @@
 // The first screen, with a tile for each night.
 import ./atlas { Entry, Stroke }
 import ./game
-import ./menus { HowToPlay }
+import ./menus { AboutLanterns, HowToPlay }
 import ./night { Kind }
 import ./nights
 import ./ticks
@@ -25,6 +25,7 @@ pub view Title() {
       </div>
     </div>
     <HowToPlay/>
+    <AboutLanterns/>
     <nav aria-label="The seven nights">
       for number in 1..=nights.count {
         <NightTile number={number} best={game.chosen_atlas.entries.get(number)}/>
