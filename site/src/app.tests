@@ -5,6 +5,7 @@ import ./camera { Frame }
 import ./controls { Controls, Pointer }
 import ./crossing { Intent }
 import ./magpie { Magpie }
+import ./night { Kind }
 import ./nights
 import ./png_reader { read_png }
 import ./scene { Scene }
@@ -208,8 +209,8 @@ fn cross_the_arch(tab: BrowserTab, headings: [F64] = gentle_run) {
 }
 
 // The same run with no page, which says what the page ought to show.
-fn rehearse(headings: [F64], frames: Int, night: nights.Number = 1) -> Scene {
-  var scene = Scene(nights.numbered(night), screen_size), controls = Controls()
+fn rehearse(headings: [F64], frames: Int, night: nights.Number = 1, kind: Kind = :plain) -> Scene {
+  var scene = Scene(nights.numbered(night, kind: kind), screen_size), controls = Controls()
   for frame in 0..frames {
     if frame >= 28 {
       controls.follow(Pointer {
@@ -937,6 +938,66 @@ test "a second finger on Let go gives up one lantern, with no leap, while the fi
     expect stars_and_birds(tab) == "1 of 3|30 birds"
     expect color_of(tab, scene, scene.figure.feet - Vector { y: 22.0 }).r > 200
   }
+}
+
+// A lantern's paper is orange on either side of its star.
+fn has_lantern_at(tab: BrowserTab, scene: Scene, place: Vector) -> Bool {
+  [-12.0, 12.0].any(x => {
+    color = color_of(tab, scene, place + Vector { x })
+    color.r > 200 and color.b < 110
+  })
+}
+
+test "lanterns are drawn with their bearers, and a step that waits differs from one with a bird coming" {
+  set_time_limit(120s)
+  tab = open_with_lanterns()
+  tab.resize(800, 600, pixel_ratio: 2.0)
+  tab.click("Step onto the sky")
+  steer(tab, gentle_run[..4])
+  wait(1800ms)
+  scene = rehearse(gentle_run[..4], 81, kind: :lanterns)
+  flock = scene.crossing.flock
+  expect flock.lanterns.size == 3
+  for lantern in flock.lanterns { expect has_lantern_at(tab, scene, lantern.position) }
+  for bird in flock.birds.filter(bird => bird.is_bearer()) {
+    expect has_plumage_at(tab, scene.camera.to_screen(bird.position))
+  }
+
+  // A cross is bright in its middle, and a ring is hollow.
+  waiting = scene.crossing.waiting_steps()[..5]
+  coming = flock.birds.filter(bird => bird.ticks_to_arrive > 20).filter_map(bird => bird.foothold)
+  expect not coming.is_empty()
+  for step in waiting { expect color_of(tab, scene, step.place).b > 200 }
+  for step in coming {
+    expect color_of(tab, scene, step.place).b < 170
+    expect color_of(tab, scene, step.place + Vector { y: 5.0 }).r > 150
+  }
+}
+
+test "the saved picture has her lanterns round the lovers, and the longer caption" {
+  set_time_limit(120s)
+  tab = open_with_lanterns()
+  tab.resize(800, 600, pixel_ratio: 2.0)
+  tab.click("Step onto the sky")
+  steer(tab, gentle_run)
+  wait(9400ms)
+  scene = rehearse(gentle_run, 130, kind: :lanterns)
+  expect tab.texts(css(".meeting dd"))[..2] == ["{scene.crossing.steps.size}", "3 of 3"]
+  tab.click("Save picture")
+  expect becomes_true(1s, () => tab.downloads().size == 1)
+  picture = read_png(tab.downloads()[0].body)
+  frame = Frame { corner: Vector { x: 112.5, y: 112.5 }, size: Vector { x: 1575.0, y: 840.0 } }
+  camera = scene.overview(frame, Vector { x: 1800.0, y: 1200.0 })
+  for lantern in scene.crossing.flock.lanterns {
+    point = camera.to_screen(lantern.position + Vector { x: 12.0 })
+    color = picture.color_at(point.x.to_int_clamped(0, 1799), point.y.to_int_clamped(0, 1199))
+    expect color.r > 200 and color.r > color.b + 80
+  }
+
+  // The plain caption doesn't reach this far to the left.
+  expect List.filled_by(40, y => y + 1120).any(y => {
+    List.filled_by(100, x => x + 480).any(x => picture.color_at(x, y).g > 200)
+  })
 }
 
 fn is_inside(box: BoundingBox, width: Int, height: Int) -> Bool {

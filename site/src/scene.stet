@@ -3,6 +3,7 @@ import ./camera { Camera, Frame }
 import ./constellation { Constellation }
 import ./crossing { Crossing, Ending, Event, Intent }
 import ./figure { Figure }
+import ./lantern { ring_radius }
 import ./night { Night }
 import ./sparks { Spark }
 import ./ticks
@@ -103,11 +104,17 @@ fn Scene.view_of_finale(self, screen: Vector, card: Vector) -> Camera {
   Camera { center: @crossing.night.herdsman - Vector { y: 40.0 }, zoom, screen }
 }
 
-// The view that has every foothold and the lovers' bank in a frame.
+// The view that has every foothold, the lovers' bank and any ring of lanterns in a frame.
 pub fn Scene.overview(self, frame: Frame, screen: Vector) -> Camera {
   herdsman = @crossing.night.herdsman
   bank = [herdsman + Vector { x: 150.0, y: 60.0 }, herdsman - Vector { x: 60.0, y: 90.0 }]
-  camera.framing(@crossing.steps.map(step => step.place) + bank, frame, screen)
+  var places = @crossing.steps.map(step => step.place) + bank
+  if not @crossing.flock.lanterns.is_empty() {
+    corner = Vector { x: ring_radius, y: ring_radius }
+    places.extend([herdsman - corner, herdsman + corner])
+  }
+
+  camera.framing(places, frame, screen)
 }
 
 // The camera starts to pull back before there's a card to measure. style.css puts the card on the

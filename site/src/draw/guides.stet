@@ -32,6 +32,13 @@ pub fn draw_forecast(pen: Pen, game: Crossing) {
       ink.ring(pen, foothold.place, 5.0, color.css(alpha: 0.8), 1.4)
     }
   }
+
+  // A step whose bird is coming has a ring, and one that waits for a bird has a cross.
+  for step in game.waiting_steps() {
+    for arm in [Vector { x: 4.5, y: 4.5 }, Vector { x: 4.5, y: -4.5 }] {
+      ink.line(pen, [step.place - arm, step.place + arm], silver.css(alpha: 0.8), 1.8)
+    }
+  }
 }
 
 // Each foothold leaves an ember, which will be a star if she gets across.

@@ -12,6 +12,7 @@ pub Color is vector
 pub const gold = Color { red: 255.0, green: 214.0, blue: 138.0 }
 pub const silver = Color { red: 206.0, green: 222.0, blue: 255.0 }
 pub const coral = Color { red: 255.0, green: 112.0, blue: 118.0 }
+pub const jade = Color { red: 95.0, green: 224.0, blue: 168.0 }
 
 pub fn Color.blend(self, other: Color, share: F64) -> Color { self + (other - self) * share }
 

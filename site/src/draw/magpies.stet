@@ -72,7 +72,7 @@ spec fn is_drawn(bird: Magpie, lead: F64) -> Bool {
   draw_bird(place: drawn_place(bird, lead)) called
 }
 
-fn drawn_place(bird: Magpie, lead: F64) -> Vector {
+pub fn drawn_place(bird: Magpie, lead: F64) -> Vector {
   bird.position + bird.velocity * lead + Vector { y: bird.sag }
 }
 

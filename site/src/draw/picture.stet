@@ -5,6 +5,7 @@ import ../scene { Scene }
 import ./finale
 import ./guides
 import ./ink { Pen, gold }
+import ./lanterns
 import ./lovers
 import ./magpies
 import ./map
@@ -23,6 +24,12 @@ pub fn draw(pen: Pen, river: HTMLCanvasElement, scene: Scene, camera: Camera) {
         and lovers.draw_herdsman never called
         and lovers.draw_weaver never called
     }
+  }
+
+  // So are her lanterns.
+  claim lanterns.draw called
+  claim before lanterns.draw(_, _, _, _) {
+    if scene.constellation is not none and scene.share_lit() > 0.0 { finale.draw never called }
   }
 
   pen.line_cap = :round
@@ -70,6 +77,7 @@ fn draw_weather(pen: Pen, scene: Scene, camera: Camera) {
 
 fn draw_flock(pen: Pen, scene: Scene, camera: Camera) {
   ink.look_through(pen, camera)
+  lanterns.draw(pen, scene.crossing.flock, scene.time, scene.lead)
   magpies.draw(pen, scene.crossing.flock, scene.crossing.weaver.heading, scene.time, scene.lead)
   pen.restore()
 }
