@@ -24,7 +24,13 @@ pub fn save(scene: Scene) {
   frame = Frame { corner: Vector {}, size: size - Vector { y: caption_height } }.inset(75.0)
   picture.draw(pen, sky.paint_river(), scene.fully_lit(), scene.overview(frame, size))
   write(pen, figure.name, 44, size.y - 70.0, gold.css())
-  write(pen, caption(scene.crossing.night.kind(), figure.stars.size), 20, size.y - 34.0, silver.css())
+  write(
+    pen,
+    caption(scene.crossing.night.kind(), figure.stars.size),
+    20,
+    size.y - 34.0,
+    silver.css(),
+  )
 
   image = await canvas.blob("image/png") else return
   Files.download(File([image], "{figure.name}.png", type: "image/png"))

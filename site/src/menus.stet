@@ -87,14 +87,14 @@ view Meeting(figure: Constellation, crossing: Crossing) {
   next = nights.Number.of(game.night_number + 1)
 
   <section class="panel meeting">
-    <p class="how">
-      {tidings(crossing.night.kind(), game.is_new_best)}
-    </p>
+    <p class="how">{tidings(crossing.night.kind(), game.is_new_best)}</p>
     <h2>{figure.name}</h2>
     <dl>
       <div><dt>"Footholds lit"</dt><dd>"{figure.stars.size}"</dd></div>
       <div>
-        <dt>if crossing.night.kind() == :plain { "Stars gathered" } else { "Stars kept" }</dt>
+        <dt>
+          if crossing.night.kind() == :plain { "Stars gathered" } else { "Stars kept" }
+        </dt>
         <dd>"{crossing.stars_gathered()} of {crossing.night.stars.size}"</dd>
       </div>
       <div><dt>"Wrong guesses"</dt><dd>"{crossing.birds_fooled}"</dd></div>
