@@ -155,6 +155,10 @@ button.let-go.idle { opacity: 0.55 }
   .advice { font-size: 1.1rem }
   .roll { font-size: 0.75rem; left: 53% }
 }
+@media (max-height: 480px) {
+  .advice { margin-top: -1.1rem; padding-block: 0.2rem; font-size: 1rem; line-height: 1.25 }
+  .advice:empty { padding: 0 }
+}
 @media (max-width: 360px) {
   .gauges dl { column-gap: 0.6rem }
   .gauges dd { font-size: 1.1rem }

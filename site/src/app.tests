@@ -4,6 +4,7 @@ import test_tabs {
 import ./camera { Frame }
 import ./controls { Controls, Pointer }
 import ./crossing { Intent }
+import ./draw/guides { Covers }
 import ./magpie { Magpie }
 import ./night { Kind }
 import ./nights
@@ -1049,6 +1050,30 @@ test "the pause explains every color of mark, and fits the smallest windows" {
     expect tab.bounding_boxes(css("dialog h2, dialog button"))
       .all(box => is_inside(box, width, height))
   }
+}
+
+fn frame_of(tab: BrowserTab, selector: Str) -> Frame {
+  box = tab.bounding_box(css(selector))
+  Frame { corner: Vector { x: box.x, y: box.y }, size: Vector { x: box.width, y: box.height } }
+}
+
+test "the seventh night's hint doesn't hide the arrow to its first star" {
+  set_time_limit(120s)
+  (width, height) = each((1280, 720), (568, 320), (320, 568))
+  tab = open_game()
+  tab.resize(width, height)
+  tab.click(css("#night-7"))
+  wait(1s)
+
+  scene = Scene(nights.numbered(7), Vector { x: F64(width), y: F64(height) })
+  hint = frame_of(tab, ".advice")
+  point = guides.bearing(scene.camera, scene.crossing.night.stars[0], covers: Covers {
+    words: hint,
+  }) else panic("there's no arrow")
+
+  expect hint.size.y > 20.0 and point.y - 30.0 > hint.far_corner().y
+  expect tab.color_at(css("canvas"), point.x, point.y)
+    == TestColor { r: 255, g: 214, b: 138, a: 255 }
 }
 
 test "random use never breaks the page" {

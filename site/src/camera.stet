@@ -25,6 +25,8 @@ pub fn following(weaver: Weaver, screen: Vector) -> Camera {
 // A part of the screen.
 pub data Frame { corner: Vector, size: Vector }
 
+pub fn Frame.far_corner(self) -> Vector { @corner + @size }
+
 pub fn Frame.inset(self, margin: F64) -> Frame {
   size = Vector { x: max(1.0, @size.x - 2.0 * margin), y: max(1.0, @size.y - 2.0 * margin) }
   Frame { corner: @corner + (@size - size) / 2.0, size }

@@ -2,6 +2,7 @@
 import page
 import storage
 import ./atlas { Atlas, Entry }
+import ./camera { Frame }
 import ./controls { Controls, Pointer }
 import ./melody
 import ./night { Kind }
@@ -29,7 +30,12 @@ live wants_lanterns = storage.slot("wants_lanterns", false)
 
 // What the title's switch is at. Another tab can change it, so a crossing keeps a kind of its own.
 pub live chosen_kind: Kind = if @wants_lanterns.value { :lanterns } else { :plain }
-pub live chosen_atlas = if @chosen_kind == :plain { @plain_atlas.value } else { @lantern_atlas.value }
+
+pub live chosen_atlas = if @chosen_kind == :plain {
+  @plain_atlas.value
+} else {
+  @lantern_atlas.value
+}
 
 var controls = Controls()
 var pilot = Pilot()
@@ -107,8 +113,14 @@ pub fn advance(seconds: F64) {
 // fonts.
 fn card_corner() -> Vector? {
   if @scene.ending_to_show() is none { return none }
-  card = try page.rect(".meeting")
-  Vector { x: card.x, y: card.y }
+  box_of(".meeting")?.corner
+}
+
+// Where an element of the page is, if it's there.
+pub fn box_of(selector: Str) -> Frame? {
+  box = try page.rect(selector)
+  if box.height == 0.0 { return none }
+  Frame { corner: Vector { x: box.x, y: box.y }, size: Vector { x: box.width, y: box.height } }
 }
 
 fn tick() {

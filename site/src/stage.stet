@@ -1,6 +1,7 @@
 // The canvas, which fills the window, and the loop that draws on it.
 import browser
 import ./controls { Pointer }
+import ./draw/guides { Covers }
 import ./draw/ink { Pen }
 import ./draw/picture
 import ./draw/sky
@@ -39,7 +40,14 @@ fn animate(canvas: HTMLCanvasElement) {
     last_frame = now
     fit_to_window(canvas, pen)
     picture.draw(pen, river, game.scene, game.scene.camera)
-    if game.is_under_way { picture.draw_directions(pen, game.scene) }
+    if game.is_under_way { picture.draw_directions(pen, game.scene, covers()) }
+  }
+}
+
+fn covers() -> Covers {
+  Covers {
+    words: game.box_of(".advice") else game.box_of(".gauges dl"),
+    buttons: game.box_of(".thumb"),
   }
 }
 

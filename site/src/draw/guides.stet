@@ -1,9 +1,16 @@
 // What helps her find the way: the stars to gather, the birds' guess, and her own trail.
 import browser
-import ../camera { Camera }
+import ../camera { Camera, Frame }
 import ../crossing { Crossing }
 import ../vector { Vector }
 import ./ink { Pen, coral, gold, silver }
+
+// An arrow's tip is 30 pixels from its middle.
+const arrow_room = 32.0
+
+// What the page lays over the sky: the lowest of the words along the top, and the buttons in the
+// bottom right corner.
+pub data Covers { words: Frame? = none, buttons: Frame? = none }
 
 // The next star to gather is the brightest, and has a ring round it.
 pub fn draw_stars(pen: Pen, game: Crossing, camera: Camera, time: F64) {
@@ -50,9 +57,9 @@ pub fn draw_embers(pen: Pen, game: Crossing, camera: Camera) {
 }
 
 // Arrows at the edge of the screen point to the herdsman and the next star, when they're off it.
-pub fn draw_bearings(pen: Pen, game: Crossing, camera: Camera) {
-  if bearing(camera, game.night.herdsman) is some(point) {
-    draw_arrow(pen, point, camera, "#86d0c0")
+pub fn draw_bearings(pen: Pen, game: Crossing, camera: Camera, covers: Covers) {
+  if bearing(camera, game.night.herdsman, covers: covers) is some(point) {
+    draw_arrow(pen, point, camera.to_screen(game.night.herdsman), "#86d0c0")
     pen.save()
     pen.translate(point.x, point.y)
     ink.disc(pen, Vector { y: 3.0 }, 5.0, "#ffe6cf")
@@ -61,26 +68,36 @@ pub fn draw_bearings(pen: Pen, game: Crossing, camera: Camera) {
   }
 
   star = game.stars.next() else return
-  point = bearing(camera, star) else return
-  draw_arrow(pen, point, camera, gold.css())
+  point = bearing(camera, star, covers: covers) else return
+  draw_arrow(pen, point, camera.to_screen(star), gold.css())
   ink.sparkle(pen, point, 11.0, gold.css())
 }
 
-// Where the line to a place meets a frame just inside the screen, which clears the gauges.
-fn bearing(camera: Camera, place: Vector) -> Vector? {
+// Where the line to a place meets a frame just inside the screen, which clears what covers it.
+pub fn bearing(camera: Camera, place: Vector, covers: Covers = Covers {}) -> Vector? {
   if camera.shows(place, 50.0) { return none }
-  middle = camera.screen / 2.0
+  top = max(92.0, (covers.words?.far_corner().y else 0.0) + arrow_room)
+  half = Vector {
+    x: max(1.0, camera.screen.x / 2.0 - 38.0),
+    y: max(1.0, (camera.screen.y - 92.0 - top) / 2.0),
+  }
+
+  middle = Vector { x: camera.screen.x / 2.0, y: top + half.y }
   way = camera.to_screen(place) - middle
-  middle
-    + way / max(way.x.abs() / max(1.0, middle.x - 38.0), way.y.abs() / max(1.0, middle.y - 92.0))
+  var point = middle + way / max(way.x.abs() / half.x, way.y.abs() / half.y)
+  if covers.buttons is some(buttons) and point.y > buttons.corner.y - arrow_room {
+    point.x = min(point.x, buttons.corner.x - arrow_room)
+  }
+
+  point
 }
 
-fn draw_arrow(pen: Pen, point: Vector, camera: Camera, color: Str) {
+fn draw_arrow(pen: Pen, point: Vector, target: Vector, color: Str) {
   ink.disc(pen, point, 17.0, "rgb(9 13 44 / 0.7)")
   ink.ring(pen, point, 17.0, color, 1.2)
   pen.save()
   pen.translate(point.x, point.y)
-  pen.rotate((point - camera.screen / 2.0).angle())
+  pen.rotate((target - point).angle())
   ink.shape(pen, "M20 -7L30 0L20 7Z", color)
   pen.restore()
 }
@@ -90,4 +107,26 @@ test "a bearing points at a place that's off the screen, and not at one that's o
   expect bearing(camera, Vector { x: 300.0 }) is none
   expect bearing(camera, Vector { x: 1600.0, y: 400.0 }) == Vector { x: 838.0, y: 392.0 }
   expect bearing(camera, Vector { y: -400.0 }) == Vector { x: 438.0, y: 92.0 }
+}
+
+test "whichever way it points, an arrow is on the screen, below the hint and clear of the buttons" (
+  extra_width: u8,
+  extra_height: u8,
+  hint_bottom: u8,
+  way: u8,
+  is_wide: Bool,
+) {
+  least = if is_wide { Vector { x: 568.0, y: 320.0 } } else { Vector { x: 320.0, y: 568.0 } }
+  screen = least + Vector { x: F64(extra_width), y: F64(extra_height) } * 7.0
+  hint = Frame { corner: Vector {}, size: Vector { x: screen.x, y: F64(hint_bottom) } }
+  buttons = Frame {
+    corner: screen - Vector { x: 104.0, y: 158.0 },
+    size: Vector { x: 88.0, y: 142.0 },
+  }
+
+  camera = Camera { center: Vector {}, zoom: 1.0, screen }
+  place = Vector { x: F64(way).cos(), y: F64(way).sin() } * 3000.0
+  point = bearing(camera, place, covers: Covers { words: hint, buttons }) else panic("no arrow")
+  expect 30.0 < point.x < screen.x - 30.0 and F64(hint_bottom) + 30.0 < point.y < screen.y - 30.0
+  expect point.x + 30.0 < buttons.corner.x or point.y + 30.0 < buttons.corner.y
 }

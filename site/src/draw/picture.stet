@@ -54,9 +54,9 @@ pub fn draw(pen: Pen, river: HTMLCanvasElement, scene: Scene, camera: Camera) {
   }
 }
 
-pub fn draw_directions(pen: Pen, scene: Scene) {
+pub fn draw_directions(pen: Pen, scene: Scene, covers: guides.Covers) {
   map.draw(pen, scene.crossing, scene.camera.screen)
-  guides.draw_bearings(pen, scene.crossing, scene.camera)
+  guides.draw_bearings(pen, scene.crossing, scene.camera, covers)
 }
 
 // All of this clears away when the lovers meet.
