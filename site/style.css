@@ -42,22 +42,24 @@ button.primary { background: var(--gold); color: #1b1438; font-weight: 700 }
 
 /* The title */
 
+/* game.stet measures .room, which is empty, and the camera keeps the weaver in it. */
 .title {
   position: absolute;
   inset: 0;
-  display: flex;
-  flex-direction: column;
-  align-items: start;
-  gap: 1.1rem;
+  display: grid;
+  grid-template: "words room" 1fr "nights nights" max-content / min(31rem, 64%) minmax(0, 1fr);
+  gap: var(--title-gap);
   padding: clamp(1.25rem, 7vh, 4.5rem) clamp(1.25rem, 5vw, 4.5rem) 1.25rem;
   overflow: auto;
   background: linear-gradient(100deg, rgb(9 13 44 / 0.8), transparent 55%);
+  --title-gap: 1.1rem;
 }
+.words { grid-area: words; display: flex; flex-direction: column; gap: var(--title-gap) }
+.room { grid-area: room }
 .title h1 { font-size: clamp(2.4rem, min(6vw, 11vh), 4.6rem) }
 .title h1 small { display: block; color: var(--paper); font-size: 0.45em; font-style: italic }
-.title > * { flex: none }
 .title p { max-width: 27rem }
-.title nav { display: flex; gap: 0.6rem; max-width: 100%; margin-top: auto; padding: 4px; overflow-x: auto }
+.title nav { grid-area: nights; display: flex; gap: 0.6rem; padding: 4px; overflow-x: auto }
 
 .choices { display: flex; flex-wrap: wrap; align-items: center; gap: 0.4rem 0.8rem }
 .kinds { display: flex; border: 1px solid var(--edge); border-radius: 2rem; background: var(--glass) }
@@ -84,12 +86,30 @@ button.night {
 .night small.name { color: var(--gold); font-style: italic }
 
 @media (orientation: portrait) {
-  .title { background: linear-gradient(rgb(9 13 44 / 0.9) 25%, transparent 60%) }
+  .title {
+    grid-template: "words" max-content "room" minmax(4.5rem, 1fr) "nights" max-content / minmax(0, 1fr);
+    background: linear-gradient(rgb(9 13 44 / 0.9) 25%, transparent 60%);
+  }
 }
-@media (max-height: 480px) {
-  .title { gap: 0.5rem; font-size: 0.95rem }
-  .title p { max-width: 31rem }
-  .night svg { width: 3.4rem; height: 2.1rem }
+@media (max-height: 680px), (max-width: 480px) {
+  .title { padding-block: 1.25rem 0.5rem; font-size: 1rem; line-height: 1.35; --title-gap: 0.6rem }
+  .title .how { font-size: 0.9rem }
+  .choices button { padding-inline: 0.8rem; font-size: 1rem }
+}
+@media (max-height: 480px), (max-height: 680px) and (max-width: 480px) {
+  .title { padding: 0.6rem 0.75rem 0.2rem; font-size: 0.9rem; line-height: 1.22; --title-gap: 0.35rem }
+  .title h1 { font-size: 2rem }
+  .title p { max-width: none }
+  .title .how { font-size: 0.82rem }
+  .choices { column-gap: 0.5rem }
+  .choices button { padding-inline: 0.65rem; font-size: 0.95rem }
+  button.night { flex-basis: 8.8rem; padding-block: 0.25rem; font-size: 0.9rem; line-height: 1.2 }
+  .night svg { width: 3.4rem; height: 2.1rem; margin: 0 }
+}
+@media (max-height: 380px) {
+  .title h1 { font-size: 1.7rem }
+  .title h1 small { display: inline; font-size: 0.6em }
+  .night svg { height: 1.5rem }
 }
 
 /* The gauges let the pointer through to the sky. */

@@ -8,6 +8,7 @@ import ./draw/guides { Covers }
 import ./magpie { Magpie }
 import ./night { Kind }
 import ./nights
+import ./pilot { Pilot }
 import ./png_reader { read_png }
 import ./scene { Scene }
 import ./vector { Vector }
@@ -1074,6 +1075,31 @@ test "the seventh night's hint doesn't hide the arrow to its first star" {
   expect hint.size.y > 20.0 and point.y - 30.0 > hint.far_corner().y
   expect tab.color_at(css("canvas"), point.x, point.y)
     == TestColor { r: 255, g: 214, b: 138, a: 255 }
+}
+
+test "the title's words keep clear of the weaver, and its buttons are in the window" {
+  set_time_limit(120s)
+  (width, height) = each((844, 390), (568, 320), (320, 568), (568, 568), (1280, 720))
+  tab = open_blank_tab()
+  tab.resize(width, height)
+  tab.set_frame_rate(5)
+  tab.visit("/")
+  wait(4s)
+  room = tab.bounding_box(css(".room"))
+  expect is_inside(room, width, height) and room.width > 150.0 and room.height >= 72.0
+  for box in tab.bounding_boxes(css(".title h1, .title p, .choices button, #night-1")) {
+    expect is_inside(box, width, height) and not box.overlaps(room)
+  }
+
+  // Her pink robe is in the room, where the same run with no page has it.
+  window = Vector { x: F64(width), y: F64(height) }
+  var scene = Scene(nights.numbered(2), window), pilot = Pilot()
+  for _ in 0..19 {
+    for _ in 0..scene.pass(0.2) { _ = scene.tick(pilot.decide(scene.crossing)) }
+    scene.aim_camera(0.2, window, true, room: frame_of(tab, ".room"))
+  }
+
+  expect color_of(tab, scene, scene.figure.feet - Vector { y: 22.0 }).r > 200
 }
 
 test "random use never breaks the page" {

@@ -47,6 +47,16 @@ pub fn framing(places: [Vector], frame: Frame, screen: Vector) -> Camera {
   Camera { center: low.blend(high, 0.5) - off_center / zoom, zoom, screen }
 }
 
+// Pulls back and shifts, by no more than it has to, until all that's within `reach` of a place, across
+// and down, is in the frame.
+pub fn Camera.keep_in(edit self, frame: Frame, place: Vector, reach: Vector) {
+  point = @to_screen(place)
+  @zoom = min(@zoom, min(frame.size.x / reach.x, frame.size.y / reach.y) / 2.0)
+  (low, high) = (frame.corner + reach * @zoom, frame.far_corner() - reach * @zoom)
+  kept = Vector { x: max(low.x, min(point.x, high.x)), y: max(low.y, min(point.y, high.y)) }
+  @center = place - (kept - @screen / 2.0) / @zoom
+}
+
 // Moves part of the way to another view, lagging behind it by about `lag` seconds.
 pub fn Camera.chase(edit self, target: Camera, seconds: F64, lag: F64) {
   share = 1.0 - (-seconds / lag).exp()

@@ -106,7 +106,11 @@ pub fn advance(seconds: F64) {
     for _ in 0..@scene.pass(seconds) { tick() }
   }
 
-  @scene.aim_camera(seconds, window_size(), @screen == :title, card: card_corner())
+  @scene.aim_camera(seconds, window_size(), @screen == :title, card: card_corner(), room: title_room())
+}
+
+fn title_room() -> Frame? {
+  if @screen == :title { box_of(".room") } else { none }
 }
 
 // The closing card's height depends on the constellation's name, the window and the browser's

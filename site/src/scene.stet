@@ -19,6 +19,9 @@ const lingering_seconds = 1.8
 const embrace_seconds = 1.5
 const lighting_seconds = 3.2
 
+// She and her ribbons stay within this of her waist, across and down, as she runs behind the title.
+const weaver_reach = Vector { x: 140.0, y: 115.0 }
+
 pub type Scene {
   pub readonly crossing: Crossing,
   pub readonly figure: Figure,
@@ -62,14 +65,15 @@ pub fn Scene.tick(edit self, intent: Intent) -> List<Event> {
 
 pub fn Scene.let_go_of_lantern(edit self) { @crossing.let_go_of_lantern() }
 
-// Behind the title, the action keeps clear of the words. `card` is the top left corner of the
-// closing card, once that has come up.
+// Behind the title, she stays in `room`, which its words leave empty. `card` is the top left corner
+// of the closing card, once that has come up.
 pub fn Scene.aim_camera(
   edit self,
   seconds: F64,
   screen: Vector,
   is_behind_title: Bool,
   card: Vector? = none,
+  room: Frame? = none,
 ) {
   if @constellation is not none and not is_behind_title {
     @camera.chase(@view_of_finale(screen, card else likely_card(screen)), seconds, 0.55)
@@ -82,6 +86,7 @@ pub fn Scene.aim_camera(
   }
 
   @camera.chase(target, seconds, 0.35)
+  if room is some(frame) { @camera.keep_in(frame, @figure.waist(), weaver_reach) }
 }
 
 fn Scene.view_of_weaver(self, screen: Vector) -> Camera {

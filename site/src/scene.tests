@@ -60,3 +60,28 @@ test "however tall the card is, the view settles with every star on the screen a
     expect point.x + 14.0 < card.x or point.y + 14.0 < card.y
   }
 }
+
+test "behind the title, she and her ribbons never leave the room that its words leave" {
+  (screen, corner, size) = each(
+    ((1280.0, 720.0), (578.0, 50.0), (638.0, 500.0)),
+    ((844.0, 390.0), (514.0, 10.0), (318.0, 290.0)),
+    ((568.0, 320.0), (366.0, 10.0), (190.0, 220.0)),
+    ((320.0, 568.0), (12.0, 390.0), (296.0, 72.0)),
+  )
+
+  (window, room) = (at(screen), Frame { corner: at(corner), size: at(size) })
+  var scene = Scene(nights.numbered(2), window), pilot = Pilot()
+  while scene.ending_to_show() is none {
+    _ = scene.tick(pilot.decide(scene.crossing))
+    _ = scene.pass(ticks.length)
+    scene.aim_camera(ticks.length, window, true, room: room)
+    body = [scene.figure.feet, scene.figure.feet - Vector { y: 90.0 }]
+    for place in scene.figure.ribbons.flat_map(ribbon => ribbon) + body {
+      point = scene.camera.to_screen(place)
+      expect room.corner.x < point.x < room.far_corner().x
+      expect room.corner.y < point.y < room.far_corner().y
+    }
+  }
+}
+
+fn at(pair: (F64, F64)) -> Vector { Vector { x: pair.0, y: pair.1 } }

@@ -10,22 +10,25 @@ pub view Title() {
   next = game.chosen_atlas.next_night()
 
   <section class="title">
-    <h1><small>"A Bridge of "</small>"Forty Magpies"</h1>
-    <p>
-      "Each year, magpies bridge the river of stars so that the weaver can meet the herdsman. "
-      "This year only forty came. Run, and they'll race ahead to where they think you'll step."
-    </p>
-    <div class="choices">
-      <button class="primary" autofocus on.click={game.start(next)}>
-        if next == 1 { "Step onto the sky" } else { "Go on to night {next}" }
-      </button>
-      <div class="kinds" role="group" aria-label="Kind of crossing">
-        <KindButton kind={:plain} label="Plain"/>
-        <KindButton kind={:lanterns} label="Lanterns"/>
+    <div class="words">
+      <h1><small>"A Bridge of "</small>"Forty Magpies"</h1>
+      <p>
+        "Each year, magpies bridge the river of stars so that the weaver can meet the herdsman. "
+        "This year only forty came. Run, and they'll race ahead to where they think you'll step."
+      </p>
+      <div class="choices">
+        <button class="primary" autofocus on.click={game.start(next)}>
+          if next == 1 { "Step onto the sky" } else { "Go on to night {next}" }
+        </button>
+        <div class="kinds" role="group" aria-label="Kind of crossing">
+          <KindButton kind={:plain} label="Plain"/>
+          <KindButton kind={:lanterns} label="Lanterns"/>
+        </div>
       </div>
+      <HowToPlay/>
+      <AboutLanterns/>
     </div>
-    <HowToPlay/>
-    <AboutLanterns/>
+    <div class="room"></div>
     <nav aria-label="The seven nights">
       for number in 1..=nights.count {
         <NightTile number={number} best={game.chosen_atlas.entries.get(number)}/>
