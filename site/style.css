@@ -226,7 +226,7 @@ dialog.panel p:not(.how) { color: inherit }
   top: 50%;
   right: 20px;
   width: 340px;
-  max-height: calc(100% - 1rem);
+  max-height: calc(100% - 8rem);
   padding: 1.2rem;
   overflow: auto;
   translate: 0 -50%;
@@ -240,8 +240,15 @@ dialog.panel p:not(.how) { color: inherit }
 .meeting button:last-child:nth-child(odd) { grid-column: span 2 }
 .meeting button { padding-inline: 0.5rem }
 
+/* The card stays below the sound button, or left of it where the window is too short for that. */
 @media (orientation: portrait) {
-  .meeting { inset: auto 0 10px; margin-inline: auto; max-width: calc(100% - 20px); translate: none }
+  .meeting { inset: auto 0 10px; margin-inline: auto; max-width: calc(100% - 20px); max-height: calc(100% - 4rem - 10px); translate: none }
+}
+@media (orientation: landscape) and (max-height: 540px) {
+  .meeting { right: 4rem; width: calc(360px - 4rem); max-height: calc(100% - 1rem); padding: 0.6rem 0.8rem; line-height: 1.25 }
+  .meeting h2 { font-size: 1.5rem }
+  .meeting dl, .meeting footer { gap: 0.35rem; margin-top: 0.5rem }
+  .meeting dd { font-size: 1.2rem }
 }
 
 @keyframes appear { from { opacity: 0 } }

@@ -559,7 +559,7 @@ fn plan_run(night: nights.Number, places: [Vector], window: Vector) -> (Scene, L
   (scene, points)
 }
 
-test "the card covers no star of a tall constellation with a long name, in any window" {
+test "the card, the sound button and a tall constellation with a long name keep clear, in any window" {
   set_time_limit(240s)
   way = [(600.0, -600.0), (700.0, -1100.0), (500.0, -600.0)].map(((x, y)) => Vector { x, y })
   var (scene, points) = plan_run(7, way, Vector { x: 320.0, y: 568.0 })
@@ -577,16 +577,25 @@ test "the card covers no star of a tall constellation with a long name, in any w
   wait(4s)
   name = css(".meeting h2")
   expect tab.texts(name) == ["The Mended Love Knot"] and tab.bounding_box(name).height > 60.0
-  for (width, height) in [(320, 568), (568, 568), (569, 568), (568, 320)] {
+  for (width, height) in [(320, 568), (568, 568), (569, 568), (844, 541), (568, 320)] {
     tab.resize(width, height)
     wait(4s)
     card = tab.bounding_box(css(".meeting"))
     window = Vector { x: F64(width), y: F64(height) }
-    scene.aim_camera(60.0, window, false, card: Vector { x: card.x, y: card.y })
+    button = frame_of(tab, ".sound")
+    expect not card.overlaps(tab.bounding_box(css(".sound")))
+    scene.aim_camera(
+      60.0,
+      window,
+      false,
+      card: Vector { x: card.x, y: card.y },
+      sound_button: button,
+    )
     for i, star in figure.stars {
       // A bright star's points reach 14 pixels from its middle.
       point = scene.camera.to_screen(star)
       expect point.x + 14.0 < card.x or point.y + 14.0 < card.y
+      expect point.x + 14.0 < button.corner.x or point.y - 14.0 > button.far_corner().y
       if figure.is_bright(i) and i < figure.stars.size - 1 { expect is_lit(tab, point) }
     }
   }
@@ -857,6 +866,11 @@ test "a star takes ten birds on the first night, dawn comes at 25 s, and she can
   expect shown(tab, "#dawn") == "1 s"
   wait(2400ms)
   expect tab.is_visible("Dawn came first")
+  for (width, height) in [(568, 320), (320, 568)] {
+    tab.resize(width, height)
+    expect not tab.bounding_box(css(".parting")).overlaps(tab.bounding_box(css(".sound")))
+  }
+
   expect tab.stored_keys(:local) == ["wants_lanterns"]
   tab.click("Try again")
   expect tab.texts(css(".gauges dd")) == ["0 of 3", "3 of 3", "25 s", "40 birds"]

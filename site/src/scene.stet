@@ -66,17 +66,19 @@ pub fn Scene.tick(edit self, intent: Intent) -> List<Event> {
 pub fn Scene.let_go_of_lantern(edit self) { @crossing.let_go_of_lantern() }
 
 // Behind the title, she stays in `room`, which its words leave empty. `card` is the top left corner
-// of the closing card, once that has come up.
+// of the closing card, once that has come up, and `sound_button` is in the top right corner.
 pub fn Scene.aim_camera(
   edit self,
   seconds: F64,
   screen: Vector,
   is_behind_title: Bool,
   card: Vector? = none,
+  sound_button: Frame? = none,
   room: Frame? = none,
 ) {
   if @constellation is not none and not is_behind_title {
-    @camera.chase(@view_of_finale(screen, card else likely_card(screen)), seconds, 0.55)
+    finale = @view_of_finale(screen, card else likely_card(screen), sound_button)
+    @camera.chase(finale, seconds, 0.55)
     return
   }
 
@@ -103,8 +105,15 @@ fn room_for_title(screen: Vector) -> Vector {
   if screen.x > screen.y { Vector { x: screen.x * 0.24 } } else { Vector { y: screen.y * 0.12 } }
 }
 
-fn Scene.view_of_finale(self, screen: Vector, card: Vector) -> Camera {
-  if @seconds_since_end >= embrace_seconds { return @overview(beside(card, screen), screen) }
+fn Scene.view_of_finale(self, screen: Vector, card: Vector, sound_button: Frame?) -> Camera {
+  if @seconds_since_end >= embrace_seconds {
+    (left, below) = clear_of(beside(card, screen), sound_button)
+    margin = min(screen.x, screen.y) * 0.09
+    (first, second) =
+      (@overview(left.inset(margin), screen), @overview(below.inset(margin), screen))
+    return if first.zoom >= second.zoom { first } else { second }
+  }
+
   zoom = camera.following(@crossing.weaver, screen).zoom * 1.6
   Camera { center: @crossing.night.herdsman - Vector { y: 40.0 }, zoom, screen }
 }
@@ -136,7 +145,15 @@ fn beside(card: Vector, screen: Vector) -> Frame {
     Vector { ..screen, y: card.y }
   }
 
-  Frame { corner: Vector {}, size }.inset(min(screen.x, screen.y) * 0.09)
+  Frame { corner: Vector {}, size }
+}
+
+// The part of a frame at the screen's top left that's left of the button, and the part below it.
+fn clear_of(frame: Frame, button: Frame?) -> (Frame, Frame) {
+  box = button else return (frame, frame)
+  drop = Vector { y: box.far_corner().y }
+  left = Frame { ..frame, size: Vector { ..frame.size, x: min(frame.size.x, box.corner.x) } }
+  (left, Frame { corner: drop, size: frame.size - drop })
 }
 
 // How much of the constellation has lit, from 0 to 1.

@@ -34,7 +34,7 @@ test "a picture that's saved before the stars have lit has them all lit" {
   expect scene.share_lit() == 0.0 and scene.fully_lit().share_lit() == 1.0
 }
 
-test "however tall the card is, the view settles with every star on the screen and clear of it" (
+test "however tall the card is, every star settles on the screen, clear of it and the sound button" (
   extra_width: u8,
   extra_height: u8,
   extra_card: u8,
@@ -53,11 +53,17 @@ test "however tall the card is, the view settles with every star on the screen a
   }
 
   var scene = at_the_meeting(night, screen).fully_lit()
-  scene.aim_camera(60.0, screen, false, card: card)
+  button = Frame {
+    corner: Vector { x: screen.x - 56.0, y: 12.0 },
+    size: Vector { x: 44.0, y: 44.0 },
+  }
+
+  scene.aim_camera(60.0, screen, false, card: card, sound_button: button)
   for step in scene.crossing.steps {
     point = scene.camera.to_screen(step.place)
     expect 0.0 < point.x < screen.x and 0.0 < point.y < screen.y
     expect point.x + 14.0 < card.x or point.y + 14.0 < card.y
+    expect point.x + 28.0 < screen.x - 56.0 or point.y - 28.0 > 56.0
   }
 }
 
