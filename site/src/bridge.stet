@@ -26,22 +26,33 @@ pub fn tend(edit birds: Flock, weaver: Weaver, expected: [Foothold], night: Nigh
   proved require is_just_ahead(expected, weaver)
   spec before = old birds.birds
   claim birds.carrier == old birds.carrier and carrier_stayed(old birds, birds)
+  claim bearers_stayed(old birds, birds)
 
-  // The birds that she has passed come free, so there's always one for each expected step.
-  claim every id, bird in birds.birds { birds.carrier == id or is_needed(bird, weaver, expected) }
-  claim if 0.0 <= weaver.distance <= 1e6 {
+  // The birds that she has passed come free, so with no lantern there's one for each expected step.
+  claim every id, bird in birds.birds {
+    birds.carrier == id or is_needed(bird, weaver, expected, birds.lanterns.size > 0)
+  }
+
+  claim if birds.lanterns.is_empty() and 0.0 <= weaver.distance <= 1e6 {
     every step in expected { birds.has_foothold(step.number) }
+  }
+
+  // A step waits only if no bird is free, and none has just been sent further ahead.
+  claim has_bird_for_each(birds, expected)
+  claim every id, bird in birds.birds {
+    has_kept(before[id], bird, weaver, night) or skips_no_step(bird, birds, expected)
   }
 
   // A bird's foothold is either the one that it had, or a new one for which it was the right bird.
   claim every id, bird in birds.birds {
-    bird.is_free() or has_kept(before[id], bird, weaver, night) or is_sent(bird, expected)
+    bird.foothold is none or has_kept(before[id], bird, weaver, night) or is_sent(bird, expected)
   }
 
   claim every a, sent in birds.birds {
     every b, other in birds.birds {
       has_kept(before[a], sent, weaver, night)
         or has_kept(before[b], other, weaver, night)
+        or other.is_bearer()
         or is_served_first(sent, other)
     }
   }
@@ -50,14 +61,17 @@ pub fn tend(edit birds: Flock, weaver: Weaver, expected: [Foothold], night: Nigh
   for id in 0..flock.size {
     invariant every later in id..flock.size { identical(birds.birds[later], before[later]) }
     invariant every done in 0..id {
-      birds.birds[done].is_free() or has_kept(before[done], birds.birds[done], weaver, night)
+      birds.birds[done].foothold is none or has_kept(before[done], birds.birds[done], weaver, night)
     }
 
     if review(edit birds, id, weaver, expected, night) == :fooled { fooled.push(id) }
   }
 
   give_out(edit birds, expected)
-  proof if 0.0 <= weaver.distance <= 1e6 { forty_are_enough(birds, weaver, expected) }
+  proof if birds.lanterns.is_empty() and 0.0 <= weaver.distance <= 1e6 {
+    forty_are_enough(birds, weaver, expected)
+  }
+
   fooled
 }
 
@@ -65,8 +79,12 @@ pub fn tend(edit birds: Flock, weaver: Weaver, expected: [Foothold], night: Nigh
 fn give_out(edit birds: Flock, expected: [Foothold]) {
   proved require is_nearest_first(expected)
   spec before = old birds.birds
-  claim birds.carrier == old birds.carrier
+  claim birds.carrier == old birds.carrier and bearers_stayed(old birds, birds)
   claim has_bird_for_each(birds, expected)
+  claim every id, bird in birds.birds {
+    identical(bird, before[id]) or skips_no_step(bird, birds, expected)
+  }
+
   claim every id, bird in birds.birds {
     identical(bird, before[id]) or (before[id].is_free() and is_sent(bird, expected))
   }
@@ -98,8 +116,9 @@ fn review(
 ) -> Verdict {
   spec before = old birds.birds
   claim birds.carrier == old birds.carrier and carrier_stayed(old birds, birds)
-  claim birds.birds[id].is_free() or has_kept(before[id], birds.birds[id], weaver, night)
-  claim birds.carrier == id or is_needed(birds.birds[id], weaver, expected)
+  claim bearers_stayed(old birds, birds)
+  claim birds.birds[id].foothold is none or has_kept(before[id], birds.birds[id], weaver, night)
+  claim birds.carrier == id or is_needed(birds.birds[id], weaver, expected, birds.lanterns.size > 0)
   claim every other in 0..flock.size { other == id or identical(birds.birds[other], before[other]) }
 
   if birds.carrier == id { return :right }
@@ -143,10 +162,11 @@ pub spec fn is_just_ahead(steps: [Foothold], weaver: Weaver) -> Bool {
   every step in steps { 0 <= step.number - next_number(weaver) < 19 }
 }
 
-// If the bird has a foothold, it's an expected step, or else no more than seven strides behind her.
-spec fn is_needed(bird: Magpie, weaver: Weaver, expected: [Foothold]) -> Bool {
+// If the bird has a foothold, it's an expected step, or else no more than seven strides behind her,
+// or three while she has a lantern.
+spec fn is_needed(bird: Magpie, weaver: Weaver, expected: [Foothold], has_lantern: Bool) -> Bool {
   if bird.foothold is some(held) {
-    -224.0 <= distance_ahead(weaver, held.number) < 0.0
+    (if has_lantern { -96.0 } else { -224.0 }) <= distance_ahead(weaver, held.number) < 0.0
       or any step in expected { step.number == held.number }
   }
 }
@@ -155,6 +175,15 @@ spec fn is_needed(bird: Magpie, weaver: Weaver, expected: [Foothold]) -> Bool {
 spec fn has_bird_for_each(birds: Flock, expected: [Foothold]) -> Bool {
   (every step in expected { birds.has_foothold(step.number) })
     or every bird in birds.birds { not bird.is_free() }
+}
+
+// Every step that's nearer than this bird's has a bird too.
+spec fn skips_no_step(bird: Magpie, birds: Flock, expected: [Foothold]) -> Bool {
+  if bird.foothold is some(held) {
+    every step in expected {
+      step.number >= held.number or birds.has_foothold(step.number)
+    }
+  }
 }
 
 // The bird has just set off for one of the expected steps.
@@ -205,8 +234,11 @@ proof fn shuffle_is_slow(from: Vector, error: Vector, ahead: F64) {
 
 // Nineteen birds ahead of her, nine behind and one underfoot leave some to spare.
 proof fn forty_are_enough(birds: Flock, weaver: Weaver, expected: [Foothold]) {
-  require 0.0 <= weaver.distance <= 1e6, is_just_ahead(expected, weaver)
-  require every id, bird in birds.birds { birds.carrier == id or is_needed(bird, weaver, expected) }
+  require 0.0 <= weaver.distance <= 1e6, is_just_ahead(expected, weaver), birds.lanterns.is_empty()
+  require every id, bird in birds.birds {
+    birds.carrier == id or is_needed(bird, weaver, expected, false)
+  }
+
   claim any bird in birds.birds { bird.is_free() }
 
   if every bird in birds.birds { not bird.is_free() } {

@@ -47,8 +47,8 @@ pub fn framing(places: [Vector], frame: Frame, screen: Vector) -> Camera {
   Camera { center: low.blend(high, 0.5) - off_center / zoom, zoom, screen }
 }
 
-// Pulls back and shifts, by no more than it has to, until all that's within `reach` of a place, across
-// and down, is in the frame.
+// Pulls back and shifts, by no more than it has to, until all that's within `reach` of a place,
+// across and down, is in the frame.
 pub fn Camera.keep_in(edit self, frame: Frame, place: Vector, reach: Vector) {
   point = @to_screen(place)
   @zoom = min(@zoom, min(frame.size.x / reach.x, frame.size.y / reach.y) / 2.0)

@@ -1,6 +1,8 @@
 // One try at crossing the sky, from her bank to his.
 import ./bridge
-import ./flock { BirdId, Flock, can_bear, carrier_stayed, has_flown, is_at_foothold, none_moved }
+import ./flock {
+  BirdId, Flock, bearers_stayed, can_bear, carrier_stayed, has_flown, is_at_foothold, none_moved,
+}
 import ./forecast { Forecast, distance_ahead, next_number, stride }
 import ./lantern
 import ./magpie { Foothold, Magpie }
@@ -86,6 +88,14 @@ pub type Crossing {
     if @flock.carrier == id or bird.has_carried { has_step_at(@steps, bird) }
   }
   claim every method { begins_with(@steps, old @steps) }
+  // In a lantern crossing, each star that's out of the sky is a lantern with the night's number of
+  // bearers. A plain one has no lanterns.
+  claim identical(@stars.places, @night.stars)
+  claim match @night.birds_to_a_lantern {
+    some(bearers) =>
+      @flock.lanterns.size == @stars.held.size and @flock.birds_to_a_lantern == bearers
+    none => @flock.lanterns.is_empty()
+  }
   claim 0 <= @threads <= 3
   claim if @phase is :over(_) { @ticks_since_end >= 0 } else { @ticks_since_end == 0 }
   // In a leap, she's on no bird.
@@ -169,8 +179,8 @@ fn is_leapt_over(weaver: Weaver, number: Int) -> Bool {
 
 // The birds move first, and then she does. Returns what happened.
 pub fn Crossing.tick(edit self, intent: Intent) -> List<Event> {
-  // No bird leaves while she is standing on it.
-  claim carrier_stayed(old @flock, @flock)
+  // No bird leaves while she is standing on it. Once she's off it, a lantern may take it at once.
+  claim carrier_stayed(old @flock, @flock) or was_left_and_taken(old @flock, self)
 
   // Nor does any for 45 ticks after the night ends, wherever she stood then.
   claim @ticks_since_end == if old @is_over() { old @ticks_since_end + 1 } else { 0 }
@@ -178,14 +188,19 @@ pub fn Crossing.tick(edit self, intent: Intent) -> List<Event> {
 
   // Footholds come from tending the bridge and from nowhere else, so its rules hold of every tick.
   claim if old @phase is :waiting | :running {
-    every id, bird in @flock.birds { has_flown(old @tended_flock().birds[id], bird) }
+    every id, bird in @flock.birds {
+      has_flown(old @tended_flock().birds[id], bird) or was_taken(old @flock, self, id)
+    }
   } else if 1 <= @ticks_since_end <= 45 {
     every id, bird in @flock.birds { has_flown(old @flock.birds[id], bird) }
   } else {
-    every id, bird in @flock.birds { bird.is_free() or old @flock.carrier == id }
+    every id, bird in @flock.birds { bird.foothold is none or old @flock.carrier == id }
   }
 
-  claim if old @phase is :waiting | :running and 0.0 <= old @weaver.distance <= 1e6 {
+  // A plain crossing never runs short of birds.
+  claim if @night.kind() == :plain
+      and old @phase is :waiting | :running
+      and 0.0 <= old @weaver.distance <= 1e6 {
     every step in old @expected_steps() { @flock.has_foothold(step.number) }
   }
 
@@ -197,7 +212,9 @@ pub fn Crossing.tick(edit self, intent: Intent) -> List<Event> {
 
   // Nothing else is, and no foothold twice: a new step is on a bird that hadn't yet carried her.
   claim @steps.size == old @steps.size or has_one_new_step(old self, self)
-  claim if old @flock.carrier is some(id) { @flock.birds[id].has_carried }
+  claim if old @flock.carrier is some(id) {
+    @flock.birds[id].has_carried or was_taken(old @flock, self, id)
+  }
 
   // Off the birds, whether she treads air or leaps, she keeps the sag of the last one.
   claim if old @flock.carrier is none { identical(@last_sag, old @last_sag) }
@@ -227,6 +244,36 @@ pub fn Crossing.tick(edit self, intent: Intent) -> List<Event> {
   if not @steps.is_empty() { @ticks_run += 1 }
   if not @is_over() and @ticks_until_dawn() <= 0 { @end(:dawn, edit events) }
   events
+}
+
+// The bird went to bear the lantern that she gathered in this tick. If she began to fall in the
+// same tick, it's free again.
+spec fn was_taken(before: Flock, game: Crossing, id: Int) -> Bool {
+  0 <= id < 40
+    and game.night.kind() == :lanterns
+    and game.flock.carrier != id
+    and game.flock.birds[id].foothold is none
+    and (game.flock.birds[id].lantern == before.lanterns.size or game.ticks_on_air > 13)
+}
+
+spec fn was_left_and_taken(before: Flock, game: Crossing) -> Bool {
+  id = before.carrier else return false
+  was_taken(before, game, id)
+    and identical(game.flock.birds[id].position, before.birds[id].position)
+}
+
+// No bird has moved, and each that wasn't taken has the same foothold and the same time to go.
+spec fn none_moved_but_taken(before: Flock, game: Crossing) -> Bool {
+  every id, bird in game.flock.birds {
+    identical(bird.position, before.birds[id].position)
+      and (is_as_it_was(before.birds[id], bird) or was_taken(before, game, id))
+  }
+}
+
+spec fn is_as_it_was(before: Magpie, after: Magpie) -> Bool {
+  identical(after.foothold, before.foothold)
+    and after.ticks_to_arrive == before.ticks_to_arrive
+    and after.has_carried == before.has_carried
 }
 
 spec fn bridge_stayed(before: Flock, after: Flock) -> Bool {
@@ -273,6 +320,7 @@ fn Crossing.tended_flock(self) -> Flock {
 
 fn Crossing.move_birds(edit self, edit events: List<Event>) {
   claim @flock.carrier == old @flock.carrier and carrier_stayed(old @flock, @flock)
+  claim bearers_stayed(old @flock, @flock)
   claim if @flock.carrier is some(id) { @flock.birds[id].has_carried }
   claim has_met(events) == has_met(old events)
   claim if @phase is :waiting | :running {
@@ -281,23 +329,32 @@ fn Crossing.move_birds(edit self, edit events: List<Event>) {
     bridge_stayed(old @flock, @flock)
       and every id, bird in @flock.birds { has_flown(old @flock.birds[id], bird) }
   } else {
-    every id, bird in @flock.birds { bird.is_free() or @flock.carrier == id }
+    every id, bird in @flock.birds { bird.foothold is none or @flock.carrier == id }
   }
 
-  claim if @phase is :waiting | :running and 0.0 <= @weaver.distance <= 1e6 {
+  claim if @night.kind() == :plain
+      and @phase is :waiting | :running
+      and 0.0 <= @weaver.distance <= 1e6 {
     every step in old @expected_steps() { @flock.has_foothold(step.number) }
   }
 
+  spots = List.filled_by(@flock.lanterns.size, number => @lantern_spot(number))
   if @phase is :waiting | :running {
     for id in bridge.tend(edit @flock, @weaver, @expected_steps(), @night) {
       events.push(:fooled(id))
       @birds_fooled += 1
     }
   } else if not @is_over() or @ticks_since_end > parting_ticks {
-    for id in 0..flock.size { @flock.release(id) }
+    for id in 0..flock.size {
+      invariant every done in 0..id {
+        @flock.birds[done].foothold is none or @flock.carrier == done
+      }
+
+      @flock.release(id)
+    }
   }
 
-  for number in 0..@flock.lanterns.size { @flock.lead_lantern(number, @lantern_spot(number)) }
+  @flock.lead_lanterns(spots)
   lead = if @phase is :waiting | :running { 400.0 } else { 0.0 }
   @flock.fly(@weaver.position + toward(@weaver.heading) * lead, ticks.in_seconds(@age))
 }
@@ -326,7 +383,7 @@ fn Crossing.wait_for_bridge(edit self, edit events: List<Event>) {
 
 fn Crossing.run(edit self, intent: Intent, edit events: List<Event>) {
   proved require @phase == :running
-  claim none_moved(old @flock, @flock)
+  claim none_moved_but_taken(old @flock, self)
   claim if @phase == :running { (@flock.carrier is not none) == has_footing(self) }
   claim if has_footing(self) { is_recorded(self) }
   claim (@phase == :over(:met)) == has_reached_him(self)
@@ -367,10 +424,14 @@ fn is_near_storm(night: Night, weaver: Weaver) -> Bool {
 
 fn Crossing.find_footing(edit self, edit events: List<Event>) {
   proved require @weaver.leap is none
-  claim none_moved(old @flock, @flock)
+  claim none_moved(old @flock, @flock) and bearers_stayed(old @flock, @flock)
   claim (@flock.carrier is not none) == has_footing(self)
-  claim if @flock.carrier is not none { is_recorded(self) }
-  claim @steps.size == old @steps.size or has_one_new_step(old self, self)
+  claim if @flock.carrier is some(id) { can_bear(@flock.birds[id], @weaver.position, 27.0) }
+  claim @steps.size == old @steps.size
+    or (@steps.size == old @steps.size + 1
+      and @flock.carrier is some(id)
+      and ends_on(@steps, @flock.birds[id])
+      and not @flock.birds[id].has_carried)
 
   last_carrier = copy @flock.carrier
   @flock.step_near(@weaver.position, reach)
@@ -398,8 +459,8 @@ fn Crossing.find_footing(edit self, edit events: List<Event>) {
 }
 
 fn Crossing.gather_stars(edit self, edit events: List<Event>) {
-  claim none_moved(old @flock, @flock) and @flock.carrier == old @flock.carrier
-  claim has_footing(self) == has_footing(old self) and is_recorded(self) == is_recorded(old self)
+  claim none_moved_but_taken(old @flock, self) and @flock.carrier == old @flock.carrier
+  claim if has_footing(self) { has_footing(old self) }
   claim has_met(events) == has_met(old events)
 
   found = @stars.gather(@weaver.position) else return
@@ -414,6 +475,13 @@ pub fn Crossing.can_let_go(self) -> Bool { @phase == :running and not @flock.lan
 
 // Gives up her newest lantern, if she has one and is running or leaping.
 pub fn Crossing.let_go_of_lantern(edit self) {
+  claim none_moved(old @flock, @flock) and @flock.carrier == old @flock.carrier
+  claim if old @phase == :running and @night.kind() == :lanterns and old @stars.held.size > 0 {
+    @stars.held == (old @stars.held)[..old @stars.held.size - 1]
+  } else {
+    identical(self, old self)
+  }
+
   if not @can_let_go() { return }
   @stars.give_back(@weaver.position)
   @flock.drop_lantern()

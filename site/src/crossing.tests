@@ -307,7 +307,7 @@ test "however she runs, no leap is longer or quicker than her last bird allows" 
   }
 }
 
-fn three_in_a_row(birds_to_a_lantern: Int? = 10) -> Crossing {
+fn three_in_a_row(birds_to_a_lantern: Size? = 10) -> Crossing {
   stars = [400.0, 800.0, 1200.0].map(x => Vector { x })
   Crossing(Night { ..open_sky(), herdsman: Vector { x: 4800.0 }, stars, birds_to_a_lantern })
 }

@@ -19,7 +19,7 @@ pub type Flock {
   pub readonly birds: List<Magpie>,
   pub readonly carrier: BirdId? = none,
   pub readonly lanterns: List<Lantern> = [],
-  pub readonly birds_to_a_lantern: Int = 0,
+  pub readonly birds_to_a_lantern: Size = 0,
 }
   claim @birds.size == 40
   // No two birds are sent to the same foothold.
@@ -106,7 +106,7 @@ fn spot_in_ring(id: Int, seconds: F64) -> Vector {
   toward(F64(id) * 2.4 + seconds * spin) * (110.0 + F64(id * 37 % 130))
 }
 
-pub fn Flock.new(around: Vector, birds_to_a_lantern: Int = 0) -> Flock {
+pub fn Flock.new(around: Vector, birds_to_a_lantern: Size = 0) -> Flock {
   claim result.carrier is none and result.birds.all(bird => bird.is_free())
 
   birds = List.filled_by(size, id => Magpie { position: around + spot_in_ring(id, 0.0) })
@@ -177,7 +177,7 @@ pub fn Flock.light_lantern(edit self, place: Vector, next_step: Int) {
   spec before = old @birds
   claim @lanterns.size == old @lanterns.size + 1
 
-  // A bird either carries on as it was, or joins the new lantern from where it is, undazed.
+  // A bird either carries on as it was, or joins the new lantern at no cost, from where it is.
   claim every id, bird in @birds {
     identical(bird, before[id]) or has_joined(before[id], bird, old @lanterns.size)
   }
@@ -192,7 +192,21 @@ pub fn Flock.light_lantern(edit self, place: Vector, next_step: Int) {
   }
 
   number = @lanterns.size
-  for _ in 0..@birds_to_a_lantern {
+  for done in 0..@birds_to_a_lantern {
+    invariant bearers_of(@birds, number) == done
+    invariant every other in 0..number { bearers_of(@birds, other) == @birds_to_a_lantern }
+    invariant every id, bird in @birds {
+      identical(bird, before[id]) or (@carrier != id and has_joined(before[id], bird, number))
+    }
+
+    invariant every a, taken in @birds {
+      every b, left in @birds {
+        if taken.lantern == number and not left.is_bearer() and @carrier != b {
+          goes_first(before[a], before[b], a < b, place, next_step)
+        }
+      }
+    }
+
     id = next_bearer(@birds, @carrier, place, next_step)
       else panic("a night has more stars than the flock can bear")
     @birds[id].let_go()
@@ -218,7 +232,9 @@ spec fn goes_first(a: Magpie, b: Magpie, wins_tie: Bool, star: Vector, next_step
       or (a.ticks_to_reach(star) == b.ticks_to_reach(star) and wins_tie)
     (none, some(_)) => true
     (some(_), none) => false
-    (some(first), some(second)) => if first.number < next_step {
+    (some(first), some(second)) => if first.number == second.number {
+      wins_tie
+    } else if first.number < next_step {
       first.number < second.number
     } else {
       next_step <= second.number < first.number
@@ -227,8 +243,15 @@ spec fn goes_first(a: Magpie, b: Magpie, wins_tie: Bool, star: Vector, next_step
 }
 
 fn next_bearer(birds: [Magpie], carrier: BirdId?, star: Vector, next_step: Int) -> Int? {
+  claim if result is some(best) { is_next_of(birds, best, carrier, star, next_step) }
+
   var next: Int? = none
   for id, bird in birds {
+    invariant match next {
+      some(best) => is_next_of(birds[..id], best, carrier, star, next_step)
+      none => every earlier, other in birds[..id] { other.is_bearer() or carrier == earlier }
+    }
+
     if bird.is_bearer() or carrier == id { continue }
     if next is some(best)
         and turn_to_bear(birds[best], star, next_step) <= turn_to_bear(bird, star, next_step) {
@@ -239,6 +262,24 @@ fn next_bearer(birds: [Magpie], carrier: BirdId?, star: Vector, next_step: Int) 
   }
 
   next
+}
+
+spec fn is_next_of(
+  birds: [Magpie],
+  best: Int,
+  carrier: BirdId?,
+  star: Vector,
+  next_step: Int,
+) -> Bool {
+  0 <= best < birds.size
+    and not birds[best].is_bearer()
+    and carrier != best
+    and every id, other in birds {
+      other.is_bearer()
+        or carrier == id
+        or id == best
+        or goes_first(birds[best], other, best < id, star, next_step)
+    }
 }
 
 // The bird for which this is least is taken first.
@@ -263,11 +304,11 @@ pub fn Flock.drop_lantern(edit self) {
   }
 }
 
-// Moves a lantern by one tick. Its bearers follow when the flock flies.
-pub fn Flock.lead_lantern(edit self, number: Int, spot: Vector) {
+// Moves each lantern toward its spot by one tick. Its bearers follow when the flock flies.
+pub fn Flock.lead_lanterns(edit self, spots: [Vector]) {
   claim identical(@birds, old @birds)
 
-  @lanterns[number].follow(spot)
+  for number, edit lantern in @lanterns { lantern.follow(spots[number]) }
 }
 
 // Frees a bird from its foothold, unless she's standing on it. It peels away to one side.

@@ -95,7 +95,7 @@ fn bearers(flock: Flock, lantern: Int) -> List<Int> {
 }
 
 // Birds 5 and 30 are free. The others hold steps 10 to 47 in a jumble, and she's on step 13.
-fn with_two_free(birds_to_a_lantern: Int) -> Flock {
+fn with_two_free(birds_to_a_lantern: Size) -> Flock {
   var birds = List.filled(size, Magpie { position: Vector {} }), carrier: BirdId? = none
   for i, id in List.filled_by(size, id => id).filter(id => id != 5 and id != 30) {
     number = 10 + (i * 7 + 20) % 38
@@ -153,7 +153,7 @@ test "bearers gather above their lantern wherever it's led, and neither tire nor
   flock.light_lantern(Vector { x: 700.0 }, 0)
   spot = Vector { x: 200.0, y: 500.0 }
   for _ in 0..300 {
-    flock.lead_lantern(0, spot)
+    flock.lead_lanterns([spot])
     flock.fly(Vector {}, 0.0)
   }
 

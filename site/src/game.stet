@@ -106,7 +106,14 @@ pub fn advance(seconds: F64) {
     for _ in 0..@scene.pass(seconds) { tick() }
   }
 
-  @scene.aim_camera(seconds, window_size(), @screen == :title, card: card_corner(), sound_button: sound_button(), room: title_room())
+  @scene.aim_camera(
+    seconds,
+    window_size(),
+    @screen == :title,
+    card: card_corner(),
+    sound_button: sound_button(),
+    room: title_room(),
+  )
 }
 
 fn sound_button() -> Frame? {

@@ -19,7 +19,7 @@ pub data Night {
   storms: List<Storm> = [],
   seconds_until_dawn: Int,
   // In a lantern crossing, each star that she holds takes this many birds from the bridge.
-  birds_to_a_lantern: Int? = none,
+  birds_to_a_lantern: Size? = none,
 }
 
 pub fn Night.kind(self) -> Kind {
