@@ -348,6 +348,20 @@ test "three lanterns of ten leave her six or seven steps, and she takes 31 secon
   expect plain.stars_gathered() == 3 and plain.seconds_run().round_to(1) == 26.3
 }
 
+test "her third lantern takes every bird behind her and the furthest ahead, and fools none" {
+  // The star is reached at each point of a stride, including the tick on which she changes birds.
+  third = Vector { x: 1200.0 + F64(each(0..16)) * 2.0 }
+  stars = [Vector { x: 400.0 }, Vector { x: 800.0 }, third]
+  var crossing = Crossing(Night { ..open_sky(), stars, birds_to_a_lantern: 10 })
+  while crossing.stars_gathered() < 3 { expect falls(crossing.tick(Intent {})) == 0 }
+
+  id = crossing.flock.carrier else panic("her bird was taken")
+  hers = crossing.flock.birds[id].number() else panic("her bird has no foothold")
+  expect crossing.flock.birds.filter_map(bird => bird.number()).sorted()
+    == List.filled_by(10, i => hers + i)
+  expect crossing.birds_fooled == 0
+}
+
 test "letting go puts the stars back, newest first, and the bridge grows back" {
   var crossing = three_in_a_row()
   run_to(edit crossing, 2400.0)
