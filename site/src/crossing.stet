@@ -405,6 +405,8 @@ fn Crossing.run(edit self, intent: Intent, edit events: List<Event>) {
   @forecast.watch(@weaver)
   if @weaver.leap is none { @find_footing(edit events) }
   @gather_stars(edit events)
+  prove if @flock.carrier is some(id) { can_bear(@flock.birds[id], @weaver.position, 27.0) }
+  prove if has_footing(self) { is_recorded(self) }
 
   if @weaver.position.distance_to(@night.herdsman) <= meeting_distance {
     @end(:met, edit events)

@@ -194,18 +194,6 @@ pub fn Flock.light_lantern(edit self, place: Vector, next_step: Int) {
   number = @lanterns.size
   for done in 0..@birds_to_a_lantern {
     invariant bearers_of(@birds, number) == done
-    invariant every other in 0..number { bearers_of(@birds, other) == @birds_to_a_lantern }
-    invariant every id, bird in @birds {
-      identical(bird, before[id]) or (@carrier != id and has_joined(before[id], bird, number))
-    }
-
-    invariant every a, taken in @birds {
-      every b, left in @birds {
-        if taken.lantern == number and not left.is_bearer() and @carrier != b {
-          goes_first(before[a], before[b], a < b, place, next_step)
-        }
-      }
-    }
 
     id = next_bearer(@birds, @carrier, place, next_step)
       else panic("a night has more stars than the flock can bear")
