@@ -32,11 +32,11 @@ It's written in Stet, whose pages are experimental. It has only been tried in Ch
 
 She runs by herself, and turns toward where you point.
 
-| | Steer | Leap | Pause or resume |
-|-|-|-|-|
-| Mouse | Move it | Click | The button |
-| Keyboard | Arrows, or W, A, S and D | Space | Escape or P |
-| Touch | Hold a finger down | Leap, or a second finger | The button |
+| | Steer | Leap | Let go of a lantern | Pause or resume |
+|-|-|-|-|-|
+| Mouse | Move it | Click | The button | The button |
+| Keyboard | Arrows, or W, A, S and D | Space | X | Escape or P |
+| Touch | Hold a finger down | Leap, or a second finger | The button | The button |
 
 - The gold thread ahead of her is the birds' guess. Steady curves help them. A sudden turn reddens
   the thread and leaves them puzzled, and may leave her with nothing to stand on.
@@ -87,16 +87,29 @@ rules as a plain one, except for these.
 
 **Proved,** by `stet prove`, for every call that doesn't panic, and however she's steered:
 
-- There are always exactly forty magpies. Each has room for only one foothold, and no two have the
-  same one.
-- While she waits or runs, each tick finds a bird for every step that the birds expect. Those are
-  her next nineteen, less any in a storm or under a leap. The birds that she has passed come free,
-  so the flock never runs short. Where they expect those steps, and which are under a leap, are only
+- There are always exactly forty magpies. Each has at most one job, which is one foothold or one
+  lantern, and no two have the same foothold.
+- While she waits or runs in a plain crossing, each tick finds a bird for every step that the birds
+  expect. Those are her next nineteen, less any in a storm or under a leap. The birds that she has
+  passed come free, so the flock never runs short. Where they expect those steps, and which are
+  under a leap, are only tested.
+- When steps are given out, one goes without a bird only if none is free, and no bird is sent past a
+  step that waits. While she has a lantern, no bird but her own then holds a foothold more than
+  three strides behind her. That they hold on for that long is only tested.
+- Every lantern has exactly the night's number of bearers. A lantern crossing has one lantern for
+  each star that she holds, and a plain one has none. A star is in the sky exactly when she doesn't
+  hold it, and she holds none twice. That each night has birds enough for all of its stars is only
   tested.
+- A lantern takes its bearers in the order given above, and never the bird that she's on. Being
+  taken doesn't tire or daze a bird, and a bearer's flight doesn't change its strength. Telling the
+  flock where the star is and which steps she has passed is only tested.
+- Letting go gives up her newest star if she has a lantern and is running or leaping, and otherwise
+  changes nothing. Dropping a lantern frees its bearers, and touches no other bird.
 - A new foothold goes to a free bird, and no other free bird would arrive sooner. The nearest steps
   are served first, and a tie goes to the first bird in the flock. The bird is at its foothold on
-  the very tick that it estimated, unless it gives it up. The estimate itself, which counts
-  distance, tiredness, momentum and daze, is only tested, and so is that birds fly and don't jump.
+  the very tick that it estimated, unless it gives it up or a lantern takes it. The estimate itself,
+  which counts distance, tiredness, momentum and daze, is only tested, and so is that birds fly and
+  don't jump.
 - A bird that keeps its foothold moves it only a little in a tick, as given below, and not at all
   once she has passed it or stood on it. Any other foothold is a new one. That it drifts toward her
   path, and when it's given up, are only tested.
@@ -105,7 +118,8 @@ rules as a plain one, except for these.
 - While she runs, and isn't leaping, she stands on a bird exactly when one that has arrived is
   within 27 units of her. Working out a distance, here and below, is only tested.
 - No bird leaves while she's standing on it. The bird that carries her at the start of a tick has
-  the same position and foothold at its end. Its sag is drawn as an offset from that position.
+  the same position at its end. It has the same foothold too, unless she's off it by then and a
+  lantern has taken it. Its sag is drawn as an offset from that position.
   When the night ends, the whole bridge holds for three quarters of a second. That she has stepped
   clear by then is only tested.
 - Every leap is given the length and the pace that go with the sag of her last bird, and treading
@@ -118,10 +132,11 @@ rules as a plain one, except for these.
   These proofs stop at the call that paints one. That the page makes the drawing, that it shows, and
   that the stars all light and fit on the screen, are only tested.
 - Once the constellation starts to light, the flock is painted before its stars and before the
-  lovers. That they then show in front is only tested.
-- The atlas takes a crossing exactly when it's the night's first, or beats its best. Doing so never
-  loses a night, or replaces its best with a worse one. Which crossing it's offered is only tested,
-  and so is keeping it in the browser, where an atlas that can't be read counts as empty.
+  lovers, and her lanterns before its stars. That the stars and the lovers then show in front of the
+  birds is only tested.
+- Each kind's atlas takes a crossing exactly when it's the night's first, or beats its best. Doing
+  so never loses a night, or replaces its best with a worse one. Which crossing it's offered is only
+  tested, and so is keeping it in the browser, where an atlas that can't be read counts as empty.
 - Pausing the controls lets go of every key and finger, and keeps the mouse exactly when it was
   steering. Telling whether it was, and following it to the pause's end, are only tested.
 - Asked to play with the sound off, the page plucks no note. That nothing else sounds, and that
@@ -132,12 +147,14 @@ step assumes a run of at most a million units, slow drift a foothold within a mi
 sky's center and of her, and drawing the stars at most a million of them.
 
 **Only tested,** besides those parts: the birds' guess; what tires a bird, and how its sag slows her
-run; falls and dawn; that each night can be crossed with all of its stars; the constellation's lines
-and name; that the closing card covers no star; and the rest of the controls, gauges, cards and
-saving. Page tests read all forty birds, the mark over a dazed one, the weaver, a star, a cloud, a
-rift, the birds' guess, her place on the map and the constellation back from the canvas's pixels,
-and every star from the saved picture's. test/sound.py records what the built page plays, and checks
-when it's silent.
+run; falls and dawn, and the lantern that a fall costs; when a star can be gathered again, and that
+it gives strength once; how lanterns fly; that each night can be crossed with all of its stars, or
+all of its lanterns; the constellation's lines and name; that the hints, the title's words, the
+closing card and the buttons keep clear of what they should; and the rest of the controls, gauges,
+cards and saving. Page tests read all forty birds, the mark over a dazed one, the weaver, a star, a
+cloud, a rift, the birds' guess, a waiting step, the lanterns, an arrow, her place on the map and
+the constellation back from the canvas's pixels, and every star and lantern from the saved
+picture's. test/sound.py records what the built page plays, and checks when it's silent.
 
 **Checked as it runs:** that the page connects to no other site. None of the game's rules is.
 
@@ -158,6 +175,12 @@ when it's silent.
   she treads air there's no sag under her, so she speeds up a little until she leaps or finds a
   bird.
 - If several free birds would arrive on the same tick, the first in the flock goes.
+- A star's strength goes to all forty birds, bearers included. The flock's strength counts them too.
+- A step that waits gets the next bird to come free. It doesn't take one from a step further ahead.
+- If she falls within a star's reach and the thread puts her back within it too, she hasn't left it.
+- Moving the switch in another tab doesn't change the kind of a crossing that's under way, or of
+  those that follow from its card.
+- While there's a hint, the arrows stay below it. They also step aside for "Leap" and "Let go".
 
 ## The code
 
@@ -166,10 +189,11 @@ its longer searches.
 
 | | |
 |-|-|
-| The rules | `flock` keeps the brief's rules, and is made of `magpie`s. `forecast` is their guess at the `weaver`'s path, and `bridge` keeps them under it. `crossing` plays one of the `nights`, and leaves a `constellation` for the `atlas`. |
+| The rules | `flock` keeps the brief's rules, and is made of `magpie`s, which may bear a `lantern`. `forecast` is their guess at the `weaver`'s path, and `bridge` keeps them under it. `crossing` plays one of the `nights`, gathers its `stars`, and leaves a `constellation` for the `atlas`. |
 | Watching and steering | `scene`, `camera`, `figure`, `sparks`, `melody`, `controls`, and the `pilot` that runs behind the title. These are plain values too. |
 | The page | `game` has the state, `stage` the canvas, and draw/ the pictures. `title`, `gauges`, `menus`, `sound` and `keepsake` are the rest. |
 
 Of Stet's parts, it uses the look, the icons and the dialog. It leaves widgets/shortcuts, which is
 for commands and not for keys that are held, and extra/gestures, which pans and zooms where this
-page steers.
+page steers. The title's switch is two plain buttons, since it picks between two names and shows no
+panel of its own.
