@@ -72,6 +72,13 @@ rules as a plain one, except for these.
 - **A short bridge.** While she has a lantern, a bird that she has passed lets go three strides
   behind her, in place of seven. When birds run out, the nearest steps get them. A step that waits
   is marked with a cross, and one whose bird is coming with a ring.
+- **Taking turns.** A bird with under a tenth of its strength is spent. While she waits, runs or
+  leaps, a spent bird that isn't a bearer trades with the strongest bearer at once, if that one has
+  half its strength or more. It gives up any foothold and bears that lantern, and the bearer is
+  free. One whose step is still ahead trades once she has passed it, and the one that she's on once
+  she's off it. Spent birds trade in the flock's order, and of equally strong bearers the first
+  goes. A trade isn't a wrong guess, changes no bird's strength and costs her no lantern. Both birds
+  fly on from where they are.
 - **Letting go.** While she runs or leaps, X or the "Let go" button gives up her newest lantern, and
   so does each fall as it begins. Its bearers are free at once, and its star is back in its place.
   If she's within its reach, she has to leave that before she can gather it again. A star gives
@@ -81,7 +88,10 @@ rules as a plain one, except for these.
   lantern crossing. The atlas keeps a separate best for each kind, and the title's tiles and main
   button follow the switch. Atlases from before there were lanterns hold plain crossings.
 - The gauges show how many birds are left for the bridge, and bearers' marks have their own color.
-  The pause explains every color.
+  The pause explains every color, and that birds take turns.
+- "Flock's strength" and the "sagging" hint count only the birds that aren't bearers.
+- If she falls away from a storm while any step waits for a bird, the hint is "Too few birds! Turn
+  gently, or let a lantern go." That's judged before the fall costs her a lantern.
 
 ## The rules that it keeps
 
@@ -175,7 +185,11 @@ picture's. test/sound.py records what the built page plays, and checks when it's
   she treads air there's no sag under her, so she speeds up a little until she leaps or finds a
   bird.
 - If several free birds would arrive on the same tick, the first in the flock goes.
-- A star's strength goes to all forty birds, bearers included. The flock's strength counts them too.
+- A star's strength goes to all forty birds, bearers included.
+- She's still on a bird for a moment after she passes its step. No bird leaves while she's standing
+  on it, so a spent one trades on the first tick that begins with her off it.
+- In a tick, birds trade after footholds are given up and before new ones are given out. So a spent
+  bird isn't sent to a step if it could trade, and the bearer that it frees can be sent at once.
 - A step that waits gets the next bird to come free. It doesn't take one from a step further ahead.
 - If she falls within a star's reach and the thread puts her back within it too, she hasn't left it.
 - Moving the switch in another tab doesn't change the kind of a crossing that's under way, or of
