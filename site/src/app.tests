@@ -876,6 +876,17 @@ test "a star takes ten birds on the first night, dawn comes at 25 s, and she can
   expect tab.texts(css(".gauges dd")) == ["0 of 3", "3 of 3", "25 s", "40 birds"]
 }
 
+test "the flock's strength is that of the ten birds that three lanterns leave" {
+  set_time_limit(120s)
+  tab = open_with_lanterns()
+  tab.click("Step onto the sky")
+  steer(tab, gentle_run)
+  birds = rehearse(gentle_run, 83, kind: :lanterns).crossing.flock.birds
+  strength = (birds.filter(bird => bird.lantern is none).sum(bird => bird.stamina) * 10.0).round()
+  expect shown(tab, "#bridge, #strength") == "10 birds|Flock's strength {strength}%"
+  expect birds.sum(bird => bird.stamina) * 2.5 > strength + 5.0
+}
+
 test "X or Let go gives up one lantern for each press, however long it's held, but not in a pause" {
   set_time_limit(120s)
   key = each("x", "click", "tap", "enter")

@@ -405,4 +405,7 @@ pub fn Flock.tire(edit self, id: BirdId, cost: F64) {
   @birds[id].tire(cost)
 }
 
-pub fn Flock.stamina(self) -> F64 { @birds.sum(bird => bird.stamina) / F64(size) }
+// The mean strength of the birds that are left for the bridge. Every night leaves some.
+pub fn Flock.stamina(self) -> F64 {
+  @birds.filter(bird => not bird.is_bearer()).sum(bird => bird.stamina) / F64(@birds_for_bridge())
+}
