@@ -37,7 +37,7 @@ const opening_ticks = 120
 const parting_ticks = 45
 
 // Why there was no bird under her.
-pub type Mishap = sudden_turn | storm
+pub type Mishap = sudden_turn | storm | too_few_birds
 
 pub type Ending = met | out_of_thread | dawn
 pub type Phase = waiting | running | falling(ticks: Int) | over(Ending)
@@ -411,11 +411,17 @@ fn Crossing.run(edit self, intent: Intent, edit events: List<Event>) {
   if @weaver.position.distance_to(@night.herdsman) <= meeting_distance {
     @end(:met, edit events)
   } else if @ticks_on_air > most_ticks_on_air {
+    // This comes first, since no step waits once the lantern's bearers are free.
+    @last_mishap = @cause_of_fall()
     @let_go_of_lantern()
     @phase = :falling(0)
-    @last_mishap = if is_near_storm(@night, @weaver) { :storm } else { :sudden_turn }
     events.push(:fell)
   }
+}
+
+fn Crossing.cause_of_fall(self) -> Mishap {
+  if is_near_storm(@night, @weaver) { return :storm }
+  if @waiting_steps().is_empty() { :sudden_turn } else { :too_few_birds }
 }
 
 fn is_near_storm(night: Night, weaver: Weaver) -> Bool {

@@ -100,6 +100,7 @@ fn advice(crossing: Crossing) -> Text {
   match crossing.last_mishap {
     :storm if is_back_from_fall => "No bird will hold still there. Leap the gap, or go round."
     :sudden_turn if is_back_from_fall => "Too sudden! The birds guessed wrong."
+    :too_few_birds if is_back_from_fall => "Too few birds! Turn gently, or let a lantern go."
     none if crossing.seconds_run() < hint_seconds => crossing.night.hint
     _ if crossing.flock.stamina() < tired_stamina => "The flock is sagging. Hold a steady line."
     else => ""
