@@ -14,6 +14,10 @@ const fooling_cost = 0.09
 const drifting_cost = 0.0002
 const takeoff_speed = 330.0
 
+// A bird with less than the first is spent, and a bearer with the second or more can relieve it.
+const spent_stamina = 0.1
+const fresh_stamina = 0.5
+
 // `carrier` is the bird that the weaver is standing on.
 pub type Flock {
   pub readonly birds: List<Magpie>,
@@ -34,7 +38,10 @@ pub type Flock {
   }
   claim every number in 0..@lanterns.size { bearers_of(@birds, number) == @birds_to_a_lantern }
   claim every method { @birds_to_a_lantern == old @birds_to_a_lantern }
-  claim every method except [light_lantern, drop_lantern] { bearers_stayed(old self, self) }
+  claim every method except [light_lantern, drop_lantern, relieve_spent, trade] {
+    bearers_stayed(old self, self)
+  }
+  claim every method except [light_lantern, drop_lantern] { @lanterns.size == old @lanterns.size }
   // She only ever stands on a bird that has reached its foothold.
   claim if @carrier is some(id) { @birds[id].is_in_place() }
   // A bird remembers having carried her for just as long as it keeps that foothold.
@@ -290,6 +297,41 @@ pub fn Flock.drop_lantern(edit self) {
   for id in 0..size {
     if @birds[id].lantern == @lanterns.size { @birds[id].lantern = none }
   }
+}
+
+// Trades each spent bird with the strongest bearer, while there's a fresh one. The bird that she's
+// on has to wait, and so do those with a foothold from `next_step` on, which she hasn't passed.
+pub fn Flock.relieve_spent(edit self, next_step: Int) {
+  for id in 0..size {
+    if @carrier == id or not needs_relief(@birds[id], next_step) { continue }
+    bearer = strongest_fresh_bearer(@birds) else return
+    @trade(id, bearer)
+  }
+}
+
+fn needs_relief(bird: Magpie, next_step: Int) -> Bool {
+  is_ahead = bird.number() is some(number) and number >= next_step
+  bird.stamina < spent_stamina and not bird.is_bearer() and not is_ahead
+}
+
+// Of bearers that are equally strong, the first is chosen.
+fn strongest_fresh_bearer(birds: [Magpie]) -> Int? {
+  var strongest: Int? = none
+  for id, bird in birds {
+    if not (bird.is_bearer() and bird.stamina >= fresh_stamina) { continue }
+    if strongest is some(best) and birds[best].stamina >= bird.stamina { continue }
+    strongest = id
+  }
+
+  strongest
+}
+
+fn Flock.trade(edit self, spent: BirdId, bearer: BirdId) {
+  proved require @carrier != spent and not @birds[spent].is_bearer() and @birds[bearer].is_bearer()
+
+  @birds[spent].let_go()
+  @birds[spent].lantern = @birds[bearer].lantern
+  @birds[bearer].lantern = none
 }
 
 // Moves each lantern toward its spot by one tick. Its bearers follow when the flock flies.

@@ -165,3 +165,75 @@ test "bearers gather above their lantern wherever it's led, and neither tire nor
     }
   }
 }
+
+// Each of `jobs` has a bird, its strength and its lantern, if it bears one of the lanterns of four.
+fn with_strengths(jobs: [(Int, F64, Int?)]) -> Flock {
+  var birds = in_a_row().birds
+  for (id, stamina, lantern) in jobs {
+    birds[id] = Magpie { ..birds[id], velocity: Vector { y: F64(id) }, stamina, lantern }
+  }
+
+  lanterns = List.filled(birds.count(bird => bird.is_bearer()) / 4, Lantern { position: Vector {} })
+  Flock { birds, lanterns, birds_to_a_lantern: 4 }
+}
+
+// Birds 30 to 33 bear her one lantern.
+fn with_one_lantern(strengths: [F64; 4], spent: [(Int, F64)]) -> Flock {
+  var jobs = List<(Int, F64, Int?)>()
+  for i, stamina in strengths { jobs.push((30 + i, stamina, 0)) }
+  for (id, stamina) in spent { jobs.push((id, stamina, none)) }
+  with_strengths(jobs)
+}
+
+test "a spent bird trades with the strongest bearer of any lantern, and nothing else changes" {
+  before = with_strengths([
+    (1, 0.1, none),
+    (5, 0.05, none),
+    (10, 0.8, 1), (11, 0.6, 1), (12, 0.7, 1), (13, 0.8, 1),
+    (20, 0.6, 0), (21, 0.9, 0), (22, 0.7, 0), (23, 0.8, 0),
+  ])
+
+  var flock = copy before, birds = copy before.birds
+  flock.relieve_spent(0)
+  birds[5].lantern = 0
+  birds[21].lantern = none
+  expect flock == Flock { ..before, birds } and flock.birds_for_bridge() == 32
+}
+
+test "spent birds trade in the flock's order, while a bearer has half of its strength" {
+  var flock = with_one_lantern([0.49, 0.5, 0.3, 0.7], [(2, 0.06), (7, 0.04), (19, 0.01)])
+  flock.relieve_spent(0)
+  expect bearers(flock, 0) == [2, 7, 30, 32]
+  expect [19, 31, 33].all(id => flock.birds[id].is_free())
+}
+
+test "the first spent bird gets the strongest bearer's lantern, and the second the next one's" {
+  var flock = with_strengths([
+    (2, 0.06, none),
+    (7, 0.04, none),
+    (10, 0.5, 0), (11, 0.3, 0), (12, 0.3, 0), (13, 0.3, 0),
+    (20, 0.3, 1), (21, 0.7, 1), (22, 0.3, 1), (23, 0.3, 1),
+  ])
+
+  flock.relieve_spent(0)
+  expect bearers(flock, 0) == [7, 11, 12, 13] and bearers(flock, 1) == [2, 20, 22, 23]
+}
+
+test "of two bearers that are equally strong, the first is freed" {
+  var flock = with_one_lantern([0.6, 0.7, 0.7, 0.6], [(39, 0.05)])
+  flock.relieve_spent(0)
+  expect bearers(flock, 0) == [30, 32, 33, 39]
+}
+
+test "a spent bird keeps its step until she has passed it and is off it" {
+  var flock = with_one_lantern([0.8; 4], [(7, 0.05)])
+  expect flock.assign(foothold(3, 700.0)) == 7
+  fly_for(edit flock, 1.0)
+  flock.relieve_spent(3)
+  flock.step_near(Vector { x: 700.0 }, 20.0)
+  flock.relieve_spent(4)
+  expect flock.carrier == 7 and flock.birds[7].number() == 3
+  flock.step_off()
+  flock.relieve_spent(4)
+  expect bearers(flock, 0) == [7, 31, 32, 33] and not flock.has_foothold(3)
+}
