@@ -1,6 +1,6 @@
 // Keeps the bridge under the forecast. Each tick, birds that she has passed are set free, those
-// ahead shuffle toward where she's now expected, and any step that has no bird is given one
-// while there are any to give.
+// ahead shuffle toward where she's now expected, spent ones trade with fresh bearers, and any step
+// that has no bird is given one while there are any to give.
 import ./flock { BirdId, Flock, bearers_stayed, carrier_stayed }
 import ./forecast { distance_ahead, next_number, stride }
 import ./magpie { Foothold, Magpie }
@@ -67,6 +67,8 @@ pub fn tend(edit birds: Flock, weaver: Weaver, expected: [Foothold], night: Nigh
     if review(edit birds, id, weaver, expected, night) == :fooled { fooled.push(id) }
   }
 
+  // This comes between the two, or a spent bird that has just come free would be sent ahead again.
+  birds.relieve_spent(next_number(weaver))
   give_out(edit birds, expected)
   proof if birds.lanterns.is_empty() and 0.0 <= weaver.distance <= 1e6 {
     forty_are_enough(birds, weaver, expected)

@@ -76,3 +76,13 @@ test "when birds run out, the nearest steps get them" {
   _ = tend(edit birds, at_start, List.filled_by(19, number => step(number)), clear_night)
   expect birds.birds.filter_map(bird => bird.number()).sorted() == [0, 1, 2]
 }
+
+test "a bird that a wrong guess leaves spent trades at once, and the bearer is sent in its place" {
+  var birds = Flock(Vector {}, birds_to_a_lantern: 39)
+  birds.light_lantern(Vector {}, 0)
+  _ = tend(edit birds, at_start, [step(10)], clear_night)
+  id = holder(birds, 10)
+  birds.tire(id, 0.85)
+  expect tend(edit birds, at_start, [step(10, y: 121.0)], clear_night) == [id]
+  expect birds.birds[id].lantern == 0 and birds.birds[holder(birds, 10)].stamina == 1.0
+}

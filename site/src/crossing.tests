@@ -324,18 +324,21 @@ fn steps_with_birds(crossing: Crossing) -> List<Int> {
     .sorted()
 }
 
-test "three lanterns of ten leave her six or seven steps, and she takes 31 seconds in place of 26.3" {
+test "three lanterns of ten leave six or seven steps until birds trade, and take 28.4 s, not 26.3" {
   var crossing = three_in_a_row(), deepest = 0.0
   run_to(edit crossing, 1600.0)
   while not crossing.is_over() {
-    expect steps_with_birds(crossing) is [0, 1, 2, 3, 4, 5] | [0, 1, 2, 3, 4, 5, 6]
-    expect crossing.waiting_steps().size == 19 - steps_with_birds(crossing).size
+    // Birds trade from 3,742 units on. Those don't linger behind her, so all ten can be ahead.
+    steps = steps_with_birds(crossing)
+    most = if crossing.weaver.distance < 3741.0 { 7 } else { 10 }
+    expect 6 <= steps.size <= most and steps == List.filled_by(steps.size, ahead => ahead)
+    expect crossing.waiting_steps().size == 19 - steps.size
     deepest = max(deepest, crossing.sag())
     expect falls(crossing.tick(Intent {})) == 0
   }
 
   expect crossing.phase == :over(:met) and crossing.stars_gathered() == 3
-  expect crossing.seconds_run().round_to(1) == 31.0 and deepest.is_near(34.0, 1e-9)
+  expect crossing.seconds_run().round_to(1) == 28.4 and deepest.is_near(34.0, 1e-9)
   expect crossing.birds_fooled == 0
 
   var plain = three_in_a_row(birds_to_a_lantern: none)
@@ -461,14 +464,16 @@ test "on the third night, the thread puts her back by the star that she dropped,
 }
 
 test "lanterns and their bearers keep up with her, and then circle the lovers" {
-  var crossing = three_in_a_row()
+  var crossing = three_in_a_row(), ticks_to_join = List.filled(40, 0)
   run_to(edit crossing, 1800.0)
   while not crossing.is_over() {
     _ = crossing.tick(Intent {})
-    for bird in crossing.flock.birds {
+    for id, bird in crossing.flock.birds {
+      // A bird that trades has three quarters of a second to fly to its lantern.
+      ticks_to_join[id] = if bird.is_bearer() { ticks_to_join[id] - 1 } else { 45 }
       carried = crossing.flock.lanterns[bird.lantern else continue].position
       expect carried.distance_to(crossing.weaver.position) < 220.0
-      expect carried.distance_to(bird.position) < 80.0
+      expect ticks_to_join[id] > 0 or carried.distance_to(bird.position) < 80.0
     }
   }
 
@@ -501,5 +506,119 @@ test "however she runs and lets go, every star and bird is accounted for, and no
 
       if crossing.flock.carrier is some(id) { expect birds[id].is_in_place() }
     }
+  }
+}
+
+fn set_strength(edit crossing: Crossing, id: Int, stamina: F64) {
+  crossing.flock.tire(id, 1.0)
+  crossing.flock.tire(id, -stamina)
+}
+
+fn birds_where(crossing: Crossing, is_wanted: fn(Magpie) -> Bool) -> List<Int> {
+  List.filled_by(40, id => id).filter(id => is_wanted(crossing.flock.birds[id]))
+}
+
+fn holder(crossing: Crossing, number: Int) -> Int {
+  birds_where(crossing, bird => bird.number() == number)[0]
+}
+
+// She has just passed step 30, and has two lanterns of four whose bearers all have this strength.
+fn with_two_lanterns(stamina: F64, night: Night = open_sky()) -> Crossing {
+  stars = [Vector { x: 300.0 }, Vector { x: 600.0 }]
+  var crossing = Crossing(Night { ..night, stars, birds_to_a_lantern: 4 })
+  run_to(edit crossing, 961.0)
+  for id in birds_where(crossing, bird => bird.is_bearer()) {
+    set_strength(edit crossing, id, stamina)
+  }
+
+  crossing
+}
+
+test "a free bird with 5% relieves the strongest bearer, as she runs or leaps, and one with 10% doesn't" {
+  var crossing = with_two_lanterns(0.7)
+  _ = crossing.tick(Intent { leaps: each(false, true) })
+  strongest = birds_where(crossing, bird => bird.lantern == 0)[2]
+  free = birds_where(crossing, bird => bird.is_free())
+  for (id, stamina) in [(strongest, 0.9), (free[0], 0.1), (free[1], 0.05)] {
+    set_strength(edit crossing, id, stamina)
+  }
+
+  expect crossing.tick(Intent {}).is_empty() and crossing.birds_fooled == 0
+  birds = crossing.flock.birds
+  expect birds[free[1]].lantern == 0 and birds[free[1]].stamina == 0.05
+  expect birds[strongest].is_free() and birds[free[0]].is_free()
+  expect crossing.stars_gathered() == 2 and crossing.flock.birds_for_bridge() == 32
+}
+
+test "a spent bird behind her trades at once, and one ahead as soon as she has stepped off it" {
+  var crossing = with_two_lanterns(0.8)
+  (behind, ahead) = (holder(crossing, 28), holder(crossing, 35))
+  for id in [behind, ahead] { set_strength(edit crossing, id, 0.05) }
+  _ = crossing.tick(Intent {})
+  expect crossing.flock.birds[behind].is_bearer() and not crossing.flock.has_foothold(28)
+  while crossing.weaver.distance <= 35.0 * 32.0 or crossing.flock.carrier == ahead {
+    _ = crossing.tick(Intent {})
+    expect crossing.flock.birds[ahead].number() == 35
+  }
+
+  _ = crossing.tick(Intent {})
+  expect crossing.flock.birds[ahead].is_bearer() and crossing.weaver.distance < 36.0 * 32.0
+}
+
+test "letting go frees a lantern's present bearers, and a spent one then trades into the other" {
+  var crossing = with_two_lanterns(0.6)
+  released = birds_where(crossing, bird => bird.lantern == 1)[0]
+  spent = birds_where(crossing, bird => bird.is_free())[0]
+  set_strength(edit crossing, released, 0.9)
+  set_strength(edit crossing, spent, 0.05)
+  while crossing.flock.birds[released].foothold is none { _ = crossing.tick(Intent {}) }
+  step = crossing.flock.birds[released].number()
+  present = birds_where(crossing, bird => bird.lantern == 1)
+  expect present.size == 4 and present.has(spent)
+
+  crossing.let_go_of_lantern()
+  expect present.all(id => crossing.flock.birds[id].is_free())
+  _ = crossing.tick(Intent {})
+  expect crossing.flock.birds[released].number() == step
+  expect crossing.flock.birds[spent].lantern == 0 and crossing.flock.birds[spent].stamina == 0.05
+  expect crossing.stars_gathered() == 1 and crossing.flock.birds_for_bridge() == 36
+}
+
+test "birds trade while she waits, and not while she falls or once the night is over" {
+  (phase, trades) =
+    each((Phase.falling(0), false), (Phase.waiting, true), (Phase.over(:dawn), false))
+  var crossing =
+    with_two_lanterns(0.8, night: Night { ..walled(1200.0, 55.0), seconds_until_dawn: 9 })
+  while crossing.phase != phase { _ = crossing.tick(Intent {}) }
+  spent = birds_where(crossing, bird => bird.is_free())[0]
+  set_strength(edit crossing, spent, 0.05)
+  _ = crossing.tick(Intent {})
+  expect crossing.stars_gathered() == 1 and crossing.flock.birds[spent].is_bearer() == trades
+}
+
+test "however she runs with a worn flock, trades lose no bearer and move no bird from under her" (
+  moves: [(Move, Bool, [BirdId; 6]); 6],
+) {
+  var crossing = with_two_lanterns(0.8)
+  for (move, lets_go, spent) in moves {
+    for id in spent { set_strength(edit crossing, id, 0.05) }
+    for tick in 0..Int(move.ticks) / 2 {
+      before = copy crossing.flock
+      events =
+        crossing.tick(Intent { turn: F64(move.turn) / 256.0, leaps: move.leaps and tick == 0 })
+      birds = crossing.flock.birds
+      expect falls(events) > 0 or crossing.flock.lanterns.size >= before.lanterns.size
+      for number in 0..crossing.flock.lanterns.size {
+        expect birds.count(bird => bird.lantern == number and bird.foothold is none) == 4
+      }
+
+      for id, bird in birds {
+        expect bird.position.distance_to(before.birds[id].position) < 30.0
+      }
+
+      if before.carrier is some(id) { expect birds[id].position == before.birds[id].position }
+    }
+
+    if lets_go { crossing.let_go_of_lantern() }
   }
 }

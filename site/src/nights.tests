@@ -62,3 +62,21 @@ test "a lantern crossing has the same sky, with its own dawn and number of beare
   left = 40 - numbered(number).stars.size * bearers
   expect left >= 1 and left + bearers >= 9
 }
+
+test "the pilot crosses the first night with three lanterns in 17.1 seconds, and no bird trades" {
+  var crossing = Crossing(numbered(1, kind: :lanterns)), pilot = Pilot()
+  while not crossing.is_over() {
+    before = copy crossing.flock.birds
+    _ = crossing.tick(pilot.decide(crossing))
+    for id, bird in before {
+      if bird.is_bearer() { expect crossing.flock.birds[id].lantern == bird.lantern }
+    }
+  }
+
+  expect crossing.phase == :over(:met) and crossing.stars_gathered() == 3
+  expect crossing.ticks_run == 1025
+}
+
+test "taking turns brings the seventh night's lantern crossing down from 52.7 seconds to 45.5" {
+  expect piloted(7, kind: :lanterns).seconds_run().round_to(1) == 45.5
+}
