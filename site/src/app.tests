@@ -1057,7 +1057,7 @@ test "on the smallest phones, the two buttons, the map, the marks and the gauges
   }
 }
 
-test "the pause explains every color of mark, and fits the smallest windows" {
+test "the pause explains every color of mark and how birds trade, and fits the smallest windows" {
   set_time_limit(120s)
   tab = open_with_lanterns()
   tab.click("Step onto the sky")
@@ -1071,11 +1071,21 @@ test "the pause explains every color of mark, and fits the smallest windows" {
     "Green: bearing a lantern",
   ]
 
+  trading = "Birds take turns: a spent one trades jobs with a fresh bearer."
+  expect tab.is_visible(trading)
   for (width, height) in [(320, 568), (568, 320)] {
     tab.resize(width, height)
-    expect tab.bounding_boxes(css("dialog h2, dialog button"))
-      .all(box => is_inside(box, width, height))
+    panel = tab.bounding_box(css("dialog"))
+    for box in tab.bounding_boxes(css("dialog h2, dialog button")) {
+      expect is_inside(box, width, height)
+
+      // Nothing has to be scrolled to.
+      expect panel.y < box.y and box.y + box.height < panel.y + panel.height
+    }
   }
+
+  for button in ["All nights", "Plain", "Step onto the sky", "Pause"] { tab.click(button) }
+  expect not tab.is_visible(trading)
 }
 
 fn frame_of(tab: BrowserTab, selector: Str) -> Frame {

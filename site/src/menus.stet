@@ -53,7 +53,10 @@ pub view Pause() {
     </p>
     <Legend/>
     <HowToPlay/>
-    if game.scene.crossing.night.kind() == :lanterns { <AboutLanterns/> }
+    if game.scene.crossing.night.kind() == :lanterns {
+      <AboutLanterns/>
+      <p class="how">"Birds take turns: a spent one trades jobs with a fresh bearer."</p>
+    }
     <footer>
       <button class="primary" autofocus on.click={game.resume()}>"Run on"</button>
       <button on.click={game.start(game.night_number)}>"Start over"</button>
