@@ -887,6 +887,47 @@ test "the flock's strength is that of the ten birds that three lanterns leave" {
   expect birds.sum(bird => bird.stamina) * 2.5 > strength + 5.0
 }
 
+test "a hard turn with three lanterns drops her for want of birds, and the hint says so" {
+  set_time_limit(120s)
+  tab = open_with_lanterns()
+  tab.click("Step onto the sky")
+  steer(tab, gentle_run)
+  aim(tab, -2.0, 0s)
+  expect becomes_true(3s, () => stars_and_birds(tab) == "2 of 3|20 birds")
+  expect shown(tab, ".advice") == "Too few birds! Turn gently, or let a lantern go."
+}
+
+test "after a trade, the spent bird's mark is short and green, and the freed bearer's isn't green" {
+  set_time_limit(120s)
+  tab = open_with_lanterns()
+  tab.click(css("#night-2"))
+
+  // She gathers every star, and then runs wide of him until a bird is spent.
+  var scene = Scene(nights.numbered(2, kind: :lanterns), screen_size), controls = Controls()
+  var before = copy scene.crossing.flock.birds
+  while not scene.crossing.flock.birds.any(bird => bird.is_bearer() and bird.stamina < 0.1) {
+    expect not scene.crossing.is_over()
+    before = scene.crossing.flock.birds
+    goal = scene.crossing.stars.next() else Vector { x: 9000.0, y: -1500.0 }
+    heading = (goal - scene.crossing.weaver.position).angle()
+    aim(tab, heading, 1s)
+    controls.follow(Pointer { point: mouse_for(heading) })
+    for _ in 0..5 { play_frame(edit scene, edit controls) }
+  }
+
+  var traded = 0
+  for id, bird in scene.crossing.flock.birds {
+    if bird.lantern == before[id].lantern { continue }
+    mark = css(".marks i:nth-child({id + 1})")
+    expect (tab.attribute(mark, "class") == "bearing") == bird.is_bearer()
+    expect (tab.bounding_box(mark).height < 6.0) == bird.is_bearer()
+    traded += 1
+  }
+
+  expect traded >= 2 and tab.count(css(".marks .bearing")) == 30
+  expect stars_and_birds(tab) == "5 of 5|10 birds"
+}
+
 test "X or Let go gives up one lantern for each press, however long it's held, but not in a pause" {
   set_time_limit(120s)
   key = each("x", "click", "tap", "enter")
