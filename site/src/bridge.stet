@@ -1,7 +1,7 @@
 // Keeps the bridge under the forecast. Each tick, birds that she has passed are set free, those
 // ahead shuffle toward where she's now expected, spent ones trade with fresh bearers, and any step
 // that has no bird is given one while there are any to give.
-import ./flock { BirdId, Flock, bearers_stayed, carrier_stayed }
+import ./flock { BirdId, Flock, bearers_stayed, can_relieve, carrier_stayed }
 import ./forecast { distance_ahead, next_number, stride }
 import ./magpie { Foothold, Magpie }
 import ./night { Night }
@@ -26,7 +26,26 @@ pub fn tend(edit birds: Flock, weaver: Weaver, expected: [Foothold], night: Nigh
   proved require is_just_ahead(expected, weaver)
   spec before = old birds.birds
   claim birds.carrier == old birds.carrier and carrier_stayed(old birds, birds)
-  claim bearers_stayed(old birds, birds)
+  claim birds.lanterns.size == old birds.lanterns.size
+
+  // Only a spent bird becomes a bearer, and only a fresh bearer stops being one.
+  claim every id, bird in birds.birds {
+    bird.lantern == before[id].lantern
+      or (not before[id].is_bearer() and bird.stamina < 0.1)
+      or (can_relieve(before[id]) and not bird.is_bearer())
+  }
+
+  // While a bearer is fresh, the only spent birds that are left for the bridge are the one that
+  // she's on, and those that already had a step ahead of her.
+  claim if any bird in birds.birds { can_relieve(bird) } {
+    every id, bird in birds.birds {
+      if bird.stamina < 0.1 and not bird.is_bearer() and birds.carrier != id {
+        has_kept(before[id], bird, weaver, night)
+          and bird.number() is some(number)
+          and number >= next_number(weaver)
+      }
+    }
+  }
 
   // The birds that she has passed come free, so with no lantern there's one for each expected step.
   claim every id, bird in birds.birds {
@@ -60,6 +79,10 @@ pub fn tend(edit birds: Flock, weaver: Weaver, expected: [Foothold], night: Nigh
   var fooled = List<BirdId>()
   for id in 0..flock.size {
     invariant every later in id..flock.size { identical(birds.birds[later], before[later]) }
+    invariant every done in 0..id {
+      not before[done].is_bearer() or identical(birds.birds[done], before[done])
+    }
+
     invariant every done in 0..id {
       birds.birds[done].foothold is none or has_kept(before[done], birds.birds[done], weaver, night)
     }
@@ -122,6 +145,7 @@ fn review(
   claim birds.birds[id].foothold is none or has_kept(before[id], birds.birds[id], weaver, night)
   claim birds.carrier == id or is_needed(birds.birds[id], weaver, expected, birds.lanterns.size > 0)
   claim every other in 0..flock.size { other == id or identical(birds.birds[other], before[other]) }
+  claim if before[id].is_bearer() { identical(birds.birds[id], before[id]) }
 
   if birds.carrier == id { return :right }
   held = copy birds.birds[id].foothold else return :right

@@ -320,7 +320,13 @@ fn Crossing.tended_flock(self) -> Flock {
 
 fn Crossing.move_birds(edit self, edit events: List<Event>) {
   claim @flock.carrier == old @flock.carrier and carrier_stayed(old @flock, @flock)
-  claim bearers_stayed(old @flock, @flock)
+  claim @flock.lanterns.size == old @flock.lanterns.size
+  claim if @phase is :waiting | :running {
+    bearers_stayed(old @tended_flock(), @flock)
+  } else {
+    bearers_stayed(old @flock, @flock)
+  }
+
   claim if @flock.carrier is some(id) { @flock.birds[id].has_carried }
   claim has_met(events) == has_met(old events)
   claim if @phase is :waiting | :running {

@@ -302,7 +302,33 @@ pub fn Flock.drop_lantern(edit self) {
 // Trades each spent bird with the strongest bearer, while there's a fresh one. The bird that she's
 // on has to wait, and so do those with a foothold from `next_step` on, which she hasn't passed.
 pub fn Flock.relieve_spent(edit self, next_step: Int) {
+  spec before = old @birds
+  claim only_traded(before, @birds, next_step)
+  claim took_turns_in_order(before, @birds, @carrier, next_step)
+  claim freed_strongest_first(before, @birds)
+
+  // No spent bird but hers is left waiting while a bearer could relieve it.
+  claim every id, bird in @birds {
+    @carrier == id or not is_due(bird, next_step) or not any other in @birds { can_relieve(other) }
+  }
+
+  // The bridge is never left with fewer birds, and loses no step that's ahead of her.
+  claim @birds_for_bridge() == old @birds_for_bridge()
+  claim every id, bird in before {
+    if bird.number() is some(number) and number >= next_step { identical(@birds[id], bird) }
+  }
+
+  // A plain crossing has no trades.
+  claim if @lanterns.is_empty() { identical(@birds, before) }
+
   for id in 0..size {
+    invariant only_traded(before, @birds, next_step)
+    invariant took_turns_in_order(before, @birds, @carrier, next_step)
+    invariant freed_strongest_first(before, @birds)
+    invariant every done in 0..id { @carrier == done or not is_due(@birds[done], next_step) }
+    invariant every later in id..size { before[later].is_bearer() or not @birds[later].is_bearer() }
+    invariant @birds_for_bridge() == old @birds_for_bridge()
+
     if @carrier == id or not needs_relief(@birds[id], next_step) { continue }
     bearer = strongest_fresh_bearer(@birds) else return
     @trade(id, bearer)
@@ -316,8 +342,12 @@ fn needs_relief(bird: Magpie, next_step: Int) -> Bool {
 
 // Of bearers that are equally strong, the first is chosen.
 fn strongest_fresh_bearer(birds: [Magpie]) -> Int? {
+  claim is_strongest_of(birds, result)
+
   var strongest: Int? = none
   for id, bird in birds {
+    invariant is_strongest_of(birds[..id], strongest)
+
     if not (bird.is_bearer() and bird.stamina >= fresh_stamina) { continue }
     if strongest is some(best) and birds[best].stamina >= bird.stamina { continue }
     strongest = id
@@ -332,6 +362,70 @@ fn Flock.trade(edit self, spent: BirdId, bearer: BirdId) {
   @birds[spent].let_go()
   @birds[spent].lantern = @birds[bearer].lantern
   @birds[bearer].lantern = none
+}
+
+// The bird is spent, and is free or holds a step that she has passed.
+pub spec fn is_due(bird: Magpie, next_step: Int) -> Bool {
+  bird.stamina < 0.1
+    and bird.lantern is none
+    and if bird.foothold is some(held) { held.number < next_step }
+}
+
+pub spec fn can_relieve(bird: Magpie) -> Bool { bird.lantern is not none and bird.stamina >= 0.5 }
+
+// Each bird carries on as it was, or is spent and takes a lantern, or is fresh and gives one up.
+spec fn only_traded(before: [Magpie], after: [Magpie], next_step: Int) -> Bool {
+  after.size == before.size and every id, bird in after {
+    identical(bird, before[id])
+      or (is_due(before[id], next_step) and has_taken_over(before[id], bird))
+      or (can_relieve(before[id]) and has_handed_over(before[id], bird))
+  }
+}
+
+// Only a bird's job changes in a trade. It keeps its place, its speed, its strength and its wits.
+spec fn has_taken_over(before: Magpie, after: Magpie) -> Bool {
+  off_duty = Magpie { ..before, foothold: none, ticks_to_arrive: 0, has_carried: false }
+  after.lantern is not none and identical(after, Magpie { ..off_duty, lantern: after.lantern })
+}
+
+spec fn has_handed_over(before: Magpie, after: Magpie) -> Bool {
+  identical(after, Magpie { ..before, lantern: none })
+}
+
+// No spent bird has traded while one that's earlier in the flock is left, other than hers.
+spec fn took_turns_in_order(
+  before: [Magpie],
+  after: [Magpie],
+  carrier: BirdId?,
+  next_step: Int,
+) -> Bool {
+  after.size == before.size and every a, bird in after {
+    every b, left in after {
+      if bird.is_bearer() and not before[a].is_bearer() and is_due(left, next_step) {
+        a < b or carrier == b
+      }
+    }
+  }
+}
+
+spec fn freed_strongest_first(before: [Magpie], after: [Magpie]) -> Bool {
+  after.size == before.size and every id, bird in after {
+    if before[id].is_bearer() and not bird.is_bearer() { outranks_bearers(bird, id, after) }
+  }
+}
+
+// No fresh bearer is stronger than the bird, or as strong and earlier in the flock.
+spec fn outranks_bearers(bird: Magpie, id: Int, birds: [Magpie]) -> Bool {
+  every other_id, other in birds {
+    not can_relieve(other)
+      or bird.stamina > other.stamina
+      or (bird.stamina >= other.stamina and id <= other_id)
+  }
+}
+
+spec fn is_strongest_of(birds: [Magpie], choice: Int?) -> Bool {
+  best = choice else return every bird in birds { not can_relieve(bird) }
+  0 <= best < birds.size and can_relieve(birds[best]) and outranks_bearers(birds[best], best, birds)
 }
 
 // Moves each lantern toward its spot by one tick. Its bearers follow when the flock flies.
