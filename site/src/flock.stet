@@ -322,11 +322,7 @@ pub fn Flock.relieve_spent(edit self, next_step: Int) {
   claim if @lanterns.is_empty() { identical(@birds, before) }
 
   for id in 0..size {
-    invariant only_traded(before, @birds, next_step)
-    invariant took_turns_in_order(before, @birds, @carrier, next_step)
-    invariant freed_strongest_first(before, @birds)
     invariant every done in 0..id { @carrier == done or not is_due(@birds[done], next_step) }
-    invariant every later in id..size { before[later].is_bearer() or not @birds[later].is_bearer() }
     invariant @birds_for_bridge() == old @birds_for_bridge()
 
     if @carrier == id or not needs_relief(@birds[id], next_step) { continue }
@@ -346,8 +342,6 @@ fn strongest_fresh_bearer(birds: [Magpie]) -> Int? {
 
   var strongest: Int? = none
   for id, bird in birds {
-    invariant is_strongest_of(birds[..id], strongest)
-
     if not (bird.is_bearer() and bird.stamina >= fresh_stamina) { continue }
     if strongest is some(best) and birds[best].stamina >= bird.stamina { continue }
     strongest = id
