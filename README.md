@@ -113,6 +113,15 @@ rules as a plain one, except for these.
 - A lantern takes its bearers in the order given above, and never the bird that she's on. Being
   taken doesn't tire or daze a bird, and a bearer's flight doesn't change its strength. Telling the
   flock where the star is and which steps she has passed is only tested.
+- Only a spent bird and a bearer with half its strength or more trade, and only their jobs change:
+  each keeps its strength, place and speed, and neither is dazed by it. Trading leaves her every
+  lantern, as many birds for the bridge, and every step that's ahead. Spent birds trade in the
+  flock's order, and the strongest bearers go, with ties to the first. A plain crossing has no
+  trades. Which lantern each gets when several trade at once is only tested, and so is that the
+  count of wrong guesses doesn't rise.
+- Once steps have been given out, if a bearer could still trade, the only spent birds left for the
+  bridge are the one that she's on and those that already had a step ahead. No bird trades while
+  she falls, or after the night ends. Working out which steps she has passed is only tested.
 - Letting go gives up her newest star if she has a lantern and is running or leaping, and otherwise
   changes nothing. Dropping a lantern frees its bearers, and touches no other bird.
 - A new foothold goes to a free bird, and no other free bird would arrive sooner. The nearest steps
@@ -157,8 +166,9 @@ step assumes a run of at most a million units, slow drift a foothold within a mi
 sky's center and of her, and drawing the stars at most a million of them.
 
 **Only tested,** besides those parts: the birds' guess; what tires a bird, and how its sag slows her
-run; falls and dawn, and the lantern that a fall costs; when a star can be gathered again, and that
-it gives strength once; how lanterns fly; that each night can be crossed with all of its stars, or
+run; falls and dawn, the lantern that a fall costs, and the hint that it gets; which birds count
+toward the flock's strength and the "sagging" hint; when a star can be gathered again, and that it
+gives strength once; how lanterns fly; that each night can be crossed with all of its stars, or
 all of its lanterns; the constellation's lines and name; that the hints, the title's words, the
 closing card and the buttons keep clear of what they should; and the rest of the controls, gauges,
 cards and saving. Page tests read all forty birds, the mark over a dazed one, the weaver, a star, a
