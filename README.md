@@ -95,86 +95,110 @@ rules as a plain one, except for these.
 
 ## The rules that it keeps
 
-**Proved,** by `stet prove`, for every call that doesn't panic, and however she's steered:
+### Proved
 
-- There are always exactly forty magpies. Each has at most one job, which is one foothold or one
-  lantern, and no two have the same foothold.
-- While she waits or runs in a plain crossing, each tick finds a bird for every step that the birds
-  expect. Those are her next nineteen, less any in a storm or under a leap. The birds that she has
-  passed come free, so the flock never runs short. Where they expect those steps, and which are
-  under a leap, are only tested.
-- When steps are given out, one goes without a bird only if none is free, and no bird is sent past a
-  step that waits. While she has a lantern, no bird but her own then holds a foothold more than
-  three strides behind her. That they hold on for that long is only tested.
-- Every lantern has exactly the night's number of bearers. A lantern crossing has one lantern for
-  each star that she holds, and a plain one has none. A star is in the sky exactly when she doesn't
-  hold it, and she holds none twice. That each night has birds enough for all of its stars is only
-  tested.
-- A lantern takes its bearers in the order given above, and never the bird that she's on. Being
-  taken doesn't tire or daze a bird, and a bearer's flight doesn't change its strength. Telling the
-  flock where the star is and which steps she has passed is only tested.
-- Only a spent bird and a bearer with half its strength or more trade, and only their jobs change:
-  each keeps its strength, place and speed, and neither is dazed by it. Trading leaves her every
-  lantern, as many birds for the bridge, and every step that's ahead. Spent birds trade in the
-  flock's order, and the strongest bearers go, with ties to the first. A plain crossing has no
-  trades. Which lantern each gets when several trade at once is only tested, and so is that the
-  count of wrong guesses doesn't rise.
-- Once steps have been given out, if a bearer could still trade, the only spent birds left for the
-  bridge are the one that she's on and those that already had a step ahead. No bird trades while
-  she falls, or after the night ends. Working out which steps she has passed is only tested.
-- Letting go gives up her newest star if she has a lantern and is running or leaping, and otherwise
-  changes nothing. Dropping a lantern frees its bearers, and touches no other bird.
-- A new foothold goes to a free bird, and no other free bird would arrive sooner. The nearest steps
-  are served first, and a tie goes to the first bird in the flock. The bird is at its foothold on
-  the very tick that it estimated, unless it gives it up or a lantern takes it. The estimate itself,
-  which counts distance, tiredness, momentum and daze, is only tested, and so is that birds fly and
-  don't jump.
-- A bird that keeps its foothold moves it only a little in a tick, as given below, and not at all
-  once she has passed it or stood on it. Any other foothold is a new one. That it drifts toward her
-  path, and when it's given up, are only tested.
-- No foothold is ever in a storm, so no bird holds one there. Birds do fly through storms. Working
-  out whether a place is in a storm is only tested.
-- While she runs, and isn't leaping, she stands on a bird exactly when one that has arrived is
-  within 27 units of her. Working out a distance, here and below, is only tested.
-- No bird leaves while she's standing on it. The bird that carries her at the start of a tick has
-  the same position at its end. It has the same foothold too, unless she's off it by then and a
-  lantern has taken it. Its sag is drawn as an offset from that position.
-  When the night ends, the whole bridge holds for three quarters of a second. That she has stepped
+`stet prove` shows that these hold however she's steered, within the limits that follow the list.
+
+The flock and the bridge:
+
+- There are always exactly forty magpies. Each has at most one job, a foothold or a lantern, and no
+  two have the same foothold.
+- A new foothold goes to the free bird that can arrive soonest, with a tie to the first in the
+  flock. The bird arrives on the tick that it estimated, unless it has left that job by then.
+- When steps are given out, the nearest are served first, and one waits only if no bird is free.
+- A plain crossing never runs short of birds. While she waits or runs, each of her next nineteen
+  steps is given one, unless it's in a storm or under a leap. The bird may still get there too late.
+- A foothold drifts only slowly (see "Where the brief was silent"), and not at all once she has
+  passed it or stood on it.
+- No foothold is ever in a storm. Birds do fly through storms.
+
+Running and leaping:
+
+- While she runs, and isn't leaping, she stands on a bird exactly when one has arrived within 27
+  units of her.
+- No bird leaves while she's standing on it. It keeps its place and its foothold, and its sag only
+  changes where it's drawn.
+- When the night ends, the whole bridge holds for three quarters of a second. That she has stepped
   clear by then is only tested.
-- Every leap is given the length and the pace that go with the sag of her last bird, and treading
-  air doesn't change that sag. Working out a bird's sag, and that she then eases to that pace and
-  comes down at that length, are only tested.
-- Every foothold that she stands on is recorded once, nothing else is, and no fall loses one.
-- The lovers meet exactly when she runs or leaps to within 75 units of him. There's a constellation
-  exactly when they have met, with one star at each recorded step and no others.
-- Drawing the flock draws all forty birds, and drawing a fully lit constellation draws every star.
-  These proofs stop at the call that paints one. That the page makes the drawing, that it shows, and
-  that the stars all light and fit on the screen, are only tested.
-- Once the constellation starts to light, the flock is painted before its stars and before the
-  lovers, and her lanterns before its stars. That the stars and the lovers then show in front of the
-  birds is only tested.
-- Each kind's atlas takes a crossing exactly when it's the night's first, or beats its best. Doing
-  so never loses a night, or replaces its best with a worse one. Which crossing it's offered is only
-  tested, and so is keeping it in the browser, where an atlas that can't be read counts as empty.
-- Pausing the controls lets go of every key and finger, and keeps the mouse exactly when it was
-  steering. Telling whether it was, and following it to the pause's end, are only tested.
-- Asked to play with the sound off, the page plucks no note. That nothing else sounds, and that
-  notes which have begun or are queued are cut off, are only tested.
+- A leap's length and pace are set by the sag of the last bird that she stood on, even if she has
+  trodden air since. That she then reaches that pace, and comes down at that length, is only tested.
 
-Three of these assume sizes far beyond any night's, because of rounding. Finding a bird for each
-step assumes a run of at most a million units, slow drift a foothold within a million units of the
-sky's center and of her, and drawing the stars at most a million of them.
+Lanterns:
 
-**Only tested,** besides those parts: the birds' guess; what tires a bird, and how its sag slows her
-run; falls and dawn, the lantern that a fall costs, and the hint that it gets; which birds count
-toward the flock's strength and the "sagging" hint; when a star can be gathered again, and that it
-gives strength once; how lanterns fly; that each night can be crossed with all of its stars, or
-all of its lanterns; the constellation's lines and name; that the hints, the title's words, the
-closing card and the buttons keep clear of what they should; and the rest of the controls, gauges,
-cards and saving. Page tests read all forty birds, the mark over a dazed one, the weaver, a star, a
-cloud, a rift, the birds' guess, a waiting step, the lanterns, an arrow, her place on the map and
-the constellation back from the canvas's pixels, and every star and lantern from the saved
-picture's. test/sound.py records what the built page plays, and checks when it's silent.
+- A lantern crossing has one lantern for each star that she holds, and a plain one has none. Each
+  star is either in the sky or held, never both. When she gathers one is only tested.
+- Every lantern has exactly the night's number of bearers. It takes them in the order given under
+  "Bearers", and never takes the bird that she's on.
+- Being taken doesn't tire or daze a bird, and flying under a lantern neither tires nor rests it.
+- While she has a lantern, the birds that are more than three strides behind her let go when steps
+  are given out, unless she's on one. That they hold on until then is only tested.
+- Letting go gives up one star if she has a lantern and is running or leaping, and otherwise changes
+  nothing. Dropping a lantern frees its bearers, and touches no other bird. That the star is the one
+  that she gathered last is only tested.
+
+Taking turns:
+
+- A trade is always between a spent bird and a bearer with half its strength or more. It changes
+  only their jobs, and costs her no lantern and no step that's ahead. A plain crossing has no
+  trades.
+- Spent birds trade in the flock's order. The strongest bearers are freed, with a tie to the first.
+  Which lantern each bird gets when several trade at once is only tested.
+- When steps are given out, a spent bird isn't sent to one, or left free, if a bearer could relieve
+  it. It then stays in the bridge only if she's on it, or its step is still ahead.
+- That no bird trades while she falls or after the night ends is only tested, and so is that a trade
+  isn't counted as a wrong guess.
+
+The constellation and the page:
+
+- The lovers meet exactly when she runs or leaps to within 75 units of him.
+- There's a constellation exactly when they have met. It has one star for each foothold that she
+  stood on, before or after a fall, and no others.
+- Drawing the flock paints all forty birds, and drawing a fully lit constellation paints every star.
+  Once it starts to light, its stars are painted over the birds and the lanterns, and the lovers
+  over the birds. That all of this then shows, and fits on the screen, is only tested.
+- An atlas takes a crossing exactly when it's that night's first, or beats its best. Taking one
+  never loses a night, or makes a best worse. Keeping the atlas in the browser is only tested, and
+  one that can't be read counts as empty.
+- Pausing lets go of every key and finger, and keeps the mouse exactly when it was steering. Telling
+  whether it was, and following it to the pause's end, are only tested.
+- With the sound off, asking for a note starts none. That nothing else sounds, and that notes
+  which have begun or are queued are cut off, are only tested.
+
+The limits of these proofs:
+
+- **The measurements that they rely on are only tested.** Those are distances, whether a place is in
+  a storm, a bird's sag, how soon it can arrive, where her next steps are expected, and which steps
+  she has passed or will leap over.
+- **Some rules are proved of one action:** taking bearers, flying under a lantern, trading, letting
+  go, drawing, offering a crossing to an atlas, pausing and playing a note. That the game takes that
+  action at the right moment, with the right facts, is only tested.
+- They say nothing of a call that panics.
+- Three assume sizes far beyond any night's. Never running short assumes a run of at most a million
+  units, slow drift a foothold within a million units of the sky's center and of her, and painting
+  every star at most a million stars.
+
+### Only tested
+
+Besides the parts that are named above:
+
+- The birds' guess, which way a foothold drifts and when it's given up, and that birds fly and don't
+  jump.
+- What tires a bird, how its sag slows her run, and which birds count toward the flock's strength
+  and the "sagging" hint.
+- Falls and dawn, the lantern that a fall costs, and the hint that it gets.
+- When a star can be gathered again, that it gives strength once, and how lanterns fly.
+- That each night has birds enough for all of its lanterns, and can be crossed with all of its stars
+  or lanterns.
+- The constellation's lines and name, and that all of its stars light.
+- That the hints, the title's words, the closing card and the buttons keep clear of the things that
+  this README names, and the rest of the controls, gauges, cards and saving.
+
+Page tests read all forty birds, the mark over a dazed one, the weaver, a star, a cloud, a rift, the
+birds' guess, a waiting step, the lanterns, an arrow, her place on the map and the constellation
+back from the canvas's pixels, and every star and lantern from the saved picture's. test/sound.py
+records what the built page plays, and checks when it's silent.
+
+### The rest
 
 **Checked as it runs:** that the page connects to no other site. None of the game's rules is.
 
