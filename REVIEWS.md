@@ -48,3 +48,58 @@ Two bugs, both on phones. None in the rules of the flock, the lanterns or the at
 - Two tabs, a worse crossing after a better one, and leaving the card while its picture is being
   saved. Nothing was lost. With storage full or blocked, the page says that it couldn't save.
 - Not tried: sound, a real phone, and any browser but Chromium.
+
+## 2027-01-09, a second review, at 4a2e630
+
+Three more bugs, all in the controls. None in the rules or the constellation, and no data was lost.
+The code hasn't changed since the review above, so its two bugs are still open.
+
+### Bugs, worst first
+
+1. **In the pause, the sound button resumes the game and leaves the sound on.**
+   - Input: at 1280x720, start night 3, wait six seconds and press Escape. Click the sound button,
+     which is dimmed but in plain sight.
+   - Right: the sound goes off, and the game stays paused. README.md says that turning the sound off
+     silences everything. The pause has no other way to do it, and while she runs, reaching for the
+     button with the mouse steers her.
+   - Seen: the pause closed, and the notes played on. She ran into the rift, and "Silk" went from
+     "3 of 3" to "2 of 3". A tap at 390x844 resumes it too. Tab doesn't reach the button in a pause.
+2. **A late leap turns the sound back on.**
+   - Input: start night 1, and click the sound off. Reach the herdsman, and press Space just after
+     they meet, before the card comes up. Then press "Next night".
+   - Right: the sound stays off. Space is the leap key, and the player didn't touch the sound button
+     again. The owner's rule is "With the sound off, the page is silent."
+   - Seen: the sound came on, that was saved, and night 2 played its notes. It happened with Space
+     0.1 s, 1 s and 3 s after the meeting, and just after her silk ran out on night 3.
+3. **On a Dvorak keyboard, X and P do nothing, and Q gives up a lantern.**
+   - Input: pick Lanterns, start night 1 and gather the first star. Press X, P and then Q. I sent
+     Chromium that layout's events: "x" at KeyB, "p" at KeyR and "q" at KeyX.
+   - Right: X lets go, P pauses, and Q does nothing. The title and the pause say "Press X", and
+     README.md names both letters, with no word about layouts.
+   - Seen: after X and P she ran on with "1 of 3". Q made it "0 of 3", and L paused the game.
+
+### For the owner to decide
+
+- **A pen leaps whenever it touches the sky,** as a click does. On a tablet, a pen that's put down to
+  steer sends her into a leap, in which she can't be steered.
+- **The "couldn't be saved" notice covers Leap** at 320x568, with the map and the marks. With storage
+  full, picking Lanterns brings it up, and it stays through the night unless it's dismissed.
+- **Leaving the page and coming back doesn't pause it.** After Back, she's running at once. Changing
+  tabs does pause it.
+- **With forced colors** (a light high-contrast theme), all forty marks are white, and the side of the
+  switch that's picked is gold on gray, which can hardly be read.
+
+### What was tried
+
+- Sound, by counting the notes that the built page starts: a first click or tap under Chromium's
+  autoplay rule, and turning it off in the pause, in another tab, while away from the page and with
+  storage full. I didn't listen to it.
+- 420 shaky crossings as JavaScript, with 595 falls and 197 constellations. No line strayed from its
+  footholds or followed a thread, no thread put her back over 30 steps, and "Too sudden!" always came
+  within 2 s of a wrong guess. Nor did one stray leap bring that hint unfairly, in 1,820 more crossings.
+- The project's 128 tests that need no page pass as JavaScript too.
+- 4, 30, 60 and 144 frames a second, keys alone, and reaching for "Let go" with the mouse. Half an
+  hour of the title's frames saved nothing, played nothing, and kept the heap at about 3 MB.
+- Night 7's short way with no lantern, its saved picture, and turning the phone at the closing card.
+  The finale at 3840x1080, 1920x320 and 320x1200, and the title with six long names at 14 sizes.
+- Not tried: a real phone, pen or Dvorak keyboard, a screen reader, and any browser but Chromium.
