@@ -691,6 +691,37 @@ test "turning the sound off is remembered" {
   expect tab.is_visible("Turn sound on") and not tab.is_visible("Turn sound off")
 }
 
+fn is_paused(tab: BrowserTab) -> Bool { tab.is_visible(role(:dialog, "Paused")) }
+fn is_sound_off(tab: BrowserTab) -> Bool { tab.is_visible("Turn sound on") }
+
+fn tab_to(tab: BrowserTab, target: Str) {
+  for _ in 0..20 {
+    if tab.is_focused(target) { return }
+    tab.press("tab")
+  }
+
+  panic("Tab doesn't reach {target}")
+}
+
+test "in a pause, the mouse turns the sound off and the keyboard turns it on, and she stays put" {
+  set_time_limit(120s)
+  tab = open_game()
+  tab.resize(1280, 720)
+  tab.click(css("#night-3"))
+  wait(6s)
+  tab.press("escape")
+  gauges = shown(tab, "#silk, #dawn")
+  tab.click("Turn sound off")
+  wait(5s)
+  expect is_sound_off(tab) and is_paused(tab)
+  expect gauges == "3 of 3|52 s" and shown(tab, "#silk, #dawn") == gauges
+
+  tab.focus("Run on")
+  tab_to(tab, "Turn sound on")
+  tab.press("enter")
+  expect not is_sound_off(tab) and is_paused(tab)
+}
+
 // On the third night a rift lies across her way, five seconds after she sets off.
 fn run_up_to_the_rift(tab: BrowserTab) {
   tab.click(css("#night-3"))
