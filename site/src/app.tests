@@ -722,6 +722,59 @@ test "in a pause, the mouse turns the sound off and the keyboard turns it on, an
   expect not is_sound_off(tab) and is_paused(tab)
 }
 
+// On the third night, left to herself, she loses her silk at the first rift.
+type Stop = title | running | paused | ended | card
+
+fn stop_of(tab: BrowserTab) -> Stop {
+  if tab.is_visible(css(".title")) { return :title }
+  if is_paused(tab) { return :paused }
+  if tab.is_visible(css(".gauges")) { return :running }
+  if tab.is_visible(css(".panel")) { :card } else { :ended }
+}
+
+// Goes on to a stop from the one before it.
+fn go_on_to(tab: BrowserTab, stop: Stop) {
+  match stop {
+    :running => tab.click(css("#night-3"))
+    :paused | :ended => tab.press("escape")
+    else => {}
+  }
+
+  expect becomes_true(40s, () => stop_of(tab) == stop)
+}
+
+type Way = click | tap | enter
+
+fn work(tab: BrowserTab, button: Str, way: Way) {
+  match way {
+    :click => tab.click(button)
+    :tap => tab.tap(button)
+    :enter => {
+      tab_to(tab, button)
+      tab.press("enter")
+    }
+  }
+}
+
+test "every screen has one sound button, in one place, which switches the sound and nothing else" {
+  set_time_limit(240s)
+  (width, height) = each((320, 568), (568, 320), (1280, 720))
+  tab = open_with_lanterns(has_touch: true)
+  tab.resize(width, height)
+  place = tab.bounding_box(css(".sound"))
+  expect is_inside(place, width, height)
+  for stop in Stop.all {
+    go_on_to(tab, stop)
+    for way in Way.all {
+      for turns_off in [true, false] {
+        expect tab.bounding_boxes(css(".sound")) == [place]
+        work(tab, css(".sound"), way)
+        expect is_sound_off(tab) == turns_off and stop_of(tab) == stop
+      }
+    }
+  }
+}
+
 // On the third night a rift lies across her way, five seconds after she sets off.
 fn run_up_to_the_rift(tab: BrowserTab) {
   tab.click(css("#night-3"))
