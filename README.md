@@ -48,6 +48,8 @@ She runs by herself, and turns toward where you point.
 - If she falls, a thread of silk draws her back. She has three, and a fourth fall ends the night.
 - A pause lets go of keys and fingers. A mouse that was steering goes on, toward wherever it is when
   the pause ends. One that wasn't starts only when it moves after that.
+- The sound button is in the same corner on every screen, and works in a pause too. Only working it
+  changes the sound, and that never pauses or resumes the game.
 - A key that's still held when a card or the title comes up does nothing there.
 - Turning the sound off, here or in another tab, silences everything within a tenth of a second.
   Notes that were cut off don't come back.

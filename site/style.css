@@ -138,7 +138,7 @@ button.night {
 .gauges dd { margin: 0; font-size: 1.25rem; line-height: 1.1; font-variant-numeric: lining-nums tabular-nums }
 .gauges .low dd { color: var(--coral) }
 button.round { flex: none; width: 2.75rem; padding: 0; pointer-events: auto }
-button.sound { position: absolute; top: 0.75rem; right: 0.75rem }
+button.sound { position: fixed; top: 0.75rem; right: 0.75rem }
 
 .advice {
   width: fit-content;
@@ -202,6 +202,7 @@ button.let-go.idle { opacity: 0.55 }
 .panel h2 { font-size: 2rem }
 .panel footer { display: flex; flex-wrap: wrap; justify-content: center; gap: 0.5rem; margin-top: 1.2rem }
 dialog.panel { background: #10153c }
+dialog.panel > .sound { margin: 0 }
 dialog.panel p:not(.how) { color: inherit }
 .legend { display: grid; grid-template-columns: auto; justify-content: center; gap: 0 1.2rem; padding: 0; list-style: none; font-size: 0.95rem; text-align: start }
 .legend li { margin: 0 }
@@ -216,6 +217,14 @@ dialog.panel p:not(.how) { color: inherit }
 @media (max-height: 640px) and (orientation: landscape) {
   dialog.panel { width: min(34rem, 100vw - 1.5rem) }
   .legend { grid-template-columns: auto auto }
+}
+
+/* In the smallest windows the pause reaches the sound button, so it takes that into its corner. */
+@media (max-width: 360px) and (max-height: 600px) {
+  dialog.panel { width: calc(100vw - 1rem); margin-top: 0.5rem; padding-top: 3rem }
+}
+@media (max-width: 600px) and (max-height: 340px) {
+  dialog.panel { width: calc(100vw - 1rem); margin-top: 0.5rem; padding-top: 1rem }
 }
 
 .parting { position: absolute; top: 50%; left: 50%; translate: -50% -50%; animation: appear 0.9s }

@@ -23,7 +23,9 @@ view Page() {
         <menus.Outcome ending={ending}/>
       }
     }
-    <SoundButton/>
+
+    // Nothing behind the pause can be pressed, so it has a sound button of its own.
+    if game.screen != :paused { <SoundButton/> }
   </main>
 }
 

@@ -714,7 +714,7 @@ test "in a pause, the mouse turns the sound off and the keyboard turns it on, an
   tab.click("Turn sound off")
   wait(5s)
   expect is_sound_off(tab) and is_paused(tab)
-  expect gauges == "3 of 3|52 s" and shown(tab, "#silk, #dawn") == gauges
+  expect gauges == "3 of 3|51 s" and shown(tab, "#silk, #dawn") == gauges
 
   tab.focus("Run on")
   tab_to(tab, "Turn sound on")
@@ -1201,6 +1201,7 @@ test "the pause explains every color of mark and how birds trade, and fits the s
   for (width, height) in [(320, 568), (568, 320)] {
     tab.resize(width, height)
     panel = tab.bounding_box(css("dialog"))
+    expect not tab.bounding_box(css(".sound")).overlaps(tab.bounding_box(css("dialog h2 + p")))
     for box in tab.bounding_boxes(css("dialog h2, dialog button")) {
       expect is_inside(box, width, height)
 

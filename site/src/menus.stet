@@ -7,6 +7,7 @@ import ./gauges { Legend }
 import ./keepsake
 import ./night { Kind }
 import ./nights
+import ./sound { SoundButton }
 
 pub view HowToPlay() {
   <p class="how for-mouse">
@@ -62,6 +63,7 @@ pub view Pause() {
       <button on.click={game.start(game.night_number)}>"Start over"</button>
       <button on.click={game.show_title()}>"All nights"</button>
     </footer>
+    <SoundButton/>
   </dialog.Dialog>
 }
 
