@@ -845,6 +845,58 @@ test "a finger that was down when the game paused doesn't stop the next from ste
   expect tab.texts(css(".gauges dd")) == ["0 of 3", "3 of 3", "45 s"]
 }
 
+// Plays the same frames with no page, and expects to find her robe where that run has it.
+fn play_beside(tab: BrowserTab, edit scene: Scene, edit controls: Controls, frames: Int) {
+  for _ in 0..frames {
+    wait(200ms)
+    play_frame(edit scene, edit controls)
+    if scene.time > 0.5 {
+      expect color_of(tab, scene, scene.figure.feet - Vector { y: 22.0 }).r > 200
+    }
+  }
+}
+
+fn tap_with(tab: BrowserTab, button: Str, finger: Int) {
+  tab.finger_down(button, 20.0, 20.0, finger: finger)
+  tab.finger_up(finger: finger)
+}
+
+test "a second finger switches the sound and pauses, with no leap, while the first one steers" {
+  set_time_limit(120s)
+  tab = open_game(has_touch: true)
+  tab.resize(390, 844)
+  tab.tap("Step onto the sky")
+  var scene = Scene(nights.numbered(1), Vector { x: 390.0, y: 844.0 }), controls = Controls()
+  tab.finger_down(css("canvas"), 360.0, 330.0)
+  controls.press(Pointer { point: Vector { x: 360.0, y: 330.0 }, finger: 1 })
+  play_beside(tab, edit scene, edit controls, 18)
+
+  tap_with(tab, "Turn sound off", 2)
+  expect is_sound_off(tab)
+  tab.finger_move(css("canvas"), 360.0, 520.0)
+  controls.follow(Pointer { point: Vector { x: 360.0, y: 520.0 }, finger: 1 })
+  play_beside(tab, edit scene, edit controls, 8)
+
+  tap_with(tab, "Pause", 2)
+  dawn = shown(tab, "#dawn")
+  tab.finger_up()
+  wait(3s)
+  expect is_paused(tab) and shown(tab, "#dawn") == dawn and is_sound_off(tab)
+}
+
+test "a finger that was on the sky as the pause came up doesn't press the button that's now under it" {
+  set_time_limit(120s)
+  tab = open_game(has_touch: true)
+  tab.tap("Step onto the sky")
+  tab.press("escape")
+  point = middle_of(tab, "Run on")
+  tab.press("escape")
+  tab.finger_down(css("canvas"), point.x, point.y)
+  tab.press("escape")
+  tab.finger_up()
+  expect is_paused(tab)
+}
+
 test "if she never turns toward him, the sky pales, dawn ends the night, and nothing is recorded" {
   set_time_limit(120s)
   tab = open_game()
