@@ -897,6 +897,78 @@ test "a finger that was on the sky as the pause came up doesn't press the button
   expect is_paused(tab)
 }
 
+// What another finger does during a tap.
+type Company = absent | stays | lands | lifts
+
+test "a tap on a button counts once, on any screen, whatever another finger does meanwhile" {
+  set_time_limit(240s)
+  company = each(Company.all)
+  tab = open_game(has_touch: true)
+  tab.resize(568, 320)
+  taps = [
+    (css("#night-1"), Stop.running, false),
+    (css(".sound"), Stop.running, true),
+    ("Pause", Stop.paused, true),
+    (css(".sound"), Stop.paused, false),
+    ("Run on", Stop.running, false),
+    ("Pause", Stop.paused, false),
+    ("All nights", Stop.title, false),
+    (css(".sound"), Stop.title, true),
+  ]
+
+  for (button, stop, is_off) in taps {
+    elsewhere = match stop_of(tab) {
+      :title => css("h1")
+      :paused => css(".legend")
+      else => css("canvas")
+    }
+
+    if company is :stays | :lifts { tab.finger_down(elsewhere, 9.0, 9.0, finger: 2) }
+    tab.finger_down(button, 20.0, 20.0)
+    if company == :lands { tab.finger_down(elsewhere, 9.0, 9.0, finger: 2) }
+    if company == :lifts { tab.finger_up(finger: 2) }
+    tab.finger_up()
+    if company is :stays | :lands { tab.finger_up(finger: 2) }
+    wait(400ms)
+    expect stop_of(tab) == stop and is_sound_off(tab) == is_off
+  }
+}
+
+test "a finger that slides off a button doesn't press it, with another down or without" {
+  set_time_limit(120s)
+  tab = open_game(has_touch: true)
+  tab.tap("Step onto the sky")
+  if each(false, true) { tab.finger_down(css("canvas"), 600.0, 300.0, finger: 2) }
+  for (button, other) in [("Pause", "Turn sound off"), ("Turn sound off", "Pause")] {
+    tab.finger_down(button, 20.0, 20.0)
+    tab.finger_move(other, 20.0, 20.0)
+    tab.finger_up()
+    expect not is_paused(tab) and not is_sound_off(tab)
+  }
+}
+
+test "lifting a finger that was down as the pause came up does nothing, wherever it is" {
+  set_time_limit(120s)
+  (landing, under) = each(
+    (css("canvas"), "Start over"),
+    (css("canvas"), "All nights"),
+    (css("canvas"), css(".legend")),
+    ("Let go", "Start over"),
+  )
+
+  tab = open_with_lanterns(has_touch: true)
+  tab.resize(320, 568)
+  tab.tap("Step onto the sky")
+  tab.press("escape")
+  (first, second) = (tab.bounding_box(landing), tab.bounding_box(under))
+  expect first.overlaps(second)
+  tab.press("escape")
+  tab.finger_down(landing, max(0.0, second.x - first.x) + 15.0, max(0.0, second.y - first.y) + 15.0)
+  tab.press("escape")
+  tab.finger_up()
+  expect is_paused(tab)
+}
+
 test "if she never turns toward him, the sky pales, dawn ends the night, and nothing is recorded" {
   set_time_limit(120s)
   tab = open_game()
