@@ -46,8 +46,10 @@ She runs by herself, and turns toward where you point.
 - No bird will hold still in a thundercloud or a rift, so go round or leap. She can't steer in the
   air, and has to land on a bird before she leaps again.
 - If she falls, a thread of silk draws her back. She has three, and a fourth fall ends the night.
-- A pause lets go of keys and fingers. A mouse that was steering goes on, toward wherever it is when
-  the pause ends. One that wasn't starts only when it moves after that.
+- A tap on a button counts once, whatever other fingers are down, and only "Leap" makes her leap.
+- A pause lets go of keys and fingers, and lifting one of those does nothing. A mouse that was
+  steering goes on, toward wherever it is when the pause ends. One that wasn't starts only when it
+  moves after that.
 - The sound button is in the same corner on every screen, and works in a pause too. Only working it
   changes the sound, and that never pauses or resumes the game.
 - A key that's still held when a card or the title comes up does nothing there.

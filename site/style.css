@@ -137,7 +137,7 @@ button.night {
 .gauges dl { display: flex; gap: 1.4rem; margin: 0 0.8rem 0 0; white-space: nowrap }
 .gauges dd { margin: 0; font-size: 1.25rem; line-height: 1.1; font-variant-numeric: lining-nums tabular-nums }
 .gauges .low dd { color: var(--coral) }
-button.round { flex: none; width: 2.75rem; padding: 0; pointer-events: auto }
+button.round { flex: none; width: 2.75rem; padding: 0; pointer-events: auto; touch-action: none }
 button.sound { position: fixed; top: 0.75rem; right: 0.75rem }
 
 .advice {

@@ -6,6 +6,7 @@ import ./menus
 import ./sound { SoundButton }
 import ./stage { Stage, pointer_of }
 import ./title { Title }
+import ./touch
 
 view Page() {
   <main
@@ -13,6 +14,7 @@ view Page() {
     on.keydown={press(event)}
     on.keyup={game.let_go(event.code)}
     on.pointermove={game.notice(pointer_of(event))}
+    on.touchstart={touch.count_fingers(event.handle)}
   >
     <Stage/>
     if game.is_under_way { <Gauges crossing={game.scene.crossing}/> }

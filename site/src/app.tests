@@ -964,7 +964,7 @@ test "lifting a finger that was down as the pause came up does nothing, wherever
   expect first.overlaps(second)
   tab.press("escape")
   tab.finger_down(landing, max(0.0, second.x - first.x) + 15.0, max(0.0, second.y - first.y) + 15.0)
-  tab.press("escape")
+  if each(false, true) { tab.press("escape") } else { tap_with(tab, "Pause", 2) }
   tab.finger_up()
   expect is_paused(tab)
 }

@@ -4,6 +4,7 @@ import ./crossing { Crossing, threads_at_start }
 import ./game
 import ./magpie { Magpie }
 import ./ticks
+import ./touch { Button }
 
 const hint_seconds = 4.0
 const tired_stamina = 0.4
@@ -44,14 +45,16 @@ pub view Gauges(crossing: Crossing) {
           </div>
         }
       </dl>
-      <button class="round" aria-label="Pause" on.click={game.pause()}>
+      <Button class="round" aria-label="Pause" on.click={game.pause()}>
         <Icon name={icons.pause}/>
-      </button>
+      </Button>
     </header>
     <p class="advice" role="status">{advice(crossing)}</p>
   </div>
   <Roll birds={crossing.flock.birds} stamina={crossing.flock.stamina()}/>
-  <div class="thumb">
+
+  // These count a finger as it lands. Its click could fall on a pause that has come up since.
+  <div class="thumb" on.touchend={event.prevent_default()}>
     if has_lanterns { <LetGoButton is_idle={not crossing.can_let_go()}/> }
     <button class="leap for-touch" on.pointerdown={game.leap()}>"Leap"</button>
   </div>

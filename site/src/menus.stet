@@ -8,6 +8,7 @@ import ./keepsake
 import ./night { Kind }
 import ./nights
 import ./sound { SoundButton }
+import ./touch { Button }
 
 pub view HowToPlay() {
   <p class="how for-mouse">
@@ -59,9 +60,9 @@ pub view Pause() {
       <p class="how">"Birds take turns: a spent one trades jobs with a fresh bearer."</p>
     }
     <footer>
-      <button class="primary" autofocus on.click={game.resume()}>"Run on"</button>
-      <button on.click={game.start(game.night_number)}>"Start over"</button>
-      <button on.click={game.show_title()}>"All nights"</button>
+      <Button class="primary" autofocus on.click={game.resume()}>"Run on"</Button>
+      <Button on.click={game.start(game.night_number)}>"Start over"</Button>
+      <Button on.click={game.show_title()}>"All nights"</Button>
     </footer>
     <SoundButton/>
   </dialog.Dialog>
@@ -107,11 +108,11 @@ view Meeting(figure: Constellation, crossing: Crossing) {
     </dl>
     <footer>
       if next is some(number) {
-        <button class="primary" autofocus on.click={game.start(number)}>"Next night"</button>
+        <Button class="primary" autofocus on.click={game.start(number)}>"Next night"</Button>
       }
-      <button on.click={await keepsake.save(game.scene)}>"Save picture"</button>
-      <button on.click={game.start(game.night_number)}>"Run again"</button>
-      <button autofocus={next is none} on.click={game.show_title()}>"All nights"</button>
+      <Button on.click={await keepsake.save(game.scene)}>"Save picture"</Button>
+      <Button on.click={game.start(game.night_number)}>"Run again"</Button>
+      <Button autofocus={next is none} on.click={game.show_title()}>"All nights"</Button>
     </footer>
   </section>
 }
@@ -121,10 +122,10 @@ view Parting(title: Str, children: view()) {
     <h2>{title}</h2>
     <p>children()</p>
     <footer>
-      <button class="primary" autofocus on.click={game.start(game.night_number)}>
+      <Button class="primary" autofocus on.click={game.start(game.night_number)}>
         "Try again"
-      </button>
-      <button on.click={game.show_title()}>"All nights"</button>
+      </Button>
+      <Button on.click={game.show_title()}>"All nights"</Button>
     </footer>
   </section>
 }

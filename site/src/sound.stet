@@ -3,6 +3,7 @@ import browser
 import icons { Icon }
 import storage
 import ./melody { Note }
+import ./touch { Button }
 
 const ringing_seconds = 1.6
 
@@ -70,11 +71,11 @@ fn pluck(context: AudioContext, note: Note) {
 }
 
 pub view SoundButton() {
-  <button
+  <Button
     class="round sound"
     aria-label={if @is_muted.value { "Turn sound on" } else { "Turn sound off" }}
     on.click={switch_sound()}
   >
     <Icon name={if @is_muted.value { icons.volume_x } else { icons.volume_2 }}/>
-  </button>
+  </Button>
 }

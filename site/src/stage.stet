@@ -11,6 +11,7 @@ import ./vector { Vector }
 // A slow device may drop frames without slowing the game, up to this gap.
 const longest_frame_ms = 250.0
 
+// A finger on the sky makes no click, which could fall on a pause or a card that has come up since.
 pub view Stage() {
   <canvas
     role="img"
@@ -20,6 +21,7 @@ pub view Stage() {
     on.pointermove={game.follow(pointer_of(event))}
     on.pointerup={game.lift(pointer_of(event))}
     on.pointercancel={game.lift(pointer_of(event))}
+    on.touchend={event.prevent_default()}
   ></canvas>
 }
 

@@ -5,6 +5,7 @@ import ./menus { AboutLanterns, HowToPlay }
 import ./night { Kind }
 import ./nights
 import ./ticks
+import ./touch { Button }
 
 pub view Title() {
   next = game.chosen_atlas.next_night()
@@ -17,9 +18,9 @@ pub view Title() {
         "This year only forty came. Run, and they'll race ahead to where they think you'll step."
       </p>
       <div class="choices">
-        <button class="primary" autofocus on.click={game.start(next)}>
+        <Button class="primary" autofocus on.click={game.start(next)}>
           if next == 1 { "Step onto the sky" } else { "Go on to night {next}" }
-        </button>
+        </Button>
         <div class="kinds" role="group" aria-label="Kind of crossing">
           <KindButton kind={:plain} label="Plain"/>
           <KindButton kind={:lanterns} label="Lanterns"/>
@@ -38,13 +39,13 @@ pub view Title() {
 }
 
 view KindButton(kind: Kind, label: Str) {
-  <button aria-pressed={game.chosen_kind == kind} on.click={game.choose(kind)}>{label}</button>
+  <Button aria-pressed={game.chosen_kind == kind} on.click={game.choose(kind)}>{label}</Button>
 }
 
 view NightTile(number: nights.Number, best: Entry?) {
   night = nights.numbered(number)
 
-  <button class="night" id="night-{number}" on.click={game.start(number)}>
+  <Button class="night" id="night-{number}" on.click={game.start(number)}>
     <svg viewBox="0 0 {atlas.sketch_width} {atlas.sketch_height}" aria-hidden="true">
       if best is some(entry) {
         <Sketch strokes={entry.sketch}/>
@@ -61,7 +62,7 @@ view NightTile(number: nights.Number, best: Entry?) {
     } else {
       <small>"Not yet crossed"</small>
     }
-  </button>
+  </Button>
 }
 
 view Sketch(strokes: [Stroke]) {
