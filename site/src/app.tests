@@ -969,6 +969,50 @@ test "lifting a finger that was down as the pause came up does nothing, wherever
   expect is_paused(tab)
 }
 
+// The run beside the page is steered by one finger at a time, so it doesn't depend on a takeover.
+test "when the steering finger lifts, the next one on the sky takes over from where it is" {
+  set_time_limit(120s)
+  tab = open_game(has_touch: true)
+  tab.resize(844, 390)
+  tab.tap("Step onto the sky")
+  var scene = Scene(nights.numbered(1), Vector { x: 844.0, y: 390.0 }), controls = Controls()
+  tab.finger_down(css("canvas"), 700.0, 100.0)
+  controls.press(Pointer { point: Vector { x: 700.0, y: 100.0 }, finger: 1 })
+  play_beside(tab, edit scene, edit controls, 18)
+
+  tab.finger_down(css("canvas"), 700.0, 230.0, finger: 2)
+  controls.leap()
+  play_beside(tab, edit scene, edit controls, 9)
+  expect scene.crossing.leaps() == 1
+
+  tab.finger_up()
+  controls.follow(Pointer { point: Vector { x: 700.0, y: 230.0 }, finger: 1 })
+  play_beside(tab, edit scene, edit controls, 8)
+  tab.finger_move(css("canvas"), 650.0, 330.0, finger: 2)
+  controls.follow(Pointer { point: Vector { x: 650.0, y: 330.0 }, finger: 1 })
+  play_beside(tab, edit scene, edit controls, 4)
+  tab.finger_up(finger: 2)
+  controls.lift(Pointer { point: Vector {}, finger: 1 })
+  play_beside(tab, edit scene, edit controls, 8)
+  expect scene.crossing.leaps() == 1 and shown(tab, "#silk") == "3 of 3"
+}
+
+test "a finger that came down on a button doesn't take over, even if it slides onto the sky" {
+  set_time_limit(120s)
+  button = each("Leap", "Pause")
+  tab = open_game(has_touch: true)
+  tab.resize(844, 390)
+  tab.tap("Step onto the sky")
+  tab.finger_down(css("canvas"), 700.0, 330.0)
+  tab.finger_down(button, 20.0, 20.0, finger: 2)
+  tab.finger_up()
+  tab.finger_move(css("canvas"), 600.0, 330.0, finger: 2)
+
+  // The first star is straight ahead of her.
+  wait(7s)
+  expect shown(tab, "#stars") == "1 of 3"
+}
+
 test "if she never turns toward him, the sky pales, dawn ends the night, and nothing is recorded" {
   set_time_limit(120s)
   tab = open_game()
