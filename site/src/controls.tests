@@ -67,3 +67,40 @@ test "a pause leaves no break in the curve that the mouse is steering" {
   controls.resume()
   expect turn_after(edit controls, 1).is_near(0.55, 0.01)
 }
+
+type Finger = Int where 1 <= it <= 4
+type Touch = lands_or_lifts(Finger) | moves(Finger) | pause
+
+test "whatever the fingers do, the one that has been on the sky longest steers, from where it is" (
+  touches: List<Touch>,
+) {
+  // When each finger that's down landed, and where it is. A pause voids the earlier landings.
+  var controls = Controls(), down = Map<Int, (Int, Vector)>(), last_pause = -1
+  for time, touch in touches {
+    point = Vector { x: F64(time) }
+    var leaps = false
+    match touch {
+      :lands_or_lifts(finger) => if down.swap_remove(finger) is none {
+        leaps = down.any((_, (landing, _)) => landing > last_pause)
+        down[finger] = (time, point)
+        controls.press(Pointer { point, finger })
+      } else {
+        controls.lift(Pointer { point, finger })
+      }
+      :moves(finger) => {
+        if edit down.get(finger) is some(it) { it.1 = point }
+        controls.follow(Pointer { point, finger })
+      }
+      :pause => {
+        last_pause = time
+        controls.pause()
+        controls.resume()
+      }
+    }
+
+    oldest = down.values().filter(it => it.0 > last_pause).min_by(it => it.0)
+    expect controls.pointer?.point == oldest.map(it => it.1)
+    expect (controls.leap_ticks > 0) == leaps
+    _ = turn_after(edit controls, leap_memory_ticks)
+  }
+}
