@@ -46,6 +46,9 @@ She runs by herself, and turns toward where you point.
 - No bird will hold still in a thundercloud or a rift, so go round or leap. She can't steer in the
   air, and has to land on a bird before she leaps again.
 - If she falls, a thread of silk draws her back. She has three, and a fourth fall ends the night.
+- A second finger on the sky leaps as it lands. When the finger that's steering lifts, the one that
+  came down next takes over from where it is, with no leap. One that came down on a button never
+  steers.
 - A tap on a button counts once, whatever other fingers are down, and only "Leap" makes her leap.
 - A pause lets go of keys and fingers, and lifting one of those does nothing. A mouse that was
   steering goes on, toward wherever it is when the pause ends. One that wasn't starts only when it

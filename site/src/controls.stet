@@ -31,7 +31,8 @@ pub type Controls {
   pointer: Pointer? = none,
   // Where the mouse was last seen, even if that was over a button or the pause.
   mouse: Vector = Vector {},
-  steering_finger: Int? = none,
+  // The fingers on the sky, in the order that they came down.
+  fingers: List<Pointer> = [],
   turn: F64 = 0.0,
   leap_ticks: Int = 0,
 }
@@ -47,20 +48,18 @@ pub fn Controls.let_go(edit self, code: Str) { @keys.swap_remove(code) }
 pub fn Controls.leap(edit self) { @leap_ticks = leap_memory_ticks }
 
 // A mouse steers wherever it is, and a click leaps. The first finger steers for as long as it's
-// down, and a second one leaps.
+// down, and any other leaps as it lands.
 pub fn Controls.press(edit self, pointer: Pointer) {
-  if pointer.finger is not none and @steering_finger is none {
-    @steering_finger = pointer.finger
-  } else {
-    @leap()
-  }
-
+  if pointer.finger is none or not @fingers.is_empty() { @leap() }
+  if pointer.finger is not none { @fingers.push(pointer) }
   @follow(pointer)
 }
 
 pub fn Controls.follow(edit self, pointer: Pointer) {
   @notice(pointer)
-  if pointer.finger is none or pointer.finger == @steering_finger { @pointer = pointer }
+  rank = @rank_of(pointer)
+  if rank is some(i) { @fingers[i] = pointer }
+  if pointer.finger is none or rank == 0 { @pointer = pointer }
 }
 
 pub fn Controls.notice(edit self, pointer: Pointer) {
@@ -68,15 +67,28 @@ pub fn Controls.notice(edit self, pointer: Pointer) {
 }
 
 pub fn Controls.lift(edit self, pointer: Pointer) {
-  if pointer.finger is none or pointer.finger != @steering_finger { return }
-  @steering_finger = none
-  @pointer = none
+  // If the first finger lifts, the second takes over, and that's no leap.
+  claim if old @fingers.first() is some(first) and first.finger == pointer.finger {
+    identical(@pointer, old @fingers.get(1))
+  } else {
+    identical(@pointer, old @pointer)
+  }
+
+  claim @leap_ticks == old @leap_ticks
+
+  rank = @rank_of(pointer) else return
+  _ = @fingers.remove(rank)
+  if rank == 0 { @pointer = @fingers.first() }
+}
+
+fn Controls.rank_of(self, pointer: Pointer) -> Int? {
+  @fingers.find_where(down => down.finger == pointer.finger)
 }
 
 // A key or a finger that's lifted during a pause may never be reported, so a pause lets go of them.
 // A mouse that's steering keeps her curve, since a break in it could fool the birds.
 pub fn Controls.pause(edit self) {
-  claim @keys.is_empty() and @steering_finger is none and @leap_ticks == 0
+  claim @keys.is_empty() and @fingers.is_empty() and @leap_ticks == 0
   claim if old @is_mouse_steering() { @is_mouse_steering() } else { @pointer is none }
 
   self = if @is_mouse_steering() {
