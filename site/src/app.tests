@@ -775,6 +775,24 @@ test "every screen has one sound button, in one place, which switches the sound 
   }
 }
 
+test "a late leap doesn't turn the sound back on after the lovers meet" {
+  set_time_limit(120s)
+  tab = open_game()
+  tab.click("Step onto the sky")
+  tab.click("Turn sound off")
+  steer(tab, gentle_run)
+  expect becomes_true(9s, () => stop_of(tab) == :ended)
+  for time in [100ms, 900ms, 2s] {
+    wait(time)
+    tab.press("space")
+    expect stop_of(tab) == :ended and is_sound_off(tab)
+  }
+
+  wait(1s)
+  tab.click("Next night")
+  expect is_sound_off(tab)
+}
+
 // On the third night a rift lies across her way, five seconds after she sets off.
 fn run_up_to_the_rift(tab: BrowserTab) {
   tab.click(css("#night-3"))
