@@ -793,6 +793,24 @@ test "a late leap doesn't turn the sound back on after the lovers meet" {
   expect is_sound_off(tab)
 }
 
+test "Space presses the focused button, except from a night's start until its card, outside a pause" {
+  set_time_limit(240s)
+  key = each("space", "ctrl+space", "alt+space", "meta+space", "shift+space")
+  tab = open_game()
+  for stop in Stop.all {
+    go_on_to(tab, stop)
+    if stop == :card { expect tab.is_focused("Try again") }
+    if stop == :running { tab.press_in("Pause", key) }
+    if stop == :ended { wait(1s) }
+    was_off = is_sound_off(tab)
+    tab.press_in(css(".sound"), if stop is :running | :ended { key } else { "space" })
+    expect stop_of(tab) == stop and (is_sound_off(tab) == was_off) == (stop is :running | :ended)
+  }
+
+  tab.press_in("Try again", "space")
+  expect stop_of(tab) == :running
+}
+
 // On the third night a rift lies across her way, five seconds after she sets off.
 fn run_up_to_the_rift(tab: BrowserTab) {
   tab.click(css("#night-3"))
