@@ -55,6 +55,7 @@ She runs by herself, and turns toward where you point.
   moves after that.
 - The sound button is in the same corner on every screen, and works in a pause too. Only working it
   changes the sound, and that never pauses or resumes the game.
+- From a night's start until its card comes up, Space presses no button, except in the pause.
 - A key that's still held when a card or the title comes up does nothing there.
 - Turning the sound off, here or in another tab, silences everything within a tenth of a second.
   Notes that were cut off don't come back.

@@ -33,6 +33,9 @@ view Page() {
 
 fn press(event: KeyEvent) {
   menus.ignore_if_held(event)
+
+  // Space is for leaping, even if it comes too late, and not for a button that has the focus.
+  if event.key == " " and game.is_clear_of_menus { event.prevent_default() }
   if not game.is_steering or menus.is_shortcut(event) { return }
   match event.code {
     "Space" => if not event.repeat { game.leap() }

@@ -42,6 +42,7 @@ var pilot = Pilot()
 
 pub live is_under_way = @screen != :title and not @scene.crossing.is_over()
 pub live is_steering = @screen == :playing and @is_under_way
+pub live is_clear_of_menus = @screen == :playing and @scene.ending_to_show() is none
 
 pub fn window_size() -> Vector {
   (width, height) = Window.size()
