@@ -886,8 +886,8 @@ fn play_beside(tab: BrowserTab, edit scene: Scene, edit controls: Controls, fram
   for _ in 0..frames {
     wait(200ms)
     play_frame(edit scene, edit controls)
-    if scene.time > 0.5 {
-      expect color_of(tab, scene, scene.figure.feet - Vector { y: 22.0 }).r > 200
+    if scene.time > 0.5 and scene.crossing.phase is :waiting | :running {
+      expect color_of(tab, scene, scene.figure.feet.blend(scene.figure.waist(), 0.5)).r > 200
     }
   }
 }
@@ -1440,6 +1440,95 @@ test "the seventh night's hint doesn't hide the arrow to its first star" {
   expect hint.size.y > 20.0 and point.y - 30.0 > hint.far_corner().y
   expect tab.color_at(css("canvas"), point.x, point.y)
     == TestColor { r: 255, g: 214, b: 138, a: 255 }
+}
+
+// Puts the mouse a little way from her, toward a place in the sky.
+fn point_toward(tab: BrowserTab, scene: Scene, edit controls: Controls, goal: Vector) {
+  here = scene.crossing.weaver.position
+  target = scene.camera.to_screen(here) + (goal - here).with_length(80.0)
+  point = Vector { x: target.x.round(), y: target.y.round() }
+  tab.point_at(css("canvas"), point.x, point.y)
+  controls.follow(Pointer { point })
+}
+
+fn leap_beside(tab: BrowserTab, edit controls: Controls) {
+  tab.press("space")
+  controls.leap()
+}
+
+// The hint is whole, and above both her hair, which is 88 units from her feet, and any arrow.
+fn expect_hint_is_clear(tab: BrowserTab, scene: Scene) {
+  hint = frame_of(tab, ".advice")
+  expect hint.corner.x >= 0.0 and hint.far_corner().x <= scene.camera.screen.x
+  expect scene.camera.to_screen(scene.figure.feet - Vector { y: 88.0 }).y > hint.far_corner().y
+
+  // The star's arrow is drawn over his.
+  has_button = scene.crossing.night.kind() == :lanterns
+  covers = Covers { words: hint, buttons: if has_button { frame_of(tab, ".thumb") } else { none } }
+  goal = scene.crossing.stars.next() else scene.crossing.night.herdsman
+  arrow = guides.bearing(scene.camera, goal, covers: covers) else return
+  expect arrow.y - 30.0 > hint.far_corner().y
+  expect tab.color_at(css("canvas"), arrow.x, arrow.y).r > 220
+}
+
+test "after she misses the seventh night's second rift, the hint covers neither her nor an arrow" {
+  set_time_limit(240s)
+  tab = open_game()
+  tab.resize(568, 320)
+  tab.click(css("#night-7"))
+  var scene = Scene(nights.numbered(7), Vector { x: 568.0, y: 320.0 }), controls = Controls()
+  while scene.crossing.phase is not :falling(_) {
+    point_toward(tab, scene, edit controls, scene.crossing.stars.next() else panic("no star"))
+    ahead = scene.crossing.weaver.position + scene.crossing.weaver.velocity() * 0.5
+    if scene.crossing.stars_gathered() < 10
+        and scene.crossing.can_leap()
+        and scene.crossing.night.is_stormy_at(ahead) {
+      leap_beside(tab, edit controls)
+    }
+
+    play_beside(tab, edit scene, edit controls, 2)
+  }
+
+  // She misses it once in each window, with nothing steering her.
+  expect scene.crossing.stars_gathered() == 10
+  tab.press("down")
+  controls.hold("ArrowDown")
+  controls.let_go("ArrowDown")
+  for (width, height) in [(568, 320), (667, 375), (844, 390)] {
+    while scene.crossing.phase == :running { play_beside(tab, edit scene, edit controls, 1) }
+    tab.resize(width, height)
+    scene.aim_camera(0.0, Vector { x: F64(width), y: F64(height) }, false)
+    while scene.crossing.phase is :falling(_) { play_beside(tab, edit scene, edit controls, 1) }
+    expect scene.crossing.weaver.heading.sin() > 0.8
+    while scene.crossing.weaver.distance < 300.0 {
+      expect shown(tab, ".advice") == "No bird will hold still there. Leap the gap, or go round."
+      expect_hint_is_clear(tab, scene)
+      play_beside(tab, edit scene, edit controls, 1)
+    }
+
+    expect shown(tab, ".advice") == ""
+  }
+}
+
+test "the sagging hint covers neither her nor an arrow as she runs and leaps down the screen" {
+  set_time_limit(240s)
+  (width, height) = each((320, 568), (568, 320))
+  tab = open_with_lanterns()
+  tab.resize(width, height)
+  tab.click(css("#night-2"))
+  var scene = Scene(nights.numbered(2, kind: :lanterns), Vector { x: F64(width), y: F64(height) })
+  var controls = Controls(), frames_down = 0
+  while frames_down < 12 {
+    below = scene.crossing.weaver.position + Vector { y: 100.0 }
+    next = if scene.crossing.stars_gathered() < 4 { scene.crossing.stars.next() } else { none }
+    point_toward(tab, scene, edit controls, next else below)
+    if frames_down == 4 { leap_beside(tab, edit controls) }
+    play_beside(tab, edit scene, edit controls, 1)
+    expect scene.crossing.phase is :waiting | :running
+    if shown(tab, ".advice") != "The flock is sagging. Hold a steady line." { continue }
+    expect_hint_is_clear(tab, scene)
+    if scene.crossing.weaver.heading.sin() > 0.99 { frames_down += 1 }
+  }
 }
 
 test "the title's words keep clear of the weaver, and its buttons are in the window" {
