@@ -90,4 +90,40 @@ test "behind the title, she and her ribbons never leave the room that its words 
   }
 }
 
+data Move { turn: i8, leaps: Bool, has_hint: Bool, frames: u8 }
+
+test "however she waits, runs or leaps, she's on the screen and below any hint, in any window" (
+  extra_width: u8,
+  extra_height: u8,
+  is_wide: Bool,
+  hint_height: u8,
+  way: u8,
+  moves: [Move; 8],
+) {
+  least = if is_wide { Vector { x: 568.0, y: 320.0 } } else { Vector { x: 320.0, y: 568.0 } }
+  screen = least + Vector { x: F64(extra_width), y: F64(extra_height) } * 7.0
+  hint = Frame {
+    corner: Vector { x: 16.0, y: 60.0 },
+    size: Vector { x: screen.x - 32.0, y: 25.0 + F64(hint_height) / 2.0 },
+  }
+
+  var scene = Scene(Night { ..nights.numbered(3), heading: F64(way) }, screen)
+  for move in moves {
+    for frame in 0..Int(move.frames) / 3 {
+      // These frames fall between the ticks.
+      for _ in 0..scene.pass(0.04) {
+        _ = scene.tick(Intent { turn: F64(move.turn) / 128.0, leaps: move.leaps and frame == 0 })
+      }
+
+      scene.aim_camera(0.04, screen, false)
+      if not move.has_hint or scene.crossing.phase is not :waiting | :running { continue }
+
+      // She's drawn ahead of her last tick, and her hair is up to 91 units above her feet.
+      feet = scene.figure.feet + scene.figure.velocity * scene.lead
+      expect scene.camera.to_screen(feet - Vector { y: 91.0 }).y > hint.far_corner().y
+      expect scene.camera.shows(feet, 0.0)
+    }
+  }
+}
+
 fn at(pair: (F64, F64)) -> Vector { Vector { x: pair.0, y: pair.1 } }
