@@ -24,9 +24,9 @@ It's written in Stet, whose pages are experimental. It has only been tried in Ch
    behind its stars and behind the lovers, on the screen and in the saved picture. The lovers, the
    ox and their cloud stay in front of the stars. Once the view has settled, the closing card covers
    no star, whatever the constellation's name, in any window from 320x568 or 568x320 up.
-4. **Nothing hides what she needs to see,** in any of those windows. No hint hides an arrow, the
-   title's words keep clear of the weaver, and the sound button overlaps neither the closing card
-   nor a star of the constellation.
+4. **Nothing hides what she needs to see,** in any of those windows. No hint hides an arrow, or
+   covers the weaver while she waits, runs or leaps, her ribbons aside. The title's words keep clear
+   of her, and the sound button overlaps neither the closing card nor a star of the constellation.
 
 ## Playing
 
@@ -237,6 +237,8 @@ records what the built page plays, and checks when it's silent.
 - Moving the switch in another tab doesn't change the kind of a crossing that's under way, or of
   those that follow from its card.
 - While there's a hint, the arrows stay below it. They also step aside for "Leap" and "Let go".
+- The hint stays where it is, and the view shifts by just enough to keep her below it. It may cover
+  her for a moment as she drops in a fall.
 
 ## The code
 

@@ -226,12 +226,12 @@ fn rehearse(headings: [F64], frames: Int, night: nights.Number = 1, kind: Kind =
   scene
 }
 
-fn play_frame(edit scene: Scene, edit controls: Controls) {
+fn play_frame(edit scene: Scene, edit controls: Controls, hint: Frame? = none) {
   for _ in 0..scene.pass(0.2) {
     _ = scene.tick(controls.intent(scene.crossing.weaver, scene.camera))
   }
 
-  scene.aim_camera(0.2, copy scene.camera.screen, false)
+  scene.aim_camera(0.2, copy scene.camera.screen, false, hint: hint)
 }
 
 // A magpie's black, white and blue are all darker or brighter than the sky.
@@ -885,7 +885,8 @@ test "a finger that was down when the game paused doesn't stop the next from ste
 fn play_beside(tab: BrowserTab, edit scene: Scene, edit controls: Controls, frames: Int) {
   for _ in 0..frames {
     wait(200ms)
-    play_frame(edit scene, edit controls)
+    hint = if shown(tab, ".advice") == "" { none } else { some(frame_of(tab, ".advice")) }
+    play_frame(edit scene, edit controls, hint: hint)
     if scene.time > 0.5 and scene.crossing.phase is :waiting | :running {
       expect color_of(tab, scene, scene.figure.feet.blend(scene.figure.waist(), 0.5)).r > 200
     }
@@ -1515,12 +1516,12 @@ test "the sagging hint covers neither her nor an arrow as she runs and leaps dow
   (width, height) = each((320, 568), (568, 320))
   tab = open_with_lanterns()
   tab.resize(width, height)
-  tab.click(css("#night-2"))
-  var scene = Scene(nights.numbered(2, kind: :lanterns), Vector { x: F64(width), y: F64(height) })
+  tab.click(css("#night-1"))
+  var scene = Scene(nights.numbered(1, kind: :lanterns), Vector { x: F64(width), y: F64(height) })
   var controls = Controls(), frames_down = 0
   while frames_down < 12 {
     below = scene.crossing.weaver.position + Vector { y: 100.0 }
-    next = if scene.crossing.stars_gathered() < 4 { scene.crossing.stars.next() } else { none }
+    next = if scene.crossing.stars_gathered() < 2 { scene.crossing.stars.next() } else { none }
     point_toward(tab, scene, edit controls, next else below)
     if frames_down == 4 { leap_beside(tab, edit controls) }
     play_beside(tab, edit scene, edit controls, 1)

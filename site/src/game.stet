@@ -106,7 +106,10 @@ pub fn advance(seconds: F64) {
   if @screen != :paused {
     for _ in 0..@scene.pass(seconds) { tick() }
   }
+}
 
+// This measures the page, so that has to be up to date.
+pub fn aim_camera(seconds: F64) {
   @scene.aim_camera(
     seconds,
     window_size(),
@@ -114,6 +117,7 @@ pub fn advance(seconds: F64) {
     card: card_corner(),
     sound_button: sound_button(),
     room: title_room(),
+    hint: box_of(".advice"),
   )
 }
 

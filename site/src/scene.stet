@@ -22,6 +22,11 @@ const lighting_seconds = 3.2
 // She and her ribbons stay within this of her waist, across and down, as she runs behind the title.
 const weaver_reach = Vector { x: 140.0, y: 115.0 }
 
+// Without her ribbons, she stays within this of it.
+const body_reach = Vector { x: 50.0, y: 50.0 }
+
+const pixels_below_hint = 3.0
+
 pub type Scene {
   pub readonly crossing: Crossing,
   pub readonly figure: Figure,
@@ -67,6 +72,7 @@ pub fn Scene.let_go_of_lantern(edit self) { @crossing.let_go_of_lantern() }
 
 // Behind the title, she stays in `room`, which its words leave empty. `card` is the top left corner
 // of the closing card, once that has come up, and `sound_button` is in the top right corner.
+// While there's a `hint`, she stays below it.
 pub fn Scene.aim_camera(
   edit self,
   seconds: F64,
@@ -75,6 +81,7 @@ pub fn Scene.aim_camera(
   card: Vector? = none,
   sound_button: Frame? = none,
   room: Frame? = none,
+  hint: Frame? = none,
 ) {
   if @constellation is not none and not is_behind_title {
     finale = @view_of_finale(screen, card else likely_card(screen), sound_button)
@@ -89,6 +96,15 @@ pub fn Scene.aim_camera(
 
   @camera.chase(target, seconds, 0.35)
   if room is some(frame) { @camera.keep_in(frame, @figure.waist(), weaver_reach) }
+  if hint is some(frame) { @keep_below(frame) }
+}
+
+fn Scene.keep_below(edit self, hint: Frame) {
+  // A fall brings up its hint as it begins. She drops clear of that, so the view needn't jump.
+  if @crossing.phase is :falling(_) and not @figure.is_on_thread { return }
+  corner = Vector { y: hint.far_corner().y }
+  below = Frame { corner, size: @camera.screen - corner }.inset(pixels_below_hint)
+  @camera.keep_in(below, @figure.waist() + @figure.velocity * @lead, body_reach)
 }
 
 fn Scene.view_of_weaver(self, screen: Vector) -> Camera {

@@ -115,7 +115,7 @@ test "however she waits, runs or leaps, she's on the screen and below any hint, 
         _ = scene.tick(Intent { turn: F64(move.turn) / 128.0, leaps: move.leaps and frame == 0 })
       }
 
-      scene.aim_camera(0.04, screen, false)
+      scene.aim_camera(0.04, screen, false, hint: if move.has_hint { hint } else { none })
       if not move.has_hint or scene.crossing.phase is not :waiting | :running { continue }
 
       // She's drawn ahead of her last tick, and her hair is up to 91 units above her feet.
@@ -123,6 +123,20 @@ test "however she waits, runs or leaps, she's on the screen and below any hint, 
       expect scene.camera.to_screen(feet - Vector { y: 91.0 }).y > hint.far_corner().y
       expect scene.camera.shows(feet, 0.0)
     }
+  }
+}
+
+test "a hint that she's already below leaves the view as it is" {
+  screen = Vector { x: 568.0, y: 320.0 }
+  hint = Frame { corner: Vector { x: 16.0, y: 62.0 }, size: Vector { x: 536.0, y: 46.0 } }
+  var hinted = Scene(nights.numbered(1), screen), bare = Scene(nights.numbered(1), screen)
+  for _ in 0..360 {
+    _ = hinted.tick(Intent {})
+    _ = bare.tick(Intent {})
+    hinted.aim_camera(ticks.length, screen, false, hint: hint)
+    bare.aim_camera(ticks.length, screen, false)
+    expect hinted.camera.center.distance_to(bare.camera.center) < 1e-6
+    expect hinted.camera.zoom == bare.camera.zoom
   }
 }
 

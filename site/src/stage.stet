@@ -38,8 +38,13 @@ fn animate(canvas: HTMLCanvasElement) {
   var last_frame = await Window.next_frame()
   loop {
     now = await Window.next_frame()
-    game.advance(min(now - last_frame, longest_frame_ms) / 1000.0)
+    seconds = min(now - last_frame, longest_frame_ms) / 1000.0
     last_frame = now
+    game.advance(seconds)
+
+    // She and the arrows have to be clear of a hint in the very frame that brings it up.
+    await next_draw()
+    game.aim_camera(seconds)
     fit_to_window(canvas, pen)
     picture.draw(pen, river, game.scene, game.scene.camera)
     if game.is_under_way { picture.draw_directions(pen, game.scene, covers()) }
