@@ -236,9 +236,10 @@ records what the built page plays, and checks when it's silent.
 - If she falls within a star's reach and the thread puts her back within it too, she hasn't left it.
 - Moving the switch in another tab doesn't change the kind of a crossing that's under way, or of
   those that follow from its card.
-- While there's a hint, the arrows stay below it. They also step aside for "Leap" and "Let go".
-- The hint stays where it is, and the view shifts by just enough to keep her below it. It may cover
-  her for a moment as she drops in a fall.
+- While there's a hint, the arrows stay below it. They also step aside for "Leap" and "Let go", and
+  for her when the hint has brought them to her height.
+- The hint stays where it is, and the view shifts by just enough to keep her below it. So the
+  view can jump a little as the "sagging" hint comes up, and a hint may cover her as a fall begins.
 
 ## The code
 

@@ -1465,7 +1465,12 @@ fn expect_hint_is_clear(tab: BrowserTab, scene: Scene) {
 
   // The star's arrow is drawn over his.
   has_button = scene.crossing.night.kind() == :lanterns
-  covers = Covers { words: hint, buttons: if has_button { frame_of(tab, ".thumb") } else { none } }
+  covers = Covers {
+    words: hint,
+    buttons: if has_button { frame_of(tab, ".thumb") } else { none },
+    weaver: scene.frame_of_weaver(),
+  }
+
   goal = scene.crossing.stars.next() else scene.crossing.night.herdsman
   arrow = guides.bearing(scene.camera, goal, covers: covers) else return
   expect arrow.y - 30.0 > hint.far_corner().y
@@ -1530,6 +1535,26 @@ test "the sagging hint covers neither her nor an arrow as she runs and leaps dow
     expect_hint_is_clear(tab, scene)
     if scene.crossing.weaver.heading.sin() > 0.99 { frames_down += 1 }
   }
+}
+
+test "as she runs straight away from a star, a hint doesn't push her behind its arrow" {
+  set_time_limit(120s)
+  tab = open_game()
+  tab.resize(568, 320)
+  tab.click(css("#night-1"))
+  var scene = Scene(nights.numbered(1), Vector { x: 568.0, y: 320.0 }), controls = Controls()
+  tab.key_down("down")
+  controls.hold("ArrowDown")
+  play_beside(tab, edit scene, edit controls, 20)
+  for _ in 0..9 {
+    play_beside(tab, edit scene, edit controls, 1)
+    expect_hint_is_clear(tab, scene)
+  }
+
+  // She's where the arrow would have been.
+  covers = Covers { words: frame_of(tab, ".advice") }
+  usual = guides.bearing(scene.camera, scene.crossing.night.stars[0], covers: covers)
+  expect usual is some(point) and scene.frame_of_weaver().has(point)
 }
 
 test "the title's words keep clear of the weaver, and its buttons are in the window" {

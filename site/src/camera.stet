@@ -27,6 +27,10 @@ pub data Frame { corner: Vector, size: Vector }
 
 pub fn Frame.far_corner(self) -> Vector { @corner + @size }
 
+pub fn Frame.has(self, point: Vector) -> Bool {
+  @corner.x <= point.x <= @far_corner().x and @corner.y <= point.y <= @far_corner().y
+}
+
 pub fn Frame.inset(self, margin: F64) -> Frame {
   size = Vector { x: max(1.0, @size.x - 2.0 * margin), y: max(1.0, @size.y - 2.0 * margin) }
   Frame { corner: @corner + (@size - size) / 2.0, size }

@@ -104,7 +104,15 @@ fn Scene.keep_below(edit self, hint: Frame) {
   if @crossing.phase is :falling(_) and not @figure.is_on_thread { return }
   corner = Vector { y: hint.far_corner().y }
   below = Frame { corner, size: @camera.screen - corner }.inset(pixels_below_hint)
-  @camera.keep_in(below, @figure.waist() + @figure.velocity * @lead, body_reach)
+  @camera.keep_in(below, @waist_as_drawn(), body_reach)
+}
+
+fn Scene.waist_as_drawn(self) -> Vector { @figure.waist() + @figure.velocity * @lead }
+
+// The part of the screen that she's in, her ribbons aside.
+pub fn Scene.frame_of_weaver(self) -> Frame {
+  corner = @camera.to_screen(@waist_as_drawn() - body_reach)
+  Frame { corner, size: body_reach * (2.0 * @camera.zoom) }
 }
 
 fn Scene.view_of_weaver(self, screen: Vector) -> Camera {

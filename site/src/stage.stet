@@ -52,9 +52,11 @@ fn animate(canvas: HTMLCanvasElement) {
 }
 
 fn covers() -> Covers {
+  hint = game.box_of(".advice")
   Covers {
-    words: game.box_of(".advice") else game.box_of(".gauges dl"),
+    words: hint else game.box_of(".gauges dl"),
     buttons: game.box_of(".thumb"),
+    weaver: if hint is none { none } else { game.scene.frame_of_weaver() },
   }
 }
 

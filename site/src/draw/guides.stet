@@ -7,10 +7,11 @@ import ./ink { Pen, coral, gold, silver }
 
 // An arrow's tip is 30 pixels from its middle.
 const arrow_room = 32.0
+const arrow_radius = 17.0
 
 // What the page lays over the sky: the lowest of the words along the top, and the buttons in the
-// bottom right corner.
-pub data Covers { words: Frame? = none, buttons: Frame? = none }
+// bottom right corner. A hint pushes her and the arrows to the same height, so then she counts too.
+pub data Covers { words: Frame? = none, buttons: Frame? = none, weaver: Frame? = none }
 
 // The next star to gather is the brightest, and has a ring round it.
 pub fn draw_stars(pen: Pen, game: Crossing, camera: Camera, time: F64) {
@@ -89,12 +90,17 @@ pub fn bearing(camera: Camera, place: Vector, covers: Covers = Covers {}) -> Vec
     point.x = min(point.x, buttons.corner.x - arrow_room)
   }
 
+  if covers.weaver is some(weaver) and point.y < top + arrow_radius {
+    taken = weaver.inset(-arrow_radius)
+    if taken.has(point) { point.x = max(arrow_room, taken.corner.x) }
+  }
+
   point
 }
 
 fn draw_arrow(pen: Pen, point: Vector, target: Vector, color: Str) {
-  ink.disc(pen, point, 17.0, "rgb(9 13 44 / 0.7)")
-  ink.ring(pen, point, 17.0, color, 1.2)
+  ink.disc(pen, point, arrow_radius, "rgb(9 13 44 / 0.7)")
+  ink.ring(pen, point, arrow_radius, color, 1.2)
   pen.save()
   pen.translate(point.x, point.y)
   pen.rotate((target - point).angle())
@@ -129,4 +135,19 @@ test "whichever way it points, an arrow is on the screen, below the hint and cle
   point = bearing(camera, place, covers: Covers { words: hint, buttons }) else panic("no arrow")
   expect 30.0 < point.x < screen.x - 30.0 and F64(hint_bottom) + 30.0 < point.y < screen.y - 30.0
   expect point.x + 30.0 < buttons.corner.x or point.y + 30.0 < buttons.corner.y
+}
+
+test "an arrow steps aside for her under a hint, and no other arrow moves" (way: u8, across: u8) {
+  screen = each(Vector { x: 568.0, y: 320.0 }, Vector { x: 320.0, y: 568.0 })
+  hint = Frame { corner: Vector {}, size: Vector { x: screen.x, y: 90.0 } }
+  middle = Vector { x: screen.x * (0.3 + 0.4 * F64(across) / 255.0), y: 116.0 }
+  size = Vector { x: 46.0, y: 46.0 }
+  weaver = Frame { corner: middle - size / 2.0, size }
+
+  camera = Camera { center: Vector {}, zoom: 1.0, screen }
+  place = Vector { x: F64(way).cos(), y: F64(way).sin() } * 3000.0
+  usual = bearing(camera, place, covers: Covers { words: hint }) else panic("no arrow")
+  point = bearing(camera, place, covers: Covers { words: hint, weaver }) else panic("no arrow")
+  expect point.distance_to(middle) > 39.9 and point.y == usual.y and point.x > 30.0
+  expect point == usual or usual.distance_to(middle) < 57.0
 }
