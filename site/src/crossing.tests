@@ -463,6 +463,25 @@ test "on the third night, the thread puts her back by the star that she dropped,
   expect crossing.phase == :over(:out_of_thread)
 }
 
+test "a star that she fell just outside of is gathered as she sets off, and one she fell within isn't" {
+  (star, fell_at, put_back_at, lanterns) = each(
+    (Vector { x: 660.0, y: 65.0 }, 85.7, 43.4, 1),
+    (Vector { x: 645.0, y: 55.0 }, 82.4, 29.0, 0),
+  )
+
+  var crossing = Crossing(Night { ..open_sky(), stars: [star], birds_to_a_lantern: 10 })
+  while crossing.phase is :waiting | :running {
+    _ = crossing.tick(Intent { turn: if crossing.weaver.distance >= 500.0 { 1.0 } else { 0.0 } })
+    crossing.let_go_of_lantern()
+  }
+
+  expect crossing.weaver.position.distance_to(star).round_to(1) == fell_at
+  while crossing.phase != :running { _ = crossing.tick(Intent {}) }
+  expect crossing.weaver.position.distance_to(star).round_to(1) == put_back_at
+  _ = crossing.tick(Intent {})
+  expect crossing.stars_gathered() == lanterns and crossing.flock.lanterns.size == lanterns
+}
+
 test "lanterns and their bearers keep up with her, and then circle the lovers" {
   var crossing = three_in_a_row(), ticks_to_join = List.filled(40, 0)
   run_to(edit crossing, 1800.0)
