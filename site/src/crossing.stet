@@ -96,6 +96,8 @@ pub type Crossing {
       @flock.lanterns.size == @stars.held.size and @flock.birds_to_a_lantern == bearers
     none => @flock.lanterns.is_empty()
   }
+  // A star that she gave back is never kept from her once she has been out of its reach.
+  claim @stars.waits_only_near(@weaver.position)
   claim 0 <= @threads <= 3
   claim if @phase is :over(_) { @ticks_since_end >= 0 } else { @ticks_since_end == 0 }
   // In a leap, she's on no bird.

@@ -16,6 +16,7 @@ pub type Stars {
 }
   // She holds only the night's own stars, and none of them twice.
   claim every star in @held { 0 <= star < @places.size }
+  claim every star in @to_leave { 0 <= star < @places.size }
   claim every later in 0..@held.size {
     every earlier in 0..later { @held[earlier] != @held[later] }
   }
@@ -25,6 +26,11 @@ pub fn Stars.new(places: [Vector]) -> Stars {
   claim result.held.is_empty()
 
   Stars { places }
+}
+
+// Whether every star that she has yet to leave is within reach of a place.
+pub spec fn Stars.waits_only_near(self, weaver: Vector) -> Bool {
+  every star in @to_leave { is_in_reach(@places[star], weaver) }
 }
 
 pub fn Stars.in_sky(self) -> List<Vector> {
