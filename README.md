@@ -89,8 +89,9 @@ rules as a plain one, except for these.
   fly on from where they are.
 - **Letting go.** While she runs or leaps, X or the "Let go" button gives up her newest lantern, and
   so does each fall as it begins. Its bearers are free at once, and its star is back in its place.
-  If she's within its reach, she has to leave that before she can gather it again. A star gives
-  strength only the first time. Holding X counts as one press.
+  If she's within its reach, she has to leave that before she can gather it again. She has left
+  it if she falls outside it, or the thread puts her back outside it, but not if both are within it.
+  A star gives strength only the first time. Holding X counts as one press.
 - **The end.** Her stars are the lanterns that she has when the lovers meet. The bearers then circle
   the lovers with them, behind the constellation. The card and the saved picture say that it was a
   lantern crossing. The atlas keeps a separate best for each kind, and the title's tiles and main
@@ -233,7 +234,6 @@ records what the built page plays, and checks when it's silent.
 - In a tick, birds trade after footholds are given up and before new ones are given out. So a spent
   bird isn't sent to a step if it could trade, and the bearer that it frees can be sent at once.
 - A step that waits gets the next bird to come free. It doesn't take one from a step further ahead.
-- If she falls within a star's reach and the thread puts her back within it too, she hasn't left it.
 - Moving the switch in another tab doesn't change the kind of a crossing that's under way, or of
   those that follow from its card.
 - While there's a hint, the arrows stay below it. They also step aside for "Leap" and "Let go", and

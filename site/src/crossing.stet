@@ -408,8 +408,8 @@ fn Crossing.run(edit self, intent: Intent, edit events: List<Event>) {
     events.push(:leapt)
   }
 
-  @stars.notice(@weaver.position)
   @weaver.run(intent.turn, @sag())
+  @stars.notice(@weaver.position)
   @forecast.watch(@weaver)
   if @weaver.leap is none { @find_footing(edit events) }
   @gather_stars(edit events)
@@ -515,6 +515,7 @@ fn Crossing.fall(edit self, elapsed: Int, edit events: List<Event>) {
     step = @safe_step()
     @threads -= 1
     @weaver = Weaver { position: step.place, heading: step.heading }
+    @stars.notice(@weaver.position)
     @forecast = Forecast {}
     @ticks_on_air = 0
     @next_arrival = :thread

@@ -79,8 +79,10 @@ pub fn Stars.give_back(edit self, weaver: Vector) {
   if is_in_reach(@places[star], weaver) { @to_leave.push(star) }
 }
 
+// Call this whenever she has moved.
 pub fn Stars.notice(edit self, weaver: Vector) {
   claim @held == old @held
+  claim @waits_only_near(weaver)
 
   @to_leave = @to_leave.filter(star => is_in_reach(@places[star], weaver))
 }
