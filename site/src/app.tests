@@ -683,6 +683,42 @@ test "an atlas that can't be read counts as empty" {
   expect tab.count(css("small", text: "Not yet crossed")) == 7
 }
 
+test "a best that no crossing could make counts as not yet crossed, and other nights keep theirs" {
+  set_time_limit(240s)
+  (kind, slot) = each(("Plain", "atlas"), ("Lanterns", "lantern_atlas"))
+  entries = [(1, -2, 900), (2, 99, 900), (3, 2, -600), (4, 0, 1200)].map(
+    ((night, stars, ticks)) => {
+      "[{night},\{\"name\":\"The Old Bow\",\"stars\":{stars},\"ticks\":{ticks},\"sketch\":[]}]"
+    }
+  )
+
+  tab = open_game()
+  tab.store(:local, slot, "\{\"entries\":[{entries.join(",")}]}")
+  tab.reload()
+  tab.click(kind)
+  for night in 1..=3 {
+    expect shown(tab, "#night-{night} small") == "Not yet crossed"
+  }
+
+  expect shown(tab, "#night-4 small") == "The Old Bow|0 of 7 stars, 20.0 s"
+  expect tab.is_visible("Step onto the sky")
+
+  // This way passes between the stars and the clouds.
+  way = [(700.0, -250.0), (1950.0, -380.0), (3300.0, -240.0)].map(((x, y)) => Vector { x, y })
+  (scene, points) = plan_run(2, way, screen_size)
+  tab.click(css("#night-2"))
+  for point in points {
+    tab.point_at(css("canvas"), point.x, point.y)
+    wait(1s)
+  }
+
+  expect becomes_true(5s, () => tab.is_visible("Run again"))
+  tab.reload()
+  expect shown(tab, "#night-2 small")
+    .ends_with("|0 of 5 stars, {scene.crossing.seconds_run().to_fixed(1)} s")
+  expect shown(tab, "#night-4 small") == "The Old Bow|0 of 7 stars, 20.0 s"
+}
+
 test "turning the sound off is remembered" {
   set_time_limit(120s)
   tab = open_game()
