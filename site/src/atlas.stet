@@ -21,10 +21,19 @@ fn Entry.beats(self, other: Entry) -> Bool {
   @stars > other.stars or (@stars == other.stars and @ticks < other.ticks)
 }
 
+// Whether a crossing of that night could have made this entry.
+fn Entry.is_possible(self, night: nights.Number) -> Bool {
+  0 <= @stars <= nights.numbered(night).stars.size and @ticks > 0
+}
+
+spec fn has_crossed(atlas: Atlas, night: nights.Number) -> Bool {
+  atlas.entries.get(night) is some(entry) and entry.is_possible(night)
+}
+
 // Returns whether the entry is the night's new best.
-pub fn Atlas.offer(edit self, night: Int, entry: Entry) -> Bool {
+pub fn Atlas.offer(edit self, night: nights.Number, entry: Entry) -> Bool {
   claim if result { @entries.get(night) == entry } else { identical(self, old self) }
-  claim result or old @entries.has(night)
+  claim result or has_crossed(old self, night)
   claim if old @entries.get(night) is some(best) {
     result == ((entry.stars, -entry.ticks) > (best.stars, -best.ticks))
   }
@@ -43,6 +52,10 @@ pub fn Atlas.offer(edit self, night: Int, entry: Entry) -> Bool {
 
 // The first night that hasn't been crossed, or night 1 if they all have.
 pub fn Atlas.next_night(self) -> nights.Number {
+  claim every number in 1..result { has_crossed(self, number) }
+  claim not has_crossed(self, result)
+    or (result == 1 and every number in 1..=nights.count { has_crossed(self, number) })
+
   for number in 1..=nights.count {
     if not @entries.has(number) { return number }
   }
