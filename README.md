@@ -61,6 +61,8 @@ She runs by herself, and turns toward where you point.
   Notes that were cut off don't come back.
 - There are seven nights, in any order. The browser keeps each one's best constellation, by most
   stars and then by time. You can also save a picture of one when you've made it.
+- A saved best with fewer than no stars, more than its night has, or a time that isn't above zero
+  counts as not yet crossed. The other nights keep theirs.
 
 ## Lantern crossings
 

@@ -13,8 +13,11 @@ pub data Stroke { x1: Int, y1: Int, x2: Int, y2: Int }
 
 pub data Entry { name: Text, stars: Int, ticks: Int, sketch: List<Stroke> }
 
-pub data Atlas { entries: Map<Int, Entry> = Map() }
-Atlas is Json
+// Saved entries may have been edited by hand, so other modules only get them through `best`.
+pub type Atlas { entries: Map<Int, Entry> = Map() }
+pub Atlas is Json
+
+pub fn Atlas.new() -> Atlas { Atlas {} }
 
 // More stars win, and then the quicker crossing.
 fn Entry.beats(self, other: Entry) -> Bool {
@@ -30,22 +33,34 @@ spec fn has_crossed(atlas: Atlas, night: nights.Number) -> Bool {
   atlas.entries.get(night) is some(entry) and entry.is_possible(night)
 }
 
+pub fn Atlas.best(self, night: nights.Number) -> Entry? {
+  claim result == if has_crossed(self, night) { @entries.get(night) } else { none }
+
+  entry = try @entries.get(night)
+  if entry.is_possible(night) { entry } else { none }
+}
+
 // Returns whether the entry is the night's new best.
 pub fn Atlas.offer(edit self, night: nights.Number, entry: Entry) -> Bool {
-  claim if result { @entries.get(night) == entry } else { identical(self, old self) }
-  claim result or has_crossed(old self, night)
-  claim if old @entries.get(night) is some(best) {
+  claim if result { @best(night) == entry } else { identical(self, old self) }
+  claim result or has_crossed(old self, night) or not entry.is_possible(night)
+  claim if old @best(night) is some(best) and entry.is_possible(night) {
     result == ((entry.stars, -entry.ticks) > (best.stars, -best.ticks))
   }
 
   // No night is ever forgotten, loses a star, or gets slower without gaining one.
-  claim every number, before in old @entries {
-    @entries.get(number) is some(after)
-      and after.stars >= before.stars
-      and (after.stars > before.stars or after.ticks <= before.ticks)
+  claim every number in 1..=nights.count {
+    if old @best(number) is some(before) {
+      @best(number) is some(after)
+        and after.stars >= before.stars
+        and (after.stars > before.stars or after.ticks <= before.ticks)
+    }
   }
 
-  if @entries.get(night) is some(best) and not entry.beats(best) { return false }
+  claim every number, before in old @entries { number == night or @entries.get(number) == before }
+
+  if not entry.is_possible(night) { return false }
+  if @best(night) is some(best) and not entry.beats(best) { return false }
   @entries[night] = entry
   true
 }
@@ -57,7 +72,7 @@ pub fn Atlas.next_night(self) -> nights.Number {
     or (result == 1 and every number in 1..=nights.count { has_crossed(self, number) })
 
   for number in 1..=nights.count {
-    if not @entries.has(number) { return number }
+    if @best(number) is none { return number }
   }
 
   1

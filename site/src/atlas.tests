@@ -14,9 +14,9 @@ test "more stars beat a quicker time, and a tie keeps the first" {
 
 test "the next night is the first gap in the atlas" {
   var atlas = Atlas {}
-  for night in [1, 2, 4] { _ = atlas.offer(night, entry("", 0, 0)) }
+  for night in [1, 2, 4] { _ = atlas.offer(night, entry("", 0, 1)) }
   expect atlas.next_night() == 3
-  for night in [3, 5, 6, 7] { _ = atlas.offer(night, entry("", 0, 0)) }
+  for night in [3, 5, 6, 7] { _ = atlas.offer(night, entry("", 0, 1)) }
   expect atlas.next_night() == 1
 }
 
@@ -37,4 +37,21 @@ test "three lanterns in 24 s replace two in 18 s, and two in 17 s don't replace 
   expect atlas.offer(1, entry("two", 2, 18 * 60)) and atlas.offer(1, entry("three", 3, 24 * 60))
   expect not atlas.offer(1, entry("one let go", 2, 17 * 60))
   expect atlas.entries.get(1) == entry("three", 3, 24 * 60)
+}
+
+test "a saved best counts if it has from none to all of its night's stars, and took any time" {
+  (night, most) = each((1, 3), (2, 5), (3, 5), (4, 7), (5, 7), (6, 7), (7, 11))
+  for (stars, ticks, counts) in [
+    (0, 1, true),
+    (most, 1, true),
+    (-1, 900, false),
+    (most + 1, 900, false),
+    (most, 0, false),
+    (0, -1, false),
+  ] {
+    var atlas = Atlas {}
+    atlas.entries[night] = entry("saved", stars, ticks)
+    expect (atlas.best(night) is not none) == counts
+    expect atlas.offer(night, entry("slow", 0, 9000)) == not counts
+  }
 }

@@ -24,8 +24,8 @@ pub var is_new_best = false
 
 // Each kind has a slot of its own, so a tab that was opened before there were lanterns can't save
 // over their crossings.
-live plain_atlas = storage.slot("atlas", Atlas {})
-live lantern_atlas = storage.slot("lantern_atlas", Atlas {})
+live plain_atlas = storage.slot("atlas", Atlas())
+live lantern_atlas = storage.slot("lantern_atlas", Atlas())
 live wants_lanterns = storage.slot("wants_lanterns", false)
 
 // What the title's switch is at. Another tab can change it, so a crossing keeps a kind of its own.

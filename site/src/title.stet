@@ -32,7 +32,7 @@ pub view Title() {
     <div class="room"></div>
     <nav aria-label="The seven nights">
       for number in 1..=nights.count {
-        <NightTile number={number} best={game.chosen_atlas.entries.get(number)}/>
+        <NightTile number={number} best={game.chosen_atlas.best(number)}/>
       }
     </nav>
   </section>
