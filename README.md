@@ -27,6 +27,8 @@ It's written in Stet, whose pages are experimental. It has only been tried in Ch
 4. **Nothing hides what she needs to see,** in any of those windows. No hint hides an arrow, or
    covers the weaver while she waits, runs or leaps, her ribbons aside. The title's words keep clear
    of her, and the sound button overlaps neither the closing card nor a star of the constellation.
+5. **Taking turns.** A bird is spent at under a tenth of its strength. The bird that she's on trades
+   once she's off it, and in each tick, trades come before steps are given out.
 
 ## Playing
 
@@ -138,6 +140,8 @@ Lanterns:
 
 - A lantern crossing has one lantern for each star that she holds, and a plain one has none. Each
   star is either in the sky or held, never both. When she gathers one is only tested.
+- She only ever has to leave a star that she's within reach of, however she got there. That she does
+  have to leave one that she gave back is only tested.
 - Every lantern has exactly the night's number of bearers. It takes them in the order given under
   "Bearers", and never takes the bird that she's on.
 - Being taken doesn't tire or daze a bird, and flying under a lantern neither tires nor rests it.
@@ -167,11 +171,14 @@ The constellation and the page:
 - Drawing the flock paints all forty birds, and drawing a fully lit constellation paints every star.
   Once it starts to light, its stars are painted over the birds and the lanterns, and the lovers
   over the birds. That all of this then shows, and fits on the screen, is only tested.
-- An atlas takes a crossing exactly when it's that night's first, or beats its best. Taking one
-  never loses a night, or makes a best worse. Keeping the atlas in the browser is only tested, and
-  one that can't be read counts as empty.
+- An atlas takes a possible crossing exactly when its night has no possible best, or it beats that
+  best. Taking one never loses a possible best or makes it worse, and touches no other night. The
+  next night is the first without a possible best. Telling which bests are possible, and keeping the
+  atlas in the browser, are only tested.
 - Pausing lets go of every key and finger, and keeps the mouse exactly when it was steering. Telling
   whether it was, and following it to the pause's end, are only tested.
+- When the first finger on the sky lifts, the second takes over, with no leap. Keeping the fingers in
+  order, and following each as it moves, are only tested.
 - With the sound off, asking for a note starts none. That nothing else sounds, and that notes
   which have begun or are queued are cut off, are only tested.
 
@@ -181,8 +188,8 @@ The limits of these proofs:
   a storm, a bird's sag, how soon it can arrive, where her next steps are expected, and which steps
   she has passed or will leap over.
 - **Some rules are proved of one action:** taking bearers, flying under a lantern, trading, letting
-  go, drawing, offering a crossing to an atlas, pausing and playing a note. That the game takes that
-  action at the right moment, with the right facts, is only tested.
+  go, drawing, offering a crossing to an atlas, pausing, lifting a finger and playing a note. That
+  the game takes that action at the right moment, with the right facts, is only tested.
 - They say nothing of a call that panics.
 - Three assume sizes far beyond any night's. Never running short assumes a run of at most a million
   units, slow drift a foothold within a million units of the sky's center and of her, and painting
@@ -201,6 +208,7 @@ Besides the parts that are named above:
 - That each night has birds enough for all of its lanterns, and can be crossed with all of its stars
   or lanterns.
 - The constellation's lines and name, and that all of its stars light.
+- What changes the sound, that a tap counts once, and when Space presses a button.
 - That the hints, the title's words, the closing card and the buttons keep clear of the things that
   this README names, and the rest of the controls, gauges, cards and saving.
 
@@ -214,6 +222,24 @@ records what the built page plays, and checks when it's silent.
 **Checked as it runs:** that the page connects to no other site. None of the game's rules is.
 
 **Neither:** how the music sounds, and the rest of the artwork, which was checked by eye.
+
+## Known limits
+
+- X and P go by their place on a QWERTY keyboard, as W, A, S and D do. On a Dvorak one, Q lets go
+  and L pauses, though the page says "Press X".
+- In a lantern crossing, the pause scrolls on some phones that are larger than the smallest, such as
+  360x660, 375x667 and 390x664. At 360x650, "All nights" is out of sight until it does.
+- The star's arrow covers most of the herdsman's when both point the same way.
+- "Too few birds!" shows even if only the far end of the bridge was waiting.
+- An atlas that can't be read counts as empty, with no warning. Its text is kept under
+  `atlas.unread` or `lantern_atlas.unread`, but the page never offers it.
+- A pen leaps whenever it touches the sky, as a click does.
+- The "couldn't be saved" notice covers "Leap", the map and the marks at 320x568, until it's
+  dismissed. It's Stet's own, outside the game, so Space presses its "Dismiss" even during a night,
+  if Tab has gone there.
+- Leaving the page and coming back by Back doesn't pause it. Changing tabs does.
+- With forced colors, all forty marks are white, and the side of the switch that's picked can hardly
+  be read.
 
 ## Where the brief was silent
 
@@ -231,10 +257,8 @@ records what the built page plays, and checks when it's silent.
   bird.
 - If several free birds would arrive on the same tick, the first in the flock goes.
 - A star's strength goes to all forty birds, bearers included.
-- She's still on a bird for a moment after she passes its step. No bird leaves while she's standing
-  on it, so a spent one trades on the first tick that begins with her off it.
-- In a tick, birds trade after footholds are given up and before new ones are given out. So a spent
-  bird isn't sent to a step if it could trade, and the bearer that it frees can be sent at once.
+- In a tick, birds trade after footholds are given up, and a bearer that's freed can be sent to a
+  step at once. A spent bird that she was on trades on the first tick that begins with her off it.
 - A step that waits gets the next bird to come free. It doesn't take one from a step further ahead.
 - Moving the switch in another tab doesn't change the kind of a crossing that's under way, or of
   those that follow from its card.
@@ -252,7 +276,7 @@ its longer searches.
 |-|-|
 | The rules | `flock` keeps the brief's rules, and is made of `magpie`s, which may bear a `lantern`. `forecast` is their guess at the `weaver`'s path, and `bridge` keeps them under it. `crossing` plays one of the `nights`, gathers its `stars`, and leaves a `constellation` for the `atlas`. |
 | Watching and steering | `scene`, `camera`, `figure`, `sparks`, `melody`, `controls`, and the `pilot` that runs behind the title. These are plain values too. |
-| The page | `game` has the state, `stage` the canvas, and draw/ the pictures. `title`, `gauges`, `menus`, `sound` and `keepsake` are the rest. |
+| The page | `game` has the state, `stage` the canvas, and draw/ the pictures. `title`, `gauges`, `menus`, `sound`, `touch` and `keepsake` are the rest. |
 
 Of Stet's parts, it uses the look, the icons and the dialog. It leaves widgets/shortcuts, which is
 for commands and not for keys that are held, and extra/gestures, which pans and zooms where this
