@@ -201,7 +201,8 @@ button.let-go.idle { opacity: 0.55 }
 .panel > * + * { margin: 0.8rem 0 0 }
 .panel h2 { font-size: 2rem }
 .panel footer { display: flex; flex-wrap: wrap; justify-content: center; gap: 0.5rem; margin-top: 1.2rem }
-dialog.panel { background: #10153c }
+/* The pause only fades in. If it rose, it would carry the sound button out of its corner. */
+dialog.panel { background: #10153c; animation: appear 0.15s }
 dialog.panel > .sound { margin: 0 }
 dialog.panel p:not(.how) { color: inherit }
 .legend { display: grid; grid-template-columns: auto; justify-content: center; gap: 0 1.2rem; padding: 0; list-style: none; font-size: 0.95rem; text-align: start }
