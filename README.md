@@ -230,6 +230,9 @@ records what the built page plays, and checks when it's silent.
 - In a lantern crossing, the pause scrolls on some phones that are larger than the smallest, such as
   360x660, 375x667 and 390x664. At 360x650, "All nights" is out of sight until it does.
 - The star's arrow covers most of the herdsman's when both point the same way.
+- With no hint showing, an arrow can cover her when she runs straight away from its star.
+- The view can jump once, by up to about 30 pixels, when a hint comes up while she runs down a small
+  screen. A pointer that's held still then points at a slightly different angle from her.
 - "Too few birds!" shows even if only the far end of the bridge was waiting.
 - An atlas that can't be read counts as empty, with no warning. Its text is kept under
   `atlas.unread` or `lantern_atlas.unread`, but the page never offers it.
