@@ -1618,6 +1618,147 @@ test "the title's words keep clear of the weaver, and its buttons are in the win
   expect color_of(tab, scene, scene.figure.feet - Vector { y: 22.0 }).r > 200
 }
 
+fn is_let_go_dimmed(tab: BrowserTab) -> Bool { tab.count(css(".let-go.idle")) == 1 }
+
+test "Let go is dimmed while she has no lantern, and takes a finger as it lands" {
+  set_time_limit(120s)
+  tab = open_with_lanterns(has_touch: true)
+  tab.tap("Step onto the sky")
+  wait(1s)
+  expect is_let_go_dimmed(tab)
+  wait(6s)
+  expect not is_let_go_dimmed(tab) and shown(tab, "#stars") == "1 of 3"
+  tab.finger_down("Let go", 20.0, 20.0)
+  expect is_let_go_dimmed(tab) and shown(tab, "#stars") == "0 of 3"
+}
+
+test "Pause takes a finger only as it lifts" {
+  set_time_limit(120s)
+  tab = open_with_lanterns(has_touch: true)
+  tab.tap("Step onto the sky")
+  wait(3500ms)
+  tab.finger_down("Pause", 20.0, 20.0)
+  wait(2s)
+  expect not is_paused(tab) and shown(tab, "#dawn") == "22 s"
+  tab.finger_up()
+  expect is_paused(tab)
+}
+
+test "Leap takes a finger as it lands" {
+  set_time_limit(120s)
+  tab = open_game(has_touch: true)
+  run_up_to_the_rift(tab)
+  tab.finger_down("Leap", 40.0, 40.0)
+  expect is_past_the_rift(tab)
+}
+
+test "neither a right click on Let go nor X with Ctrl, Alt or Meta gives up a lantern" {
+  set_time_limit(120s)
+  tab = open_with_lanterns()
+  tab.click("Step onto the sky")
+  wait(7s)
+  tab.right_click("Let go")
+  expect shown(tab, "#stars") == "1 of 3"
+  for key in ["ctrl+x", "alt+x", "meta+x"] {
+    tab.press(key)
+    expect shown(tab, "#stars") == "1 of 3"
+  }
+
+  tab.press("x")
+  expect shown(tab, "#stars") == "0 of 3"
+}
+
+fn has_fallen_at_the_rift(tab: BrowserTab) -> Bool {
+  not is_past_the_rift(tab)
+    and shown(tab, ".advice") == "No bird will hold still there. Leap the gap, or go round."
+}
+
+test "a right click on the sky is no leap" {
+  set_time_limit(120s)
+  tab = open_game()
+  run_up_to_the_rift(tab)
+  aim(tab, 0.0, 0s)
+  tab.right_click(css("canvas"))
+  expect has_fallen_at_the_rift(tab)
+}
+
+test "a click outside the pause resumes the game, with no leap and the sound still on" {
+  set_time_limit(120s)
+  tab = open_game()
+  run_up_to_the_rift(tab)
+  tab.press("escape")
+  move_mouse(tab, role(:dialog, "Paused"), Vector { x: 760.0, y: 300.0 })
+  tab.pointer_down()
+  tab.pointer_up()
+  expect not is_paused(tab) and tab.is_visible("Turn sound off")
+  expect has_fallen_at_the_rift(tab)
+}
+
+test "the weaver behind the title meets him and starts again, with no card and nothing saved" {
+  set_time_limit(240s)
+  tab = open_game()
+  tab.click("Step onto the sky")
+  tab.click("Pause")
+  tab.click("All nights")
+  var scene = Scene(nights.numbered(2), screen_size), pilot = Pilot(), meetings = 0
+  for _ in 0..200 {
+    wait(200ms)
+    for _ in 0..scene.pass(0.2) {
+      _ = scene.tick(pilot.decide(scene.crossing))
+      if scene.ending_to_show() == :met {
+        scene = Scene(nights.numbered(2), screen_size)
+        pilot = Pilot()
+        meetings += 1
+      }
+    }
+
+    scene.aim_camera(0.2, screen_size, true, room: frame_of(tab, ".room"))
+    expect not tab.is_visible(css(".panel"))
+    if scene.time > 0.5 and scene.crossing.phase is :waiting | :running {
+      expect color_of(tab, scene, scene.figure.feet.blend(scene.figure.waist(), 0.5)).r > 200
+    }
+  }
+
+  expect meetings == 1 and scene.crossing.phase == :running
+  expect tab.stored_keys(:local).is_empty()
+  expect tab.count(css("small", text: "Not yet crossed")) == 7
+}
+
+test "the seventh night's card has no Next night, and leads back to the first" {
+  set_time_limit(240s)
+  entries = List.filled_by(6, i => {
+    "[{i + 1},\{\"name\":\"The Old Bow\",\"stars\":0,\"ticks\":900,\"sketch\":[]}]"
+  })
+
+  tab = open_game()
+  tab.store(:local, "atlas", "\{\"entries\":[{entries.join(",")}]}")
+  tab.reload()
+  tab.click("Go on to night 7")
+  way = [(600.0, -600.0), (700.0, -1100.0), (500.0, -600.0)].map(((x, y)) => Vector { x, y })
+  for point in plan_run(7, way, screen_size).1 {
+    tab.point_at(css("canvas"), point.x, point.y)
+    wait(1s)
+  }
+
+  wait(4s)
+  expect tab.texts(css(".meeting button")) == ["Save picture", "Run again", "All nights"]
+  expect tab.is_focused("All nights")
+  tab.press("enter")
+  expect shown(tab, ".choices .primary") == "Step onto the sky"
+  tab.click("Step onto the sky")
+  expect shown(tab, ".gauges h2") == "Night 1 The Arch"
+}
+
+test "the game keeps time at four frames a second, and runs at half speed at two" {
+  set_time_limit(120s)
+  (rate, dawn) = each((4, "32 s"), (2, "42 s"))
+  tab = open_game()
+  tab.set_frame_rate(rate)
+  tab.click("Step onto the sky")
+  wait(20s)
+  expect shown(tab, "#dawn") == dawn
+}
+
 test "random use never breaks the page" {
   set_time_limit(120s)
   open_game().run_random_steps(40)

@@ -221,6 +221,22 @@ test "dawn ends the night, once" {
   expect crossing.seconds_run() == 3.0
 }
 
+test "they meet if she reaches him on the very tick of dawn, and not if he's two units further" {
+  (x, ending) = each((577.0, Ending.met), (579.0, Ending.dawn))
+  var crossing = Crossing(Night { ..open_sky(), herdsman: Vector { x }, seconds_until_dawn: 3 })
+  events = play(edit crossing, 8.0)
+  expect events.filter(event => event is :ended(_)) == [:ended(ending)]
+  expect crossing.phase == :over(ending) and crossing.ticks_run == 180
+}
+
+test "dawn ends the night in the middle of a fall, which then costs her no thread" {
+  var crossing = Crossing(Night { ..walled(700.0, 55.0), seconds_until_dawn: 5 })
+  while crossing.phase is :waiting | :running { _ = crossing.tick(Intent {}) }
+  expect crossing.phase == :falling(0) and crossing.ticks_run == 247
+  while crossing.phase is :falling(_) { _ = crossing.tick(Intent {}) }
+  expect crossing.phase == :over(:dawn) and crossing.ticks_run == 300 and crossing.threads == 3
+}
+
 test "she gathers the stars that she passes, and they refresh the flock" {
   (near, far) = (Vector { x: 1500.0, y: 80.0 }, Vector { x: 900.0, y: 88.0 })
   var crossing = Crossing(Night { ..open_sky(), stars: [far, near] }), before = 1.0
