@@ -12,7 +12,7 @@ view Page() {
   <main
     class="dark"
     on.keydown={press(event)}
-    on.keyup={game.let_go(event.code)}
+    on.keyup={game.release_key(event.code)}
     on.pointermove={game.notice(pointer_of(event))}
     on.touchstart={touch.count_fingers(event.handle)}
   >
@@ -41,7 +41,7 @@ fn press(event: KeyEvent) {
     "Space" => if not event.repeat { game.leap() }
     "KeyX" => if not event.repeat { game.let_go_of_lantern() }
     "Escape" | "KeyP" => if not event.repeat { game.pause() }
-    code if controls.direction_of(code) is not none => game.hold(code)
+    code if controls.direction_of(code) is not none => game.hold_key(code)
     else => return
   }
 

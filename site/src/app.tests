@@ -104,7 +104,7 @@ test "each press of a pause key pauses or resumes, in any order, however long it
   }
 }
 
-test "leaving the window pauses the game, and lets go of a held key" {
+test "leaving the window pauses the game, and releases a held key" {
   set_time_limit(120s)
   tab = open_game()
   tab.click("Step onto the sky")
@@ -248,7 +248,7 @@ test "in the middle of a run, the bridge, the map and the flock's strength are s
   steer(tab, swerving_run[..2])
   rehearsal = rehearse(swerving_run, 50)
   birds = rehearsal.crossing.flock.birds
-  strength = (birds.sum(bird => bird.stamina) * 2.5).round()
+  strength = (birds.sum(bird => bird.strength) * 2.5).round()
   expect strength < 85.0 and shown(tab, "#strength") == "Flock's strength {strength}%"
 
   bridge =
@@ -1207,9 +1207,9 @@ test "the flock's strength is that of the ten birds that three lanterns leave" {
   tab.click("Step onto the sky")
   steer(tab, gentle_run)
   birds = rehearse(gentle_run, 83, kind: :lanterns).crossing.flock.birds
-  strength = (birds.filter(bird => bird.lantern is none).sum(bird => bird.stamina) * 10.0).round()
+  strength = (birds.filter(bird => bird.lantern is none).sum(bird => bird.strength) * 10.0).round()
   expect shown(tab, "#bridge, #strength") == "10 birds|Flock's strength {strength}%"
-  expect birds.sum(bird => bird.stamina) * 2.5 > strength + 5.0
+  expect birds.sum(bird => bird.strength) * 2.5 > strength + 5.0
 }
 
 test "a hard turn with three lanterns drops her for want of birds, and the hint says so" {
@@ -1230,7 +1230,7 @@ test "after a trade, the spent bird's mark is short and green, and the freed bea
   // She gathers every star, and then runs wide of him until a bird is spent.
   var scene = Scene(nights.numbered(2, kind: :lanterns), screen_size), controls = Controls()
   var before = copy scene.crossing.flock.birds
-  while not scene.crossing.flock.birds.any(bird => bird.is_bearer() and bird.stamina < 0.1) {
+  while not scene.crossing.flock.birds.any(bird => bird.is_bearer() and bird.strength < 0.1) {
     expect not scene.crossing.is_over()
     before = scene.crossing.flock.birds
     goal = scene.crossing.stars.next() else Vector { x: 9000.0, y: -1500.0 }
@@ -1522,7 +1522,7 @@ test "after she misses the seventh night's second rift, the hint covers neither 
   while scene.crossing.phase is not :falling(_) {
     point_toward(tab, scene, edit controls, scene.crossing.stars.next() else panic("no star"))
     ahead = scene.crossing.weaver.position + scene.crossing.weaver.velocity() * 0.5
-    if scene.crossing.stars_gathered() < 10
+    if scene.crossing.stars_held() < 10
         and scene.crossing.can_leap()
         and scene.crossing.night.is_stormy_at(ahead) {
       leap_beside(tab, edit controls)
@@ -1532,10 +1532,10 @@ test "after she misses the seventh night's second rift, the hint covers neither 
   }
 
   // She misses it once in each window, with nothing steering her.
-  expect scene.crossing.stars_gathered() == 10
+  expect scene.crossing.stars_held() == 10
   tab.press("down")
-  controls.hold("ArrowDown")
-  controls.let_go("ArrowDown")
+  controls.hold_key("ArrowDown")
+  controls.release_key("ArrowDown")
   for (width, height) in [(568, 320), (667, 375), (844, 390)] {
     while scene.crossing.phase == :running { play_beside(tab, edit scene, edit controls, 1) }
     tab.resize(width, height)
@@ -1562,7 +1562,7 @@ test "the sagging hint covers neither her nor an arrow as she runs and leaps dow
   var controls = Controls(), frames_down = 0
   while frames_down < 12 {
     below = scene.crossing.weaver.position + Vector { y: 100.0 }
-    next = if scene.crossing.stars_gathered() < 2 { scene.crossing.stars.next() } else { none }
+    next = if scene.crossing.stars_held() < 2 { scene.crossing.stars.next() } else { none }
     point_toward(tab, scene, edit controls, next else below)
     if frames_down == 4 { leap_beside(tab, edit controls) }
     play_beside(tab, edit scene, edit controls, 1)
@@ -1580,7 +1580,7 @@ test "as she runs straight away from a star, a hint doesn't push her behind its 
   tab.click(css("#night-1"))
   var scene = Scene(nights.numbered(1), Vector { x: 568.0, y: 320.0 }), controls = Controls()
   tab.key_down("down")
-  controls.hold("ArrowDown")
+  controls.hold_key("ArrowDown")
   play_beside(tab, edit scene, edit controls, 20)
   for _ in 0..9 {
     play_beside(tab, edit scene, edit controls, 1)

@@ -31,7 +31,7 @@ pub fn tend(edit birds: Flock, weaver: Weaver, expected: [Foothold], night: Nigh
   // Only a spent bird becomes a bearer, and only a fresh bearer stops being one.
   claim every id, bird in birds.birds {
     bird.lantern == before[id].lantern
-      or (not before[id].is_bearer() and bird.stamina < 0.1)
+      or (not before[id].is_bearer() and bird.strength < 0.1)
       or (can_relieve(before[id]) and not bird.is_bearer())
   }
 
@@ -39,7 +39,7 @@ pub fn tend(edit birds: Flock, weaver: Weaver, expected: [Foothold], night: Nigh
   // she's on, and those that already had a step ahead of her.
   claim if any bird in birds.birds { can_relieve(bird) } {
     every id, bird in birds.birds {
-      if bird.stamina < 0.1 and not bird.is_bearer() and birds.carrier != id {
+      if bird.strength < 0.1 and not bird.is_bearer() and birds.carrier != id {
         has_kept(before[id], bird, weaver, night)
           and bird.number() is some(number)
           and number >= next_number(weaver)

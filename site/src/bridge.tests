@@ -37,17 +37,17 @@ test "a foothold drifts toward her expected step with the same bird, 4.75 units 
   var birds = holding_step_ten()
   id = holder(birds, 10)
   expect tend(edit birds, at_start, [step(10, y: 119.0)], clear_night).is_empty()
-  place = birds.birds[id].foothold?.place else panic("the bird let go")
+  place = birds.birds[id].foothold?.place else panic("the bird left")
   expect birds.birds[id].is_in_place() and place.distance_to(step(10, y: 4.75).place) < 1e-9
 }
 
 test "a foothold that's too far out is made anew, and its bird is dazed and tired" {
   var birds = holding_step_ten()
   id = holder(birds, 10)
-  rested = copy birds.birds[id].stamina
+  rested = copy birds.birds[id].strength
   expect tend(edit birds, at_start, [step(10, y: 121.0)], clear_night) == [id]
   expect birds.birds[id].is_free() and birds.birds[id].ticks_dazed > 0
-  expect birds.birds[id].stamina < rested - 0.05
+  expect birds.birds[id].strength < rested - 0.05
 
   sent = birds.birds[holder(birds, 10)]
   expect sent.foothold == step(10, y: 121.0) and not sent.is_in_place()
@@ -84,5 +84,5 @@ test "a bird that a wrong guess leaves spent trades at once, and the bearer is s
   id = holder(birds, 10)
   birds.tire(id, 0.85)
   expect tend(edit birds, at_start, [step(10, y: 121.0)], clear_night) == [id]
-  expect birds.birds[id].lantern == 0 and birds.birds[holder(birds, 10)].stamina == 1.0
+  expect birds.birds[id].lantern == 0 and birds.birds[holder(birds, 10)].strength == 1.0
 }

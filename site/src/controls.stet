@@ -39,12 +39,12 @@ pub type Controls {
 
 pub fn Controls.new() -> Controls { Controls {} }
 
-pub fn Controls.hold(edit self, code: Str) {
+pub fn Controls.hold_key(edit self, code: Str) {
   @keys.add(code)
   @pointer = none
 }
 
-pub fn Controls.let_go(edit self, code: Str) { @keys.swap_remove(code) }
+pub fn Controls.release_key(edit self, code: Str) { @keys.swap_remove(code) }
 pub fn Controls.leap(edit self) { @leap_ticks = leap_memory_ticks }
 
 // A mouse steers wherever it is, and a click leaps. The first finger steers for as long as it's
@@ -85,7 +85,7 @@ fn Controls.rank_of(self, pointer: Pointer) -> Int? {
   @fingers.find_where(down => down.finger == pointer.finger)
 }
 
-// A key or a finger that's lifted during a pause may never be reported, so a pause lets go of them.
+// A key or a finger that's lifted during a pause may never be reported, so a pause releases them.
 // A mouse that's steering keeps her curve, since a break in it could fool the birds.
 pub fn Controls.pause(edit self) {
   claim @keys.is_empty() and @fingers.is_empty() and @leap_ticks == 0

@@ -10,7 +10,7 @@ fn turn_after(edit controls: Controls, count: Int, heading: F64 = 0.0) -> F64 {
 
 test "Up turns her toward the top of the screen, whichever way she's running" {
   var controls = Controls()
-  controls.hold("ArrowUp")
+  controls.hold_key("ArrowUp")
   expect turn_after(edit controls, 120) < -0.8
   expect turn_after(edit controls, 120, heading: pi) > 0.8
   expect turn_after(edit controls, 120, heading: -pi / 2.0).abs() < 0.01
@@ -18,9 +18,9 @@ test "Up turns her toward the top of the screen, whichever way she's running" {
 
 test "a tap is gentle, and opposite keys cancel out" {
   var controls = Controls()
-  controls.hold("KeyS")
+  controls.hold_key("KeyS")
   expect 0.1 < turn_after(edit controls, 6) < 0.3
-  controls.hold("ArrowUp")
+  controls.hold_key("ArrowUp")
   expect turn_after(edit controls, 120).abs() < 0.01
 }
 
@@ -28,8 +28,8 @@ test "she turns toward the pointer, unless it's on top of her or a key has taken
   var controls = Controls()
   controls.follow(Pointer { point: Vector { x: 600.0, y: 500.0 } })
   expect turn_after(edit controls, 120).is_near(0.55, 0.01)
-  controls.hold("KeyD")
-  controls.let_go("KeyD")
+  controls.hold_key("KeyD")
+  controls.release_key("KeyD")
   expect turn_after(edit controls, 120).abs() < 0.01
   controls.follow(Pointer { point: Vector { x: 400.0, y: 320.0 } })
   expect turn_after(edit controls, 120).abs() < 0.01

@@ -136,7 +136,7 @@ pub fn Crossing.new(night: Night) -> Crossing {
 
 pub fn Crossing.is_over(self) -> Bool { @phase is :over(_) }
 pub fn Crossing.seconds_run(self) -> F64 { ticks.in_seconds(@ticks_run) }
-pub fn Crossing.stars_gathered(self) -> Int { @stars.held.size }
+pub fn Crossing.stars_held(self) -> Int { @stars.held.size }
 
 pub fn Crossing.leaps(self) -> Int { @steps.count(step => step.arrival == :leap) }
 

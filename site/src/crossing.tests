@@ -48,14 +48,14 @@ test "the same forty birds carry her for hundreds of steps" {
 test "a steady curve fools no one, where swerving tires the flock and drops her" {
   var steady = Crossing(open_sky()), swerving = Crossing(open_sky()), events = List<Event>()
   expect falls(play(edit steady, 12.0, intent: Intent { turn: 0.35 })) == 0
-  expect steady.birds_fooled == 0 and steady.flock.stamina() > 0.7
+  expect steady.birds_fooled == 0 and steady.flock.strength() > 0.7
 
   for turn in [0.0, 1.0, -1.0, 1.0] {
     events.append(play(edit swerving, 2.0, intent: Intent { turn }))
   }
 
   expect swerving.last_mishap == :sudden_turn
-  expect falls(events) > 0 and swerving.birds_fooled > 40 and swerving.flock.stamina() < 0.7
+  expect falls(events) > 0 and swerving.birds_fooled > 40 and swerving.flock.strength() < 0.7
 }
 
 test "a storm has to be leapt" {
@@ -126,7 +126,7 @@ test "a landing costs her bird nearly half of its strength, and a plain step nex
     _ = crossing.tick(Intent { leaps: tick == 0 })
     if crossing.steps.size == before.steps.size { continue }
     id = crossing.flock.carrier else panic("she stepped on no bird")
-    cost = before.flock.birds[id].stamina - crossing.flock.birds[id].stamina
+    cost = before.flock.birds[id].strength - crossing.flock.birds[id].strength
     costs.push((crossing.steps[before.steps.size].arrival, cost.round_to(2)))
   }
 
@@ -150,9 +150,9 @@ test "she may still leap while she treads air" {
 // Plays one tick, in which every bird's sag underfoot is `sag`.
 fn tick_with_sag(edit crossing: Crossing, sag: F64, intent: Intent = Intent {}) {
   // Her bird tires by 0.005 before she moves.
-  stamina = 1.005 - ((sag / 34.0 - 0.08) / 0.92).sqrt()
+  strength = 1.005 - ((sag / 34.0 - 0.08) / 0.92).sqrt()
   for id in 0..40 {
-    crossing.flock.tire(id, crossing.flock.birds[id].stamina - stamina)
+    crossing.flock.tire(id, crossing.flock.birds[id].strength - strength)
   }
 
   _ = crossing.tick(intent)
@@ -184,7 +184,7 @@ test "running 2,800 units takes 15.25 seconds, and leaping at every chance takes
   expect crossing.seconds_run().is_near(seconds, if leaps { 0.05 } else { 0.0 })
 }
 
-test "the birds under a leap are let go, and those at its end are kept" {
+test "the birds under a leap are released, and those at its end are kept" {
   var crossing = under_way(false)
   _ = play(edit crossing, 0.1, intent: Intent { leaps: true })
   leap = crossing.weaver.leap else panic("she didn't leap")
@@ -240,12 +240,12 @@ test "dawn ends the night in the middle of a fall, which then costs her no threa
 test "she gathers the stars that she passes, and they refresh the flock" {
   (near, far) = (Vector { x: 1500.0, y: 80.0 }, Vector { x: 900.0, y: 88.0 })
   var crossing = Crossing(Night { ..open_sky(), stars: [far, near] }), before = 1.0
-  while crossing.stars_gathered() == 0 and not crossing.is_over() {
-    before = crossing.flock.stamina()
+  while crossing.stars_held() == 0 and not crossing.is_over() {
+    before = crossing.flock.strength()
     _ = crossing.tick(Intent {})
   }
 
-  expect crossing.stars.in_sky() == [far] and crossing.flock.stamina() > before + 0.05
+  expect crossing.stars.in_sky() == [far] and crossing.flock.strength() > before + 0.05
 }
 
 test "the next star is the one after a star that she missed, and last of all the missed one" {
@@ -353,7 +353,7 @@ test "three lanterns of ten leave six or seven steps until birds trade, and take
     expect falls(crossing.tick(Intent {})) == 0
   }
 
-  expect crossing.phase == :over(:met) and crossing.stars_gathered() == 3
+  expect crossing.phase == :over(:met) and crossing.stars_held() == 3
   expect crossing.seconds_run().round_to(1) == 28.4 and deepest.is_near(34.0, 1e-9)
   expect crossing.birds_fooled == 0
 
@@ -364,7 +364,7 @@ test "three lanterns of ten leave six or seven steps until birds trade, and take
     if not plain.is_over() { expect plain.waiting_steps().is_empty() }
   }
 
-  expect plain.stars_gathered() == 3 and plain.seconds_run().round_to(1) == 26.3
+  expect plain.stars_held() == 3 and plain.seconds_run().round_to(1) == 26.3
 }
 
 test "her third lantern takes every bird behind her and the furthest ahead, and fools none" {
@@ -372,7 +372,7 @@ test "her third lantern takes every bird behind her and the furthest ahead, and 
   third = Vector { x: 1200.0 + F64(each(0..16)) * 2.0 }
   stars = [Vector { x: 400.0 }, Vector { x: 800.0 }, third]
   var crossing = Crossing(Night { ..open_sky(), stars, birds_to_a_lantern: 10 })
-  while crossing.stars_gathered() < 3 { expect falls(crossing.tick(Intent {})) == 0 }
+  while crossing.stars_held() < 3 { expect falls(crossing.tick(Intent {})) == 0 }
 
   id = crossing.flock.carrier else panic("her bird was taken")
   hers = crossing.flock.birds[id].number() else panic("her bird has no foothold")
@@ -397,7 +397,7 @@ test "letting go puts the stars back, newest first, and the bridge grows back" {
   run_to(edit crossing, 3000.0)
   expect steps_with_birds(crossing).size >= 18 and crossing.waiting_steps().is_empty()
   expect falls(play(edit crossing, 15.0)) == 0 and crossing.phase == :over(:met)
-  expect crossing.stars_gathered() == 0 and crossing.seconds_run().round_to(1) == 26.5
+  expect crossing.stars_held() == 0 and crossing.seconds_run().round_to(1) == 26.5
 }
 
 // Plays until she gathers a star, and returns the most strength that any bird gained in that tick.
@@ -407,7 +407,7 @@ fn gain_from_next_star(edit crossing: Crossing, turn: F64) -> F64 {
     events = crossing.tick(Intent { turn })
     expect falls(events) == 0 and not crossing.is_over()
     if not events.any(event => event is :gathered(_)) { continue }
-    gains = List.filled_by(40, id => crossing.flock.birds[id].stamina - before[id].stamina)
+    gains = List.filled_by(40, id => crossing.flock.birds[id].strength - before[id].strength)
     return gains.max() else panic("there are no birds")
   }
 }
@@ -431,10 +431,10 @@ test "she can let go in a leap, and not once the night is over" {
   run_to(edit crossing, 1300.0)
   _ = play(edit crossing, 0.2, intent: Intent { leaps: true })
   crossing.let_go_of_lantern()
-  expect crossing.weaver.leap is not none and crossing.stars_gathered() == 2
+  expect crossing.weaver.leap is not none and crossing.stars_held() == 2
   _ = play(edit crossing, 30.0)
   crossing.let_go_of_lantern()
-  expect crossing.phase == :over(:met) and crossing.stars_gathered() == 2
+  expect crossing.phase == :over(:met) and crossing.stars_held() == 2
 }
 
 test "a fall costs her newest lantern as it begins, and she can't let go again until she runs" {
@@ -467,7 +467,7 @@ test "on the third night, the thread puts her back by the star that she dropped,
         "ran"
       }
 
-      story.push((word, crossing.stars_gathered(), crossing.flock.birds_for_bridge()))
+      story.push((word, crossing.stars_held(), crossing.flock.birds_for_bridge()))
     }
   }
 
@@ -495,7 +495,7 @@ test "a star that she fell just outside of is gathered as she sets off, and one 
   while crossing.phase != :running { _ = crossing.tick(Intent {}) }
   expect crossing.weaver.position.distance_to(star).round_to(1) == put_back_at
   _ = crossing.tick(Intent {})
-  expect crossing.stars_gathered() == lanterns and crossing.flock.lanterns.size == lanterns
+  expect crossing.stars_held() == lanterns and crossing.flock.lanterns.size == lanterns
 }
 
 test "lanterns and their bearers keep up with her, and then circle the lovers" {
@@ -544,9 +544,9 @@ test "however she runs and lets go, every star and bird is accounted for, and no
   }
 }
 
-fn set_strength(edit crossing: Crossing, id: Int, stamina: F64) {
+fn set_strength(edit crossing: Crossing, id: Int, strength: F64) {
   crossing.flock.tire(id, 1.0)
-  crossing.flock.tire(id, -stamina)
+  crossing.flock.tire(id, -strength)
 }
 
 fn birds_where(crossing: Crossing, is_wanted: fn(Magpie) -> Bool) -> List<Int> {
@@ -558,12 +558,12 @@ fn holder(crossing: Crossing, number: Int) -> Int {
 }
 
 // She has just passed step 30, and has two lanterns of four whose bearers all have this strength.
-fn with_two_lanterns(stamina: F64, night: Night = open_sky()) -> Crossing {
+fn with_two_lanterns(strength: F64, night: Night = open_sky()) -> Crossing {
   stars = [Vector { x: 300.0 }, Vector { x: 600.0 }]
   var crossing = Crossing(Night { ..night, stars, birds_to_a_lantern: 4 })
   run_to(edit crossing, 961.0)
   for id in birds_where(crossing, bird => bird.is_bearer()) {
-    set_strength(edit crossing, id, stamina)
+    set_strength(edit crossing, id, strength)
   }
 
   crossing
@@ -574,15 +574,15 @@ test "a free bird with 5% relieves the strongest bearer, as she runs or leaps, a
   _ = crossing.tick(Intent { leaps: each(false, true) })
   strongest = birds_where(crossing, bird => bird.lantern == 0)[2]
   free = birds_where(crossing, bird => bird.is_free())
-  for (id, stamina) in [(strongest, 0.9), (free[0], 0.1), (free[1], 0.05)] {
-    set_strength(edit crossing, id, stamina)
+  for (id, strength) in [(strongest, 0.9), (free[0], 0.1), (free[1], 0.05)] {
+    set_strength(edit crossing, id, strength)
   }
 
   expect crossing.tick(Intent {}).is_empty() and crossing.birds_fooled == 0
   birds = crossing.flock.birds
-  expect birds[free[1]].lantern == 0 and birds[free[1]].stamina == 0.05
+  expect birds[free[1]].lantern == 0 and birds[free[1]].strength == 0.05
   expect birds[strongest].is_free() and birds[free[0]].is_free()
-  expect crossing.stars_gathered() == 2 and crossing.flock.birds_for_bridge() == 32
+  expect crossing.stars_held() == 2 and crossing.flock.birds_for_bridge() == 32
 }
 
 test "a spent bird behind her trades at once, and one ahead as soon as she has stepped off it" {
@@ -615,8 +615,8 @@ test "letting go frees a lantern's present bearers, and a spent one then trades 
   expect present.all(id => crossing.flock.birds[id].is_free())
   _ = crossing.tick(Intent {})
   expect crossing.flock.birds[released].number() == step
-  expect crossing.flock.birds[spent].lantern == 0 and crossing.flock.birds[spent].stamina == 0.05
-  expect crossing.stars_gathered() == 1 and crossing.flock.birds_for_bridge() == 36
+  expect crossing.flock.birds[spent].lantern == 0 and crossing.flock.birds[spent].strength == 0.05
+  expect crossing.stars_held() == 1 and crossing.flock.birds_for_bridge() == 36
 }
 
 test "birds trade while she waits, and not while she falls or once the night is over" {
@@ -628,7 +628,7 @@ test "birds trade while she waits, and not while she falls or once the night is 
   spent = birds_where(crossing, bird => bird.is_free())[0]
   set_strength(edit crossing, spent, 0.05)
   _ = crossing.tick(Intent {})
-  expect crossing.stars_gathered() == 1 and crossing.flock.birds[spent].is_bearer() == trades
+  expect crossing.stars_held() == 1 and crossing.flock.birds[spent].is_bearer() == trades
 }
 
 test "however she runs with a worn flock, trades lose no bearer and move no bird from under her" (

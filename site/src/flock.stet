@@ -15,8 +15,8 @@ const drifting_cost = 0.0002
 const takeoff_speed = 330.0
 
 // A bird with less than the first is spent, and a bearer with the second or more can relieve it.
-const spent_stamina = 0.1
-const fresh_stamina = 0.5
+const spent_strength = 0.1
+const fresh_strength = 0.5
 
 // `carrier` is the bird that the weaver is standing on.
 pub type Flock {
@@ -204,7 +204,7 @@ pub fn Flock.light_lantern(edit self, place: Vector, next_step: Int) {
 
     id = next_bearer(@birds, @carrier, place, next_step)
       else panic("a night has more stars than the flock can bear")
-    @birds[id].let_go()
+    @birds[id].leave_foothold()
     @birds[id].lantern = number
   }
 
@@ -215,7 +215,7 @@ pub spec fn has_joined(before: Magpie, after: Magpie, lantern: Int) -> Bool {
   before.lantern is none
     and after.lantern == lantern
     and identical(after.position, before.position)
-    and identical(after.stamina, before.stamina)
+    and identical(after.strength, before.strength)
     and after.ticks_dazed == before.ticks_dazed
 }
 
@@ -333,7 +333,7 @@ pub fn Flock.relieve_spent(edit self, next_step: Int) {
 
 fn needs_relief(bird: Magpie, next_step: Int) -> Bool {
   is_ahead = bird.number() is some(number) and number >= next_step
-  bird.stamina < spent_stamina and not bird.is_bearer() and not is_ahead
+  bird.strength < spent_strength and not bird.is_bearer() and not is_ahead
 }
 
 // Of bearers that are equally strong, the first is chosen.
@@ -342,8 +342,8 @@ fn strongest_fresh_bearer(birds: [Magpie]) -> Int? {
 
   var strongest: Int? = none
   for id, bird in birds {
-    if not (bird.is_bearer() and bird.stamina >= fresh_stamina) { continue }
-    if strongest is some(best) and birds[best].stamina >= bird.stamina { continue }
+    if not (bird.is_bearer() and bird.strength >= fresh_strength) { continue }
+    if strongest is some(best) and birds[best].strength >= bird.strength { continue }
     strongest = id
   }
 
@@ -353,19 +353,19 @@ fn strongest_fresh_bearer(birds: [Magpie]) -> Int? {
 fn Flock.trade(edit self, spent: BirdId, bearer: BirdId) {
   proved require @carrier != spent and not @birds[spent].is_bearer() and @birds[bearer].is_bearer()
 
-  @birds[spent].let_go()
+  @birds[spent].leave_foothold()
   @birds[spent].lantern = @birds[bearer].lantern
   @birds[bearer].lantern = none
 }
 
 // The bird is spent, and is free or holds a step that she has passed.
 pub spec fn is_due(bird: Magpie, next_step: Int) -> Bool {
-  bird.stamina < 0.1
+  bird.strength < 0.1
     and bird.lantern is none
     and if bird.foothold is some(held) { held.number < next_step }
 }
 
-pub spec fn can_relieve(bird: Magpie) -> Bool { bird.lantern is not none and bird.stamina >= 0.5 }
+pub spec fn can_relieve(bird: Magpie) -> Bool { bird.lantern is not none and bird.strength >= 0.5 }
 
 // Each bird carries on as it was, or is spent and takes a lantern, or is fresh and gives one up.
 spec fn only_traded(before: [Magpie], after: [Magpie], next_step: Int) -> Bool {
@@ -412,8 +412,8 @@ spec fn freed_strongest_first(before: [Magpie], after: [Magpie]) -> Bool {
 spec fn outranks_bearers(bird: Magpie, id: Int, birds: [Magpie]) -> Bool {
   every other_id, other in birds {
     not can_relieve(other)
-      or bird.stamina > other.stamina
-      or (bird.stamina >= other.stamina and id <= other_id)
+      or bird.strength > other.strength
+      or (bird.strength >= other.strength and id <= other_id)
   }
 }
 
@@ -438,13 +438,13 @@ pub fn Flock.release(edit self, id: BirdId) {
     @birds[id].velocity = Vector { y: if id % 3 == 0 { -takeoff_speed } else { takeoff_speed } }
   }
 
-  @birds[id].let_go()
+  @birds[id].leave_foothold()
 }
 
 // Frees a bird that guessed wrong, and leaves it dazed for a moment.
 pub fn Flock.fool(edit self, id: BirdId) {
   if @carrier == id { return }
-  @birds[id].let_go()
+  @birds[id].leave_foothold()
   @birds[id].ticks_dazed = ticks.covering(daze_seconds)
   @birds[id].tire(fooling_cost)
 }
@@ -468,7 +468,7 @@ pub fn Flock.fly(edit self, meeting_point: Vector, seconds: F64) {
 
   // Bearers neither tire nor rest.
   claim every id, bird in @birds {
-    if bird.is_bearer() { identical(bird.stamina, old @birds[id].stamina) }
+    if bird.is_bearer() { identical(bird.strength, old @birds[id].strength) }
   }
 
   for id in 0..size {
@@ -536,6 +536,6 @@ pub fn Flock.tire(edit self, id: BirdId, cost: F64) {
 }
 
 // The mean strength of the birds that are left for the bridge. Every night leaves some.
-pub fn Flock.stamina(self) -> F64 {
-  @birds.filter(bird => not bird.is_bearer()).sum(bird => bird.stamina) / F64(@birds_for_bridge())
+pub fn Flock.strength(self) -> F64 {
+  @birds.filter(bird => not bird.is_bearer()).sum(bird => bird.strength) / F64(@birds_for_bridge())
 }

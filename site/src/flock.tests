@@ -82,7 +82,7 @@ test "nothing moves the bird that she's on, and it can go once she has stepped o
   flock.fool(7)
   flock.drift(7, Vector { y: 50.0 })
   fly_for(edit flock, 30.0)
-  expect flock.birds[7].stamina == 0.0
+  expect flock.birds[7].strength == 0.0
   expect flock.birds[7].position == Vector { x: 710.0 } and flock.birds[7].number() == 0
 
   flock.step_off()
@@ -119,7 +119,7 @@ test "a lantern takes the free birds, then the furthest behind, and then the fur
   expect taken.size == count and taken.has(5) and taken.has(30)
   expect taken.filter_map(id => before.birds[id].number()).sorted() == steps
   expect flock.carrier == before.carrier and flock.has_foothold(13)
-  expect flock.birds.all(bird => bird.ticks_dazed == 0 and bird.stamina == 1.0)
+  expect flock.birds.all(bird => bird.ticks_dazed == 0 and bird.strength == 1.0)
 }
 
 test "a lantern that needs every other bird still leaves the one that she's on" {
@@ -159,7 +159,7 @@ test "bearers gather above their lantern wherever it's led, and neither tire nor
 
   expect flock.lanterns[0].position.distance_to(spot) < 1.0
   for bird in flock.birds {
-    expect (bird.stamina == 0.5) == bird.is_bearer()
+    expect (bird.strength == 0.5) == bird.is_bearer()
     if bird.is_bearer() {
       expect bird.position.distance_to(spot) < 60.0 and bird.position.y < spot.y
     }
@@ -169,8 +169,8 @@ test "bearers gather above their lantern wherever it's led, and neither tire nor
 // Each of `jobs` has a bird, its strength and its lantern, if it bears one of the lanterns of four.
 fn with_strengths(jobs: [(Int, F64, Int?)]) -> Flock {
   var birds = in_a_row().birds
-  for (id, stamina, lantern) in jobs {
-    birds[id] = Magpie { ..birds[id], velocity: Vector { y: F64(id) }, stamina, lantern }
+  for (id, strength, lantern) in jobs {
+    birds[id] = Magpie { ..birds[id], velocity: Vector { y: F64(id) }, strength, lantern }
   }
 
   lanterns = List.filled(birds.count(bird => bird.is_bearer()) / 4, Lantern { position: Vector {} })
@@ -180,8 +180,8 @@ fn with_strengths(jobs: [(Int, F64, Int?)]) -> Flock {
 // Birds 30 to 33 bear her one lantern.
 fn with_one_lantern(strengths: [F64; 4], spent: [(Int, F64)]) -> Flock {
   var jobs = List<(Int, F64, Int?)>()
-  for i, stamina in strengths { jobs.push((30 + i, stamina, 0)) }
-  for (id, stamina) in spent { jobs.push((id, stamina, none)) }
+  for i, strength in strengths { jobs.push((30 + i, strength, 0)) }
+  for (id, strength) in spent { jobs.push((id, strength, none)) }
   with_strengths(jobs)
 }
 

@@ -85,8 +85,8 @@ task pause_when_away {
   }
 }
 
-pub fn hold(code: Str) { @controls.hold(code) }
-pub fn let_go(code: Str) { @controls.let_go(code) }
+pub fn hold_key(code: Str) { @controls.hold_key(code) }
+pub fn release_key(code: Str) { @controls.release_key(code) }
 pub fn press(pointer: Pointer) { @controls.press(pointer) }
 pub fn notice(pointer: Pointer) { @controls.notice(pointer) }
 pub fn lift(pointer: Pointer) { @controls.lift(pointer) }
@@ -159,7 +159,7 @@ fn record_crossing() {
   night = @night_number
   entry = Entry {
     name: figure.name,
-    stars: @scene.crossing.stars_gathered(),
+    stars: @scene.crossing.stars_held(),
     ticks: @scene.crossing.ticks_run,
     sketch: atlas.sketch_of(figure),
   }

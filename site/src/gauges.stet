@@ -7,7 +7,7 @@ import ./ticks
 import ./touch { Button }
 
 const hint_seconds = 4.0
-const tired_stamina = 0.4
+const tired_strength = 0.4
 const warning_seconds = 10
 
 // style.css has the color of each.
@@ -28,7 +28,7 @@ pub view Gauges(crossing: Crossing) {
       <dl>
         <div>
           <dt>"Stars"</dt>
-          <dd id="stars">"{crossing.stars_gathered()} of {crossing.night.stars.size}"</dd>
+          <dd id="stars">"{crossing.stars_held()} of {crossing.night.stars.size}"</dd>
         </div>
         <div class.low={crossing.threads == 0}>
           <dt>"Silk"</dt>
@@ -51,7 +51,7 @@ pub view Gauges(crossing: Crossing) {
     </header>
     <p class="advice" role="status">{advice(crossing)}</p>
   </div>
-  <Roll birds={crossing.flock.birds} stamina={crossing.flock.stamina()}/>
+  <Roll birds={crossing.flock.birds} strength={crossing.flock.strength()}/>
 
   // These count a finger as it lands. Its click could fall on a pause that has come up since.
   <div class="thumb" on.touchend={event.prevent_default()}>
@@ -74,14 +74,14 @@ view LetGoButton(is_idle: Bool) {
 }
 
 // A mark for each bird, whose height is its strength and whose color is its job.
-view Roll(birds: [Magpie], stamina: F64) {
+view Roll(birds: [Magpie], strength: F64) {
   <div class="roll">
     <div class="marks" aria-hidden="true">
       for id, bird in birds key id {
-        <i class={mark_of(bird).name} style.height="{(15.0 + bird.stamina * 85.0).round()}%"></i>
+        <i class={mark_of(bird).name} style.height="{(15.0 + bird.strength * 85.0).round()}%"></i>
       }
     </div>
-    <p id="strength">"Flock's strength {(stamina * 100.0).round()}%"</p>
+    <p id="strength">"Flock's strength {(strength * 100.0).round()}%"</p>
   </div>
 }
 
@@ -105,7 +105,7 @@ fn advice(crossing: Crossing) -> Text {
     :sudden_turn if is_back_from_fall => "Too sudden! The birds guessed wrong."
     :too_few_birds if is_back_from_fall => "Too few birds! Turn gently, or let a lantern go."
     none if crossing.seconds_run() < hint_seconds => crossing.night.hint
-    _ if crossing.flock.stamina() < tired_stamina => "The flock is sagging. Hold a steady line."
+    _ if crossing.flock.strength() < tired_strength => "The flock is sagging. Hold a steady line."
     else => ""
   }
 }

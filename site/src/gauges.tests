@@ -25,8 +25,8 @@ test "fresh bearers don't count toward the flock's strength, or hold back the hi
 
   var crossing = Crossing(straight_sky(10))
   run_to(edit crossing, distance)
-  expect (crossing.flock.stamina() * 100.0).round() == percent and advice(crossing) == hint
-  expect crossing.flock.birds.all(bird => bird.stamina >= 0.1)
+  expect (crossing.flock.strength() * 100.0).round() == percent and advice(crossing) == hint
+  expect crossing.flock.birds.all(bird => bird.strength >= 0.1)
 }
 
 // Returns how many steps were waiting on the tick before she fell.
@@ -45,7 +45,7 @@ fn run_until_fall(edit crossing: Crossing, turns_from: F64? = none) -> Int {
 test "a fall while steps wait is put down to too few birds, though it frees a lantern's bearers" {
   var crossing = Crossing(straight_sky(12))
   expect run_until_fall(edit crossing) > 0 and crossing.weaver.distance.round() == 1286.0
-  expect crossing.stars_gathered() == 2 and crossing.waiting_steps().is_empty()
+  expect crossing.stars_held() == 2 and crossing.waiting_steps().is_empty()
   while crossing.phase != :running or crossing.weaver.distance < 300.0 {
     expect advice(crossing) == "Too few birds! Turn gently, or let a lantern go."
     crossing.let_go_of_lantern()

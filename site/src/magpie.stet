@@ -8,7 +8,7 @@ const braking = 1500.0
 const settling_seconds = 0.2
 const deepest_sag = 34.0
 
-// Stamina runs from 0 to 1. These are what a second of each kind of work costs.
+// Strength runs from 0 to 1. These are what a second of each kind of work costs.
 const dashing_cost = 0.045
 const hovering_cost = 0.012
 const carrying_cost = 0.3
@@ -30,7 +30,7 @@ pub data Magpie {
   // Whether she has stood on it at this foothold.
   has_carried: Bool = false,
   ticks_dazed: Int = 0,
-  stamina: F64 = 1.0,
+  strength: F64 = 1.0,
   sag: F64 = 0.0,
 }
 
@@ -39,7 +39,7 @@ pub fn Magpie.is_bearer(self) -> Bool { @lantern is not none }
 pub fn Magpie.is_in_place(self) -> Bool { @foothold is not none and @ticks_to_arrive == 0 }
 pub fn Magpie.number(self) -> Int? { @foothold?.number }
 
-fn Magpie.dash_speed(self) -> F64 { slowest_dash + (fastest_dash - slowest_dash) * @stamina }
+fn Magpie.dash_speed(self) -> F64 { slowest_dash + (fastest_dash - slowest_dash) * @strength }
 
 // The nearest bird isn't always the quickest, since it may be tired, dazed or flying the wrong way.
 pub fn Magpie.ticks_to_reach(self, place: Vector) -> Int {
@@ -49,9 +49,9 @@ pub fn Magpie.ticks_to_reach(self, place: Vector) -> Int {
   @ticks_dazed + max(1, ticks.covering(seconds))
 }
 
-pub fn Magpie.tire(edit self, cost: F64) { @stamina = (@stamina - cost).clamp(0.0, 1.0) }
+pub fn Magpie.tire(edit self, cost: F64) { @strength = (@strength - cost).clamp(0.0, 1.0) }
 
-pub fn Magpie.let_go(edit self) {
+pub fn Magpie.leave_foothold(edit self) {
   @foothold = none
   @ticks_to_arrive = 0
   @has_carried = false
@@ -59,7 +59,7 @@ pub fn Magpie.let_go(edit self) {
 
 // How far the bird sinks under her weight.
 pub fn Magpie.sag_underfoot(self) -> F64 {
-  tiredness = 1.0 - @stamina
+  tiredness = 1.0 - @strength
   deepest_sag * (0.08 + 0.92 * tiredness * tiredness)
 }
 
@@ -96,7 +96,7 @@ fn Magpie.glide_toward(edit self, place: Vector) {
   wanted = ((place - @position) * 2.5).limited_to(cruise)
   @velocity = @velocity.blend(wanted, 2.6 * ticks.length)
   @position = @position + @velocity * ticks.length
-  @tire(-recovery * (1.0 - @stamina) * ticks.length)
+  @tire(-recovery * (1.0 - @strength) * ticks.length)
 }
 
 // The bird follows the cubic curve that starts with its present velocity and comes to rest on

@@ -6,7 +6,7 @@ test "a fresh bird takes a second to fly 680 units, and a fifth of one to settle
 
 test "being tired, dazed or headed the wrong way makes a bird later" {
   fresh = Magpie { position: Vector {} }
-  expect Magpie { ..fresh, stamina: 0.0 }.ticks_to_reach(east) == 126
+  expect Magpie { ..fresh, strength: 0.0 }.ticks_to_reach(east) == 126
   expect Magpie { ..fresh, ticks_dazed: 9 }.ticks_to_reach(east) == 81
   expect Magpie { ..fresh, velocity: Vector { x: -310.0 } }.ticks_to_reach(east) == 85
 }
@@ -28,7 +28,7 @@ test "a bird arrives on the very tick that it promised" (x: i8, y: i8, speed: i8
 }
 
 test "a tired bird sags further than a fresh one" {
-  var fresh = Magpie { position: Vector {} }, tired = Magpie { position: Vector {}, stamina: 0.1 }
+  var fresh = Magpie { position: Vector {} }, tired = Magpie { position: Vector {}, strength: 0.1 }
   for _ in 0..10 {
     fresh.carry()
     tired.carry()
@@ -47,11 +47,11 @@ test "a second of carrying her tires a bird most, then racing to a foothold, the
     racing.fly(Vector {})
   }
 
-  expect [carrying, racing, holding].map(bird => bird.stamina.round_to(3)) == [0.7, 0.955, 0.988]
+  expect [carrying, racing, holding].map(bird => bird.strength.round_to(3)) == [0.7, 0.955, 0.988]
 }
 
 test "a free bird gets its strength back" {
-  var bird = Magpie { position: Vector {}, stamina: 0.0 }
+  var bird = Magpie { position: Vector {}, strength: 0.0 }
   for _ in 0..800 { bird.fly(east) }
-  expect 0.8 < bird.stamina < 1.0
+  expect 0.8 < bird.strength < 1.0
 }

@@ -101,7 +101,7 @@ view Meeting(figure: Constellation, crossing: Crossing) {
         <dt>
           if crossing.night.kind() == :plain { "Stars gathered" } else { "Stars kept" }
         </dt>
-        <dd>"{crossing.stars_gathered()} of {crossing.night.stars.size}"</dd>
+        <dd>"{crossing.stars_held()} of {crossing.night.stars.size}"</dd>
       </div>
       <div><dt>"Wrong guesses"</dt><dd>"{crossing.birds_fooled}"</dd></div>
       <div><dt>"Time"</dt><dd>"{crossing.seconds_run().to_fixed(1)} s"</dd></div>

@@ -39,7 +39,7 @@ test "plain crossings play as they always have, to the tick" {
   )
 
   run = piloted(number)
-  expect (run.ticks_run, run.steps.size, run.birds_fooled, run.flock.stamina().round_to(6))
+  expect (run.ticks_run, run.steps.size, run.birds_fooled, run.flock.strength().round_to(6))
     == figures
 }
 
@@ -73,7 +73,7 @@ test "the pilot crosses the first night with three lanterns in 17.1 seconds, and
     }
   }
 
-  expect crossing.phase == :over(:met) and crossing.stars_gathered() == 3
+  expect crossing.phase == :over(:met) and crossing.stars_held() == 3
   expect crossing.ticks_run == 1025
 }
 

@@ -95,7 +95,7 @@ fn draw_wake(pen: Pen, place: Vector, velocity: Vector) {
 }
 
 fn draw_bird(pen: Pen, outlines: Outlines, bird: Magpie, place: Vector, way: Vector, time: F64) {
-  tiredness = 1.0 - bird.stamina
+  tiredness = 1.0 - bird.strength
   sheen = fresh_sheen.blend(tired_sheen, (tiredness * 1.7 - 0.4).clamp(0.0, 1.0))
   size = if bird.is_in_place() { 0.92 } else { 0.8 }
 
