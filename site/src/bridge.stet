@@ -1,7 +1,7 @@
 // Keeps the bridge under the forecast. Each tick, birds that she has passed are set free, those
 // ahead shuffle toward where she's now expected, spent ones trade with fresh bearers, and any step
 // that has no bird is given one while there are any to give.
-import ./flock { BirdId, Flock, bearers_stayed, can_relieve, carrier_stayed }
+import ./flock { BirdId, Flock, bearers_stayed, bird_count, can_relieve, carrier_stayed }
 import ./forecast { distance_ahead, next_number, stride }
 import ./magpie { Foothold, Magpie }
 import ./night { Night }
@@ -10,8 +10,8 @@ import ./vector { Vector }
 import ./weaver { Weaver }
 
 // A bird holds on for this far behind her, before it races ahead again.
-fn trailing_span(birds: Flock) -> F64 {
-  stride * if birds.lanterns.is_empty() { 7.0 } else { 3.0 }
+fn trailing_span(flock: Flock) -> F64 {
+  stride * if flock.lanterns.is_empty() { 7.0 } else { 3.0 }
 }
 
 // A bird that's about to be stepped on is braced, and can hardly shuffle. A far one has time.
@@ -21,15 +21,15 @@ fn shuffling_speed(ahead: F64) -> F64 { 45.0 + ahead * 0.75 }
 fn patience(ahead: F64) -> F64 { 24.0 + ahead * 0.3 }
 
 // Returns the birds that turned out to have been fooled.
-pub fn tend(edit birds: Flock, weaver: Weaver, expected: [Foothold], night: Night) -> List<BirdId> {
+pub fn tend(edit flock: Flock, weaver: Weaver, expected: [Foothold], night: Night) -> List<BirdId> {
   proved require is_nearest_first(expected)
   proved require is_just_ahead(expected, weaver)
-  spec before = old birds.birds
-  claim birds.carrier == old birds.carrier and carrier_stayed(old birds, birds)
-  claim birds.lanterns.size == old birds.lanterns.size
+  spec before = old flock.birds
+  claim flock.carrier == old flock.carrier and carrier_stayed(old flock, flock)
+  claim flock.lanterns.size == old flock.lanterns.size
 
   // Only a spent bird becomes a bearer, and only a fresh bearer stops being one.
-  claim every id, bird in birds.birds {
+  claim every id, bird in flock.birds {
     bird.lantern == before[id].lantern
       or (not before[id].is_bearer() and bird.strength < 0.1)
       or (can_relieve(before[id]) and not bird.is_bearer())
@@ -37,9 +37,9 @@ pub fn tend(edit birds: Flock, weaver: Weaver, expected: [Foothold], night: Nigh
 
   // While a bearer is fresh, the only spent birds that are left for the bridge are the one that
   // she's on, and those that already had a step ahead of her.
-  claim if any bird in birds.birds { can_relieve(bird) } {
-    every id, bird in birds.birds {
-      if bird.strength < 0.1 and not bird.is_bearer() and birds.carrier != id {
+  claim if any bird in flock.birds { can_relieve(bird) } {
+    every id, bird in flock.birds {
+      if bird.strength < 0.1 and not bird.is_bearer() and flock.carrier != id {
         has_kept(before[id], bird, weaver, night)
           and bird.number() is some(number)
           and number >= next_number(weaver)
@@ -48,27 +48,27 @@ pub fn tend(edit birds: Flock, weaver: Weaver, expected: [Foothold], night: Nigh
   }
 
   // The birds that she has passed come free, so with no lantern there's one for each expected step.
-  claim every id, bird in birds.birds {
-    birds.carrier == id or is_needed(bird, weaver, expected, birds.lanterns.size > 0)
+  claim every id, bird in flock.birds {
+    flock.carrier == id or is_needed(bird, weaver, expected, flock.lanterns.size > 0)
   }
 
-  claim if birds.lanterns.is_empty() and 0.0 <= weaver.distance <= 1e6 {
-    every step in expected { birds.has_foothold(step.number) }
+  claim if flock.lanterns.is_empty() and 0.0 <= weaver.distance <= 1e6 {
+    every step in expected { flock.has_foothold(step.number) }
   }
 
   // A step waits only if no bird is free, and none has just been sent further ahead.
-  claim has_bird_for_each(birds, expected)
-  claim every id, bird in birds.birds {
-    has_kept(before[id], bird, weaver, night) or skips_no_step(bird, birds, expected)
+  claim has_bird_for_each(flock, expected)
+  claim every id, bird in flock.birds {
+    has_kept(before[id], bird, weaver, night) or skips_no_step(bird, flock, expected)
   }
 
   // A bird's foothold is either the one that it had, or a new one for which it was the right bird.
-  claim every id, bird in birds.birds {
+  claim every id, bird in flock.birds {
     bird.foothold is none or has_kept(before[id], bird, weaver, night) or is_sent(bird, expected)
   }
 
-  claim every a, sent in birds.birds {
-    every b, other in birds.birds {
+  claim every a, sent in flock.birds {
+    every b, other in flock.birds {
       has_kept(before[a], sent, weaver, night)
         or has_kept(before[b], other, weaver, night)
         or other.is_bearer()
@@ -77,86 +77,86 @@ pub fn tend(edit birds: Flock, weaver: Weaver, expected: [Foothold], night: Nigh
   }
 
   var fooled = List<BirdId>()
-  for id in 0..flock.size {
-    invariant every later in id..flock.size { identical(birds.birds[later], before[later]) }
+  for id in 0..bird_count {
+    invariant every later in id..bird_count { identical(flock.birds[later], before[later]) }
     invariant every done in 0..id {
-      not before[done].is_bearer() or identical(birds.birds[done], before[done])
+      not before[done].is_bearer() or identical(flock.birds[done], before[done])
     }
 
     invariant every done in 0..id {
-      birds.birds[done].foothold is none or has_kept(before[done], birds.birds[done], weaver, night)
+      flock.birds[done].foothold is none or has_kept(before[done], flock.birds[done], weaver, night)
     }
 
-    if review(edit birds, id, weaver, expected, night) == :fooled { fooled.push(id) }
+    if review(edit flock, id, weaver, expected, night) == :fooled { fooled.push(id) }
   }
 
   // This comes between the two, or a spent bird that has just come free would be sent ahead again.
-  birds.relieve_spent(next_number(weaver))
-  give_out(edit birds, expected)
-  proof if birds.lanterns.is_empty() and 0.0 <= weaver.distance <= 1e6 {
-    forty_are_enough(birds, weaver, expected)
+  flock.relieve_spent(next_number(weaver))
+  give_out(edit flock, expected)
+  proof if flock.lanterns.is_empty() and 0.0 <= weaver.distance <= 1e6 {
+    forty_are_enough(flock, weaver, expected)
   }
 
   fooled
 }
 
 // The nearest steps come first, so they get the quickest birds.
-fn give_out(edit birds: Flock, expected: [Foothold]) {
+fn give_out(edit flock: Flock, expected: [Foothold]) {
   proved require is_nearest_first(expected)
-  spec before = old birds.birds
-  claim birds.carrier == old birds.carrier and bearers_stayed(old birds, birds)
-  claim has_bird_for_each(birds, expected)
-  claim every id, bird in birds.birds {
-    identical(bird, before[id]) or skips_no_step(bird, birds, expected)
+  spec before = old flock.birds
+  claim flock.carrier == old flock.carrier and bearers_stayed(old flock, flock)
+  claim has_bird_for_each(flock, expected)
+  claim every id, bird in flock.birds {
+    identical(bird, before[id]) or skips_no_step(bird, flock, expected)
   }
 
-  claim every id, bird in birds.birds {
+  claim every id, bird in flock.birds {
     identical(bird, before[id]) or (before[id].is_free() and is_sent(bird, expected))
   }
 
-  claim every a, sent in birds.birds {
-    every b, other in birds.birds {
+  claim every a, sent in flock.birds {
+    every b, other in flock.birds {
       if before[a].is_free() and before[b].is_free() { is_served_first(sent, other) }
     }
   }
 
   for done, foothold in expected {
-    invariant has_bird_for_each(birds, expected[..done])
-    invariant every id, bird in birds.birds {
+    invariant has_bird_for_each(flock, expected[..done])
+    invariant every id, bird in flock.birds {
       identical(bird, before[id]) or (before[id].is_free() and is_sent(bird, expected[..done]))
     }
 
-    _ = birds.assign(foothold)
+    _ = flock.assign(foothold)
   }
 }
 
 type Verdict = right | fooled
 
 fn review(
-  edit birds: Flock,
+  edit flock: Flock,
   id: BirdId,
   weaver: Weaver,
   expected: [Foothold],
   night: Night,
 ) -> Verdict {
-  spec before = old birds.birds
-  claim birds.carrier == old birds.carrier and carrier_stayed(old birds, birds)
-  claim bearers_stayed(old birds, birds)
-  claim birds.birds[id].foothold is none or has_kept(before[id], birds.birds[id], weaver, night)
-  claim birds.carrier == id or is_needed(birds.birds[id], weaver, expected, birds.lanterns.size > 0)
-  claim every other in 0..flock.size { other == id or identical(birds.birds[other], before[other]) }
-  claim if before[id].is_bearer() { identical(birds.birds[id], before[id]) }
+  spec before = old flock.birds
+  claim flock.carrier == old flock.carrier and carrier_stayed(old flock, flock)
+  claim bearers_stayed(old flock, flock)
+  claim flock.birds[id].foothold is none or has_kept(before[id], flock.birds[id], weaver, night)
+  claim flock.carrier == id or is_needed(flock.birds[id], weaver, expected, flock.lanterns.size > 0)
+  claim every other in 0..bird_count { other == id or identical(flock.birds[other], before[other]) }
+  claim if before[id].is_bearer() { identical(flock.birds[id], before[id]) }
 
-  if birds.carrier == id { return :right }
-  held = copy birds.birds[id].foothold else return :right
+  if flock.carrier == id { return :right }
+  held = copy flock.birds[id].foothold else return :right
   ahead = distance_ahead(weaver, held.number)
   if ahead < 0.0 {
-    if ahead < -trailing_span(birds) or not birds.birds[id].is_in_place() { birds.release(id) }
+    if ahead < -trailing_span(flock) or not flock.birds[id].is_in_place() { flock.release(id) }
     return :right
   }
 
   wanted = expected.first_where(step => step.number == held.number) else {
-    birds.release(id)
+    flock.release(id)
     return :right
   }
 
@@ -164,7 +164,7 @@ fn review(
 
   // It's written this way round so that an error that isn't a number counts as too far.
   if not (error.length() <= patience(ahead)) {
-    birds.fool(id)
+    flock.fool(id)
     return :fooled
   }
 
@@ -172,7 +172,7 @@ fn review(
   proof shuffle_is_slow(held.place, error, ahead)
 
   // The expected step is in clear sky, but the way there may not be. Then the bird waits.
-  if not night.is_stormy_at(held.place + shuffle) { birds.drift(id, shuffle) }
+  if not night.is_stormy_at(held.place + shuffle) { flock.drift(id, shuffle) }
   :right
 }
 
@@ -198,16 +198,16 @@ spec fn is_needed(bird: Magpie, weaver: Weaver, expected: [Foothold], has_lanter
 }
 
 // A step goes without a bird only if all forty are busy.
-spec fn has_bird_for_each(birds: Flock, expected: [Foothold]) -> Bool {
-  (every step in expected { birds.has_foothold(step.number) })
-    or every bird in birds.birds { not bird.is_free() }
+spec fn has_bird_for_each(flock: Flock, expected: [Foothold]) -> Bool {
+  (every step in expected { flock.has_foothold(step.number) })
+    or every bird in flock.birds { not bird.is_free() }
 }
 
 // Every step that's nearer than this bird's has a bird too.
-spec fn skips_no_step(bird: Magpie, birds: Flock, expected: [Foothold]) -> Bool {
+spec fn skips_no_step(bird: Magpie, flock: Flock, expected: [Foothold]) -> Bool {
   if bird.foothold is some(held) {
     every step in expected {
-      step.number >= held.number or birds.has_foothold(step.number)
+      step.number >= held.number or flock.has_foothold(step.number)
     }
   }
 }
@@ -259,27 +259,27 @@ proof fn shuffle_is_slow(from: Vector, error: Vector, ahead: F64) {
 }
 
 // Nineteen birds ahead of her, nine behind and one underfoot leave some to spare.
-proof fn forty_are_enough(birds: Flock, weaver: Weaver, expected: [Foothold]) {
-  require 0.0 <= weaver.distance <= 1e6, is_just_ahead(expected, weaver), birds.lanterns.is_empty()
-  require every id, bird in birds.birds {
-    birds.carrier == id or is_needed(bird, weaver, expected, false)
+proof fn forty_are_enough(flock: Flock, weaver: Weaver, expected: [Foothold]) {
+  require 0.0 <= weaver.distance <= 1e6, is_just_ahead(expected, weaver), flock.lanterns.is_empty()
+  require every id, bird in flock.birds {
+    flock.carrier == id or is_needed(bird, weaver, expected, false)
   }
 
-  claim any bird in birds.birds { bird.is_free() }
+  claim any bird in flock.birds { bird.is_free() }
 
-  if every bird in birds.birds { not bird.is_free() } {
-    prove every id in 0..40 { -9 <= slot(birds, weaver, id) < 20 } by {
-      if birds.birds[id].foothold is some(held) { is_just_behind(weaver, held.number) }
+  if every bird in flock.birds { not bird.is_free() } {
+    prove every id in 0..40 { -9 <= slot(flock, weaver, id) < 20 } by {
+      if flock.birds[id].foothold is some(held) { is_just_behind(weaver, held.number) }
     }
 
-    pigeonhole_in_range(range_list(0, 40), id => slot(birds, weaver, id), -9, 20)
+    pigeonhole_in_range(range_list(0, 40), id => slot(flock, weaver, id), -9, 20)
   }
 }
 
 // A different small number for each bird that has a foothold.
-spec fn slot(birds: Flock, weaver: Weaver, id: Int) -> Int {
-  if not (0 <= id < 40) or birds.carrier == id { return 19 }
-  (birds.birds[id].number() else 0) - next_number(weaver)
+spec fn slot(flock: Flock, weaver: Weaver, id: Int) -> Int {
+  if not (0 <= id < 40) or flock.carrier == id { return 19 }
+  (flock.birds[id].number() else 0) - next_number(weaver)
 }
 
 proof fn is_just_behind(weaver: Weaver, number: Int) {

@@ -11,14 +11,14 @@ pub data Line { from: Int, to: Int }
 
 pub data Constellation { name: Text, stars: List<Vector>, lines: List<Line> }
 
-pub fn left_by(game: Crossing) -> Constellation {
+pub fn left_by(crossing: Crossing) -> Constellation {
   // Every foothold becomes a star, and there are no others.
-  claim result.stars.size == game.steps.size
-  claim every i, step in game.steps { identical(result.stars[i], step.place) }
+  claim result.stars.size == crossing.steps.size
+  claim every i, step in crossing.steps { identical(result.stars[i], step.place) }
 
-  stars = game.steps.map(step => step.place)
-  lines = join_up(game.steps)
-  Constellation { name: "The {manner(game)} {likeness(stars, lines)}", stars, lines }
+  stars = crossing.steps.map(step => step.place)
+  lines = join_up(crossing.steps)
+  Constellation { name: "The {manner(crossing)} {likeness(stars, lines)}", stars, lines }
 }
 
 // The stars at the ends of the lines are the bright ones.
@@ -45,12 +45,12 @@ fn is_straight(steps: [Step]) -> Bool {
 }
 
 // The first word of the name says how she ran.
-fn manner(game: Crossing) -> Str {
-  if game.threads < threads_at_start { return "Mended" }
-  if game.leaps() > 5 { return "Leaping" }
-  if game.birds_fooled == 0 { return "Faithful" }
-  if game.birds_fooled > 200 { return "Wayward" }
-  if game.stars.in_sky().is_empty() { "Jeweled" } else { "Silver" }
+fn manner(crossing: Crossing) -> Str {
+  if crossing.threads < threads_at_start { return "Mended" }
+  if crossing.leaps() > 5 { return "Leaping" }
+  if crossing.birds_fooled == 0 { return "Faithful" }
+  if crossing.birds_fooled > 200 { return "Wayward" }
+  if crossing.stars.in_sky().is_empty() { "Jeweled" } else { "Silver" }
 }
 
 // The second word says what the figure looks like.

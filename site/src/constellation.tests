@@ -33,14 +33,14 @@ test "a figure is named for its shape" {
 
 // How a run to the east is named, if she leaps so many times and then weaves from side to side.
 fn manner_of(leaps: Int = 0, weaving: F64 = 0.0, stars: List<Vector> = []) -> Text {
-  var game =
+  var crossing =
     Crossing(Night { title: "", herdsman: Vector { x: 9e4 }, stars, seconds_until_dawn: 20 })
-  while not game.is_over() {
-    turn = weaving * (F64(game.ticks_run) / 10.0).sin()
-    _ = game.tick(Intent { turn, leaps: game.leaps() < leaps })
+  while not crossing.is_over() {
+    turn = weaving * (F64(crossing.ticks_run) / 10.0).sin()
+    _ = crossing.tick(Intent { turn, leaps: crossing.leaps() < leaps })
   }
 
-  manner(game)
+  manner(crossing)
 }
 
 test "a figure is named for how she ran" {
@@ -50,26 +50,28 @@ test "a figure is named for how she ran" {
 }
 
 test "the seventh night's stars lead her round a heart" {
-  var game = Crossing(nights.numbered(7)), pilot = Pilot()
-  while not game.is_over() { _ = game.tick(pilot.decide(game)) }
-  expect left_by(game).name == "The Jeweled Heart"
+  var crossing = Crossing(nights.numbered(7)), pilot = Pilot()
+  while not crossing.is_over() { _ = crossing.tick(pilot.decide(crossing)) }
+  expect left_by(crossing).name == "The Jeweled Heart"
 }
 
 test "the footholds from before a fall become stars too" {
   (top, bottom) = (Vector { x: 700.0, y: -900.0 }, Vector { x: 700.0, y: 900.0 })
   rift = Storm { shape: :rift, from: top, to: bottom, radius: 55.0 }
   herdsman = Vector { x: 1030.0 }
-  var game = Crossing(Night { title: "", herdsman, storms: [rift], seconds_until_dawn: 60 })
+  var crossing = Crossing(Night { title: "", herdsman, storms: [rift], seconds_until_dawn: 60 })
 
   // She runs into the rift, and leaps it on her second try.
-  while not game.is_over() {
-    _ = game.tick(Intent { leaps: game.threads == 2 and 580.0 < game.weaver.position.x < 590.0 })
+  while not crossing.is_over() {
+    _ = crossing.tick(Intent {
+      leaps: crossing.threads == 2 and 580.0 < crossing.weaver.position.x < 590.0,
+    })
   }
 
   // That's 0 to 640, then 256 to 576 once she's drawn back, and 832 to 960 beyond the rift.
   runs = [(0, 20), (8, 18), (26, 30)]
   strides = runs.flat_map(((first, last)) => List.filled_by(last - first + 1, i => first + i))
-  figure = left_by(game)
-  expect game.phase == :over(:met) and figure.name == "The Mended Needle"
+  figure = left_by(crossing)
+  expect crossing.phase == :over(:met) and figure.name == "The Mended Needle"
   expect figure.stars.map(star => star.x.round()) == strides.map(it => F64(it) * 32.0)
 }

@@ -1,7 +1,8 @@
 // One try at crossing the sky, from her bank to his.
 import ./bridge
 import ./flock {
-  BirdId, Flock, bearers_stayed, can_bear, carrier_stayed, has_flown, is_at_foothold, none_moved,
+  BirdId, Flock, bearers_stayed, bird_count, can_bear, carrier_stayed, has_flown, is_at_foothold,
+  none_moved,
 }
 import ./forecast { Forecast, distance_ahead, next_number, stride }
 import ./lantern
@@ -250,25 +251,25 @@ pub fn Crossing.tick(edit self, intent: Intent) -> List<Event> {
 
 // The bird went to bear the lantern that she gathered in this tick. If she began to fall in the
 // same tick, it's free again.
-spec fn was_taken(before: Flock, game: Crossing, id: Int) -> Bool {
+spec fn was_taken(before: Flock, crossing: Crossing, id: Int) -> Bool {
   0 <= id < 40
-    and game.night.kind() == :lanterns
-    and game.flock.carrier != id
-    and game.flock.birds[id].foothold is none
-    and (game.flock.birds[id].lantern == before.lanterns.size or game.ticks_on_air > 13)
+    and crossing.night.kind() == :lanterns
+    and crossing.flock.carrier != id
+    and crossing.flock.birds[id].foothold is none
+    and (crossing.flock.birds[id].lantern == before.lanterns.size or crossing.ticks_on_air > 13)
 }
 
-spec fn was_left_and_taken(before: Flock, game: Crossing) -> Bool {
+spec fn was_left_and_taken(before: Flock, crossing: Crossing) -> Bool {
   id = before.carrier else return false
-  was_taken(before, game, id)
-    and identical(game.flock.birds[id].position, before.birds[id].position)
+  was_taken(before, crossing, id)
+    and identical(crossing.flock.birds[id].position, before.birds[id].position)
 }
 
 // No bird has moved, and each that wasn't taken has the same foothold and the same time to go.
-spec fn none_moved_but_taken(before: Flock, game: Crossing) -> Bool {
-  every id, bird in game.flock.birds {
+spec fn none_moved_but_taken(before: Flock, crossing: Crossing) -> Bool {
+  every id, bird in crossing.flock.birds {
     identical(bird.position, before.birds[id].position)
-      and (is_as_it_was(before.birds[id], bird) or was_taken(before, game, id))
+      and (is_as_it_was(before.birds[id], bird) or was_taken(before, crossing, id))
   }
 }
 
@@ -286,27 +287,27 @@ spec fn bridge_stayed(before: Flock, after: Flock) -> Bool {
   }
 }
 
-spec fn has_footing(game: Crossing) -> Bool {
-  game.weaver.leap is none
-    and any bird in game.flock.birds { can_bear(bird, game.weaver.position, 27.0) }
+spec fn has_footing(crossing: Crossing) -> Bool {
+  crossing.weaver.leap is none
+    and any bird in crossing.flock.birds { can_bear(bird, crossing.weaver.position, 27.0) }
 }
 
-spec fn is_recorded(game: Crossing) -> Bool {
-  any bird in game.flock.birds {
-    can_bear(bird, game.weaver.position, 27.0) and has_step_at(game.steps, bird)
+spec fn is_recorded(crossing: Crossing) -> Bool {
+  any bird in crossing.flock.birds {
+    can_bear(bird, crossing.weaver.position, 27.0) and has_step_at(crossing.steps, bird)
   }
 }
 
-spec fn has_one_new_step(before: Crossing, game: Crossing) -> Bool {
-  game.steps.size == before.steps.size + 1 and any bird in game.flock.birds {
-    can_bear(bird, game.weaver.position, 27.0)
-      and ends_on(game.steps, bird)
+spec fn has_one_new_step(before: Crossing, crossing: Crossing) -> Bool {
+  crossing.steps.size == before.steps.size + 1 and any bird in crossing.flock.birds {
+    can_bear(bird, crossing.weaver.position, 27.0)
+      and ends_on(crossing.steps, bird)
       and not bird.has_carried
   }
 }
 
-spec fn has_reached_him(game: Crossing) -> Bool {
-  game.weaver.position.distance_to(game.night.herdsman) <= 75.0
+spec fn has_reached_him(crossing: Crossing) -> Bool {
+  crossing.weaver.position.distance_to(crossing.night.herdsman) <= 75.0
 }
 
 pub spec fn has_met(events: [Event]) -> Bool {
@@ -315,9 +316,9 @@ pub spec fn has_met(events: [Event]) -> Bool {
 
 // Only claims use this.
 fn Crossing.tended_flock(self) -> Flock {
-  var birds = copy @flock
-  _ = bridge.tend(edit birds, @weaver, @expected_steps(), @night)
-  birds
+  var flock = copy @flock
+  _ = bridge.tend(edit flock, @weaver, @expected_steps(), @night)
+  flock
 }
 
 fn Crossing.move_birds(edit self, edit events: List<Event>) {
@@ -353,7 +354,7 @@ fn Crossing.move_birds(edit self, edit events: List<Event>) {
       @birds_fooled += 1
     }
   } else if not @is_over() or @ticks_since_end > parting_ticks {
-    for id in 0..flock.size {
+    for id in 0..bird_count {
       invariant every done in 0..id {
         @flock.birds[done].foothold is none or @flock.carrier == done
       }
@@ -483,7 +484,7 @@ fn Crossing.gather_stars(edit self, edit events: List<Event>) {
   events.push(:gathered(found.place))
   if @night.kind() == :lanterns { @flock.light_lantern(found.place, next_number(@weaver)) }
   if found.is_first_time {
-    for id in 0..flock.size { @flock.tire(id, -star_refreshment) }
+    for id in 0..bird_count { @flock.tire(id, -star_refreshment) }
   }
 }
 

@@ -28,11 +28,11 @@ pub type Figure {
   dip: Vector = Vector {},
 }
 
-pub fn Figure.new(game: Crossing) -> Figure {
-  feet = game.weaver.position
+pub fn Figure.new(crossing: Crossing) -> Figure {
+  feet = crossing.weaver.position
   Figure {
     feet,
-    facing: (1.0).copysign(game.weaver.heading.cos()),
+    facing: (1.0).copysign(crossing.weaver.heading.cos()),
     ribbons: List.filled(2, List.filled(ribbon_links, feet + Vector { y: -50.0 })),
   }
 }
@@ -42,67 +42,67 @@ pub fn Figure.waist(self) -> Vector {
 }
 
 // One tick.
-pub fn Figure.follow(edit self, game: Crossing, time: F64) {
-  @dip = @dip.blend(dip_to_carrier(game), 0.3)
-  feet = @next_feet(game)
+pub fn Figure.follow(edit self, crossing: Crossing, time: F64) {
+  @dip = @dip.blend(dip_to_carrier(crossing), 0.3)
+  feet = @next_feet(crossing)
   @velocity = (feet - @feet) / ticks.length
   @feet = feet
-  @lean = ticks.eased(@lean, wanted_lean(game), 0.15)
+  @lean = ticks.eased(@lean, wanted_lean(crossing), 0.15)
 
-  way = if game.phase == :over(:met) { 1.0 } else { game.weaver.heading.cos() }
+  way = if crossing.phase == :over(:met) { 1.0 } else { crossing.weaver.heading.cos() }
   @facing = ticks.eased(@facing, (1.0).copysign(way), 0.06)
-  if game.phase is :over(:dawn) | :over(:out_of_thread) {
+  if crossing.phase is :over(:dawn) | :over(:out_of_thread) {
     @opacity = ticks.eased(@opacity, 0.0, 0.8)
   }
 
-  @is_on_thread = match game.phase {
-    :falling(elapsed) => game.threads > 0 and share_fallen(elapsed) > share_dropping * 0.7
-    :waiting => not game.steps.is_empty()
+  @is_on_thread = match crossing.phase {
+    :falling(elapsed) => crossing.threads > 0 and share_fallen(elapsed) > share_dropping * 0.7
+    :waiting => not crossing.steps.is_empty()
     else => false
   }
 
   for strand in 0..@ribbons.size { @flutter(strand, time) }
 }
 
-fn dip_to_carrier(game: Crossing) -> Vector {
-  id = game.flock.carrier else return Vector { y: F64(game.ticks_on_air) * 1.2 }
-  bird = game.flock.birds[id]
-  side = toward(game.weaver.heading + pi / 2.0)
-  side * (bird.position - game.weaver.position).along(side) + Vector { y: bird.sag }
+fn dip_to_carrier(crossing: Crossing) -> Vector {
+  id = crossing.flock.carrier else return Vector { y: F64(crossing.ticks_on_air) * 1.2 }
+  bird = crossing.flock.birds[id]
+  side = toward(crossing.weaver.heading + pi / 2.0)
+  side * (bird.position - crossing.weaver.position).along(side) + Vector { y: bird.sag }
 }
 
-fn Figure.next_feet(self, game: Crossing) -> Vector {
-  match game.phase {
-    :waiting => game.weaver.position
-    :running => game.weaver.position + @dip - Vector { y: height(game) }
-    :falling(elapsed) => in_fall(game, share_fallen(elapsed))
-    :over(:met) => @feet.blend(game.night.herdsman - Vector { x: 34.0 }, 0.07)
+fn Figure.next_feet(self, crossing: Crossing) -> Vector {
+  match crossing.phase {
+    :waiting => crossing.weaver.position
+    :running => crossing.weaver.position + @dip - Vector { y: height(crossing) }
+    :falling(elapsed) => in_fall(crossing, share_fallen(elapsed))
+    :over(:met) => @feet.blend(crossing.night.herdsman - Vector { x: 34.0 }, 0.07)
     :over(:dawn) => @feet + Vector { y: -0.6 }
     :over(:out_of_thread) => @feet + Vector { y: 3.0 }
   }
 }
 
-fn height(game: Crossing) -> F64 {
-  share = game.weaver.leap_progress() else return 0.0
+fn height(crossing: Crossing) -> F64 {
+  share = crossing.weaver.leap_progress() else return 0.0
   4.0 * leap_height * share * (1.0 - share)
 }
 
 fn share_fallen(elapsed: Int) -> F64 { F64(elapsed) / F64(falling_ticks - 1) }
 
-fn in_fall(game: Crossing, share: F64) -> Vector {
-  dropped = if game.threads == 0 { share } else { min(1.0, share / share_dropping) }
-  low = game.weaver.position
-    + toward(game.weaver.heading) * (70.0 * dropped)
+fn in_fall(crossing: Crossing, share: F64) -> Vector {
+  dropped = if crossing.threads == 0 { share } else { min(1.0, share / share_dropping) }
+  low = crossing.weaver.position
+    + toward(crossing.weaver.heading) * (70.0 * dropped)
     + Vector { y: 16.0 + fall_depth * dropped * dropped }
-  if game.threads == 0 or share <= share_dropping { return low }
+  if crossing.threads == 0 or share <= share_dropping { return low }
 
   drawn_back = (share - share_dropping) / (1.0 - share_dropping)
-  low.blend(game.safe_step().place, 0.5 - (drawn_back * pi).cos() / 2.0)
+  low.blend(crossing.safe_step().place, 0.5 - (drawn_back * pi).cos() / 2.0)
 }
 
-fn wanted_lean(game: Crossing) -> F64 {
-  match game.phase {
-    :running if game.weaver.leap_progress() is some(share) => 0.5 - share * 0.5
+fn wanted_lean(crossing: Crossing) -> F64 {
+  match crossing.phase {
+    :running if crossing.weaver.leap_progress() is some(share) => 0.5 - share * 0.5
     :running => 0.17
     :falling(_) | :over(:out_of_thread) => -0.7
     else => 0.0

@@ -5,9 +5,9 @@ import ./magpie { Foothold, Magpie }
 import ./ticks
 import ./vector { Vector, toward }
 
-pub const size = 40
+pub const bird_count = 40
 
-pub type BirdId = Int where 0 <= it < size
+pub type BirdId = Int where 0 <= it < bird_count
 
 const daze_seconds = 0.55
 const fooling_cost = 0.09
@@ -27,8 +27,8 @@ pub type Flock {
 }
   claim @birds.size == 40
   // No two birds are sent to the same foothold.
-  claim every a in 0..size {
-    every b in 0..size {
+  claim every a in 0..bird_count {
+    every b in 0..bird_count {
       a == b or @birds[a].foothold is none or @birds[a].number() != @birds[b].number()
     }
   }
@@ -60,7 +60,7 @@ spec fn bearers_of(birds: [Magpie], lantern: Int) -> Int {
 // There are as many lanterns as before, and the same birds bear them.
 pub spec fn bearers_stayed(before: Flock, after: Flock) -> Bool {
   after.lanterns.size == before.lanterns.size
-    and every id in 0..size { after.birds[id].lantern == before.birds[id].lantern }
+    and every id in 0..bird_count { after.birds[id].lantern == before.birds[id].lantern }
 }
 
 // Whoever carried her before is still in the same spot, holding the same foothold.
@@ -75,7 +75,7 @@ pub spec fn carrier_stayed(before: Flock, after: Flock) -> Bool {
 
 // No bird has been given a foothold that it didn't have before.
 spec fn nothing_assigned(before: Flock, after: Flock) -> Bool {
-  every id in 0..size {
+  every id in 0..bird_count {
     after.birds[id].foothold is none or after.birds[id].number() == before.birds[id].number()
   }
 }
@@ -116,7 +116,7 @@ fn spot_in_ring(id: Int, seconds: F64) -> Vector {
 pub fn Flock.new(around: Vector, birds_to_a_lantern: Size = 0) -> Flock {
   claim result.carrier is none and result.birds.all(bird => bird.is_free())
 
-  birds = List.filled_by(size, id => Magpie { position: around + spot_in_ring(id, 0.0) })
+  birds = List.filled_by(bird_count, id => Magpie { position: around + spot_in_ring(id, 0.0) })
   Flock { birds, birds_to_a_lantern }
 }
 
@@ -148,7 +148,7 @@ pub fn Flock.assign(edit self, foothold: Foothold) -> BirdId? {
     }
   }
 
-  claim every id in 0..size { result == id or identical(@birds[id], before[id]) }
+  claim every id in 0..bird_count { result == id or identical(@birds[id], before[id]) }
 
   if @has_foothold(foothold.number) { return none }
   id = try soonest_free(@birds, foothold.place)
@@ -294,7 +294,7 @@ pub fn Flock.drop_lantern(edit self) {
   }
 
   _ = @lanterns.pop()
-  for id in 0..size {
+  for id in 0..bird_count {
     if @birds[id].lantern == @lanterns.size { @birds[id].lantern = none }
   }
 }
@@ -321,7 +321,7 @@ pub fn Flock.relieve_spent(edit self, next_step: Int) {
   // A plain crossing has no trades.
   claim if @lanterns.is_empty() { identical(@birds, before) }
 
-  for id in 0..size {
+  for id in 0..bird_count {
     invariant every done in 0..id { @carrier == done or not is_due(@birds[done], next_step) }
     invariant @birds_for_bridge() == old @birds_for_bridge()
 
@@ -471,7 +471,7 @@ pub fn Flock.fly(edit self, meeting_point: Vector, seconds: F64) {
     if bird.is_bearer() { identical(bird.strength, old @birds[id].strength) }
   }
 
-  for id in 0..size {
+  for id in 0..bird_count {
     if @carrier == id {
       @birds[id].carry()
     } else if copy @birds[id].lantern is some(number) {

@@ -2,7 +2,9 @@ fn foothold(number: Int, x: F64) -> Foothold { Foothold { number, place: Vector 
 
 // The birds hang still along the x axis, 100 units apart.
 fn in_a_row() -> Flock {
-  Flock { birds: List.filled_by(size, id => Magpie { position: Vector { x: F64(id) * 100.0 } }) }
+  Flock {
+    birds: List.filled_by(bird_count, id => Magpie { position: Vector { x: F64(id) * 100.0 } }),
+  }
 }
 
 fn fly_for(edit flock: Flock, seconds: F64) {
@@ -91,13 +93,13 @@ test "nothing moves the bird that she's on, and it can go once she has stepped o
 }
 
 fn bearers(flock: Flock, lantern: Int) -> List<Int> {
-  List.filled_by(size, id => id).filter(id => flock.birds[id].lantern == lantern)
+  List.filled_by(bird_count, id => id).filter(id => flock.birds[id].lantern == lantern)
 }
 
 // Birds 5 and 30 are free. The others hold steps 10 to 47 in a jumble, and she's on step 13.
 fn with_two_free(birds_to_a_lantern: Size) -> Flock {
-  var birds = List.filled(size, Magpie { position: Vector {} }), carrier: BirdId? = none
-  for i, id in List.filled_by(size, id => id).filter(id => id != 5 and id != 30) {
+  var birds = List.filled(bird_count, Magpie { position: Vector {} }), carrier: BirdId? = none
+  for i, id in List.filled_by(bird_count, id => id).filter(id => id != 5 and id != 30) {
     number = 10 + (i * 7 + 20) % 38
     held = foothold(number, F64(number) * 32.0)
     birds[id] = Magpie { position: held.place, foothold: held }
@@ -149,7 +151,7 @@ test "a bearer gets no foothold until its lantern is dropped, and the newest is 
 
 test "bearers gather above their lantern wherever it's led, and neither tire nor rest" {
   var flock = Flock { ..in_a_row(), birds_to_a_lantern: 6 }
-  for id in 0..size { flock.tire(id, 0.5) }
+  for id in 0..bird_count { flock.tire(id, 0.5) }
   flock.light_lantern(Vector { x: 700.0 }, 0)
   spot = Vector { x: 200.0, y: 500.0 }
   for _ in 0..300 {

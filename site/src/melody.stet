@@ -13,9 +13,9 @@ pub fn Note.frequency(self) -> F64 {
   root_frequency * (F64(semitones) / 12.0).exp2()
 }
 
-pub fn notes_for(event: Event, game: Crossing) -> List<Note> {
+pub fn notes_for(event: Event, crossing: Crossing) -> List<Note> {
   match event {
-    :stepped(_) => footfall(game)
+    :stepped(_) => footfall(crossing)
     :leapt => run_of_notes(4, 1, 4, 0.05, 0.07)
     :landed(_) => [Note { degree: -5, volume: 0.2 }, Note { degree: 3, volume: 0.1 }]
     :gathered(_) => run_of_notes(7, 2, 3, 0.08, 0.1)
@@ -26,12 +26,12 @@ pub fn notes_for(event: Event, game: Crossing) -> List<Note> {
   }
 }
 
-fn footfall(game: Crossing) -> List<Note> {
+fn footfall(crossing: Crossing) -> List<Note> {
   phrase = [0, 2, 1, 3, 0, 3, 2, 1]
 
-  count = game.steps.size
+  count = crossing.steps.size
   if count % 2 == 1 { return [] }
-  climb = (-game.weaver.heading.sin() * 3.0).round().to_int_clamped(-3, 3)
+  climb = (-crossing.weaver.heading.sin() * 3.0).round().to_int_clamped(-3, 3)
   tune = Note { degree: 2 + climb + phrase[count / 2 % 8], volume: 0.08 }
   if count % 16 == 0 { [tune, Note { degree: -5, volume: 0.13 }] } else { [tune] }
 }

@@ -9,9 +9,9 @@ pub type Pilot { turn: F64 = 0.0 }
 
 pub fn Pilot.new() -> Pilot { Pilot {} }
 
-pub fn Pilot.decide(edit self, game: Crossing) -> Intent {
-  weaver = game.weaver
-  way = next_goal(game) - weaver.position
+pub fn Pilot.decide(edit self, crossing: Crossing) -> Intent {
+  weaver = crossing.weaver
+  way = next_goal(crossing) - weaver.position
 
   // The nearer the goal, the harder she has to turn for it.
   urgency = (330.0 / way.length()).clamp(0.6, 1.4)
@@ -19,8 +19,10 @@ pub fn Pilot.decide(edit self, game: Crossing) -> Intent {
   @turn = ticks.eased(@turn, wanted, 0.2)
   Intent {
     turn: @turn,
-    leaps: game.night.is_stormy_at(weaver.position + toward(weaver.heading) * leaping_margin),
+    leaps: crossing.night.is_stormy_at(weaver.position + toward(weaver.heading) * leaping_margin),
   }
 }
 
-fn next_goal(game: Crossing) -> Vector { game.stars.in_sky().first() else game.night.herdsman }
+fn next_goal(crossing: Crossing) -> Vector {
+  crossing.stars.in_sky().first() else crossing.night.herdsman
+}

@@ -14,9 +14,9 @@ const arrow_radius = 17.0
 pub data Covers { words: Frame? = none, buttons: Frame? = none, weaver: Frame? = none }
 
 // The next star to gather is the brightest, and has a ring round it.
-pub fn draw_stars(pen: Pen, game: Crossing, camera: Camera, time: F64) {
-  next = game.stars.next()
-  for star in game.stars.in_sky() {
+pub fn draw_stars(pen: Pen, crossing: Crossing, camera: Camera, time: F64) {
+  next = crossing.stars.next()
+  for star in crossing.stars.in_sky() {
     if not camera.shows(star, 130.0) { continue }
     pulse = (time * 2.5 + star.x).sin()
     size = if next == star { 1.0 } else { 0.6 }
@@ -29,12 +29,12 @@ pub fn draw_stars(pen: Pen, game: Crossing, camera: Camera, time: F64) {
 }
 
 // The thread runs through the steps that the birds expect, and reddens as they lose her.
-pub fn draw_forecast(pen: Pen, game: Crossing) {
-  if game.phase is not :waiting | :running { return }
-  color = gold.blend(coral, game.forecast.doubt(game.weaver))
-  steps = game.forecast.steps(game.weaver)
+pub fn draw_forecast(pen: Pen, crossing: Crossing) {
+  if crossing.phase is not :waiting | :running { return }
+  color = gold.blend(coral, crossing.forecast.doubt(crossing.weaver))
+  steps = crossing.forecast.steps(crossing.weaver)
   ink.line(pen, steps.map(step => step.place), color.css(alpha: 0.4), 1.4)
-  for bird in game.flock.birds {
+  for bird in crossing.flock.birds {
     foothold = bird.foothold else continue
     if not bird.is_in_place() {
       ink.ring(pen, foothold.place, 5.0, color.css(alpha: 0.8), 1.4)
@@ -42,7 +42,7 @@ pub fn draw_forecast(pen: Pen, game: Crossing) {
   }
 
   // A step whose bird is coming has a ring, and one that waits for a bird has a cross.
-  for step in game.waiting_steps() {
+  for step in crossing.waiting_steps() {
     for arm in [Vector { x: 4.5, y: 4.5 }, Vector { x: 4.5, y: -4.5 }] {
       ink.line(pen, [step.place - arm, step.place + arm], silver.css(alpha: 0.8), 1.8)
     }
@@ -50,17 +50,17 @@ pub fn draw_forecast(pen: Pen, game: Crossing) {
 }
 
 // Each foothold leaves an ember, which will be a star if she gets across.
-pub fn draw_embers(pen: Pen, game: Crossing, camera: Camera) {
+pub fn draw_embers(pen: Pen, crossing: Crossing, camera: Camera) {
   color = silver.css(alpha: 0.55)
-  for step in game.steps {
+  for step in crossing.steps {
     if camera.shows(step.place, 5.0) { ink.disc(pen, step.place, 1.7, color) }
   }
 }
 
 // Arrows at the edge of the screen point to the herdsman and the next star, when they're off it.
-pub fn draw_bearings(pen: Pen, game: Crossing, camera: Camera, covers: Covers) {
-  if bearing(camera, game.night.herdsman, covers: covers) is some(point) {
-    draw_arrow(pen, point, camera.to_screen(game.night.herdsman), "#86d0c0")
+pub fn draw_bearings(pen: Pen, crossing: Crossing, camera: Camera, covers: Covers) {
+  if bearing(camera, crossing.night.herdsman, covers: covers) is some(point) {
+    draw_arrow(pen, point, camera.to_screen(crossing.night.herdsman), "#86d0c0")
     pen.save()
     pen.translate(point.x, point.y)
     ink.disc(pen, Vector { y: 3.0 }, 5.0, "#ffe6cf")
@@ -68,7 +68,7 @@ pub fn draw_bearings(pen: Pen, game: Crossing, camera: Camera, covers: Covers) {
     pen.restore()
   }
 
-  star = game.stars.next() else return
+  star = crossing.stars.next() else return
   point = bearing(camera, star, covers: covers) else return
   draw_arrow(pen, point, camera.to_screen(star), gold.css())
   ink.sparkle(pen, point, 11.0, gold.css())

@@ -14,7 +14,7 @@ const hair_sheen = "rgb(190 190 255 / 0.7)"
 const silk = "#fff4ec"
 const crimson = "#d8384f"
 
-pub fn draw_weaver(pen: Pen, figure: Figure, game: Crossing, time: F64, lead: F64) {
+pub fn draw_weaver(pen: Pen, figure: Figure, crossing: Crossing, time: F64, lead: F64) {
   pen.save()
   pen.global_alpha = figure.opacity
   pen.translate(figure.velocity.x * lead, figure.velocity.y * lead)
@@ -33,10 +33,10 @@ pub fn draw_weaver(pen: Pen, figure: Figure, game: Crossing, time: F64, lead: F6
     )
   }
 
-  is_striding = game.phase == :running and game.weaver.leap is none
+  is_striding = crossing.phase == :running and crossing.weaver.leap is none
   swing = if is_striding {
-    (game.weaver.distance / stride * pi).sin()
-  } else if game.phase == :running {
+    (crossing.weaver.distance / stride * pi).sin()
+  } else if crossing.phase == :running {
     1.3
   } else {
     0.15
