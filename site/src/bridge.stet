@@ -130,7 +130,9 @@ fn give_out(edit flock: Flock, expected: [Foothold]) {
   }
 }
 
-type Verdict = right | fooled
+// What became of a bird's foothold. One that's released was no longer needed, through no fault of
+// the bird's.
+type Verdict = had_none | kept | released | fooled
 
 fn review(
   edit flock: Flock,
@@ -146,18 +148,20 @@ fn review(
   claim flock.carrier == id or is_needed(flock.birds[id], weaver, expected, flock.lanterns.size > 0)
   claim every other in 0..bird_count { other == id or identical(flock.birds[other], before[other]) }
   claim if before[id].is_bearer() { identical(flock.birds[id], before[id]) }
+  claim (result == :kept) == (flock.birds[id].foothold is not none)
 
-  if flock.carrier == id { return :right }
-  held = copy flock.birds[id].foothold else return :right
+  if flock.carrier == id { return :kept }
+  held = copy flock.birds[id].foothold else return :had_none
   ahead = distance_ahead(weaver, held.number)
   if ahead < 0.0 {
-    if ahead < -trailing_span(flock) or not flock.birds[id].is_in_place() { flock.release(id) }
-    return :right
+    if ahead >= -trailing_span(flock) and flock.birds[id].is_in_place() { return :kept }
+    flock.release(id)
+    return :released
   }
 
   wanted = expected.first_where(step => step.number == held.number) else {
     flock.release(id)
-    return :right
+    return :released
   }
 
   error = wanted.place - held.place
@@ -173,7 +177,7 @@ fn review(
 
   // The expected step is in clear sky, but the way there may not be. Then the bird waits.
   if not night.is_stormy_at(held.place + shuffle) { flock.drift(id, shuffle) }
-  :right
+  :kept
 }
 
 // The rest of this file is never built. It has the terms that the claims use, and their lemmas.
@@ -232,7 +236,7 @@ spec fn is_served_first(sent: Magpie, other: Magpie) -> Bool {
 
 // The bird still has its foothold. If she has yet to stand there, that may have drifted a little,
 // but not into a storm.
-pub spec fn has_kept(before: Magpie, after: Magpie, weaver: Weaver, night: Night) -> Bool {
+spec fn has_kept(before: Magpie, after: Magpie, weaver: Weaver, night: Night) -> Bool {
   was = before.foothold else return false
   now = after.foothold else return false
   now.number == was.number
@@ -246,7 +250,7 @@ pub spec fn has_kept(before: Magpie, after: Magpie, weaver: Weaver, night: Night
 
 // In one tick, a foothold that's ahead of her moves by 0.75 units and an eightieth of how far ahead
 // it is, or less. The limits of a million only keep rounding small, since no night is that wide.
-pub spec fn is_slow_drift(from: Vector, to: Vector, ahead: F64) -> Bool {
+spec fn is_slow_drift(from: Vector, to: Vector, ahead: F64) -> Bool {
   ahead >= 0.0
     and if ahead <= 1e6 and from.x.abs() <= 1e6 and from.y.abs() <= 1e6 {
       from.distance_to(to) <= 0.751 + ahead / 80.0

@@ -6,7 +6,6 @@ import ./weaver { Weaver }
 pub data Camera { center: Vector, zoom: F64, screen: Vector }
 
 pub fn Camera.to_screen(self, place: Vector) -> Vector { (place - @center) * @zoom + @screen / 2.0 }
-pub fn Camera.to_sky(self, point: Vector) -> Vector { (point - @screen / 2.0) / @zoom + @center }
 
 // Whether anything within `margin` of a place could be on the screen.
 pub fn Camera.shows(self, place: Vector, margin: F64) -> Bool {
@@ -71,10 +70,9 @@ pub fn Camera.chase(edit self, target: Camera, seconds: F64, lag: F64) {
   @screen = target.screen
 }
 
-test "a place in the sky and its point on the screen lead back to each other" {
+test "a place in the sky has a point on the screen, and shows if it's near enough to the edge" {
   camera = Camera { center: Vector { x: 100.0 }, zoom: 2.0, screen: Vector { x: 800.0, y: 600.0 } }
   expect camera.to_screen(Vector { x: 110.0, y: -50.0 }) == Vector { x: 420.0, y: 200.0 }
-  expect camera.to_sky(Vector { x: 420.0, y: 200.0 }) == Vector { x: 110.0, y: -50.0 }
   expect camera.shows(Vector { x: 305.0 }, 10.0) and not camera.shows(Vector { x: 315.0 }, 10.0)
 }
 

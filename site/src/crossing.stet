@@ -310,7 +310,7 @@ spec fn has_reached_him(crossing: Crossing) -> Bool {
   crossing.weaver.position.distance_to(crossing.night.herdsman) <= 75.0
 }
 
-pub spec fn has_met(events: [Event]) -> Bool {
+spec fn has_met(events: [Event]) -> Bool {
   any event in events { event is :ended(:met) }
 }
 

@@ -211,7 +211,7 @@ pub fn Flock.light_lantern(edit self, place: Vector, next_step: Int) {
   @lanterns.push(Lantern { position: place })
 }
 
-pub spec fn has_joined(before: Magpie, after: Magpie, lantern: Int) -> Bool {
+spec fn has_joined(before: Magpie, after: Magpie, lantern: Int) -> Bool {
   before.lantern is none
     and after.lantern == lantern
     and identical(after.position, before.position)
@@ -359,7 +359,7 @@ fn Flock.trade(edit self, spent: BirdId, bearer: BirdId) {
 }
 
 // The bird is spent, and is free or holds a step that she has passed.
-pub spec fn is_due(bird: Magpie, next_step: Int) -> Bool {
+spec fn is_due(bird: Magpie, next_step: Int) -> Bool {
   bird.strength < 0.1
     and bird.lantern is none
     and if bird.foothold is some(held) { held.number < next_step }
