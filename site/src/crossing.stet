@@ -107,22 +107,6 @@ pub type Crossing {
   claim if @weaver.leap is some(leap) { is_set_by(leap, @last_sag) }
   claim every method except [tick, run] { identical(@last_sag, old @last_sag) }
 
-spec fn is_set_by(leap: Leap, sag: F64) -> Bool {
-  identical(leap.to, leap.from + 250.0 - sag * 1.8) and identical(leap.pace, 190.0 - sag * 2.4)
-}
-
-spec fn has_step_at(steps: [Step], bird: Magpie) -> Bool {
-  any step in steps { identical(step.place, bird.position) }
-}
-
-spec fn ends_on(steps: [Step], bird: Magpie) -> Bool {
-  steps.size > 0 and identical(steps[steps.size - 1].place, bird.position)
-}
-
-spec fn begins_with(steps: [Step], earlier: [Step]) -> Bool {
-  steps.size >= earlier.size and every i, step in earlier { identical(steps[i], step) }
-}
-
 pub fn Crossing.new(night: Night) -> Crossing {
   Crossing {
     night,
@@ -247,78 +231,6 @@ pub fn Crossing.tick(edit self, intent: Intent) -> List<Event> {
   if not @steps.is_empty() { @ticks_run += 1 }
   if not @is_over() and @ticks_until_dawn() <= 0 { @end(:dawn, edit events) }
   events
-}
-
-// The bird went to bear the lantern that she gathered in this tick. If she began to fall in the
-// same tick, it's free again.
-spec fn was_taken(before: Flock, crossing: Crossing, id: Int) -> Bool {
-  0 <= id < 40
-    and crossing.night.kind() == :lanterns
-    and crossing.flock.carrier != id
-    and crossing.flock.birds[id].foothold is none
-    and (crossing.flock.birds[id].lantern == before.lanterns.size or crossing.ticks_on_air > 13)
-}
-
-spec fn was_left_and_taken(before: Flock, crossing: Crossing) -> Bool {
-  id = before.carrier else return false
-  was_taken(before, crossing, id)
-    and identical(crossing.flock.birds[id].position, before.birds[id].position)
-}
-
-// No bird has moved, and each that wasn't taken has the same foothold and the same time to go.
-spec fn none_moved_but_taken(before: Flock, crossing: Crossing) -> Bool {
-  every id, bird in crossing.flock.birds {
-    identical(bird.position, before.birds[id].position)
-      and (is_as_it_was(before.birds[id], bird) or was_taken(before, crossing, id))
-  }
-}
-
-spec fn is_as_it_was(before: Magpie, after: Magpie) -> Bool {
-  identical(after.foothold, before.foothold)
-    and after.ticks_to_arrive == before.ticks_to_arrive
-    and after.has_carried == before.has_carried
-}
-
-spec fn bridge_stayed(before: Flock, after: Flock) -> Bool {
-  every id, bird in before.birds {
-    if bird.is_in_place() {
-      after.birds[id].is_in_place() and identical(after.birds[id].position, bird.position)
-    }
-  }
-}
-
-spec fn has_footing(crossing: Crossing) -> Bool {
-  crossing.weaver.leap is none
-    and any bird in crossing.flock.birds { can_bear(bird, crossing.weaver.position, 27.0) }
-}
-
-spec fn is_recorded(crossing: Crossing) -> Bool {
-  any bird in crossing.flock.birds {
-    can_bear(bird, crossing.weaver.position, 27.0) and has_step_at(crossing.steps, bird)
-  }
-}
-
-spec fn has_one_new_step(before: Crossing, crossing: Crossing) -> Bool {
-  crossing.steps.size == before.steps.size + 1 and any bird in crossing.flock.birds {
-    can_bear(bird, crossing.weaver.position, 27.0)
-      and ends_on(crossing.steps, bird)
-      and not bird.has_carried
-  }
-}
-
-spec fn has_reached_him(crossing: Crossing) -> Bool {
-  crossing.weaver.position.distance_to(crossing.night.herdsman) <= 75.0
-}
-
-spec fn has_met(events: [Event]) -> Bool {
-  any event in events { event is :ended(:met) }
-}
-
-// Only claims use this.
-fn Crossing.tended_flock(self) -> Flock {
-  var flock = copy @flock
-  _ = bridge.tend(edit flock, @weaver, @expected_steps(), @night)
-  flock
 }
 
 fn Crossing.move_birds(edit self, edit events: List<Event>) {
@@ -544,4 +456,94 @@ fn Crossing.end(edit self, ending: Ending, edit events: List<Event>) {
   @phase = :over(ending)
   @flock.step_off()
   events.push(:ended(ending))
+}
+
+// The rest of this file never runs. It has the terms that the claims use.
+
+spec fn is_set_by(leap: Leap, sag: F64) -> Bool {
+  identical(leap.to, leap.from + 250.0 - sag * 1.8) and identical(leap.pace, 190.0 - sag * 2.4)
+}
+
+spec fn has_step_at(steps: [Step], bird: Magpie) -> Bool {
+  any step in steps { identical(step.place, bird.position) }
+}
+
+spec fn ends_on(steps: [Step], bird: Magpie) -> Bool {
+  steps.size > 0 and identical(steps[steps.size - 1].place, bird.position)
+}
+
+spec fn begins_with(steps: [Step], earlier: [Step]) -> Bool {
+  steps.size >= earlier.size and every i, step in earlier { identical(steps[i], step) }
+}
+
+// The bird went to bear the lantern that she gathered in this tick. If she began to fall in the
+// same tick, it's free again.
+spec fn was_taken(before: Flock, crossing: Crossing, id: Int) -> Bool {
+  0 <= id < 40
+    and crossing.night.kind() == :lanterns
+    and crossing.flock.carrier != id
+    and crossing.flock.birds[id].foothold is none
+    and (crossing.flock.birds[id].lantern == before.lanterns.size or crossing.ticks_on_air > 13)
+}
+
+spec fn was_left_and_taken(before: Flock, crossing: Crossing) -> Bool {
+  id = before.carrier else return false
+  was_taken(before, crossing, id)
+    and identical(crossing.flock.birds[id].position, before.birds[id].position)
+}
+
+// No bird has moved, and each that wasn't taken has the same foothold and the same time to go.
+spec fn none_moved_but_taken(before: Flock, crossing: Crossing) -> Bool {
+  every id, bird in crossing.flock.birds {
+    identical(bird.position, before.birds[id].position)
+      and (is_as_it_was(before.birds[id], bird) or was_taken(before, crossing, id))
+  }
+}
+
+spec fn is_as_it_was(before: Magpie, after: Magpie) -> Bool {
+  identical(after.foothold, before.foothold)
+    and after.ticks_to_arrive == before.ticks_to_arrive
+    and after.has_carried == before.has_carried
+}
+
+spec fn bridge_stayed(before: Flock, after: Flock) -> Bool {
+  every id, bird in before.birds {
+    if bird.is_in_place() {
+      after.birds[id].is_in_place() and identical(after.birds[id].position, bird.position)
+    }
+  }
+}
+
+spec fn has_footing(crossing: Crossing) -> Bool {
+  crossing.weaver.leap is none
+    and any bird in crossing.flock.birds { can_bear(bird, crossing.weaver.position, 27.0) }
+}
+
+spec fn is_recorded(crossing: Crossing) -> Bool {
+  any bird in crossing.flock.birds {
+    can_bear(bird, crossing.weaver.position, 27.0) and has_step_at(crossing.steps, bird)
+  }
+}
+
+spec fn has_one_new_step(before: Crossing, crossing: Crossing) -> Bool {
+  crossing.steps.size == before.steps.size + 1 and any bird in crossing.flock.birds {
+    can_bear(bird, crossing.weaver.position, 27.0)
+      and ends_on(crossing.steps, bird)
+      and not bird.has_carried
+  }
+}
+
+spec fn has_reached_him(crossing: Crossing) -> Bool {
+  crossing.weaver.position.distance_to(crossing.night.herdsman) <= 75.0
+}
+
+spec fn has_met(events: [Event]) -> Bool {
+  any event in events { event is :ended(:met) }
+}
+
+// The flock as it would be once the bridge had been tended.
+fn Crossing.tended_flock(self) -> Flock {
+  var flock = copy @flock
+  _ = bridge.tend(edit flock, @weaver, @expected_steps(), @night)
+  flock
 }

@@ -53,60 +53,6 @@ pub type Flock {
   claim every method except [assign] { nothing_assigned(old self, self) }
   claim every method except [step_near, step_off] { @carrier == old @carrier }
 
-spec fn bearers_of(birds: [Magpie], lantern: Int) -> Int {
-  birds.count(bird => bird.lantern == lantern)
-}
-
-// There are as many lanterns as before, and the same birds bear them.
-pub spec fn bearers_stayed(before: Flock, after: Flock) -> Bool {
-  after.lanterns.size == before.lanterns.size
-    and every id in 0..bird_count { after.birds[id].lantern == before.birds[id].lantern }
-}
-
-// Whoever carried her before is still in the same spot, holding the same foothold.
-pub spec fn carrier_stayed(before: Flock, after: Flock) -> Bool {
-  if before.carrier is some(id) {
-    identical(after.birds[id].position, before.birds[id].position)
-      and identical(after.birds[id].foothold, before.birds[id].foothold)
-  } else {
-    true
-  }
-}
-
-// No bird has been given a foothold that it didn't have before.
-spec fn nothing_assigned(before: Flock, after: Flock) -> Bool {
-  every id in 0..bird_count {
-    after.birds[id].foothold is none or after.birds[id].number() == before.birds[id].number()
-  }
-}
-
-spec fn none_forgot(before: Flock, after: Flock) -> Bool {
-  every id, bird in after.birds {
-    bird.foothold is none or bird.has_carried or not before.birds[id].has_carried
-  }
-}
-
-// Every bird is in the same spot, with the same foothold and the same time to go.
-pub spec fn none_moved(before: Flock, after: Flock) -> Bool {
-  every id, bird in after.birds {
-    identical(bird.position, before.birds[id].position)
-      and identical(bird.foothold, before.birds[id].foothold)
-      and bird.ticks_to_arrive == before.birds[id].ticks_to_arrive
-      and bird.has_carried == before.birds[id].has_carried
-  }
-}
-
-// The bird has the same foothold, and is a tick nearer to it.
-pub spec fn has_flown(before: Magpie, after: Magpie) -> Bool {
-  identical(after.foothold, before.foothold)
-    and (after.foothold is none or after.ticks_to_arrive == max(0, before.ticks_to_arrive - 1))
-}
-
-// A bird that counts as having arrived really is at its foothold.
-pub spec fn is_at_foothold(bird: Magpie) -> Bool {
-  if bird.is_in_place() { identical(bird.foothold?.place, some(bird.position)) }
-}
-
 // Each bird has a spot of its own in a loose ring, which turns slowly.
 fn spot_in_ring(id: Int, seconds: F64) -> Vector {
   spin = if id % 2 == 0 { 0.8 } else { -0.6 }
@@ -211,32 +157,6 @@ pub fn Flock.light_lantern(edit self, place: Vector, next_step: Int) {
   @lanterns.push(Lantern { position: place })
 }
 
-spec fn has_joined(before: Magpie, after: Magpie, lantern: Int) -> Bool {
-  before.lantern is none
-    and after.lantern == lantern
-    and identical(after.position, before.position)
-    and identical(after.strength, before.strength)
-    and after.ticks_dazed == before.ticks_dazed
-}
-
-// Free birds go first, soonest first. Then those that she has passed, furthest behind first, and
-// then those ahead, furthest first.
-spec fn goes_first(a: Magpie, b: Magpie, wins_tie: Bool, star: Vector, next_step: Int) -> Bool {
-  match (a.foothold, b.foothold) {
-    (none, none) => a.ticks_to_reach(star) < b.ticks_to_reach(star)
-      or (a.ticks_to_reach(star) == b.ticks_to_reach(star) and wins_tie)
-    (none, some(_)) => true
-    (some(_), none) => false
-    (some(first), some(second)) => if first.number == second.number {
-      wins_tie
-    } else if first.number < next_step {
-      first.number < second.number
-    } else {
-      next_step <= second.number < first.number
-    }
-  }
-}
-
 fn next_bearer(birds: [Magpie], carrier: BirdId?, star: Vector, next_step: Int) -> Int? {
   claim if result is some(best) { is_next_of(birds, best, carrier, star, next_step) }
 
@@ -257,24 +177,6 @@ fn next_bearer(birds: [Magpie], carrier: BirdId?, star: Vector, next_step: Int) 
   }
 
   next
-}
-
-spec fn is_next_of(
-  birds: [Magpie],
-  best: Int,
-  carrier: BirdId?,
-  star: Vector,
-  next_step: Int,
-) -> Bool {
-  0 <= best < birds.size
-    and not birds[best].is_bearer()
-    and carrier != best
-    and every id, other in birds {
-      other.is_bearer()
-        or carrier == id
-        or id == best
-        or goes_first(birds[best], other, best < id, star, next_step)
-    }
 }
 
 // The bird for which this is least is taken first.
@@ -358,6 +260,220 @@ fn Flock.trade(edit self, spent: BirdId, bearer: BirdId) {
   @birds[bearer].lantern = none
 }
 
+// Moves each lantern toward its spot by one tick. Its bearers follow when the flock flies.
+pub fn Flock.lead_lanterns(edit self, spots: [Vector]) {
+  claim identical(@birds, old @birds)
+
+  for number, edit lantern in @lanterns { lantern.follow(spots[number]) }
+}
+
+// Frees a bird from its foothold, unless she's standing on it. It peels away to one side.
+pub fn Flock.release(edit self, id: BirdId) {
+  claim (@birds[id].foothold is none) == (@carrier != id)
+
+  if @carrier == id { return }
+  if @birds[id].is_in_place() {
+    @birds[id].velocity = Vector { y: if id % 3 == 0 { -takeoff_speed } else { takeoff_speed } }
+  }
+
+  @birds[id].leave_foothold()
+}
+
+// Frees a bird that guessed wrong, and leaves it dazed for a moment.
+pub fn Flock.fool(edit self, id: BirdId) {
+  if @carrier == id { return }
+  @birds[id].leave_foothold()
+  @birds[id].ticks_dazed = ticks.covering(daze_seconds)
+  @birds[id].tire(fooling_cost)
+}
+
+// Lets a foothold drift a little, unless she has stood on it, since that fixes its star.
+pub fn Flock.drift(edit self, id: BirdId, by: Vector) {
+  if @carrier == id or @birds[id].has_carried { return }
+  foothold = @birds[id].foothold else return
+  @birds[id].foothold = Foothold { number: foothold.number, place: foothold.place + by }
+  @birds[id].tire(drifting_cost * by.length())
+}
+
+// Moves every bird by one tick. The free ones circle `meeting_point`.
+pub fn Flock.fly(edit self, meeting_point: Vector, seconds: F64) {
+  // Each bird arrives on its estimate.
+  claim every id, bird in @birds { has_flown(old @birds[id], bird) }
+  claim every id, bird in @birds { @carrier == id or is_at_foothold(bird) }
+  claim every id, bird in @birds {
+    bird.has_carried == (old @birds[id].has_carried or @carrier == id)
+  }
+
+  // Bearers neither tire nor rest.
+  claim every id, bird in @birds {
+    if bird.is_bearer() { identical(bird.strength, old @birds[id].strength) }
+  }
+
+  for id in 0..bird_count {
+    if @carrier == id {
+      @birds[id].carry()
+    } else if copy @birds[id].lantern is some(number) {
+      seat = @birds[..id].count(other => other.lantern == number)
+      lantern = @lanterns[number]
+      @birds[id].bear(lantern.spot_of_bearer(seat, @birds_to_a_lantern), lantern.velocity)
+    } else {
+      @birds[id].fly(meeting_point + spot_in_ring(id, seconds))
+    }
+  }
+}
+
+// Puts her on the nearest bird that's in place and within reach, or on none if there isn't one.
+pub fn Flock.step_near(edit self, place: Vector, reach: F64) {
+  claim identical(@birds, old @birds)
+  claim (@carrier is not none) == any bird in @birds { can_bear(bird, place, reach) }
+  claim if @carrier is some(id) {
+    can_bear(@birds[id], place, reach) and every other in @birds {
+      not can_bear(other, place, reach)
+        or @birds[id].position.distance_to(place) <= other.position.distance_to(place)
+    }
+  }
+
+  var nearest: BirdId? = none, least = reach
+  for id, bird in @birds {
+    invariant match nearest {
+      some(best) => can_bear(@birds[best], place, reach)
+        and identical(least, @birds[best].position.distance_to(place))
+      none => identical(least, reach)
+    }
+
+    invariant every other in @birds[..id] {
+      not can_bear(other, place, reach)
+        or (nearest is not none and least <= other.position.distance_to(place))
+    }
+
+    distance = bird.position.distance_to(place)
+    if bird.is_in_place() and distance <= least {
+      nearest = id
+      least = distance
+    }
+  }
+
+  @carrier = nearest
+}
+
+pub fn Flock.step_off(edit self) {
+  claim @carrier is none and identical(@birds, old @birds)
+
+  @carrier = none
+}
+
+// Takes some of a bird's strength, or gives some back if `cost` is negative.
+pub fn Flock.tire(edit self, id: BirdId, cost: F64) {
+  claim none_moved(old self, self)
+
+  @birds[id].tire(cost)
+}
+
+// The mean strength of the birds that are left for the bridge. Every night leaves some.
+pub fn Flock.strength(self) -> F64 {
+  @birds.filter(bird => not bird.is_bearer()).sum(bird => bird.strength) / F64(@birds_for_bridge())
+}
+
+// The rest of this file never runs. It has the terms that the claims use.
+
+spec fn bearers_of(birds: [Magpie], lantern: Int) -> Int {
+  birds.count(bird => bird.lantern == lantern)
+}
+
+// There are as many lanterns as before, and the same birds bear them.
+pub spec fn bearers_stayed(before: Flock, after: Flock) -> Bool {
+  after.lanterns.size == before.lanterns.size
+    and every id in 0..bird_count { after.birds[id].lantern == before.birds[id].lantern }
+}
+
+// Whoever carried her before is still in the same spot, holding the same foothold.
+pub spec fn carrier_stayed(before: Flock, after: Flock) -> Bool {
+  if before.carrier is some(id) {
+    identical(after.birds[id].position, before.birds[id].position)
+      and identical(after.birds[id].foothold, before.birds[id].foothold)
+  } else {
+    true
+  }
+}
+
+// No bird has been given a foothold that it didn't have before.
+spec fn nothing_assigned(before: Flock, after: Flock) -> Bool {
+  every id in 0..bird_count {
+    after.birds[id].foothold is none or after.birds[id].number() == before.birds[id].number()
+  }
+}
+
+spec fn none_forgot(before: Flock, after: Flock) -> Bool {
+  every id, bird in after.birds {
+    bird.foothold is none or bird.has_carried or not before.birds[id].has_carried
+  }
+}
+
+// Every bird is in the same spot, with the same foothold and the same time to go.
+pub spec fn none_moved(before: Flock, after: Flock) -> Bool {
+  every id, bird in after.birds {
+    identical(bird.position, before.birds[id].position)
+      and identical(bird.foothold, before.birds[id].foothold)
+      and bird.ticks_to_arrive == before.birds[id].ticks_to_arrive
+      and bird.has_carried == before.birds[id].has_carried
+  }
+}
+
+// The bird has the same foothold, and is a tick nearer to it.
+pub spec fn has_flown(before: Magpie, after: Magpie) -> Bool {
+  identical(after.foothold, before.foothold)
+    and (after.foothold is none or after.ticks_to_arrive == max(0, before.ticks_to_arrive - 1))
+}
+
+// A bird that counts as having arrived really is at its foothold.
+pub spec fn is_at_foothold(bird: Magpie) -> Bool {
+  if bird.is_in_place() { identical(bird.foothold?.place, some(bird.position)) }
+}
+
+spec fn has_joined(before: Magpie, after: Magpie, lantern: Int) -> Bool {
+  before.lantern is none
+    and after.lantern == lantern
+    and identical(after.position, before.position)
+    and identical(after.strength, before.strength)
+    and after.ticks_dazed == before.ticks_dazed
+}
+
+// Free birds go first, soonest first. Then those that she has passed, furthest behind first, and
+// then those ahead, furthest first.
+spec fn goes_first(a: Magpie, b: Magpie, wins_tie: Bool, star: Vector, next_step: Int) -> Bool {
+  match (a.foothold, b.foothold) {
+    (none, none) => a.ticks_to_reach(star) < b.ticks_to_reach(star)
+      or (a.ticks_to_reach(star) == b.ticks_to_reach(star) and wins_tie)
+    (none, some(_)) => true
+    (some(_), none) => false
+    (some(first), some(second)) => if first.number == second.number {
+      wins_tie
+    } else if first.number < next_step {
+      first.number < second.number
+    } else {
+      next_step <= second.number < first.number
+    }
+  }
+}
+
+spec fn is_next_of(
+  birds: [Magpie],
+  best: Int,
+  carrier: BirdId?,
+  star: Vector,
+  next_step: Int,
+) -> Bool {
+  0 <= best < birds.size
+    and not birds[best].is_bearer()
+    and carrier != best
+    and every id, other in birds {
+      other.is_bearer()
+        or carrier == id
+        or id == best
+        or goes_first(birds[best], other, best < id, star, next_step)
+    }
+}
+
 // The bird is spent, and is free or holds a step that she has passed.
 spec fn is_due(bird: Magpie, next_step: Int) -> Bool {
   bird.strength < 0.1
@@ -422,120 +538,6 @@ spec fn is_strongest_of(birds: [Magpie], choice: Int?) -> Bool {
   0 <= best < birds.size and can_relieve(birds[best]) and outranks_bearers(birds[best], best, birds)
 }
 
-// Moves each lantern toward its spot by one tick. Its bearers follow when the flock flies.
-pub fn Flock.lead_lanterns(edit self, spots: [Vector]) {
-  claim identical(@birds, old @birds)
-
-  for number, edit lantern in @lanterns { lantern.follow(spots[number]) }
-}
-
-// Frees a bird from its foothold, unless she's standing on it. It peels away to one side.
-pub fn Flock.release(edit self, id: BirdId) {
-  claim (@birds[id].foothold is none) == (@carrier != id)
-
-  if @carrier == id { return }
-  if @birds[id].is_in_place() {
-    @birds[id].velocity = Vector { y: if id % 3 == 0 { -takeoff_speed } else { takeoff_speed } }
-  }
-
-  @birds[id].leave_foothold()
-}
-
-// Frees a bird that guessed wrong, and leaves it dazed for a moment.
-pub fn Flock.fool(edit self, id: BirdId) {
-  if @carrier == id { return }
-  @birds[id].leave_foothold()
-  @birds[id].ticks_dazed = ticks.covering(daze_seconds)
-  @birds[id].tire(fooling_cost)
-}
-
-// Lets a foothold drift a little, unless she has stood on it, since that fixes its star.
-pub fn Flock.drift(edit self, id: BirdId, by: Vector) {
-  if @carrier == id or @birds[id].has_carried { return }
-  foothold = @birds[id].foothold else return
-  @birds[id].foothold = Foothold { number: foothold.number, place: foothold.place + by }
-  @birds[id].tire(drifting_cost * by.length())
-}
-
-// Moves every bird by one tick. The free ones circle `meeting_point`.
-pub fn Flock.fly(edit self, meeting_point: Vector, seconds: F64) {
-  // Each bird arrives on its estimate.
-  claim every id, bird in @birds { has_flown(old @birds[id], bird) }
-  claim every id, bird in @birds { @carrier == id or is_at_foothold(bird) }
-  claim every id, bird in @birds {
-    bird.has_carried == (old @birds[id].has_carried or @carrier == id)
-  }
-
-  // Bearers neither tire nor rest.
-  claim every id, bird in @birds {
-    if bird.is_bearer() { identical(bird.strength, old @birds[id].strength) }
-  }
-
-  for id in 0..bird_count {
-    if @carrier == id {
-      @birds[id].carry()
-    } else if copy @birds[id].lantern is some(number) {
-      seat = @birds[..id].count(other => other.lantern == number)
-      lantern = @lanterns[number]
-      @birds[id].bear(lantern.spot_of_bearer(seat, @birds_to_a_lantern), lantern.velocity)
-    } else {
-      @birds[id].fly(meeting_point + spot_in_ring(id, seconds))
-    }
-  }
-}
-
 pub spec fn can_bear(bird: Magpie, place: Vector, reach: F64) -> Bool {
   bird.is_in_place() and bird.position.distance_to(place) <= reach
-}
-
-// Puts her on the nearest bird that's in place and within reach, or on none if there isn't one.
-pub fn Flock.step_near(edit self, place: Vector, reach: F64) {
-  claim identical(@birds, old @birds)
-  claim (@carrier is not none) == any bird in @birds { can_bear(bird, place, reach) }
-  claim if @carrier is some(id) {
-    can_bear(@birds[id], place, reach) and every other in @birds {
-      not can_bear(other, place, reach)
-        or @birds[id].position.distance_to(place) <= other.position.distance_to(place)
-    }
-  }
-
-  var nearest: BirdId? = none, least = reach
-  for id, bird in @birds {
-    invariant match nearest {
-      some(best) => can_bear(@birds[best], place, reach)
-        and identical(least, @birds[best].position.distance_to(place))
-      none => identical(least, reach)
-    }
-
-    invariant every other in @birds[..id] {
-      not can_bear(other, place, reach)
-        or (nearest is not none and least <= other.position.distance_to(place))
-    }
-
-    distance = bird.position.distance_to(place)
-    if bird.is_in_place() and distance <= least {
-      nearest = id
-      least = distance
-    }
-  }
-
-  @carrier = nearest
-}
-
-pub fn Flock.step_off(edit self) {
-  claim @carrier is none and identical(@birds, old @birds)
-
-  @carrier = none
-}
-
-// Takes some of a bird's strength, or gives some back if `cost` is negative.
-pub fn Flock.tire(edit self, id: BirdId, cost: F64) {
-  claim none_moved(old self, self)
-
-  @birds[id].tire(cost)
-}
-
-// The mean strength of the birds that are left for the bridge. Every night leaves some.
-pub fn Flock.strength(self) -> F64 {
-  @birds.filter(bird => not bird.is_bearer()).sum(bird => bird.strength) / F64(@birds_for_bridge())
 }
