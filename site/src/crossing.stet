@@ -37,6 +37,9 @@ const opening_ticks = 120
 // When the night ends, she needs this long to step onto his bank, or to rise with the dawn.
 const parting_ticks = 45
 
+// While there's a bridge to build, free birds wait this far ahead of her, near its next steps.
+const waiting_lead = 400.0
+
 // Why there was no bird under her.
 pub type Mishap = sudden_turn | storm | too_few_birds
 
@@ -164,7 +167,24 @@ fn is_leapt_over(weaver: Weaver, number: Int) -> Bool {
   leap.from + stride < F64(number) * stride < leap.to - stride
 }
 
-// The birds move first, and then she does. Returns what happened.
+pub fn Crossing.can_let_go(self) -> Bool { @phase == :running and not @flock.lanterns.is_empty() }
+
+// Gives up her newest lantern, if she has one and is running or leaping.
+pub fn Crossing.let_go_of_lantern(edit self) {
+  claim none_moved(old @flock, @flock) and @flock.carrier == old @flock.carrier
+  claim if old @phase == :running and @night.kind() == :lanterns and old @stars.held.size > 0 {
+    @stars.held == (old @stars.held)[..old @stars.held.size - 1]
+  } else {
+    identical(self, old self)
+  }
+
+  if not @can_let_go() { return }
+  @stars.give_back(@weaver.position)
+  @flock.drop_lantern()
+}
+
+// One tick, in which the birds move first, and then she does. Returns what happened. The functions
+// that follow are its parts, in the order that they run.
 pub fn Crossing.tick(edit self, intent: Intent) -> List<Event> {
   // No bird leaves while she is standing on it. Once she's off it, a lantern may take it at once.
   claim carrier_stayed(old @flock, @flock) or was_left_and_taken(old @flock, self)
@@ -259,25 +279,25 @@ fn Crossing.move_birds(edit self, edit events: List<Event>) {
     every step in old @expected_steps() { @flock.has_foothold(step.number) }
   }
 
-  spots = List.filled_by(@flock.lanterns.size, number => @lantern_spot(number))
-  if @phase is :waiting | :running {
-    for id in bridge.tend(edit @flock, @weaver, @expected_steps(), @night) {
-      events.push(:fooled(id))
-      @birds_fooled += 1
-    }
-  } else if not @is_over() or @ticks_since_end > parting_ticks {
-    for id in 0..bird_count {
-      invariant every done in 0..id {
-        @flock.birds[done].foothold is none or @flock.carrier == done
-      }
+  // These come first, since the crossing's claims don't hold between a foothold's drift and its
+  // bird's flight, so no other method can be called there.
+  lantern_spots = List.filled_by(@flock.lanterns.size, number => @lantern_spot(number))
+  waiting_spot = @spot_for_free_birds()
 
-      @flock.release(id)
+  match @phase {
+    :waiting | :running => {
+      for id in bridge.tend(edit @flock, @weaver, @expected_steps(), @night) {
+        events.push(:fooled(id))
+        @birds_fooled += 1
+      }
     }
+    // The bridge holds as it is until she has had time to step clear.
+    :over(_) if @ticks_since_end <= parting_ticks => {}
+    :over(_) | :falling(_) => scatter_bridge(edit @flock)
   }
 
-  @flock.lead_lanterns(spots)
-  lead = if @phase is :waiting | :running { 400.0 } else { 0.0 }
-  @flock.fly(@weaver.position + toward(@weaver.heading) * lead, ticks.in_seconds(@age))
+  @flock.lead_lanterns(lantern_spots)
+  @flock.fly(waiting_spot, ticks.in_seconds(@age))
 }
 
 fn Crossing.lantern_spot(self, number: Int) -> Vector {
@@ -285,6 +305,21 @@ fn Crossing.lantern_spot(self, number: Int) -> Vector {
     lantern.spot_round(@night.herdsman, number, @flock.lanterns.size, ticks.in_seconds(@age))
   } else {
     lantern.spot_beside(@weaver, number, @flock.birds_to_a_lantern)
+  }
+}
+
+fn Crossing.spot_for_free_birds(self) -> Vector {
+  match @phase {
+    :waiting | :running => @weaver.position + toward(@weaver.heading) * waiting_lead
+    :falling(_) | :over(_) => @weaver.position
+  }
+}
+
+fn scatter_bridge(edit flock: Flock) {
+  for id in 0..bird_count {
+    invariant every done in 0..id { flock.birds[done].foothold is none or flock.carrier == done }
+
+    flock.release(id)
   }
 }
 
@@ -302,6 +337,7 @@ fn Crossing.wait_for_bridge(edit self, edit events: List<Event>) {
   }
 }
 
+// She may leap, and then moves and takes what she finds there. That can end in a meeting or a fall.
 fn Crossing.run(edit self, intent: Intent, edit events: List<Event>) {
   proved require @phase == :running
   claim none_moved_but_taken(old @flock, self)
@@ -313,42 +349,37 @@ fn Crossing.run(edit self, intent: Intent, edit events: List<Event>) {
   claim identical(@last_sag, if old @flock.carrier is none { old @last_sag } else { old @sag() })
 
   if @flock.carrier is not none { @last_sag = @sag() }
-  if intent.leaps and @can_leap() {
-    @weaver.spring(@last_sag)
-    @flock.step_off()
-    @ticks_on_air = 0
-    @next_arrival = :leap
-    events.push(:leapt)
-  }
-
-  @weaver.run(intent.turn, @sag())
-  @stars.notice(@weaver.position)
-  @forecast.watch(@weaver)
+  if intent.leaps and @can_leap() { @begin_leap(edit events) }
+  @move_weaver(intent.turn)
   if @weaver.leap is none { @find_footing(edit events) }
   @gather_stars(edit events)
+
+  // A lantern may just have taken birds, but not hers, so her footing and its record still stand.
+  // Without these two steps, the prover needs a long search to carry that through what follows.
   prove if @flock.carrier is some(id) { can_bear(@flock.birds[id], @weaver.position, 27.0) }
   prove if has_footing(self) { is_recorded(self) }
 
   if @weaver.position.distance_to(@night.herdsman) <= meeting_distance {
     @end(:met, edit events)
   } else if @ticks_on_air > most_ticks_on_air {
-    // This comes first, since no step waits once the lantern's bearers are free.
-    @last_mishap = @cause_of_fall()
-    @let_go_of_lantern()
-    @phase = :falling(0)
-    events.push(:fell)
+    @begin_fall(edit events)
   }
 }
 
-fn Crossing.cause_of_fall(self) -> Mishap {
-  if is_near_storm(@night, @weaver) { return :storm }
-  if @waiting_steps().is_empty() { :sudden_turn } else { :too_few_birds }
+fn Crossing.begin_leap(edit self, edit events: List<Event>) {
+  proved require @phase == :running
+
+  @weaver.spring(@last_sag)
+  @flock.step_off()
+  @ticks_on_air = 0
+  @next_arrival = :leap
+  events.push(:leapt)
 }
 
-fn is_near_storm(night: Night, weaver: Weaver) -> Bool {
-  [0.0, stride, 2.0 * stride].any(back => {
-    night.is_stormy_at(weaver.position - toward(weaver.heading) * back)
-  })
+fn Crossing.move_weaver(edit self, turn: F64) {
+  @weaver.run(turn, @sag())
+  @stars.notice(@weaver.position)
+  @forecast.watch(@weaver)
 }
 
 fn Crossing.find_footing(edit self, edit events: List<Event>) {
@@ -400,20 +431,25 @@ fn Crossing.gather_stars(edit self, edit events: List<Event>) {
   }
 }
 
-pub fn Crossing.can_let_go(self) -> Bool { @phase == :running and not @flock.lanterns.is_empty() }
+fn Crossing.begin_fall(edit self, edit events: List<Event>) {
+  proved require @phase == :running
 
-// Gives up her newest lantern, if she has one and is running or leaping.
-pub fn Crossing.let_go_of_lantern(edit self) {
-  claim none_moved(old @flock, @flock) and @flock.carrier == old @flock.carrier
-  claim if old @phase == :running and @night.kind() == :lanterns and old @stars.held.size > 0 {
-    @stars.held == (old @stars.held)[..old @stars.held.size - 1]
-  } else {
-    identical(self, old self)
-  }
+  // This comes first, since no step waits once the lantern's bearers are free.
+  @last_mishap = @cause_of_fall()
+  @let_go_of_lantern()
+  @phase = :falling(0)
+  events.push(:fell)
+}
 
-  if not @can_let_go() { return }
-  @stars.give_back(@weaver.position)
-  @flock.drop_lantern()
+fn Crossing.cause_of_fall(self) -> Mishap {
+  if is_near_storm(@night, @weaver) { return :storm }
+  if @waiting_steps().is_empty() { :sudden_turn } else { :too_few_birds }
+}
+
+fn is_near_storm(night: Night, weaver: Weaver) -> Bool {
+  [0.0, stride, 2.0 * stride].any(back => {
+    night.is_stormy_at(weaver.position - toward(weaver.heading) * back)
+  })
 }
 
 // At the bottom of her fall, a thread draws her back to an earlier step, if she has one left.
