@@ -4,7 +4,8 @@ import test_tabs {
 import ./camera { Frame }
 import ./controls { Controls, Pointer }
 import ./crossing { Intent }
-import ./draw/guides { Covers }
+import ./draw/guides
+import ./layout { Covers }
 import ./magpie { Magpie }
 import ./night { Kind }
 import ./nights
@@ -1470,9 +1471,8 @@ test "the seventh night's hint doesn't hide the arrow to its first star" {
 
   scene = Scene(nights.numbered(7), Vector { x: F64(width), y: F64(height) })
   hint = frame_of(tab, ".advice")
-  point = guides.bearing(scene.camera, scene.crossing.night.stars[0], covers: Covers {
-    words: hint,
-  }) else panic("there's no arrow")
+  point = guides.bearing(scene.camera, scene.crossing.night.stars[0], Covers { hint })
+    else panic("there's no arrow")
 
   expect hint.size.y > 20.0 and point.y - 30.0 > hint.far_corner().y
   expect tab.color_at(css("canvas"), point.x, point.y)
@@ -1501,14 +1501,9 @@ fn expect_hint_is_clear(tab: BrowserTab, scene: Scene) {
 
   // The star's arrow is drawn over his.
   has_button = scene.crossing.night.kind() == :lanterns
-  covers = Covers {
-    words: hint,
-    buttons: if has_button { frame_of(tab, ".thumb") } else { none },
-    weaver: scene.frame_of_weaver(),
-  }
-
+  covers = Covers { hint, buttons: if has_button { frame_of(tab, ".thumb") } else { none } }
   goal = scene.crossing.stars.next() else scene.crossing.night.herdsman
-  arrow = guides.bearing(scene.camera, goal, covers: covers) else return
+  arrow = guides.arrow_to(scene.camera, goal, covers, scene.frame_of_weaver()) else return
   expect arrow.y - 30.0 > hint.far_corner().y
   expect tab.color_at(css("canvas"), arrow.x, arrow.y).r > 220
 }
@@ -1588,8 +1583,8 @@ test "as she runs straight away from a star, a hint doesn't push her behind its 
   }
 
   // She's where the arrow would have been.
-  covers = Covers { words: frame_of(tab, ".advice") }
-  usual = guides.bearing(scene.camera, scene.crossing.night.stars[0], covers: covers)
+  covers = Covers { hint: frame_of(tab, ".advice") }
+  usual = guides.bearing(scene.camera, scene.crossing.night.stars[0], covers)
   expect usual is some(point) and scene.frame_of_weaver().has(point)
 }
 

@@ -1,11 +1,11 @@
 // The canvas, which fills the window, and the loop that draws on it.
 import browser
 import ./controls { Pointer }
-import ./draw/guides { Covers }
 import ./draw/ink { Pen }
 import ./draw/picture
 import ./draw/sky
 import ./game
+import ./layout { Covers }
 import ./vector { Vector }
 
 // A slow device may drop frames without slowing the game, up to this gap.
@@ -52,11 +52,10 @@ fn animate(canvas: HTMLCanvasElement) {
 }
 
 fn covers() -> Covers {
-  hint = game.box_of(".advice")
   Covers {
-    words: hint else game.box_of(".gauges dl"),
+    gauges: game.box_of(".gauges dl"),
+    hint: game.box_of(".advice"),
     buttons: game.box_of(".thumb"),
-    weaver: if hint is none { none } else { game.scene.frame_of_weaver() },
   }
 }
 

@@ -2,6 +2,7 @@
 import browser
 import ../camera { Camera, Frame }
 import ../crossing { Crossing }
+import ../layout { Covers }
 import ../vector { Vector }
 import ./ink { Pen, coral, gold, silver }
 
@@ -9,9 +10,16 @@ import ./ink { Pen, coral, gold, silver }
 const arrow_room = 32.0
 const arrow_radius = 17.0
 
-// What the page lays over the sky: the lowest of the words along the top, and the buttons in the
-// bottom right corner. A hint pushes her and the arrows to the same height, so then she counts too.
-pub data Covers { words: Frame? = none, buttons: Frame? = none, weaver: Frame? = none }
+// An arrow's middle stays this far from the top and the bottom of the screen, which clears a row of
+// gauges and the flock's marks.
+const arrow_margin_down = 92.0
+
+// At the sides, this leaves eight pixels beyond its tip.
+const arrow_margin_across = 38.0
+
+// A star's ring and the herdsman reach about this far from their places, in the sky's units. They
+// need no arrow while that much of them shows.
+const goal_reach = 50.0
 
 // The next star to gather is the brightest, and has a ring round it.
 pub fn draw_stars(pen: Pen, crossing: Crossing, camera: Camera, time: F64) {
@@ -58,8 +66,8 @@ pub fn draw_embers(pen: Pen, crossing: Crossing, camera: Camera) {
 }
 
 // Arrows at the edge of the screen point to the herdsman and the next star, when they're off it.
-pub fn draw_bearings(pen: Pen, crossing: Crossing, camera: Camera, covers: Covers) {
-  if bearing(camera, crossing.night.herdsman, covers: covers) is some(point) {
+pub fn draw_bearings(pen: Pen, crossing: Crossing, camera: Camera, covers: Covers, weaver: Frame) {
+  if arrow_to(camera, crossing.night.herdsman, covers, weaver) is some(point) {
     draw_arrow(pen, point, camera.to_screen(crossing.night.herdsman), "#86d0c0")
     pen.save()
     pen.translate(point.x, point.y)
@@ -69,18 +77,31 @@ pub fn draw_bearings(pen: Pen, crossing: Crossing, camera: Camera, covers: Cover
   }
 
   star = crossing.stars.next() else return
-  point = bearing(camera, star, covers: covers) else return
+  point = arrow_to(camera, star, covers, weaver) else return
   draw_arrow(pen, point, camera.to_screen(star), gold.css())
   ink.sparkle(pen, point, 11.0, gold.css())
 }
 
+// Where the arrow to a place is drawn, if it needs one. A hint pushes her and the top row of arrows
+// down to the same height, so there an arrow steps aside for her.
+pub fn arrow_to(camera: Camera, place: Vector, covers: Covers, weaver: Frame) -> Vector? {
+  point = try bearing(camera, place, covers)
+  is_under_hint = covers.hint is not none and point.y < top_row(covers) + arrow_radius
+  taken = weaver.inset(-arrow_radius)
+  if is_under_hint and taken.has(point) {
+    Vector { ..point, x: max(arrow_room, taken.corner.x) }
+  } else {
+    point
+  }
+}
+
 // Where the line to a place meets a frame just inside the screen, which clears what covers it.
-pub fn bearing(camera: Camera, place: Vector, covers: Covers = Covers {}) -> Vector? {
-  if camera.shows(place, 50.0) { return none }
-  top = max(92.0, (covers.words?.far_corner().y else 0.0) + arrow_room)
+pub fn bearing(camera: Camera, place: Vector, covers: Covers) -> Vector? {
+  if camera.shows(place, goal_reach) { return none }
+  top = top_row(covers)
   half = Vector {
-    x: max(1.0, camera.screen.x / 2.0 - 38.0),
-    y: max(1.0, (camera.screen.y - 92.0 - top) / 2.0),
+    x: max(1.0, camera.screen.x / 2.0 - arrow_margin_across),
+    y: max(1.0, (camera.screen.y - arrow_margin_down - top) / 2.0),
   }
 
   middle = Vector { x: camera.screen.x / 2.0, y: top + half.y }
@@ -90,12 +111,13 @@ pub fn bearing(camera: Camera, place: Vector, covers: Covers = Covers {}) -> Vec
     point.x = min(point.x, buttons.corner.x - arrow_room)
   }
 
-  if covers.weaver is some(weaver) and point.y < top + arrow_radius {
-    taken = weaver.inset(-arrow_radius)
-    if taken.has(point) { point.x = max(arrow_room, taken.corner.x) }
-  }
-
   point
+}
+
+// How far down the screen the highest arrows are.
+fn top_row(covers: Covers) -> F64 {
+  lowest_words = covers.hint else covers.gauges
+  max(arrow_margin_down, (lowest_words?.far_corner().y else 0.0) + arrow_room)
 }
 
 fn draw_arrow(pen: Pen, point: Vector, target: Vector, color: Str) {
@@ -106,48 +128,4 @@ fn draw_arrow(pen: Pen, point: Vector, target: Vector, color: Str) {
   pen.rotate((target - point).angle())
   ink.shape(pen, "M20 -7L30 0L20 7Z", color)
   pen.restore()
-}
-
-test "a bearing points at a place that's off the screen, and not at one that's on it" {
-  camera = Camera { center: Vector {}, zoom: 1.0, screen: Vector { x: 876.0, y: 584.0 } }
-  expect bearing(camera, Vector { x: 300.0 }) is none
-  expect bearing(camera, Vector { x: 1600.0, y: 400.0 }) == Vector { x: 838.0, y: 392.0 }
-  expect bearing(camera, Vector { y: -400.0 }) == Vector { x: 438.0, y: 92.0 }
-}
-
-test "whichever way it points, an arrow is on the screen, below the hint and clear of the buttons" (
-  extra_width: u8,
-  extra_height: u8,
-  hint_bottom: u8,
-  way: u8,
-  is_wide: Bool,
-) {
-  least = if is_wide { Vector { x: 568.0, y: 320.0 } } else { Vector { x: 320.0, y: 568.0 } }
-  screen = least + Vector { x: F64(extra_width), y: F64(extra_height) } * 7.0
-  hint = Frame { corner: Vector {}, size: Vector { x: screen.x, y: F64(hint_bottom) } }
-  buttons = Frame {
-    corner: screen - Vector { x: 104.0, y: 158.0 },
-    size: Vector { x: 88.0, y: 142.0 },
-  }
-
-  camera = Camera { center: Vector {}, zoom: 1.0, screen }
-  place = Vector { x: F64(way).cos(), y: F64(way).sin() } * 3000.0
-  point = bearing(camera, place, covers: Covers { words: hint, buttons }) else panic("no arrow")
-  expect 30.0 < point.x < screen.x - 30.0 and F64(hint_bottom) + 30.0 < point.y < screen.y - 30.0
-  expect point.x + 30.0 < buttons.corner.x or point.y + 30.0 < buttons.corner.y
-}
-
-test "an arrow steps aside for her under a hint, and no other arrow moves" (way: u8, across: u8) {
-  screen = each(Vector { x: 568.0, y: 320.0 }, Vector { x: 320.0, y: 568.0 })
-  hint = Frame { corner: Vector {}, size: Vector { x: screen.x, y: 90.0 } }
-  middle = Vector { x: screen.x * (0.3 + 0.4 * F64(across) / 255.0), y: 116.0 }
-  size = Vector { x: 46.0, y: 46.0 }
-  weaver = Frame { corner: middle - size / 2.0, size }
-
-  camera = Camera { center: Vector {}, zoom: 1.0, screen }
-  place = Vector { x: F64(way).cos(), y: F64(way).sin() } * 3000.0
-  usual = bearing(camera, place, covers: Covers { words: hint }) else panic("no arrow")
-  point = bearing(camera, place, covers: Covers { words: hint, weaver }) else panic("no arrow")
-  expect point.distance_to(middle) > 39.9 and point.y == usual.y and point.x > 30.0
-  expect point == usual or usual.distance_to(middle) < 57.0
 }

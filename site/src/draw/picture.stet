@@ -1,6 +1,7 @@
 // One frame, from the back to the front.
 import browser
 import ../camera { Camera }
+import ../layout { Covers }
 import ../scene { Scene }
 import ./finale
 import ./guides
@@ -54,9 +55,9 @@ pub fn draw(pen: Pen, river: HTMLCanvasElement, scene: Scene, camera: Camera) {
   }
 }
 
-pub fn draw_directions(pen: Pen, scene: Scene, covers: guides.Covers) {
+pub fn draw_directions(pen: Pen, scene: Scene, covers: Covers) {
   map.draw(pen, scene.crossing, scene.camera.screen)
-  guides.draw_bearings(pen, scene.crossing, scene.camera, covers)
+  guides.draw_bearings(pen, scene.crossing, scene.camera, covers, scene.frame_of_weaver())
 }
 
 // All of this clears away when the lovers meet.
