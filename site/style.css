@@ -42,7 +42,7 @@ button.primary { background: var(--gold); color: #1b1438; font-weight: 700 }
 
 /* The title */
 
-/* game.stet measures .room, which is empty, and the camera keeps the weaver in it. */
+/* measure.stet measures .room, which is empty, and the camera keeps the weaver in it. */
 .title {
   position: absolute;
   inset: 0;
@@ -230,7 +230,7 @@ dialog.panel p:not(.how) { color: inherit }
 
 .parting { position: absolute; top: 50%; left: 50%; translate: -50% -50%; animation: appear 0.9s }
 
-/* game.stet measures this card, and scene.stet fits the constellation left of it or above it. */
+/* measure.stet measures this card, and aiming.stet fits the constellation left of it or above it. */
 .meeting {
   position: absolute;
   top: 50%;

@@ -1,11 +1,12 @@
 import test_tabs {
   BoundingBox, BrowserTab, TestColor, becomes_true, css, open_blank_tab, role, wait,
 }
+import ./aiming { aim_camera, frame_of_weaver, overview }
 import ./camera { Frame }
 import ./controls { Controls, Pointer }
 import ./crossing { Intent }
 import ./draw/guides
-import ./layout { Covers }
+import ./layout { Covers, Layout }
 import ./magpie { Magpie }
 import ./night { Kind }
 import ./nights
@@ -232,7 +233,13 @@ fn play_frame(edit scene: Scene, edit controls: Controls, hint: Frame? = none) {
     _ = scene.tick(controls.intent(scene.crossing.weaver, scene.camera))
   }
 
-  scene.aim_camera(0.2, copy scene.camera.screen, false, hint: hint)
+  layout: Layout = if scene.constellation is none {
+    :run(Covers { hint })
+  } else {
+    :finale(none, none)
+  }
+
+  aim_camera(edit scene, 0.2, copy scene.camera.screen, layout)
 }
 
 // A magpie's black, white and blue are all darker or brighter than the sky.
@@ -494,7 +501,7 @@ test "a picture that's saved while the stars are lighting has them all lit, abov
 
   scene = rehearse(gentle_run, 140)
   frame = Frame { corner: Vector { x: 112.5, y: 112.5 }, size: Vector { x: 1575.0, y: 840.0 } }
-  camera = scene.overview(frame, Vector { x: 1800.0, y: 1200.0 })
+  camera = overview(scene.crossing, frame, Vector { x: 1800.0, y: 1200.0 })
   expect scene.crossing.steps.size == 96
   for step in scene.crossing.steps {
     point = camera.to_screen(step.place)
@@ -585,13 +592,7 @@ test "the card, the sound button and a tall constellation with a long name keep 
     window = Vector { x: F64(width), y: F64(height) }
     button = frame_of(tab, ".sound")
     expect not card.overlaps(tab.bounding_box(css(".sound")))
-    scene.aim_camera(
-      60.0,
-      window,
-      false,
-      card: Vector { x: card.x, y: card.y },
-      sound_button: button,
-    )
+    aim_camera(edit scene, 60.0, window, :finale(Vector { x: card.x, y: card.y }, button))
     for i, star in figure.stars {
       // A bright star's points reach 14 pixels from its middle.
       point = scene.camera.to_screen(star)
@@ -1381,7 +1382,7 @@ test "the saved picture has her lanterns round the lovers, and the longer captio
   expect becomes_true(1s, () => tab.downloads().size == 1)
   picture = read_png(tab.downloads()[0].body)
   frame = Frame { corner: Vector { x: 112.5, y: 112.5 }, size: Vector { x: 1575.0, y: 840.0 } }
-  camera = scene.overview(frame, Vector { x: 1800.0, y: 1200.0 })
+  camera = overview(scene.crossing, frame, Vector { x: 1800.0, y: 1200.0 })
   for lantern in scene.crossing.flock.lanterns {
     point = camera.to_screen(lantern.position + Vector { x: 12.0 })
     color = picture.color_at(point.x.to_int_clamped(0, 1799), point.y.to_int_clamped(0, 1199))
@@ -1503,7 +1504,7 @@ fn expect_hint_is_clear(tab: BrowserTab, scene: Scene) {
   has_button = scene.crossing.night.kind() == :lanterns
   covers = Covers { hint, buttons: if has_button { frame_of(tab, ".thumb") } else { none } }
   goal = scene.crossing.stars.next() else scene.crossing.night.herdsman
-  arrow = guides.arrow_to(scene.camera, goal, covers, scene.frame_of_weaver()) else return
+  arrow = guides.arrow_to(scene.camera, goal, covers, frame_of_weaver(scene)) else return
   expect arrow.y - 30.0 > hint.far_corner().y
   expect tab.color_at(css("canvas"), arrow.x, arrow.y).r > 220
 }
@@ -1534,7 +1535,7 @@ test "after she misses the seventh night's second rift, the hint covers neither 
   for (width, height) in [(568, 320), (667, 375), (844, 390)] {
     while scene.crossing.phase == :running { play_beside(tab, edit scene, edit controls, 1) }
     tab.resize(width, height)
-    scene.aim_camera(0.0, Vector { x: F64(width), y: F64(height) }, false)
+    aim_camera(edit scene, 0.0, Vector { x: F64(width), y: F64(height) }, :run(Covers {}))
     while scene.crossing.phase is :falling(_) { play_beside(tab, edit scene, edit controls, 1) }
     expect scene.crossing.weaver.heading.sin() > 0.8
     while scene.crossing.weaver.distance < 300.0 {
@@ -1585,7 +1586,7 @@ test "as she runs straight away from a star, a hint doesn't push her behind its 
   // She's where the arrow would have been.
   covers = Covers { hint: frame_of(tab, ".advice") }
   usual = guides.bearing(scene.camera, scene.crossing.night.stars[0], covers)
-  expect usual is some(point) and scene.frame_of_weaver().has(point)
+  expect usual is some(point) and frame_of_weaver(scene).has(point)
 }
 
 test "the title's words keep clear of the weaver, and its buttons are in the window" {
@@ -1607,7 +1608,7 @@ test "the title's words keep clear of the weaver, and its buttons are in the win
   var scene = Scene(nights.numbered(2), window), pilot = Pilot()
   for _ in 0..19 {
     for _ in 0..scene.pass(0.2) { _ = scene.tick(pilot.decide(scene.crossing)) }
-    scene.aim_camera(0.2, window, true, room: frame_of(tab, ".room"))
+    aim_camera(edit scene, 0.2, window, :title(frame_of(tab, ".room")))
   }
 
   expect color_of(tab, scene, scene.figure.feet - Vector { y: 22.0 }).r > 200
@@ -1707,7 +1708,7 @@ test "the weaver behind the title meets him and starts again, with no card and n
       }
     }
 
-    scene.aim_camera(0.2, screen_size, true, room: frame_of(tab, ".room"))
+    aim_camera(edit scene, 0.2, screen_size, :title(frame_of(tab, ".room")))
     expect not tab.is_visible(css(".panel"))
     if scene.time > 0.5 and scene.crossing.phase is :waiting | :running {
       expect color_of(tab, scene, scene.figure.feet.blend(scene.figure.waist(), 0.5)).r > 200

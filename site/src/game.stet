@@ -1,16 +1,16 @@
 // The state of the page, and what moves it on.
-import page
 import storage
+import ./aiming
 import ./atlas { Atlas, Entry }
-import ./camera { Frame }
 import ./controls { Controls, Pointer }
+import ./layout { Layout }
+import ./measure { window_size }
 import ./melody
 import ./night { Kind }
 import ./nights
 import ./pilot { Pilot }
 import ./scene { Scene }
 import ./sound
-import ./vector { Vector }
 
 // The pilot runs this night behind the title.
 const title_night = 2
@@ -43,11 +43,6 @@ var pilot = Pilot()
 pub live is_under_way = @screen != :title and not @scene.crossing.is_over()
 pub live is_steering = @screen == :playing and @is_under_way
 pub live is_clear_of_menus = @screen == :playing and @scene.ending_to_show() is none
-
-pub fn window_size() -> Vector {
-  (width, height) = Window.size()
-  Vector { x: F64(max(width, 1)), y: F64(max(height, 1)) }
-}
 
 pub fn choose(kind: Kind) { @wants_lanterns.set(kind == :lanterns) }
 
@@ -108,39 +103,8 @@ pub fn advance(seconds: F64) {
   }
 }
 
-// This measures the page, so that has to be up to date.
-pub fn aim_camera(seconds: F64) {
-  @scene.aim_camera(
-    seconds,
-    window_size(),
-    @screen == :title,
-    card: card_corner(),
-    sound_button: sound_button(),
-    room: title_room(),
-    hint: box_of(".advice"),
-  )
-}
-
-fn sound_button() -> Frame? {
-  if @scene.constellation is none { none } else { box_of(".sound") }
-}
-
-fn title_room() -> Frame? {
-  if @screen == :title { box_of(".room") } else { none }
-}
-
-// The closing card's height depends on the constellation's name, the window and the browser's
-// fonts.
-fn card_corner() -> Vector? {
-  if @scene.ending_to_show() is none { return none }
-  box_of(".meeting")?.corner
-}
-
-// Where an element of the page is, if it's there.
-pub fn box_of(selector: Str) -> Frame? {
-  box = try page.rect(selector)
-  if box.height == 0.0 { return none }
-  Frame { corner: Vector { x: box.x, y: box.y }, size: Vector { x: box.width, y: box.height } }
+pub fn aim_camera(seconds: F64, layout: Layout) {
+  aiming.aim_camera(edit @scene, seconds, window_size(), layout)
 }
 
 fn tick() {

@@ -1,5 +1,6 @@
 // A picture of the constellation, to keep or to send to someone.
 import browser
+import ./aiming { overview }
 import ./camera { Frame }
 import ./draw/ink { Pen, gold, silver }
 import ./draw/picture
@@ -22,7 +23,7 @@ pub fn save(scene: Scene) {
   pen.scale(sharpness, sharpness)
 
   frame = Frame { corner: Vector {}, size: size - Vector { y: caption_height } }.inset(75.0)
-  picture.draw(pen, sky.paint_river(), scene.fully_lit(), scene.overview(frame, size))
+  picture.draw(pen, sky.paint_river(), scene.fully_lit(), overview(scene.crossing, frame, size))
   write(pen, figure.name, 44, size.y - 70.0, gold.css())
   write(
     pen,

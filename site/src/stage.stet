@@ -5,7 +5,8 @@ import ./draw/ink { Pen }
 import ./draw/picture
 import ./draw/sky
 import ./game
-import ./layout { Covers }
+import ./layout { Layout }
+import ./measure
 import ./vector { Vector }
 
 // A slow device may drop frames without slowing the game, up to this gap.
@@ -44,25 +45,25 @@ fn animate(canvas: HTMLCanvasElement) {
 
     // She and the arrows have to be clear of a hint in the very frame that brings it up.
     await next_draw()
-    game.aim_camera(seconds)
+    layout = measure_layout()
+    game.aim_camera(seconds, layout)
     fit_to_window(canvas, pen)
     picture.draw(pen, river, game.scene, game.scene.camera)
-    if game.is_under_way { picture.draw_directions(pen, game.scene, covers()) }
+    if game.is_under_way and layout is :run(covers) {
+      picture.draw_directions(pen, game.scene, covers)
+    }
   }
 }
 
-fn covers() -> Covers {
-  Covers {
-    gauges: game.box_of(".gauges dl"),
-    hint: game.box_of(".advice"),
-    buttons: game.box_of(".thumb"),
-  }
+fn measure_layout() -> Layout {
+  if game.screen == :title { return measure.title() }
+  if game.scene.constellation is none { measure.run() } else { measure.finale() }
 }
 
 // Past two device pixels for each CSS pixel, a sharper picture isn't worth the time that it takes.
 fn fit_to_window(canvas: HTMLCanvasElement, pen: Pen) {
   ratio = min(window.device_pixel_ratio, 2.0)
-  size = game.window_size() * ratio
+  size = measure.window_size() * ratio
   if F64(canvas.width) != size.x.round() { canvas.width = size.x.round() }
   if F64(canvas.height) != size.y.round() { canvas.height = size.y.round() }
   pen.set_transform(ratio, 0, 0, ratio, 0, 0)

@@ -1,5 +1,6 @@
 // One frame, from the back to the front.
 import browser
+import ../aiming
 import ../camera { Camera }
 import ../layout { Covers }
 import ../scene { Scene }
@@ -57,7 +58,7 @@ pub fn draw(pen: Pen, river: HTMLCanvasElement, scene: Scene, camera: Camera) {
 
 pub fn draw_directions(pen: Pen, scene: Scene, covers: Covers) {
   map.draw(pen, scene.crossing, scene.camera.screen)
-  guides.draw_bearings(pen, scene.crossing, scene.camera, covers, scene.frame_of_weaver())
+  guides.draw_bearings(pen, scene.crossing, scene.camera, covers, aiming.frame_of_weaver(scene))
 }
 
 // All of this clears away when the lovers meet.

@@ -1,5 +1,9 @@
+import ./crossing { Intent }
+import ./layout { Covers }
+import ./night { Night }
 import ./nights
 import ./pilot { Pilot }
+import ./ticks
 
 fn at_the_meeting(number: nights.Number, screen: Vector) -> Scene {
   var scene = Scene(nights.numbered(number), screen), pilot = Pilot()
@@ -16,7 +20,7 @@ test "six seconds after any night's meeting, every star is lit and on the screen
       var scene = at_the_meeting(number, screen)
       for _ in 0..360 {
         _ = scene.tick(Intent {})
-        scene.aim_camera(ticks.length, screen, false)
+        aim_camera(edit scene, ticks.length, screen, :finale(none, none))
       }
 
       figure = scene.constellation else panic("she didn't get across")
@@ -58,7 +62,7 @@ test "however tall the card is, every star settles on the screen, clear of it an
     size: Vector { x: 44.0, y: 44.0 },
   }
 
-  scene.aim_camera(60.0, screen, false, card: card, sound_button: button)
+  aim_camera(edit scene, 60.0, screen, :finale(card, button))
   for step in scene.crossing.steps {
     point = scene.camera.to_screen(step.place)
     expect 0.0 < point.x < screen.x and 0.0 < point.y < screen.y
@@ -80,7 +84,7 @@ test "behind the title, she and her ribbons never leave the room that its words 
   while scene.ending_to_show() is none {
     _ = scene.tick(pilot.decide(scene.crossing))
     _ = scene.pass(ticks.length)
-    scene.aim_camera(ticks.length, window, true, room: room)
+    aim_camera(edit scene, ticks.length, window, :title(room))
     body = [scene.figure.feet, scene.figure.feet - Vector { y: 90.0 }]
     for place in scene.figure.ribbons.flat_map(ribbon => ribbon) + body {
       point = scene.camera.to_screen(place)
@@ -115,7 +119,8 @@ test "however she waits, runs or leaps, she's on the screen and below any hint, 
         _ = scene.tick(Intent { turn: F64(move.turn) / 128.0, leaps: move.leaps and frame == 0 })
       }
 
-      scene.aim_camera(0.04, screen, false, hint: if move.has_hint { hint } else { none })
+      covers = if move.has_hint { Covers { hint } } else { Covers {} }
+      aim_camera(edit scene, 0.04, screen, :run(covers))
       if not move.has_hint or scene.crossing.phase is not :waiting | :running { continue }
 
       // She's drawn ahead of her last tick, and her hair is up to 91 units above her feet.
@@ -133,8 +138,8 @@ test "a hint that she's already below leaves the view as it is" {
   for _ in 0..360 {
     _ = hinted.tick(Intent {})
     _ = bare.tick(Intent {})
-    hinted.aim_camera(ticks.length, screen, false, hint: hint)
-    bare.aim_camera(ticks.length, screen, false)
+    aim_camera(edit hinted, ticks.length, screen, :run(Covers { hint }))
+    aim_camera(edit bare, ticks.length, screen, :run(Covers {}))
     expect hinted.camera.center.distance_to(bare.camera.center) < 1e-6
     expect hinted.camera.zoom == bare.camera.zoom
   }
