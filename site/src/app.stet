@@ -1,20 +1,20 @@
 // A game in which the weaver crosses the sky on a bridge of forty magpies.
-import ./controls
 import ./game
 import ./gauges { Gauges }
+import ./input/keys
+import ./input/presses { count_fingers, pointer_of }
 import ./menus
 import ./sound { SoundButton }
-import ./stage { Stage, pointer_of }
+import ./stage { Stage }
 import ./title { Title }
-import ./touch
 
 view Page() {
   <main
     class="dark"
-    on.keydown={press(event)}
-    on.keyup={game.release_key(event.code)}
+    on.keydown={keys.press(event)}
+    on.keyup={keys.release(event)}
     on.pointermove={game.notice(pointer_of(event))}
-    on.touchstart={touch.count_fingers(event.handle)}
+    on.touchstart={count_fingers(event.handle)}
   >
     <Stage/>
     if game.is_under_way { <Gauges crossing={game.scene.crossing}/> }
@@ -29,21 +29,4 @@ view Page() {
     // Nothing behind the pause can be pressed, so it has a sound button of its own.
     if game.screen != :paused { <SoundButton/> }
   </main>
-}
-
-fn press(event: KeyEvent) {
-  menus.ignore_if_held(event)
-
-  // Space is for leaping, even if it comes too late, and not for a button that has the focus.
-  if event.key == " " and game.is_clear_of_menus { event.prevent_default() }
-  if not game.is_steering or menus.is_shortcut(event) { return }
-  match event.code {
-    "Space" => if not event.repeat { game.leap() }
-    "KeyX" => if not event.repeat { game.let_go_of_lantern() }
-    "Escape" | "KeyP" => if not event.repeat { game.pause() }
-    code if controls.direction_of(code) is not none => game.hold_key(code)
-    else => return
-  }
-
-  event.prevent_default()
 }

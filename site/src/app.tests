@@ -3,9 +3,9 @@ import test_tabs {
 }
 import ./aiming { aim_camera, frame_of_weaver, overview }
 import ./camera { Frame }
-import ./controls { Controls, Pointer }
 import ./crossing { Intent }
 import ./draw/guides
+import ./input/controls { Controls, Pointer }
 import ./layout { Covers, Layout }
 import ./magpie { Magpie }
 import ./night { Kind }

@@ -2,7 +2,7 @@
 import storage
 import ./aiming
 import ./atlas { Atlas, Entry }
-import ./controls { Controls, Pointer }
+import ./input/controls { Controls, Pointer }
 import ./layout { Layout }
 import ./measure { window_size }
 import ./melody

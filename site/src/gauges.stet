@@ -2,9 +2,9 @@
 import icons { Icon }
 import ./crossing { Crossing, threads_at_start }
 import ./game
+import ./input/presses { Button, LeapButton, LetGoButton, ThumbButtons }
 import ./magpie { Magpie }
 import ./ticks
-import ./touch { Button }
 
 const hint_seconds = 4.0
 const tired_strength = 0.4
@@ -52,25 +52,12 @@ pub view Gauges(crossing: Crossing) {
     <p class="advice" role="status">{advice(crossing)}</p>
   </div>
   <Roll birds={crossing.flock.birds} strength={crossing.flock.strength()}/>
-
-  // These count a finger as it lands. Its click could fall on a pause that has come up since.
-  <div class="thumb" on.touchend={event.prevent_default()}>
-    if has_lanterns { <LetGoButton is_idle={not crossing.can_let_go()}/> }
-    <button class="leap for-touch" on.pointerdown={game.leap()}>"Leap"</button>
-  </div>
-}
-
-// A second finger makes no click, so a press counts as it lands. A click that has no count came
-// from the keyboard or a screen reader, with no press before it.
-view LetGoButton(is_idle: Bool) {
-  <button
-    class="let-go"
-    class.idle={is_idle}
-    on.pointerdown={if event.button == 0 { game.let_go_of_lantern() }}
-    on.click={if event.click_count == 0 { game.let_go_of_lantern() }}
-  >
-    "Let go"
-  </button>
+  <ThumbButtons>
+    if has_lanterns {
+      <LetGoButton is_idle={not crossing.can_let_go()} on.press={game.let_go_of_lantern()}/>
+    }
+    <LeapButton on.press={game.leap()}/>
+  </ThumbButtons>
 }
 
 // A mark for each bird, whose height is its strength and whose color is its job.

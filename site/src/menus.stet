@@ -4,11 +4,12 @@ import ./constellation { Constellation }
 import ./crossing { Crossing, Ending }
 import ./game
 import ./gauges { Legend }
+import ./input/keys
+import ./input/presses { Button }
 import ./keepsake
 import ./night { Kind }
 import ./nights
 import ./sound { SoundButton }
-import ./touch { Button }
 
 pub view HowToPlay() {
   <p class="how for-mouse">
@@ -24,29 +25,12 @@ pub view AboutLanterns() {
   </p>
 }
 
-// A key that's still down from the last screen mustn't press a button on this one, or close it.
-pub fn ignore_if_held(event: KeyEvent) {
-  if event.repeat and event.key is " " | "Enter" | "Escape" { event.prevent_default() }
-}
-
-// A key that's pressed with one of these is meant for the browser.
-pub fn is_shortcut(event: KeyEvent) -> Bool { event.ctrl or event.meta or event.alt }
-
-// No keydown leaves the dialog, which closes for Escape by itself.
-fn press_in_pause(event: KeyEvent) {
-  ignore_if_held(event)
-  if event.code == "KeyP" and not event.repeat and not is_shortcut(event) {
-    event.prevent_default()
-    game.resume()
-  }
-}
-
 pub view Pause() {
   <dialog.Dialog
     class="panel"
     aria-label="Paused"
     on.close={game.resume()}
-    on.keydown={press_in_pause(event)}
+    on.keydown={keys.press_in_pause(event)}
   >
     <h2>"The sky holds its breath"</h2>
     <p>

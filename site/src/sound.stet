@@ -2,8 +2,8 @@
 import browser
 import icons { Icon }
 import storage
+import ./input/presses { Button }
 import ./melody { Note }
-import ./touch { Button }
 
 const ringing_seconds = 1.6
 

@@ -1,36 +1,25 @@
 // The canvas, which fills the window, and the loop that draws on it.
 import browser
-import ./controls { Pointer }
 import ./draw/ink { Pen }
 import ./draw/picture
 import ./draw/sky
 import ./game
+import ./input/presses { Sky }
 import ./layout { Layout }
 import ./measure
-import ./vector { Vector }
 
 // A slow device may drop frames without slowing the game, up to this gap.
 const longest_frame_ms = 250.0
 
-// A finger on the sky makes no click, which could fall on a pause or a card that has come up since.
 pub view Stage() {
-  <canvas
+  <Sky
     role="img"
     aria-label="The night sky, where the weaver runs on a bridge of magpies"
     on.mount={await animate(element)}
-    on.pointerdown={if event.button == 0 { game.press(pointer_of(event)) }}
-    on.pointermove={game.follow(pointer_of(event))}
-    on.pointerup={game.lift(pointer_of(event))}
-    on.pointercancel={game.lift(pointer_of(event))}
-    on.touchend={event.prevent_default()}
-  ></canvas>
-}
-
-pub fn pointer_of(event: PointerEvent) -> Pointer {
-  Pointer {
-    point: Vector { x: event.x, y: event.y },
-    finger: if event.touch { event.id } else { none },
-  }
+    on.press={game.press(value)}
+    on.move={game.follow(value)}
+    on.lift={game.lift(value)}
+  />
 }
 
 fn animate(canvas: HTMLCanvasElement) {

@@ -1,11 +1,11 @@
 // The first screen, with a tile for each night.
 import ./atlas { Entry, Stroke }
 import ./game
+import ./input/presses { Button }
 import ./menus { AboutLanterns, HowToPlay }
 import ./night { Kind }
 import ./nights
 import ./ticks
-import ./touch { Button }
 
 pub view Title() {
   next = game.chosen_atlas.next_night()

@@ -1,9 +1,9 @@
 // Turns keys and a pointer into what the weaver does.
-import ./camera { Camera }
-import ./crossing { Intent }
-import ./ticks
-import ./vector { Vector, turn_between }
-import ./weaver { Weaver }
+import ../camera { Camera }
+import ../crossing { Intent }
+import ../ticks
+import ../vector { Vector, turn_between }
+import ../weaver { Weaver }
 
 // A leap that's asked for just before she lands is kept for this long.
 const leap_memory_ticks = 9
