@@ -26,9 +26,12 @@ pub table direction_of(code: Str) -> Vector? {
 // A mouse has no `finger`.
 pub data Pointer { point: Vector, finger: Int? = none }
 
+// Which pointer steers her while no key is held. A mouse steers from where it last was on the sky.
+type Steerer = nobody | mouse(Vector) | first_finger
+
 pub type Controls {
   keys: Set<Text> = Set(),
-  pointer: Pointer? = none,
+  steerer: Steerer = :nobody,
   // Where the mouse was last seen, even if that was over a button or the pause.
   mouse: Vector = Vector {},
   // The fingers on the sky, in the order that they came down.
@@ -39,9 +42,17 @@ pub type Controls {
 
 pub fn Controls.new() -> Controls { Controls {} }
 
+fn Controls.pointer(self) -> Pointer? {
+  match @steerer {
+    :nobody => none
+    :mouse(point) => Pointer { point }
+    :first_finger => @fingers.first()
+  }
+}
+
 pub fn Controls.hold_key(edit self, code: Str) {
   @keys.add(code)
-  @pointer = none
+  @steerer = :nobody
 }
 
 pub fn Controls.release_key(edit self, code: Str) { @keys.swap_remove(code) }
@@ -57,9 +68,10 @@ pub fn Controls.press(edit self, pointer: Pointer) {
 
 pub fn Controls.follow(edit self, pointer: Pointer) {
   @notice(pointer)
-  rank = @rank_of(pointer)
-  if rank is some(i) { @fingers[i] = pointer }
-  if pointer.finger is none or rank == 0 { @pointer = pointer }
+  if pointer.finger is none { @steerer = :mouse(pointer.point) }
+  rank = @rank_of(pointer) else return
+  @fingers[rank] = pointer
+  if rank == 0 { @steerer = :first_finger }
 }
 
 pub fn Controls.notice(edit self, pointer: Pointer) {
@@ -69,16 +81,16 @@ pub fn Controls.notice(edit self, pointer: Pointer) {
 pub fn Controls.lift(edit self, pointer: Pointer) {
   // If the first finger lifts, the second takes over, and that's no leap.
   claim if old @fingers.first() is some(first) and first.finger == pointer.finger {
-    identical(@pointer, old @fingers.get(1))
+    identical(@pointer(), old @fingers.get(1))
   } else {
-    identical(@pointer, old @pointer)
+    identical(@pointer(), old @pointer())
   }
 
   claim @leap_ticks == old @leap_ticks
 
   rank = @rank_of(pointer) else return
   _ = @fingers.remove(rank)
-  if rank == 0 { @pointer = @fingers.first() }
+  if rank == 0 { @steerer = :first_finger }
 }
 
 fn Controls.rank_of(self, pointer: Pointer) -> Int? {
@@ -89,22 +101,20 @@ fn Controls.rank_of(self, pointer: Pointer) -> Int? {
 // A mouse that's steering keeps her curve, since a break in it could fool the birds.
 pub fn Controls.pause(edit self) {
   claim @keys.is_empty() and @fingers.is_empty() and @leap_ticks == 0
-  claim if old @is_mouse_steering() { @is_mouse_steering() } else { @pointer is none }
+  claim if old @is_mouse_steering() { @is_mouse_steering() } else { @pointer() is none }
 
   self = if @is_mouse_steering() {
-    Controls { pointer: @pointer, mouse: @mouse, turn: @turn }
+    Controls { steerer: @steerer, mouse: @mouse, turn: @turn }
   } else {
     Controls {}
   }
 }
 
 pub fn Controls.resume(edit self) {
-  if @is_mouse_steering() { @pointer = Pointer { point: @mouse } }
+  if @is_mouse_steering() { @steerer = :mouse(@mouse) }
 }
 
-fn Controls.is_mouse_steering(self) -> Bool {
-  @keys.is_empty() and @pointer is some(pointer) and pointer.finger is none
-}
+fn Controls.is_mouse_steering(self) -> Bool { @keys.is_empty() and @steerer is :mouse(_) }
 
 // One tick. A key is all or nothing, so its turn builds up slowly, and a tap makes a gentle curve.
 pub fn Controls.intent(edit self, weaver: Weaver, camera: Camera) -> Intent {
@@ -120,7 +130,7 @@ pub fn Controls.intent(edit self, weaver: Weaver, camera: Camera) -> Intent {
 }
 
 fn Controls.turn_to_pointer(self, weaver: Weaver, camera: Camera) -> F64 {
-  point = @pointer?.point else return 0.0
+  point = @pointer()?.point else return 0.0
   way = point - camera.to_screen(weaver.position)
   if way.length() < dead_zone { return 0.0 }
   (turn_between(weaver.heading, way.angle()) * 0.7).clamp(-1.0, 1.0)

@@ -99,7 +99,7 @@ test "whatever the fingers do, the one that has been on the sky longest steers, 
     }
 
     oldest = down.values().filter(it => it.0 > last_pause).min_by(it => it.0)
-    expect controls.pointer?.point == oldest.map(it => it.1)
+    expect controls.pointer()?.point == oldest.map(it => it.1)
     expect (controls.leap_ticks > 0) == leaps
     _ = turn_after(edit controls, leap_memory_ticks)
   }
