@@ -96,16 +96,7 @@ test "behind the title, she and her ribbons never leave the room that its words 
 
 data Move { turn: i8, leaps: Bool, has_hint: Bool, frames: u8 }
 
-test "however she waits, runs or leaps, she's on the screen and below any hint, in any window" (
-  extra_width: u8,
-  extra_height: u8,
-  is_wide: Bool,
-  hint_height: u8,
-  way: u8,
-  moves: [Move; 8],
-) {
-  least = if is_wide { Vector { x: 568.0, y: 320.0 } } else { Vector { x: 320.0, y: 568.0 } }
-  screen = least + Vector { x: F64(extra_width), y: F64(extra_height) } * 7.0
+fn expect_below_hint(screen: Vector, hint_height: u8, way: u8, moves: [Move]) {
   hint = Frame {
     corner: Vector { x: 16.0, y: 60.0 },
     size: Vector { x: screen.x - 32.0, y: 25.0 + F64(hint_height) / 2.0 },
@@ -123,12 +114,40 @@ test "however she waits, runs or leaps, she's on the screen and below any hint, 
       aim_camera(edit scene, 0.04, screen, :run(covers))
       if not move.has_hint or scene.crossing.phase is not :waiting | :running { continue }
 
-      // She's drawn ahead of her last tick, and her hair is up to 91 units above her feet.
+      // She's drawn ahead of her last tick, and her hair is up to 91 units above her feet. Just
+      // after a fall she still leans back, which lowers its loops from their 82.5.
+      hair = 91.0 - 82.5 * (1.0 - min(scene.figure.lean, 0.0).cos())
       feet = scene.figure.feet + scene.figure.velocity * scene.lead
-      expect scene.camera.to_screen(feet - Vector { y: 91.0 }).y > hint.far_corner().y
+      expect scene.camera.to_screen(feet - Vector { y: hair }).y > hint.far_corner().y
       expect scene.camera.shows(feet, 0.0)
     }
   }
+}
+
+test "however she waits, runs or leaps, she's on the screen and below any hint, in any window" (
+  extra_width: u8,
+  extra_height: u8,
+  is_wide: Bool,
+  hint_height: u8,
+  way: u8,
+  moves: [Move; 8],
+) {
+  least = if is_wide { Vector { x: 568.0, y: 320.0 } } else { Vector { x: 320.0, y: 568.0 } }
+  screen = least + Vector { x: F64(extra_width), y: F64(extra_height) } * 7.0
+  expect_below_hint(screen, hint_height, way, moves)
+}
+
+test "she's below a hint as the thread sets her down, while she still leans back" {
+  moves = [(0, false, 81), (73, false, 132), (-93, false, 78), (0, true, 111)].map(
+    ((turn, has_hint, frames)) => Move {
+      turn: i8(turn),
+      leaps: false,
+      has_hint,
+      frames: u8(frames),
+    }
+  )
+
+  expect_below_hint(Vector { x: 960.0, y: 404.0 }, 0, 26, moves)
 }
 
 test "a hint that she's already below leaves the view as it is" {
