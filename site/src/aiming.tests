@@ -1,15 +1,10 @@
 import ./crossing { Intent }
+import ./fixtures { AnyWindow, piloted }
 import ./layout { Covers }
 import ./night { Night }
 import ./nights
 import ./pilot { Pilot }
 import ./ticks
-
-fn at_the_meeting(number: nights.Number, screen: Vector) -> Scene {
-  var scene = Scene(nights.numbered(number), screen), pilot = Pilot()
-  while not scene.crossing.is_over() { _ = scene.tick(pilot.decide(scene.crossing)) }
-  scene
-}
 
 test "six seconds after any night's meeting, every star is lit and on the screen, clear of the card" {
   // Each is a screen, and the far corner of the part that the card leaves free.
@@ -17,7 +12,7 @@ test "six seconds after any night's meeting, every star is lit and on the screen
   tall = (Vector { x: 390.0, y: 800.0 }, Vector { x: 390.0, y: 470.0 })
   for number in 1..=nights.count {
     for (screen, corner) in [wide, tall] {
-      var scene = at_the_meeting(number, screen)
+      var scene = piloted(number, screen: screen)
       for _ in 0..360 {
         _ = scene.tick(Intent {})
         aim_camera(edit scene, ticks.length, screen, :finale(none, none))
@@ -33,20 +28,12 @@ test "six seconds after any night's meeting, every star is lit and on the screen
   }
 }
 
-test "a picture that's saved before the stars have lit has them all lit" {
-  scene = at_the_meeting(1, Vector { x: 800.0, y: 600.0 })
-  expect scene.share_lit() == 0.0 and scene.fully_lit().share_lit() == 1.0
-}
-
 test "however tall the card is, every star settles on the screen, clear of it and the sound button" (
-  extra_width: u8,
-  extra_height: u8,
+  window: AnyWindow,
   extra_card: u8,
-  is_wide: Bool,
   night: nights.Number,
 ) {
-  least = if is_wide { Vector { x: 568.0, y: 320.0 } } else { Vector { x: 320.0, y: 568.0 } }
-  screen = least + Vector { x: F64(extra_width), y: F64(extra_height) } * 7.0
+  screen = window.size()
 
   // The card is placed as style.css places it.
   card_height = min(280.0 + F64(extra_card) * 0.8, screen.y - 16.0)
@@ -56,7 +43,7 @@ test "however tall the card is, every star settles on the screen, clear of it an
     Vector { x: max(10.0, screen.x / 2.0 - 170.0), y: screen.y - card_height - 10.0 }
   }
 
-  var scene = at_the_meeting(night, screen).fully_lit()
+  var scene = piloted(night, screen: screen).fully_lit()
   button = Frame {
     corner: Vector { x: screen.x - 56.0, y: 12.0 },
     size: Vector { x: 44.0, y: 44.0 },
@@ -125,16 +112,12 @@ fn expect_below_hint(screen: Vector, hint_height: u8, way: u8, moves: [Move]) {
 }
 
 test "however she waits, runs or leaps, she's on the screen and below any hint, in any window" (
-  extra_width: u8,
-  extra_height: u8,
-  is_wide: Bool,
+  window: AnyWindow,
   hint_height: u8,
   way: u8,
   moves: [Move; 8],
 ) {
-  least = if is_wide { Vector { x: 568.0, y: 320.0 } } else { Vector { x: 320.0, y: 568.0 } }
-  screen = least + Vector { x: F64(extra_width), y: F64(extra_height) } * 7.0
-  expect_below_hint(screen, hint_height, way, moves)
+  expect_below_hint(window.size(), hint_height, way, moves)
 }
 
 test "she's below a hint as the thread sets her down, while she still leans back" {

@@ -1,3 +1,4 @@
+import ./fixtures { holder }
 import ./vector { Vector }
 
 const clear_night = Night { title: "", herdsman: Vector {}, seconds_until_dawn: 60 }
@@ -5,10 +6,6 @@ const at_start = Weaver { position: Vector {}, heading: 0.0 }
 
 fn step(number: Int, y: F64 = 0.0) -> Foothold {
   Foothold { number, place: Vector { x: F64(number) * 32.0, y } }
-}
-
-fn holder(flock: Flock, number: Int) -> Int {
-  flock.birds.find_where(bird => bird.number() == number) else panic("no bird has that foothold")
 }
 
 test "the nearest step gets the quickest bird, even when a farther step wants it too" {

@@ -1,7 +1,6 @@
 import ./crossing { Arrival, Intent }
-import ./night { Night, Storm }
-import ./nights
-import ./pilot { Pilot }
+import ./fixtures { open_sky, piloted, walled }
+import ./night { Night }
 
 fn step(x: Int, y: Int, arrival: Arrival = :stride) -> Step {
   Step { place: Vector { x: F64(x), y: F64(y) }, heading: 0.0, arrival }
@@ -33,8 +32,7 @@ test "a figure is named for its shape" {
 
 // How a run to the east is named, if she leaps so many times and then weaves from side to side.
 fn manner_of(leaps: Int = 0, weaving: F64 = 0.0, stars: List<Vector> = []) -> Text {
-  var crossing =
-    Crossing(Night { title: "", herdsman: Vector { x: 9e4 }, stars, seconds_until_dawn: 20 })
+  var crossing = Crossing(Night { ..open_sky(), stars, seconds_until_dawn: 20 })
   while not crossing.is_over() {
     turn = weaving * (F64(crossing.ticks_run) / 10.0).sin()
     _ = crossing.tick(Intent { turn, leaps: crossing.leaps() < leaps })
@@ -50,16 +48,11 @@ test "a figure is named for how she ran" {
 }
 
 test "the seventh night's stars lead her round a heart" {
-  var crossing = Crossing(nights.numbered(7)), pilot = Pilot()
-  while not crossing.is_over() { _ = crossing.tick(pilot.decide(crossing)) }
-  expect left_by(crossing).name == "The Jeweled Heart"
+  expect left_by(piloted(7).crossing).name == "The Jeweled Heart"
 }
 
 test "the footholds from before a fall become stars too" {
-  (top, bottom) = (Vector { x: 700.0, y: -900.0 }, Vector { x: 700.0, y: 900.0 })
-  rift = Storm { shape: :rift, from: top, to: bottom, radius: 55.0 }
-  herdsman = Vector { x: 1030.0 }
-  var crossing = Crossing(Night { title: "", herdsman, storms: [rift], seconds_until_dawn: 60 })
+  var crossing = Crossing(Night { ..walled(700.0, 55.0), herdsman: Vector { x: 1030.0 } })
 
   // She runs into the rift, and leaps it on her second try.
   while not crossing.is_over() {

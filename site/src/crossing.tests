@@ -1,23 +1,12 @@
+import ./fixtures { falls, holder, open_sky, run_to, three_in_a_row, walled }
 import ./night { Storm }
 import ./nights
-
-fn open_sky() -> Night {
-  Night { title: "Open sky", herdsman: Vector { x: 90_000.0 }, seconds_until_dawn: 600 }
-}
-
-// A wall of storm across her way, from x - radius to x + radius.
-fn walled(x: F64, radius: F64) -> Night {
-  wall = Storm { shape: :rift, from: Vector { x, y: -900.0 }, to: Vector { x, y: 900.0 }, radius }
-  Night { ..open_sky(), storms: [wall], herdsman: Vector { x: 1500.0 } }
-}
 
 fn play(edit crossing: Crossing, seconds: F64, intent: Intent = Intent {}) -> List<Event> {
   var events = List<Event>()
   for _ in 0..ticks.covering(seconds) { events.append(crossing.tick(intent)) }
   events
 }
-
-fn falls(events: [Event]) -> Int { events.count(event => event == :fell) }
 
 test "the clock waits for the bridge, and a straight run then steps on a bird at every stride" {
   var crossing = Crossing(Night { ..open_sky(), herdsman: Vector { x: 1030.0 } })
@@ -323,15 +312,6 @@ test "however she runs, no leap is longer or quicker than her last bird allows" 
   }
 }
 
-fn three_in_a_row(birds_to_a_lantern: Size? = 10) -> Crossing {
-  stars = [400.0, 800.0, 1200.0].map(x => Vector { x })
-  Crossing(Night { ..open_sky(), herdsman: Vector { x: 4800.0 }, stars, birds_to_a_lantern })
-}
-
-fn run_to(edit crossing: Crossing, x: F64) {
-  while crossing.weaver.position.x < x { expect falls(crossing.tick(Intent {})) == 0 }
-}
-
 fn steps_with_birds(crossing: Crossing) -> List<Int> {
   crossing.flock.birds
     .filter_map(bird => bird.number())
@@ -340,8 +320,8 @@ fn steps_with_birds(crossing: Crossing) -> List<Int> {
     .sorted()
 }
 
-test "three lanterns of ten leave six or seven steps until birds trade, and take 28.4 s, not 26.3" {
-  var crossing = three_in_a_row(), deepest = 0.0
+test "three lanterns of ten leave six or seven steps until birds trade, and slow a 26.3 s run to 28.4" {
+  var crossing = Crossing(three_in_a_row()), deepest = 0.0
   run_to(edit crossing, 1600.0)
   while not crossing.is_over() {
     // Birds trade from 3,742 units on. Those don't linger behind her, so all ten can be ahead.
@@ -357,7 +337,7 @@ test "three lanterns of ten leave six or seven steps until birds trade, and take
   expect crossing.seconds_run().round_to(1) == 28.4 and deepest.is_near(34.0, 1e-9)
   expect crossing.birds_fooled == 0
 
-  var plain = three_in_a_row(birds_to_a_lantern: none)
+  var plain = Crossing(three_in_a_row(birds_to_a_lantern: none))
   while not plain.is_over() {
     _ = plain.tick(Intent {})
     plain.let_go_of_lantern()
@@ -382,7 +362,7 @@ test "her third lantern takes every bird behind her and the furthest ahead, and 
 }
 
 test "letting go puts the stars back, newest first, and the bridge grows back" {
-  var crossing = three_in_a_row()
+  var crossing = Crossing(three_in_a_row())
   run_to(edit crossing, 2400.0)
   for sky in [[1200.0][..], [800.0, 1200.0][..], [400.0, 800.0, 1200.0][..]] {
     crossing.let_go_of_lantern()
@@ -427,7 +407,7 @@ test "she runs on through a star that she let go, and it gives no strength when 
 }
 
 test "she can let go in a leap, and not once the night is over" {
-  var crossing = three_in_a_row()
+  var crossing = Crossing(three_in_a_row())
   run_to(edit crossing, 1300.0)
   _ = play(edit crossing, 0.2, intent: Intent { leaps: true })
   crossing.let_go_of_lantern()
@@ -499,7 +479,7 @@ test "a star that she fell just outside of is gathered as she sets off, and one 
 }
 
 test "lanterns and their bearers keep up with her, and then circle the lovers" {
-  var crossing = three_in_a_row(), ticks_to_join = List.filled(40, 0)
+  var crossing = Crossing(three_in_a_row()), ticks_to_join = List.filled(40, 0)
   run_to(edit crossing, 1800.0)
   while not crossing.is_over() {
     _ = crossing.tick(Intent {})
@@ -553,10 +533,6 @@ fn birds_where(crossing: Crossing, is_wanted: fn(Magpie) -> Bool) -> List<Int> {
   List.filled_by(40, id => id).filter(id => is_wanted(crossing.flock.birds[id]))
 }
 
-fn holder(crossing: Crossing, number: Int) -> Int {
-  birds_where(crossing, bird => bird.number() == number)[0]
-}
-
 // She has just passed step 30, and has two lanterns of four whose bearers all have this strength.
 fn with_two_lanterns(strength: F64, night: Night = open_sky()) -> Crossing {
   stars = [Vector { x: 300.0 }, Vector { x: 600.0 }]
@@ -587,7 +563,7 @@ test "a free bird with 5% relieves the strongest bearer, as she runs or leaps, a
 
 test "a spent bird behind her trades at once, and one ahead as soon as she has stepped off it" {
   var crossing = with_two_lanterns(0.8)
-  (behind, ahead) = (holder(crossing, 28), holder(crossing, 35))
+  (behind, ahead) = (holder(crossing.flock, 28), holder(crossing.flock, 35))
   for id in [behind, ahead] { set_strength(edit crossing, id, 0.05) }
   _ = crossing.tick(Intent {})
   expect crossing.flock.birds[behind].is_bearer() and not crossing.flock.has_foothold(28)

@@ -1,20 +1,6 @@
 import ./crossing { Intent }
-import ./night { Night, Storm }
-import ./vector { Vector }
-
-fn straight_sky(birds_to_a_lantern: Size?) -> Night {
-  Night {
-    title: "Three in a row",
-    herdsman: Vector { x: 4800.0 },
-    stars: [400.0, 800.0, 1200.0].map(x => Vector { x }),
-    seconds_until_dawn: 600,
-    birds_to_a_lantern,
-  }
-}
-
-fn run_to(edit crossing: Crossing, distance: F64) {
-  while crossing.weaver.distance < distance { expect not crossing.tick(Intent {}).has(:fell) }
-}
+import ./fixtures { run_to, three_in_a_row, wall }
+import ./night { Night }
 
 test "fresh bearers don't count toward the flock's strength, or hold back the hint that it's sagging" {
   (distance, percent, hint) = each(
@@ -23,7 +9,7 @@ test "fresh bearers don't count toward the flock's strength, or hold back the hi
     (3100.0, 39.0, "The flock is sagging. Hold a steady line."),
   )
 
-  var crossing = Crossing(straight_sky(10))
+  var crossing = Crossing(three_in_a_row())
   run_to(edit crossing, distance)
   expect (crossing.flock.strength() * 100.0).round() == percent and advice(crossing) == hint
   expect crossing.flock.birds.all(bird => bird.strength >= 0.1)
@@ -43,7 +29,7 @@ fn run_until_fall(edit crossing: Crossing, turns_from: F64? = none) -> Int {
 }
 
 test "a fall while steps wait is put down to too few birds, though it frees a lantern's bearers" {
-  var crossing = Crossing(straight_sky(12))
+  var crossing = Crossing(three_in_a_row(birds_to_a_lantern: 12))
   expect run_until_fall(edit crossing) > 0 and crossing.weaver.distance.round() == 1286.0
   expect crossing.stars_held() == 2 and crossing.waiting_steps().is_empty()
   while crossing.phase != :running or crossing.weaver.distance < 300.0 {
@@ -56,17 +42,15 @@ test "a fall while steps wait is put down to too few birds, though it frees a la
   expect advice(crossing) == ""
 }
 
-test "a fall with no step waiting is still too sudden, with a lantern or without" {
-  var crossing = Crossing(straight_sky(each(some(10), none)))
+test "a fall with no step waiting is too sudden, with a lantern or without" {
+  var crossing = Crossing(three_in_a_row(birds_to_a_lantern: each(some(10), none)))
   expect run_until_fall(edit crossing, turns_from: 500.0) == 0
   expect crossing.weaver.distance.is_near(697.0, 1.0)
   expect advice(crossing) == "Too sudden! The birds guessed wrong."
 }
 
 test "a fall at a storm is put down to the storm, even while steps wait" {
-  (from, to) = (Vector { x: 1800.0, y: -900.0 }, Vector { x: 1800.0, y: 900.0 })
-  rift = Storm { shape: :rift, from, to, radius: 55.0 }
-  var crossing = Crossing(Night { ..straight_sky(10), storms: [rift] })
+  var crossing = Crossing(Night { ..three_in_a_row(), storms: [wall(1800.0, 55.0)] })
   expect run_until_fall(edit crossing) > 0
   expect advice(crossing) == "No bird will hold still there. Leap the gap, or go round."
 }

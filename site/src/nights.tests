@@ -1,15 +1,9 @@
 import ./crossing { Crossing }
-import ./pilot { Pilot }
-
-fn piloted(number: Number, kind: Kind = :plain) -> Crossing {
-  var crossing = Crossing(numbered(number, kind: kind)), pilot = Pilot()
-  while not crossing.is_over() { _ = crossing.tick(pilot.decide(crossing)) }
-  crossing
-}
+import ./fixtures { piloted, usual_window, watch_pilot }
 
 test "every night can be crossed with all of its stars, no fall, and time for a mistake" {
   for number in 1..=count {
-    crossing = piloted(number)
+    crossing = piloted(number).crossing
     expect crossing.phase == :over(:met)
       and crossing.stars.in_sky().is_empty()
       and crossing.threads == 3
@@ -26,8 +20,8 @@ test "no bank or star is in a storm" {
   }
 }
 
-// These figures were taken before there were lanterns.
-test "plain crossings play as they always have, to the tick" {
+// Any change to the rules of a plain crossing moves these figures.
+test "the pilot's plain crossings have just these ticks, steps, wrong guesses and strength" {
   (number, figures) = each(
     (1, (1016, 96, 0, 0.867241)),
     (2, (1550, 146, 22, 0.766445)),
@@ -38,13 +32,13 @@ test "plain crossings play as they always have, to the tick" {
     (7, (2582, 227, 60, 0.751679)),
   )
 
-  run = piloted(number)
+  run = piloted(number).crossing
   expect (run.ticks_run, run.steps.size, run.birds_fooled, run.flock.strength().round_to(6))
     == figures
 }
 
 test "every night can be crossed with all of its lanterns, no fall, and a few seconds to spare" {
-  crossing = piloted(each(1..=count), kind: :lanterns)
+  crossing = piloted(each(1..=count), kind: :lanterns).crossing
   expect crossing.phase == :over(:met) and crossing.threads == 3
   expect crossing.flock.lanterns.size == crossing.night.stars.size
   expect crossing.ticks_until_dawn() > 5 * 60
@@ -64,19 +58,21 @@ test "a lantern crossing has the same sky, with its own dawn and number of beare
 }
 
 test "the pilot crosses the first night with three lanterns in 17.1 seconds, and no bird trades" {
-  var crossing = Crossing(numbered(1, kind: :lanterns)), pilot = Pilot()
-  while not crossing.is_over() {
-    before = copy crossing.flock.birds
-    _ = crossing.tick(pilot.decide(crossing))
+  night = numbered(1, kind: :lanterns)
+  var before = Crossing(night).flock.birds
+  scene = watch_pilot(night, usual_window, now => {
     for id, bird in before {
-      if bird.is_bearer() { expect crossing.flock.birds[id].lantern == bird.lantern }
+      if bird.is_bearer() { expect now.flock.birds[id].lantern == bird.lantern }
     }
-  }
 
+    before = now.flock.birds
+  })
+
+  crossing = scene.crossing
   expect crossing.phase == :over(:met) and crossing.stars_held() == 3
   expect crossing.ticks_run == 1025
 }
 
-test "taking turns brings the seventh night's lantern crossing down from 52.7 seconds to 45.5" {
-  expect piloted(7, kind: :lanterns).seconds_run().round_to(1) == 45.5
+test "with birds taking turns, the pilot crosses the seventh night with lanterns in 45.5 seconds" {
+  expect piloted(7, kind: :lanterns).crossing.seconds_run().round_to(1) == 45.5
 }

@@ -1,3 +1,5 @@
+import ../fixtures { AnyWindow }
+
 test "a bearing points at a place that's off the screen, and not at one that's on it" {
   camera = Camera { center: Vector {}, zoom: 1.0, screen: Vector { x: 876.0, y: 584.0 } }
   expect bearing(camera, Vector { x: 300.0 }, Covers {}) is none
@@ -6,14 +8,11 @@ test "a bearing points at a place that's off the screen, and not at one that's o
 }
 
 test "whichever way it points, an arrow is on the screen, below the hint and clear of the buttons" (
-  extra_width: u8,
-  extra_height: u8,
+  window: AnyWindow,
   hint_bottom: u8,
   way: u8,
-  is_wide: Bool,
 ) {
-  least = if is_wide { Vector { x: 568.0, y: 320.0 } } else { Vector { x: 320.0, y: 568.0 } }
-  screen = least + Vector { x: F64(extra_width), y: F64(extra_height) } * 7.0
+  screen = window.size()
   hint = Frame { corner: Vector {}, size: Vector { x: screen.x, y: F64(hint_bottom) } }
   buttons = Frame {
     corner: screen - Vector { x: 104.0, y: 158.0 },
