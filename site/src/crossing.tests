@@ -262,56 +262,6 @@ test "a foothold that she steps off and back onto is recorded once" {
   expect numbers.size == footholds + 1 and crossing.steps.size == footholds
 }
 
-data Move { turn: i8, leaps: Bool, ticks: u8 }
-
-test "however she runs, birds really fly to her, and each that she stands on is recorded" (
-  moves: [Move; 6],
-) {
-  var crossing = Crossing(walled(700.0, 55.0))
-  _ = play(edit crossing, 2.0)
-  for move in moves {
-    for tick in 0..Int(move.ticks) / 2 {
-      before = copy crossing.flock
-      _ = crossing.tick(Intent { turn: F64(move.turn) / 64.0, leaps: move.leaps and tick == 0 })
-      for id, bird in crossing.flock.birds {
-        expect bird.position.distance_to(before.birds[id].position) < 30.0
-      }
-
-      if crossing.phase == :running
-          and crossing.weaver.leap is none
-          and crossing.ticks_on_air == 0 {
-        expect crossing.flock.carrier is not none
-      }
-
-      if crossing.flock.carrier is some(id) {
-        place = crossing.flock.birds[id].position
-        is_back = before.birds[id].has_carried and crossing.steps.any(step => step.place == place)
-        expect is_back or crossing.steps.last()?.place == place
-        expect crossing.flock.birds[id].position.distance_to(crossing.weaver.position) <= 27.0
-      }
-    }
-  }
-}
-
-test "however she runs, no leap is longer or quicker than her last bird allows" (moves: [Move; 6]) {
-  var crossing = Crossing(walled(704.0, 40.0)), sag = 0.0
-  _ = play(edit crossing, 4.0)
-  for move in moves {
-    for tick in 0..Int(move.ticks) / 2 {
-      before = copy crossing
-      _ = crossing.tick(Intent {
-        turn: F64(move.turn) / 256.0,
-        leaps: move.leaps and tick % 7 == 0,
-      })
-
-      if before.flock.carrier is some(id) { sag = before.flock.birds[id].sag_underfoot() }
-      leap = crossing.weaver.leap else continue
-      expect leap.to - leap.from <= 250.0 - 1.8 * sag + 1e-9
-      expect crossing.weaver.speed <= max(before.weaver.speed, 190.0 - 2.4 * sag)
-    }
-  }
-}
-
 fn steps_with_birds(crossing: Crossing) -> List<Int> {
   crossing.flock.birds
     .filter_map(bird => bird.number())
@@ -501,29 +451,6 @@ test "lanterns and their bearers keep up with her, and then circle the lovers" {
   }
 }
 
-test "however she runs and lets go, every star and bird is accounted for, and no bird jumps" (
-  moves: [(Move, Bool); 8],
-) {
-  stars = [150.0, 150.0, 300.0, 450.0, 600.0].map(x => Vector { x })
-  var crossing = Crossing(Night { ..walled(700.0, 55.0), stars, birds_to_a_lantern: 7 })
-  _ = play(edit crossing, 3.5)
-  for (move, lets_go) in moves {
-    if lets_go { crossing.let_go_of_lantern() }
-    for tick in 0..Int(move.ticks) / 2 {
-      before = copy crossing.flock
-      _ = crossing.tick(Intent { turn: F64(move.turn) / 256.0, leaps: move.leaps and tick == 0 })
-      (birds, lanterns) = (crossing.flock.birds, crossing.flock.lanterns.size)
-      expect lanterns + crossing.stars.in_sky().size == 5
-      expect birds.count(bird => bird.is_bearer() and bird.foothold is none) == 7 * lanterns
-      for id, bird in birds {
-        expect bird.position.distance_to(before.birds[id].position) < 30.0
-      }
-
-      if crossing.flock.carrier is some(id) { expect birds[id].is_in_place() }
-    }
-  }
-}
-
 fn set_strength(edit crossing: Crossing, id: Int, strength: F64) {
   crossing.flock.tire(id, 1.0)
   crossing.flock.tire(id, -strength)
@@ -607,28 +534,96 @@ test "birds trade while she waits, and not while she falls or once the night is 
   expect crossing.stars_held() == 1 and crossing.flock.birds[spent].is_bearer() == trades
 }
 
+data Move { turn: i8, leaps: Bool, ticks: u8 }
+
+// Holds a move for up to two seconds, in which no bird may jump. `check` sees the crossing before
+// and after each tick, and what happened. A move that leaps asks once, or every `leap_gap` ticks.
+fn play_move(
+  edit crossing: Crossing,
+  move: Move,
+  check: fn(Crossing, Crossing, [Event]),
+  hardest_turn: F64 = 0.5,
+  leap_gap: Int = 128,
+) {
+  turn = F64(move.turn) / 128.0 * hardest_turn
+  for tick in 0..Int(move.ticks) / 2 {
+    before = copy crossing
+    events = crossing.tick(Intent { turn, leaps: move.leaps and tick % leap_gap == 0 })
+    for id, bird in crossing.flock.birds {
+      expect bird.position.distance_to(before.flock.birds[id].position) < 30.0
+    }
+
+    check(before, crossing, events)
+  }
+}
+
+test "however she runs, birds really fly to her, and each that she stands on is recorded" (
+  moves: [Move; 6],
+) {
+  var crossing = Crossing(walled(700.0, 55.0))
+  _ = play(edit crossing, 2.0)
+  for move in moves {
+    play_move(edit crossing, move, (before, after, _) => {
+      if after.phase == :running and after.weaver.leap is none and after.ticks_on_air == 0 {
+        expect after.flock.carrier is not none
+      }
+
+      id = after.flock.carrier else return
+      place = after.flock.birds[id].position
+      is_back = before.flock.birds[id].has_carried and after.steps.any(step => step.place == place)
+      expect is_back or after.steps.last()?.place == place
+      expect place.distance_to(after.weaver.position) <= 27.0
+    }, hardest_turn: 2.0)
+  }
+}
+
+test "however she runs, no leap is longer or quicker than her last bird allows" (moves: [Move; 6]) {
+  var crossing = Crossing(walled(704.0, 40.0)), sag = 0.0
+  _ = play(edit crossing, 4.0)
+  for move in moves {
+    play_move(edit crossing, move, (before, after, _) => {
+      if before.flock.carrier is some(id) { sag = before.flock.birds[id].sag_underfoot() }
+      leap = after.weaver.leap else return
+      expect leap.to - leap.from <= 250.0 - 1.8 * sag + 1e-9
+      expect after.weaver.speed <= max(before.weaver.speed, 190.0 - 2.4 * sag)
+    }, leap_gap: 7)
+  }
+}
+
+test "however she runs and lets go, every star and bird is accounted for, and no bird jumps" (
+  moves: [(Move, Bool); 8],
+) {
+  stars = [150.0, 150.0, 300.0, 450.0, 600.0].map(x => Vector { x })
+  var crossing = Crossing(Night { ..walled(700.0, 55.0), stars, birds_to_a_lantern: 7 })
+  _ = play(edit crossing, 3.5)
+  for (move, lets_go) in moves {
+    if lets_go { crossing.let_go_of_lantern() }
+    play_move(edit crossing, move, (_, after, _) => {
+      (birds, lanterns) = (after.flock.birds, after.flock.lanterns.size)
+      expect lanterns + after.stars.in_sky().size == 5
+      expect birds.count(bird => bird.is_bearer() and bird.foothold is none) == 7 * lanterns
+      if after.flock.carrier is some(id) { expect birds[id].is_in_place() }
+    })
+  }
+}
+
 test "however she runs with a worn flock, trades lose no bearer and move no bird from under her" (
   moves: [(Move, Bool, [BirdId; 6]); 6],
 ) {
   var crossing = with_two_lanterns(0.8)
   for (move, lets_go, spent) in moves {
     for id in spent { set_strength(edit crossing, id, 0.05) }
-    for tick in 0..Int(move.ticks) / 2 {
-      before = copy crossing.flock
-      events =
-        crossing.tick(Intent { turn: F64(move.turn) / 256.0, leaps: move.leaps and tick == 0 })
-      birds = crossing.flock.birds
-      expect falls(events) > 0 or crossing.flock.lanterns.size >= before.lanterns.size
-      for number in 0..crossing.flock.lanterns.size {
+    play_move(edit crossing, move, (before, after, events) => {
+      (birds, lanterns) = (after.flock.birds, after.flock.lanterns.size)
+      expect falls(events) > 0 or lanterns >= before.flock.lanterns.size
+      for number in 0..lanterns {
         expect birds.count(bird => bird.lantern == number and bird.foothold is none) == 4
       }
 
-      for id, bird in birds {
-        expect bird.position.distance_to(before.birds[id].position) < 30.0
+      if before.flock.carrier is some(id) {
+        expect birds[id].position == before.flock.birds[id].position
       }
-
-      if before.carrier is some(id) { expect birds[id].position == before.birds[id].position }
-    }
+    })
 
     if lets_go { crossing.let_go_of_lantern() }
   }
