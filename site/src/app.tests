@@ -1,6 +1,4 @@
-import test_tabs {
-  BoundingBox, BrowserTab, TestColor, becomes_true, css, open_blank_tab, role, wait,
-}
+import test_tabs { BoundingBox, BrowserTab, TestColor, becomes_true, css, role, wait }
 import ./aiming { aim_camera, frame_of_weaver, overview }
 import ./camera { Frame }
 import ./crossing { Intent }
@@ -10,6 +8,11 @@ import ./layout { Covers, Layout }
 import ./magpie { Magpie }
 import ./night { Kind }
 import ./nights
+import ./page_tests/tabs {
+  Stop, falls_at_the_rift, frame_of, gets_over_the_rift, go_on_to, is_inside, is_paused,
+  is_sound_off, open_game, run_up_to_the_rift, saved_atlas, shown, stars_and_birds, stop_of,
+  switch_is_at, tap_with,
+}
 import ./pilot { Pilot }
 import ./png_reader { read_png }
 import ./scene { Scene }
@@ -18,18 +21,6 @@ import ./vector { Vector }
 with test_tabs
 
 const screen_size = Vector { x: 800.0, y: 600.0 }
-
-// The rules tick sixty times a second at any frame rate, so few frames make for a quick test.
-fn open_game(has_touch: Bool = false) -> BrowserTab {
-  tab = open_blank_tab()
-  if has_touch { tab.add_touch_screen() }
-  tab.resize(800, 600)
-  tab.set_frame_rate(5)
-  tab.visit("/")
-  tab
-}
-
-fn shown(tab: BrowserTab, selector: Str) -> Text { tab.texts(css(selector)).join("|") }
 
 fn mouse_for(heading: F64) -> Vector {
   Vector { x: (400.0 + heading.cos() * 290.0).round(), y: (300.0 + heading.sin() * 290.0).round() }
@@ -51,34 +42,22 @@ test "the page opens on a night sky, with the title over it" {
   expect tab.texts(css("h1")) == ["A Bridge of Forty Magpies"]
 }
 
-test "Escape pauses and resumes, and the night stands still in between" {
+test "Escape or P pauses and resumes, the night stands still in between, and holding it is one press" {
   set_time_limit(120s)
+  key = each("escape", "p")
   tab = open_game()
   tab.click("Step onto the sky")
   wait(3500ms)
-  tab.press("escape")
+  tab.press(key)
   wait(3s)
-  expect tab.is_visible(role(:dialog, "Paused")) and shown(tab, "#dawn") == "49 s"
-  tab.press("escape")
+  expect is_paused(tab) and shown(tab, "#dawn") == "49 s"
+  tab.press(key)
   wait(1s)
-  expect not tab.is_visible(role(:dialog, "Paused")) and shown(tab, "#dawn") == "48 s"
-}
-
-test "P pauses and resumes, and holding it down is one press" {
-  set_time_limit(120s)
-  tab = open_game()
-  tab.click("Step onto the sky")
-  wait(3500ms)
-  tab.press("p")
-  wait(3s)
-  expect tab.is_visible(role(:dialog, "Paused")) and shown(tab, "#dawn") == "49 s"
-  tab.press("p")
-  wait(1s)
-  expect not tab.is_visible(role(:dialog, "Paused")) and shown(tab, "#dawn") == "48 s"
-  tab.key_down("p")
+  expect not is_paused(tab) and shown(tab, "#dawn") == "48 s"
+  tab.key_down(key)
   for _ in 0..3 {
-    tab.key_repeat("p")
-    expect tab.is_visible(role(:dialog, "Paused"))
+    tab.key_repeat(key)
+    expect is_paused(tab)
   }
 }
 
@@ -91,7 +70,7 @@ test "each press of a pause key pauses or resumes, in any order, however long it
     key = keys[press % 2]
     tab.key_down(key)
     for _ in 0..2 {
-      expect tab.is_visible(role(:dialog, "Paused")) == (press % 2 == 0)
+      expect is_paused(tab) == (press % 2 == 0)
       tab.key_repeat(key)
     }
 
@@ -99,7 +78,7 @@ test "each press of a pause key pauses or resumes, in any order, however long it
 
     // This one is the browser's, for printing.
     tab.press("ctrl+p")
-    expect tab.is_visible(role(:dialog, "Paused")) == (press % 2 == 0)
+    expect is_paused(tab) == (press % 2 == 0)
 
     // A click on the pause's words takes the focus off its buttons.
     if press == 2 { tab.click(css("dialog h2")) }
@@ -149,9 +128,9 @@ test "a key that's held as the pause comes up does nothing there until it's pres
   if key == "space" { tab.click("Pause") }
   tab.key_repeat(key)
   tab.key_up(key)
-  expect tab.is_visible(role(:dialog, "Paused"))
+  expect is_paused(tab)
   tab.press(key)
-  expect not tab.is_visible(role(:dialog, "Paused"))
+  expect not is_paused(tab)
 }
 
 test "a key that's held as the title comes up does nothing there until it's pressed again" {
@@ -519,8 +498,7 @@ fn has_bird_over(scene: Scene, place: Vector) -> Bool {
 
 test "once the stars light, birds pass behind them and behind the herdsman" {
   set_time_limit(120s)
-  tab = open_game()
-  tab.resize(800, 600, pixel_ratio: 2.0)
+  tab = open_game(pixel_ratio: 2.0)
   tab.click("Step onto the sky")
   steer(tab, gentle_run)
   wait(8s)
@@ -574,8 +552,7 @@ test "the card, the sound button and a tall constellation with a long name keep 
   for _ in 0..300 { _ = scene.tick(Intent {}) }
   figure = copy scene.constellation else panic("she didn't get across")
 
-  tab = open_game()
-  tab.resize(320, 568)
+  tab = open_game(window: (320, 568))
   tab.click(css("#night-7"))
   for point in points {
     tab.point_at(css("canvas"), point.x, point.y)
@@ -661,11 +638,7 @@ test "a later night is saved under its own number" {
 test "a worse crossing leaves the atlas as it was" {
   set_time_limit(120s)
   tab = open_game()
-  tab.store(
-    :local,
-    "atlas",
-    `{"entries":[[1,{"name":"The Old Bow","stars":3,"ticks":930,"sketch":[]}]]}`,
-  )
+  tab.store(:local, "atlas", saved_atlas([(1, 3, 930)]))
   tab.click(css("#night-1"))
   cross_the_arch(tab, headings: swerving_run)
   expect tab.is_visible("They meet, under a new constellation")
@@ -688,14 +661,8 @@ test "an atlas that can't be read counts as empty" {
 test "a best that no crossing could make counts as not yet crossed, and other nights keep theirs" {
   set_time_limit(240s)
   (kind, slot) = each(("Plain", "atlas"), ("Lanterns", "lantern_atlas"))
-  entries = [(1, -2, 900), (2, 99, 900), (3, 2, -600), (4, 0, 1200)].map(
-    ((night, stars, ticks)) => {
-      "[{night},\{\"name\":\"The Old Bow\",\"stars\":{stars},\"ticks\":{ticks},\"sketch\":[]}]"
-    }
-  )
-
   tab = open_game()
-  tab.store(:local, slot, "\{\"entries\":[{entries.join(",")}]}")
+  tab.store(:local, slot, saved_atlas([(1, -2, 900), (2, 99, 900), (3, 2, -600), (4, 0, 1200)]))
   tab.reload()
   tab.click(kind)
   for night in 1..=3 {
@@ -729,9 +696,6 @@ test "turning the sound off is remembered" {
   expect tab.is_visible("Turn sound on") and not tab.is_visible("Turn sound off")
 }
 
-fn is_paused(tab: BrowserTab) -> Bool { tab.is_visible(role(:dialog, "Paused")) }
-fn is_sound_off(tab: BrowserTab) -> Bool { tab.is_visible("Turn sound on") }
-
 fn tab_to(tab: BrowserTab, target: Str) {
   for _ in 0..20 {
     if tab.is_focused(target) { return }
@@ -743,8 +707,7 @@ fn tab_to(tab: BrowserTab, target: Str) {
 
 test "in a pause, the mouse turns the sound off and the keyboard turns it on, and she stays put" {
   set_time_limit(120s)
-  tab = open_game()
-  tab.resize(1280, 720)
+  tab = open_game(window: (1280, 720))
   tab.click(css("#night-3"))
   wait(6s)
   tab.press("escape")
@@ -758,27 +721,6 @@ test "in a pause, the mouse turns the sound off and the keyboard turns it on, an
   tab_to(tab, "Turn sound on")
   tab.press("enter")
   expect not is_sound_off(tab) and is_paused(tab)
-}
-
-// On the third night, left to herself, she loses her silk at the first rift.
-type Stop = title | running | paused | ended | card
-
-fn stop_of(tab: BrowserTab) -> Stop {
-  if tab.is_visible(css(".title")) { return :title }
-  if is_paused(tab) { return :paused }
-  if tab.is_visible(css(".gauges")) { return :running }
-  if tab.is_visible(css(".panel")) { :card } else { :ended }
-}
-
-// Goes on to a stop from the one before it.
-fn go_on_to(tab: BrowserTab, stop: Stop) {
-  match stop {
-    :running => tab.click(css("#night-3"))
-    :paused | :ended => tab.press("escape")
-    else => {}
-  }
-
-  expect becomes_true(40s, () => stop_of(tab) == stop)
 }
 
 type Way = click | tap | enter
@@ -797,8 +739,7 @@ fn work(tab: BrowserTab, button: Str, way: Way) {
 test "every screen has one sound button, in one place, which switches the sound and nothing else" {
   set_time_limit(240s)
   (width, height) = each((320, 568), (568, 320), (1280, 720))
-  tab = open_with_lanterns(has_touch: true)
-  tab.resize(width, height)
+  tab = open_game(window: (width, height), has_touch: true, kind: :lanterns)
   place = tab.bounding_box(css(".sound"))
   expect is_inside(place, width, height)
   for stop in Stop.all {
@@ -849,24 +790,13 @@ test "Space presses the focused button, except from a night's start until its ca
   expect stop_of(tab) == :running
 }
 
-// On the third night a rift lies across her way, five seconds after she sets off.
-fn run_up_to_the_rift(tab: BrowserTab) {
-  tab.click(css("#night-3"))
-  wait(6600ms)
-}
-
-fn is_past_the_rift(tab: BrowserTab) -> Bool {
-  wait(3s)
-  shown(tab, "#silk") == "3 of 3" and shown(tab, ".advice") == ""
-}
-
 test "Space leaps the rift, even when a button has the focus" {
   set_time_limit(120s)
   tab = open_game()
   run_up_to_the_rift(tab)
   tab.focus("Pause")
   tab.press("space")
-  expect is_past_the_rift(tab) and not tab.is_visible(role(:dialog, "Paused"))
+  expect gets_over_the_rift(tab) and not is_paused(tab)
 }
 
 test "a click leaps the rift" {
@@ -876,7 +806,7 @@ test "a click leaps the rift" {
   aim(tab, 0.0, 0s)
   tab.pointer_down()
   tab.pointer_up()
-  expect is_past_the_rift(tab)
+  expect gets_over_the_rift(tab)
 }
 
 test "the Leap button leaps the rift" {
@@ -884,15 +814,14 @@ test "the Leap button leaps the rift" {
   tab = open_game(has_touch: true)
   run_up_to_the_rift(tab)
   tab.tap("Leap")
-  expect is_past_the_rift(tab)
+  expect gets_over_the_rift(tab)
 }
 
 test "with no leap she falls at the rift until her silk runs out, and can try again" {
   set_time_limit(120s)
   tab = open_game()
   run_up_to_the_rift(tab)
-  expect not is_past_the_rift(tab)
-  expect shown(tab, ".advice") == "No bird will hold still there. Leap the gap, or go round."
+  expect falls_at_the_rift(tab)
   expect becomes_true(30s, () => tab.is_visible("Her silk ran out"))
   tab.press("enter")
   expect tab.texts(css(".gauges dd")) == ["0 of 5", "3 of 3", "55 s"]
@@ -931,15 +860,9 @@ fn play_beside(tab: BrowserTab, edit scene: Scene, edit controls: Controls, fram
   }
 }
 
-fn tap_with(tab: BrowserTab, button: Str, finger: Int) {
-  tab.finger_down(button, 20.0, 20.0, finger: finger)
-  tab.finger_up(finger: finger)
-}
-
 test "a second finger switches the sound and pauses, with no leap, while the first one steers" {
   set_time_limit(120s)
-  tab = open_game(has_touch: true)
-  tab.resize(390, 844)
+  tab = open_game(window: (390, 844), has_touch: true)
   tab.tap("Step onto the sky")
   var scene = Scene(nights.numbered(1), Vector { x: 390.0, y: 844.0 }), controls = Controls()
   tab.finger_down(css("canvas"), 360.0, 330.0)
@@ -978,8 +901,7 @@ type Company = absent | stays | lands | lifts
 test "a tap on a button counts once, on any screen, whatever another finger does meanwhile" {
   set_time_limit(240s)
   company = each(Company.all)
-  tab = open_game(has_touch: true)
-  tab.resize(568, 320)
+  tab = open_game(window: (568, 320), has_touch: true)
   taps = [
     (css("#night-1"), Stop.running, false),
     (css(".sound"), Stop.running, true),
@@ -1031,8 +953,7 @@ test "lifting a finger that was down as the pause came up does nothing, wherever
     ("Let go", "Start over"),
   )
 
-  tab = open_with_lanterns(has_touch: true)
-  tab.resize(320, 568)
+  tab = open_game(window: (320, 568), has_touch: true, kind: :lanterns)
   tab.tap("Step onto the sky")
   tab.press("escape")
   (first, second) = (tab.bounding_box(landing), tab.bounding_box(under))
@@ -1047,8 +968,7 @@ test "lifting a finger that was down as the pause came up does nothing, wherever
 // The run beside the page is steered by one finger at a time, so it doesn't depend on a takeover.
 test "when the steering finger lifts, the next one on the sky takes over from where it is" {
   set_time_limit(120s)
-  tab = open_game(has_touch: true)
-  tab.resize(844, 390)
+  tab = open_game(window: (844, 390), has_touch: true)
   tab.tap("Step onto the sky")
   var scene = Scene(nights.numbered(1), Vector { x: 844.0, y: 390.0 }), controls = Controls()
   tab.finger_down(css("canvas"), 700.0, 100.0)
@@ -1075,8 +995,7 @@ test "when the steering finger lifts, the next one on the sky takes over from wh
 test "a finger that came down on a button doesn't take over, even if it slides onto the sky" {
   set_time_limit(120s)
   button = each("Leap", "Pause")
-  tab = open_game(has_touch: true)
-  tab.resize(844, 390)
+  tab = open_game(window: (844, 390), has_touch: true)
   tab.tap("Step onto the sky")
   tab.finger_down(css("canvas"), 700.0, 330.0)
   tab.finger_down(button, 20.0, 20.0, finger: 2)
@@ -1106,30 +1025,20 @@ test "if she never turns toward him, the sky pales, dawn ends the night, and not
 
 test "on a phone, the gauges and the buttons keep clear of each other" {
   set_time_limit(120s)
-  tab = open_game(has_touch: true)
-  tab.resize(340, 640)
+  tab = open_game(window: (340, 640), has_touch: true)
   tab.tap("Step onto the sky")
   parts = [".gauges dl", ".gauges button", ".sound", ".advice", ".roll", ".leap"]
   boxes = parts.map(part => tab.bounding_box(css(part)))
   for i, box in boxes {
-    expect box.x >= 0.0 and box.x + box.width <= 340.0
+    expect is_inside(box, 340, 640)
     expect not boxes[..i].any(other => other.overlaps(box))
   }
 }
 
-fn open_with_lanterns(has_touch: Bool = false) -> BrowserTab {
-  tab = open_game(has_touch: has_touch)
-  tab.click("Lanterns")
-  tab
-}
-
-fn switch_is_at(tab: BrowserTab) -> Text { shown(tab, ".kinds [aria-pressed=true]") }
-
-const old_atlas = `{"entries":[[1,{"name":"The Old Bow","stars":3,"ticks":1014,"sketch":[]}]]}`
-
 test "each kind has its own best, an old atlas is plain, and the switch is remembered" {
   set_time_limit(120s)
   tab = open_game()
+  old_atlas = saved_atlas([(1, 3, 1014)])
   tab.store(:local, "atlas", old_atlas)
   tab.reload()
   expect switch_is_at(tab) == "Plain" and tab.is_visible("Go on to night 2")
@@ -1151,7 +1060,7 @@ test "each kind has its own best, an old atlas is plain, and the switch is remem
 
 test "Start over, Run again and Next night keep the kind, even if another tab moves the switch" {
   set_time_limit(120s)
-  tab = open_with_lanterns()
+  tab = open_game(kind: :lanterns)
   tab.click("Step onto the sky")
   tab.store(:local, "wants_lanterns", "false")
   tab.click("Pause")
@@ -1175,11 +1084,9 @@ test "lanterns can be picked in a browser that can't save" {
   expect shown(tab, "#dawn") == "25 s"
 }
 
-fn stars_and_birds(tab: BrowserTab) -> Text { shown(tab, "#stars, #bridge") }
-
 test "a star takes ten birds on the first night, dawn comes at 25 s, and she can try again" {
   set_time_limit(120s)
-  tab = open_with_lanterns()
+  tab = open_game(kind: :lanterns)
   expect tab.has_text(css(".title"), "Press X or Let go to give up the newest.")
   tab.click("Step onto the sky")
   expect tab.texts(css(".gauges dd")) == ["0 of 3", "3 of 3", "25 s", "40 birds"]
@@ -1205,7 +1112,7 @@ test "a star takes ten birds on the first night, dawn comes at 25 s, and she can
 
 test "the flock's strength is that of the ten birds that three lanterns leave" {
   set_time_limit(120s)
-  tab = open_with_lanterns()
+  tab = open_game(kind: :lanterns)
   tab.click("Step onto the sky")
   steer(tab, gentle_run)
   birds = rehearse(gentle_run, 83, kind: :lanterns).crossing.flock.birds
@@ -1216,7 +1123,7 @@ test "the flock's strength is that of the ten birds that three lanterns leave" {
 
 test "a hard turn with three lanterns drops her for want of birds, and the hint says so" {
   set_time_limit(120s)
-  tab = open_with_lanterns()
+  tab = open_game(kind: :lanterns)
   tab.click("Step onto the sky")
   steer(tab, gentle_run)
   aim(tab, -2.0, 0s)
@@ -1226,7 +1133,7 @@ test "a hard turn with three lanterns drops her for want of birds, and the hint 
 
 test "after a trade, the spent bird's mark is short and green, and the freed bearer's isn't green" {
   set_time_limit(120s)
-  tab = open_with_lanterns()
+  tab = open_game(kind: :lanterns)
   tab.click(css("#night-2"))
 
   // She gathers every star, and then runs wide of him until a bird is spent.
@@ -1258,7 +1165,7 @@ test "after a trade, the spent bird's mark is short and green, and the freed bea
 test "X or Let go gives up one lantern for each press, however long it's held, but not in a pause" {
   set_time_limit(120s)
   key = each("x", "click", "tap", "enter")
-  tab = open_with_lanterns(has_touch: key == "tap")
+  tab = open_game(has_touch: key == "tap", kind: :lanterns)
   tab.click("Step onto the sky")
   steer(tab, gentle_run[..3])
   tab.press("escape")
@@ -1292,8 +1199,8 @@ test "a plain crossing has no Let go button, and X does nothing in it" {
 
 test "a crossing in which she lets one of three go counts two, and doesn't replace a slower three" {
   set_time_limit(120s)
-  tab = open_with_lanterns()
-  tab.store(:local, "lantern_atlas", old_atlas.replace("1014", "1440"))
+  tab = open_game(kind: :lanterns)
+  tab.store(:local, "lantern_atlas", saved_atlas([(1, 3, 1440)]))
   tab.click(css("#night-1"))
   steer(tab, gentle_run)
   expect stars_and_birds(tab) == "3 of 3|10 birds"
@@ -1306,8 +1213,7 @@ test "a crossing in which she lets one of three go counts two, and doesn't repla
 
 test "a second finger on Let go gives up one lantern, with no leap, while the first goes on steering" {
   set_time_limit(120s)
-  tab = open_with_lanterns(has_touch: true)
-  tab.resize(320, 568)
+  tab = open_game(window: (320, 568), has_touch: true, kind: :lanterns)
   tab.tap("Step onto the sky")
 
   var scene = Scene(nights.numbered(1, kind: :lanterns), Vector { x: 320.0, y: 568.0 })
@@ -1320,8 +1226,7 @@ test "a second finger on Let go gives up one lantern, with no leap, while the fi
   for _ in 0..25 { play_frame(edit scene, edit controls) }
   expect stars_and_birds(tab) == "2 of 3|20 birds"
 
-  tab.finger_down("Let go", 30.0, 20.0, finger: 2)
-  tab.finger_up(finger: 2)
+  tap_with(tab, "Let go", 2)
   scene.let_go_of_lantern()
   tab.finger_move(css("canvas"), 315.0, 420.0)
   controls.follow(Pointer { point: Vector { x: 315.0, y: 420.0 }, finger: 1 })
@@ -1345,8 +1250,7 @@ fn has_lantern_at(tab: BrowserTab, scene: Scene, place: Vector) -> Bool {
 
 test "lanterns are drawn with their bearers, and a step that waits differs from one with a bird coming" {
   set_time_limit(120s)
-  tab = open_with_lanterns()
-  tab.resize(800, 600, pixel_ratio: 2.0)
+  tab = open_game(pixel_ratio: 2.0, kind: :lanterns)
   tab.click("Step onto the sky")
   steer(tab, gentle_run[..4])
   wait(1800ms)
@@ -1371,8 +1275,7 @@ test "lanterns are drawn with their bearers, and a step that waits differs from 
 
 test "the saved picture has her lanterns round the lovers, and the longer caption" {
   set_time_limit(120s)
-  tab = open_with_lanterns()
-  tab.resize(800, 600, pixel_ratio: 2.0)
+  tab = open_game(pixel_ratio: 2.0, kind: :lanterns)
   tab.click("Step onto the sky")
   steer(tab, gentle_run)
   wait(9400ms)
@@ -1395,16 +1298,9 @@ test "the saved picture has her lanterns round the lovers, and the longer captio
   })
 }
 
-fn is_inside(box: BoundingBox, width: Int, height: Int) -> Bool {
-  box.x >= 0.0
-    and box.y >= 0.0
-    and box.x + box.width <= F64(width)
-    and box.y + box.height <= F64(height)
-}
-
 test "on the smallest phones, the two buttons, the map, the marks and the gauges keep clear" {
   set_time_limit(120s)
-  tab = open_with_lanterns(has_touch: true)
+  tab = open_game(has_touch: true, kind: :lanterns)
   tab.tap(css("#night-3"))
   for (width, height) in [(320, 568), (568, 320), (361, 568), (601, 320), (601, 900)] {
     tab.resize(width, height)
@@ -1427,7 +1323,7 @@ test "on the smallest phones, the two buttons, the map, the marks and the gauges
 
 test "the pause explains every color of mark and how birds trade, and fits the smallest windows" {
   set_time_limit(120s)
-  tab = open_with_lanterns()
+  tab = open_game(kind: :lanterns)
   tab.click("Step onto the sky")
   tab.click("Pause")
   meanings =
@@ -1457,16 +1353,10 @@ test "the pause explains every color of mark and how birds trade, and fits the s
   expect not tab.is_visible(trading)
 }
 
-fn frame_of(tab: BrowserTab, selector: Str) -> Frame {
-  box = tab.bounding_box(css(selector))
-  Frame { corner: Vector { x: box.x, y: box.y }, size: Vector { x: box.width, y: box.height } }
-}
-
 test "the seventh night's hint doesn't hide the arrow to its first star" {
   set_time_limit(120s)
   (width, height) = each((1280, 720), (568, 320), (320, 568))
-  tab = open_game()
-  tab.resize(width, height)
+  tab = open_game(window: (width, height))
   tab.click(css("#night-7"))
   wait(1s)
 
@@ -1511,8 +1401,7 @@ fn expect_hint_is_clear(tab: BrowserTab, scene: Scene) {
 
 test "after she misses the seventh night's second rift, the hint covers neither her nor an arrow" {
   set_time_limit(240s)
-  tab = open_game()
-  tab.resize(568, 320)
+  tab = open_game(window: (568, 320))
   tab.click(css("#night-7"))
   var scene = Scene(nights.numbered(7), Vector { x: 568.0, y: 320.0 }), controls = Controls()
   while scene.crossing.phase is not :falling(_) {
@@ -1551,8 +1440,7 @@ test "after she misses the seventh night's second rift, the hint covers neither 
 test "the sagging hint covers neither her nor an arrow as she runs and leaps down the screen" {
   set_time_limit(240s)
   (width, height) = each((320, 568), (568, 320))
-  tab = open_with_lanterns()
-  tab.resize(width, height)
+  tab = open_game(window: (width, height), kind: :lanterns)
   tab.click(css("#night-1"))
   var scene = Scene(nights.numbered(1, kind: :lanterns), Vector { x: F64(width), y: F64(height) })
   var controls = Controls(), frames_down = 0
@@ -1571,8 +1459,7 @@ test "the sagging hint covers neither her nor an arrow as she runs and leaps dow
 
 test "as she runs straight away from a star, a hint doesn't push her behind its arrow" {
   set_time_limit(120s)
-  tab = open_game()
-  tab.resize(568, 320)
+  tab = open_game(window: (568, 320))
   tab.click(css("#night-1"))
   var scene = Scene(nights.numbered(1), Vector { x: 568.0, y: 320.0 }), controls = Controls()
   tab.key_down("down")
@@ -1592,10 +1479,7 @@ test "as she runs straight away from a star, a hint doesn't push her behind its 
 test "the title's words keep clear of the weaver, and its buttons are in the window" {
   set_time_limit(120s)
   (width, height) = each((844, 390), (568, 320), (320, 568), (568, 568), (1280, 720))
-  tab = open_blank_tab()
-  tab.resize(width, height)
-  tab.set_frame_rate(5)
-  tab.visit("/")
+  tab = open_game(window: (width, height))
   wait(4s)
   room = tab.bounding_box(css(".room"))
   expect is_inside(room, width, height) and room.width > 150.0 and room.height >= 72.0
@@ -1618,7 +1502,7 @@ fn is_let_go_dimmed(tab: BrowserTab) -> Bool { tab.count(css(".let-go.idle")) ==
 
 test "Let go is dimmed while she has no lantern, and takes a finger as it lands" {
   set_time_limit(120s)
-  tab = open_with_lanterns(has_touch: true)
+  tab = open_game(has_touch: true, kind: :lanterns)
   tab.tap("Step onto the sky")
   wait(1s)
   expect is_let_go_dimmed(tab)
@@ -1630,7 +1514,7 @@ test "Let go is dimmed while she has no lantern, and takes a finger as it lands"
 
 test "Pause takes a finger only as it lifts" {
   set_time_limit(120s)
-  tab = open_with_lanterns(has_touch: true)
+  tab = open_game(has_touch: true, kind: :lanterns)
   tab.tap("Step onto the sky")
   wait(3500ms)
   tab.finger_down("Pause", 20.0, 20.0)
@@ -1645,12 +1529,12 @@ test "Leap takes a finger as it lands" {
   tab = open_game(has_touch: true)
   run_up_to_the_rift(tab)
   tab.finger_down("Leap", 40.0, 40.0)
-  expect is_past_the_rift(tab)
+  expect gets_over_the_rift(tab)
 }
 
 test "neither a right click on Let go nor X with Ctrl, Alt or Meta gives up a lantern" {
   set_time_limit(120s)
-  tab = open_with_lanterns()
+  tab = open_game(kind: :lanterns)
   tab.click("Step onto the sky")
   wait(7s)
   tab.right_click("Let go")
@@ -1664,18 +1548,13 @@ test "neither a right click on Let go nor X with Ctrl, Alt or Meta gives up a la
   expect shown(tab, "#stars") == "0 of 3"
 }
 
-fn has_fallen_at_the_rift(tab: BrowserTab) -> Bool {
-  not is_past_the_rift(tab)
-    and shown(tab, ".advice") == "No bird will hold still there. Leap the gap, or go round."
-}
-
 test "a right click on the sky is no leap" {
   set_time_limit(120s)
   tab = open_game()
   run_up_to_the_rift(tab)
   aim(tab, 0.0, 0s)
   tab.right_click(css("canvas"))
-  expect has_fallen_at_the_rift(tab)
+  expect falls_at_the_rift(tab)
 }
 
 test "a click outside the pause resumes the game, with no leap and the sound still on" {
@@ -1687,7 +1566,7 @@ test "a click outside the pause resumes the game, with no leap and the sound sti
   tab.pointer_down()
   tab.pointer_up()
   expect not is_paused(tab) and tab.is_visible("Turn sound off")
-  expect has_fallen_at_the_rift(tab)
+  expect falls_at_the_rift(tab)
 }
 
 test "the weaver behind the title meets him and starts again, with no card and nothing saved" {
@@ -1722,12 +1601,8 @@ test "the weaver behind the title meets him and starts again, with no card and n
 
 test "the seventh night's card has no Next night, and leads back to the first" {
   set_time_limit(240s)
-  entries = List.filled_by(6, i => {
-    "[{i + 1},\{\"name\":\"The Old Bow\",\"stars\":0,\"ticks\":900,\"sketch\":[]}]"
-  })
-
   tab = open_game()
-  tab.store(:local, "atlas", "\{\"entries\":[{entries.join(",")}]}")
+  tab.store(:local, "atlas", saved_atlas(List.filled_by(6, i => (i + 1, 0, 900))))
   tab.reload()
   tab.click("Go on to night 7")
   way = [(600.0, -600.0), (700.0, -1100.0), (500.0, -600.0)].map(((x, y)) => Vector { x, y })
