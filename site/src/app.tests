@@ -1,37 +1,22 @@
 import test_tabs { BoundingBox, BrowserTab, TestColor, becomes_true, css, role, wait }
 import ./aiming { aim_camera, frame_of_weaver, overview }
-import ./camera { Frame }
-import ./crossing { Intent }
+import ./camera { Camera, Frame }
 import ./draw/guides
 import ./input/controls { Controls, Pointer }
 import ./layout { Covers, Layout }
 import ./magpie { Magpie }
 import ./night { Kind }
-import ./nights
 import ./page_tests/tabs {
   Stop, falls_at_the_rift, frame_of, gets_over_the_rift, go_on_to, is_inside, is_paused,
   is_sound_off, open_game, run_up_to_the_rift, saved_atlas, shown, stars_and_birds, stop_of,
   switch_is_at, tap_with,
 }
-import ./pilot { Pilot }
-import ./png_reader { read_png }
+import ./page_tests/twin { Twin, gentle_run, mouse_for, one_frame, swerving_run }
+import ./png_reader { Picture, read_png }
 import ./scene { Scene }
 import ./vector { Vector }
 
 with test_tabs
-
-const screen_size = Vector { x: 800.0, y: 600.0 }
-
-fn mouse_for(heading: F64) -> Vector {
-  Vector { x: (400.0 + heading.cos() * 290.0).round(), y: (300.0 + heading.sin() * 290.0).round() }
-}
-
-// Holds the mouse in the direction of a heading, as seen from the middle of the window.
-fn aim(tab: BrowserTab, heading: F64, time: Duration) {
-  point = mouse_for(heading)
-  tab.point_at(css("canvas"), point.x, point.y)
-  wait(time)
-}
 
 test "the page opens on a night sky, with the title over it" {
   set_time_limit(120s)
@@ -168,57 +153,15 @@ test "whipping the mouse about fools the birds, and costs her a thread of silk" 
   set_time_limit(120s)
   tab = open_game()
   tab.click("Step onto the sky")
-  wait(4s)
-  aim(tab, -2.9, 1s)
-  aim(tab, 0.6, 600ms)
+  var run = Twin(tab, 1)
+  run.play(4s)
+  run.aim(-2.9)
+  run.play(1s)
+  run.aim(0.6)
+  run.play(600ms)
   expect tab.count(css(".marks .fooled")) > 5
   expect becomes_true(3s, () => shown(tab, "#silk") == "2 of 3")
   expect shown(tab, ".advice") == "Too sudden! The birds guessed wrong."
-}
-
-// A run of the first night leaves the mouse alone for 28 frames, and then holds it at each of its
-// headings for eleven.
-const gentle_run = [-0.28, -0.22, 0.3, 0.42, 0.62]
-const swerving_run = [0.55, -0.75, 0.3, 0.42, 0.47]
-
-fn steer(tab: BrowserTab, headings: [F64]) {
-  wait(5600ms)
-  for heading in headings { aim(tab, heading, 2200ms) }
-}
-
-fn cross_the_arch(tab: BrowserTab, headings: [F64] = gentle_run) {
-  steer(tab, headings)
-  expect becomes_true(12s, () => tab.is_visible("Run again"))
-}
-
-// The same run with no page, which says what the page ought to show.
-fn rehearse(headings: [F64], frames: Int, night: nights.Number = 1, kind: Kind = :plain) -> Scene {
-  var scene = Scene(nights.numbered(night, kind: kind), screen_size), controls = Controls()
-  for frame in 0..frames {
-    if frame >= 28 {
-      controls.follow(Pointer {
-        point: mouse_for(headings[min(headings.size - 1, (frame - 28) / 11)]),
-      })
-    }
-
-    play_frame(edit scene, edit controls)
-  }
-
-  scene
-}
-
-fn play_frame(edit scene: Scene, edit controls: Controls, hint: Frame? = none) {
-  for _ in 0..scene.pass(0.2) {
-    _ = scene.tick(controls.intent(scene.crossing.weaver, scene.camera))
-  }
-
-  layout: Layout = if scene.constellation is none {
-    :run(Covers { hint })
-  } else {
-    :finale(none, none)
-  }
-
-  aim_camera(edit scene, 0.2, copy scene.camera.screen, layout)
 }
 
 // A magpie's black, white and blue are all darker or brighter than the sky.
@@ -232,28 +175,20 @@ test "in the middle of a run, the bridge, the map and the flock's strength are s
   set_time_limit(120s)
   tab = open_game()
   tab.click("Step onto the sky")
-  steer(tab, swerving_run[..2])
-  rehearsal = rehearse(swerving_run, 50)
-  birds = rehearsal.crossing.flock.birds
+  var run = Twin(tab, 1)
+  run.steer(swerving_run[..2])
+  birds = run.scene.crossing.flock.birds
   strength = (birds.sum(bird => bird.strength) * 2.5).round()
   expect strength < 85.0 and shown(tab, "#strength") == "Flock's strength {strength}%"
 
   bridge =
-    birds.filter(bird => bird.is_in_place() and rehearsal.camera.shows(bird.position, -120.0))
+    birds.filter(bird => bird.is_in_place() and run.scene.camera.shows(bird.position, -120.0))
   expect bridge.size > 12
   for bird in bridge {
-    expect has_bird_at(tab, rehearsal.camera.to_screen(bird.position + Vector { y: bird.sag }))
+    expect has_bird_at(tab, run.scene.camera.to_screen(bird.position + Vector { y: bird.sag }))
   }
 
-  expect is_on_map_at(tab, rehearsal.crossing.weaver.position)
-}
-
-// The map fits the 2,800 units between the banks into 136 pixels, and her bank is at (27, 548). If
-// she goes south of the banks, it shifts by half as far to stay centered.
-fn is_on_map_at(tab: BrowserTab, place: Vector) -> Bool {
-  shift = Vector { y: max(0.0, place.y) / 2.0 }
-  point = Vector { x: 27.0, y: 548.0 } + (place - shift) * (136.0 / 2800.0)
-  tab.color_at(css("canvas"), point.x, point.y) == TestColor { r: 255, g: 208, b: 212, a: 255 }
+  expect run.shows_her_on_map()
 }
 
 type Steerer = mouse | nobody | key | finger
@@ -305,18 +240,16 @@ test "after any pause, the mouse steers from where it is if it was steering, and
   (steerer, way) = (each(Steerer.all), each(Interruption.all))
   tab = open_game()
   tab.click("Step onto the sky")
+  var run = Twin(tab, 1)
   first = mouse_for(0.3)
   if steerer == :key { tab.key_down("down") }
   tab.point_at(css("canvas"), first.x, first.y)
   if steerer == :nobody { tab.press("down") }
   if steerer == :finger { tab.finger_down(css("canvas"), first.x, first.y) }
   mouse = interrupt(tab, way) else first
-  wait(5s)
-
-  var scene = Scene(nights.numbered(1), screen_size), controls = Controls()
-  if steerer == :mouse { controls.follow(Pointer { point: mouse }) }
-  for _ in 0..25 { play_frame(edit scene, edit controls) }
-  expect is_on_map_at(tab, scene.crossing.weaver.position)
+  if steerer == :mouse { run.controls.follow(Pointer { point: mouse }) }
+  run.play(5s)
+  expect run.shows_her_on_map()
 }
 
 test "a drag that goes on into a pause doesn't set the mouse steering" {
@@ -352,13 +285,13 @@ test "all forty birds can be seen, whether they hold a foothold, race to one or 
   set_time_limit(120s)
   tab = open_game()
   tab.click("Step onto the sky")
-  steer(tab, swerving_run[..2])
-  rehearsal = rehearse(swerving_run, 50)
-  birds = rehearsal.crossing.flock.birds
+  var run = Twin(tab, 1)
+  run.steer(swerving_run[..2])
+  birds = run.scene.crossing.flock.birds
   expect birds.count(bird => bird.is_free()) > 5
   expect birds.count(bird => not bird.is_free() and not bird.is_in_place()) > 3
 
-  points = birds.map(bird => rehearsal.camera.to_screen(bird.position + Vector { y: bird.sag }))
+  points = birds.map(bird => run.scene.camera.to_screen(bird.position + Vector { y: bird.sag }))
   expect points.count(point => has_plumage_at(tab, point)) == 40
 
   // No bird is in the lower right of the window, and none is seen there.
@@ -367,15 +300,10 @@ test "all forty birds can be seen, whether they hold a foothold, race to one or 
   }
 }
 
-fn color_of(tab: BrowserTab, scene: Scene, place: Vector) -> TestColor {
-  point = scene.camera.to_screen(place)
-  tab.color_at(css("canvas"), point.x, point.y)
-}
-
 // Away from her ribbons, nothing else is as red as the mark. Its strokes are thin.
-fn has_question_mark_over(tab: BrowserTab, scene: Scene, bird: Magpie) -> Bool {
+fn has_question_mark_over(run: Twin, bird: Magpie) -> Bool {
   [(8.0, -17.5), (8.0, -22.0), (10.5, -26.0)].any(((x, y)) => {
-    color = color_of(tab, scene, bird.position + Vector { x, y: y + bird.sag })
+    color = run.color_at(bird.position + Vector { x, y: y + bird.sag })
     color.r > color.g + 60
   })
 }
@@ -384,9 +312,11 @@ test "a bird that guessed wrong has a question mark over it, and the others have
   set_time_limit(120s)
   tab = open_game()
   tab.click("Step onto the sky")
-  wait(5600ms)
-  aim(tab, 2.0, 800ms)
-  scene = rehearse([2.0], 32)
+  var run = Twin(tab, 1)
+  run.play(5600ms)
+  run.aim(2.0)
+  run.play(800ms)
+  scene = run.scene
   birds = scene.crossing.flock.birds.filter(bird => {
     scene.camera.shows(bird.position, -40.0)
       and bird.position.distance_to(scene.figure.feet) > 150.0
@@ -394,7 +324,7 @@ test "a bird that guessed wrong has a question mark over it, and the others have
 
   expect 0 < birds.count(bird => bird.ticks_dazed > 0) < birds.size
   for bird in birds {
-    expect has_question_mark_over(tab, scene, bird) == (bird.ticks_dazed > 0)
+    expect has_question_mark_over(run, bird) == (bird.ticks_dazed > 0)
   }
 }
 
@@ -402,30 +332,30 @@ test "she, the next star and a thundercloud are drawn where they are" {
   set_time_limit(120s)
   tab = open_game()
   tab.click(css("#night-2"))
-  wait(3600ms)
-  scene = rehearse([], 18, night: 2)
-  expect color_of(tab, scene, scene.figure.feet - Vector { y: 22.0 }).r > 200
-  expect color_of(tab, scene, Vector { x: 650.0, y: -430.0 }).r > 200
+  var run = Twin(tab, 2)
+  run.play(3600ms)
+  expect run.shows_her()
+  expect run.color_at(Vector { x: 650.0, y: -430.0 }).r > 200
 
   // The cloud is purple out to its edge, 170 units from (700, 20), and the sky beyond it is blue.
   (inside, outside) = (Vector { x: 550.0, y: 20.0 }, Vector { x: 400.0, y: 20.0 })
-  expect color_of(tab, scene, inside).r > color_of(tab, scene, inside).g
-  expect color_of(tab, scene, outside).r < color_of(tab, scene, outside).g
+  expect run.color_at(inside).r > run.color_at(inside).g
+  expect run.color_at(outside).r < run.color_at(outside).g
 }
 
 test "a rift and the thread of the birds' guess are drawn where they are" {
   set_time_limit(120s)
   tab = open_game()
   tab.click(css("#night-3"))
-  wait(3600ms)
-  scene = rehearse([], 18, night: 3)
-  expect color_of(tab, scene, Vector { x: 892.0, y: -90.0 }).g < 15
-  expect color_of(tab, scene, Vector { x: 790.0, y: -90.0 }).g > 30
+  var run = Twin(tab, 3)
+  run.play(3600ms)
+  expect run.color_at(Vector { x: 892.0, y: -90.0 }).g < 15
+  expect run.color_at(Vector { x: 790.0, y: -90.0 }).g > 30
 
   // No bird has come to the far end of the thread yet.
-  steps = scene.crossing.forecast.steps(scene.crossing.weaver)
+  steps = run.scene.crossing.forecast.steps(run.scene.crossing.weaver)
   thread = steps[17].place.blend(steps[18].place, 0.5)
-  expect color_of(tab, scene, thread).r > color_of(tab, scene, thread + Vector { y: 12.0 }).r + 25
+  expect run.color_at(thread).r > run.color_at(thread + Vector { y: 12.0 }).r + 25
 }
 
 fn is_lit(tab: BrowserTab, point: Vector) -> Bool {
@@ -436,17 +366,17 @@ test "when she reaches the herdsman, every foothold lights up, and the card coun
   set_time_limit(120s)
   tab = open_game()
   tab.click("Step onto the sky")
-  cross_the_arch(tab)
-  wait(4s)
+  var run = Twin(tab, 1)
+  run.cross_the_arch()
+  run.play(4s)
 
-  rehearsal = rehearse(gentle_run, 140)
-  steps = rehearsal.crossing.steps
+  steps = run.scene.crossing.steps
   expect shown(tab, ".meeting h2") == "The Faithful Bow"
   expect tab.texts(css(".meeting dd")) == ["{steps.size}", "3 of 3", "0", "16.9 s"]
 
   // The last few are behind the lovers.
   for step in steps[..steps.size - 3] {
-    point = rehearsal.camera.to_screen(step.place)
+    point = run.scene.camera.to_screen(step.place)
     expect is_lit(tab, point) and not is_lit(tab, point + Vector { y: 45.0 })
     expect point.x < tab.bounding_box(css(".meeting")).x
   }
@@ -460,14 +390,22 @@ test "when she reaches the herdsman, every foothold lights up, and the card coun
   expect shown(tab, ".gauges h2") == "Night 2 The Winding River"
 }
 
+// Returns the picture, and the view of the sky that it ought to have.
+fn save_picture(run: Twin) -> (Picture, Camera) {
+  run.tab.click("Save picture")
+  expect becomes_true(1s, () => run.tab.downloads().size == 1)
+  frame = Frame { corner: Vector { x: 112.5, y: 112.5 }, size: Vector { x: 1575.0, y: 840.0 } }
+  camera = overview(run.scene.crossing, frame, Vector { x: 1800.0, y: 1200.0 })
+  (read_png(run.tab.downloads()[0].body), camera)
+}
+
 test "a picture that's saved while the stars are lighting has them all lit, above its caption" {
   set_time_limit(120s)
   tab = open_game()
   tab.click("Step onto the sky")
-  cross_the_arch(tab)
-  tab.click("Save picture")
-  expect becomes_true(1s, () => tab.downloads().size == 1)
-  picture = read_png(tab.downloads()[0].body)
+  var run = Twin(tab, 1)
+  run.cross_the_arch()
+  (picture, camera) = save_picture(run)
   expect picture.width == 1800 and picture.height == 1200
 
   // The name is the only thing that's pure gold in the lower part of the picture.
@@ -478,11 +416,8 @@ test "a picture that's saved while the stars are lighting has them all lit, abov
     caption_top += 1
   }
 
-  scene = rehearse(gentle_run, 140)
-  frame = Frame { corner: Vector { x: 112.5, y: 112.5 }, size: Vector { x: 1575.0, y: 840.0 } }
-  camera = overview(scene.crossing, frame, Vector { x: 1800.0, y: 1200.0 })
-  expect scene.crossing.steps.size == 96
-  for step in scene.crossing.steps {
+  expect run.scene.crossing.steps.size == 96
+  for step in run.scene.crossing.steps {
     point = camera.to_screen(step.place)
     (x, y) = (point.x.to_int_clamped(0, 1800), point.y.to_int_clamped(0, 1200))
     expect 100 < x < 1700 and 100 < y < caption_top - 50
@@ -500,66 +435,43 @@ test "once the stars light, birds pass behind them and behind the herdsman" {
   set_time_limit(120s)
   tab = open_game(pixel_ratio: 2.0)
   tab.click("Step onto the sky")
-  steer(tab, gentle_run)
-  wait(8s)
+  var run = Twin(tab, 1)
+  run.steer(gentle_run)
+  run.play(8s)
 
-  var scene = rehearse(gentle_run, 123), controls = Controls(), behind_stars = 0, behind_him = 0
-  figure = copy scene.constellation else panic("she didn't get across")
+  var behind_stars = 0, behind_him = 0
+  figure = copy run.scene.constellation else panic("she didn't get across")
 
   // The birds' ring passes over the crimson blanket on his ox.
-  blanket = scene.crossing.night.herdsman + Vector { x: 82.0, y: -41.0 }
+  blanket = run.scene.crossing.night.herdsman + Vector { x: 82.0, y: -41.0 }
   while behind_stars < 5 or behind_him < 2 {
-    expect scene.seconds_since_end < 30.0
-    wait(200ms)
-    play_frame(edit scene, edit controls)
-    for star in figure.stars.filter(star => has_bird_over(scene, star)) {
-      expect color_of(tab, scene, star).r > 200
+    expect run.scene.seconds_since_end < 30.0
+    run.play(one_frame)
+    for star in figure.stars.filter(star => has_bird_over(run.scene, star)) {
+      expect run.color_at(star).r > 200
       behind_stars += 1
     }
 
-    if has_bird_over(scene, blanket) {
+    if has_bird_over(run.scene, blanket) {
       // The edge of her glow tints it a little.
-      color = color_of(tab, scene, blanket)
+      color = run.color_at(blanket)
       expect 216 <= color.r <= 218 and 56 <= color.g <= 58
       behind_him += 1
     }
   }
 }
 
-// Keeps the mouse toward each place in turn, and then toward him. Returns the run, and where the
-// mouse was in each of its seconds.
-fn plan_run(night: nights.Number, places: [Vector], window: Vector) -> (Scene, List<Vector>) {
-  var scene = Scene(nights.numbered(night), window), controls = Controls()
-  var points = List<Vector>(), next = 0
-  while not scene.crossing.is_over() {
-    here = copy scene.crossing.weaver.position
-    if places.get(next) is some(place) and place.distance_to(here) < 250.0 { next += 1 }
-    goal = places.get(next) else scene.crossing.night.herdsman
-    target = scene.camera.to_screen(here) + (goal - here).with_length(100.0)
-    point = Vector { x: target.x.round(), y: target.y.round() }
-    points.push(point)
-    controls.follow(Pointer { point })
-    for _ in 0..5 { play_frame(edit scene, edit controls) }
-  }
-
-  (scene, points)
-}
+// This way across the seventh night makes a tall constellation.
+const short_way = [(600.0, -600.0), (700.0, -1100.0), (500.0, -600.0)]
 
 test "the card, the sound button and a tall constellation with a long name keep clear, in any window" {
   set_time_limit(240s)
-  way = [(600.0, -600.0), (700.0, -1100.0), (500.0, -600.0)].map(((x, y)) => Vector { x, y })
-  var (scene, points) = plan_run(7, way, Vector { x: 320.0, y: 568.0 })
-  for _ in 0..300 { _ = scene.tick(Intent {}) }
-  figure = copy scene.constellation else panic("she didn't get across")
-
   tab = open_game(window: (320, 568))
   tab.click(css("#night-7"))
-  for point in points {
-    tab.point_at(css("canvas"), point.x, point.y)
-    wait(1s)
-  }
-
-  wait(4s)
+  var run = Twin(tab, 7)
+  run.run_by(short_way)
+  run.play(4s)
+  figure = copy run.scene.constellation else panic("she didn't get across")
   name = css(".meeting h2")
   expect tab.texts(name) == ["The Mended Love Knot"] and tab.bounding_box(name).height > 60.0
   for (width, height) in [(320, 568), (568, 568), (569, 568), (844, 541), (568, 320)] {
@@ -569,10 +481,10 @@ test "the card, the sound button and a tall constellation with a long name keep 
     window = Vector { x: F64(width), y: F64(height) }
     button = frame_of(tab, ".sound")
     expect not card.overlaps(tab.bounding_box(css(".sound")))
-    aim_camera(edit scene, 60.0, window, :finale(Vector { x: card.x, y: card.y }, button))
+    aim_camera(edit run.scene, 60.0, window, :finale(Vector { x: card.x, y: card.y }, button))
     for i, star in figure.stars {
       // A bright star's points reach 14 pixels from its middle.
-      point = scene.camera.to_screen(star)
+      point = run.scene.camera.to_screen(star)
       expect point.x + 14.0 < card.x or point.y + 14.0 < card.y
       expect point.x + 14.0 < button.corner.x or point.y - 14.0 > button.far_corner().y
       if figure.is_bright(i) and i < figure.stars.size - 1 { expect is_lit(tab, point) }
@@ -584,7 +496,8 @@ test "Space that's still down from her last leap doesn't dismiss the constellati
   set_time_limit(120s)
   tab = open_game()
   tab.click("Step onto the sky")
-  steer(tab, gentle_run)
+  var run = Twin(tab, 1)
+  run.steer(gentle_run)
   tab.key_down("space")
   expect becomes_true(12s, () => tab.is_visible("Save picture"))
   tab.key_repeat("space")
@@ -600,7 +513,8 @@ test "a crossing goes into the atlas, and is still there after a reload" {
   tab = open_game()
   expect shown(tab, "#night-1 small") == "Not yet crossed"
   tab.click(css("#night-1"))
-  cross_the_arch(tab)
+  var run = Twin(tab, 1)
+  run.cross_the_arch()
   expect tab.is_visible("A new constellation for your atlas")
 
   tab.reload()
@@ -615,24 +529,14 @@ test "a later night is saved under its own number" {
   set_time_limit(120s)
   tab = open_game()
   tab.click(css("#night-2"))
-
-  // The mouse is kept toward the next star, by playing the same run beside the page.
-  var scene = Scene(nights.numbered(2), screen_size), controls = Controls()
-  while not scene.crossing.is_over() {
-    goal = scene.crossing.stars.next() else scene.crossing.night.herdsman
-    point = mouse_for((goal - scene.crossing.weaver.position).angle())
-    tab.point_at(css("canvas"), point.x, point.y)
-    controls.follow(Pointer { point })
-    wait(1s)
-    for _ in 0..5 { play_frame(edit scene, edit controls) }
-  }
-
-  expect scene.crossing.phase == :over(:met)
+  var run = Twin(tab, 2)
+  while not run.scene.crossing.is_over() { run.chase_star(copy run.scene.crossing.night.herdsman) }
+  expect run.scene.crossing.phase == :over(:met)
   wait(4s)
   tab.click("All nights")
   expect shown(tab, "#night-1 small") == "Not yet crossed"
   expect shown(tab, "#night-2 small")
-    .ends_with("|5 of 5 stars, {scene.crossing.seconds_run().to_fixed(1)} s")
+    .ends_with("|5 of 5 stars, {run.scene.crossing.seconds_run().to_fixed(1)} s")
 }
 
 test "a worse crossing leaves the atlas as it was" {
@@ -640,12 +544,13 @@ test "a worse crossing leaves the atlas as it was" {
   tab = open_game()
   tab.store(:local, "atlas", saved_atlas([(1, 3, 930)]))
   tab.click(css("#night-1"))
-  cross_the_arch(tab, headings: swerving_run)
+  var run = Twin(tab, 1)
+  run.cross_the_arch(headings: swerving_run)
   expect tab.is_visible("They meet, under a new constellation")
-  run = rehearse(swerving_run, 140).crossing
-  expect run.birds_fooled > 0 and run.stars.in_sky().size > 0
+  crossing = run.scene.crossing
+  expect crossing.birds_fooled > 0 and crossing.stars.in_sky().size > 0
   expect tab.texts(css(".meeting dd"))[1..3]
-    == ["{3 - run.stars.in_sky().size} of 3", "{run.birds_fooled}"]
+    == ["{3 - crossing.stars.in_sky().size} of 3", "{crossing.birds_fooled}"]
   tab.click("All nights")
   expect shown(tab, "#night-1 small") == "The Old Bow|3 of 3 stars, 15.5 s"
 }
@@ -660,11 +565,10 @@ test "an atlas that can't be read counts as empty" {
 
 test "a best that no crossing could make counts as not yet crossed, and other nights keep theirs" {
   set_time_limit(240s)
-  (kind, slot) = each(("Plain", "atlas"), ("Lanterns", "lantern_atlas"))
-  tab = open_game()
+  (kind, slot) = each((Kind.plain, "atlas"), (Kind.lanterns, "lantern_atlas"))
+  tab = open_game(kind: kind)
   tab.store(:local, slot, saved_atlas([(1, -2, 900), (2, 99, 900), (3, 2, -600), (4, 0, 1200)]))
   tab.reload()
-  tab.click(kind)
   for night in 1..=3 {
     expect shown(tab, "#night-{night} small") == "Not yet crossed"
   }
@@ -673,18 +577,13 @@ test "a best that no crossing could make counts as not yet crossed, and other ni
   expect tab.is_visible("Step onto the sky")
 
   // This way passes between the stars and the clouds.
-  way = [(700.0, -250.0), (1950.0, -380.0), (3300.0, -240.0)].map(((x, y)) => Vector { x, y })
-  (scene, points) = plan_run(2, way, screen_size)
   tab.click(css("#night-2"))
-  for point in points {
-    tab.point_at(css("canvas"), point.x, point.y)
-    wait(1s)
-  }
-
-  expect becomes_true(5s, () => tab.is_visible("Run again"))
+  var run = Twin(tab, 2, kind: kind)
+  run.run_by([(700.0, -250.0), (1950.0, -380.0), (3300.0, -240.0)])
+  run.play_to_card()
   tab.reload()
   expect shown(tab, "#night-2 small")
-    .ends_with("|0 of 5 stars, {scene.crossing.seconds_run().to_fixed(1)} s")
+    .ends_with("|0 of 5 stars, {run.scene.crossing.seconds_run().to_fixed(1)} s")
   expect shown(tab, "#night-4 small") == "The Old Bow|0 of 7 stars, 20.0 s"
 }
 
@@ -759,7 +658,8 @@ test "a late leap doesn't turn the sound back on after the lovers meet" {
   tab = open_game()
   tab.click("Step onto the sky")
   tab.click("Turn sound off")
-  steer(tab, gentle_run)
+  var run = Twin(tab, 1)
+  run.steer(gentle_run)
   expect becomes_true(9s, () => stop_of(tab) == :ended)
   for time in [100ms, 900ms, 2s] {
     wait(time)
@@ -803,7 +703,7 @@ test "a click leaps the rift" {
   set_time_limit(120s)
   tab = open_game()
   run_up_to_the_rift(tab)
-  aim(tab, 0.0, 0s)
+  tab.point_at(css("canvas"), 690.0, 300.0)
   tab.pointer_down()
   tab.pointer_up()
   expect gets_over_the_rift(tab)
@@ -848,32 +748,18 @@ test "a finger that was down when the game paused doesn't stop the next from ste
   expect tab.texts(css(".gauges dd")) == ["0 of 3", "3 of 3", "45 s"]
 }
 
-// Plays the same frames with no page, and expects to find her robe where that run has it.
-fn play_beside(tab: BrowserTab, edit scene: Scene, edit controls: Controls, frames: Int) {
-  for _ in 0..frames {
-    wait(200ms)
-    hint = if shown(tab, ".advice") == "" { none } else { some(frame_of(tab, ".advice")) }
-    play_frame(edit scene, edit controls, hint: hint)
-    if scene.time > 0.5 and scene.crossing.phase is :waiting | :running {
-      expect color_of(tab, scene, scene.figure.feet.blend(scene.figure.waist(), 0.5)).r > 200
-    }
-  }
-}
-
 test "a second finger switches the sound and pauses, with no leap, while the first one steers" {
   set_time_limit(120s)
   tab = open_game(window: (390, 844), has_touch: true)
   tab.tap("Step onto the sky")
-  var scene = Scene(nights.numbered(1), Vector { x: 390.0, y: 844.0 }), controls = Controls()
-  tab.finger_down(css("canvas"), 360.0, 330.0)
-  controls.press(Pointer { point: Vector { x: 360.0, y: 330.0 }, finger: 1 })
-  play_beside(tab, edit scene, edit controls, 18)
+  var run = Twin(tab, 1)
+  run.finger_down(360.0, 330.0)
+  run.watch(3600ms)
 
   tap_with(tab, "Turn sound off", 2)
   expect is_sound_off(tab)
-  tab.finger_move(css("canvas"), 360.0, 520.0)
-  controls.follow(Pointer { point: Vector { x: 360.0, y: 520.0 }, finger: 1 })
-  play_beside(tab, edit scene, edit controls, 8)
+  run.finger_move(360.0, 520.0)
+  run.watch(1600ms)
 
   tap_with(tab, "Pause", 2)
   dawn = shown(tab, "#dawn")
@@ -970,26 +856,25 @@ test "when the steering finger lifts, the next one on the sky takes over from wh
   set_time_limit(120s)
   tab = open_game(window: (844, 390), has_touch: true)
   tab.tap("Step onto the sky")
-  var scene = Scene(nights.numbered(1), Vector { x: 844.0, y: 390.0 }), controls = Controls()
-  tab.finger_down(css("canvas"), 700.0, 100.0)
-  controls.press(Pointer { point: Vector { x: 700.0, y: 100.0 }, finger: 1 })
-  play_beside(tab, edit scene, edit controls, 18)
+  var run = Twin(tab, 1)
+  run.finger_down(700.0, 100.0)
+  run.watch(3600ms)
 
   tab.finger_down(css("canvas"), 700.0, 230.0, finger: 2)
-  controls.leap()
-  play_beside(tab, edit scene, edit controls, 9)
-  expect scene.crossing.leaps() == 1
+  run.controls.leap()
+  run.watch(1800ms)
+  expect run.scene.crossing.leaps() == 1
 
   tab.finger_up()
-  controls.follow(Pointer { point: Vector { x: 700.0, y: 230.0 }, finger: 1 })
-  play_beside(tab, edit scene, edit controls, 8)
+  run.controls.follow(Pointer { point: Vector { x: 700.0, y: 230.0 }, finger: 1 })
+  run.watch(1600ms)
   tab.finger_move(css("canvas"), 650.0, 330.0, finger: 2)
-  controls.follow(Pointer { point: Vector { x: 650.0, y: 330.0 }, finger: 1 })
-  play_beside(tab, edit scene, edit controls, 4)
+  run.controls.follow(Pointer { point: Vector { x: 650.0, y: 330.0 }, finger: 1 })
+  run.watch(800ms)
   tab.finger_up(finger: 2)
-  controls.lift(Pointer { point: Vector {}, finger: 1 })
-  play_beside(tab, edit scene, edit controls, 8)
-  expect scene.crossing.leaps() == 1 and shown(tab, "#silk") == "3 of 3"
+  run.controls.lift(Pointer { point: Vector {}, finger: 1 })
+  run.watch(1600ms)
+  expect run.scene.crossing.leaps() == 1 and shown(tab, "#silk") == "3 of 3"
 }
 
 test "a finger that came down on a button doesn't take over, even if it slides onto the sky" {
@@ -1045,7 +930,8 @@ test "each kind has its own best, an old atlas is plain, and the switch is remem
   tab.click("Lanterns")
   expect shown(tab, "#night-1 small") == "Not yet crossed"
   tab.click("Step onto the sky")
-  cross_the_arch(tab)
+  var run = Twin(tab, 1, kind: :lanterns)
+  run.cross_the_arch()
   expect tab.is_visible("A lantern crossing for your atlas")
   figures = tab.texts(css(".meeting dd"))
   expect figures[1] == "3 of 3"
@@ -1066,7 +952,8 @@ test "Start over, Run again and Next night keep the kind, even if another tab mo
   tab.click("Pause")
   tab.click("Start over")
   expect shown(tab, "#dawn") == "25 s"
-  cross_the_arch(tab)
+  var run = Twin(tab, 1, kind: :lanterns)
+  run.cross_the_arch()
   (button, dawn) = each(("Run again", "25 s"), ("Next night", "35 s"))
   tab.click(button)
   expect shown(tab, "#dawn") == dawn
@@ -1114,8 +1001,9 @@ test "the flock's strength is that of the ten birds that three lanterns leave" {
   set_time_limit(120s)
   tab = open_game(kind: :lanterns)
   tab.click("Step onto the sky")
-  steer(tab, gentle_run)
-  birds = rehearse(gentle_run, 83, kind: :lanterns).crossing.flock.birds
+  var run = Twin(tab, 1, kind: :lanterns)
+  run.steer(gentle_run)
+  birds = run.scene.crossing.flock.birds
   strength = (birds.filter(bird => bird.lantern is none).sum(bird => bird.strength) * 10.0).round()
   expect shown(tab, "#bridge, #strength") == "10 birds|Flock's strength {strength}%"
   expect birds.sum(bird => bird.strength) * 2.5 > strength + 5.0
@@ -1125,8 +1013,9 @@ test "a hard turn with three lanterns drops her for want of birds, and the hint 
   set_time_limit(120s)
   tab = open_game(kind: :lanterns)
   tab.click("Step onto the sky")
-  steer(tab, gentle_run)
-  aim(tab, -2.0, 0s)
+  var run = Twin(tab, 1, kind: :lanterns)
+  run.steer(gentle_run)
+  run.aim(-2.0)
   expect becomes_true(3s, () => stars_and_birds(tab) == "2 of 3|20 birds")
   expect shown(tab, ".advice") == "Too few birds! Turn gently, or let a lantern go."
 }
@@ -1137,20 +1026,16 @@ test "after a trade, the spent bird's mark is short and green, and the freed bea
   tab.click(css("#night-2"))
 
   // She gathers every star, and then runs wide of him until a bird is spent.
-  var scene = Scene(nights.numbered(2, kind: :lanterns), screen_size), controls = Controls()
-  var before = copy scene.crossing.flock.birds
-  while not scene.crossing.flock.birds.any(bird => bird.is_bearer() and bird.strength < 0.1) {
-    expect not scene.crossing.is_over()
-    before = scene.crossing.flock.birds
-    goal = scene.crossing.stars.next() else Vector { x: 9000.0, y: -1500.0 }
-    heading = (goal - scene.crossing.weaver.position).angle()
-    aim(tab, heading, 1s)
-    controls.follow(Pointer { point: mouse_for(heading) })
-    for _ in 0..5 { play_frame(edit scene, edit controls) }
+  var run = Twin(tab, 2, kind: :lanterns)
+  var before = copy run.scene.crossing.flock.birds
+  while not run.scene.crossing.flock.birds.any(bird => bird.is_bearer() and bird.strength < 0.1) {
+    expect not run.scene.crossing.is_over()
+    before = run.scene.crossing.flock.birds
+    run.chase_star(Vector { x: 9000.0, y: -1500.0 })
   }
 
   var traded = 0
-  for id, bird in scene.crossing.flock.birds {
+  for id, bird in run.scene.crossing.flock.birds {
     if bird.lantern == before[id].lantern { continue }
     mark = css(".marks i:nth-child({id + 1})")
     expect (tab.attribute(mark, "class") == "bearing") == bird.is_bearer()
@@ -1167,7 +1052,8 @@ test "X or Let go gives up one lantern for each press, however long it's held, b
   key = each("x", "click", "tap", "enter")
   tab = open_game(has_touch: key == "tap", kind: :lanterns)
   tab.click("Step onto the sky")
-  steer(tab, gentle_run[..3])
+  var run = Twin(tab, 1, kind: :lanterns)
+  run.steer(gentle_run[..3])
   tab.press("escape")
   tab.press("x")
   tab.press("escape")
@@ -1202,7 +1088,8 @@ test "a crossing in which she lets one of three go counts two, and doesn't repla
   tab = open_game(kind: :lanterns)
   tab.store(:local, "lantern_atlas", saved_atlas([(1, 3, 1440)]))
   tab.click(css("#night-1"))
-  steer(tab, gentle_run)
+  var run = Twin(tab, 1, kind: :lanterns)
+  run.steer(gentle_run)
   expect stars_and_birds(tab) == "3 of 3|10 birds"
   tab.press("x")
   expect becomes_true(12s, () => tab.is_visible("They meet, after a lantern crossing"))
@@ -1215,35 +1102,28 @@ test "a second finger on Let go gives up one lantern, with no leap, while the fi
   set_time_limit(120s)
   tab = open_game(window: (320, 568), has_touch: true, kind: :lanterns)
   tab.tap("Step onto the sky")
-
-  var scene = Scene(nights.numbered(1, kind: :lanterns), Vector { x: 320.0, y: 568.0 })
-  var controls = Controls()
-  wait(5600ms)
-  for _ in 0..28 { play_frame(edit scene, edit controls) }
-  tab.finger_down(css("canvas"), 315.0, 270.0)
-  controls.press(Pointer { point: Vector { x: 315.0, y: 270.0 }, finger: 1 })
-  wait(5s)
-  for _ in 0..25 { play_frame(edit scene, edit controls) }
+  var run = Twin(tab, 1, kind: :lanterns)
+  run.play(5600ms)
+  run.finger_down(315.0, 270.0)
+  run.play(5s)
   expect stars_and_birds(tab) == "2 of 3|20 birds"
 
   tap_with(tab, "Let go", 2)
-  scene.let_go_of_lantern()
-  tab.finger_move(css("canvas"), 315.0, 420.0)
-  controls.follow(Pointer { point: Vector { x: 315.0, y: 420.0 }, finger: 1 })
+  run.scene.let_go_of_lantern()
+  run.finger_move(315.0, 420.0)
 
   // A leap would have her in the air, and on a straighter way.
   for _ in 0..4 {
-    wait(600ms)
-    for _ in 0..3 { play_frame(edit scene, edit controls) }
+    run.play(600ms)
     expect stars_and_birds(tab) == "1 of 3|30 birds"
-    expect color_of(tab, scene, scene.figure.feet - Vector { y: 22.0 }).r > 200
+    expect run.shows_her()
   }
 }
 
 // A lantern's paper is orange on either side of its star.
-fn has_lantern_at(tab: BrowserTab, scene: Scene, place: Vector) -> Bool {
+fn has_lantern_at(run: Twin, place: Vector) -> Bool {
   [-12.0, 12.0].any(x => {
-    color = color_of(tab, scene, place + Vector { x })
+    color = run.color_at(place + Vector { x })
     color.r > 200 and color.b < 110
   })
 }
@@ -1252,12 +1132,13 @@ test "lanterns are drawn with their bearers, and a step that waits differs from 
   set_time_limit(120s)
   tab = open_game(pixel_ratio: 2.0, kind: :lanterns)
   tab.click("Step onto the sky")
-  steer(tab, gentle_run[..4])
-  wait(1800ms)
-  scene = rehearse(gentle_run[..4], 81, kind: :lanterns)
+  var run = Twin(tab, 1, kind: :lanterns)
+  run.steer(gentle_run[..4])
+  run.play(1800ms)
+  scene = run.scene
   flock = scene.crossing.flock
   expect flock.lanterns.size == 3
-  for lantern in flock.lanterns { expect has_lantern_at(tab, scene, lantern.position) }
+  for lantern in flock.lanterns { expect has_lantern_at(run, lantern.position) }
   for bird in flock.birds.filter(bird => bird.is_bearer()) {
     expect has_plumage_at(tab, scene.camera.to_screen(bird.position))
   }
@@ -1266,10 +1147,10 @@ test "lanterns are drawn with their bearers, and a step that waits differs from 
   waiting = scene.crossing.waiting_steps()[..5]
   coming = flock.birds.filter(bird => bird.ticks_to_arrive > 20).filter_map(bird => bird.foothold)
   expect not coming.is_empty()
-  for step in waiting { expect color_of(tab, scene, step.place).b > 200 }
+  for step in waiting { expect run.color_at(step.place).b > 200 }
   for step in coming {
-    expect color_of(tab, scene, step.place).b < 170
-    expect color_of(tab, scene, step.place + Vector { y: 5.0 }).r > 150
+    expect run.color_at(step.place).b < 170
+    expect run.color_at(step.place + Vector { y: 5.0 }).r > 150
   }
 }
 
@@ -1277,15 +1158,12 @@ test "the saved picture has her lanterns round the lovers, and the longer captio
   set_time_limit(120s)
   tab = open_game(pixel_ratio: 2.0, kind: :lanterns)
   tab.click("Step onto the sky")
-  steer(tab, gentle_run)
-  wait(9400ms)
-  scene = rehearse(gentle_run, 130, kind: :lanterns)
+  var run = Twin(tab, 1, kind: :lanterns)
+  run.steer(gentle_run)
+  run.play(9400ms)
+  scene = run.scene
   expect tab.texts(css(".meeting dd"))[..2] == ["{scene.crossing.steps.size}", "3 of 3"]
-  tab.click("Save picture")
-  expect becomes_true(1s, () => tab.downloads().size == 1)
-  picture = read_png(tab.downloads()[0].body)
-  frame = Frame { corner: Vector { x: 112.5, y: 112.5 }, size: Vector { x: 1575.0, y: 840.0 } }
-  camera = overview(scene.crossing, frame, Vector { x: 1800.0, y: 1200.0 })
+  (picture, camera) = save_picture(run)
   for lantern in scene.crossing.flock.lanterns {
     point = camera.to_screen(lantern.position + Vector { x: 12.0 })
     color = picture.color_at(point.x.to_int_clamped(0, 1799), point.y.to_int_clamped(0, 1199))
@@ -1358,9 +1236,10 @@ test "the seventh night's hint doesn't hide the arrow to its first star" {
   (width, height) = each((1280, 720), (568, 320), (320, 568))
   tab = open_game(window: (width, height))
   tab.click(css("#night-7"))
-  wait(1s)
+  var run = Twin(tab, 7)
+  run.watch(1s)
 
-  scene = Scene(nights.numbered(7), Vector { x: F64(width), y: F64(height) })
+  scene = run.scene
   hint = frame_of(tab, ".advice")
   point = guides.bearing(scene.camera, scene.crossing.night.stars[0], Covers { hint })
     else panic("there's no arrow")
@@ -1370,22 +1249,9 @@ test "the seventh night's hint doesn't hide the arrow to its first star" {
     == TestColor { r: 255, g: 214, b: 138, a: 255 }
 }
 
-// Puts the mouse a little way from her, toward a place in the sky.
-fn point_toward(tab: BrowserTab, scene: Scene, edit controls: Controls, goal: Vector) {
-  here = scene.crossing.weaver.position
-  target = scene.camera.to_screen(here) + (goal - here).with_length(80.0)
-  point = Vector { x: target.x.round(), y: target.y.round() }
-  tab.point_at(css("canvas"), point.x, point.y)
-  controls.follow(Pointer { point })
-}
-
-fn leap_beside(tab: BrowserTab, edit controls: Controls) {
-  tab.press("space")
-  controls.leap()
-}
-
 // The hint is whole, and above both her hair, which is 88 units from her feet, and any arrow.
-fn expect_hint_is_clear(tab: BrowserTab, scene: Scene) {
+fn expect_hint_is_clear(run: Twin) {
+  (tab, scene) = (run.tab, run.scene)
   hint = frame_of(tab, ".advice")
   expect hint.corner.x >= 0.0 and hint.far_corner().x <= scene.camera.screen.x
   expect scene.camera.to_screen(scene.figure.feet - Vector { y: 88.0 }).y > hint.far_corner().y
@@ -1403,34 +1269,34 @@ test "after she misses the seventh night's second rift, the hint covers neither 
   set_time_limit(240s)
   tab = open_game(window: (568, 320))
   tab.click(css("#night-7"))
-  var scene = Scene(nights.numbered(7), Vector { x: 568.0, y: 320.0 }), controls = Controls()
-  while scene.crossing.phase is not :falling(_) {
-    point_toward(tab, scene, edit controls, scene.crossing.stars.next() else panic("no star"))
-    ahead = scene.crossing.weaver.position + scene.crossing.weaver.velocity() * 0.5
-    if scene.crossing.stars_held() < 10
-        and scene.crossing.can_leap()
-        and scene.crossing.night.is_stormy_at(ahead) {
-      leap_beside(tab, edit controls)
+  var run = Twin(tab, 7)
+  while run.scene.crossing.phase is not :falling(_) {
+    run.point_toward(run.scene.crossing.stars.next() else panic("no star"))
+    ahead = run.scene.crossing.weaver.position + run.scene.crossing.weaver.velocity() * 0.5
+    if run.scene.crossing.stars_held() < 10
+        and run.scene.crossing.can_leap()
+        and run.scene.crossing.night.is_stormy_at(ahead) {
+      run.leap()
     }
 
-    play_beside(tab, edit scene, edit controls, 2)
+    run.watch(400ms)
   }
 
   // She misses it once in each window, with nothing steering her.
-  expect scene.crossing.stars_held() == 10
+  expect run.scene.crossing.stars_held() == 10
   tab.press("down")
-  controls.hold_key("ArrowDown")
-  controls.release_key("ArrowDown")
+  run.controls.hold_key("ArrowDown")
+  run.controls.release_key("ArrowDown")
   for (width, height) in [(568, 320), (667, 375), (844, 390)] {
-    while scene.crossing.phase == :running { play_beside(tab, edit scene, edit controls, 1) }
+    while run.scene.crossing.phase == :running { run.watch(one_frame) }
     tab.resize(width, height)
-    aim_camera(edit scene, 0.0, Vector { x: F64(width), y: F64(height) }, :run(Covers {}))
-    while scene.crossing.phase is :falling(_) { play_beside(tab, edit scene, edit controls, 1) }
-    expect scene.crossing.weaver.heading.sin() > 0.8
-    while scene.crossing.weaver.distance < 300.0 {
+    aim_camera(edit run.scene, 0.0, Vector { x: F64(width), y: F64(height) }, :run(Covers {}))
+    while run.scene.crossing.phase is :falling(_) { run.watch(one_frame) }
+    expect run.scene.crossing.weaver.heading.sin() > 0.8
+    while run.scene.crossing.weaver.distance < 300.0 {
       expect shown(tab, ".advice") == "No bird will hold still there. Leap the gap, or go round."
-      expect_hint_is_clear(tab, scene)
-      play_beside(tab, edit scene, edit controls, 1)
+      expect_hint_is_clear(run)
+      run.watch(one_frame)
     }
 
     expect shown(tab, ".advice") == ""
@@ -1442,18 +1308,17 @@ test "the sagging hint covers neither her nor an arrow as she runs and leaps dow
   (width, height) = each((320, 568), (568, 320))
   tab = open_game(window: (width, height), kind: :lanterns)
   tab.click(css("#night-1"))
-  var scene = Scene(nights.numbered(1, kind: :lanterns), Vector { x: F64(width), y: F64(height) })
-  var controls = Controls(), frames_down = 0
+  var run = Twin(tab, 1, kind: :lanterns), frames_down = 0
   while frames_down < 12 {
-    below = scene.crossing.weaver.position + Vector { y: 100.0 }
-    next = if scene.crossing.stars_held() < 2 { scene.crossing.stars.next() } else { none }
-    point_toward(tab, scene, edit controls, next else below)
-    if frames_down == 4 { leap_beside(tab, edit controls) }
-    play_beside(tab, edit scene, edit controls, 1)
-    expect scene.crossing.phase is :waiting | :running
+    below = run.scene.crossing.weaver.position + Vector { y: 100.0 }
+    next = if run.scene.crossing.stars_held() < 2 { run.scene.crossing.stars.next() } else { none }
+    run.point_toward(next else below)
+    if frames_down == 4 { run.leap() }
+    run.watch(one_frame)
+    expect run.scene.crossing.phase is :waiting | :running
     if shown(tab, ".advice") != "The flock is sagging. Hold a steady line." { continue }
-    expect_hint_is_clear(tab, scene)
-    if scene.crossing.weaver.heading.sin() > 0.99 { frames_down += 1 }
+    expect_hint_is_clear(run)
+    if run.scene.crossing.weaver.heading.sin() > 0.99 { frames_down += 1 }
   }
 }
 
@@ -1461,16 +1326,17 @@ test "as she runs straight away from a star, a hint doesn't push her behind its 
   set_time_limit(120s)
   tab = open_game(window: (568, 320))
   tab.click(css("#night-1"))
-  var scene = Scene(nights.numbered(1), Vector { x: 568.0, y: 320.0 }), controls = Controls()
+  var run = Twin(tab, 1)
   tab.key_down("down")
-  controls.hold_key("ArrowDown")
-  play_beside(tab, edit scene, edit controls, 20)
+  run.controls.hold_key("ArrowDown")
+  run.watch(4s)
   for _ in 0..9 {
-    play_beside(tab, edit scene, edit controls, 1)
-    expect_hint_is_clear(tab, scene)
+    run.watch(one_frame)
+    expect_hint_is_clear(run)
   }
 
   // She's where the arrow would have been.
+  scene = run.scene
   covers = Covers { hint: frame_of(tab, ".advice") }
   usual = guides.bearing(scene.camera, scene.crossing.night.stars[0], covers)
   expect usual is some(point) and frame_of_weaver(scene).has(point)
@@ -1480,7 +1346,11 @@ test "the title's words keep clear of the weaver, and its buttons are in the win
   set_time_limit(120s)
   (width, height) = each((844, 390), (568, 320), (320, 568), (568, 568), (1280, 720))
   tab = open_game(window: (width, height))
-  wait(4s)
+
+  // The page's first frame only starts its clock.
+  wait(one_frame)
+  var run = Twin.behind_title(tab)
+  run.play(3800ms)
   room = tab.bounding_box(css(".room"))
   expect is_inside(room, width, height) and room.width > 150.0 and room.height >= 72.0
   for box in tab.bounding_boxes(css(".title h1, .title p, .choices button, #night-1")) {
@@ -1488,14 +1358,7 @@ test "the title's words keep clear of the weaver, and its buttons are in the win
   }
 
   // Her pink robe is in the room, where the same run with no page has it.
-  window = Vector { x: F64(width), y: F64(height) }
-  var scene = Scene(nights.numbered(2), window), pilot = Pilot()
-  for _ in 0..19 {
-    for _ in 0..scene.pass(0.2) { _ = scene.tick(pilot.decide(scene.crossing)) }
-    aim_camera(edit scene, 0.2, window, :title(frame_of(tab, ".room")))
-  }
-
-  expect color_of(tab, scene, scene.figure.feet - Vector { y: 22.0 }).r > 200
+  expect run.shows_her()
 }
 
 fn is_let_go_dimmed(tab: BrowserTab) -> Bool { tab.count(css(".let-go.idle")) == 1 }
@@ -1552,7 +1415,7 @@ test "a right click on the sky is no leap" {
   set_time_limit(120s)
   tab = open_game()
   run_up_to_the_rift(tab)
-  aim(tab, 0.0, 0s)
+  tab.point_at(css("canvas"), 690.0, 300.0)
   tab.right_click(css("canvas"))
   expect falls_at_the_rift(tab)
 }
@@ -1575,26 +1438,14 @@ test "the weaver behind the title meets him and starts again, with no card and n
   tab.click("Step onto the sky")
   tab.click("Pause")
   tab.click("All nights")
-  var scene = Scene(nights.numbered(2), screen_size), pilot = Pilot(), meetings = 0
+  var run = Twin.behind_title(tab), has_met = false
   for _ in 0..200 {
-    wait(200ms)
-    for _ in 0..scene.pass(0.2) {
-      _ = scene.tick(pilot.decide(scene.crossing))
-      if scene.ending_to_show() == :met {
-        scene = Scene(nights.numbered(2), screen_size)
-        pilot = Pilot()
-        meetings += 1
-      }
-    }
-
-    aim_camera(edit scene, 0.2, screen_size, :title(frame_of(tab, ".room")))
+    run.watch(one_frame)
     expect not tab.is_visible(css(".panel"))
-    if scene.time > 0.5 and scene.crossing.phase is :waiting | :running {
-      expect color_of(tab, scene, scene.figure.feet.blend(scene.figure.waist(), 0.5)).r > 200
-    }
+    if run.scene.crossing.phase == :over(:met) { has_met = true }
   }
 
-  expect meetings == 1 and scene.crossing.phase == :running
+  expect has_met and run.scene.crossing.phase == :running
   expect tab.stored_keys(:local).is_empty()
   expect tab.count(css("small", text: "Not yet crossed")) == 7
 }
@@ -1605,13 +1456,9 @@ test "the seventh night's card has no Next night, and leads back to the first" {
   tab.store(:local, "atlas", saved_atlas(List.filled_by(6, i => (i + 1, 0, 900))))
   tab.reload()
   tab.click("Go on to night 7")
-  way = [(600.0, -600.0), (700.0, -1100.0), (500.0, -600.0)].map(((x, y)) => Vector { x, y })
-  for point in plan_run(7, way, screen_size).1 {
-    tab.point_at(css("canvas"), point.x, point.y)
-    wait(1s)
-  }
-
-  wait(4s)
+  var run = Twin(tab, 7)
+  run.run_by(short_way)
+  run.play_to_card()
   expect tab.texts(css(".meeting button")) == ["Save picture", "Run again", "All nights"]
   expect tab.is_focused("All nights")
   tab.press("enter")
