@@ -1,17 +1,16 @@
-import test_tabs { BoundingBox, BrowserTab, TestColor, becomes_true, css, role, wait }
+// The page as a whole. page_tests/ has a file for each of its other subjects.
+import test_tabs { BoundingBox, BrowserTab, TestColor, becomes_true, css, wait }
 import ./aiming { aim_camera, frame_of_weaver, overview }
 import ./camera { Camera, Frame }
 import ./draw/guides
-import ./input/controls { Controls, Pointer }
-import ./layout { Covers, Layout }
+import ./layout { Covers }
 import ./magpie { Magpie }
 import ./night { Kind }
 import ./page_tests/tabs {
-  Stop, falls_at_the_rift, frame_of, gets_over_the_rift, go_on_to, is_inside, is_paused,
-  is_sound_off, open_game, run_up_to_the_rift, saved_atlas, shown, stars_and_birds, stop_of,
-  switch_is_at, tap_with,
+  falls_at_the_rift, frame_of, is_inside, open_game, run_up_to_the_rift, saved_atlas, shown,
+  stars_and_birds, switch_is_at, tap_with,
 }
-import ./page_tests/twin { Twin, gentle_run, mouse_for, one_frame, swerving_run }
+import ./page_tests/twin { Twin, gentle_run, one_frame, swerving_run }
 import ./png_reader { Picture, read_png }
 import ./scene { Scene }
 import ./vector { Vector }
@@ -27,113 +26,6 @@ test "the page opens on a night sky, with the title over it" {
   expect tab.texts(css("h1")) == ["A Bridge of Forty Magpies"]
 }
 
-test "Escape or P pauses and resumes, the night stands still in between, and holding it is one press" {
-  set_time_limit(120s)
-  key = each("escape", "p")
-  tab = open_game()
-  tab.click("Step onto the sky")
-  wait(3500ms)
-  tab.press(key)
-  wait(3s)
-  expect is_paused(tab) and shown(tab, "#dawn") == "49 s"
-  tab.press(key)
-  wait(1s)
-  expect not is_paused(tab) and shown(tab, "#dawn") == "48 s"
-  tab.key_down(key)
-  for _ in 0..3 {
-    tab.key_repeat(key)
-    expect is_paused(tab)
-  }
-}
-
-test "each press of a pause key pauses or resumes, in any order, however long it's held" {
-  set_time_limit(120s)
-  keys = [each("escape", "p"), each("escape", "p")]
-  tab = open_game()
-  tab.click("Step onto the sky")
-  for press in 0..4 {
-    key = keys[press % 2]
-    tab.key_down(key)
-    for _ in 0..2 {
-      expect is_paused(tab) == (press % 2 == 0)
-      tab.key_repeat(key)
-    }
-
-    tab.key_up(key)
-
-    // This one is the browser's, for printing.
-    tab.press("ctrl+p")
-    expect is_paused(tab) == (press % 2 == 0)
-
-    // A click on the pause's words takes the focus off its buttons.
-    if press == 2 { tab.click(css("dialog h2")) }
-  }
-}
-
-test "leaving the window pauses the game, and releases a held key" {
-  set_time_limit(120s)
-  tab = open_game()
-  tab.click("Step onto the sky")
-  tab.key_down("down")
-  tab.hide()
-  tab.show()
-  tab.click("Run on")
-
-  // The first star is straight ahead of her.
-  wait(7s)
-  expect shown(tab, "#stars") == "1 of 3"
-  tab.click("Pause")
-  tab.click("Start over")
-  expect shown(tab, "#stars") == "0 of 3" and shown(tab, "#dawn") == "50 s"
-}
-
-test "a mouse that's held to one side still steers her after a pause" {
-  set_time_limit(120s)
-  pauses = each(false, true)
-  tab = open_game()
-  tab.click("Step onto the sky")
-  wait(1s)
-  tab.point_at(css("canvas"), 677.0, 386.0)
-  if pauses {
-    tab.press("escape")
-    tab.press("escape")
-  }
-
-  wait(6s)
-  expect shown(tab, "#stars") == "0 of 3"
-}
-
-test "a key that's held as the pause comes up does nothing there until it's pressed again" {
-  set_time_limit(120s)
-  key = each("escape", "enter", "space")
-  tab = open_game()
-  tab.click("Step onto the sky")
-  tab.focus("Pause")
-  tab.key_down(key)
-  if key == "space" { tab.click("Pause") }
-  tab.key_repeat(key)
-  tab.key_up(key)
-  expect is_paused(tab)
-  tab.press(key)
-  expect not is_paused(tab)
-}
-
-test "a key that's held as the title comes up does nothing there until it's pressed again" {
-  set_time_limit(120s)
-  key = each("enter", "space")
-  tab = open_game()
-  tab.click("Step onto the sky")
-  if key == "space" { tab.key_down(key) }
-  tab.click("Pause")
-  tab.focus("All nights")
-  if key == "enter" { tab.key_down(key) } else { tab.click("All nights") }
-  tab.key_repeat(key)
-  tab.key_up(key)
-  expect tab.is_visible("Step onto the sky")
-  tab.press(key)
-  expect not tab.is_visible("Step onto the sky")
-}
-
 test "the gauges start full, with a mark for each of the forty" {
   set_time_limit(120s)
   tab = open_game()
@@ -147,21 +39,6 @@ test "the gauges start full, with a mark for each of the forty" {
   // Nineteen steps are ready for her before she sets off.
   wait(1800ms)
   expect tab.count(css(".marks .holding")) == 19 and tab.count(css(".marks .racing")) == 21
-}
-
-test "whipping the mouse about fools the birds, and costs her a thread of silk" {
-  set_time_limit(120s)
-  tab = open_game()
-  tab.click("Step onto the sky")
-  var run = Twin(tab, 1)
-  run.play(4s)
-  run.aim(-2.9)
-  run.play(1s)
-  run.aim(0.6)
-  run.play(600ms)
-  expect tab.count(css(".marks .fooled")) > 5
-  expect becomes_true(3s, () => shown(tab, "#silk") == "2 of 3")
-  expect shown(tab, ".advice") == "Too sudden! The birds guessed wrong."
 }
 
 // A magpie's black, white and blue are all darker or brighter than the sky.
@@ -189,81 +66,6 @@ test "in the middle of a run, the bridge, the map and the flock's strength are s
   }
 
   expect run.shows_her_on_map()
-}
-
-type Steerer = mouse | nobody | key | finger
-type Interruption = escape_twice | mouse_moves | pause_button | window_left
-
-// Moves the mouse to a point of the window, which may be on any element.
-fn move_mouse(tab: BrowserTab, over: Str, point: Vector) {
-  box = tab.bounding_box(over)
-  tab.point_at(over, point.x - box.x, point.y - box.y)
-}
-
-fn middle_of(tab: BrowserTab, target: Str) -> Vector {
-  box = tab.bounding_box(target)
-  Vector { x: box.x + box.width / 2.0, y: box.y + box.height / 2.0 }
-}
-
-// Pauses and resumes. Returns where that left the mouse, if it moved.
-fn interrupt(tab: BrowserTab, way: Interruption) -> Vector? {
-  var mouse: Vector? = none
-  match way {
-    :escape_twice => {
-      tab.press("escape")
-      tab.press("escape")
-    }
-    :mouse_moves => {
-      tab.press("escape")
-      mouse = mouse_for(-1.2)
-      move_mouse(tab, role(:dialog, "Paused"), mouse_for(-1.2))
-      tab.press("escape")
-    }
-    :pause_button => {
-      mouse = middle_of(tab, "Pause")
-      tab.click("Pause")
-      tab.press("escape")
-    }
-    :window_left => {
-      tab.hide()
-      tab.show()
-      mouse = middle_of(tab, "Run on")
-      tab.click("Run on")
-    }
-  }
-
-  mouse
-}
-
-test "after any pause, the mouse steers from where it is if it was steering, and nothing else does" {
-  set_time_limit(240s)
-  (steerer, way) = (each(Steerer.all), each(Interruption.all))
-  tab = open_game()
-  tab.click("Step onto the sky")
-  var run = Twin(tab, 1)
-  first = mouse_for(0.3)
-  if steerer == :key { tab.key_down("down") }
-  tab.point_at(css("canvas"), first.x, first.y)
-  if steerer == :nobody { tab.press("down") }
-  if steerer == :finger { tab.finger_down(css("canvas"), first.x, first.y) }
-  mouse = interrupt(tab, way) else first
-  if steerer == :mouse { run.controls.follow(Pointer { point: mouse }) }
-  run.play(5s)
-  expect run.shows_her_on_map()
-}
-
-test "a drag that goes on into a pause doesn't set the mouse steering" {
-  set_time_limit(120s)
-  tab = open_game()
-  tab.click("Step onto the sky")
-  tab.point_at(css("canvas"), 677.0, 380.0)
-  tab.pointer_down()
-  tab.press("down")
-  tab.press("escape")
-  move_mouse(tab, role(:dialog, "Paused"), Vector { x: 677.0, y: 386.0 })
-  tab.press("escape")
-  wait(7s)
-  expect shown(tab, "#stars") == "1 of 3"
 }
 
 // The sky changes color slowly, but a magpie's black is right beside its white and blue.
@@ -492,22 +294,6 @@ test "the card, the sound button and a tall constellation with a long name keep 
   }
 }
 
-test "Space that's still down from her last leap doesn't dismiss the constellation" {
-  set_time_limit(120s)
-  tab = open_game()
-  tab.click("Step onto the sky")
-  var run = Twin(tab, 1)
-  run.steer(gentle_run)
-  tab.key_down("space")
-  expect becomes_true(12s, () => tab.is_visible("Save picture"))
-  tab.key_repeat("space")
-  tab.key_up("space")
-  expect tab.is_visible("Save picture")
-
-  tab.press("space")
-  expect shown(tab, ".gauges h2") == "Night 2 The Winding River"
-}
-
 test "a crossing goes into the atlas, and is still there after a reload" {
   set_time_limit(120s)
   tab = open_game()
@@ -587,136 +373,6 @@ test "a best that no crossing could make counts as not yet crossed, and other ni
   expect shown(tab, "#night-4 small") == "The Old Bow|0 of 7 stars, 20.0 s"
 }
 
-test "turning the sound off is remembered" {
-  set_time_limit(120s)
-  tab = open_game()
-  tab.click("Turn sound off")
-  tab.reload()
-  expect tab.is_visible("Turn sound on") and not tab.is_visible("Turn sound off")
-}
-
-fn tab_to(tab: BrowserTab, target: Str) {
-  for _ in 0..20 {
-    if tab.is_focused(target) { return }
-    tab.press("tab")
-  }
-
-  panic("Tab doesn't reach {target}")
-}
-
-test "in a pause, the mouse turns the sound off and the keyboard turns it on, and she stays put" {
-  set_time_limit(120s)
-  tab = open_game(window: (1280, 720))
-  tab.click(css("#night-3"))
-  wait(6s)
-  tab.press("escape")
-  gauges = shown(tab, "#silk, #dawn")
-  tab.click("Turn sound off")
-  wait(5s)
-  expect is_sound_off(tab) and is_paused(tab)
-  expect gauges == "3 of 3|51 s" and shown(tab, "#silk, #dawn") == gauges
-
-  tab.focus("Run on")
-  tab_to(tab, "Turn sound on")
-  tab.press("enter")
-  expect not is_sound_off(tab) and is_paused(tab)
-}
-
-type Way = click | tap | enter
-
-fn work(tab: BrowserTab, button: Str, way: Way) {
-  match way {
-    :click => tab.click(button)
-    :tap => tab.tap(button)
-    :enter => {
-      tab_to(tab, button)
-      tab.press("enter")
-    }
-  }
-}
-
-test "every screen has one sound button, in one place, which switches the sound and nothing else" {
-  set_time_limit(240s)
-  (width, height) = each((320, 568), (568, 320), (1280, 720))
-  tab = open_game(window: (width, height), has_touch: true, kind: :lanterns)
-  place = tab.bounding_box(css(".sound"))
-  expect is_inside(place, width, height)
-  for stop in Stop.all {
-    go_on_to(tab, stop)
-    for way in Way.all {
-      for turns_off in [true, false] {
-        expect tab.bounding_boxes(css(".sound")) == [place]
-        work(tab, css(".sound"), way)
-        expect is_sound_off(tab) == turns_off and stop_of(tab) == stop
-      }
-    }
-  }
-}
-
-test "a late leap doesn't turn the sound back on after the lovers meet" {
-  set_time_limit(120s)
-  tab = open_game()
-  tab.click("Step onto the sky")
-  tab.click("Turn sound off")
-  var run = Twin(tab, 1)
-  run.steer(gentle_run)
-  expect becomes_true(9s, () => stop_of(tab) == :ended)
-  for time in [100ms, 900ms, 2s] {
-    wait(time)
-    tab.press("space")
-    expect stop_of(tab) == :ended and is_sound_off(tab)
-  }
-
-  wait(1s)
-  tab.click("Next night")
-  expect is_sound_off(tab)
-}
-
-test "Space presses the focused button, except from a night's start until its card, outside a pause" {
-  set_time_limit(240s)
-  key = each("space", "ctrl+space", "alt+space", "meta+space", "shift+space")
-  tab = open_game()
-  for stop in Stop.all {
-    go_on_to(tab, stop)
-    if stop == :card { expect tab.is_focused("Try again") }
-    if stop == :running { tab.press_in("Pause", key) }
-    if stop == :ended { wait(1s) }
-    was_off = is_sound_off(tab)
-    tab.press_in(css(".sound"), if stop is :running | :ended { key } else { "space" })
-    expect stop_of(tab) == stop and (is_sound_off(tab) == was_off) == (stop is :running | :ended)
-  }
-
-  tab.press_in("Try again", "space")
-  expect stop_of(tab) == :running
-}
-
-test "Space leaps the rift, even when a button has the focus" {
-  set_time_limit(120s)
-  tab = open_game()
-  run_up_to_the_rift(tab)
-  tab.focus("Pause")
-  tab.press("space")
-  expect gets_over_the_rift(tab) and not is_paused(tab)
-}
-
-test "a click leaps the rift" {
-  set_time_limit(120s)
-  tab = open_game()
-  run_up_to_the_rift(tab)
-  tab.point_at(css("canvas"), 690.0, 300.0)
-  tab.pointer_down()
-  tab.pointer_up()
-  expect gets_over_the_rift(tab)
-}
-
-test "the Leap button leaps the rift" {
-  set_time_limit(120s)
-  tab = open_game(has_touch: true)
-  run_up_to_the_rift(tab)
-  tab.tap("Leap")
-  expect gets_over_the_rift(tab)
-}
-
 test "with no leap she falls at the rift until her silk runs out, and can try again" {
   set_time_limit(120s)
   tab = open_game()
@@ -725,171 +381,6 @@ test "with no leap she falls at the rift until her silk runs out, and can try ag
   expect becomes_true(30s, () => tab.is_visible("Her silk ran out"))
   tab.press("enter")
   expect tab.texts(css(".gauges dd")) == ["0 of 5", "3 of 3", "55 s"]
-}
-
-test "an arrow key steers her wide of the star that's straight ahead" {
-  set_time_limit(120s)
-  tab = open_game()
-  tab.click("Step onto the sky")
-  tab.key_down("right")
-  wait(7s)
-  expect tab.texts(css(".gauges dd")) == ["0 of 3", "3 of 3", "45 s"]
-}
-
-test "a finger that was down when the game paused doesn't stop the next from steering" {
-  set_time_limit(120s)
-  tab = open_game(has_touch: true)
-  tab.tap("Step onto the sky")
-  tab.finger_down(css("canvas"), 640.0, 136.0)
-  tab.press("escape")
-  tab.press("escape")
-  tab.finger_down(css("canvas"), 700.0, 400.0, finger: 2)
-  wait(7s)
-  expect tab.texts(css(".gauges dd")) == ["0 of 3", "3 of 3", "45 s"]
-}
-
-test "a second finger switches the sound and pauses, with no leap, while the first one steers" {
-  set_time_limit(120s)
-  tab = open_game(window: (390, 844), has_touch: true)
-  tab.tap("Step onto the sky")
-  var run = Twin(tab, 1)
-  run.finger_down(360.0, 330.0)
-  run.watch(3600ms)
-
-  tap_with(tab, "Turn sound off", 2)
-  expect is_sound_off(tab)
-  run.finger_move(360.0, 520.0)
-  run.watch(1600ms)
-
-  tap_with(tab, "Pause", 2)
-  dawn = shown(tab, "#dawn")
-  tab.finger_up()
-  wait(3s)
-  expect is_paused(tab) and shown(tab, "#dawn") == dawn and is_sound_off(tab)
-}
-
-test "a finger that was on the sky as the pause came up doesn't press the button that's now under it" {
-  set_time_limit(120s)
-  tab = open_game(has_touch: true)
-  tab.tap("Step onto the sky")
-  tab.press("escape")
-  point = middle_of(tab, "Run on")
-  tab.press("escape")
-  tab.finger_down(css("canvas"), point.x, point.y)
-  tab.press("escape")
-  tab.finger_up()
-  expect is_paused(tab)
-}
-
-// What another finger does during a tap.
-type Company = absent | stays | lands | lifts
-
-test "a tap on a button counts once, on any screen, whatever another finger does meanwhile" {
-  set_time_limit(240s)
-  company = each(Company.all)
-  tab = open_game(window: (568, 320), has_touch: true)
-  taps = [
-    (css("#night-1"), Stop.running, false),
-    (css(".sound"), Stop.running, true),
-    ("Pause", Stop.paused, true),
-    (css(".sound"), Stop.paused, false),
-    ("Run on", Stop.running, false),
-    ("Pause", Stop.paused, false),
-    ("All nights", Stop.title, false),
-    (css(".sound"), Stop.title, true),
-  ]
-
-  for (button, stop, is_off) in taps {
-    elsewhere = match stop_of(tab) {
-      :title => css("h1")
-      :paused => css(".legend")
-      else => css("canvas")
-    }
-
-    if company is :stays | :lifts { tab.finger_down(elsewhere, 9.0, 9.0, finger: 2) }
-    tab.finger_down(button, 20.0, 20.0)
-    if company == :lands { tab.finger_down(elsewhere, 9.0, 9.0, finger: 2) }
-    if company == :lifts { tab.finger_up(finger: 2) }
-    tab.finger_up()
-    if company is :stays | :lands { tab.finger_up(finger: 2) }
-    wait(400ms)
-    expect stop_of(tab) == stop and is_sound_off(tab) == is_off
-  }
-}
-
-test "a finger that slides off a button doesn't press it, with another down or without" {
-  set_time_limit(120s)
-  tab = open_game(has_touch: true)
-  tab.tap("Step onto the sky")
-  if each(false, true) { tab.finger_down(css("canvas"), 600.0, 300.0, finger: 2) }
-  for (button, other) in [("Pause", "Turn sound off"), ("Turn sound off", "Pause")] {
-    tab.finger_down(button, 20.0, 20.0)
-    tab.finger_move(other, 20.0, 20.0)
-    tab.finger_up()
-    expect not is_paused(tab) and not is_sound_off(tab)
-  }
-}
-
-test "lifting a finger that was down as the pause came up does nothing, wherever it is" {
-  set_time_limit(120s)
-  (landing, under) = each(
-    (css("canvas"), "Start over"),
-    (css("canvas"), "All nights"),
-    (css("canvas"), css(".legend")),
-    ("Let go", "Start over"),
-  )
-
-  tab = open_game(window: (320, 568), has_touch: true, kind: :lanterns)
-  tab.tap("Step onto the sky")
-  tab.press("escape")
-  (first, second) = (tab.bounding_box(landing), tab.bounding_box(under))
-  expect first.overlaps(second)
-  tab.press("escape")
-  tab.finger_down(landing, max(0.0, second.x - first.x) + 15.0, max(0.0, second.y - first.y) + 15.0)
-  if each(false, true) { tab.press("escape") } else { tap_with(tab, "Pause", 2) }
-  tab.finger_up()
-  expect is_paused(tab)
-}
-
-// The run beside the page is steered by one finger at a time, so it doesn't depend on a takeover.
-test "when the steering finger lifts, the next one on the sky takes over from where it is" {
-  set_time_limit(120s)
-  tab = open_game(window: (844, 390), has_touch: true)
-  tab.tap("Step onto the sky")
-  var run = Twin(tab, 1)
-  run.finger_down(700.0, 100.0)
-  run.watch(3600ms)
-
-  tab.finger_down(css("canvas"), 700.0, 230.0, finger: 2)
-  run.controls.leap()
-  run.watch(1800ms)
-  expect run.scene.crossing.leaps() == 1
-
-  tab.finger_up()
-  run.controls.follow(Pointer { point: Vector { x: 700.0, y: 230.0 }, finger: 1 })
-  run.watch(1600ms)
-  tab.finger_move(css("canvas"), 650.0, 330.0, finger: 2)
-  run.controls.follow(Pointer { point: Vector { x: 650.0, y: 330.0 }, finger: 1 })
-  run.watch(800ms)
-  tab.finger_up(finger: 2)
-  run.controls.lift(Pointer { point: Vector {}, finger: 1 })
-  run.watch(1600ms)
-  expect run.scene.crossing.leaps() == 1 and shown(tab, "#silk") == "3 of 3"
-}
-
-test "a finger that came down on a button doesn't take over, even if it slides onto the sky" {
-  set_time_limit(120s)
-  button = each("Leap", "Pause")
-  tab = open_game(window: (844, 390), has_touch: true)
-  tab.tap("Step onto the sky")
-  tab.finger_down(css("canvas"), 700.0, 330.0)
-  tab.finger_down(button, 20.0, 20.0, finger: 2)
-  tab.finger_up()
-  tab.finger_move(css("canvas"), 600.0, 330.0, finger: 2)
-
-  // The first star is straight ahead of her.
-  wait(7s)
-  expect shown(tab, "#stars") == "1 of 3"
 }
 
 test "if she never turns toward him, the sky pales, dawn ends the night, and nothing is recorded" {
@@ -1199,38 +690,6 @@ test "on the smallest phones, the two buttons, the map, the marks and the gauges
   }
 }
 
-test "the pause explains every color of mark and how birds trade, and fits the smallest windows" {
-  set_time_limit(120s)
-  tab = open_game(kind: :lanterns)
-  tab.click("Step onto the sky")
-  tab.click("Pause")
-  meanings =
-    ["holding", "racing", "fooled", "bearing"].map(mark => shown(tab, ".legend li:has(.{mark})"))
-  expect meanings == [
-    "Gold: holding a step",
-    "Blue: free, or racing to a step",
-    "Red: guessed wrong",
-    "Green: bearing a lantern",
-  ]
-
-  trading = "Birds take turns: a spent one trades jobs with a fresh bearer."
-  expect tab.is_visible(trading)
-  for (width, height) in [(320, 568), (568, 320)] {
-    tab.resize(width, height)
-    panel = tab.bounding_box(css("dialog"))
-    expect not tab.bounding_box(css(".sound")).overlaps(tab.bounding_box(css("dialog h2 + p")))
-    for box in tab.bounding_boxes(css("dialog h2, dialog button")) {
-      expect is_inside(box, width, height)
-
-      // Nothing has to be scrolled to.
-      expect panel.y < box.y and box.y + box.height < panel.y + panel.height
-    }
-  }
-
-  for button in ["All nights", "Plain", "Step onto the sky", "Pause"] { tab.click(button) }
-  expect not tab.is_visible(trading)
-}
-
 test "the seventh night's hint doesn't hide the arrow to its first star" {
   set_time_limit(120s)
   (width, height) = each((1280, 720), (568, 320), (320, 568))
@@ -1375,26 +834,6 @@ test "Let go is dimmed while she has no lantern, and takes a finger as it lands"
   expect is_let_go_dimmed(tab) and shown(tab, "#stars") == "0 of 3"
 }
 
-test "Pause takes a finger only as it lifts" {
-  set_time_limit(120s)
-  tab = open_game(has_touch: true, kind: :lanterns)
-  tab.tap("Step onto the sky")
-  wait(3500ms)
-  tab.finger_down("Pause", 20.0, 20.0)
-  wait(2s)
-  expect not is_paused(tab) and shown(tab, "#dawn") == "22 s"
-  tab.finger_up()
-  expect is_paused(tab)
-}
-
-test "Leap takes a finger as it lands" {
-  set_time_limit(120s)
-  tab = open_game(has_touch: true)
-  run_up_to_the_rift(tab)
-  tab.finger_down("Leap", 40.0, 40.0)
-  expect gets_over_the_rift(tab)
-}
-
 test "neither a right click on Let go nor X with Ctrl, Alt or Meta gives up a lantern" {
   set_time_limit(120s)
   tab = open_game(kind: :lanterns)
@@ -1409,27 +848,6 @@ test "neither a right click on Let go nor X with Ctrl, Alt or Meta gives up a la
 
   tab.press("x")
   expect shown(tab, "#stars") == "0 of 3"
-}
-
-test "a right click on the sky is no leap" {
-  set_time_limit(120s)
-  tab = open_game()
-  run_up_to_the_rift(tab)
-  tab.point_at(css("canvas"), 690.0, 300.0)
-  tab.right_click(css("canvas"))
-  expect falls_at_the_rift(tab)
-}
-
-test "a click outside the pause resumes the game, with no leap and the sound still on" {
-  set_time_limit(120s)
-  tab = open_game()
-  run_up_to_the_rift(tab)
-  tab.press("escape")
-  move_mouse(tab, role(:dialog, "Paused"), Vector { x: 760.0, y: 300.0 })
-  tab.pointer_down()
-  tab.pointer_up()
-  expect not is_paused(tab) and tab.is_visible("Turn sound off")
-  expect falls_at_the_rift(tab)
 }
 
 test "the weaver behind the title meets him and starts again, with no card and nothing saved" {
