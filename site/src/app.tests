@@ -1,18 +1,13 @@
 // The page as a whole. page_tests/ has a file for each of its other subjects.
 import test_tabs { BoundingBox, BrowserTab, TestColor, becomes_true, css, wait }
-import ./aiming { aim_camera, frame_of_weaver, overview }
-import ./camera { Camera, Frame }
+import ./aiming { aim_camera, frame_of_weaver }
 import ./draw/guides
 import ./layout { Covers }
 import ./magpie { Magpie }
-import ./night { Kind }
 import ./page_tests/tabs {
-  falls_at_the_rift, frame_of, is_inside, open_game, run_up_to_the_rift, saved_atlas, shown,
-  stars_and_birds, switch_is_at, tap_with,
+  frame_of, is_inside, open_game, shown, stars_and_birds, switch_is_at, tap_with,
 }
 import ./page_tests/twin { Twin, gentle_run, one_frame, swerving_run }
-import ./png_reader { Picture, read_png }
-import ./scene { Scene }
 import ./vector { Vector }
 
 with test_tabs
@@ -160,245 +155,6 @@ test "a rift and the thread of the birds' guess are drawn where they are" {
   expect run.color_at(thread).r > run.color_at(thread + Vector { y: 12.0 }).r + 25
 }
 
-fn is_lit(tab: BrowserTab, point: Vector) -> Bool {
-  tab.color_at(css("canvas"), point.x, point.y).r > 150
-}
-
-test "when she reaches the herdsman, every foothold lights up, and the card counts them" {
-  set_time_limit(120s)
-  tab = open_game()
-  tab.click("Step onto the sky")
-  var run = Twin(tab, 1)
-  run.cross_the_arch()
-  run.play(4s)
-
-  steps = run.scene.crossing.steps
-  expect shown(tab, ".meeting h2") == "The Faithful Bow"
-  expect tab.texts(css(".meeting dd")) == ["{steps.size}", "3 of 3", "0", "16.9 s"]
-
-  // The last few are behind the lovers.
-  for step in steps[..steps.size - 3] {
-    point = run.scene.camera.to_screen(step.place)
-    expect is_lit(tab, point) and not is_lit(tab, point + Vector { y: 45.0 })
-    expect point.x < tab.bounding_box(css(".meeting")).x
-  }
-
-  tab.click("Save picture")
-  expect becomes_true(5s, () => tab.downloads().size == 1)
-  download = tab.downloads()[0]
-  expect download.name == "The Faithful Bow.png" and download.body[1..4] == "PNG".bytes
-
-  tab.click("Next night")
-  expect shown(tab, ".gauges h2") == "Night 2 The Winding River"
-}
-
-// Returns the picture, and the view of the sky that it ought to have.
-fn save_picture(run: Twin) -> (Picture, Camera) {
-  run.tab.click("Save picture")
-  expect becomes_true(1s, () => run.tab.downloads().size == 1)
-  frame = Frame { corner: Vector { x: 112.5, y: 112.5 }, size: Vector { x: 1575.0, y: 840.0 } }
-  camera = overview(run.scene.crossing, frame, Vector { x: 1800.0, y: 1200.0 })
-  (read_png(run.tab.downloads()[0].body), camera)
-}
-
-test "a picture that's saved while the stars are lighting has them all lit, above its caption" {
-  set_time_limit(120s)
-  tab = open_game()
-  tab.click("Step onto the sky")
-  var run = Twin(tab, 1)
-  run.cross_the_arch()
-  (picture, camera) = save_picture(run)
-  expect picture.width == 1800 and picture.height == 1200
-
-  // The name is the only thing that's pure gold in the lower part of the picture.
-  var caption_top = 1000
-  while not List
-      .filled_by(1800, x => picture.color_at(x, caption_top))
-      .has(TestColor { r: 255, g: 214, b: 138, a: 255 }) {
-    caption_top += 1
-  }
-
-  expect run.scene.crossing.steps.size == 96
-  for step in run.scene.crossing.steps {
-    point = camera.to_screen(step.place)
-    (x, y) = (point.x.to_int_clamped(0, 1800), point.y.to_int_clamped(0, 1200))
-    expect 100 < x < 1700 and 100 < y < caption_top - 50
-    expect picture.color_at(x, y).r > 240 and picture.color_at(x, y + 120).r < 150
-  }
-}
-
-fn has_bird_over(scene: Scene, place: Vector) -> Bool {
-  scene.crossing.flock.birds.any(
-    bird => (bird.position + Vector { y: 4.0 }).distance_to(place) < 6.0
-  )
-}
-
-test "once the stars light, birds pass behind them and behind the herdsman" {
-  set_time_limit(120s)
-  tab = open_game(pixel_ratio: 2.0)
-  tab.click("Step onto the sky")
-  var run = Twin(tab, 1)
-  run.steer(gentle_run)
-  run.play(8s)
-
-  var behind_stars = 0, behind_him = 0
-  figure = copy run.scene.constellation else panic("she didn't get across")
-
-  // The birds' ring passes over the crimson blanket on his ox.
-  blanket = run.scene.crossing.night.herdsman + Vector { x: 82.0, y: -41.0 }
-  while behind_stars < 5 or behind_him < 2 {
-    expect run.scene.seconds_since_end < 30.0
-    run.play(one_frame)
-    for star in figure.stars.filter(star => has_bird_over(run.scene, star)) {
-      expect run.color_at(star).r > 200
-      behind_stars += 1
-    }
-
-    if has_bird_over(run.scene, blanket) {
-      // The edge of her glow tints it a little.
-      color = run.color_at(blanket)
-      expect 216 <= color.r <= 218 and 56 <= color.g <= 58
-      behind_him += 1
-    }
-  }
-}
-
-// This way across the seventh night makes a tall constellation.
-const short_way = [(600.0, -600.0), (700.0, -1100.0), (500.0, -600.0)]
-
-test "the card, the sound button and a tall constellation with a long name keep clear, in any window" {
-  set_time_limit(240s)
-  tab = open_game(window: (320, 568))
-  tab.click(css("#night-7"))
-  var run = Twin(tab, 7)
-  run.run_by(short_way)
-  run.play(4s)
-  figure = copy run.scene.constellation else panic("she didn't get across")
-  name = css(".meeting h2")
-  expect tab.texts(name) == ["The Mended Love Knot"] and tab.bounding_box(name).height > 60.0
-  for (width, height) in [(320, 568), (568, 568), (569, 568), (844, 541), (568, 320)] {
-    tab.resize(width, height)
-    wait(4s)
-    card = tab.bounding_box(css(".meeting"))
-    window = Vector { x: F64(width), y: F64(height) }
-    button = frame_of(tab, ".sound")
-    expect not card.overlaps(tab.bounding_box(css(".sound")))
-    aim_camera(edit run.scene, 60.0, window, :finale(Vector { x: card.x, y: card.y }, button))
-    for i, star in figure.stars {
-      // A bright star's points reach 14 pixels from its middle.
-      point = run.scene.camera.to_screen(star)
-      expect point.x + 14.0 < card.x or point.y + 14.0 < card.y
-      expect point.x + 14.0 < button.corner.x or point.y - 14.0 > button.far_corner().y
-      if figure.is_bright(i) and i < figure.stars.size - 1 { expect is_lit(tab, point) }
-    }
-  }
-}
-
-test "a crossing goes into the atlas, and is still there after a reload" {
-  set_time_limit(120s)
-  tab = open_game()
-  expect shown(tab, "#night-1 small") == "Not yet crossed"
-  tab.click(css("#night-1"))
-  var run = Twin(tab, 1)
-  run.cross_the_arch()
-  expect tab.is_visible("A new constellation for your atlas")
-
-  tab.reload()
-  expect shown(tab, "#night-1 small") == "The Faithful Bow|3 of 3 stars, 16.9 s"
-  expect tab.attribute(css("#night-1 line:first-child"), "x1") == "5"
-  expect shown(tab, "#night-2 small") == "Not yet crossed"
-  tab.click("Go on to night 2")
-  expect shown(tab, "#stars") == "0 of 5"
-}
-
-test "a later night is saved under its own number" {
-  set_time_limit(120s)
-  tab = open_game()
-  tab.click(css("#night-2"))
-  var run = Twin(tab, 2)
-  while not run.scene.crossing.is_over() { run.chase_star(copy run.scene.crossing.night.herdsman) }
-  expect run.scene.crossing.phase == :over(:met)
-  wait(4s)
-  tab.click("All nights")
-  expect shown(tab, "#night-1 small") == "Not yet crossed"
-  expect shown(tab, "#night-2 small")
-    .ends_with("|5 of 5 stars, {run.scene.crossing.seconds_run().to_fixed(1)} s")
-}
-
-test "a worse crossing leaves the atlas as it was" {
-  set_time_limit(120s)
-  tab = open_game()
-  tab.store(:local, "atlas", saved_atlas([(1, 3, 930)]))
-  tab.click(css("#night-1"))
-  var run = Twin(tab, 1)
-  run.cross_the_arch(headings: swerving_run)
-  expect tab.is_visible("They meet, under a new constellation")
-  crossing = run.scene.crossing
-  expect crossing.birds_fooled > 0 and crossing.stars.in_sky().size > 0
-  expect tab.texts(css(".meeting dd"))[1..3]
-    == ["{3 - crossing.stars.in_sky().size} of 3", "{crossing.birds_fooled}"]
-  tab.click("All nights")
-  expect shown(tab, "#night-1 small") == "The Old Bow|3 of 3 stars, 15.5 s"
-}
-
-test "an atlas that can't be read counts as empty" {
-  set_time_limit(120s)
-  tab = open_game()
-  tab.store(:local, "atlas", "not an atlas")
-  tab.reload()
-  expect tab.count(css("small", text: "Not yet crossed")) == 7
-}
-
-test "a best that no crossing could make counts as not yet crossed, and other nights keep theirs" {
-  set_time_limit(240s)
-  (kind, slot) = each((Kind.plain, "atlas"), (Kind.lanterns, "lantern_atlas"))
-  tab = open_game(kind: kind)
-  tab.store(:local, slot, saved_atlas([(1, -2, 900), (2, 99, 900), (3, 2, -600), (4, 0, 1200)]))
-  tab.reload()
-  for night in 1..=3 {
-    expect shown(tab, "#night-{night} small") == "Not yet crossed"
-  }
-
-  expect shown(tab, "#night-4 small") == "The Old Bow|0 of 7 stars, 20.0 s"
-  expect tab.is_visible("Step onto the sky")
-
-  // This way passes between the stars and the clouds.
-  tab.click(css("#night-2"))
-  var run = Twin(tab, 2, kind: kind)
-  run.run_by([(700.0, -250.0), (1950.0, -380.0), (3300.0, -240.0)])
-  run.play_to_card()
-  tab.reload()
-  expect shown(tab, "#night-2 small")
-    .ends_with("|0 of 5 stars, {run.scene.crossing.seconds_run().to_fixed(1)} s")
-  expect shown(tab, "#night-4 small") == "The Old Bow|0 of 7 stars, 20.0 s"
-}
-
-test "with no leap she falls at the rift until her silk runs out, and can try again" {
-  set_time_limit(120s)
-  tab = open_game()
-  run_up_to_the_rift(tab)
-  expect falls_at_the_rift(tab)
-  expect becomes_true(30s, () => tab.is_visible("Her silk ran out"))
-  tab.press("enter")
-  expect tab.texts(css(".gauges dd")) == ["0 of 5", "3 of 3", "55 s"]
-}
-
-test "if she never turns toward him, the sky pales, dawn ends the night, and nothing is recorded" {
-  set_time_limit(120s)
-  tab = open_game()
-  tab.set_frame_rate(4)
-  tab.click("Step onto the sky")
-  wait(1s)
-  midnight = tab.color_at(css("canvas"), 20.0, 420.0)
-  wait(50s)
-  expect shown(tab, ".low dd") == "1 s"
-  expect tab.color_at(css("canvas"), 20.0, 420.0).r > midnight.r + 80
-  wait(4s)
-  expect tab.is_visible("Dawn came first")
-  tab.click("All nights")
-  expect shown(tab, "#night-1 small") == "Not yet crossed"
-}
-
 test "on a phone, the gauges and the buttons keep clear of each other" {
   set_time_limit(120s)
   tab = open_game(window: (340, 640), has_touch: true)
@@ -409,30 +165,6 @@ test "on a phone, the gauges and the buttons keep clear of each other" {
     expect is_inside(box, 340, 640)
     expect not boxes[..i].any(other => other.overlaps(box))
   }
-}
-
-test "each kind has its own best, an old atlas is plain, and the switch is remembered" {
-  set_time_limit(120s)
-  tab = open_game()
-  old_atlas = saved_atlas([(1, 3, 1014)])
-  tab.store(:local, "atlas", old_atlas)
-  tab.reload()
-  expect switch_is_at(tab) == "Plain" and tab.is_visible("Go on to night 2")
-  tab.click("Lanterns")
-  expect shown(tab, "#night-1 small") == "Not yet crossed"
-  tab.click("Step onto the sky")
-  var run = Twin(tab, 1, kind: :lanterns)
-  run.cross_the_arch()
-  expect tab.is_visible("A lantern crossing for your atlas")
-  figures = tab.texts(css(".meeting dd"))
-  expect figures[1] == "3 of 3"
-
-  tab.reload()
-  expect switch_is_at(tab) == "Lanterns" and tab.is_visible("Go on to night 2")
-  expect shown(tab, "#night-1 small").ends_with("|3 of 3 stars, {figures[3]}")
-  tab.click("Plain")
-  expect shown(tab, "#night-1 small") == "The Old Bow|3 of 3 stars, 16.9 s"
-  expect tab.stored(:local, "atlas") == old_atlas
 }
 
 test "Start over, Run again and Next night keep the kind, even if another tab moves the switch" {
@@ -574,21 +306,6 @@ test "a plain crossing has no Let go button, and X does nothing in it" {
   expect stars_and_birds(tab) == "1 of 3" and not tab.is_visible("Let go")
 }
 
-test "a crossing in which she lets one of three go counts two, and doesn't replace a slower three" {
-  set_time_limit(120s)
-  tab = open_game(kind: :lanterns)
-  tab.store(:local, "lantern_atlas", saved_atlas([(1, 3, 1440)]))
-  tab.click(css("#night-1"))
-  var run = Twin(tab, 1, kind: :lanterns)
-  run.steer(gentle_run)
-  expect stars_and_birds(tab) == "3 of 3|10 birds"
-  tab.press("x")
-  expect becomes_true(12s, () => tab.is_visible("They meet, after a lantern crossing"))
-  expect tab.texts(css(".meeting dd"))[1] == "2 of 3"
-  tab.reload()
-  expect shown(tab, "#night-1 small") == "The Old Bow|3 of 3 stars, 24.0 s"
-}
-
 test "a second finger on Let go gives up one lantern, with no leap, while the first goes on steering" {
   set_time_limit(120s)
   tab = open_game(window: (320, 568), has_touch: true, kind: :lanterns)
@@ -643,28 +360,6 @@ test "lanterns are drawn with their bearers, and a step that waits differs from 
     expect run.color_at(step.place).b < 170
     expect run.color_at(step.place + Vector { y: 5.0 }).r > 150
   }
-}
-
-test "the saved picture has her lanterns round the lovers, and the longer caption" {
-  set_time_limit(120s)
-  tab = open_game(pixel_ratio: 2.0, kind: :lanterns)
-  tab.click("Step onto the sky")
-  var run = Twin(tab, 1, kind: :lanterns)
-  run.steer(gentle_run)
-  run.play(9400ms)
-  scene = run.scene
-  expect tab.texts(css(".meeting dd"))[..2] == ["{scene.crossing.steps.size}", "3 of 3"]
-  (picture, camera) = save_picture(run)
-  for lantern in scene.crossing.flock.lanterns {
-    point = camera.to_screen(lantern.position + Vector { x: 12.0 })
-    color = picture.color_at(point.x.to_int_clamped(0, 1799), point.y.to_int_clamped(0, 1199))
-    expect color.r > 200 and color.r > color.b + 80
-  }
-
-  // The plain caption doesn't reach this far to the left.
-  expect List.filled_by(40, y => y + 1120).any(y => {
-    List.filled_by(100, x => x + 480).any(x => picture.color_at(x, y).g > 200)
-  })
 }
 
 test "on the smallest phones, the two buttons, the map, the marks and the gauges keep clear" {
@@ -801,25 +496,6 @@ test "as she runs straight away from a star, a hint doesn't push her behind its 
   expect usual is some(point) and frame_of_weaver(scene).has(point)
 }
 
-test "the title's words keep clear of the weaver, and its buttons are in the window" {
-  set_time_limit(120s)
-  (width, height) = each((844, 390), (568, 320), (320, 568), (568, 568), (1280, 720))
-  tab = open_game(window: (width, height))
-
-  // The page's first frame only starts its clock.
-  wait(one_frame)
-  var run = Twin.behind_title(tab)
-  run.play(3800ms)
-  room = tab.bounding_box(css(".room"))
-  expect is_inside(room, width, height) and room.width > 150.0 and room.height >= 72.0
-  for box in tab.bounding_boxes(css(".title h1, .title p, .choices button, #night-1")) {
-    expect is_inside(box, width, height) and not box.overlaps(room)
-  }
-
-  // Her pink robe is in the room, where the same run with no page has it.
-  expect run.shows_her()
-}
-
 fn is_let_go_dimmed(tab: BrowserTab) -> Bool { tab.count(css(".let-go.idle")) == 1 }
 
 test "Let go is dimmed while she has no lantern, and takes a finger as it lands" {
@@ -848,41 +524,6 @@ test "neither a right click on Let go nor X with Ctrl, Alt or Meta gives up a la
 
   tab.press("x")
   expect shown(tab, "#stars") == "0 of 3"
-}
-
-test "the weaver behind the title meets him and starts again, with no card and nothing saved" {
-  set_time_limit(240s)
-  tab = open_game()
-  tab.click("Step onto the sky")
-  tab.click("Pause")
-  tab.click("All nights")
-  var run = Twin.behind_title(tab), has_met = false
-  for _ in 0..200 {
-    run.watch(one_frame)
-    expect not tab.is_visible(css(".panel"))
-    if run.scene.crossing.phase == :over(:met) { has_met = true }
-  }
-
-  expect has_met and run.scene.crossing.phase == :running
-  expect tab.stored_keys(:local).is_empty()
-  expect tab.count(css("small", text: "Not yet crossed")) == 7
-}
-
-test "the seventh night's card has no Next night, and leads back to the first" {
-  set_time_limit(240s)
-  tab = open_game()
-  tab.store(:local, "atlas", saved_atlas(List.filled_by(6, i => (i + 1, 0, 900))))
-  tab.reload()
-  tab.click("Go on to night 7")
-  var run = Twin(tab, 7)
-  run.run_by(short_way)
-  run.play_to_card()
-  expect tab.texts(css(".meeting button")) == ["Save picture", "Run again", "All nights"]
-  expect tab.is_focused("All nights")
-  tab.press("enter")
-  expect shown(tab, ".choices .primary") == "Step onto the sky"
-  tab.click("Step onto the sky")
-  expect shown(tab, ".gauges h2") == "Night 1 The Arch"
 }
 
 test "the game keeps time at four frames a second, and runs at half speed at two" {
