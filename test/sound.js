@@ -66,7 +66,7 @@ window.soundTests = (() => {
     other.remove();
   }
 
-  // This is app.tests's gentle run. It returns as the lovers meet, which is when the gauges go.
+  // This is twin.tests's gentle run. It returns as the lovers meet, which is when the gauges go.
   async function crossTheArch() {
     await click("Step onto the sky");
     await wait(5.6);
