@@ -355,7 +355,7 @@ fn Crossing.run(edit self, intent: Intent, edit events: List<Event>) {
   @gather_stars(edit events)
 
   // A lantern may just have taken birds, but not hers, so her footing and its record still stand.
-  // Without these two steps, the prover needs a long search to carry that through what follows.
+  // Stating that here saves the prover a slow search in the branches that follow.
   prove if @flock.carrier is some(id) { can_bear(@flock.birds[id], @weaver.position, 27.0) }
   prove if has_footing(self) { is_recorded(self) }
 
